@@ -1,0 +1,70 @@
+# Notes
+
+## Open questions about the spec
+
+1. **Should a relative need several comparisons before they can be the closest match?** The brief
+   says "how often", so a score is a plain share, and 1 of 1 is ahead of 9 of 10. The sheet always
+   shows both numbers, and marks a score that rests on fewer than five comparisons as early days.
+2. **Where does a relative stand who has nothing to compare yet?** We count that as no matches. So
+   if a resident can't answer at all, the whole family is level, and the sheet shows every guess.
+3. **May a relative read the sheet?** We say no, since it holds answers that they haven't guessed,
+   and the other relatives' guesses.
+4. **How long are records kept after a resident leaves?** For now, for good. Nothing erases them.
+
+## Rules that must always hold
+
+### Who may do what
+
+| Person | May | May not |
+|-|-|-|
+| A visitor | Sign in, or ask for a link to reset their password | Join without an invitation, or see anything |
+| A relative | Guess their own resident's answers, see each answer once they've guessed it, and see their own score | See other residents, the sheet, or another relative's guesses or score |
+| A carer | Add and edit residents, record their answers, invite and remove their relatives, and read every sheet | Give or change a guess |
+| A manager | Do all that a carer may, choose the questions, and invite staff | Give or change a guess |
+
+### The sheet
+
+- A resident's own answer always outranks a relative's, however old it is and however well the
+  relative has done.
+- Where the resident hasn't answered, the sheet borrows the guess of the closest-matching relative
+  who has made one. It's always labelled as a guess, with whose it is.
+- When equally accurate relatives disagree, the sheet shows each of their guesses. 2 of 4 is as
+  accurate as 3 of 6.
+- A relative's score is how many of their guesses match the resident's current answers, out of
+  those that can be compared.
+
+### Relatives
+
+- A relative can reach only their own resident's form.
+- A relative can't see an answer before giving their guess, or tell whether there is one.
+- Nobody can change or take back a guess once the resident has answered that question, so nobody
+  can copy an answer to improve their score.
+- Only a relative can give or change their own guess.
+- Nobody is both staff and a relative, or goes from one to the other, since staff see every answer.
+
+### Records
+
+- Only staff record a resident's answers, and each says who recorded it and when.
+- Nothing that a resident has said is erased or rewritten. A mistake is struck out, and stays in
+  the history.
+- An answer or a guess is one of the question's choices, or else "Something else" with some words.
+- Only a manager changes which questions are asked, and a question's wording and choices never
+  change.
+
+## Other rules that a user would notice
+
+- A new home starts with 18 standard questions.
+- A retired question leaves every form, sheet and score, and comes back with its answers if it's
+  restored.
+- "Something else" against a listed choice is a miss. If both sides say "Something else", that
+  isn't counted either way.
+- Family see which choice a resident made, but see their exact words only if the resident agrees.
+- The screen for asking a resident shows no guesses, so that they can't lead the answer.
+- An answer is marked to be asked again after 90 days, and stays on the sheet meanwhile.
+- Striking out an answer brings back the one before it. Guesses at that question stay final.
+- A relative can belong to several residents, and has a separate score for each.
+- A relative who is removed from a family loses the form, and their guesses leave the sheet. If
+  they're added again, their old guesses come back. Disabling their account only stops them signing
+  in.
+- When a resident leaves, their family loses the form, and staff can read the sheet but not add to
+  it. They can be moved back in.
