@@ -1,0 +1,10 @@
+// The first screen, which depends on who has signed in.
+import ../../src/account
+import ./layout { Shell }
+import ./resident_list { ResidentList }
+
+view Home() at "/" in Shell {
+  live me = await Server.account.me()
+
+  if @me.role is :relative { <h1>"Your family"</h1> } else { <ResidentList/> }
+}
