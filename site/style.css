@@ -10,6 +10,13 @@
 
 .brand { font-family: var(--font-heading); font-size: 1.2rem }
 
+.roomy { --gap: 1.5rem }
+.roomy > * { --gap: 1rem }
+.aside { align-content: start; justify-items: start; align-items: start }
+
+header.resident { justify-content: start; flex-wrap: nowrap; align-items: center; gap: 1rem }
+header.resident .avatar { width: 3.5rem; height: 3.5rem; font-size: 1.25rem }
+
 /* Signing in */
 
 .sign-in { width: 100%; max-width: 24rem; margin-inline: auto }

@@ -1,19 +1,28 @@
 import test_tabs { css }
-import server/scenarios { anonymous }
+import server/scenarios { TestClient, anonymous }
 import ./main { play }
 import ./people { invited }
 
 with scenarios
 
+// Adds a resident, and returns their id.
+pub fn admitted(staff: TestClient, name: Str) -> Text {
+  staff.send(Server.residents.add(Profile { name }))
+}
+
+expect short_name(Profile { name: " Edith Marsh", known_as: " " }) == "Edith"
+expect short_name(Profile { name: "Edith Marsh", known_as: "Mrs Marsh" }) == "Mrs Marsh"
+
 test "a carer adds residents, who are listed by name" with test_tabs {
   play(() => {
     tab = invited("cara", :carer).0.open_tab("/")
-    expect tab.is_visible("Nobody has been added yet.")
+    expect tab.is_visible("Add a resident to begin their sheet.")
     for (name, room) in [("Walter Pike", "4"), ("Edith Marsh", "12")] {
       tab.click("Add a resident")
       tab.type("Full name", name)
       tab.type("Room", room)
       tab.click("Add")
+      tab.click("Residents")
     }
 
     expect tab.texts(css("tbody td")) == ["Edith Marsh", "12", "Walter Pike", "4"]
@@ -26,5 +35,42 @@ test "only staff can list or add residents" {
     expect ann.send(Server.residents.list()) fails e and e.kind is :forbidden
     expect ann.send(Server.residents.add(Profile { name: "Mum" })) fails e and e.kind is :forbidden
     expect anonymous().send(Server.residents.list()) fails e and e.kind is :signed_out
+  })
+}
+
+test "one carer's edit doesn't silently replace another's" with test_tabs {
+  play(() => {
+    ((cara, _), (dev, _)) = (invited("cara", :carer), invited("dev", :carer))
+    id = admitted(cara, "Edith Marsh")
+    (first, second) =
+      (cara.open_tab("/residents/{id}/details"), dev.open_tab("/residents/{id}/details"))
+    first.type("Room", "12")
+    second.type("Room", "14")
+    first.click("Save")
+    second.click("Save")
+    expect second.has_text(css("body"), "This changed to “12” while you were editing")
+    expect first.is_visible("Likes to be called Edith · Room 12")
+  })
+}
+
+test "a resident who has left is listed apart, and can move back in" with test_tabs {
+  play(() => {
+    (cara, _) = invited("cara", :carer)
+    _ = (admitted(cara, "Edith Marsh"), admitted(cara, "Walter Pike"))
+    tab = cara.open_tab("/")
+    tab.click("Edith Marsh")
+    tab.click("Details")
+    tab.click("Mark as left")
+    tab.click("Yes, they've left")
+    tab.click("Residents")
+    expect tab.texts(css(".row-link")) == ["Walter Pike"]
+    tab.click("Have left")
+    expect tab.texts(css(".row-link")) == ["Edith Marsh"]
+
+    tab.click("Edith Marsh")
+    tab.click("Details")
+    tab.click("Move back in")
+    tab.click("Residents")
+    expect tab.texts(css(".row-link")) == ["Edith Marsh", "Walter Pike"]
   })
 }

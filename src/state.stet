@@ -15,7 +15,7 @@ pub type Room = Text where it.char_count() <= 20, "Keep the room to 20 character
 // `known_as` is what the resident likes to be called, and may be blank.
 pub data Profile { name: UserName, known_as: Nickname = "", room: Room = "" }
 
-pub data Resident { profile: Profile }
+pub data Resident { profile: Profile, has_left: Bool = false }
 
 pub type State {
   // By user id. Show these to others, and not email addresses.

@@ -1,15 +1,20 @@
 // The staff's list of residents.
+import editing { Draft }
 import icons { Icon }
+import router
 import extra/data_table
 import widgets/dialog
 import ../../src/residents
-import ./layout { Field }
+import ../../src/state { Profile }
+import ./details_screen { ProfileFields }
 
 pub view ResidentList() {
-  live everyone = Server.residents.list()
-  live columns = [data_table.column("name", "Resident"), data_table.column("room", "Room")]
-  live table = data_table.table(@everyone, resident => resident.id, @columns, default_sort: "name")
   var is_adding = false
+  var shows_left = false
+  live everyone = Server.residents.list()
+  live shown = @everyone.map(all => all.filter(resident => resident.has_left == @shows_left))
+  live columns = [data_table.column("name", "Resident"), data_table.column("room", "Room")]
+  live table = data_table.table(@shown, resident => resident.id, @columns, default_sort: "name")
 
   <title>"Residents"</title>
   <header>
@@ -19,24 +24,43 @@ pub view ResidentList() {
       "Add a resident"
     </button>
   </header>
-  <data_table.Search table={@table}/>
-  <data_table.Table table={@table} label="Residents" empty="Nobody has been added yet."/>
+  <div class="row">
+    <data_table.Search table={@table}/>
+    <div class="segmented end" role="group" aria-label="Who to list">
+      <button aria-pressed={not @shows_left} on.click={@shows_left = false}>"Living here"</button>
+      <button aria-pressed={@shows_left} on.click={@shows_left = true}>"Have left"</button>
+    </div>
+  </div>
+  <data_table.Table
+    table={@table}
+    label="Residents"
+    empty={if @shows_left { "Nobody has left." } else { "Add a resident to begin their sheet." }}
+  >
+    view cell(resident, field) {
+      match field {
+        "name" => <a class="row-link" href="/residents/{resident.id}/details">{resident.name}</a>
+        else => "{@table.cell_text(resident, field)}"
+      }
+    }
+  </data_table.Table>
   <data_table.Footer table={@table}/>
   if @is_adding { <NewResident on.close={@is_adding = false}/> }
 }
 
 view NewResident(on.close) {
+  var draft = Draft<Profile>.blank()
+
   <dialog.Dialog aria-label="Add a resident" on.close={on.close()}>
     <h2>"Add a resident"</h2>
     <form
+      edits={edit @draft}
+      key={1}
       on.submit={
-        _ = await Server.residents.add(form)
-        on.close()
+        id = await Server.residents.add(form)
+        router.push("/residents/{id}/details")
       }
     >
-      <Field label="Full name" name="name" required autocomplete="off"/>
-      <Field label="Likes to be called" name="known_as" autocomplete="off"/>
-      <Field label="Room" name="room" autocomplete="off"/>
+      <ProfileFields profile={edit @draft}/>
       <footer>
         <button type="button" on.click={on.close()}>"Cancel"</button>
         <button class="primary">"Add"</button>

@@ -1,0 +1,40 @@
+// The heading and the tabs that go around the staff's screens about one resident.
+import avatar { Avatar }
+import router
+import widgets/tabs
+import ../../src/residents
+import ./layout { Shell }
+
+table Tab | label: Str {
+  details | "Details"
+}
+
+pub view ResidentLayout(id: Text, children: view()) at "/residents/{id}" in Shell {
+  live resident = await Server.residents.one(id)
+  live tab = Tab.from_name(router.segments().get(2) else "") else :details
+
+  <title>{@resident.profile.name}</title>
+  <header class="resident">
+    <Avatar name={@resident.profile.name}/>
+    <hgroup>
+      <h1>{@resident.profile.name}</h1>
+      <p>
+        "Likes to be called {@resident.short_name}"
+        if not @resident.profile.room.is_blank() { " · Room {@resident.profile.room}" }
+      </p>
+    </hgroup>
+  </header>
+  if @resident.has_left {
+    <p class="alert">"{@resident.short_name} has left the home. These records are kept to read."</p>
+  }
+  <tabs.Tabs
+    id="resident"
+    aria-label="About this resident"
+    items={Tab.all}
+    selected={@tab}
+    on.select={router.push("/residents/{id}/{value.name}")}
+  >
+    view label(item) { {item.label} }
+  </tabs.Tabs>
+  <tabs.Panel id="resident" class="stack roomy">children()</tabs.Panel>
+}
