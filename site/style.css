@@ -14,6 +14,9 @@
 .roomy > * { --gap: 1rem }
 .aside { align-content: start; justify-items: start; align-items: start }
 
+.topic { display: flex; align-items: center; gap: 0.5rem; font-size: 1.35rem }
+.topic svg { color: var(--primary-text) }
+
 header.resident { justify-content: start; flex-wrap: nowrap; align-items: center; gap: 1rem }
 header.resident .avatar { width: 3.5rem; height: 3.5rem; font-size: 1.25rem }
 

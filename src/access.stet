@@ -3,11 +3,16 @@
 // can't be called for a relative.
 import calls
 import server/backend { Staff }
-import ./state { Resident, State }
+import ./state { Question, QuestionId, Resident, State }
 
 // Everyone who lives here or once did, by id.
 pub fn residents(db: State, _staff: Staff) -> Map<Text, Resident> { db.residents.all().to_map() }
 
 pub fn resident(db: State, _staff: Staff, id: Str) -> Resident {
   db.residents.get(id) else fail calls.not_found("There's no such resident.")
+}
+
+// Everyone who is signed in may read a question.
+pub fn question(db: State, id: QuestionId) -> Question {
+  db.questions.get(id) else fail calls.not_found("There's no such question.")
 }

@@ -36,6 +36,10 @@ const only_for_admins = """
   /_calls/people/set_disabled
   """
 
+const questions_for_managers = """
+  /_calls/questions/* except /_calls/questions/list
+  """
+
 // This is called for each of two users, on one server. If the test can't make an export work, it
 // prints a line to add here, and a release waits for that.
 fn set_up_users(name: Str) -> Customer {
@@ -46,8 +50,12 @@ fn set_up_users(name: Str) -> Customer {
   Customer {
     people: [user],
     staff: [copy admin, copy clerk],  // They may see every user's data.
-    staff_only: ["/_calls/people/*", "/_calls/residents/*"],
-    refused: [(signed_out, "/_calls/account/me"), (clerk, only_for_admins)],
+    staff_only: ["/_calls/people/*", "/_calls/questions/*", "/_calls/residents/*"],
+    refused: [
+      (signed_out, "/_calls/account/me"),
+      (copy clerk, only_for_admins),
+      (clerk, questions_for_managers),
+    ],
     leavers: [(leaver, admin.new_call(Server.people.set_disabled(leaver_id, true)))],
   }
 }

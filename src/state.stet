@@ -3,6 +3,7 @@
 import server/members
 import server/saved_state
 import server/store
+import ../share/topics { Topic }
 import ./roles { Role }
 
 // A form shows the message that follows each `where`.
@@ -17,10 +18,30 @@ pub data Profile { name: UserName, known_as: Nickname = "", room: Room = "" }
 
 pub data Resident { profile: Profile, has_left: Bool = false }
 
+pub type QuestionId = Int
+
+pub type Heading = Text
+  where not it.is_blank() and it.char_count() <= 40, "Enter a heading of up to 40 characters."
+
+pub type Wording = Text
+  where not it.is_blank() and it.char_count() <= 200, "Enter a question of up to 200 characters."
+
+pub type Choices = List<Text>
+  where 2 <= it.size <= 8 and it.all(choice => choice.char_count() <= 40)
+
+pub data Question {
+  topic: Topic,
+  heading: Heading,
+  wording: Wording,
+  choices: Choices,
+  is_retired: Bool = false,
+}
+
 pub type State {
   // By user id. Show these to others, and not email addresses.
   pub names: store.Table<Text, UserName> = store.Table(),
   pub residents: store.Table<Text, Resident> = store.Table(),  // by id
+  pub questions: store.Table<QuestionId, Question> = store.Table(),
 }
 
 pub State is store.Tables
@@ -46,7 +67,7 @@ pub State is saved_state.Stored {
   // is saved. Each `proved require` also shows that no mutation can break its rule.
   fn rules(before: State, after: State, edit tx: saved_state.Tx) {
     // A new table won't compile until it's listed here.
-    State { names, residents } = after
+    State { names, residents, questions } = after
     is_staff = tx.role >= Role.carer.rank()
 
     only_own_name = names.all_changes(before.names, (member_id, _, _) => member_id == tx.user_id)
@@ -55,5 +76,19 @@ pub State is saved_state.Stored {
     by_staff = residents.all_changes(before.residents, (_, _, _) => is_staff)
     kept_by_staff = tx.keeps_rule("only staff change a resident's records", by_staff)
     proved require kept_by_staff
+
+    // The server adds the standard questions to a new home, before it takes any requests.
+    may_choose = tx.role >= Role.manager.rank() or before.questions.size() == 0
+    by_manager = questions.all_changes(before.questions, (_, _, _) => may_choose)
+    kept_by_manager = tx.keeps_rule("only a manager changes the questions", by_manager)
+    proved require kept_by_manager
+
+    same_wording = questions.all_changes(before.questions, (_, old_question, new_question) => {
+      was = old_question else return true
+      new_question is some(now) and now == Question { ..was, is_retired: now.is_retired }
+    })
+
+    kept_wording = tx.keeps_rule("a question is never reworded or removed", same_wording)
+    proved require kept_wording
   }
 }

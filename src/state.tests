@@ -3,10 +3,19 @@
 
 const relative = Role.relative.rank()
 const carer = Role.carer.rank()
+const manager = Role.manager.rank()
+
+const drink = Question {
+  topic: :mornings,
+  heading: "Drink",
+  wording: "Tea or coffee?",
+  choices: ["Tea", "Coffee"],
+}
 
 fn sample_state() -> State {
   var sample = State {}
   sample.residents.insert("edith", Resident { profile: Profile { name: "Edith" } })
+  sample.questions.insert(1, drink)
   sample
 }
 
@@ -29,4 +38,16 @@ test "only staff change a resident's records" {
   renamed = Resident { profile: Profile { name: "Edie" } }
   expect is_allowed("cara", carer, db => db.residents.put("edith", renamed))
   expect not is_allowed("ann", relative, db => db.residents.put(each("edith", "new"), renamed))
+}
+
+test "only a manager changes the questions" {
+  (id, retired) = (each(1, 2), Question { ..drink, is_retired: true })
+  expect is_allowed("mo", manager, db => db.questions.put(id, retired))
+  expect not is_allowed("cara", carer, db => db.questions.put(id, retired))
+}
+
+test "a question is never reworded or removed" {
+  changed = each(Question { ..drink, wording: "Well?" }, Question { ..drink, choices: ["A", "B"] })
+  expect not is_allowed("mo", manager, db => db.questions.put(1, changed))
+  expect not is_allowed("mo", manager, db => db.questions.remove(1))
 }

@@ -47,6 +47,10 @@ pub view Shell(children: view()) in Layout {
             <Icon name={icons.armchair}/>
             "Residents"
           </a>
+          <a href="/questions" aria-current={if @section == "questions" { "page" }}>
+            <Icon name={icons.list_checks}/>
+            "Questions"
+          </a>
           <a href="/people" aria-current={if @section == "people" { "page" }}>
             <Icon name={icons.users}/>
             "People"

@@ -1,0 +1,94 @@
+// The questions that the home asks. Every answer and guess depends on a question's wording, so a
+// manager doesn't edit one, but retires it and adds another.
+import calls
+import unicode
+import server/backend { Staff, Tx }
+import server/rules
+import ../share/topics { Topic }
+import ./access
+import ./roles
+import ./standard_questions
+import ./state { Choices, database, Heading, Question, QuestionId, State, Wording }
+
+pub data ShownQuestion {
+  key id: QuestionId,
+  topic: Topic,
+  heading: Text,
+  wording: Text,
+  choices: List<Text>,
+  is_retired: Bool,
+}
+
+fn shown(id: QuestionId, question: Question) -> ShownQuestion {
+  Question { topic, heading, wording, choices, is_retired } = question
+  ShownQuestion { id, topic, heading, wording, choices, is_retired }
+}
+
+pub fn add_standard_once() {
+  database.change(rules.no_caller(), (db, _) => {
+    if db.questions.size() > 0 { return }
+    for i, question in standard_questions.all { db.questions.insert(i + 1, question) }
+  })
+}
+
+fn in_order(db: State) -> List<ShownQuestion> {
+  db.questions.all().map(row => shown(row.key(), row.value())).sorted_by(it => Int(it.topic))
+}
+
+// The questions that are being asked, from morning to night.
+pub fn asked(db: State) -> List<ShownQuestion> { in_order(db).filter(it => not it.is_retired) }
+
+export query list(_: Staff, db: State) -> List<ShownQuestion> { in_order(db) }
+
+// `choices` has one on each line.
+export mutation add(
+  _: Staff,
+  edit db: State,
+  edit tx: Tx,
+  topic: Topic,
+  heading: Heading,
+  wording: Wording,
+  choices: Text,
+) {
+  roles.check_is_manager(tx.role)
+  check_heading_is_free(db, heading)
+  question = Question { topic, heading, wording, choices: read_choices(choices) }
+
+  // No question is ever removed, so the next number is free.
+  db.questions.insert(db.questions.size() + 1, question)
+}
+
+export mutation set_retired(
+  _: Staff,
+  edit db: State,
+  edit tx: Tx,
+  id: QuestionId,
+  is_retired: Bool,
+) {
+  roles.check_is_manager(tx.role)
+  question = access.question(db, id)
+  if question.is_retired and not is_retired { check_heading_is_free(db, question.heading) }
+  db.questions.put(id, Question { ..question, is_retired })
+}
+
+// A sheet names each line by its heading alone.
+fn check_heading_is_free(db: State, heading: Str) {
+  if asked(db).any(it => unicode.name_key(it.heading) == unicode.name_key(heading)) {
+    fail calls.invalid("A question called “{heading}” is already being asked.", field: "heading")
+  }
+}
+
+fn read_choices(text: Str) -> Choices {
+  choices = text.lines().map(line => Text(unicode.trim(line))).filter(line => not line.is_empty())
+  keys = Set.of(choices.map(choice => unicode.name_key(choice)))
+  if keys.size < choices.size {
+    fail calls.invalid("Two of those choices are the same.", field: "choices")
+  }
+
+  if keys.has("something else") {
+    fail calls.invalid("Leave out “Something else”, which every question has.", field: "choices")
+  }
+
+  Choices.of(choices)
+    else fail calls.invalid("Give 2 to 8 choices, of up to 40 characters each.", field: "choices")
+}
