@@ -3,6 +3,8 @@
 // can't be called for a relative.
 import calls
 import server/backend { Staff }
+import server/private_rows
+import ./answer_log { AnswerLog }
 import ./state { Question, QuestionId, Resident, State }
 
 // Everyone who lives here or once did, by id.
@@ -10,6 +12,25 @@ pub fn residents(db: State, _staff: Staff) -> Map<Text, Resident> { db.residents
 
 pub fn resident(db: State, _staff: Staff, id: Str) -> Resident {
   db.residents.get(id) else fail calls.not_found("There's no such resident.")
+}
+
+pub fn resident_living_here(db: State, staff: Staff, id: Str) -> Resident {
+  found = resident(db, staff, id)
+  if found.has_left {
+    fail calls.invalid("{found.profile.name} has left the home, so this can't be changed.")
+  }
+
+  found
+}
+
+pub fn answer_log(
+  db: State,
+  _staff: Staff,
+  resident_id: Str,
+  question_id: QuestionId,
+) -> AnswerLog {
+  row = db.answers.get((resident_id, question_id)) else return AnswerLog {}
+  row.read(private_rows.read_as(resident_id)) else panic("a resident owns their answers")
 }
 
 // Everyone who is signed in may read a question.

@@ -50,7 +50,9 @@ fn set_up_users(name: Str) -> Customer {
   Customer {
     people: [user],
     staff: [copy admin, copy clerk],  // They may see every user's data.
-    staff_only: ["/_calls/people/*", "/_calls/questions/*", "/_calls/residents/*"],
+    staff_only: [
+      "/_calls/answers/*", "/_calls/people/*", "/_calls/questions/*", "/_calls/residents/*",
+    ],
     refused: [
       (signed_out, "/_calls/account/me"),
       (copy clerk, only_for_admins),

@@ -4,6 +4,7 @@ import calls
 import unicode
 import server/backend { Staff, Tx }
 import server/rules
+import ../share/replies { Reply }
 import ../share/topics { Topic }
 import ./access
 import ./roles
@@ -37,6 +38,21 @@ fn in_order(db: State) -> List<ShownQuestion> {
 
 // The questions that are being asked, from morning to night.
 pub fn asked(db: State) -> List<ShownQuestion> { in_order(db).filter(it => not it.is_retired) }
+
+// Refuses an answer or a guess that isn't a reply to this question.
+pub fn check_reply(db: State, id: QuestionId, reply: Reply) {
+  question = access.question(db, id)
+  if question.is_retired {
+    fail calls.invalid("The home has stopped asking that question.")
+  }
+
+  if reply.fits(question.choices) { return }
+  if reply.choice is none {
+    fail calls.invalid("Pick one of the choices, or write what it is instead.", field: "words")
+  }
+
+  fail calls.invalid("That isn't one of this question's choices.", field: "choice")
+}
 
 export query list(_: Staff, db: State) -> List<ShownQuestion> { in_order(db) }
 

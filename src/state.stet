@@ -1,9 +1,12 @@
 // What the server saves, and the rules that it follows. Rows are held in memory, and each change is
 // synced to a log on disk before the reply is sent.
 import server/members
+import server/private_rows
+import server/private_rows { Private }
 import server/saved_state
 import server/store
 import ../share/topics { Topic }
+import ./answer_log { AnswerLog }
 import ./roles { Role }
 
 // A form shows the message that follows each `where`.
@@ -42,6 +45,10 @@ pub type State {
   pub names: store.Table<Text, UserName> = store.Table(),
   pub residents: store.Table<Text, Resident> = store.Table(),  // by id
   pub questions: store.Table<QuestionId, Question> = store.Table(),
+
+  // By resident and question. Each row's owner is the resident. No row is ever removed, so one
+  // that's there means that an answer may have been seen.
+  pub answers: store.Table<(Text, QuestionId), Private<AnswerLog>> = store.Table(),
 }
 
 pub State is store.Tables
@@ -67,13 +74,14 @@ pub State is saved_state.Stored {
   // is saved. Each `proved require` also shows that no mutation can break its rule.
   fn rules(before: State, after: State, edit tx: saved_state.Tx) {
     // A new table won't compile until it's listed here.
-    State { names, residents, questions } = after
+    State { names, residents, questions, answers } = after
     is_staff = tx.role >= Role.carer.rank()
 
     only_own_name = names.all_changes(before.names, (member_id, _, _) => member_id == tx.user_id)
     tx.guard_rule("only staff can set someone else's name", only_own_name or is_staff)
 
     by_staff = residents.all_changes(before.residents, (_, _, _) => is_staff)
+      and answers.all_changes(before.answers, (_, _, _) => is_staff)
     kept_by_staff = tx.keeps_rule("only staff change a resident's records", by_staff)
     proved require kept_by_staff
 
@@ -90,5 +98,13 @@ pub State is saved_state.Stored {
 
     kept_wording = tx.keeps_rule("a question is never reworded or removed", same_wording)
     proved require kept_wording
+
+    is_history_kept = answers.all_changes(before.answers, ((resident_id, _), old_row, new_row) => {
+      reader = private_rows.read_as(resident_id)
+      log = new_row?.read(reader) else return false
+      log.follows(old_row?.read(reader) else AnswerLog {}, tx.user_id, tx.now)
+    })
+
+    tx.guard_rule("an answer says who recorded it, and is never rewritten", is_history_kept)
   }
 }

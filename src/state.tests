@@ -1,6 +1,9 @@
 // These tests break each rule in `State.rules` on purpose. The mutations never do, so nothing else
 // would notice if a rule were weakened or removed.
 
+import ../share/replies { Reply }
+import ./answer_log { Answer }
+
 const relative = Role.relative.rank()
 const carer = Role.carer.rank()
 const manager = Role.manager.rank()
@@ -12,11 +15,24 @@ const drink = Question {
   choices: ["Tea", "Coffee"],
 }
 
+const tea = Answer {
+  reply: Reply { choice: "Tea" },
+  shares_words: false,
+  recorded_by: "cara",
+  recorded_at: Moment.epoch(),
+}
+
+// Edith has answered the first question.
 fn sample_state() -> State {
   var sample = State {}
   sample.residents.insert("edith", Resident { profile: Profile { name: "Edith" } })
   sample.questions.insert(1, drink)
+  put_answers(edit sample, [tea])
   sample
+}
+
+fn put_answers(edit db: State, entries: List<Answer>) {
+  db.answers.put(("edith", 1), Private("edith", AnswerLog { entries }))
 }
 
 // Returns whether the rules let this person make this edit to the sample.
@@ -38,6 +54,8 @@ test "only staff change a resident's records" {
   renamed = Resident { profile: Profile { name: "Edie" } }
   expect is_allowed("cara", carer, db => db.residents.put("edith", renamed))
   expect not is_allowed("ann", relative, db => db.residents.put(each("edith", "new"), renamed))
+  by_ann = Answer { ..tea, recorded_by: "ann" }
+  expect not is_allowed("ann", relative, db => put_answers(edit db, [tea, by_ann]))
 }
 
 test "only a manager changes the questions" {
@@ -50,4 +68,21 @@ test "a question is never reworded or removed" {
   changed = each(Question { ..drink, wording: "Well?" }, Question { ..drink, choices: ["A", "B"] })
   expect not is_allowed("mo", manager, db => db.questions.put(1, changed))
   expect not is_allowed("mo", manager, db => db.questions.remove(1))
+}
+
+test "an answer says who recorded it, and is never rewritten" {
+  by_dev = Answer { ..tea, recorded_by: "dev" }
+  expect is_allowed("dev", carer, db => put_answers(edit db, [tea, by_dev]))
+  expect is_allowed("dev", carer, db => put_answers(edit db, [Answer { ..tea, struck_by: "dev" }]))
+
+  tampered: List<Answer> = each(
+    [],
+    [by_dev],
+    [tea, tea],
+    [tea, Answer { ..by_dev, recorded_at: Moment.epoch() + 1h }],
+    [Answer { ..tea, reply: Reply { choice: "Coffee" } }],
+    [Answer { ..tea, struck_by: "cara" }],
+  )
+  expect not is_allowed("dev", carer, db => put_answers(edit db, tampered))
+  expect not is_allowed("mo", manager, db => db.answers.remove(("edith", 1)))
 }

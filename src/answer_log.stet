@@ -1,0 +1,46 @@
+// Everything that one resident has said in answer to one question.
+import ../share/replies { Reply }
+
+pub data Answer {
+  reply: Reply,
+  shares_words: Bool,  // Whether the resident is happy for family to read the reply's words.
+  recorded_by: Text,
+  recorded_at: Moment,
+  struck_by: Text? = none,  // Whoever found that this was recorded by mistake.
+}
+
+// The oldest entry comes first.
+pub data AnswerLog { entries: List<Answer> = [] }
+
+// People change their minds, so staff are prompted to ask again after 90 days.
+const ask_again_after = 2_160h
+
+pub fn Answer.is_due(self, now: Moment) -> Bool { now - @recorded_at >= ask_again_after }
+
+// The latest answer that hasn't been struck out.
+pub fn AnswerLog.current(self) -> Answer? {
+  claim (result is none) == (every entry in @entries { entry.struck_by is not none })
+  claim if result is some(answer) {
+    answer.struck_by is none and any i in 0..@entries.size {
+      @entries[i] == answer
+        and every later in i + 1..@entries.size { @entries[later].struck_by is not none }
+    }
+  }
+
+  @entries.last_where(entry => entry.struck_by is none)
+}
+
+// Whether `user_id` has only added answers in their own name to `earlier`, or struck some out.
+pub fn AnswerLog.follows(self, earlier: AnswerLog, user_id: Str, now: Moment) -> Bool {
+  if @entries.size < earlier.entries.size { return false }
+  for i, entry in @entries {
+    is_allowed = match earlier.entries.get(i) {
+      some(was) => entry == was or entry == Answer { ..was, struck_by: was.struck_by else user_id }
+      none => entry.recorded_by == user_id and entry.recorded_at == now
+    }
+
+    if not is_allowed { return false }
+  }
+
+  true
+}

@@ -1,0 +1,107 @@
+// Asking a resident the questions, and recording what they say.
+import calls { Seen }
+import server/backend { Now, Staff, Tx }
+import server/private_rows { Private }
+import ../share/replies { Reply }
+import ./access
+import ./account
+import ./answer_log { Answer, AnswerLog }
+import ./questions
+import ./questions { ShownQuestion }
+import ./state { QuestionId, State }
+
+// An answer as staff see it, with names in place of ids.
+pub data ShownAnswer {
+  reply: Reply,
+  shares_words: Bool,
+  recorded_by: Text,
+  recorded_at: Moment,
+  struck_by: Text?,
+  is_due: Bool,
+}
+
+// `revision` changes whenever an answer is recorded or struck out. The history is newest first.
+pub data Prompt {
+  question: ShownQuestion,
+  current: ShownAnswer?,
+  history: List<ShownAnswer>,
+  revision: Int,
+}
+
+pub fn shown(db: State, answer: Answer, now: Moment) -> ShownAnswer {
+  ShownAnswer {
+    reply: answer.reply,
+    shares_words: answer.shares_words,
+    recorded_by: account.name_of(db, answer.recorded_by),
+    recorded_at: answer.recorded_at,
+    struck_by: answer.struck_by.map(id => account.name_of(db, id)),
+    is_due: answer.is_due(now),
+  }
+}
+
+fn revision_of(log: AnswerLog) -> Int {
+  log.entries.size + log.entries.count(entry => entry.struck_by is not none)
+}
+
+// This has no guesses in it, since seeing one could lead the resident or whoever is asking.
+export query interview(staff: Staff, db: State, now: Now, resident_id: Text) -> List<Prompt> {
+  _ = access.resident(db, staff, resident_id)
+  questions.asked(db).map(question => {
+    log = access.answer_log(db, staff, resident_id, question.id)
+    Prompt {
+      question,
+      current: log.current().map(answer => shown(db, answer, now)),
+      history: log.entries.reversed().map(answer => shown(db, answer, now)),
+      revision: revision_of(log),
+    }
+  })
+}
+
+export mutation record(
+  staff: Staff,
+  edit db: State,
+  edit tx: Tx,
+  resident_id: Text,
+  question_id: QuestionId,
+  seen_revision: Seen<Int>,
+  reply: Reply,
+  shares_words: Bool,
+) {
+  var log = log_to_change(db, staff, resident_id, question_id, seen_revision)
+  questions.check_reply(db, question_id, reply)
+  log.entries.push(Answer { reply, shares_words, recorded_by: tx.user_id, recorded_at: tx.now })
+  db.answers.put((resident_id, question_id), Private(resident_id, log))
+}
+
+// Strikes out the current answer, which brings back the one before it.
+export mutation strike_out(
+  staff: Staff,
+  edit db: State,
+  edit tx: Tx,
+  resident_id: Text,
+  question_id: QuestionId,
+  seen_revision: Seen<Int>,
+) {
+  var log = log_to_change(db, staff, resident_id, question_id, seen_revision)
+  position = log.entries.find_last_where(entry => entry.struck_by is none)
+    else fail calls.invalid("There's no answer to strike out.")
+  log.entries[position].struck_by = tx.user_id
+  db.answers.put((resident_id, question_id), Private(resident_id, log))
+}
+
+fn log_to_change(
+  db: State,
+  staff: Staff,
+  resident_id: Str,
+  question_id: QuestionId,
+  seen_revision: Seen<Int>,
+) -> AnswerLog {
+  _ = access.resident_living_here(db, staff, resident_id)
+  log = access.answer_log(db, staff, resident_id, question_id)
+  seen_revision.check_unchanged(
+    revision_of(log),
+    "Someone else has just changed this answer. Read theirs, and try again if it's still needed.",
+  )
+
+  log
+}
