@@ -20,6 +20,35 @@
 header.resident { justify-content: start; flex-wrap: nowrap; align-items: center; gap: 1rem }
 header.resident .avatar { width: 3.5rem; height: 3.5rem; font-size: 1.25rem }
 
+.eyebrow { font-size: 0.8rem; font-weight: 600; letter-spacing: 0.06em; text-transform: uppercase; color: var(--muted-foreground) }
+
+/* Replies */
+
+.words { font-family: var(--font-heading); font-size: 1.15rem; font-style: italic; color: var(--primary-text); overflow-wrap: anywhere }
+
+.tiles { display: grid; grid-template-columns: repeat(auto-fill, minmax(var(--tile-width, 11.5rem), 1fr)); gap: 0.5rem; padding: 0; border: 0 }
+.tiles legend { margin-bottom: 0.75rem; padding: 0; font-family: var(--font-heading); font-size: 1.3rem; line-height: 1.25 }
+.tiles label { align-items: center; padding: 0.7em 0.9em; border: 1px solid var(--border); border-radius: var(--radius); cursor: pointer }
+.tiles label:hover { border-color: var(--primary) }
+.tiles label:has(:checked) { border-color: var(--primary); background: color-mix(in oklab, var(--primary) 12%, var(--card)) }
+
+/* Asking a resident */
+
+.interview { display: grid; gap: 2rem; align-items: start }
+@media (min-width: 50rem) { .interview { grid-template-columns: minmax(0, 1fr) 14rem } }
+
+.asking { --tile-width: 14rem }
+.asking legend { margin-bottom: 1.25rem; font-size: clamp(1.6rem, 4vw, 2.2rem) }
+.asking .tiles label { font-size: 1.2rem }
+
+.index { display: grid; gap: 0.1rem }
+.index p { padding: 0 0.6rem 0.4rem }
+.index a { display: flex; align-items: center; gap: 0.5rem; padding: 0.25rem 0.6rem; border-radius: 0.5rem; color: inherit; text-decoration: none }
+.index a:hover, .index a[aria-current] { background: var(--muted) }
+.index a[aria-current] { font-weight: 600 }
+
+.struck b, .struck .words { text-decoration: line-through; color: var(--muted-foreground) }
+
 /* Signing in */
 
 .sign-in { width: 100%; max-width: 24rem; margin-inline: auto }

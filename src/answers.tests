@@ -1,3 +1,4 @@
+import test_tabs { css }
 import server/scenarios { TestClient, kill, start, wait }
 import ./account { signed_in }
 import ./main { play }
@@ -113,5 +114,89 @@ test "an answer is due to be asked again after 90 days" {
     expect prompt(signed_in("admin"), edith, first_drink).current?.is_due == false
     wait(1h)
     expect prompt(signed_in("admin"), edith, first_drink).current?.is_due == true
+  })
+}
+
+// ## Through the page
+
+test "a carer goes through the questions that are still to ask" with test_tabs {
+  play(() => {
+    (cara, _) = invited("cara", :carer)
+    edith = admitted(cara, "Edith")
+    record_answer(cara, edith, first_drink, "Tea")
+    tab = cara.open_tab("/residents/{edith}/ask")
+    expect tab.texts(css("legend")) == ["When do you like to wake up?"]
+    tab.click("Before 7")
+    tab.type("In Edith's own words", "Up with the lark.")
+    tab.click("Save and go on")
+    expect tab.texts(css("legend")) == ["What do you like for breakfast?"]
+    expect tab.value("In Edith's own words") == "" and tab.is_visible("2 of 18 answered")
+
+    tab.click("Something else")
+    tab.click("Save and go on")
+    expect tab.is_visible("Pick one of the choices, or write what it is instead.")
+    tab.type("In Edith's own words", "A kipper.")
+    tab.click("Save and go on")
+    tab.click("Skip for now")
+    expect tab.texts(css("legend")) == ["Who do you like to eat with?"]
+    expect tab.is_visible("3 of 18 answered")
+
+    tab.click("Waking, answered")
+    expect tab.texts(css(".history b")) == ["Before 7"] and tab.is_visible("“Up with the lark.”")
+    expect tab.is_visible("Told to cara on Mar 1, 2027")
+    tab.click("Strike out")
+    tab.click("Strike it out")
+    expect tab.is_visible("Told to cara on Mar 1, 2027 · Struck out by cara")
+    expect tab.is_visible("2 of 18 answered")
+  })
+}
+
+test "of two carers who record at once, the second is stopped and keeps their typing"
+    with test_tabs {
+  play(() => {
+    ((cara, _), (dev, _)) = (invited("cara", :carer), invited("dev", :carer))
+    edith = admitted(cara, "Edith")
+    (slow, quick) =
+      (cara.open_tab("/residents/{edith}/ask"), dev.open_tab("/residents/{edith}/ask"))
+    slow.click("After 9")
+    slow.type("In Edith's own words", "Let me lie in.")
+    slow.set_network(:late_request(2s))
+    slow.click("Save and go on")
+    quick.click("Before 7")
+    quick.click("Save and go on")
+    wait(10s)
+    expect slow.has_text(css("body"), "Someone else has just changed this answer.")
+    expect slow.texts(css(".history b")) == ["Before 7"]
+
+    slow.set_network(:ok)
+    slow.click("Save and go on")
+    expect prompt(cara, edith, waking).current?.reply.words == "Let me lie in."
+  })
+}
+
+test "an answer is saved once, whatever the network does" with test_tabs {
+  play(() => {
+    (cara, _) = invited("cara", :carer)
+    edith = admitted(cara, "Edith")
+    tab = cara.open_tab("/residents/{edith}/ask")
+    tab.click("After 9")
+    tab.set_network(each(:lost_request(1), :lost_reply(1), :repeat(5s)))
+    tab.click("Save and go on")
+    wait(45s)
+    expect prompt(cara, edith, waking).history.size == 1
+    expect tab.texts(css("legend")) == ["What would you like to drink first thing?"]
+  })
+}
+
+test "an old answer is asked first, and can be confirmed as it stands" with test_tabs {
+  play(() => {
+    edith = admitted(signed_in("admin"), "Edith")
+    record_answer(signed_in("admin"), edith, waking, "After 9", "Let me lie in.")
+    wait(24h * 91)
+    tab = signed_in("admin").open_tab("/residents/{edith}/ask")
+    expect tab.is_enabled("Waking, ask again")
+    tab.click("Asked again, still the same")
+    expect tab.is_enabled("Waking, answered") and tab.is_visible("Told to Manager on May 31, 2027")
+    expect tab.texts(css(".history .words")) == ["“Let me lie in.”", "“Let me lie in.”"]
   })
 }

@@ -6,6 +6,7 @@ import ../../src/residents
 import ./layout { Shell }
 
 table Tab | label: Str {
+  ask     | "Ask"
   details | "Details"
 }
 

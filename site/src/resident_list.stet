@@ -57,7 +57,7 @@ view NewResident(on.close) {
       key={1}
       on.submit={
         id = await Server.residents.add(form)
-        router.push("/residents/{id}/details")
+        router.push("/residents/{id}/ask")
       }
     >
       <ProfileFields profile={edit @draft}/>

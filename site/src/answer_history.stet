@@ -1,0 +1,72 @@
+// What a resident has said before in answer to one question.
+import calls
+import locale
+import widgets/dialog
+import ../../src/answers { Prompt, ShownAnswer }
+import ../../src/residents { ShownResident }
+import ./reply_parts { OwnWords }
+
+pub view AnswerHistory(resident: ShownResident, prompt: Prompt) {
+  if not prompt.history.is_empty() {
+    <h2>"What {resident.short_name} has said"</h2>
+    <ul class="list history">
+      current_position = prompt.history.find_where(answer => answer.struck_by is none)
+      for i, answer in prompt.history key i {
+        <li class.struck={answer.struck_by is not none}>
+          <PastAnswer answer={answer}/>
+          if i == current_position and not resident.has_left {
+            <CurrentButtons resident={resident} prompt={prompt} answer={answer}/>
+          }
+        </li>
+      }
+    </ul>
+  } else if resident.has_left {
+    <p class="empty">"{resident.short_name} didn't answer this question."</p>
+  }
+}
+
+view PastAnswer(answer: ShownAnswer) {
+  <div>
+    <b>{answer.reply.label()}</b>
+    <OwnWords words={answer.reply.words}/>
+    <small>
+      "Told to {answer.recorded_by} on {locale.moment_date(answer.recorded_at)}"
+      if answer.shares_words and not answer.reply.words.is_blank() { " · Words shared with family" }
+      if answer.struck_by is some(name) { " · Struck out by {name}" }
+    </small>
+  </div>
+}
+
+view CurrentButtons(resident: ShownResident, prompt: Prompt, answer: ShownAnswer) {
+  live id = prompt.question.id
+  live decision = calls.deciding_on(prompt.revision)
+
+  if answer.is_due {
+    <button
+      class="small"
+      on.click={
+        await Server.answers.record(
+          resident.id, @id, @decision.seen, answer.reply, answer.shares_words,
+        )
+      }
+    >
+      "Asked again, still the same"
+    </button>
+  }
+  <button
+    class="ghost small"
+    on.click={
+      detail = "This is for a mistake. If {resident.short_name} has had a change of heart, record the new answer instead."
+      if await dialog.confirm(
+        "Strike out this answer?",
+        detail,
+        "Strike it out",
+        is_destructive: true,
+      ) {
+        await Server.answers.strike_out(resident.id, @id, @decision.seen)
+      }
+    }
+  >
+    "Strike out"
+  </button>
+}

@@ -1,0 +1,115 @@
+// Asks a resident one question at a time, in type that's large enough to share a tablet.
+import calls
+import icons { Icon }
+import router
+import widgets/toasts
+import ../../src/answers { Prompt }
+import ../../src/residents { ShownResident }
+import ./answer_history { AnswerHistory }
+import ./reply_parts { ChoiceTiles }
+import ./resident_layout { ResidentLayout }
+
+fn needs_asking(prompt: Prompt) -> Bool { prompt.current?.is_due else true }
+
+// The next question after this one that needs asking.
+fn next_after(prompts: [Prompt], id: Int) -> Int? {
+  position = try prompts.find_where(prompt => prompt.question.id == id)
+  prompts[position + 1..].first_where(needs_asking)?.question.id
+}
+
+view InterviewScreen(id: Text, question: Int? = none) at "/residents/{id}/ask" in ResidentLayout {
+  live resident = await Server.residents.one(id)
+  live prompts = await Server.answers.interview(id)
+
+  // This is chosen once, so that a colleague's save can't swap the question mid-sentence.
+  var opening = (@prompts.first_where(needs_asking) else @prompts.first())?.question.id
+  live open_id = question else @opening
+
+  fn go_on(from_id: Int) {
+    match next_after(@prompts, from_id) {
+      some(next) => router.push("/residents/{id}/ask?question={next}")
+      none => router.push("/residents/{id}/details")
+    }
+  }
+
+  <div class="interview">
+    <div class="stack">
+      if @prompts.first_where(it => it.question.id == @open_id) is some(prompt) {
+        if not @resident.has_left {
+          <AnswerForm
+            key={prompt.question.id}
+            resident={@resident}
+            prompt={prompt}
+            on.next={go_on(value)}
+          />
+        }
+        <AnswerHistory key={prompt.question.id} resident={@resident} prompt={prompt}/>
+      } else {
+        <p class="empty">"That question isn't being asked. Pick another from the list."</p>
+      }
+    </div>
+    <QuestionIndex resident_id={id} prompts={@prompts} open_id={@open_id}/>
+  </div>
+}
+
+view AnswerForm(resident: ShownResident, prompt: Prompt, on.next: Int) {
+  live question = prompt.question
+  live decision = calls.deciding_on(prompt.revision)
+
+  <form
+    class="card asking"
+    on.submit={
+      await Server.answers.record(resident.id, @question.id, @decision.seen, form)
+      form.reset()
+      toasts.show("{@question.heading} is on {resident.short_name}'s sheet.", kind: :success)
+      await on.next(@question.id)
+    }
+  >
+    <p class="eyebrow">"{@question.topic.title} · {@question.heading}"</p>
+    <ChoiceTiles legend={@question.wording} choices={@question.choices}/>
+    <div>
+      <label>
+        "In {resident.short_name}'s own words"
+        <textarea name="words" rows="2" placeholder="Write down just what was said"/>
+      </label>
+    </div>
+    <label>
+      <input type="checkbox" name="shares_words"/>
+      "{resident.short_name} is happy for family to read these words"
+    </label>
+    <small class="muted">
+      "Family read them after guessing this question. Leave this off if they give away another answer."
+    </small>
+    <footer>
+      <button type="button" on.click={on.next(@question.id)}>"Skip for now"</button>
+      <button class="primary">"Save and go on"</button>
+    </footer>
+  </form>
+}
+
+fn progress(prompt: Prompt) -> Literal {
+  answer = prompt.current else return "not answered"
+  if answer.is_due { "ask again" } else { "answered" }
+}
+
+view QuestionIndex(resident_id: Str, prompts: [Prompt], open_id: Int?) {
+  live answered = prompts.count(prompt => prompt.current is not none)
+
+  <nav class="index" aria-label="Questions to ask">
+    <p class="muted">"{@answered} of {prompts.size} answered"</p>
+    for prompt in prompts key prompt.question.id {
+      <a
+        href="/residents/{resident_id}/ask?question={prompt.question.id}"
+        aria-label="{prompt.question.heading}, {progress(prompt)}"
+        aria-current={if prompt.question.id == open_id { "step" }}
+      >
+        match prompt.current {
+          none => <Icon name={icons.circle_dashed} class="muted"/>
+          some(answer) if answer.is_due => <Icon name={icons.history} class="warning"/>
+          some(_) => <Icon name={icons.circle_check} class="primary"/>
+        }
+        {prompt.question.heading}
+      </a>
+    }
+  </nav>
+}
