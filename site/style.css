@@ -12,6 +12,7 @@
 
 .roomy { --gap: 1.5rem }
 .roomy > * { --gap: 1rem }
+.columns.start { align-items: start }
 .aside { align-content: start; justify-items: start; align-items: start }
 
 .topic { display: flex; align-items: center; gap: 0.5rem; font-size: 1.35rem }

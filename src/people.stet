@@ -1,9 +1,11 @@
-// What staff and admins do to other people's accounts. Each can change those of a lower rank, and
-// admins can also demote or disable each other. Nobody can change their own, so an admin is always
-// left.
+// What staff do to other people's accounts. Each can change those of a lower rank, and
+// managers can also demote or disable each other. Nobody can change their own, so a manager is
+// always left.
 //
 // Nothing here sets a password or an address, since whoever can do that can sign in as anyone, and
 // read what's private to them. People choose their own passwords, by a link that's mailed to them.
+import calls
+import fields
 import server/backend { After, Staff, Tx }
 import server/members
 import server/password_reset
@@ -14,7 +16,7 @@ import ./roles
 import ./roles { Role }
 import ./state { database, State }
 
-// If the role went to whoever joined first, a stranger could take over a new server. If no admin
+// If the role went to whoever joined first, a stranger could take over a new server. If no manager
 // can sign in, a new ADMIN_EMAIL adds another, who can then disable the old ones.
 pub fn add_first_admin() {
   members.add_admin_from_env_with(
@@ -35,6 +37,8 @@ pub data Person {
   is_disabled: Bool,
   may_change: Bool,
 }
+
+pub Person is fields.Fields
 
 export query list(staff: Staff) -> List<Person> {
   database.members().list().items.map(member => Person {
@@ -64,9 +68,23 @@ data Invitation { name: UserName, email: Text, role: Role }
 Invitation is backend.Change {
   fn save(self, staff: Staff, edit db: State, edit tx: Tx) {
     if @role is not :relative { roles.check_is_manager(staff.role) }
+    if tx.members.by_name(@email) is some(known) { check_same_side(known, @role) }
     member = password_reset.invite(edit tx, @email, members.as_staff(staff), database)
-    members.set_role(edit tx, member.id, @role.rank(), members.as_staff(staff), database)
+    if @role is not :relative {
+      members.set_role(edit tx, member.id, @role.rank(), members.as_staff(staff), database)
+    }
+
     db.names.put(member.id, @name)
+  }
+}
+
+// Staff see every answer, so they couldn't guess fairly, even after giving up the job.
+pub fn check_same_side(member: members.Member, role: Role) {
+  is_relative = roles.with_rank(member.role) is :relative
+  if is_relative != (role is :relative) {
+    fail calls.invalid(
+      "That account is {if is_relative { "a relative's" } else { "a member of staff's" }}. Staff see every answer, so nobody can be both staff and a relative."
+    )
   }
 }
 
@@ -78,6 +96,8 @@ export mutation withdraw(staff: Staff, edit db: State, edit tx: Tx, id: Text) {
 
 export mutation set_role(staff: Staff, edit _db: State, edit tx: Tx, id: Text, role: Role) {
   roles.check_is_manager(staff.role)
+  check_same_side(tx.members.get(id) else fail calls.not_found("There's no such account."), role)
+  if role is :relative { return }
   members.set_role(edit tx, id, role.rank(), members.as_staff(staff), database)
 }
 

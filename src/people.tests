@@ -6,7 +6,7 @@ import ./people
 import ./reset
 import ./roles { Role }
 
-// Returns someone whom the admin has invited, and their account's id.
+// Returns someone whom the manager has invited, and their account's id.
 pub fn invited(name: Str, role: Role = :relative) -> (TestClient, Text) {
   (admin, since) = (signed_in("admin"), checkpoint())
   admin.send(Server.people.invite(name, "{name}@example.com", role))
@@ -19,27 +19,50 @@ fn id_of(staff: TestClient, name: Str) -> Text {
   copy (everyone.first_where(it => it.email == "{name}@example.com") else panic("not listed")).id
 }
 
-test "an admin invites someone as staff, demotes them, and disables them"
+test "a manager invites a carer, promotes them, demotes them, and disables them"
     with scenarios, test_tabs {
   play(() => {
     (office, since) = (signed_in("admin").open_tab("/account"), checkpoint())
     office.click("People")
+    office.click("Invite staff")
     office.type("Their name", "ann")
     office.type("Their email", "ann@example.com")
-    office.type("Their role", "carer")
     office.click("Invite")
+    expect office.is_visible("Invited")
     anonymous().send(Server.reset.set_password(mailed_code("ann", since), "a-password"))
 
     ann = signed_in("ann")
     expect ann.send(Server.people.list()).size == 2
-    office.click("Make ann@example.com relative")
-    expect ann.send(Server.people.list()) fails e and e.kind is :forbidden
-    office.click("Disable ann@example.com")
+    for role in [Role.manager, Role.carer] {
+      office.click("Change ann@example.com")
+      office.click("Make a {role.name}")
+      expect ann.send(Server.account.me()).role == role
+    }
+
+    office.click("Change ann@example.com")
+    office.click("Stop them signing in")
     expect ann.send(Server.people.list()) fails e and e.kind is :signed_out
   })
 }
 
-test "staff can't give a role, or change their equals or an admin" with scenarios {
+test "nobody goes from staff to relative or back, by a new role or a second invitation"
+    with scenarios {
+  play(() => {
+    (manager, (_, carer_id), (_, relative_id)) =
+      (signed_in("admin"), invited("cara", :carer), invited("ann"))
+    manager.send(Server.people.invite("dev", "dev@example.com", :carer))
+    manager.send(Server.people.invite("bo", "bo@example.com", :relative))
+    crossing = each(
+      Server.people.set_role(carer_id, :relative),
+      Server.people.set_role(relative_id, :carer),
+      Server.people.invite("dev", "Dev@example.com", :relative),
+      Server.people.invite("bo", "bo@example.com", :carer),
+    )
+    expect manager.send(crossing) fails e and e.message.contains("nobody can be both")
+  })
+}
+
+test "staff can't give a role, or change their equals or a manager" with scenarios {
   play(() => {
     ((ann, _), _) = (invited("ann", :carer), invited("bo", :carer))
     inviting = Server.people.invite("cy", "cy@example.com", :carer)
@@ -50,7 +73,7 @@ test "staff can't give a role, or change their equals or an admin" with scenario
   })
 }
 
-test "an admin can disable another, even the first, but not themselves" with scenarios {
+test "a manager can disable another, even the first, but not themselves" with scenarios {
   play(() => {
     ((ann, ann_id), first) = (invited("ann", :manager), signed_in("admin"))
     ann.send(Server.people.set_disabled(id_of(ann, "admin"), true))

@@ -80,6 +80,12 @@ pub State is saved_state.Stored {
     only_own_name = names.all_changes(before.names, (member_id, _, _) => member_id == tx.user_id)
     tx.guard_rule("only staff can set someone else's name", only_own_name or is_staff)
 
+    stays_staff = tx.members.new_roles().all(change => {
+      change.role >= Role.carer.rank() or not before.names.has(change.id)
+    })
+
+    tx.guard_rule("staff never become relatives", stays_staff)
+
     by_staff = residents.all_changes(before.residents, (_, _, _) => is_staff)
       and answers.all_changes(before.answers, (_, _, _) => is_staff)
     kept_by_staff = tx.keeps_rule("only staff change a resident's records", by_staff)

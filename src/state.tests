@@ -86,3 +86,13 @@ test "an answer says who recorded it, and is never rewritten" {
   expect not is_allowed("dev", carer, db => put_answers(edit db, tampered))
   expect not is_allowed("mo", manager, db => db.answers.remove(("edith", 1)))
 }
+
+test "staff never become relatives" {
+  var before = State {}, tx = saved_state.fake_tx("mo", Moment.epoch(), manager)
+  cara = members.add_account(edit tx, "cara@example.com", members.no_password(), database)
+  before.names.insert(cara.id, "Cara")
+  role = each(relative, carer)
+  members.set_role(edit tx, cara.id, role, members.allowed_by_app(), database)
+  saved_state.run_rules(before, copy before, edit tx)
+  expect (tx.broken_rule is none) == (role == carer)
+}
