@@ -23,6 +23,12 @@ header.resident .avatar { width: 3.5rem; height: 3.5rem; font-size: 1.25rem }
 
 .eyebrow { font-size: 0.8rem; font-weight: 600; letter-spacing: 0.06em; text-transform: uppercase; color: var(--muted-foreground) }
 
+.cards { display: grid; grid-template-columns: repeat(auto-fill, minmax(min(20rem, 100%), 1fr)); gap: 1rem; padding: 0; list-style: none }
+.cards:empty { display: none }
+.cards > li { align-content: start }
+.person { flex-wrap: nowrap; --gap: 0.75rem }
+.person > div { min-width: 0; overflow-wrap: anywhere }
+
 /* Replies */
 
 .words { font-family: var(--font-heading); font-size: 1.15rem; font-style: italic; color: var(--primary-text); overflow-wrap: anywhere }

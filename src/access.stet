@@ -5,7 +5,7 @@ import calls
 import server/backend { Staff }
 import server/private_rows
 import ./answer_log { AnswerLog }
-import ./state { Question, QuestionId, Resident, State }
+import ./state { Kinship, Question, QuestionId, Resident, State }
 
 // Everyone who lives here or once did, by id.
 pub fn residents(db: State, _staff: Staff) -> Map<Text, Resident> { db.residents.all().to_map() }
@@ -21,6 +21,13 @@ pub fn resident_living_here(db: State, staff: Staff, id: Str) -> Resident {
   }
 
   found
+}
+
+// By each relative's id.
+pub fn family(db: State, _staff: Staff, resident_id: Str) -> Map<Text, Kinship> {
+  var relatives = Map<Text, Kinship>()
+  for row in db.family.all().under(resident_id) { relatives[row.key().1] = row.value() }
+  relatives
 }
 
 pub fn answer_log(

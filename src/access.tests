@@ -51,7 +51,8 @@ fn set_up_users(name: Str) -> Customer {
     people: [user],
     staff: [copy admin, copy clerk],  // They may see every user's data.
     staff_only: [
-      "/_calls/answers/*", "/_calls/people/*", "/_calls/questions/*", "/_calls/residents/*",
+      "/_calls/answers/*", "/_calls/family/*", "/_calls/people/*", "/_calls/questions/*",
+      "/_calls/residents/*",
     ],
     refused: [
       (signed_out, "/_calls/account/me"),

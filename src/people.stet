@@ -92,6 +92,7 @@ pub fn check_same_side(member: members.Member, role: Role) {
 export mutation withdraw(staff: Staff, edit db: State, edit tx: Tx, id: Text) {
   members.withdraw_invitation(edit tx, id, members.as_staff(staff), database)
   db.names.remove(id)
+  for key in db.family.all_with_key(it => it.relative, id).keys() { db.family.remove(key) }
 }
 
 export mutation set_role(staff: Staff, edit _db: State, edit tx: Tx, id: Text, role: Role) {

@@ -40,11 +40,26 @@ pub data Question {
   is_retired: Bool = false,
 }
 
+pub type Relationship = Text
+  where not it.is_blank() and it.char_count() <= 40,
+    "Say how they're related, in up to 40 characters."
+
+pub data Kinship { relationship: Relationship }
+
+pub data KinshipIndexes { relative: store.Index<Text> }
+
+pub KinshipIndexes is store.Indexes<(Text, Text), Kinship> {
+  fn add_keys(edit self, key: (Text, Text), _kinship: Kinship) { @relative.add(key.1) }
+}
+
 pub type State {
   // By user id. Show these to others, and not email addresses.
   pub names: store.Table<Text, UserName> = store.Table(),
   pub residents: store.Table<Text, Resident> = store.Table(),  // by id
   pub questions: store.Table<QuestionId, Question> = store.Table(),
+
+  // By resident and relative.
+  pub family: store.Table<(Text, Text), Kinship, store.InMemory, KinshipIndexes> = store.Table(),
 
   // By resident and question. Each row's owner is the resident. No row is ever removed, so one
   // that's there means that an answer may have been seen.
@@ -74,7 +89,7 @@ pub State is saved_state.Stored {
   // is saved. Each `proved require` also shows that no mutation can break its rule.
   fn rules(before: State, after: State, edit tx: saved_state.Tx) {
     // A new table won't compile until it's listed here.
-    State { names, residents, questions, answers } = after
+    State { names, residents, questions, family, answers } = after
     is_staff = tx.role >= Role.carer.rank()
 
     only_own_name = names.all_changes(before.names, (member_id, _, _) => member_id == tx.user_id)
@@ -87,6 +102,7 @@ pub State is saved_state.Stored {
     tx.guard_rule("staff never become relatives", stays_staff)
 
     by_staff = residents.all_changes(before.residents, (_, _, _) => is_staff)
+      and family.all_changes(before.family, (_, _, _) => is_staff)
       and answers.all_changes(before.answers, (_, _, _) => is_staff)
     kept_by_staff = tx.keeps_rule("only staff change a resident's records", by_staff)
     proved require kept_by_staff

@@ -54,6 +54,9 @@ test "only staff change a resident's records" {
   renamed = Resident { profile: Profile { name: "Edie" } }
   expect is_allowed("cara", carer, db => db.residents.put("edith", renamed))
   expect not is_allowed("ann", relative, db => db.residents.put(each("edith", "new"), renamed))
+  niece = Kinship { relationship: "Niece" }
+  expect is_allowed("cara", carer, db => db.family.put(("edith", "bo"), niece))
+  expect not is_allowed("bo", relative, db => db.family.put(("edith", "bo"), niece))
   by_ann = Answer { ..tea, recorded_by: "ann" }
   expect not is_allowed("ann", relative, db => put_answers(edit db, [tea, by_ann]))
 }

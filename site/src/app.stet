@@ -4,6 +4,7 @@ import site
 import ./layout { Layout }
 import ./account_screen
 import ./details_screen
+import ./family_screen
 import ./home_screen
 import ./interview_screen
 import ./people_screen

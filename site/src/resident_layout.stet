@@ -7,6 +7,7 @@ import ./layout { Shell }
 
 table Tab | label: Str {
   ask     | "Ask"
+  family  | "Family"
   details | "Details"
 }
 

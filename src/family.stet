@@ -1,0 +1,87 @@
+// Which relatives belong to which resident. Staff decide that.
+import calls
+import server/backend { After, Staff, Tx }
+import server/members
+import server/password_reset
+import ./access
+import ./account
+import ./account { UserName }
+import ./account_mail
+import ./people
+import ./state { database, Kinship, Relationship, State }
+
+pub data FamilyMember {
+  key id: Text,
+  name: Text,
+  relationship: Text,
+  email: Text,
+  is_invited: Bool,
+  is_disabled: Bool,
+}
+
+export query list(staff: Staff, resident_id: Text) -> List<FamilyMember> {
+  (db, accounts) = (database.state(), database.members())
+  _ = access.resident(db, staff, resident_id)
+  var family = List<FamilyMember>()
+  for id, kinship in access.family(db, staff, resident_id) {
+    member = accounts.get(id) else continue  // Their invitation has just been withdrawn.
+    family.push(FamilyMember {
+      id,
+      name: account.name_of(db, id),
+      relationship: kinship.relationship,
+      email: member.name,
+      is_invited: member.invited,
+      is_disabled: member.disabled,
+    })
+  }
+
+  family
+}
+
+// A relative who has an account is added at once, under the name that they already have.
+pub type Welcome = mailed | added(name: Text)
+
+// Until a relative has chosen a password, inviting them again mails a new link.
+export mutation invite(
+  _: Staff,
+  resident_id: Text,
+  name: UserName,
+  email: Text,
+  relationship: Relationship,
+) -> After<Invitation, Welcome> {
+  account_mail.check_can_send()
+  After(Invitation { resident_id, name, email, relationship })
+}
+
+data Invitation { resident_id: Text, name: UserName, email: Text, relationship: Relationship }
+
+Invitation is backend.Change {
+  fn save(self, staff: Staff, edit db: State, edit tx: Tx) -> Welcome {
+    _ = access.resident_living_here(db, staff, @resident_id)
+    kinship = Kinship { relationship: @relationship }
+    if tx.members.by_name(@email) is some(known) {
+      people.check_same_side(known, :relative)
+      if known.disabled {
+        fail calls.invalid(
+          "That account is disabled. Let them sign in again on the People screen first."
+        )
+      }
+
+      if not known.invited {
+        db.family.put((@resident_id, known.id), kinship)
+        return :added(account.name_of(db, known.id))
+      }
+    }
+
+    member = password_reset.invite(edit tx, @email, members.as_staff(staff), database)
+    db.names.put(member.id, @name)
+    db.family.put((@resident_id, member.id), kinship)
+    :mailed
+  }
+}
+
+// Their guesses are kept, so that being added again doesn't let them guess a second time.
+export mutation remove(staff: Staff, edit db: State, resident_id: Text, relative_id: Text) {
+  _ = access.resident(db, staff, resident_id)
+  db.family.remove((resident_id, relative_id))
+}

@@ -1,0 +1,90 @@
+import test_tabs { css }
+import server/scenarios { TestClient, anonymous, checkpoint }
+import ./account { mailed_code, signed_in }
+import ./main { play }
+import ./people { id_of, invited }
+import ./reset
+import ./residents { admitted }
+
+with scenarios
+
+// Returns a relative who has accepted an invitation to this resident's family.
+pub fn related(
+  staff: TestClient,
+  resident_id: Str,
+  name: Str,
+  relationship: Str = "Niece",
+) -> TestClient {
+  since = checkpoint()
+  _ = staff.send(
+    Server.family.invite(resident_id, name, "{name.lower_ascii()}@example.com", relationship)
+  )
+  anonymous().send(Server.reset.set_password(mailed_code(name, since), "a-password"))
+  signed_in(name.lower_ascii())
+}
+
+test "a carer invites a relative, sends a new link, and removes them" with test_tabs {
+  play(() => {
+    (cara, _) = invited("cara", :carer)
+    tab = cara.open_tab("/residents/{admitted(cara, "Edith")}/family")
+    tab.click("Invite a relative")
+    tab.type("Their name", "Ann Marsh")
+    tab.type("Their email", "cara@example.com")
+    tab.type("Relationship", "Daughter")
+    tab.click("Invite")
+    expect tab.has_text(css("dialog"), "nobody can be both staff and a relative")
+
+    first = checkpoint()
+    tab.type("Their email", "ann@example.com")
+    tab.click("Invite")
+    expect tab.is_visible("Daughter · ann@example.com") and tab.is_visible("Invited")
+    (old_code, second) = (mailed_code("ann", first), checkpoint())
+    tab.click("Change Ann Marsh")
+    tab.click("Send the invitation again")
+    expect anonymous().send(Server.reset.set_password(old_code, "a-password")) fails _
+    anonymous().send(Server.reset.set_password(mailed_code("ann", second), "a-password"))
+
+    tab.click("Change Ann Marsh")
+    tab.click("Remove from the family")
+    tab.click("Remove")
+    expect tab.count(css(".cards li")) == 0
+  })
+}
+
+test "a relative of two residents has one account, and keeps its name" {
+  play(() => {
+    manager = signed_in("admin")
+    (edith, walter) = (admitted(manager, "Edith"), admitted(manager, "Walter"))
+    _ = related(manager, edith, "Ann", "Daughter")
+    again = Server.family.invite(walter, "Annie", "ANN@example.com", "Niece")
+    expect manager.send(again) == :added("Ann")
+    expect manager.send(Server.family.list(edith)).map(it => it.relationship) == ["Daughter"]
+    expect manager.send(Server.family.list(walter)).map(it => it.relationship) == ["Niece"]
+
+    manager.send(Server.people.set_disabled(id_of(manager, "ann"), true))
+    expect manager.send(again) fails e and e.message.contains("That account is disabled.")
+  })
+}
+
+test "withdrawing an invitation takes that relative out of the family" {
+  play(() => {
+    manager = signed_in("admin")
+    edith = admitted(manager, "Edith")
+    _ = manager.send(Server.family.invite(edith, "Ann", "ann@example.com", "Daughter"))
+    manager.send(Server.people.withdraw(id_of(manager, "ann")))
+    expect manager.send(Server.family.list(edith)).is_empty()
+  })
+}
+
+test "a relative can't see or change any family, even their own" {
+  play(() => {
+    manager = signed_in("admin")
+    edith = admitted(manager, "Edith")
+    ann = related(manager, edith, "Ann")
+    expect ann.send(Server.family.list(edith)) fails e and e.kind is :forbidden
+    expect ann.send(Server.family.invite(edith, "Me", "me@example.com", "Son")) fails e
+      and e.kind is :forbidden
+    expect ann.send(Server.family.remove(edith, id_of(manager, "ann"))) fails e
+      and e.kind is :forbidden
+  })
+}
