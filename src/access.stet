@@ -1,11 +1,20 @@
 // Who may see and do what. Queries and mutations get their rows from these functions, and don't
-// test the caller themselves. Only the server can make a `Staff`, so a function that takes one
-// can't be called for a relative.
+// test the caller themselves.
 import calls
-import server/backend { Staff }
+import server/backend { Staff, User }
 import server/private_rows
+import ../share/replies { Reply }
 import ./answer_log { AnswerLog }
-import ./state { Kinship, Question, QuestionId, Resident, State }
+import ./roles { Role }
+import ./state { Guess, Kinship, Profile, Question, QuestionId, Resident, State }
+
+// Everyone who is signed in may read a question.
+pub fn question(db: State, id: QuestionId) -> Question {
+  db.questions.get(id) else fail calls.not_found("There's no such question.")
+}
+
+// ## Staff
+// Only the server can make a `Staff`, so these can't be called for a relative.
 
 // Everyone who lives here or once did, by id.
 pub fn residents(db: State, _staff: Staff) -> Map<Text, Resident> { db.residents.all().to_map() }
@@ -40,7 +49,54 @@ pub fn answer_log(
   row.read(private_rows.read_as(resident_id)) else panic("a resident owns their answers")
 }
 
-// Everyone who is signed in may read a question.
-pub fn question(db: State, id: QuestionId) -> Question {
-  db.questions.get(id) else fail calls.not_found("There's no such question.")
+// ## Relatives
+
+// A caller who is in this resident's family. Only `relative` makes one.
+pub check Relative {
+  pub readonly id: Text,
+  pub readonly resident_id: Text,
+  pub readonly resident: Profile,
+}
+
+// Everyone who is refused gets the same words, so they can't tell who lives here.
+pub fn relative(db: State, user: User, resident_id: Str) -> Relative {
+  claim succeeds
+    == (user.role == Role.relative.rank()
+      and db.family.row((resident_id, user.id)) is not none
+      and db.residents.row(resident_id)?.has_left == false)
+  claim if succeeds { result.id == user.id and result.resident_id == resident_id }
+
+  is_family = user.role == Role.relative.rank() and db.family.has((resident_id, user.id))
+  if is_family and db.residents.get(resident_id) is some(found) and not found.has_left {
+    return Relative { id: user.id, resident_id, resident: found.profile }
+  }
+
+  fail calls.not_found("That form isn't open to you. If it should be, ask the home's staff.")
+}
+
+// The ids of the residents whose forms are open to this user.
+pub fn residents_of(db: State, user: User) -> List<Text> {
+  ids = db.family.all_with_key(it => it.relative, user.id).keys().map(key => key.0)
+  ids.filter(id => db.residents.get(id)?.has_left == false)
+}
+
+pub fn own_guess(db: State, caller: Relative, question_id: QuestionId) -> Guess? {
+  row = try db.guesses.get((caller.resident_id, caller.id, question_id))
+  row.read(private_rows.read_as(caller.id))
+}
+
+// A guess stays final if the answer is struck out, since the relative may have seen it.
+pub fn is_guess_final(db: State, caller: Relative, question_id: QuestionId) -> Bool {
+  db.guesses.has((caller.resident_id, caller.id, question_id))
+    and db.answers.has((caller.resident_id, question_id))
+}
+
+// This is the only way that an answer reaches a relative.
+pub fn revealed_answer(db: State, caller: Relative, question_id: QuestionId) -> Reply? {
+  claim if db.guesses.row((caller.resident_id, caller.id, question_id)) is none { result is none }
+
+  if not is_guess_final(db, caller, question_id) { return none }
+  row = try db.answers.get((caller.resident_id, question_id))
+  answer = try row.read(private_rows.read_as(caller.resident_id))?.current()
+  answer.for_family()
 }

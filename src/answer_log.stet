@@ -17,6 +17,13 @@ const ask_again_after = 2_160h
 
 pub fn Answer.is_due(self, now: Moment) -> Bool { now - @recorded_at >= ask_again_after }
 
+pub fn Answer.for_family(self) -> Reply {
+  claim result.choice == @reply.choice
+  claim if not @shares_words { result.words.is_empty() }
+
+  if @shares_words { @reply } else { Reply { choice: @reply.choice } }
+}
+
 // The latest answer that hasn't been struck out.
 pub fn AnswerLog.current(self) -> Answer? {
   claim (result is none) == (every entry in @entries { entry.struck_by is not none })

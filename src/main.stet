@@ -18,8 +18,13 @@ import ./questions
 import ./routes
 import ./state { database }
 
-// Only these functions can look inside a saved answer.
-claim never uses private_rows.read_as except [access.answer_log, state.State.rules]
+// Only these functions can look inside a saved answer or guess.
+claim never uses private_rows.read_as except [
+  access.answer_log,
+  access.own_guess,
+  access.revealed_answer,
+  state.State.rules,
+]
 
 fn main() {
   system.private_file_modes()  // so that this machine's other users can't read what it saves

@@ -5,6 +5,7 @@ import ./account
 import ./account_mail
 import ./answers
 import ./family
+import ./guesses
 import ./people
 import ./questions
 import ./reset
@@ -23,6 +24,7 @@ pub fn add(edit router: backend.Router) {
   account.add_routes(edit router)
   answers.add_routes(edit router)
   family.add_routes(edit router)
+  guesses.add_routes(edit router)
   people.add_routes(edit router)
   questions.add_routes(edit router)
   reset.add_routes(edit router)

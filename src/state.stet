@@ -5,6 +5,7 @@ import server/private_rows
 import server/private_rows { Private }
 import server/saved_state
 import server/store
+import ../share/replies { Reply }
 import ../share/topics { Topic }
 import ./answer_log { AnswerLog }
 import ./roles { Role }
@@ -52,6 +53,8 @@ pub KinshipIndexes is store.Indexes<(Text, Text), Kinship> {
   fn add_keys(edit self, key: (Text, Text), _kinship: Kinship) { @relative.add(key.1) }
 }
 
+pub data Guess { reply: Reply, given_at: Moment }
+
 pub type State {
   // By user id. Show these to others, and not email addresses.
   pub names: store.Table<Text, UserName> = store.Table(),
@@ -64,6 +67,9 @@ pub type State {
   // By resident and question. Each row's owner is the resident. No row is ever removed, so one
   // that's there means that an answer may have been seen.
   pub answers: store.Table<(Text, QuestionId), Private<AnswerLog>> = store.Table(),
+
+  // By resident, relative and question. Each row's owner is the relative.
+  pub guesses: store.Table<(Text, Text, QuestionId), Private<Guess>> = store.Table(),
 }
 
 pub State is store.Tables
@@ -89,7 +95,7 @@ pub State is saved_state.Stored {
   // is saved. Each `proved require` also shows that no mutation can break its rule.
   fn rules(before: State, after: State, edit tx: saved_state.Tx) {
     // A new table won't compile until it's listed here.
-    State { names, residents, questions, family, answers } = after
+    State { names, residents, questions, family, answers, guesses } = after
     is_staff = tx.role >= Role.carer.rank()
 
     only_own_name = names.all_changes(before.names, (member_id, _, _) => member_id == tx.user_id)
@@ -128,5 +134,28 @@ pub State is saved_state.Stored {
     })
 
     tx.guard_rule("an answer says who recorded it, and is never rewritten", is_history_kept)
+
+    by_own_relative = guesses.all_changes(before.guesses, (key, _, _) => {
+      (resident_id, relative_id, _) = key
+      relative_id == tx.user_id and before.family.has((resident_id, relative_id))
+    })
+
+    kept_by_own_relative = tx.keeps_rule(
+      "a relative changes only their own guesses, about their own resident",
+      by_own_relative,
+    )
+    proved require kept_by_own_relative
+
+    stays_final = guesses.all_changes(before.guesses, (key, old_guess, _) => {
+      (resident_id, _, question_id) = key
+      old_guess is none or not before.answers.has((resident_id, question_id))
+    })
+
+    kept_final = tx.keeps_rule("a guess is final once the resident has answered", stays_final)
+    proved require kept_final
+
+    answers_stay = answers.all_changes(before.answers, (_, _, row) => row is not none)
+    kept_answers = tx.keeps_rule("an answered question never becomes unanswered", answers_stay)
+    proved require kept_answers
   }
 }

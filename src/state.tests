@@ -1,7 +1,6 @@
 // These tests break each rule in `State.rules` on purpose. The mutations never do, so nothing else
 // would notice if a rule were weakened or removed.
 
-import ../share/replies { Reply }
 import ./answer_log { Answer }
 
 const relative = Role.relative.rank()
@@ -22,13 +21,25 @@ const tea = Answer {
   recorded_at: Moment.epoch(),
 }
 
-// Edith has answered the first question.
+// Edith has answered the first question and not the second. Her niece Ann has guessed both, and her
+// niece Cy neither.
 fn sample_state() -> State {
   var sample = State {}
   sample.residents.insert("edith", Resident { profile: Profile { name: "Edith" } })
   sample.questions.insert(1, drink)
+  sample.questions.insert(2, drink)
   put_answers(edit sample, [tea])
+  for id in ["ann", "cy"] {
+    sample.family.insert(("edith", id), Kinship { relationship: "Niece" })
+  }
+
+  for question_id in [1, 2] { put_guess(edit sample, "ann", question_id, "Coffee") }
   sample
+}
+
+fn put_guess(edit db: State, relative_id: Str, question_id: Int, choice: Text) {
+  guess = Guess { reply: Reply { choice }, given_at: Moment.epoch() }
+  db.guesses.put(("edith", relative_id, question_id), Private(relative_id, guess))
 }
 
 fn put_answers(edit db: State, entries: List<Answer>) {
@@ -62,7 +73,7 @@ test "only staff change a resident's records" {
 }
 
 test "only a manager changes the questions" {
-  (id, retired) = (each(1, 2), Question { ..drink, is_retired: true })
+  (id, retired) = (each(1, 3), Question { ..drink, is_retired: true })
   expect is_allowed("mo", manager, db => db.questions.put(id, retired))
   expect not is_allowed("cara", carer, db => db.questions.put(id, retired))
 }
@@ -98,4 +109,19 @@ test "staff never become relatives" {
   members.set_role(edit tx, cara.id, role, members.allowed_by_app(), database)
   saved_state.run_rules(before, copy before, edit tx)
   expect (tx.broken_rule is none) == (role == carer)
+}
+
+test "a relative changes only their own guesses, about their own resident" {
+  expect is_allowed("cy", relative, db => put_guess(edit db, "cy", 2, "Tea"))
+  expect not is_allowed("bo", relative, db => put_guess(edit db, "bo", 2, "Tea"))
+  expect not is_allowed("cy", relative, db => put_guess(edit db, "ann", 2, "Tea"))
+  expect not is_allowed("mo", manager, db => put_guess(edit db, "ann", 2, "Tea"))
+  expect not is_allowed("mo", manager, db => db.guesses.remove(("edith", "ann", 2)))
+}
+
+test "a guess is final once the resident has answered" {
+  expect is_allowed("cy", relative, db => put_guess(edit db, "cy", 1, "Tea"))
+  expect is_allowed("ann", relative, db => put_guess(edit db, "ann", 2, "Tea"))
+  expect not is_allowed("ann", relative, db => put_guess(edit db, "ann", 1, "Tea"))
+  expect not is_allowed("ann", relative, db => db.guesses.remove(("edith", "ann", 1)))
 }

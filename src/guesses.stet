@@ -1,0 +1,76 @@
+// A relative's form, on which they answer as they think their resident would.
+import calls { Seen }
+import server/backend { Tx, User }
+import server/private_rows { Private }
+import ../share/replies { Reply }
+import ./access
+import ./access { Relative }
+import ./questions
+import ./questions { ShownQuestion }
+import ./residents
+import ./state { Guess, QuestionId, State }
+
+// Until there's a guess, nothing here depends on the resident's answer.
+pub data FormLine { question: ShownQuestion, guess: Reply?, answer: Reply?, is_final: Bool }
+
+pub data Form { key resident_id: Text, name: Text, short_name: Text, lines: List<FormLine> }
+
+export query form(user: User, db: State, resident_id: Text) -> Form {
+  form_for(db, access.relative(db, user, resident_id))
+}
+
+export query my_forms(user: User, db: State) -> List<Form> {
+  access.residents_of(db, user).map(id => form_for(db, access.relative(db, user, id)))
+}
+
+fn form_for(db: State, relative: Relative) -> Form {
+  Form {
+    resident_id: relative.resident_id,
+    name: relative.resident.name,
+    short_name: residents.short_name(relative.resident),
+    lines: questions.asked(db).map(question => FormLine {
+      question,
+      guess: access.own_guess(db, relative, question.id)?.reply,
+      answer: access.revealed_answer(db, relative, question.id),
+      is_final: access.is_guess_final(db, relative, question.id),
+    }),
+  }
+}
+
+export mutation give(
+  user: User,
+  edit db: State,
+  edit tx: Tx,
+  resident_id: Text,
+  question_id: QuestionId,
+  seen_guess: Seen<Reply?>,
+  reply: Reply,
+) {
+  check_may_change(db, access.relative(db, user, resident_id), question_id, seen_guess)
+  questions.check_reply(db, question_id, reply)
+  guess = Guess { reply, given_at: tx.now }
+  db.guesses.put((resident_id, user.id, question_id), Private(user.id, guess))
+}
+
+export mutation take_back(
+  user: User,
+  edit db: State,
+  resident_id: Text,
+  question_id: QuestionId,
+  seen_guess: Seen<Reply?>,
+) {
+  check_may_change(db, access.relative(db, user, resident_id), question_id, seen_guess)
+  db.guesses.remove((resident_id, user.id, question_id))
+}
+
+fn check_may_change(db: State, relative: Relative, id: QuestionId, seen_guess: Seen<Reply?>) {
+  if access.is_guess_final(db, relative, id) {
+    name = residents.short_name(relative.resident)
+    fail calls.invalid("{name} has answered this question, so your guess can't be changed now.")
+  }
+
+  seen_guess.check_unchanged(
+    access.own_guess(db, relative, id)?.reply,
+    "You've changed this guess somewhere else. Have another look, and try again.",
+  )
+}

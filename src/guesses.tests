@@ -1,0 +1,157 @@
+import tasks
+import server/scenarios { TestClient, anonymous }
+import ./account { signed_in }
+import ./answers { record_answer, strike_answer }
+import ./family { related }
+import ./main { play }
+import ./people { id_of }
+import ./questions { first_drink, waking }
+import ./residents { admitted }
+
+with scenarios
+
+pub fn form_line(relative: TestClient, resident_id: Str, question_id: Int) -> FormLine {
+  lines = relative.send(Server.guesses.form(resident_id)).lines
+  lines.first_where(it => it.question.id == question_id) else panic("it isn't being asked")
+}
+
+// Gives a guess, as a relative would from a screen that's up to date.
+pub fn give_guess(
+  relative: TestClient,
+  resident_id: Str,
+  question_id: Int,
+  choice: Text?,
+  words: Str = "",
+) {
+  seen = Seen.of(form_line(relative, resident_id, question_id).guess)
+  relative.send(Server.guesses.give(resident_id, question_id, seen, Reply { choice, words }))
+}
+
+fn take_back_guess(relative: TestClient, resident_id: Str, question_id: Int) {
+  seen = Seen.of(form_line(relative, resident_id, question_id).guess)
+  relative.send(Server.guesses.take_back(resident_id, question_id, seen))
+}
+
+// Returns a manager, Edith's id, and her relative Ann.
+pub fn edith_and_ann() -> (TestClient, Text, TestClient) {
+  manager = signed_in("admin")
+  edith = admitted(manager, "Edith Marsh")
+  ann = related(manager, edith, "Ann")
+  (manager, edith, ann)
+}
+
+test "a guess reveals that one answer, to that one relative" {
+  play(() => {
+    (manager, edith, ann) = edith_and_ann()
+    bo = related(manager, edith, "Bo")
+    record_answer(manager, edith, first_drink, "Tea")
+    record_answer(manager, edith, waking, "After 9")
+    expect form_line(ann, edith, first_drink).answer is none
+
+    give_guess(ann, edith, first_drink, "Coffee")
+    expect form_line(ann, edith, first_drink).answer == Reply { choice: "Tea" }
+    expect form_line(ann, edith, waking).answer is none
+    expect form_line(bo, edith, first_drink).answer is none
+  })
+}
+
+test "family read a resident's words only if the resident agreed" {
+  play(() => {
+    (manager, edith, ann) = edith_and_ann()
+    give_guess(ann, edith, first_drink, "Tea")
+    for shares_words in [true, false] {
+      record_answer(manager, edith, first_drink, "Tea", "Not how Ann makes it.", shares_words)
+      expect form_line(ann, edith, first_drink).answer?.words
+        == if shares_words { "Not how Ann makes it." } else { "" }
+    }
+  })
+}
+
+test "a guess can be changed or taken back until the resident answers" {
+  play(() => {
+    (_, edith, ann) = edith_and_ann()
+    give_guess(ann, edith, first_drink, "Coffee")
+    give_guess(ann, edith, first_drink, "Juice")
+    expect form_line(ann, edith, first_drink).guess?.choice == "Juice"
+    expect ann.send(Server.guesses.take_back(edith, first_drink, Seen.of(none))) fails e
+      and e.code == "changed_elsewhere"
+    take_back_guess(ann, edith, first_drink)
+    expect form_line(ann, edith, first_drink).guess is none
+    expect give_guess(ann, edith, first_drink, "Gin") fails e and e.field == "choice"
+  })
+}
+
+type Trick = nothing | strike_out | rejoin | restore_question
+
+test "no trick lets a relative guess again once they've seen the answer" {
+  play(() => {
+    (manager, edith, ann) = edith_and_ann()
+    give_guess(ann, edith, first_drink, "Coffee")
+    record_answer(manager, edith, first_drink, "Tea")
+    match each(Trick.all) {
+      :nothing => {}
+      :strike_out => strike_answer(manager, edith, first_drink)
+      :rejoin => {
+        manager.send(Server.family.remove(edith, id_of(manager, "ann")))
+        _ = manager.send(Server.family.invite(edith, "Ann", "ann@example.com", "Niece"))
+      }
+      :restore_question => {
+        for is_retired in [true, false] {
+          manager.send(Server.questions.set_retired(first_drink, is_retired))
+        }
+      }
+    }
+
+    expect give_guess(ann, edith, first_drink, "Tea") fails e
+      and e.message == "Edith has answered this question, so your guess can't be changed now."
+    expect take_back_guess(ann, edith, first_drink) fails e and e.kind is :invalid
+    expect form_line(ann, edith, first_drink).guess?.choice == "Coffee"
+  })
+}
+
+test "of four guesses sent at once at an answered question, one counts" {
+  play(() => {
+    simulate(only: [], () => {
+      (manager, edith, ann) = edith_and_ann()
+      record_answer(manager, edith, first_drink, "Tea")
+      drinks: [Text] = ["Tea", "Coffee", "Juice", "Water"]
+      replies = tasks.map_index(drinks.size, i => {
+        ann.post_call(Server.guesses.give(edith, first_drink, Seen.of(none), Reply {
+          choice: drinks[i],
+        }))
+      })
+
+      expect replies.count(reply => reply.status() == 200) == 1
+    })
+  })
+}
+
+type Outsider = other_family | removed | after_leaving | staff
+
+test "nobody but a resident's present family reaches their form" {
+  play(() => {
+    (manager, edith, ann) = edith_and_ann()
+    give_guess(ann, edith, waking, "After 9")
+    outsider = match each(Outsider.all) {
+      :other_family => related(manager, admitted(manager, "Walter"), "Bo")
+      :staff => manager
+      :removed => {
+        manager.send(Server.family.remove(edith, id_of(manager, "ann")))
+        ann
+      }
+      :after_leaving => {
+        manager.send(Server.residents.set_has_left(edith, true))
+        ann
+      }
+    }
+
+    (tea, late) = (Reply { choice: "Tea" }, Reply { choice: "After 9" })
+    expect outsider.send(Server.guesses.my_forms()).all(it => it.resident_id != edith)
+    expect outsider.send(Server.guesses.form(edith)) fails e and e.kind is :not_found
+    expect outsider.send(Server.guesses.give(edith, first_drink, Seen.of(none), tea)) fails e
+      and e.kind is :not_found
+    expect outsider.send(Server.guesses.take_back(edith, waking, Seen.of(some(late)))) fails e
+      and e.kind is :not_found
+    expect anonymous().send(Server.guesses.form(edith)) fails e and e.kind is :signed_out
+  })
+}
