@@ -1,64 +1,139 @@
+import calls { Seen }
 import server/access_test { Customer }
-import server/scenarios { anonymous }
+import server/scenarios { TestClient, anonymous }
 import server/two_worlds
 import ./account { joined, signed_in }
+import ./answers { record_answer }
+import ./family { related }
+import ./guesses { edith_and_ann, give_guess }
 import ./main { play }
-import ./people { invited }
+import ./people { id_of, invited }
+import ./questions { first_drink, waking }
+import ./residents { admitted }
 
-// This fails if a user can see or change what's another's, or use what's only for staff. It finds
-// each export by itself.
-test "each route keeps users apart" with scenarios {
+// This fails if one family can see or change what's another's, or use what's only for staff. It
+// finds each export by itself.
+test "each route keeps families apart" with scenarios {
   set_time_limit(5m)
-  access_test.run(play, set_up_users, [
+  access_test.run(play, set_up_family, [
     :shared("/_calls/account/join"),
     :shared("/_calls/reset/*"),
   ])
 }
 
-// The test above lets a `:shared` route send anything. This one plays a scene twice, changing only
-// a secret, and fails if any route then sends an outsider something different.
-test "only staff can tell what a member's email address is" with scenarios {
+// Each role is refused everything but its exceptions, so a route that's added later is covered too.
+const not_for_relatives = """
+  /_calls/* except /_calls/guesses/* /_calls/account/* /_calls/reset/* /_calls/live /_calls/session
+  /_calls/sign_out
+  """
+
+const not_for_carers = """
+  /_calls/people/* /_calls/questions/* except /_calls/people/list /_calls/people/invite
+  /_calls/people/withdraw /_calls/people/set_disabled /_calls/questions/list
+  """
+
+const only_for_staff: List<Text> = [
+  "/_calls/answers/*",
+  "/_calls/family/*",
+  "/_calls/people/*",
+  "/_calls/questions/*",
+  "/_calls/residents/*",
+]
+
+// This is called for each of two families, on one server.
+fn set_up_family(name: Str) -> Customer {
+  (signed_out, manager) = (joined("old-{name}"), signed_in("admin"))
+  expect signed_out.post("/_calls/sign_out", "").status() == 204
+  ((carer, carer_id), (leaver, leaver_id)) =
+    (invited("carer-{name}", :carer), invited("left-{name}", :carer))
+  for role in [Role.manager, Role.carer] { manager.send(Server.people.set_role(carer_id, role)) }
+
+  resident = admitted(manager, "Grandma {name}")
+  (relative, cousin) =
+    (related(manager, resident, name), related(manager, resident, "cousin-{name}"))
+  record_answer(manager, resident, first_drink, "Coffee")
+  record_answer(manager, resident, first_drink, "Tea", "Said by {name}", shares_words: true)
+  give_guess(relative, resident, first_drink, "Tea", "Guessed by {name}")
+  give_guess(relative, resident, waking, "After 9")
+  relative.send(Server.guesses.take_back(resident, waking, Seen.of(some(Reply {
+    choice: "After 9",
+  }))))
+
+  removal = Server.family.remove(resident, id_of(manager, "cousin-{name}"))
+  Customer {
+    people: [copy relative],
+    staff: [copy manager, copy carer],
+    staff_only: only_for_staff,
+    refused: [
+      (signed_out, "/_calls/account/me"),
+      (relative, not_for_relatives),
+      (carer, not_for_carers),
+    ],
+    leavers: [
+      (leaver, manager.new_call(Server.people.set_disabled(leaver_id, true))),
+      (cousin, manager.new_call(removal)),
+    ],
+  }
+}
+
+// ## Secrets
+// Each of these plays a scene twice, changing only a secret, and fails if any route then sends an
+// outsider something different.
+
+const tea = Reply { choice: "Tea" }
+const gin = Reply { choice: "Gin" }
+const late = Reply { choice: "After 9" }
+
+// The test can't make up these calls' arguments, so each outsider sends them in the scene.
+fn try_writes(outsiders: [TestClient], id: Str) {
+  for outsider in outsiders {
+    _ = outsider.post_call(Server.answers.record(id, first_drink, Seen.of(0), tea, false))
+    _ = outsider.post_call(Server.answers.strike_out(id, first_drink, Seen.of(1)))
+    _ = outsider.post_call(Server.questions.add(:meals, "Salt", "Any salt?", "Yes\nNo"))
+    _ = outsider.post_call(Server.guesses.take_back(id, first_drink, Seen.of(none)))
+    _ = outsider.post_call(Server.guesses.give(id, first_drink, Seen.of(none), gin))
+    _ = outsider.post_call(Server.guesses.give(id, waking, Seen.of(none), late))
+    _ = outsider.post_call(Server.guesses.take_back(id, waking, Seen.of(some(late))))
+  }
+}
+
+test "until they guess, a relative can't even tell that there's an answer" with scenarios {
   set_time_limit(5m)
   two_worlds.run(play, worlds => {
-    (admin, (bo, _)) = (signed_in("admin"), invited("bo"))
-    _ = worlds.secretly_either(
-      owner: admin,
-      outsiders: [bo, anonymous()],
-      () => admin.post_call(Server.people.invite("Ann", "ann@example.com", :relative)),
-      () => admin.post_call(Server.people.invite("Ann", "amy@example.com", :relative)),
+    (manager, edith, ann) = edith_and_ann()
+    answering = Server.answers.record(edith, first_drink, Seen.of(0), tea, true)
+    _ = worlds.secretly(
+      owner: manager,
+      outsiders: [ann, anonymous()],
+      () => manager.post_call(answering),
     )
+    try_writes([ann, anonymous()], edith)
   })
 }
 
-// List what a lower role may use after `except`, so that a route that's added later is refused too.
-const only_for_admins = """
-  /_calls/people/* except /_calls/people/list /_calls/people/invite /_calls/people/withdraw
-  /_calls/people/set_disabled
-  """
+test "a relative can't tell what another has guessed" with scenarios {
+  set_time_limit(5m)
+  two_worlds.run(play, worlds => {
+    (manager, edith, ann) = edith_and_ann()
+    bo = related(manager, edith, "Bo")
+    record_answer(manager, edith, first_drink, "Tea")
+    give_guess(ann, edith, first_drink, "Coffee")
+    guessing = Server.guesses.give(edith, first_drink, Seen.of(none), tea)
+    _ = worlds.secretly(owner: bo, outsiders: [ann, anonymous()], () => bo.post_call(guessing))
+    try_writes([ann, anonymous()], edith)
+  })
+}
 
-const questions_for_managers = """
-  /_calls/questions/* except /_calls/questions/list
-  """
-
-// This is called for each of two users, on one server. If the test can't make an export work, it
-// prints a line to add here, and a release waits for that.
-fn set_up_users(name: Str) -> Customer {
-  (user, signed_out, admin) = (joined(name), joined("old-{name}"), signed_in("admin"))
-  expect signed_out.post("/_calls/sign_out", "").status() == 204
-  ((clerk, _), (leaver, leaver_id)) =
-    (invited("clerk-{name}", :carer), invited("left-{name}", :carer))
-  Customer {
-    people: [user],
-    staff: [copy admin, copy clerk],  // They may see every user's data.
-    staff_only: [
-      "/_calls/answers/*", "/_calls/family/*", "/_calls/people/*", "/_calls/questions/*",
-      "/_calls/residents/*",
-    ],
-    refused: [
-      (signed_out, "/_calls/account/me"),
-      (copy clerk, only_for_admins),
-      (clerk, questions_for_managers),
-    ],
-    leavers: [(leaver, admin.new_call(Server.people.set_disabled(leaver_id, true)))],
-  }
+test "only staff can tell what someone's email address is" with scenarios {
+  set_time_limit(5m)
+  two_worlds.run(play, worlds => {
+    (manager, edith, ann) = edith_and_ann()
+    _ = worlds.secretly_either(
+      owner: manager,
+      outsiders: [ann, anonymous()],
+      () => manager.post_call(Server.family.invite(edith, "Bo", "bo@example.com", "Son")),
+      () => manager.post_call(Server.family.invite(edith, "Bo", "bob@example.com", "Son")),
+    )
+    try_writes([ann, anonymous()], edith)
+  })
 }

@@ -16,6 +16,7 @@ import ./access
 import ./people
 import ./questions
 import ./routes
+import ./secrecy  // so that its claims are proved
 import ./state { database }
 
 // Only these functions can look inside a saved answer or guess.
