@@ -12,6 +12,7 @@
 
 .roomy { --gap: 1.5rem }
 .roomy > * { --gap: 1rem }
+.tight { --gap: 0.35rem }
 .columns.start { align-items: start }
 .aside { align-content: start; justify-items: start; align-items: start }
 
@@ -55,6 +56,35 @@ header.resident .avatar { width: 3.5rem; height: 3.5rem; font-size: 1.25rem }
 .index a[aria-current] { font-weight: 600 }
 
 .struck b, .struck .words { text-decoration: line-through; color: var(--muted-foreground) }
+
+/* Scores */
+
+.figure { display: grid; gap: 0.4rem }
+.figure b { font-family: var(--font-heading); font-size: 1.5rem }
+.figure progress { width: 100% }
+
+.pips { display: flex; flex-wrap: wrap; gap: 0.3rem }
+.pips span { width: 0.9rem; height: 0.9rem; border: 2px solid var(--input); border-radius: 50% }
+.pips .hit { border-color: var(--success); background: var(--success) }
+
+/* A relative's form */
+
+.guessing { display: grid; gap: 2rem; align-items: start }
+@media (min-width: 50rem) {
+  .guessing { grid-template-columns: minmax(0, 1fr) 19rem }
+  .guessing > aside { order: 1; position: sticky; top: 4.5rem }
+}
+
+.guessing section { --gap: 0.6rem }
+.open { border-color: var(--primary); box-shadow: 0 0 0 3px color-mix(in oklab, var(--primary) 15%, transparent) }
+.closed { display: flex; align-items: center; gap: 1rem; padding-block: 0.85rem; overflow-wrap: anywhere }
+.closed > div { flex: 1 }
+.closed > button { flex: none }
+.closed h3 { font-family: var(--font-heading); font-size: 1.15rem; font-weight: normal }
+
+.reveal { padding: 0.5rem 0.75rem; border-radius: 0.5rem; background: var(--muted) }
+.reveal.hit { background: color-mix(in oklab, var(--success) 12%, var(--card)) }
+.reveal .row { --gap: 0.4rem; flex-wrap: nowrap }
 
 /* Signing in */
 

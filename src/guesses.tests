@@ -1,11 +1,12 @@
 import tasks
-import server/scenarios { TestClient, anonymous }
+import test_tabs { css }
+import server/scenarios { TestClient, anonymous, becomes_true, wait }
 import ./account { signed_in }
 import ./answers { record_answer, strike_answer }
 import ./family { related }
 import ./main { play }
 import ./people { id_of }
-import ./questions { first_drink, waking }
+import ./questions { breakfast, first_drink, music, waking }
 import ./residents { admitted }
 
 with scenarios
@@ -153,5 +154,89 @@ test "nobody but a resident's present family reaches their form" {
     expect outsider.send(Server.guesses.take_back(edith, waking, Seen.of(some(late)))) fails e
       and e.kind is :not_found
     expect anonymous().send(Server.guesses.form(edith)) fails e and e.kind is :signed_out
+  })
+}
+
+// ## Through the page
+
+test "a relative works down the form, and sees each answer only after guessing" with test_tabs {
+  play(() => {
+    (manager, edith, ann) = edith_and_ann()
+    record_answer(manager, edith, waking, "After 9", "Let me lie in.", shares_words: true)
+    record_answer(manager, edith, first_drink, "Tea", "Two sugars.")
+    record_answer(manager, edith, music, "Hymns")
+    tab = ann.open_tab("/")
+    tab.click("Open Edith's form")
+    expect tab.count(css(".reveal")) == 0 and tab.texts(css(".figure p")) == ["0 of 18 guessed"]
+
+    for choice in ["After 9", "Coffee", "Toast"] {
+      tab.click(choice)
+      tab.click("Save my guess")
+    }
+
+    expect tab.texts(css(".reveal p"))
+      == ["Edith said the same.", "“Let me lie in.”", "Edith said Tea"]
+    expect tab.texts(css(".figure p")) == ["3 of 18 guessed", "1 of 2 matched their own answers"]
+    expect tab.count(css(".pips span")) == 2 and tab.count(css(".pips .hit")) == 1
+    expect not tab.is_visible("Change Waking")
+      and tab.is_visible("We don't have Edith's own answer yet.")
+
+    tab.click("Change Breakfast")
+    expect tab.is_checked("Toast")
+    tab.click("Porridge")
+    tab.type("Anything to add?", "With salt")
+    tab.click("Save my guess")
+    expect tab.texts(css(".guessed"))[2] == "You guessed Porridge · With salt"
+    tab.click("Change Breakfast")
+    tab.click("Take back")
+    tab.click("I don't know")
+    expect tab.texts(css("legend")) == ["Who do you like to eat with?"]
+    expect tab.is_visible("2 of 18 guessed")
+  })
+}
+
+test "a relative who changes a guess just as the resident answers is told why it's too late"
+    with test_tabs {
+  play(() => {
+    (manager, edith, ann) = edith_and_ann()
+    give_guess(ann, edith, breakfast, "Toast")
+    tab = ann.open_tab("/forms/{edith}")
+    tab.click("Change Breakfast")
+    tab.click("Porridge")
+    tab.set_network(:late_request(2s))
+    tab.click("Save my guess")
+    record_answer(manager, edith, breakfast, "Porridge")
+    wait(10s)
+    expect tab.has_text(
+      css("body"),
+      "Edith has answered this question, so your guess can't be changed now.",
+    )
+    expect tab.is_visible("You guessed Toast") and tab.is_visible("Edith said Porridge")
+  })
+}
+
+test "a first guess whose reply is lost isn't mistaken for a second try" with test_tabs {
+  play(() => {
+    (manager, edith, ann) = edith_and_ann()
+    record_answer(manager, edith, waking, "After 9")
+    tab = ann.open_tab("/forms/{edith}")
+    tab.click("After 9")
+    tab.set_network(each(:lost_request(1), :lost_reply(1), :repeat(5s)))
+    tab.click("Save my guess")
+    wait(45s)
+    expect tab.is_visible("Edith said the same.")
+      and not tab.has_text(css("body"), "can't be changed")
+    expect tab.texts(css("legend")) == ["What would you like to drink first thing?"]
+  })
+}
+
+test "a relative who is removed loses the form that they have open" with test_tabs {
+  play(() => {
+    (manager, edith, ann) = edith_and_ann()
+    tab = ann.open_tab("/forms/{edith}")
+    manager.send(Server.family.remove(edith, id_of(manager, "ann")))
+    expect becomes_true(15s, () => tab.has_text(css("body"), "That form isn't open to you."))
+    tab.visit("/")
+    expect tab.has_text(css("main"), "No form is open to you at the moment.")
   })
 }

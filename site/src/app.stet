@@ -5,6 +5,7 @@ import ./layout { Layout }
 import ./account_screen
 import ./details_screen
 import ./family_screen
+import ./form_screen
 import ./home_screen
 import ./interview_screen
 import ./people_screen

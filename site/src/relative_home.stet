@@ -1,0 +1,34 @@
+// A relative's first screen, which has a card for each of their residents.
+import avatar { Avatar }
+import ../../src/guesses { Form }
+import ./form_screen { Progress }
+
+pub view RelativeHome() {
+  live forms = Server.guesses.my_forms()
+
+  <title>"Your family"</title>
+  <hgroup>
+    <h1>"You know them best"</h1>
+    <p>
+      "We always ask residents themselves first. When they can't tell us, we turn to the relative whose guesses have come closest."
+    </p>
+  </hgroup>
+  if @forms is some(forms) {
+    if forms.is_empty() {
+      <p class="empty">
+        "No form is open to you at the moment. The home's staff can add you to one."
+      </p>
+    }
+    <ul class="cards">
+      for form in forms { <FormCard form={form}/> }
+    </ul>
+  }
+}
+
+view FormCard(form: Form) {
+  <li class="card stack">
+    <div class="row person"><Avatar name={form.name}/><h2>{form.name}</h2></div>
+    <Progress lines={form.lines}/>
+    <a class="button primary" href="/forms/{form.resident_id}">"Open {form.short_name}'s form"</a>
+  </li>
+}
