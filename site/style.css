@@ -6,6 +6,7 @@
   --font-heading: "Iowan Old Style", "Palatino Linotype", Palatino, Georgia, "Liberation Serif", serif;
   --font-size: 16px;
   --radius: 0.75rem;
+  --guess: light-dark(#c98a1b, #d9a441);
 }
 
 .brand { font-family: var(--font-heading); font-size: 1.2rem }
@@ -16,7 +17,10 @@
 .columns.start { align-items: start }
 .aside { align-content: start; justify-items: start; align-items: start }
 
-.topic { display: flex; align-items: center; gap: 0.5rem; font-size: 1.35rem }
+h2 { font-family: var(--font-heading); font-size: 1.35rem }
+main section { border-top: 0; padding-top: 0 }
+
+.topic { display: flex; align-items: center; gap: 0.5rem }
 .topic svg { color: var(--primary-text) }
 
 header.resident { justify-content: start; flex-wrap: nowrap; align-items: center; gap: 1rem }
@@ -37,6 +41,7 @@ header.resident .avatar { width: 3.5rem; height: 3.5rem; font-size: 1.25rem }
 .tiles { display: grid; grid-template-columns: repeat(auto-fill, minmax(var(--tile-width, 11.5rem), 1fr)); gap: 0.5rem; padding: 0; border: 0 }
 .tiles legend { margin-bottom: 0.75rem; padding: 0; font-family: var(--font-heading); font-size: 1.3rem; line-height: 1.25 }
 .tiles label { align-items: center; padding: 0.7em 0.9em; border: 1px solid var(--border); border-radius: var(--radius); cursor: pointer }
+.tiles input { margin-block: 0 }
 .tiles label:hover { border-color: var(--primary) }
 .tiles label:has(:checked) { border-color: var(--primary); background: color-mix(in oklab, var(--primary) 12%, var(--card)) }
 
@@ -57,6 +62,47 @@ header.resident .avatar { width: 3.5rem; height: 3.5rem; font-size: 1.25rem }
 
 .struck b, .struck .words { text-decoration: line-through; color: var(--muted-foreground) }
 
+/* The sheet */
+
+.summary { display: flex; align-items: center; gap: 1.5rem }
+.summary > div { flex: 1 }
+.summary > button { flex: none }
+
+.is-own { --swatch: var(--primary) }
+.is-guess { --swatch: var(--guess) }
+.tally { display: flex; gap: 2px; print-color-adjust: exact }
+.tally span { flex: 1; height: 0.6rem; border-radius: 2px; background: var(--swatch, var(--border)) }
+.legend { column-gap: 1.25rem; row-gap: 0.1rem }
+.legend span::before { content: ""; display: inline-block; width: 0.65rem; height: 0.65rem; margin-inline-end: 0.4rem; border-radius: 2px; background: var(--swatch, var(--border)); print-color-adjust: exact }
+
+.sheet dl { display: block; margin-top: 0.5rem }
+.line { display: grid; grid-template-columns: 11rem minmax(0, 1fr) auto; gap: 0.35rem 1rem; align-items: baseline; padding-block: 0.7rem; border-top: 1px solid var(--border); break-inside: avoid; overflow-wrap: anywhere }
+.line dt { color: var(--muted-foreground) }
+.line dd { margin: 0 }
+.line .row { --gap: 0.5rem }
+@media screen and (max-width: 40rem) {
+  .line { grid-template-columns: minmax(0, 1fr) auto }
+  .line dt + dd { grid-area: 2 / 1 / auto / -1 }
+}
+
+.own, .guess { display: grid; gap: 0.15rem; align-content: start }
+:is(.own, .guess, .reveal, .figure) > p { margin: 0 }
+.own b { font-family: var(--font-heading); font-size: 1.3rem }
+.opinions { display: flex; flex-wrap: wrap; gap: 0.5rem }
+.guess { flex: 0 1 24rem; padding: 0.5rem 0.75rem; border: 1.5px dashed var(--guess); border-radius: 0.6rem; background: color-mix(in oklab, var(--guess) 8%, var(--card)) }
+.guess .source { color: var(--muted-foreground) }
+.guess .note { font-size: 0.9rem }
+.disagree { display: flex; align-items: center; gap: 0.4rem; margin-bottom: 0.4rem; font-size: 0.9rem; font-weight: 600 }
+
+.paper-only { display: none }
+@media print {
+  :root { --font-size: 12px }
+  .paper-only { display: inline }
+  .screen-only, [role=tablist], .shell > header { display: none }
+  .line { padding-block: 0.35rem }
+  .sheet h2 { break-after: avoid }
+}
+
 /* Scores */
 
 .figure { display: grid; gap: 0.4rem }
@@ -76,7 +122,7 @@ header.resident .avatar { width: 3.5rem; height: 3.5rem; font-size: 1.25rem }
 }
 
 .guessing section { --gap: 0.6rem }
-.open { border-color: var(--primary); box-shadow: 0 0 0 3px color-mix(in oklab, var(--primary) 15%, transparent) }
+.open { max-width: none; margin-block: 0; border-color: var(--primary); box-shadow: 0 0 0 3px color-mix(in oklab, var(--primary) 15%, transparent) }
 .closed { display: flex; align-items: center; gap: 1rem; padding-block: 0.85rem; overflow-wrap: anywhere }
 .closed > div { flex: 1 }
 .closed > button { flex: none }

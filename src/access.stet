@@ -49,6 +49,17 @@ pub fn answer_log(
   row.read(private_rows.read_as(resident_id)) else panic("a resident owns their answers")
 }
 
+pub fn guess(
+  db: State,
+  _staff: Staff,
+  resident_id: Str,
+  relative_id: Str,
+  question_id: QuestionId,
+) -> Guess? {
+  row = try db.guesses.get((resident_id, relative_id, question_id))
+  row.read(private_rows.read_as(relative_id))
+}
+
 // ## Relatives
 
 // A caller who is in this resident's family. Only `relative` makes one.

@@ -13,7 +13,6 @@ import server/http
 import server/private_rows
 import server/saved_state
 import ./access
-import ./borrowing
 import ./people
 import ./questions
 import ./routes
@@ -23,6 +22,7 @@ import ./state { database }
 // Only these functions can look inside a saved answer or guess.
 claim never uses private_rows.read_as except [
   access.answer_log,
+  access.guess,
   access.own_guess,
   access.revealed_answer,
   state.State.rules,

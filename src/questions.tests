@@ -11,7 +11,9 @@ pub const waking = 1
 pub const first_drink = 2
 pub const breakfast = 3
 pub const company = 5
+pub const treats = 7
 pub const music = 8
+pub const washing = 12
 pub const bedtime = 16
 
 expect read_choices(" Yes \r\n\nNo\n") == ["Yes", "No"]

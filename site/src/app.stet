@@ -11,6 +11,7 @@ import ./interview_screen
 import ./people_screen
 import ./questions_screen
 import ./reset_screens
+import ./sheet_screen
 import ./sign_in { SignInForm }
 
 // The page's settings, which an ordinary app leaves as they are.

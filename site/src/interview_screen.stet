@@ -28,7 +28,7 @@ view InterviewScreen(id: Text, question: Int? = none) at "/residents/{id}/ask" i
   fn go_on(from_id: Int) {
     match next_after(@prompts, from_id) {
       some(next) => router.push("/residents/{id}/ask?question={next}")
-      none => router.push("/residents/{id}/details")
+      none => router.push("/residents/{id}")
     }
   }
 

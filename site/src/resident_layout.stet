@@ -6,6 +6,7 @@ import ../../src/residents
 import ./layout { Shell }
 
 table Tab | label: Str {
+  sheet   | "Sheet"
   ask     | "Ask"
   family  | "Family"
   details | "Details"
@@ -13,7 +14,7 @@ table Tab | label: Str {
 
 pub view ResidentLayout(id: Text, children: view()) at "/residents/{id}" in Shell {
   live resident = await Server.residents.one(id)
-  live tab = Tab.from_name(router.segments().get(2) else "") else :details
+  live tab = Tab.from_name(router.segments().get(2) else "") else :sheet
 
   <title>{@resident.profile.name}</title>
   <header class="resident">
@@ -34,7 +35,9 @@ pub view ResidentLayout(id: Text, children: view()) at "/residents/{id}" in Shel
     aria-label="About this resident"
     items={Tab.all}
     selected={@tab}
-    on.select={router.push("/residents/{id}/{value.name}")}
+    on.select={router.push(
+      if value is :sheet { "/residents/{id}" } else { "/residents/{id}/{value.name}" }
+    )}
   >
     view label(item) { {item.label} }
   </tabs.Tabs>

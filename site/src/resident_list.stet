@@ -38,7 +38,7 @@ pub view ResidentList() {
   >
     view cell(resident, field) {
       match field {
-        "name" => <a class="row-link" href="/residents/{resident.id}/details">{resident.name}</a>
+        "name" => <a class="row-link" href="/residents/{resident.id}">{resident.name}</a>
         else => "{@table.cell_text(resident, field)}"
       }
     }

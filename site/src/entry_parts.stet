@@ -1,0 +1,73 @@
+// How a sheet's entries are drawn. A guess differs from an own answer in its words and its outline
+// as well as its color, so that it can't be mistaken on a black and white printout.
+import icons { Icon }
+import locale
+import ../../src/answers { ShownAnswer }
+import ../../src/borrowing { RelativeGuess }
+import ../../src/sheets { Tally }
+import ./reply_parts { OwnWords }
+
+// Groups the guesses that make the same choice. Each "Something else" is an opinion of its own.
+pub fn opinions(guesses: [RelativeGuess]) -> List<List<RelativeGuess>> {
+  var groups = List<List<RelativeGuess>>()
+  for guess in guesses {
+    choice = guess.reply.choice
+    match groups.find_where(group => choice is not none and group[0].reply.choice == choice) {
+      some(position) => groups[position].push(guess)
+      none => groups.push([guess])
+    }
+  }
+
+  groups
+}
+
+pub view OwnEntry(answer: ShownAnswer) {
+  <div class="own">
+    <p class="row">
+      <b>{answer.reply.label()}</b>
+      <span class="badge primary"><Icon name={icons.quote}/>"Own answer"</span>
+      if answer.is_due { <span class="badge">"Ask again"</span> }
+    </p>
+    <OwnWords words={answer.reply.words}/>
+    <small class="muted">
+      "Told to {answer.recorded_by} on {locale.moment_date(answer.recorded_at)}"
+    </small>
+  </div>
+}
+
+pub view GuessedEntry(guesses: [RelativeGuess]) {
+  live groups = opinions(guesses)
+
+  if @groups.size > 1 {
+    <p class="disagree"><Icon name={icons.scale}/>"Equally accurate relatives disagree"</p>
+  }
+  <div class="opinions">
+    for i, group in @groups key i {
+      <div class="guess">
+        <p class="row">
+          <b>{group[0].reply.label()}</b> <span class="badge warning">"Guess"</span>
+        </p>
+        for guess in group { <GuessSource guess={guess}/> }
+      </div>
+    }
+  </div>
+}
+
+view GuessSource(guess: RelativeGuess) {
+  <small class="source">
+    "{guess.name} ({guess.relationship}), {guess.score.summary()}"
+    if guess.score.compared() > 0 and guess.score.is_early() { ", early days" }
+  </small>
+  if not guess.reply.words.is_blank() {
+    <p class="note">"{guess.name} adds: {guess.reply.words}"</p>
+  }
+}
+
+// One segment for each line of a sheet.
+pub view TallyBar(tally: Tally) {
+  <div class="tally" aria-hidden="true">
+    for _ in 0..tally.own { <span class="is-own"></span> }
+    for _ in 0..tally.guessed { <span class="is-guess"></span> }
+    for _ in 0..tally.unknown { <span></span> }
+  </div>
+}

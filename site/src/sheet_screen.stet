@@ -1,0 +1,76 @@
+// A resident's preference sheet, to read or to print.
+import icons { Icon }
+import locale
+import ../../share/topics { Topic }
+import ../../src/residents { ShownResident }
+import ../../src/sheets { SheetLine, Tally }
+import ./entry_parts { GuessedEntry, OwnEntry, TallyBar }
+import ./resident_layout { ResidentLayout }
+import ./topic_heading { TopicHeading }
+
+view SheetScreen(id: Text) at "/residents/{id}" in ResidentLayout {
+  live resident = await Server.residents.one(id)
+  live sheet = await Server.sheets.sheet(id)
+
+  <Summary name={@resident.short_name} tally={@sheet.tally}/>
+  for topic in Topic.all key topic {
+    lines = @sheet.lines.filter(line => line.question.topic == topic)
+    if lines.is_empty() { continue }
+    <section class="sheet">
+      <TopicHeading topic={topic}/>
+      <dl>
+        for line in lines key line.question.id { <Line resident={@resident} line={line}/> }
+      </dl>
+    </section>
+  }
+}
+
+view Summary(name: Str, tally: Tally) {
+  var opened_at = Clock.now()
+
+  <div class="summary">
+    <div class="stack tight">
+      <p class="row legend">
+        <span class="is-own">"{tally.own} in {name}'s own words"</span>
+        <span class="is-guess">"{tally.guessed} guessed by family"</span>
+        <span>"{tally.unknown} not known"</span>
+      </p>
+      <TallyBar tally={tally}/>
+      <small class="muted">
+        "A guess comes from the closest-matching relative who has made one. Check it with {name} whenever you can."
+        <span class="paper-only">" This copy is from {locale.moment_date(@opened_at)}."</span>
+      </small>
+    </div>
+    <button
+      class="screen-only"
+      on.click={
+        @opened_at = Clock.now()
+        Window.print()
+      }
+    >
+      <Icon name={icons.printer}/>
+      "Print"
+    </button>
+  </div>
+}
+
+view Line(resident: ShownResident, line: SheetLine) {
+  <div class="line" id="line-{line.question.id}">
+    <dt>{line.question.heading}</dt>
+    <dd>
+      match line.entry {
+        :own(answer) => <OwnEntry answer={answer}/>
+        :guessed(guesses) => <GuessedEntry guesses={guesses}/>
+        :unknown => <p class="muted">"Not known yet"</p>
+      }
+    </dd>
+    <dd class="screen-only">
+      <a
+        href="/residents/{resident.id}/ask?question={line.question.id}"
+        aria-label="Open {line.question.heading}"
+      >
+        if resident.has_left { "History" } else if line.entry is :own(_) { "Update" } else { "Ask" }
+      </a>
+    </dd>
+  </div>
+}

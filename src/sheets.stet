@@ -1,0 +1,32 @@
+// The preference sheets that staff work from.
+import server/backend { Now, Staff }
+import ./access
+import ./borrowing { Entry }
+import ./household
+import ./questions
+import ./questions { ShownQuestion }
+import ./state { State }
+
+pub data SheetLine { question: ShownQuestion, entry: Entry }
+
+// How many of a sheet's lines are of each kind. `due` counts the own answers to ask again.
+pub data Tally { own: Int, guessed: Int, unknown: Int, due: Int }
+
+pub data Sheet { lines: List<SheetLine>, tally: Tally }
+
+export query sheet(staff: Staff, db: State, now: Now, resident_id: Text) -> Sheet {
+  _ = access.resident(db, staff, resident_id)
+  asked = questions.asked(db)
+  said = household.load(db, staff, resident_id, asked, now)
+  lines = asked.map(question => SheetLine { question, entry: said.entry(question.id) })
+  Sheet { tally: tally(lines.map(line => line.entry)), lines }
+}
+
+fn tally(entries: [Entry]) -> Tally {
+  Tally {
+    own: entries.count(entry => entry is :own(_)),
+    guessed: entries.count(entry => entry is :guessed(_)),
+    unknown: entries.count(entry => entry is :unknown),
+    due: entries.count(entry => entry is :own(answer) and answer.is_due),
+  }
+}

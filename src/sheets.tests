@@ -1,0 +1,122 @@
+import test_tabs { BrowserTab, css }
+import server/scenarios { TestClient, becomes_true, kill, start, wait }
+import ./account { signed_in }
+import ./answers { record_answer, strike_answer }
+import ./family { related }
+import ./guesses { give_guess }
+import ./main { play }
+import ./people { id_of }
+import ./questions { bedtime, breakfast, company, first_drink, music, treats, waking, washing }
+import ./residents { admitted }
+
+with scenarios
+
+// Returns a manager and Edith's id. Her family's scores are chosen so that the most matches, the
+// fewest misses and the best share would each pick different people:
+//
+//            Waking    Drink   Breakfast  Company    Score   Music  Bedtime   Washing  Treats
+//     Edith  Before 7  Tea     Toast      On my own
+//     Ann    Before 7  Tea     Cereal     Big table  2 of 4  Hymns  Before 8  Bath
+//     Bo     Before 7  Coffee                        1 of 2         After 10  Bath
+//     Cy     Before 7                                1 of 1  Jazz
+//     Di                                             0 of 0         Before 8           Fruit
+pub fn marsh_family() -> (TestClient, Text) {
+  manager = signed_in("admin")
+  edith = admitted(manager, "Edith Marsh")
+  record_answer(manager, edith, waking, "Before 7", "Up with the lark.")
+  for (id, choice) in [(first_drink, "Tea"), (breakfast, "Toast"), (company, "On my own")] {
+    record_answer(manager, edith, id, choice)
+  }
+
+  guess_all(related(manager, edith, "Ann", "Daughter"), edith, [
+    (waking, "Before 7"), (first_drink, "Tea"), (breakfast, "Cereal"), (company, "A big table"),
+    (music, "Hymns"), (bedtime, "Before 8"), (washing, "A bath"),
+  ])
+  guess_all(related(manager, edith, "Bo", "Son"), edith, [
+    (waking, "Before 7"),
+    (first_drink, "Coffee"),
+    (bedtime, "After 10"),
+    (washing, "A bath"),
+  ])
+  guess_all(related(manager, edith, "Cy"), edith, [(waking, "Before 7"), (music, "Jazz and swing")])
+  guess_all(related(manager, edith, "Di"), edith, [(bedtime, "Before 8"), (treats, "Fruit")])
+  (manager, edith)
+}
+
+fn guess_all(relative: TestClient, resident_id: Str, guesses: [(Int, Text)]) {
+  for (id, choice) in guesses { give_guess(relative, resident_id, id, choice) }
+}
+
+// The choices, labels and sources on one line of the sheet.
+fn line(tab: BrowserTab, question_id: Int) -> List<Text> {
+  tab.texts(css("#line-{question_id} :is(b, .badge, .source, .disagree)"))
+}
+
+test "the sheet has own answers first, then the closest guesses, each labelled" with test_tabs {
+  play(() => {
+    (manager, edith) = marsh_family()
+    kill()
+    start([])
+    tab = manager.open_tab("/residents/{edith}")
+    expect line(tab, waking) == ["Before 7", "Own answer"] and tab.is_visible("“Up with the lark.”")
+    expect line(tab, breakfast) == ["Toast", "Own answer"]
+    expect line(tab, music) == ["Jazz and swing", "Guess", "Cy (Niece), 1 of 1 matched, early days"]
+    expect line(tab, treats) == ["Fruit", "Guess", "Di (Niece), nothing to compare yet"]
+
+    (ann, bo) =
+      ("Ann (Daughter), 2 of 4 matched, early days", "Bo (Son), 1 of 2 matched, early days")
+    expect line(tab, washing) == ["A bath", "Guess", ann, bo]
+    expect line(tab, bedtime)
+      == ["Equally accurate relatives disagree", "Before 8", "Guess", ann, "After 10", "Guess", bo]
+
+    expect tab.texts(css(".legend span"))
+      == ["4 in Edith's own words", "4 guessed by family", "10 not known"]
+    expect [".is-own", ".is-guess", "span"].map(it => tab.count(css(".tally {it}"))) == [4, 4, 18]
+  })
+}
+
+test "an answer replaces a guess on an open sheet, and settles a tie elsewhere" with test_tabs {
+  play(() => {
+    (manager, edith) = marsh_family()
+    tab = manager.open_tab("/residents/{edith}")
+    record_answer(manager, edith, music, "Hymns")
+    expect becomes_true(15s, () => line(tab, music) == ["Hymns", "Own answer"])
+    expect line(tab, bedtime) == ["Before 8", "Guess", "Ann (Daughter), 3 of 5 matched"]
+
+    strike_answer(manager, edith, music)
+    expect becomes_true(15s, () => line(tab, music)[..2] == ["Jazz and swing", "Guess"])
+    expect line(tab, bedtime)[0] == "Equally accurate relatives disagree"
+  })
+}
+
+test "a removed relative and a retired question stop counting" with test_tabs {
+  play(() => {
+    (manager, edith) = marsh_family()
+    manager.send(Server.family.remove(edith, id_of(manager, "cy")))
+    manager.send(Server.questions.set_retired(company, true))
+    tab = manager.open_tab("/residents/{edith}")
+    expect line(tab, music) == ["Hymns", "Guess", "Ann (Daughter), 2 of 3 matched, early days"]
+    expect line(tab, company).is_empty() and tab.is_visible("3 in Edith's own words")
+  })
+}
+
+test "two guesses of something else are both shown, and never in quotation marks" with test_tabs {
+  play(() => {
+    manager = signed_in("admin")
+    walter = admitted(manager, "Walter")
+    give_guess(related(manager, walter, "Ann"), walter, music, none, "Brass bands")
+    give_guess(related(manager, walter, "Bo"), walter, music, none, "Opera")
+    tab = manager.open_tab("/residents/{walter}")
+    expect tab.texts(css(".guess .note")) == ["Ann adds: Brass bands", "Bo adds: Opera"]
+    expect tab.count(css(".guess")) == 2 and tab.count(css(".words")) == 0
+  })
+}
+
+test "an answer from years ago still outranks every guess" with test_tabs {
+  play(() => {
+    (_, edith) = marsh_family()
+    wait(24h * 800)
+    tab = signed_in("admin").open_tab("/residents/{edith}")
+    expect line(tab, breakfast) == ["Toast", "Own answer", "Ask again"]
+  })
+}
