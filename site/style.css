@@ -32,6 +32,7 @@ header.resident .avatar { width: 3.5rem; height: 3.5rem; font-size: 1.25rem }
 .cards:empty { display: none }
 .cards > li { align-content: start }
 .person { flex-wrap: nowrap; --gap: 0.75rem }
+.person h3 { margin: 0 }
 .person > div { min-width: 0; overflow-wrap: anywhere }
 
 /* Replies */
@@ -112,6 +113,11 @@ header.resident .avatar { width: 3.5rem; height: 3.5rem; font-size: 1.25rem }
 .pips { display: flex; flex-wrap: wrap; gap: 0.3rem }
 .pips span { width: 0.9rem; height: 0.9rem; border: 2px solid var(--input); border-radius: 50% }
 .pips .hit { border-color: var(--success); background: var(--success) }
+
+.closest { border-color: var(--success) }
+.badges { --gap: 0.4rem }
+.badges:empty { display: none }
+.verdict { display: flex; align-items: center; gap: 0.35rem }
 
 /* A relative's form */
 

@@ -39,6 +39,7 @@ const only_for_staff: List<Text> = [
   "/_calls/questions/*",
   "/_calls/residents/*",
   "/_calls/sheets/*",
+  "/_calls/standings/*",
 ]
 
 // This is called for each of two families, on one server.

@@ -91,3 +91,8 @@ pub fn Household.entry(self, question_id: QuestionId) -> Entry {
 
   borrowing.decide(@answers.get(question_id), guesses)
 }
+
+// Nobody is called the closest match until they have matched something.
+pub fn Household.is_closest(self, relative: Guesser) -> Bool {
+  relative.score.matched > 0 and not @relatives.any(it => it.score.is_closer_than(relative.score))
+}

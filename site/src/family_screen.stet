@@ -1,4 +1,4 @@
-// A resident's relatives.
+// A resident's relatives, with the closest match first.
 import avatar { Avatar }
 import icons { Icon }
 import widgets/dialog
@@ -6,17 +6,21 @@ import widgets/menus
 import widgets/toasts
 import ../../src/family { FamilyMember, Welcome }
 import ../../src/residents { ShownResident }
+import ../../src/standings { Standing }
+import ./comparison_table { ComparisonTable }
 import ./layout { Field }
 import ./people_screen { AccountBadges }
 import ./resident_layout { ResidentLayout }
+import ./score_parts { ScorePips }
 
 view FamilyScreen(id: Text) at "/residents/{id}/family" in ResidentLayout {
   live resident = await Server.residents.one(id)
   live members = await Server.family.list(id)
+  live ranking = await Server.standings.of_resident(id)
   var is_inviting = false
 
   <div class="row">
-    <h2>"{@resident.short_name}'s family"</h2>
+    <h2>"Who knows {@resident.short_name} best"</h2>
     if not @resident.has_left {
       <button class="primary end" on.click={@is_inviting = true}>
         <Icon name={icons.plus}/>
@@ -30,15 +34,29 @@ view FamilyScreen(id: Text) at "/residents/{id}/family" in ResidentLayout {
     </p>
   }
   <ul class="cards">
-    for member in @members { <MemberCard resident={@resident} member={member}/> }
+    for standing in @ranking.relatives {
+      member = @members.first_where(it => it.id == standing.id) else continue
+      <MemberCard
+        resident={@resident}
+        member={member}
+        standing={standing}
+        asked={@ranking.comparisons.size}
+      />
+    }
   </ul>
+  if @ranking.relatives.any(it => it.guessed > 0) {
+    <h2>"Guess by guess"</h2>
+    <ComparisonTable name={@resident.short_name} standings={@ranking}/>
+  }
   if @is_inviting {
     <RelativeInvitation resident={@resident} on.close={@is_inviting = false}/>
   }
 }
 
-view MemberCard(resident: ShownResident, member: FamilyMember) {
-  <li class="card stack">
+view MemberCard(resident: ShownResident, member: FamilyMember, standing: Standing, asked: Int) {
+  live score = standing.score
+
+  <li class="card stack" class.closest={standing.is_closest}>
     <div class="row person">
       <Avatar name={member.name}/>
       <div>
@@ -47,7 +65,18 @@ view MemberCard(resident: ShownResident, member: FamilyMember) {
       </div>
       <MemberMenu resident={resident} member={member}/>
     </div>
-    <div class="row">
+    <div class="figure">
+      if @score.compared() > 0 {
+        <p><b>"{@score.matched} of {@score.compared()}"</b> " matched"</p>
+        <ScorePips score={@score}/>
+      } else {
+        <p>"Nothing to compare yet"</p>
+      }
+      <small class="muted">"Has guessed {standing.guessed} of {asked} questions"</small>
+    </div>
+    <div class="row badges">
+      if standing.is_closest { <span class="badge success">"Closest match"</span> }
+      if @score.compared() > 0 and @score.is_early() { <span class="badge">"Early days"</span> }
       <AccountBadges is_invited={member.is_invited} is_disabled={member.is_disabled}/>
     </div>
   </li>

@@ -22,10 +22,12 @@ view FormScreen(id: Text) at "/forms/{id}" in Shell {
   var open_id = first_to_guess(@mine.lines)
 
   <title>"{@mine.short_name}'s form"</title>
-  <header><hgroup>
-    <h1>"What would {@mine.short_name} say?"</h1>
-    <p>"Answer as you think {@mine.short_name} would, and skip whatever you don't know."</p>
-  </hgroup></header>
+  <header>
+    <hgroup>
+      <h1>"What would {@mine.short_name} say?"</h1>
+      <p>"Answer as you think {@mine.short_name} would, and skip whatever you don't know."</p>
+    </hgroup>
+  </header>
   <div class="guessing">
     <aside class="card stack">
       <Progress lines={@mine.lines}/>

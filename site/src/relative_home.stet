@@ -7,12 +7,14 @@ pub view RelativeHome() {
   live forms = Server.guesses.my_forms()
 
   <title>"Your family"</title>
-  <header><hgroup>
-    <h1>"You know them best"</h1>
-    <p>
-      "We always ask residents themselves first. When they can't tell us, we turn to the relative whose guesses have come closest."
-    </p>
-  </hgroup></header>
+  <header>
+    <hgroup>
+      <h1>"You know them best"</h1>
+      <p>
+        "We always ask residents themselves first. When they can't tell us, we turn to the relative whose guesses have come closest."
+      </p>
+    </hgroup>
+  </header>
   if @forms is some(forms) {
     if forms.is_empty() {
       <p class="empty">
