@@ -73,6 +73,7 @@ header.resident .avatar { width: 3.5rem; height: 3.5rem; font-size: 1.25rem }
 .is-guess { --swatch: var(--guess) }
 .tally { display: flex; gap: 2px; print-color-adjust: exact }
 .tally span { flex: 1; height: 0.6rem; border-radius: 2px; background: var(--swatch, var(--border)) }
+.progress { display: grid; gap: 0.25rem; min-width: 14rem; padding-block: 0.4rem }
 .legend { column-gap: 1.25rem; row-gap: 0.1rem }
 .legend span::before { content: ""; display: inline-block; width: 0.65rem; height: 0.65rem; margin-inline-end: 0.4rem; border-radius: 2px; background: var(--swatch, var(--border)); print-color-adjust: exact }
 

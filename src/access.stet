@@ -16,8 +16,12 @@ pub fn question(db: State, id: QuestionId) -> Question {
 // ## Staff
 // Only the server can make a `Staff`, so these can't be called for a relative.
 
-// Everyone who lives here or once did, by id.
-pub fn residents(db: State, _staff: Staff) -> Map<Text, Resident> { db.residents.all().to_map() }
+// Either those who live here or those who have left, by id.
+pub fn residents(db: State, _staff: Staff, have_left: Bool) -> Map<Text, Resident> {
+  var found = db.residents.all().to_map()
+  found.retain((_, it) => it.has_left == have_left)
+  found
+}
 
 pub fn resident(db: State, _staff: Staff, id: Str) -> Resident {
   db.residents.get(id) else fail calls.not_found("There's no such resident.")

@@ -2,11 +2,16 @@
 import calls { Edit }
 import fields
 import unicode
-import server/backend { Staff, Tx }
+import server/backend { Now, Staff, Tx }
 import ./access
+import ./household
+import ./questions
+import ./sheets
+import ./sheets { Tally }
 import ./state { Profile, Resident, State }
 
-pub data ListedResident { key id: Text, name: Text, room: Text, has_left: Bool }
+// `closest` names the relatives who match best, who are several if they're level.
+pub data ListedResident { key id: Text, name: Text, room: Text, tally: Tally, closest: List<Text> }
 
 pub ListedResident is fields.Fields
 
@@ -18,12 +23,17 @@ pub fn short_name(profile: Profile) -> Text {
   if known_as.is_empty() { unicode.trim(profile.name).cut(' ').0 } else { known_as }
 }
 
-export query list(staff: Staff, db: State) -> List<ListedResident> {
-  access.residents(db, staff).map((id, resident) => ListedResident {
-    id,
-    name: resident.profile.name,
-    room: resident.profile.room,
-    has_left: resident.has_left,
+export query list(staff: Staff, db: State, now: Now, have_left: Bool) -> List<ListedResident> {
+  asked = questions.asked(db)
+  access.residents(db, staff, have_left).map((id, resident) => {
+    said = household.load(db, staff, id, asked, now)
+    ListedResident {
+      id,
+      name: resident.profile.name,
+      room: resident.profile.room,
+      tally: sheets.tally(asked.map(question => said.entry(question.id))),
+      closest: said.relatives.filter(it => said.is_closest(it)).map(it => it.name),
+    }
   })
 }
 

@@ -1,7 +1,12 @@
 import test_tabs { css }
-import server/scenarios { TestClient, anonymous }
+import server/scenarios { TestClient, anonymous, wait }
+import ./account { signed_in }
+import ./answers { record_answer }
 import ./main { play }
-import ./people { invited }
+import ./people { id_of, invited }
+import ./questions { waking }
+import ./sheets { marsh_family }
+import ./family
 
 with scenarios
 
@@ -25,16 +30,17 @@ test "a carer adds residents, who are listed by name" with test_tabs {
       tab.click("Residents")
     }
 
-    expect tab.texts(css("tbody td")) == ["Edith Marsh", "12", "Walter Pike", "4"]
+    expect tab.texts(css(".row-link")) == ["Edith Marsh", "Walter Pike"]
+    expect tab.texts(css("tbody td:nth-child(2)")) == ["12", "4"]
   })
 }
 
 test "only staff can list or add residents" {
   play(() => {
     (ann, _) = invited("ann")
-    expect ann.send(Server.residents.list()) fails e and e.kind is :forbidden
+    expect ann.send(Server.residents.list(false)) fails e and e.kind is :forbidden
     expect ann.send(Server.residents.add(Profile { name: "Mum" })) fails e and e.kind is :forbidden
-    expect anonymous().send(Server.residents.list()) fails e and e.kind is :signed_out
+    expect anonymous().send(Server.residents.list(false)) fails e and e.kind is :signed_out
   })
 }
 
@@ -72,5 +78,24 @@ test "a resident who has left is listed apart, and can move back in" with test_t
     tab.click("Move back in")
     tab.click("Residents")
     expect tab.texts(css(".row-link")) == ["Edith Marsh", "Walter Pike"]
+  })
+}
+
+test "the list shows how full each sheet is, what's due, and who matches best" with test_tabs {
+  play(() => {
+    (_, edith) = marsh_family()
+    wait(24h * 90)
+    manager = signed_in("admin")
+    _ = admitted(manager, "Walter Pike")
+    record_answer(manager, edith, waking, "Before 7")
+    tab = manager.open_tab("/")
+    expect tab.texts(css(".progress small"))
+      == ["4 own, 4 guessed, 10 not known", "0 own, 0 guessed, 18 not known"]
+    expect tab.texts(css("tbody td:nth-child(4)")) == ["3", "–"]
+    expect tab.texts(css("tbody td:nth-child(5)")) == ["Cy", "–"]
+
+    manager.send(Server.family.remove(edith, id_of(manager, "cy")))
+    tab.reload()
+    expect tab.texts(css("tbody td:nth-child(5)")) == ["Ann and Bo", "–"]
   })
 }

@@ -22,7 +22,7 @@ export query sheet(staff: Staff, db: State, now: Now, resident_id: Text) -> Shee
   Sheet { tally: tally(lines.map(line => line.entry)), lines }
 }
 
-fn tally(entries: [Entry]) -> Tally {
+pub fn tally(entries: [Entry]) -> Tally {
   Tally {
     own: entries.count(entry => entry is :own(_)),
     guessed: entries.count(entry => entry is :guessed(_)),

@@ -1,19 +1,28 @@
 // The staff's list of residents.
+import avatar { Avatar }
 import editing { Draft }
 import icons { Icon }
+import locale
 import router
 import extra/data_table
 import widgets/dialog
 import ../../src/residents
+import ../../src/sheets { Tally }
 import ../../src/state { Profile }
 import ./details_screen { ProfileFields }
+import ./entry_parts { TallyBar }
 
 pub view ResidentList() {
   var is_adding = false
   var shows_left = false
-  live everyone = Server.residents.list()
-  live shown = @everyone.map(all => all.filter(resident => resident.has_left == @shows_left))
-  live columns = [data_table.column("name", "Resident"), data_table.column("room", "Room")]
+  live shown = Server.residents.list(@shows_left)
+  live columns = [
+    data_table.column("name", "Resident"),
+    data_table.column("room", "Room"),
+    data_table.column("tally.own", "Sheet", searchable: false),
+    data_table.column("tally.due", "To ask again", searchable: false),
+    data_table.column("closest", "Closest match", has_data: false),
+  ]
   live table = data_table.table(@shown, resident => resident.id, @columns, default_sort: "name")
 
   <title>"Residents"</title>
@@ -38,13 +47,28 @@ pub view ResidentList() {
   >
     view cell(resident, field) {
       match field {
-        "name" => <a class="row-link" href="/residents/{resident.id}">{resident.name}</a>
+        "name" => <span class="row person">
+          <Avatar name={resident.name}/>
+          <a class="row-link" href="/residents/{resident.id}">{resident.name}</a>
+        </span>
+        "tally.own" => <SheetProgress tally={resident.tally}/>
+        "tally.due" => "{if resident.tally.due == 0 { "–" } else { "{resident.tally.due}" }}"
+        "closest" => "{if resident.closest.is_empty() { "–" } else { locale.list(resident.closest) }}"
         else => "{@table.cell_text(resident, field)}"
       }
     }
   </data_table.Table>
   <data_table.Footer table={@table}/>
   if @is_adding { <NewResident on.close={@is_adding = false}/> }
+}
+
+view SheetProgress(tally: Tally) {
+  <div class="progress">
+    <TallyBar tally={tally}/>
+    <small class="muted">
+      "{tally.own} own, {tally.guessed} guessed, {tally.unknown} not known"
+    </small>
+  </div>
 }
 
 view NewResident(on.close) {
