@@ -68,3 +68,5 @@
   in.
 - When a resident leaves, their family loses the form, and staff can read the sheet but not add to
   it. They can be moved back in.
+- A round lists everyone who lives here by their line for one question. Someone whose equally
+  accurate relatives disagree is listed under "Ask first", with each guess.

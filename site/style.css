@@ -96,6 +96,12 @@ header.resident .avatar { width: 3.5rem; height: 3.5rem; font-size: 1.25rem }
 .guess .note { font-size: 0.9rem }
 .disagree { display: flex; align-items: center; gap: 0.4rem; margin-bottom: 0.4rem; font-size: 0.9rem; font-weight: 600 }
 
+.round { align-items: start }
+.round > section { margin: 0; --gap: 0.25rem; break-inside: avoid }
+.round li > div { display: grid; gap: 0.35rem; flex: 1; overflow-wrap: anywhere }
+.round :is(.words, .disagree) { margin: 0 }
+.round .guess { flex-grow: 1 }
+
 .paper-only { display: none }
 @media print {
   :root { --font-size: 12px }

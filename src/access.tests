@@ -38,6 +38,7 @@ const only_for_staff: List<Text> = [
   "/_calls/people/*",
   "/_calls/questions/*",
   "/_calls/residents/*",
+  "/_calls/rounds/*",
   "/_calls/sheets/*",
   "/_calls/standings/*",
 ]

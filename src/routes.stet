@@ -10,6 +10,7 @@ import ./people
 import ./questions
 import ./reset
 import ./residents
+import ./rounds
 import ./sheets
 import ./standings
 import ./state { database }
@@ -31,6 +32,7 @@ pub fn add(edit router: backend.Router) {
   questions.add_routes(edit router)
   reset.add_routes(edit router)
   residents.add_routes(edit router)
+  rounds.add_routes(edit router)
   sheets.add_routes(edit router)
   standings.add_routes(edit router)
   backend.add_sign_out(edit router, database)

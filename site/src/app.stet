@@ -11,6 +11,7 @@ import ./interview_screen
 import ./people_screen
 import ./questions_screen
 import ./reset_screens
+import ./rounds_screen
 import ./sheet_screen
 import ./sign_in { SignInForm }
 

@@ -38,28 +38,26 @@ pub view Shell(children: view()) in Layout {
       <a class="brand" href="/"><Icon name={icons.quote}/>"In Her Own Words"</a>
       <nav>
         if @me.role is :relative {
-          <a href="/" aria-current={if @section != "account" { "page" }}>
-            <Icon name={icons.heart}/>
-            "Your family"
-          </a>
+          <NavLink href="/" is_current={@section != "account"}>
+            <Icon name={icons.heart}/>"Your family"
+          </NavLink>
         } else {
-          <a href="/" aria-current={if @section is "" | "residents" { "page" }}>
-            <Icon name={icons.armchair}/>
-            "Residents"
-          </a>
-          <a href="/questions" aria-current={if @section == "questions" { "page" }}>
-            <Icon name={icons.list_checks}/>
-            "Questions"
-          </a>
-          <a href="/people" aria-current={if @section == "people" { "page" }}>
-            <Icon name={icons.users}/>
-            "People"
-          </a>
+          <NavLink href="/" is_current={@section is "" | "residents"}>
+            <Icon name={icons.armchair}/>"Residents"
+          </NavLink>
+          <NavLink href="/rounds" is_current={@section == "rounds"}>
+            <Icon name={icons.coffee}/>"Rounds"
+          </NavLink>
+          <NavLink href="/questions" is_current={@section == "questions"}>
+            <Icon name={icons.list_checks}/>"Questions"
+          </NavLink>
+          <NavLink href="/people" is_current={@section == "people"}>
+            <Icon name={icons.users}/>"People"
+          </NavLink>
         }
-        <a href="/account" aria-current={if @section == "account" { "page" }}>
-          <Icon name={icons.circle_user}/>
-          "Account"
-        </a>
+        <NavLink href="/account" is_current={@section == "account"}>
+          <Icon name={icons.circle_user}/>"Account"
+        </NavLink>
       </nav>
       <div class="row">
         <span class="muted wide-only">{@me.name}</span>
@@ -68,6 +66,12 @@ pub view Shell(children: view()) in Layout {
     </header>
     <main class="flow">children()</main>
   </div>
+}
+
+view NavLink(is_current: Bool, children: view(), ...a) {
+  <a aria-current={if is_current { "page" }} ...>
+    children()
+  </a>
 }
 
 // An input and its label. If what's typed is refused, Stet puts the reason after the label, inside
