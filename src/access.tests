@@ -1,9 +1,10 @@
 import calls { Seen }
 import server/access_test { Customer }
+import server/request_search
 import server/scenarios { TestClient, anonymous }
 import server/two_worlds
 import ./account { joined, signed_in }
-import ./answers { record_answer }
+import ./answers { record_answer, strike_answer }
 import ./family { related }
 import ./guesses { edith_and_ann, give_guess }
 import ./main { play }
@@ -50,11 +51,19 @@ fn set_up_family(name: Str) -> Customer {
   ((carer, carer_id), (leaver, leaver_id)) =
     (invited("carer-{name}", :carer), invited("left-{name}", :carer))
   for role in [Role.manager, Role.carer] { manager.send(Server.people.set_role(carer_id, role)) }
+  manager.send(Server.people.invite("Typo", "typo-{name}@example.com", :carer))
+  manager.send(Server.people.withdraw(id_of(manager, "typo-{name}")))
+
+  // Questions belong to the whole home, so this one is retired before it reaches another family.
+  manager.send(Server.questions.add(:evenings, "Paper", "Would you like a paper?", "Yes\nNo"))
+  added = manager.send(Server.questions.list()).last() else never
+  manager.send(Server.questions.set_retired(added.id, true))
 
   resident = admitted(manager, "Grandma {name}")
   (relative, cousin) =
     (related(manager, resident, name), related(manager, resident, "cousin-{name}"))
   record_answer(manager, resident, first_drink, "Coffee")
+  strike_answer(manager, resident, first_drink)
   record_answer(manager, resident, first_drink, "Tea", "Said by {name}", shares_words: true)
   give_guess(relative, resident, first_drink, "Tea", "Guessed by {name}")
   give_guess(relative, resident, waking, "After 9")
@@ -139,4 +148,10 @@ test "only staff can tell what someone's email address is" with scenarios {
     )
     try_writes([ann, anonymous()], edith)
   })
+}
+
+// A 500 would mean that a mutation is missing a refusal in words that a person would understand.
+test "no request breaks a rule or panics" (seed: request_search.Seed) with scenarios {
+  set_time_limit(5m)
+  request_search.run(play, seed, set_up_family)
 }
