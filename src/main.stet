@@ -16,6 +16,7 @@ import ./access
 import ./people
 import ./questions
 import ./routes
+import ./rules
 import ./secrecy  // so that its claims are proved
 import ./state { database }
 
@@ -25,7 +26,8 @@ claim never uses private_rows.read_as except [
   access.guess,
   access.own_guess,
   access.revealed_answer,
-  state.State.rules,
+  rules.history_only_grows,
+  rules.replies_fit,
 ]
 
 fn main() {

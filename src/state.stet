@@ -1,7 +1,6 @@
 // What the server saves, and the rules that it follows. Rows are held in memory, and each change is
 // synced to a log on disk before the reply is sent.
 import server/members
-import server/private_rows
 import server/private_rows { Private }
 import server/saved_state
 import server/store
@@ -9,6 +8,7 @@ import ../share/replies { Reply }
 import ../share/topics { Topic }
 import ./answer_log { AnswerLog }
 import ./roles { Role }
+import ./rules
 
 // A form shows the message that follows each `where`.
 pub type UserName = Text
@@ -95,21 +95,14 @@ pub State is saved_state.Stored {
   // is saved. Each `proved require` also shows that no mutation can break its rule.
   fn rules(before: State, after: State, edit tx: saved_state.Tx) {
     // A new table won't compile until it's listed here.
-    State { names, residents, questions, family, answers, guesses } = after
+    State { names, residents: _, questions, family: _, answers, guesses: _ } = after
     is_staff = tx.role >= Role.carer.rank()
 
-    only_own_name = names.all_changes(before.names, (member_id, _, _) => member_id == tx.user_id)
+    only_own_name = names.all_changes(before.names, (id, _, _) => id == tx.user_id)
     tx.guard_rule("only staff can set someone else's name", only_own_name or is_staff)
+    tx.guard_rule("staff never become relatives", rules.staff_stay_staff(before, tx))
 
-    stays_staff = tx.members.new_roles().all(change => {
-      change.role >= Role.carer.rank() or not before.names.has(change.id)
-    })
-
-    tx.guard_rule("staff never become relatives", stays_staff)
-
-    by_staff = residents.all_changes(before.residents, (_, _, _) => is_staff)
-      and family.all_changes(before.family, (_, _, _) => is_staff)
-      and answers.all_changes(before.answers, (_, _, _) => is_staff)
+    by_staff = is_staff or rules.records_are_unchanged(before, after)
     kept_by_staff = tx.keeps_rule("only staff change a resident's records", by_staff)
     proved require kept_by_staff
 
@@ -119,43 +112,24 @@ pub State is saved_state.Stored {
     kept_by_manager = tx.keeps_rule("only a manager changes the questions", by_manager)
     proved require kept_by_manager
 
-    same_wording = questions.all_changes(before.questions, (_, old_question, new_question) => {
-      was = old_question else return true
-      new_question is some(now) and now == Question { ..was, is_retired: now.is_retired }
-    })
-
+    same_wording = rules.wording_is_unchanged(before, after)
     kept_wording = tx.keeps_rule("a question is never reworded or removed", same_wording)
     proved require kept_wording
 
-    is_history_kept = answers.all_changes(before.answers, ((resident_id, _), old_row, new_row) => {
-      reader = private_rows.read_as(resident_id)
-      log = new_row?.read(reader) else return false
-      log.follows(old_row?.read(reader) else AnswerLog {}, tx.user_id, tx.now)
-    })
+    answers_stay = answers.all_changes(before.answers, (_, _, row) => row is not none)
+    kept_answers = tx.keeps_rule("an answer's history is never removed", answers_stay)
+    proved require kept_answers
 
-    tx.guard_rule("an answer says who recorded it, and is never rewritten", is_history_kept)
+    is_honest = rules.history_only_grows(before, after, tx.user_id, tx.now)
+    tx.guard_rule("an answer says who recorded it, and is never rewritten", is_honest)
+    tx.guard_rule("a reply fits its question", rules.replies_fit(before, after))
 
-    by_own_relative = guesses.all_changes(before.guesses, (key, _, _) => {
-      (resident_id, relative_id, _) = key
-      relative_id == tx.user_id and before.family.has((resident_id, relative_id))
-    })
+    are_own = rules.guesses_are_own(before, after, tx.user_id)
+    kept_own = tx.keeps_rule("a relative changes only their own guesses at their own form", are_own)
+    proved require kept_own
 
-    kept_by_own_relative = tx.keeps_rule(
-      "a relative changes only their own guesses, about their own resident",
-      by_own_relative,
-    )
-    proved require kept_by_own_relative
-
-    stays_final = guesses.all_changes(before.guesses, (key, old_guess, _) => {
-      (resident_id, _, question_id) = key
-      old_guess is none or not before.answers.has((resident_id, question_id))
-    })
-
+    stays_final = rules.answered_guesses_are_unchanged(before, after)
     kept_final = tx.keeps_rule("a guess is final once the resident has answered", stays_final)
     proved require kept_final
-
-    answers_stay = answers.all_changes(before.answers, (_, _, row) => row is not none)
-    kept_answers = tx.keeps_rule("an answered question never becomes unanswered", answers_stay)
-    proved require kept_answers
   }
 }

@@ -111,12 +111,19 @@ test "staff never become relatives" {
   expect (tx.broken_rule is none) == (role == carer)
 }
 
-test "a relative changes only their own guesses, about their own resident" {
+test "a relative changes only their own guesses at their own form" {
   expect is_allowed("cy", relative, db => put_guess(edit db, "cy", 2, "Tea"))
   expect not is_allowed("bo", relative, db => put_guess(edit db, "bo", 2, "Tea"))
   expect not is_allowed("cy", relative, db => put_guess(edit db, "ann", 2, "Tea"))
   expect not is_allowed("mo", manager, db => put_guess(edit db, "ann", 2, "Tea"))
   expect not is_allowed("mo", manager, db => db.guesses.remove(("edith", "ann", 2)))
+}
+
+test "a reply fits its question" {
+  expect not is_allowed("cy", relative, db => put_guess(edit db, "cy", 2, "Gin"))
+  expect not is_allowed("cy", relative, db => put_guess(edit db, "cy", 99, "Tea"))
+  odd = Answer { ..tea, reply: each(Reply { choice: "Gin" }, Reply { choice: none }) }
+  expect not is_allowed("cara", carer, db => put_answers(edit db, [tea, odd]))
 }
 
 test "a guess is final once the resident has answered" {

@@ -1,0 +1,64 @@
+// The longer tests that `State.rules` makes of every change. Each looks only at the rows that the
+// change has added, edited or removed.
+import server/private_rows
+import server/saved_state { Tx }
+import ../share/replies { Reply }
+import ./answer_log { AnswerLog }
+import ./roles { Role }
+import ./state { Question, QuestionId, State }
+
+// Only an account that's being created, and so has no name yet, may be given the lowest rank.
+pub fn staff_stay_staff(before: State, tx: Tx) -> Bool {
+  tx.members.new_roles().all(it => it.role >= Role.carer.rank() or not before.names.has(it.id))
+}
+
+pub fn records_are_unchanged(before: State, after: State) -> Bool {
+  after.residents.all_changes(before.residents, (_, _, _) => false)
+    and after.family.all_changes(before.family, (_, _, _) => false)
+    and after.answers.all_changes(before.answers, (_, _, _) => false)
+}
+
+pub fn wording_is_unchanged(before: State, after: State) -> Bool {
+  after.questions.all_changes(before.questions, (_, old_question, new_question) => {
+    was = old_question else return true
+    new_question is some(now) and now == Question { ..was, is_retired: now.is_retired }
+  })
+}
+
+pub fn history_only_grows(before: State, after: State, user_id: Str, now: Moment) -> Bool {
+  after.answers.all_changes(before.answers, ((resident_id, _), old_row, new_row) => {
+    reader = private_rows.read_as(resident_id)
+    log = new_row?.read(reader) else return false
+    log.follows(old_row?.read(reader) else AnswerLog {}, user_id, now)
+  })
+}
+
+pub fn replies_fit(before: State, after: State) -> Bool {
+  answers_fit = after.answers.all_changes(before.answers, ((resident_id, id), _, row) => {
+    log = row?.read(private_rows.read_as(resident_id)) else return row is none
+    log.entries.all(answer => fits(after, id, answer.reply))
+  })
+
+  guesses_fit = after.guesses.all_changes(before.guesses, ((_, relative_id, id), _, row) => {
+    guess = row?.read(private_rows.read_as(relative_id)) else return row is none
+    fits(after, id, guess.reply)
+  })
+
+  answers_fit and guesses_fit
+}
+
+fn fits(db: State, question_id: QuestionId, reply: Reply) -> Bool {
+  db.questions.get(question_id) is some(question) and reply.fits(question.choices)
+}
+
+pub fn guesses_are_own(before: State, after: State, user_id: Str) -> Bool {
+  after.guesses.all_changes(before.guesses, ((resident_id, relative_id, _), _, _) => {
+    relative_id == user_id and before.family.has((resident_id, relative_id))
+  })
+}
+
+pub fn answered_guesses_are_unchanged(before: State, after: State) -> Bool {
+  after.guesses.all_changes(before.guesses, ((resident_id, _, question_id), old_guess, _) => {
+    old_guess is none or not before.answers.has((resident_id, question_id))
+  })
+}
