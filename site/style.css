@@ -18,7 +18,7 @@
 .aside { align-content: start; justify-items: start; align-items: start }
 
 h2 { font-family: var(--font-heading); font-size: 1.35rem }
-main section { border-top: 0; padding-top: 0 }
+main section:not(.card) { border-top: 0; padding-top: 0 }
 
 .topic { display: flex; align-items: center; gap: 0.5rem }
 .topic svg { color: var(--primary-text) }
@@ -51,6 +51,7 @@ header.resident .avatar { width: 3.5rem; height: 3.5rem; font-size: 1.25rem }
 .interview { display: grid; gap: 2rem; align-items: start }
 @media (min-width: 50rem) { .interview { grid-template-columns: minmax(0, 1fr) 14rem } }
 
+.asking:focus, .open:focus { outline: none }
 .asking { --tile-width: 14rem }
 .asking legend { margin-bottom: 1.25rem; font-size: clamp(1.6rem, 4vw, 2.2rem) }
 .asking .tiles label { font-size: 1.2rem }
@@ -68,6 +69,7 @@ header.resident .avatar { width: 3.5rem; height: 3.5rem; font-size: 1.25rem }
 .summary { display: flex; align-items: center; gap: 1.5rem }
 .summary > div { flex: 1 }
 .summary > button { flex: none }
+@media screen and (max-width: 40rem) { .summary { flex-direction: column; align-items: stretch; gap: 0.75rem } }
 
 .is-own { --swatch: var(--primary) }
 .is-guess { --swatch: var(--guess) }
@@ -146,6 +148,11 @@ header.resident .avatar { width: 3.5rem; height: 3.5rem; font-size: 1.25rem }
 .reveal .row { --gap: 0.4rem; flex-wrap: nowrap }
 
 /* Signing in */
+
+.welcome { display: grid; grid-template-columns: repeat(auto-fit, minmax(min(20rem, 100%), 1fr)); gap: 2rem 4rem; place-content: center; align-items: center; max-width: 60rem; min-height: 90dvh; margin-inline: auto; padding: 1.5rem }
+.welcome h1 { font-size: clamp(2.2rem, 6vw, 3.4rem); line-height: 1.05 }
+.welcome svg { width: 3rem; height: 3rem }
+.welcome .words { font-size: 1.5rem }
 
 .sign-in { width: 100%; max-width: 24rem; margin-inline: auto }
 .signed-out { visibility: hidden }

@@ -200,3 +200,24 @@ test "an old answer is asked first, and can be confirmed as it stands" with test
     expect tab.texts(css(".history .words")) == ["“Let me lie in.”", "“Let me lie in.”"]
   })
 }
+
+test "words typed for one question never turn up under another, or another resident"
+    with test_tabs {
+  play(() => {
+    manager = signed_in("admin")
+    (edith, walter) = (admitted(manager, "Edith"), admitted(manager, "Walter"))
+    tab = manager.open_tab("/residents/{edith}/ask")
+    tab.click("After 9")
+    tab.type("In Edith's own words", "Let me lie in.")
+    match each(0..3) {
+      0 => tab.click("Skip for now")
+      1 => tab.visit("/residents/{walter}/ask")
+      else => {
+        record_answer(manager, edith, waking, "Before 7")
+        tab.reload()
+      }
+    }
+
+    expect tab.value(css("textarea")) == "" and tab.count(css("input:checked")) == 0
+  })
+}

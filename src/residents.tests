@@ -50,12 +50,13 @@ test "one carer's edit doesn't silently replace another's" with test_tabs {
     id = admitted(cara, "Edith Marsh")
     (first, second) =
       (cara.open_tab("/residents/{id}/details"), dev.open_tab("/residents/{id}/details"))
+    first.type("Likes to be called", "Edie")
     first.type("Room", "12")
     second.type("Room", "14")
     first.click("Save")
     second.click("Save")
     expect second.has_text(css("body"), "This changed to “12” while you were editing")
-    expect first.is_visible("Likes to be called Edith · Room 12")
+    expect first.is_visible("Likes to be called Edie · Room 12")
   })
 }
 

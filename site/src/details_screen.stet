@@ -11,7 +11,7 @@ view DetailsScreen(id: Text) at "/residents/{id}/details" in ResidentLayout {
   live resident = await Server.residents.one(id)
   var draft = Draft.of(@resident.profile)
 
-  <div class="columns">
+  <div class="columns start">
     <form
       class="card"
       edits={edit @draft}
@@ -44,7 +44,7 @@ view Residence(resident: ShownResident) {
     }
   }
 
-  <div class="stack aside">
+  <div class="card stack aside">
     if resident.has_left {
       <h2>"Coming back"</h2>
       <p class="muted">"Their sheet, their family and all the guesses come back as they were."</p>

@@ -6,12 +6,14 @@ import ../../src/guesses { FormLine }
 import ./reply_parts { ChoiceTiles, OwnWords }
 import ./score_parts { VerdictIcon }
 
-pub view GuessForm(resident_id: Text, name: Str, line: FormLine, on.done: Int) {
+pub view GuessForm(resident_id: Text, name: Str, line: FormLine, takes_focus: Bool, on.done: Int) {
   live id = line.question.id
   live decision = calls.deciding_on(line.guess)
 
   <form
     class="card open"
+    tabindex="-1"
+    autofocus={takes_focus}
     on.submit={
       await Server.guesses.give(resident_id, @id, @decision.seen, form)
       await on.done(@id)

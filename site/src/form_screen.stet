@@ -21,6 +21,11 @@ view FormScreen(id: Text) at "/forms/{id}" in Shell {
   live mine = await Server.guesses.form(id)
   var open_id = first_to_guess(@mine.lines)
 
+  // The first question doesn't take the focus, which on a phone would scroll past the introduction.
+  var has_moved = false
+
+  fn open(question_id: Int?) { (@open_id, @has_moved) = (question_id, true) }
+
   <title>"{@mine.short_name}'s form"</title>
   <header>
     <hgroup>
@@ -47,14 +52,11 @@ view FormScreen(id: Text) at "/forms/{id}" in Shell {
                 resident_id={id}
                 name={@mine.short_name}
                 line={line}
-                on.done={@open_id = next_to_guess(@mine.lines, value)}
+                takes_focus={@has_moved}
+                on.done={open(next_to_guess(@mine.lines, value))}
               />
             } else {
-              <ClosedLine
-                name={@mine.short_name}
-                line={line}
-                on.open={@open_id = line.question.id}
-              />
+              <ClosedLine name={@mine.short_name} line={line} on.open={open(line.question.id)}/>
             }
           }
         </section>

@@ -40,6 +40,7 @@ view InterviewScreen(id: Text, question: Int? = none) at "/residents/{id}/ask" i
             key={prompt.question.id}
             resident={@resident}
             prompt={prompt}
+            takes_focus={question is not none}
             on.next={go_on(value)}
           />
         }
@@ -52,12 +53,14 @@ view InterviewScreen(id: Text, question: Int? = none) at "/residents/{id}/ask" i
   </div>
 }
 
-view AnswerForm(resident: ShownResident, prompt: Prompt, on.next: Int) {
+view AnswerForm(resident: ShownResident, prompt: Prompt, takes_focus: Bool, on.next: Int) {
   live question = prompt.question
   live decision = calls.deciding_on(prompt.revision)
 
   <form
     class="card asking"
+    tabindex="-1"
+    autofocus={takes_focus}
     on.submit={
       await Server.answers.record(resident.id, @question.id, @decision.seen, form)
       form.reset()

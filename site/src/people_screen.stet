@@ -25,8 +25,7 @@ view PeopleScreen() at "/people" in Shell {
     data_table.column("role", "Role"),
     data_table.actions_column("Changes"),
   ]
-  live table =
-    data_table.table(@everyone, person => person.id, @columns, default_sort: "-role,name")
+  live table = data_table.table(@everyone, person => person.id, @columns, default_sort: "name")
   var is_inviting = false
 
   <title>"People"</title>

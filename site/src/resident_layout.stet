@@ -3,6 +3,7 @@ import avatar { Avatar }
 import router
 import widgets/tabs
 import ../../src/residents
+import ../../src/state { Profile }
 import ./layout { Shell }
 
 table Tab | label: Str {
@@ -10,6 +11,13 @@ table Tab | label: Str {
   ask     | "Ask"
   family  | "Family"
   details | "Details"
+}
+
+fn subtitle(profile: Profile) -> Text {
+  var parts = List<Text>()
+  if not profile.known_as.is_blank() { parts.push("Likes to be called {profile.known_as}") }
+  if not profile.room.is_blank() { parts.push("Room {profile.room}") }
+  parts.join(" · ")
 }
 
 pub view ResidentLayout(id: Text, children: view()) at "/residents/{id}" in Shell {
@@ -21,10 +29,7 @@ pub view ResidentLayout(id: Text, children: view()) at "/residents/{id}" in Shel
     <Avatar name={@resident.profile.name}/>
     <hgroup>
       <h1>{@resident.profile.name}</h1>
-      <p>
-        "Likes to be called {@resident.short_name}"
-        if not @resident.profile.room.is_blank() { " · Room {@resident.profile.room}" }
-      </p>
+      <p>{subtitle(@resident.profile)}</p>
     </hgroup>
   </header>
   if @resident.has_left {

@@ -19,7 +19,7 @@ pub view ResidentList() {
   live columns = [
     data_table.column("name", "Resident"),
     data_table.column("room", "Room"),
-    data_table.column("tally.own", "Sheet", searchable: false),
+    data_table.column("sheet", "Sheet", has_data: false),
     data_table.column("tally.due", "To ask again", searchable: false),
     data_table.column("closest", "Closest match", has_data: false),
   ]
@@ -51,7 +51,7 @@ pub view ResidentList() {
           <Avatar name={resident.name}/>
           <a class="row-link" href="/residents/{resident.id}">{resident.name}</a>
         </span>
-        "tally.own" => <SheetProgress tally={resident.tally}/>
+        "sheet" => <SheetProgress tally={resident.tally}/>
         "tally.due" => "{if resident.tally.due == 0 { "–" } else { "{resident.tally.due}" }}"
         "closest" => "{if resident.closest.is_empty() { "–" } else { locale.list(resident.closest) }}"
         else => "{@table.cell_text(resident, field)}"
