@@ -13,19 +13,15 @@ import ./state { Guess, QuestionId, State }
 // Until there's a guess, nothing here depends on the resident's answer.
 pub data FormLine { question: ShownQuestion, guess: Reply?, answer: Reply?, is_final: Bool }
 
-pub data Form { key resident_id: Text, name: Text, short_name: Text, lines: List<FormLine> }
+pub data Form { name: Text, short_name: Text, lines: List<FormLine> }
 
+// The ids of the residents whose forms the user can open.
+export query my_residents(user: User, db: State) -> List<Text> { access.residents_of(db, user) }
+
+// This is the only query that sends a relative an answer, so secrecy.stet's proofs are about it.
 export query form(user: User, db: State, resident_id: Text) -> Form {
-  form_for(db, access.relative(db, user, resident_id))
-}
-
-export query my_forms(user: User, db: State) -> List<Form> {
-  access.residents_of(db, user).map(id => form_for(db, access.relative(db, user, id)))
-}
-
-fn form_for(db: State, relative: Relative) -> Form {
+  relative = access.relative(db, user, resident_id)
   Form {
-    resident_id: relative.resident_id,
     name: relative.resident.name,
     short_name: residents.short_name(relative.resident),
     lines: questions.asked(db).map(question => FormLine {

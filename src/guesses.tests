@@ -147,7 +147,7 @@ test "nobody but a resident's present family reaches their form" {
     }
 
     (tea, late) = (Reply { choice: "Tea" }, Reply { choice: "After 9" })
-    expect outsider.send(Server.guesses.my_forms()).all(it => it.resident_id != edith)
+    expect not outsider.send(Server.guesses.my_residents()).has(edith)
     expect outsider.send(Server.guesses.form(edith)) fails e and e.kind is :not_found
     expect outsider.send(Server.guesses.give(edith, first_drink, Seen.of(none), tea)) fails e
       and e.kind is :not_found
@@ -238,5 +238,22 @@ test "a relative who is removed loses the form that they have open" with test_ta
     expect becomes_true(15s, () => tab.has_text(css("body"), "That form isn't open to you."))
     tab.visit("/")
     expect tab.has_text(css("main"), "No form is open to you at the moment.")
+  })
+}
+
+test "a relative of two residents has a form and a score for each" with test_tabs {
+  play(() => {
+    (manager, edith, ann) = edith_and_ann()
+    walter = admitted(manager, "Walter Pike")
+    _ = manager.send(Server.family.invite(walter, "Ann", "ann@example.com", "Niece"))
+    for id in [copy edith, copy walter] { record_answer(manager, id, first_drink, "Tea") }
+    give_guess(ann, edith, first_drink, "Tea")
+
+    tab = ann.open_tab("/")
+    expect tab.texts(css(".cards :is(h2, p)")) == [
+      "Edith Marsh", "1 of 18 guessed", "1 of 1 matched their own answers",
+      "Walter Pike", "0 of 18 guessed",
+    ]
+    expect form_line(ann, walter, first_drink).answer is none
   })
 }
