@@ -5,6 +5,7 @@ import ./main { play }
 import ./people { id_of, invited }
 import ./reset
 import ./residents { admitted }
+import ./standings
 
 with scenarios
 
@@ -73,6 +74,7 @@ test "withdrawing an invitation takes that relative out of the family" {
     _ = manager.send(Server.family.invite(edith, "Ann", "ann@example.com", "Daughter"))
     manager.send(Server.people.withdraw(id_of(manager, "ann")))
     expect manager.send(Server.family.list(edith)).is_empty()
+    expect manager.send(Server.standings.of_resident(edith)).relatives.is_empty()
   })
 }
 
