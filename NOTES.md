@@ -59,6 +59,7 @@
 - "Something else" against a listed choice is a miss. If both sides say "Something else", that
   isn't counted either way.
 - Family see which choice a resident made, but see their exact words only if the resident agrees.
+  To stop sharing them, staff record the answer again with that box left empty.
 - The screen for asking a resident shows no guesses, so that they can't lead the answer.
 - An answer is marked to be asked again after 90 days, and stays on the sheet meanwhile.
 - Striking out an answer brings back the one before it. Guesses at that question stay final.
