@@ -112,9 +112,9 @@ test "no trick lets a relative guess again once they've seen the answer" {
 
 test "of four guesses sent at once at an answered question, one counts" {
   play(() => {
+    (manager, edith, ann) = edith_and_ann()
+    record_answer(manager, edith, first_drink, "Tea")
     simulate(only: [], () => {
-      (manager, edith, ann) = edith_and_ann()
-      record_answer(manager, edith, first_drink, "Tea")
       drinks: [Text] = ["Tea", "Coffee", "Juice", "Water"]
       replies = tasks.map_index(drinks.size, i => {
         ann.post_call(Server.guesses.give(edith, first_drink, Seen.of(none), Reply {
