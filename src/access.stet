@@ -18,6 +18,11 @@ pub fn question(db: State, id: QuestionId) -> Question {
 
 // Either those who live here or those who have left, by id.
 pub fn residents(db: State, _staff: Staff, have_left: Bool) -> Map<Text, Resident> {
+  claim every id: Text {
+    result.get(id)
+      == if db.residents.row(id)?.has_left == have_left { db.residents.row(id) } else { none }
+  }
+
   var found = db.residents.all().to_map()
   found.retain((_, it) => it.has_left == have_left)
   found
@@ -38,8 +43,23 @@ pub fn resident_living_here(db: State, staff: Staff, id: Str) -> Resident {
 
 // By each relative's id.
 pub fn family(db: State, _staff: Staff, resident_id: Str) -> Map<Text, Kinship> {
+  claim every id: Text { result.get(id) == db.family.row((resident_id, id)) }
+
   var relatives = Map<Text, Kinship>()
-  for row in db.family.all().under(resident_id) { relatives[row.key().1] = row.value() }
+  rows = db.family.all().under(resident_id).to_list()
+  for done, (key, kinship) in rows {
+    invariant every id, kin in relatives { db.family.row((resident_id, id)) == kin }
+    invariant every row in rows[..done] { relatives.has(row.0.1) }
+
+    relatives[key.1] = kinship
+  }
+
+  prove every id: Text {
+    if db.family.row((resident_id, id)) is not none {
+      rows.map(row => row.0).has((resident_id, id))
+    }
+  }
+
   relatives
 }
 

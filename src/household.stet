@@ -9,6 +9,7 @@ import ./answers
 import ./answers { ShownAnswer }
 import ./borrowing
 import ./borrowing { Entry, RelativeGuess }
+import ./on_record
 import ./questions { ShownQuestion }
 import ./state { QuestionId, State }
 
@@ -30,10 +31,16 @@ pub fn load(
   asked: [ShownQuestion],
   now: Moment,
 ) -> Household {
+  claim result.is_on_record(db, resident_id, asked)
+  claim every it in asked {
+    on_record.is_entry(db, resident_id, asked, it.id, result.entry(it.id))
+  }
+
   own = current_answers(db, staff, resident_id, asked, now)
   relatives = access.family(db, staff, resident_id).map((id, kinship) => {
     guesses = guesses_by(db, staff, resident_id, id, asked)
     pairs = asked.map(it => Pair { answer: own.get(it.id)?.reply, guess: guesses.get(it.id) })
+    prove scores.score(pairs) == on_record.score(db, resident_id, id, asked)
     Guesser {
       id,
       name: account.name_of(db, id),
@@ -43,7 +50,15 @@ pub fn load(
     }
   })
 
-  Household { answers: own, relatives }
+  said = Household { answers: own, relatives }
+  prove said.is_on_record(db, resident_id, asked)
+  prove every it in asked {
+    on_record.is_entry(db, resident_id, asked, it.id, said.entry(it.id))
+  } by {
+    entry_is_on_record(said, db, resident_id, asked, it)
+  }
+
+  said
 }
 
 fn current_answers(
@@ -53,6 +68,10 @@ fn current_answers(
   asked: [ShownQuestion],
   now: Moment,
 ) -> Map<QuestionId, ShownAnswer> {
+  claim every it in asked {
+    on_record.is_answer(db, resident_id, it.id, result.get(it.id))
+  }
+
   var found = Map<QuestionId, ShownAnswer>()
   for question in asked {
     answer = access.answer_log(db, staff, resident_id, question.id).current() else continue
@@ -69,6 +88,10 @@ fn guesses_by(
   relative_id: Str,
   asked: [ShownQuestion],
 ) -> Map<QuestionId, Reply> {
+  claim every it in asked {
+    result.get(it.id) == on_record.guess(db, resident_id, relative_id, it.id)
+  }
+
   var found = Map<QuestionId, Reply>()
   for question in asked {
     guess = access.guess(db, staff, resident_id, relative_id, question.id) else continue
@@ -81,18 +104,86 @@ fn guesses_by(
 pub fn Household.entry(self, question_id: QuestionId) -> Entry {
   claim if @answers.get(question_id) is some(answer) { result == :own(answer) }
 
-  guesses = @relatives.filter_map(relative => RelativeGuess {
+  borrowing.decide(@answers.get(question_id), @guesses_at(question_id))
+}
+
+fn Household.guesses_at(self, question_id: QuestionId) -> List<RelativeGuess> {
+  claim every guess in result {
+    any it in @relatives { it.lends(question_id, guess) }
+  }
+
+  claim every it in @relatives {
+    if it.guesses.has(question_id) {
+      any guess in result { it.lends(question_id, guess) }
+    }
+  }
+
+  @relatives.filter_map(relative => RelativeGuess {
     relative_id: relative.id,
     name: relative.name,
     relationship: relative.relationship,
     score: relative.score,
     reply: try relative.guesses.get(question_id),
   })
-
-  borrowing.decide(@answers.get(question_id), guesses)
 }
 
 // Nobody is called the closest match until they have matched something.
 pub fn Household.is_closest(self, relative: Guesser) -> Bool {
   relative.score.matched > 0 and not @relatives.any(it => it.score.is_closer_than(relative.score))
+}
+
+// ## Proofs
+
+// Whether this has the resident's current answers, and all of today's family and nobody else.
+pub spec fn Household.is_on_record(
+  self,
+  db: State,
+  resident_id: Str,
+  asked: [ShownQuestion],
+) -> Bool {
+  (every it in asked {
+    on_record.is_answer(db, resident_id, it.id, @answers.get(it.id))
+  })
+    and (every it in @relatives { it.is_on_record(db, resident_id, asked) })
+    and every id: Text {
+      if db.family.row((resident_id, id)) is not none {
+        any it in @relatives { it.id == id }
+      }
+    }
+}
+
+spec fn Guesser.is_on_record(self, db: State, resident_id: Str, asked: [ShownQuestion]) -> Bool {
+  db.family.row((resident_id, @id))?.relationship == @relationship
+    and @name == (db.names.row(@id) else "")
+    and @score == on_record.score(db, resident_id, @id, asked)
+    and every it in asked {
+      @guesses.get(it.id) == on_record.guess(db, resident_id, @id, it.id)
+    }
+}
+
+spec fn Guesser.lends(self, question_id: QuestionId, guess: RelativeGuess) -> Bool {
+  guess.relative_id == @id
+    and guess.name == @name
+    and guess.relationship == @relationship
+    and guess.score == @score
+    and @guesses.get(question_id) == guess.reply
+}
+
+proof fn entry_is_on_record(
+  said: Household,
+  db: State,
+  resident_id: Str,
+  asked: [ShownQuestion],
+  question: ShownQuestion,
+) {
+  require said.is_on_record(db, resident_id, asked), asked.has(question)
+  claim on_record.is_entry(db, resident_id, asked, question.id, said.entry(question.id))
+
+  guesses = said.guesses_at(question.id)
+  prove every it in guesses { on_record.is_guess(db, resident_id, asked, question.id, it) }
+  prove every id: Text {
+    if on_record.may_lend(db, resident_id, id, question.id) {
+      any it in guesses { it.relative_id == id }
+    }
+  }
 }

@@ -7,6 +7,7 @@ import server/rules
 import ../share/replies { Reply }
 import ../share/topics { Topic }
 import ./access
+import ./on_record
 import ./roles
 import ./standard_questions
 import ./state { Choices, database, Heading, Question, QuestionId, State, Wording }
@@ -33,11 +34,27 @@ pub fn add_standard_once() {
 }
 
 fn in_order(db: State) -> List<ShownQuestion> {
-  db.questions.all().map(row => shown(row.key(), row.value())).sorted_by(it => Int(it.topic))
+  claim result.all_distinct(it => it.id)
+  claim every it in result {
+    db.questions.row(it.id) is some(saved) and it == shown(it.id, saved)
+  }
+
+  claim every id: QuestionId {
+    if db.questions.row(id) is not none {
+      any it in result { it.id == id }
+    }
+  }
+
+  rows = db.questions.all().to_list()
+  rows.map(((id, question)) => shown(id, question)).sorted_by(it => Int(it.topic))
 }
 
 // The questions that are being asked, from morning to night.
-pub fn asked(db: State) -> List<ShownQuestion> { in_order(db).filter(it => not it.is_retired) }
+pub fn asked(db: State) -> List<ShownQuestion> {
+  claim on_record.are_asked(db, result)
+
+  in_order(db).filter(it => not it.is_retired)
+}
 
 // Refuses an answer or a guess that isn't a reply to this question.
 pub fn check_reply(db: State, id: QuestionId, reply: Reply) {

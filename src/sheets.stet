@@ -3,6 +3,7 @@ import server/backend { Now, Staff }
 import ./access
 import ./borrowing { Entry }
 import ./household
+import ./on_record
 import ./questions
 import ./questions { ShownQuestion }
 import ./state { State }
@@ -15,6 +16,14 @@ pub data Tally { own: Int, guessed: Int, unknown: Int, due: Int }
 pub data Sheet { lines: List<SheetLine>, tally: Tally }
 
 export query sheet(staff: Staff, db: State, now: Now, resident_id: Text) -> Sheet {
+  claim succeeds == (db.residents.row(resident_id) is not none)
+  claim if succeeds {
+    asked = result.lines.map(line => line.question)
+    on_record.are_asked(db, asked) and every line in result.lines {
+      on_record.is_entry(db, resident_id, asked, line.question.id, line.entry)
+    }
+  }
+
   _ = access.resident(db, staff, resident_id)
   asked = questions.asked(db)
   said = household.load(db, staff, resident_id, asked, now)

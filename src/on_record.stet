@@ -1,0 +1,126 @@
+// What the saved rows say, in the words that claims use. Nothing here is built. It reads the tables
+// for itself, so don't have it call the code that gathers a sheet or a form, which it judges.
+import server/private_rows
+import ../share/replies { Reply }
+import ../share/scores { Score }
+import ./answer_log { Answer }
+import ./borrowing { Entry, RelativeGuess }
+import ./questions { ShownQuestion }
+import ./answers { ShownAnswer }
+import ./state { QuestionId, State }
+
+// The resident's latest answer that hasn't been struck out.
+pub spec fn answer(db: State, resident_id: Str, question_id: QuestionId) -> Answer? {
+  row = try db.answers.row((resident_id, question_id))
+  row.read(private_rows.read_as(resident_id))?.current()
+}
+
+pub spec fn guess(
+  db: State,
+  resident_id: Str,
+  relative_id: Str,
+  question_id: QuestionId,
+) -> Reply? {
+  row = try db.guesses.row((resident_id, relative_id, question_id))
+  row.read(private_rows.read_as(relative_id))?.reply
+}
+
+// Whether `asked` has each question that isn't retired, once, as it was saved.
+pub spec fn are_asked(db: State, asked: [ShownQuestion]) -> Bool {
+  asked.all_distinct(it => it.id)
+    and (every it in asked {
+      db.questions.row(it.id) is some(saved)
+        and not saved.is_retired
+        and (it.heading, it.wording, it.choices) == (saved.heading, saved.wording, saved.choices)
+    })
+    and every id: QuestionId {
+      if db.questions.row(id)?.is_retired == false {
+        any it in asked { it.id == id }
+      }
+    }
+}
+
+spec fn is_match(db: State, resident_id: Str, relative_id: Str, question_id: QuestionId) -> Bool {
+  answer(db, resident_id, question_id)?.reply.choice is some(choice)
+    and guess(db, resident_id, relative_id, question_id)?.choice == choice
+}
+
+spec fn is_miss(db: State, resident_id: Str, relative_id: Str, question_id: QuestionId) -> Bool {
+  answer(db, resident_id, question_id) is some(said)
+    and guess(db, resident_id, relative_id, question_id) is some(guessed)
+    and said.reply.choice != guessed.choice
+}
+
+pub spec fn score(db: State, resident_id: Str, relative_id: Str, asked: [ShownQuestion]) -> Score {
+  matched = asked.count(it => is_match(db, resident_id, relative_id, it.id))
+  missed = asked.count(it => is_miss(db, resident_id, relative_id, it.id))
+
+  // Only a list that's too long for any machine has a count that isn't a Size.
+  Score { matched: Size.of(matched) else 0, missed: Size.of(missed) else 0 }
+}
+
+// Whether `shown` is the resident's current answer, or none if they haven't one.
+pub spec fn is_answer(
+  db: State,
+  resident_id: Str,
+  question_id: QuestionId,
+  shown: ShownAnswer?,
+) -> Bool {
+  saved = answer(db, resident_id, question_id) else return shown is none
+  shown is some(it)
+    and it.reply == saved.reply
+    and it.recorded_at == saved.recorded_at
+    and it.recorded_by == (db.names.row(saved.recorded_by) else "")
+}
+
+// Whether this person is in the family today, and has guessed this question.
+pub spec fn may_lend(
+  db: State,
+  resident_id: Str,
+  relative_id: Str,
+  question_id: QuestionId,
+) -> Bool {
+  db.family.row((resident_id, relative_id)) is not none
+    and guess(db, resident_id, relative_id, question_id) is not none
+}
+
+// Whether `shown` is the guess of someone in today's family, under their name and their score.
+pub spec fn is_guess(
+  db: State,
+  resident_id: Str,
+  asked: [ShownQuestion],
+  question_id: QuestionId,
+  shown: RelativeGuess,
+) -> Bool {
+  db.family.row((resident_id, shown.relative_id))?.relationship == shown.relationship
+    and shown.name == (db.names.row(shown.relative_id) else "")
+    and guess(db, resident_id, shown.relative_id, question_id) == shown.reply
+    and shown.score == score(db, resident_id, shown.relative_id, asked)
+}
+
+// Whether `entry` is what belongs on this resident's sheet for this question.
+pub spec fn is_entry(
+  db: State,
+  resident_id: Str,
+  asked: [ShownQuestion],
+  question_id: QuestionId,
+  entry: Entry,
+) -> Bool {
+  match entry {
+    :own(shown) => is_answer(db, resident_id, question_id, shown)
+    :unknown => answer(db, resident_id, question_id) is none
+      and every id: Text { not may_lend(db, resident_id, id, question_id) }
+    :guessed(shown) => answer(db, resident_id, question_id) is none
+      and not shown.is_empty()
+      and (every it in shown { is_guess(db, resident_id, asked, question_id, it) })
+      and every id: Text {
+        if may_lend(db, resident_id, id, question_id) {
+          // Nobody who has guessed is closer than those shown, and anyone left out is less close.
+          theirs = score(db, resident_id, id, asked)
+          (every it in shown { not theirs.is_closer_than(it.score) })
+            and ((any it in shown { it.relative_id == id })
+              or every it in shown { it.score.is_closer_than(theirs) })
+        }
+      }
+  }
+}
