@@ -24,6 +24,10 @@ pub fn short_name(profile: Profile) -> Text {
 }
 
 export query list(staff: Staff, db: State, now: Now, have_left: Bool) -> List<ListedResident> {
+  claim succeeds and every id: Text {
+    (db.residents.row(id)?.has_left == have_left) == any it in result { it.id == id }
+  }
+
   asked = questions.asked(db)
   access.residents(db, staff, have_left).map((id, resident) => {
     said = household.load(db, staff, id, asked, now)

@@ -3,6 +3,7 @@ import server/backend { Now, Staff }
 import ./access
 import ./borrowing { Entry }
 import ./household
+import ./on_record
 import ./questions
 import ./questions { ShownQuestion }
 import ./state { QuestionId, State }
@@ -13,6 +14,37 @@ pub data Round { question: ShownQuestion, asked: List<ShownQuestion>, stops: Lis
 
 // This falls back on the day's first question, and is none only if the home asks nothing.
 export query round(staff: Staff, db: State, now: Now, question_id: QuestionId?) -> Round? {
+  claim succeeds
+    and (result is none) == every id: QuestionId { db.questions.row(id)?.is_retired != false }
+
+  // It's for the question that was wanted, if that's being asked.
+  claim if succeeds and result is some(shown) {
+    on_record.are_asked(db, shown.asked)
+      and shown.asked.has(shown.question)
+      and if question_id is some(id) and db.questions.row(id)?.is_retired == false {
+        shown.question.id == id
+      }
+  }
+
+  // Each stop is someone who lives here, with the line from their own sheet.
+  claim if succeeds and result is some(shown) {
+    every stop in shown.stops {
+      db.residents.row(stop.resident_id) is some(resident)
+        and not resident.has_left
+        and (stop.name, stop.room) == (resident.profile.name, resident.profile.room)
+        and on_record.is_entry(db, stop.resident_id, shown.asked, shown.question.id, stop.entry)
+    }
+  }
+
+  // Nobody who lives here is missed.
+  claim if succeeds and result is some(shown) {
+    every id: Text {
+      if db.residents.row(id)?.has_left == false {
+        any stop in shown.stops { stop.resident_id == id }
+      }
+    }
+  }
+
   asked = questions.asked(db)
   question = try (asked.first_where(it => it.id == question_id) else asked.first())
   stops = access.residents(db, staff, have_left: false).map((id, resident) => Stop {
