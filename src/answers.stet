@@ -6,6 +6,7 @@ import ../share/replies { Reply }
 import ./access
 import ./account
 import ./answer_log { Answer, AnswerLog }
+import ./on_record
 import ./questions
 import ./questions { ShownQuestion }
 import ./state { QuestionId, State }
@@ -67,6 +68,13 @@ export mutation record(
   reply: Reply,
   shares_words: Bool,
 ) {
+  // What was sent becomes the current answer, and is shared only if the resident agreed.
+  claim if succeeds {
+    on_record.answer(db, resident_id, question_id) is some(current)
+      and current.reply == reply
+      and current.shares_words == shares_words
+  }
+
   var log = log_to_change(db, staff, resident_id, question_id, seen_revision)
   questions.check_reply(db, question_id, reply)
   log.entries.push(Answer { reply, shares_words, recorded_by: tx.user_id, recorded_at: tx.now })

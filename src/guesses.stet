@@ -5,6 +5,7 @@ import server/private_rows { Private }
 import ../share/replies { Reply }
 import ./access
 import ./access { Relative }
+import ./on_record
 import ./questions
 import ./questions { ShownQuestion }
 import ./residents
@@ -20,6 +21,42 @@ export query my_residents(user: User, db: State) -> List<Text> { access.resident
 
 // This is the only query that sends a relative an answer, so secrecy.stet's proofs are about it.
 export query form(user: User, db: State, resident_id: Text) -> Form {
+  claim succeeds == on_record.has_form(db, user, resident_id)
+  claim if succeeds {
+    on_record.are_asked(db, result.lines.map(line => line.question))
+  }
+
+  // Each line has the caller's own guess, and after that the resident's current answer.
+  claim if succeeds {
+    every line in result.lines {
+      saved = on_record.answer(db, resident_id, line.question.id)
+      line.guess == on_record.guess(db, resident_id, user.id, line.question.id)
+        and if line.guess is not none and saved is some(current) {
+          line.answer is some(shown)
+            and shown.choice == current.reply.choice
+            and if current.shares_words { shown.words == current.reply.words }
+        }
+    }
+  }
+
+  // An answer is never sent early, or once it's been struck out, or with words that are private.
+  claim if succeeds {
+    every line in result.lines {
+      if line.answer is some(shown) {
+        db.guesses.row((resident_id, user.id, line.question.id)) is not none
+          and on_record.answer(db, resident_id, line.question.id) is some(current)
+          and shown.choice == current.reply.choice
+          and (current.shares_words or shown.words.is_empty())
+      }
+    }
+  }
+
+  claim if succeeds {
+    every line in result.lines {
+      line.is_final == on_record.is_final(db, resident_id, user.id, line.question.id)
+    }
+  }
+
   relative = access.relative(db, user, resident_id)
   Form {
     name: relative.resident.name,
@@ -42,6 +79,21 @@ export mutation give(
   seen_guess: Seen<Reply?>,
   reply: Reply,
 ) {
+  // A guess that's allowed is taken, and saved as it was sent.
+  claim if succeeds {
+    on_record.has_form(old db, user, resident_id)
+      and on_record.guess(db, resident_id, user.id, question_id) == reply
+  }
+
+  claim if on_record.has_form(old db, user, resident_id)
+      and not on_record.is_final(old db, resident_id, user.id, question_id)
+      and seen_guess.value == on_record.guess(old db, resident_id, user.id, question_id)
+      and (old db).questions.row(question_id) is some(question)
+      and not question.is_retired
+      and reply.fits(question.choices) {
+    succeeds
+  }
+
   check_may_change(db, access.relative(db, user, resident_id), question_id, seen_guess)
   questions.check_reply(db, question_id, reply)
   guess = Guess { reply, given_at: tx.now }
@@ -55,6 +107,11 @@ export mutation take_back(
   question_id: QuestionId,
   seen_guess: Seen<Reply?>,
 ) {
+  claim if succeeds {
+    on_record.has_form(old db, user, resident_id)
+      and db.guesses.row((resident_id, user.id, question_id)) is none
+  }
+
   check_may_change(db, access.relative(db, user, resident_id), question_id, seen_guess)
   db.guesses.remove((resident_id, user.id, question_id))
 }

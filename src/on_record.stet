@@ -1,5 +1,6 @@
 // What the saved rows say, in the words that claims use. Nothing here is built. It reads the tables
 // for itself, so don't have it call the code that gathers a sheet or a form, which it judges.
+import server/backend { User }
 import server/private_rows
 import ../share/replies { Reply }
 import ../share/scores { Score }
@@ -7,6 +8,7 @@ import ./answer_log { Answer }
 import ./borrowing { Entry, RelativeGuess }
 import ./questions { ShownQuestion }
 import ./answers { ShownAnswer }
+import ./roles { Role }
 import ./state { QuestionId, State }
 
 // The resident's latest answer that hasn't been struck out.
@@ -23,6 +25,24 @@ pub spec fn guess(
 ) -> Reply? {
   row = try db.guesses.row((resident_id, relative_id, question_id))
   row.read(private_rows.read_as(relative_id))?.reply
+}
+
+// Whether the user is a relative in the family of this resident, who still lives here.
+pub spec fn has_form(db: State, user: User, resident_id: Str) -> Bool {
+  user.role == Role.relative.rank()
+    and db.family.row((resident_id, user.id)) is not none
+    and db.residents.row(resident_id)?.has_left == false
+}
+
+// Whether there's both a guess and an answer, even one that has been struck out.
+pub spec fn is_final(
+  db: State,
+  resident_id: Str,
+  relative_id: Str,
+  question_id: QuestionId,
+) -> Bool {
+  db.guesses.row((resident_id, relative_id, question_id)) is not none
+    and db.answers.row((resident_id, question_id)) is not none
 }
 
 // Whether `asked` has each question that isn't retired, once, as it was saved.
