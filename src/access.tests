@@ -123,6 +123,23 @@ test "until they guess, a relative can't even tell that there's an answer" with 
   })
 }
 
+test "even after a guess, a relative can't tell what a resident said in private" with scenarios {
+  set_time_limit(5m)
+  two_worlds.run(play, worlds => {
+    (manager, edith, ann) = edith_and_ann()
+    give_guess(ann, edith, first_drink, "Coffee")
+    kind = Reply { choice: "Tea", words: "Just as Ann makes it." }
+    blunt = Reply { choice: "Tea", words: "Never let Ann make it." }
+    _ = worlds.secretly_either(
+      owner: manager,
+      outsiders: [ann, anonymous()],
+      () => manager.post_call(Server.answers.record(edith, first_drink, Seen.of(0), kind, false)),
+      () => manager.post_call(Server.answers.record(edith, first_drink, Seen.of(0), blunt, false)),
+    )
+    try_writes([ann, anonymous()], edith)
+  })
+}
+
 test "a relative can't tell what another has guessed" with scenarios {
   set_time_limit(5m)
   two_worlds.run(play, worlds => {

@@ -1,4 +1,5 @@
-// A relative's form, on which they answer as they think their resident would.
+// A relative's form, on which they answer as they think their resident would. secrecy.stet proves
+// that these calls give nothing away, so list any new one there.
 import calls { Seen }
 import server/backend { Tx, User }
 import server/private_rows { Private }
@@ -19,7 +20,7 @@ pub data Form { name: Text, short_name: Text, lines: List<FormLine> }
 // The ids of the residents whose forms the user can open.
 export query my_residents(user: User, db: State) -> List<Text> { access.residents_of(db, user) }
 
-// This is the only query that sends a relative an answer, so secrecy.stet's proofs are about it.
+// This is the only query that sends a relative an answer.
 export query form(user: User, db: State, resident_id: Text) -> Form {
   claim succeeds == on_record.has_form(db, user, resident_id)
   claim if succeeds {
@@ -94,6 +95,10 @@ export mutation give(
     succeeds
   }
 
+  // Nothing else is saved, so no secret is copied to where the caller could read it.
+  claim identical(db, State { ..old db, guesses: db.guesses })
+  claim db.guesses.differs_only_at(old db.guesses, (resident_id, user.id, question_id))
+
   check_may_change(db, access.relative(db, user, resident_id), question_id, seen_guess)
   questions.check_reply(db, question_id, reply)
   guess = Guess { reply, given_at: tx.now }
@@ -111,6 +116,9 @@ export mutation take_back(
     on_record.has_form(old db, user, resident_id)
       and db.guesses.row((resident_id, user.id, question_id)) is none
   }
+
+  claim identical(db, State { ..old db, guesses: db.guesses })
+  claim db.guesses.differs_only_at(old db.guesses, (resident_id, user.id, question_id))
 
   check_may_change(db, access.relative(db, user, resident_id), question_id, seen_guess)
   db.guesses.remove((resident_id, user.id, question_id))

@@ -1,10 +1,38 @@
-// Proofs that a relative's form gives nothing away. Each makes the form, changes a secret, and
-// makes the form again. Nothing calls them.
-import server/backend { User }
+// Proofs that a relative's calls give nothing away. Each makes a call, changes a secret, and makes
+// the call again. Nothing calls them.
+import calls { Seen }
+import server/backend { Now, Staff, Tx, User }
 import server/private_rows { Private }
+import ../share/replies { Reply }
+import ./access
 import ./answer_log { AnswerLog }
+import ./answers
 import ./guesses
+import ./guesses { Form }
 import ./state { Guess, QuestionId, State }
+
+// Every export in guesses.stet, with its arguments. Add a case for each new one.
+pub type Call =
+  | my_residents
+  | form(resident_id: Text)
+  | give(resident_id: Text, question_id: QuestionId, seen: Seen<Reply?>, reply: Reply)
+  | take_back(resident_id: Text, question_id: QuestionId, seen: Seen<Reply?>)
+
+type Sent = ids(List<Text>) | form(Form) | saved
+
+fn send(db: State, tx: Tx, user: User, call: Call) -> Sent {
+  var draft = copy db, draft_tx = copy tx
+  match call {
+    :my_residents => return :ids(guesses.my_residents(user, db))
+    :form(resident_id) => return :form(guesses.form(user, db, resident_id))
+    :give(resident_id, question_id, seen, reply) =>
+      guesses.give(user, edit draft, edit draft_tx, resident_id, question_id, seen, reply)
+    :take_back(resident_id, question_id, seen) =>
+      guesses.take_back(user, edit draft, resident_id, question_id, seen)
+  }
+
+  :saved
+}
 
 type Outcome<T, E> = replied(T) | refused(E)
 
@@ -13,12 +41,13 @@ fn outcome<T, E>(call: fn() -> T fails E) -> Outcome<T, E> {
   :replied(call() catch failure { return :refused(failure) })
 }
 
-// Recording or changing an answer that someone hasn't guessed makes no difference to any form that
-// they ask for.
+// Recording or changing an answer that someone hasn't guessed makes no difference to any call of
+// theirs, even a first guess at that very question.
 pub fn hides_unguessed_answers(
   edit db: State,
+  tx: Tx,
   user: User,
-  asked_id: Text,
+  call: Call,
   resident_id: Text,
   question_id: QuestionId,
   log: Private<AnswerLog>,
@@ -26,25 +55,79 @@ pub fn hides_unguessed_answers(
   claim result
 
   if db.guesses.has((resident_id, user.id, question_id)) { return proof_only(true) }
-  before = outcome(() => guesses.form(user, db, asked_id))
+  before = outcome(() => send(db, tx, user, call))
   db.answers.put((resident_id, question_id), log)
-  after = outcome(() => guesses.form(user, db, asked_id))
+  after = outcome(() => send(db, tx, user, call))
   proof_only(identical(before, after))
 }
 
 // Nor does anyone else's guess.
 pub fn hides_other_guesses(
   edit db: State,
+  tx: Tx,
   user: User,
-  asked_id: Text,
+  call: Call,
   key: (Text, Text, QuestionId),
   guess: Private<Guess>,
 ) -> ProofOnly<Bool> fails nothing {
   claim result
 
   if key.1 == user.id { return proof_only(true) }
-  before = outcome(() => guesses.form(user, db, asked_id))
+  before = outcome(() => send(db, tx, user, call))
   db.guesses.put(key, guess)
-  after = outcome(() => guesses.form(user, db, asked_id))
+  after = outcome(() => send(db, tx, user, call))
+  proof_only(identical(before, after))
+}
+
+// Even after a guess, nor does anything in an answer's history but the current choice, and its
+// words if they're shared. That hides private words, earlier answers and who recorded them.
+pub fn hides_private_words(
+  edit db: State,
+  tx: Tx,
+  user: User,
+  call: Call,
+  resident_id: Text,
+  question_id: QuestionId,
+  log: Private<AnswerLog>,
+) -> ProofOnly<Bool> fails nothing {
+  claim result
+
+  earlier = db.answers.get((resident_id, question_id)) else return proof_only(true)
+  if shared_part(earlier, resident_id) != shared_part(log, resident_id) { return proof_only(true) }
+  before = outcome(() => send(db, tx, user, call))
+  db.answers.put((resident_id, question_id), log)
+  prove every caller: access.Relative {
+    every id: QuestionId {
+      identical(access.revealed_answer(db, caller, id), access.revealed_answer(old db, caller, id))
+    }
+  }
+
+  after = outcome(() => send(db, tx, user, call))
+  proof_only(identical(before, after))
+}
+
+// This doesn't call `Answer.for_family`, or a slip there would change the rule along with the code.
+fn shared_part(log: Private<AnswerLog>, resident_id: Str) -> Reply? {
+  current = try log.read(private_rows.read_as(resident_id))?.current()
+  Reply {
+    choice: current.reply.choice,
+    words: if current.shares_words { current.reply.words } else { "" },
+  }
+}
+
+// No guess makes any difference to the screen for asking a resident, so none can lead the answer.
+pub fn interview_hides_guesses(
+  edit db: State,
+  staff: Staff,
+  now: Now,
+  resident_id: Text,
+  key: (Text, Text, QuestionId),
+  guess: Private<Guess>,
+) -> ProofOnly<Bool> fails nothing {
+  claim result
+
+  before = outcome(() => answers.interview(staff, db, now, resident_id))
+  db.guesses.put(key, guess)
+  after = outcome(() => answers.interview(staff, db, now, resident_id))
   proof_only(identical(before, after))
 }
