@@ -22,6 +22,8 @@ type Sent = ids(List<Text>) | form(Form) | saved
 
 fn send(db: State, tx: Tx, user: User, call: Call) -> Sent {
   var draft = copy db, draft_tx = copy tx
+
+  // allow(lost-edit): Only the reply is compared here. Each mutation claims what it saves.
   match call {
     :my_residents => return :ids(guesses.my_residents(user, db))
     :form(resident_id) => return :form(guesses.form(user, db, resident_id))
