@@ -10,6 +10,7 @@ import server/compression
 import server/config
 import server/earlier_pages
 import server/http
+import server/members
 import server/private_rows
 import server/saved_state
 import ./access
@@ -29,6 +30,9 @@ claim never uses private_rows.read_as except [
   rules.history_only_grows,
   rules.replies_fit,
 ]
+
+// Only these can give anyone a role. The first manager's account is always a new one.
+claim never uses members.set_role except [people.give_role, people.add_first_admin]
 
 fn main() {
   system.private_file_modes()  // so that this machine's other users can't read what it saves

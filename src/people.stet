@@ -70,16 +70,15 @@ Invitation is backend.Change {
     if @role is not :relative { roles.check_is_manager(staff.role) }
     if tx.members.by_name(@email) is some(known) { check_same_side(known, @role) }
     member = password_reset.invite(edit tx, @email, members.as_staff(staff), database)
-    if @role is not :relative {
-      members.set_role(edit tx, member.id, @role.rank(), members.as_staff(staff), database)
-    }
-
+    give_role(db, edit tx, staff, member.id, @role)
     db.names.put(member.id, @name)
   }
 }
 
 // Staff see every answer, so they couldn't guess fairly, even after giving up the job.
 pub fn check_same_side(member: members.Member, role: Role) {
+  claim succeeds == ((member.role >= Role.carer.rank()) == (role is not :relative))
+
   is_relative = roles.with_rank(member.role) is :relative
   if is_relative != (role is :relative) {
     fail calls.invalid(
@@ -95,11 +94,30 @@ export mutation withdraw(staff: Staff, edit db: State, edit tx: Tx, id: Text) {
   for key in db.family.all_with_key(it => it.relative, id).keys() { db.family.remove(key) }
 }
 
-export mutation set_role(staff: Staff, edit _db: State, edit tx: Tx, id: Text, role: Role) {
+export mutation set_role(staff: Staff, edit db: State, edit tx: Tx, id: Text, role: Role) {
   roles.check_is_manager(staff.role)
-  check_same_side(tx.members.get(id) else fail calls.not_found("There's no such account."), role)
+  _ = member_by_id(tx, id)
+  give_role(db, edit tx, staff, id, role)
+}
+
+// This is the only way to change a role, as main.stet claims. An account that has no name yet is
+// being created, and may start on either side.
+pub fn give_role(db: State, edit tx: Tx, staff: Staff, id: Str, role: Role) {
+  claim before members.set_role(_, changed_id, rank, _, _) {
+    changed_id == id
+      and rank >= Role.carer.rank()
+      and if db.names.row(id) is not none {
+        (old tx).members.get(id) is some(member) and member.role >= Role.carer.rank()
+      }
+  }
+
+  if db.names.has(id) { check_same_side(member_by_id(tx, id), role) }
   if role is :relative { return }
   members.set_role(edit tx, id, role.rank(), members.as_staff(staff), database)
+}
+
+fn member_by_id(tx: Tx, id: Str) -> members.Member {
+  tx.members.get(id) else fail calls.not_found("There's no such account.")
 }
 
 // For someone who has left. They're signed out and can't sign in, and their rows stay.

@@ -1,9 +1,14 @@
+import tasks
 import test_tabs { open_tab }
 import server/scenarios { TestClient, anonymous, checkpoint }
 import ./account { mailed_code, signed_in }
+import ./family
+import ./guesses { edith_and_ann, give_guess }
 import ./main { play }
 import ./people
+import ./questions { first_drink }
 import ./reset
+import ./residents { admitted }
 import ./roles { Role }
 
 // Returns someone whom the manager has invited, and their account's id.
@@ -59,6 +64,43 @@ test "nobody goes from staff to relative or back, by a new role or a second invi
       Server.people.invite("bo", "bo@example.com", :carer),
     )
     expect manager.send(crossing) fails e and e.message.contains("nobody can be both")
+  })
+}
+
+test "a relative stays a relative after leaving their family, and staff can't join one"
+    with scenarios {
+  play(() => {
+    (manager, edith, ann) = edith_and_ann()
+    ann_id = id_of(manager, "ann")
+    if each(true, false) { give_guess(ann, edith, first_drink, "Tea") }
+    manager.send(Server.family.remove(edith, ann_id))
+    manager.send(Server.people.invite("dev", "dev@example.com", :carer))
+    expect manager.send(Server.people.set_role(ann_id, :manager)) fails e
+      and e.message.contains("nobody can be both")
+    for email in ["admin@example.com", "DEV@example.com"] {
+      expect manager.send(Server.family.invite(edith, "Me", email, "Son")) fails e
+        and e.message.contains("nobody can be both")
+    }
+  })
+}
+
+test "of two invitations to one address at once, as staff and as family, one is refused"
+    with scenarios {
+  play(() => {
+    manager = signed_in("admin")
+    edith = admitted(manager, "Edith")
+    simulate(only: [], () => {
+      replies = tasks.map_index(2, i => if i == 0 {
+        manager.post_call(Server.people.invite("Dev", "dev@example.com", :carer))
+      } else {
+        manager.post_call(Server.family.invite(edith, "Dev", "dev@example.com", "Son"))
+      })
+
+      expect replies.count(reply => reply.status() == 200) == 1
+      expect replies.count(reply => reply.contains("nobody can be both")) == 1
+      is_staff = manager.send(Server.people.list()).any(it => it.role is :carer)
+      expect manager.send(Server.family.list(edith)).size == if is_staff { 0 } else { 1 }
+    })
   })
 }
 

@@ -12,6 +12,31 @@ pub fn staff_stay_staff(before: State, tx: Tx) -> Bool {
   tx.members.new_roles().all(it => it.role >= Role.carer.rank() or not before.names.has(it.id))
 }
 
+// A save doesn't say what an account's role was, so this knows a relative by their family or their
+// guesses. `people.give_role` also stops one who has neither. Roles seldom change, so it can afford
+// to walk the guesses.
+pub fn relatives_stay_relatives(before: State, tx: Tx) -> Bool {
+  tx.members.new_roles().all(it => it.role < Role.carer.rank() or not has_ties(before, it.id))
+}
+
+fn has_ties(db: State, user_id: Str) -> Bool {
+  db.family.count_by(it => it.relative, user_id) > 0
+    or db.guesses.all().keys().any(key => key.1 == user_id)
+}
+
+pub fn no_staff_join_a_family(before: State, after: State, tx: Tx) -> Bool {
+  after.family.all_changes(before.family, ((_, relative_id), _, kinship) => {
+    kinship is none or (tx.members.get(relative_id)?.role else 0) < Role.carer.rank()
+  })
+}
+
+// Without its name, an old account would pass for a new one, which may be given any role.
+pub fn accounts_keep_their_names(before: State, after: State, tx: Tx) -> Bool {
+  after.names.all_changes(before.names, (id, _, name) => {
+    name is not none or tx.members.get(id) is none
+  })
+}
+
 pub fn records_are_unchanged(before: State, after: State) -> Bool {
   after.residents.all_changes(before.residents, (_, _, _) => false)
     and after.family.all_changes(before.family, (_, _, _) => false)

@@ -101,6 +101,9 @@ pub State is saved_state.Stored {
     only_own_name = names.all_changes(before.names, (id, _, _) => id == tx.user_id)
     tx.guard_rule("only staff can set someone else's name", only_own_name or is_staff)
     tx.guard_rule("staff never become relatives", rules.staff_stay_staff(before, tx))
+    tx.guard_rule("relatives never become staff", rules.relatives_stay_relatives(before, tx))
+    tx.guard_rule("staff never join a family", rules.no_staff_join_a_family(before, after, tx))
+    tx.guard_rule("an account keeps a name", rules.accounts_keep_their_names(before, after, tx))
 
     by_staff = is_staff or rules.records_are_unchanged(before, after)
     kept_by_staff = tx.keeps_rule("only staff change a resident's records", by_staff)

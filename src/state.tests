@@ -111,6 +111,46 @@ test "staff never become relatives" {
   expect (tx.broken_rule is none) == (role == carer)
 }
 
+type Tie = in_family | has_guessed | neither
+
+test "relatives never become staff" {
+  var before = sample_state(), tx = saved_state.fake_tx("mo", Moment.epoch(), manager)
+  bo = members.add_account(edit tx, "bo@example.com", members.no_password(), database)
+  before.names.insert(bo.id, "Bo")
+  tie = each(Tie.all)
+  match tie {
+    :in_family => before.family.insert(("edith", bo.id), Kinship { relationship: "Son" })
+    :has_guessed => put_guess(edit before, bo.id, 1, "Tea")
+    :neither => {}
+  }
+
+  members.set_role(edit tx, bo.id, each(carer, manager), members.allowed_by_app(), database)
+  saved_state.run_rules(before, copy before, edit tx)
+  expect (tx.broken_rule is none) == (tie is :neither)
+}
+
+test "staff never join a family" {
+  before = sample_state()
+  var after = copy before, tx = saved_state.fake_tx("mo", Moment.epoch(), manager)
+  dev = members.add_account(edit tx, "dev@example.com", members.no_password(), database)
+  role = each(relative, carer, manager)
+  members.set_role(edit tx, dev.id, role, members.allowed_by_app(), database)
+  after.family.insert(("edith", dev.id), Kinship { relationship: "Son" })
+  saved_state.run_rules(before, after, edit tx)
+  expect (tx.broken_rule is none) == (role == relative)
+}
+
+test "a name is only removed along with its account" {
+  var before = State {}, tx = saved_state.fake_tx("mo", Moment.epoch(), manager)
+  bo = members.add_account(edit tx, "bo@example.com", members.no_password(), database)
+  id = each(bo.id, "withdrawn")
+  before.names.insert(id, "Bo")
+  var after = copy before
+  after.names.remove(id)
+  saved_state.run_rules(before, after, edit tx)
+  expect (tx.broken_rule is none) == (id == "withdrawn")
+}
+
 test "a relative changes only their own guesses at their own form" {
   expect is_allowed("cy", relative, db => put_guess(edit db, "cy", 2, "Tea"))
   expect not is_allowed("bo", relative, db => put_guess(edit db, "bo", 2, "Tea"))
