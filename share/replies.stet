@@ -8,5 +8,9 @@ pub data Reply { choice: Text?, words: Words = "" }
 pub fn Reply.label(self) -> Text { @choice else "Something else" }
 
 pub fn Reply.fits(self, choices: [Text]) -> Bool {
+  claim result
+    == ((any choice in choices { @choice == choice })
+      or (@choice is none and not @words.is_blank()))
+
   if @choice is some(choice) { choices.has(choice) } else { not @words.is_blank() }
 }

@@ -39,6 +39,16 @@ pub fn AnswerLog.current(self) -> Answer? {
 
 // Whether `user_id` has only added answers in their own name to `earlier`, or struck some out.
 pub fn AnswerLog.follows(self, earlier: AnswerLog, user_id: Str, now: Moment) -> Bool {
+  claim result
+    == (@entries.size >= earlier.entries.size and every i, entry in @entries {
+      if i < earlier.entries.size {
+        was = earlier.entries[i]
+        entry == was or (was.struck_by is none and entry == Answer { ..was, struck_by: user_id })
+      } else {
+        entry.recorded_by == user_id and entry.recorded_at == now
+      }
+    })
+
   if @entries.size < earlier.entries.size { return false }
   for i, entry in @entries {
     is_allowed = match earlier.entries.get(i) {

@@ -27,8 +27,9 @@ claim never uses private_rows.read_as except [
   access.guess,
   access.own_guess,
   access.revealed_answer,
+  rules.added_replies_fit,
+  rules.history_fits,
   rules.history_only_grows,
-  rules.replies_fit,
 ]
 
 // Only these can give anyone a role. The first manager's account is always a new one.

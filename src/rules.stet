@@ -58,10 +58,12 @@ pub fn history_only_grows(before: State, after: State, user_id: Str, now: Moment
   })
 }
 
-pub fn replies_fit(before: State, after: State) -> Bool {
-  answers_fit = after.answers.all_changes(before.answers, ((resident_id, id), _, row) => {
-    log = row?.read(private_rows.read_as(resident_id)) else return row is none
-    log.entries.all(answer => fits(after, id, answer.reply))
+pub fn added_replies_fit(before: State, after: State) -> Bool {
+  answers_fit = after.answers.all_changes(before.answers, ((resident_id, id), old_row, new_row) => {
+    reader = private_rows.read_as(resident_id)
+    log = new_row?.read(reader) else return new_row is none
+    earlier = min(old_row?.read(reader)?.entries.size else 0, log.entries.size)
+    log.entries[earlier..].all(answer => fits(after, id, answer.reply))
   })
 
   guesses_fit = after.guesses.all_changes(before.guesses, ((_, relative_id, id), _, row) => {
@@ -72,6 +74,13 @@ pub fn replies_fit(before: State, after: State) -> Bool {
   answers_fit and guesses_fit
 }
 
+pub fn history_fits(before: State, after: State) -> Bool {
+  after.answers.all_changes(before.answers, ((resident_id, id), _, row) => {
+    log = row?.read(private_rows.read_as(resident_id)) else return row is none
+    log.entries.all(answer => fits(after, id, answer.reply))
+  })
+}
+
 fn fits(db: State, question_id: QuestionId, reply: Reply) -> Bool {
   db.questions.get(question_id) is some(question) and reply.fits(question.choices)
 }
@@ -80,6 +89,15 @@ pub fn guesses_are_own(before: State, after: State, user_id: Str) -> Bool {
   after.guesses.all_changes(before.guesses, ((resident_id, relative_id, _), _, _) => {
     relative_id == user_id and before.family.has((resident_id, relative_id))
   })
+}
+
+pub fn replies_are_for_those_living_here(before: State, after: State) -> Bool {
+  after.answers.all_changes(before.answers, ((id, _), _, _) => lives_here(before, id))
+    and after.guesses.all_changes(before.guesses, ((id, _, _), _, _) => lives_here(before, id))
+}
+
+fn lives_here(db: State, resident_id: Str) -> Bool {
+  db.residents.get(resident_id)?.has_left == false
 }
 
 pub fn answered_guesses_are_unchanged(before: State, after: State) -> Bool {

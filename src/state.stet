@@ -124,12 +124,26 @@ pub State is saved_state.Stored {
     proved require kept_answers
 
     is_honest = rules.history_only_grows(before, after, tx.user_id, tx.now)
-    tx.guard_rule("an answer says who recorded it, and is never rewritten", is_honest)
-    tx.guard_rule("a reply fits its question", rules.replies_fit(before, after))
+    kept_honest = tx.keeps_rule("an answer says who recorded it, and is never rewritten", is_honest)
+    proved require kept_honest
+
+    kept_fit = tx.keeps_rule("a reply fits its question", rules.added_replies_fit(before, after))
+    proved require kept_fit
+
+    // A proof starts from any rows at all, so it can't know this of the entries that were there.
+    tx.guard_rule("an answer's whole history fits its question", rules.history_fits(before, after))
 
     are_own = rules.guesses_are_own(before, after, tx.user_id)
     kept_own = tx.keeps_rule("a relative changes only their own guesses at their own form", are_own)
     proved require kept_own
+
+    by_relative = not is_staff or after.guesses.all_changes(before.guesses, (_, _, _) => false)
+    kept_by_relative = tx.keeps_rule("staff never give or change a guess", by_relative)
+    proved require kept_by_relative
+
+    lives_here = rules.replies_are_for_those_living_here(before, after)
+    kept_here = tx.keeps_rule("answers and guesses stop when a resident leaves", lives_here)
+    proved require kept_here
 
     stays_final = rules.answered_guesses_are_unchanged(before, after)
     kept_final = tx.keeps_rule("a guess is final once the resident has answered", stays_final)

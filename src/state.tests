@@ -48,7 +48,10 @@ fn put_answers(edit db: State, entries: List<Answer>) {
 
 // Returns whether the rules let this person make this edit to the sample.
 fn is_allowed(user_id: Str, role: Int, make_edit: fn(edit State)) -> Bool {
-  before = sample_state()
+  allows(sample_state(), user_id, role, make_edit)
+}
+
+fn allows(before: State, user_id: Str, role: Int, make_edit: fn(edit State)) -> Bool {
   var after = copy before, tx = saved_state.fake_tx(user_id, Moment.epoch(), role)
   make_edit(edit after)
   saved_state.run_rules(before, after, edit tx)
@@ -159,11 +162,37 @@ test "a relative changes only their own guesses at their own form" {
   expect not is_allowed("mo", manager, db => db.guesses.remove(("edith", "ann", 2)))
 }
 
+test "staff never give or change a guess, even if they're somehow in the family" {
+  expect not is_allowed("cy", each(carer, manager), db => put_guess(edit db, "cy", 2, "Tea"))
+  expect not is_allowed("ann", carer, db => db.guesses.remove(("edith", "ann", 2)))
+}
+
+test "answers and guesses stop when a resident leaves" {
+  has_left = each(false, true)
+  var before = sample_state()
+  before.residents.put("edith", Resident { profile: Profile { name: "Edith" }, has_left })
+  expect allows(before, "cara", carer, db => put_answers(edit db, [tea, tea])) != has_left
+  expect allows(before, "cy", relative, db => put_guess(edit db, "cy", 2, "Tea")) != has_left
+  expect allows(before, "ann", relative, db => db.guesses.remove(("edith", "ann", 2))) != has_left
+}
+
 test "a reply fits its question" {
   expect not is_allowed("cy", relative, db => put_guess(edit db, "cy", 2, "Gin"))
   expect not is_allowed("cy", relative, db => put_guess(edit db, "cy", 99, "Tea"))
   odd = Answer { ..tea, reply: each(Reply { choice: "Gin" }, Reply { choice: none }) }
   expect not is_allowed("cara", carer, db => put_answers(edit db, [tea, odd]))
+}
+
+test "an added answer and an earlier one are each held to their question" {
+  gin = Answer { ..tea, reply: Reply { choice: "Gin" } }
+  (first, second) = (each(tea, gin), each(tea, gin))
+  var before = sample_state()
+  put_answers(edit before, [first])
+  var after = copy before
+  put_answers(edit after, [first, second])
+  expect rules.added_replies_fit(before, after) == (second == tea)
+  expect allows(before, "cara", carer, db => put_answers(edit db, [first, second]))
+    == (first == tea and second == tea)
 }
 
 test "a guess is final once the resident has answered" {
