@@ -1,142 +1,308 @@
-// Plays generated histories on the real server, and compares the sheet and each relative's form
-// with a plain model that shares no code with them.
+// Plays generated histories on the real server. After each step, it compares everything that staff
+// and relatives are sent about answers and guesses with the model in plain_home.tests.
+import calls { Seen }
 import server/scenarios { TestClient }
 import ./account { signed_in }
-import ./answers { record_answer, strike_answer }
 import ./family { related }
-import ./guesses { give_guess }
+import ./guesses
 import ./main { play }
 import ./people { id_of }
+import ./plain_home
+import ./plain_home { Model, question_count, Quote, Said }
 import ./residents { admitted }
-import ./sheets
+import ./rounds
+import ./sheets { Tally }
 import ./standard_questions
+import ./standings
 
-type Who = Int where 0 <= it <= 2
-type Asked = Int where 1 <= it <= 4
+type Whose = edith | walter
+type Who = ann | bo | cy
+type Asked = Int where 1 <= it <= question_count
 type Pick = first | second | something_else
 
 type Step =
-  | answer(Asked, Pick)
-  | strike(Asked)
-  | guess(Who, Asked, Pick)
-  | guess_all(Who, Pick)
-  | set_in_family(Who, Bool)
+  | answer(Whose, Asked, Pick, shares_words: Bool)
+  | strike(Whose, Asked)
+  | guess(Whose, Who, Asked, Pick)
+  | take_back(Whose, Who, Asked)
+  | toggle_in_family(Whose, Who)
+  | toggle_retired(Asked)
+  | toggle_left(Whose)
 
-const names: [Text] = ["ann", "bo", "cy"]
+// What a resident and each relative have said before the steps begin, by question. Steps alone
+// would seldom give several relatives a score.
+data Opening { answers: [Pick?; 4], guesses: [[Pick?; 4]; 3] }
 
-// A question is in `said` once it has been answered, even if every answer has been struck out.
-data Model {
-  said: Map<Int, List<Pick>> = Map(),
-  guessed: Map<(Int, Int), Pick> = Map(),
-  is_in_family: [Bool; 3] = [true; 3],
+fn Whose.text(self) -> Text { plain_home.residents[Int(self)] }
+fn Who.text(self) -> Text { plain_home.relatives[Int(self)] }
+
+// `ids` and `clients` go by name.
+type Home {
+  manager: TestClient,
+  ids: Map<Text, Text> = Map(),
+  clients: Map<Text, TestClient> = Map(),
+  revisions: Map<(Text, Int), Int> = Map(),
+  reply_count: Int = 0,
+  model: Model = Model {},
 }
 
-fn Model.answer(self, id: Int) -> Pick? { @said.get(id)?.last() }
-
-// In twelfths, which is exact for up to four questions.
-fn Model.accuracy(self, who: Int) -> Int {
-  var matched = 0, compared = 0
-  for id in 1..=4 {
-    (some(answer), some(guess)) = (@answer(id), @guessed.get((who, id))) else continue
-    if answer is :something_else and guess is :something_else { continue }
-    compared += 1
-    if answer == guess { matched += 1 }
+// Everyone starts out in both families, and only the model's questions are being asked.
+fn new_home() -> Home {
+  var home = Home { manager: signed_in("admin") }
+  for id in question_count + 1..=standard_questions.all.size {
+    home.manager.send(Server.questions.set_retired(id, true))
   }
 
-  if compared == 0 { 0 } else { matched * 12 / compared }
-}
-
-// Who is quoted on a line of the sheet, and what they picked.
-fn Model.line(self, id: Int) -> List<(Text, Pick)> {
-  if @answer(id) is some(answer) { return [("resident", answer)] }
-  for accuracy in reverse 0..=12 {
-    var level = List<(Text, Pick)>()
-    for who, name in names {
-      guess = @guessed.get((who, id)) else continue
-      if @is_in_family[who] and @accuracy(who) == accuracy { level.push((name, guess)) }
-    }
-
-    if not level.is_empty() { return level }
+  for name in plain_home.residents { home.ids[name] = admitted(home.manager, name) }
+  for who in Who.all {
+    name = who.text()
+    home.clients[name] = related(home.manager, home.ids["Edith"], name)
+    home.ids[name] = id_of(home.manager, name)
+    home.model.family.add(("Edith", name))
+    home.apply(:toggle_in_family(:walter, who))
   }
 
-  []
+  home
 }
 
-type Home { manager: TestClient, edith: Text, relatives: List<TestClient>, model: Model = Model {} }
+// ## Steps
+// Each is refused exactly when the model says so.
 
-fn choice_for(id: Int, pick: Pick) -> Text? {
-  if pick is :something_else { none } else { standard_questions.all[id - 1].choices[Int(pick)] }
+// No two replies have the same words, so one can't pass for another.
+fn Home.new_reply(edit self, id: Int, pick: Pick) -> Reply {
+  @reply_count += 1
+  choices = standard_questions.all[id - 1].choices
+  Reply {
+    choice: if pick is :something_else { none } else { choices[Int(pick)] },
+    words: "Reply {@reply_count}",
+  }
 }
 
-fn Home.guess(edit self, who: Int, id: Int, pick: Pick) {
-  is_final = @model.guessed.has((who, id)) and @model.said.has(id)
-  is_refused = give_guess(@relatives[who], @edith, id, choice_for(id, pick), "Words") fails _
-  expect is_refused == (is_final or not @model.is_in_family[who])
-  if not is_refused { @model.guessed[(who, id)] = pick }
+fn Home.answer(edit self, resident: Text, id: Int, said: Said) {
+  seen = Seen.of(@revisions.get((resident, id)) else 0)
+  call = Server.answers.record(@ids[resident], id, seen, said.reply, said.shares_words)
+  is_allowed = not @model.left.has(resident) and not @model.retired.has(id)
+  if not was_saved(@manager.post_call(call).status(), is_allowed) { return }
+  @model.said.get_or_insert((resident, id), []).push(said)
+  @revisions.get_or_insert((resident, id), 0) += 1
 }
 
-fn Home.set_in_family(edit self, who: Int, is_in: Bool) {
-  name = names[who]
-  if is_in {
-    _ = @manager.send(Server.family.invite(@edith, name, "{name}@example.com", "Niece"))
+fn Home.strike(edit self, resident: Text, id: Int) {
+  seen = Seen.of(@revisions.get((resident, id)) else 0)
+  call = Server.answers.strike_out(@ids[resident], id, seen)
+  is_allowed = not @model.left.has(resident) and @model.answer(resident, id) is not none
+  if not was_saved(@manager.post_call(call).status(), is_allowed) { return }
+  _ = @model.said[(resident, id)].pop()
+  @revisions[(resident, id)] += 1
+}
+
+fn Home.may_change(self, resident: Text, relative: Text, id: Int) -> Bool {
+  @model.has_form(resident, relative) and not @model.is_final(resident, relative, id)
+}
+
+fn Home.guess(edit self, resident: Text, relative: Text, id: Int, reply: Reply) {
+  seen = Seen.of(@model.guess(resident, relative, id))
+  call = Server.guesses.give(@ids[resident], id, seen, reply)
+  is_allowed = @may_change(resident, relative, id) and not @model.retired.has(id)
+  if not was_saved(@clients[relative].post_call(call).status(), is_allowed) { return }
+  @model.guessed[(resident, relative, id)] = reply
+}
+
+fn Home.take_back(edit self, resident: Text, relative: Text, id: Int) {
+  seen = Seen.of(@model.guess(resident, relative, id))
+  call = Server.guesses.take_back(@ids[resident], id, seen)
+  is_allowed = @may_change(resident, relative, id)
+  if not was_saved(@clients[relative].post_call(call).status(), is_allowed) { return }
+  _ = @model.guessed.swap_remove((resident, relative, id))
+}
+
+fn Home.toggle_in_family(edit self, resident: Text, relative: Text) {
+  if @model.family.has((resident, relative)) {
+    @manager.send(Server.family.remove(@ids[resident], @ids[relative]))
   } else {
-    @manager.send(Server.family.remove(@edith, id_of(@manager, name)))
+    call = Server.family.invite(@ids[resident], relative, "{relative}@example.com", "Niece")
+    if not was_saved(@manager.post_call(call).status(), not @model.left.has(resident)) { return }
   }
 
-  @model.is_in_family[who] = is_in
+  toggle(edit @model.family, (resident, relative))
+}
+
+// A 500 isn't a refusal, but a rule or a panic that the mutation should have seen coming.
+fn was_saved(status: Int, is_allowed: Bool) -> Bool {
+  expect if is_allowed { status == 200 } else { 400 <= status < 500 }
+  is_allowed
+}
+
+fn toggle<T: Key + Copy + Owned>(edit set: Set<T>, item: T) {
+  if set.has(item) { _ = set.swap_remove(item) } else { set.add(item) }
 }
 
 fn Home.apply(edit self, step: Step) {
   match step {
-    :answer(id, pick) => {
-      record_answer(@manager, @edith, id, choice_for(id, pick), "Words")
-      @model.said.get_or_insert(id, []).push(pick)
+    :answer(whose, id, pick, shares_words) => {
+      reply = @new_reply(id, pick)
+      @answer(whose.text(), id, Said { reply, shares_words })
     }
-    :strike(id) => {
-      expect (strike_answer(@manager, @edith, id) fails _) == (@model.answer(id) is none)
-      if edit @model.said.get(id) is some(picks) { _ = picks.pop() }
+    :strike(whose, id) => @strike(whose.text(), id)
+    :guess(whose, who, id, pick) => {
+      reply = @new_reply(id, pick)
+      @guess(whose.text(), who.text(), id, reply)
     }
-    :guess(who, id, pick) => @guess(who, id, pick)
-    :guess_all(who, pick) => for id in 1..=4 { @guess(who, id, pick) }
-    :set_in_family(who, is_in) => @set_in_family(who, is_in)
+    :take_back(whose, who, id) => @take_back(whose.text(), who.text(), id)
+    :toggle_in_family(whose, who) => @toggle_in_family(whose.text(), who.text())
+    :toggle_retired(id) => {
+      toggle(edit @model.retired, id)
+      @manager.send(Server.questions.set_retired(id, @model.retired.has(id)))
+    }
+    :toggle_left(whose) => {
+      name = whose.text()
+      toggle(edit @model.left, name)
+      @manager.send(Server.residents.set_has_left(@ids[name], @model.left.has(name)))
+    }
   }
 }
 
-fn Home.check_sheet(self) {
-  for line in @manager.send(Server.sheets.sheet(@edith)).lines[..4] {
-    shown: List<(Text, Text?)> = match line.entry {
-      :own(answer) => [("resident", answer.reply.choice)]
-      :guessed(guesses) => guesses.map(it => (it.name, it.reply.choice)).sorted_by(it => it.0[..])
-      :unknown => []
+fn Home.open(edit self, whose: Whose, opening: Opening) {
+  for id in 1..=question_count {
+    if opening.answers[id - 1] is some(pick) { @apply(:answer(whose, id, pick, id % 2 == 0)) }
+    for who in Who.all {
+      if opening.guesses[Int(who)][id - 1] is some(pick) { @apply(:guess(whose, who, id, pick)) }
+    }
+  }
+}
+
+// ## Comparing
+
+fn fraction(score: Score) -> (Int, Int) { (score.matched, Int(score.matched) + score.missed) }
+
+fn counts(tally: Tally) -> (Int, Int, Int) { (tally.own, tally.guessed, tally.unknown) }
+
+fn quotes(entry: Entry) -> List<Quote> {
+  match entry {
+    :own(answer) => [Quote { name: "the resident", reply: answer.reply, score: none }]
+    :guessed(guesses) => guesses
+      .map(it => Quote { name: it.name, reply: it.reply, score: fraction(it.score) })
+      .sorted_by(it => it.name[..])
+    :unknown => []
+  }
+}
+
+fn Home.check_sheet(self, resident: Text) {
+  sheet = @manager.send(Server.sheets.sheet(@ids[resident]))
+  expect sheet.lines.map(line => (line.question.id, quotes(line.entry)))
+    == @model.asked().map(id => (id, @model.line(resident, id)))
+  expect counts(sheet.tally) == @model.tally(resident)
+}
+
+fn Home.check_standings(self, resident: Text) {
+  standings = @manager.send(Server.standings.of_resident(@ids[resident]))
+  ranked = standings.relatives.map(it => it.name)
+  expect ranked.sorted() == @model.family_of(resident)
+  accuracies = ranked.map(name => @model.accuracy(resident, name))
+  expect accuracies == accuracies.sorted().reversed()
+
+  for it in standings.relatives {
+    expect fraction(it.score) == @model.score(resident, it.name)
+    expect it.is_closest == @model.closest(resident).has(it.name)
+    expect it.guessed == @model.asked().count(id => @model.guess(resident, it.name, id) is not none)
+  }
+
+  expect standings.comparisons.map(row => row.question_id) == @model.asked()
+  for row in standings.comparisons {
+    expect row.answer == @model.answer(resident, row.question_id)?.reply
+    expect row.guesses == ranked.map(name => @model.guess(resident, name, row.question_id))
+  }
+}
+
+fn Home.residents(self, have_left: Bool) -> List<Text> {
+  plain_home.residents.filter(name => @model.left.has(name) == have_left)
+}
+
+fn Home.check_round(self, wanted: Int) {
+  round = @manager.send(Server.rounds.round(wanted))
+  asked = @model.asked()
+  expect round?.question.id == if asked.has(wanted) { wanted } else { asked.first() }
+  shown = round else return
+  expect shown.stops.map(stop => (stop.name, quotes(stop.entry)))
+    == @residents(have_left: false).map(name => (name, @model.line(name, shown.question.id)))
+}
+
+fn Home.check_list(self, have_left: Bool) {
+  listed = @manager.send(Server.residents.list(have_left))
+  expect listed.map(it => (it.name, counts(it.tally), it.closest.sorted()))
+    == @residents(have_left).map(name => (name, @model.tally(name), @model.closest(name)))
+}
+
+fn Home.check_forms(self, relative: Text) {
+  client = @clients[relative]
+  open = plain_home.residents.filter(name => @model.has_form(name, relative))
+  expect client.send(Server.guesses.my_residents()) == open.map(name => @ids[name])
+  for resident in plain_home.residents {
+    asking = Server.guesses.form(@ids[resident])
+    if not open.has(resident) {
+      expect client.send(asking) fails e and e.kind is :not_found
+      continue
     }
 
-    id = line.question.id
-    expect shown == @model.line(id).map(((name, pick)) => (name, choice_for(id, pick)))
+    form = client.send(asking)
+    expect form.name == resident and form.lines.map(line => line.question.id) == @model.asked()
+    for line in form.lines {
+      expect line.guess == @model.guess(resident, relative, line.question.id)
+      expect line.answer == @model.revealed(resident, relative, line.question.id)
+      expect line.is_final == @model.is_final(resident, relative, line.question.id)
+    }
   }
 }
 
-fn Home.check_form(self, who: Int) {
-  for line in @relatives[who].send(Server.guesses.form(@edith)).lines[..4] {
-    id = line.question.id
-    revealed = if @model.guessed.has((who, id)) { @model.answer(id) } else { none }
-    expect line.answer == revealed.map(pick => Reply { choice: choice_for(id, pick) })
+fn Home.check_everything(self) {
+  for resident in plain_home.residents {
+    @check_sheet(resident)
+    @check_standings(resident)
   }
+
+  for id in 1..=question_count { @check_round(id) }
+  for have_left in [false, true] { @check_list(have_left) }
+  for relative in plain_home.relatives { @check_forms(relative) }
 }
 
-test "the sheet and the forms match a plain model, after any history" (steps: [Step; 16])
-    with scenarios {
-  set_time_limit(3m)
+fn play_history(edith: Opening, walter: Opening, steps: [Step]) {
   play(() => {
-    manager = signed_in("admin")
-    edith = admitted(manager, "Edith")
-    var home = Home { relatives: names.map(name => related(manager, edith, name)), manager, edith }
+    var home = new_home()
+    home.open(:edith, edith)
+    home.open(:walter, walter)
+    home.check_everything()
     for step in steps {
       home.apply(step)
-      home.check_sheet()
-    }
-
-    for who in 0..3 {
-      if home.model.is_in_family[who] { home.check_form(who) }
+      home.check_everything()
     }
   })
+}
+
+test "everything that's shown matches a plain model, after any history" (
+  edith: Opening,
+  walter: Opening,
+  steps: [Step; 16],
+) with scenarios {
+  set_time_limit(5m)
+  play_history(edith, walter, steps)
+}
+
+// Ann knows Edith and not Walter, and Bo the other way round. Only question 4 is left to borrow.
+test "and after one in which two families overlap, and everything is undone" with scenarios {
+  set_time_limit(2m)
+  answers: [Pick?; 4] = [:first, :first, :something_else, none]
+  right: [Pick?; 4] = [:first, :first, :something_else, :first]
+  half: [Pick?; 4] = [:first, :second, none, :something_else]
+  wrong: [Pick?; 4] = [:second, :first, :first, :second]
+  edith = Opening { answers, guesses: [right, wrong, half] }
+  walter = Opening { answers, guesses: [wrong, right, half] }
+  play_history(edith, walter, [
+    :toggle_in_family(:edith, :ann), :guess(:edith, :ann, 4, :second), :toggle_retired(3),
+    :toggle_retired(1), :guess(:walter, :cy, 3, :first), :answer(:walter, 1, :second, true),
+    :toggle_left(:edith), :toggle_in_family(:edith, :ann), :take_back(:edith, :bo, 4),
+    :strike(:edith, 2), :toggle_retired(2), :toggle_retired(4), :toggle_left(:edith),
+    :toggle_retired(1), :toggle_retired(4), :toggle_in_family(:edith, :ann),
+    :answer(:edith, 1, :second, true), :strike(:edith, 1), :strike(:edith, 1),
+    :guess(:edith, :bo, 1, :first), :take_back(:walter, :bo, 4), :take_back(:walter, :bo, 1),
+  ])
 }

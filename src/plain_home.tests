@@ -1,0 +1,98 @@
+// A slow, plain model of a home, written from NOTES.md. It shares no code with the server, and
+// household.tests compares the two. Residents and relatives go by their names.
+import ../share/replies { Reply }
+
+pub const residents: [Text] = ["Edith", "Walter"]
+pub const relatives: [Text] = ["ann", "bo", "cy"]
+pub const question_count = 4
+
+pub data Said { reply: Reply, shares_words: Bool }
+
+// A question is in `said` once it has been answered, even if every answer has been struck out.
+pub data Model {
+  said: Map<(Text, Int), List<Said>> = Map(),
+  guessed: Map<(Text, Text, Int), Reply> = Map(),
+  family: Set<(Text, Text)> = Set(),
+  retired: Set<Int> = Set(),
+  left: Set<Text> = Set(),
+}
+
+// One person who is quoted on a line of a sheet. The resident has no score.
+pub data Quote { name: Text, reply: Reply, score: (Int, Int)? }
+
+pub fn Model.asked(self) -> List<Int> {
+  List.filled_by(question_count, i => i + 1).filter(id => not @retired.has(id))
+}
+
+pub fn Model.family_of(self, resident: Text) -> List<Text> {
+  relatives.filter(name => @family.has((resident, name)))
+}
+
+pub fn Model.has_form(self, resident: Text, relative: Text) -> Bool {
+  @family.has((resident, relative)) and not @left.has(resident)
+}
+
+pub fn Model.answer(self, resident: Text, id: Int) -> Said? { @said.get((resident, id))?.last() }
+
+pub fn Model.guess(self, resident: Text, relative: Text, id: Int) -> Reply? {
+  @guessed.get((resident, relative, id))
+}
+
+pub fn Model.is_final(self, resident: Text, relative: Text, id: Int) -> Bool {
+  @guessed.has((resident, relative, id)) and @said.has((resident, id))
+}
+
+pub fn Model.revealed(self, resident: Text, relative: Text, id: Int) -> Reply? {
+  _ = try @guess(resident, relative, id)
+  said = try @answer(resident, id)
+  Reply { choice: said.reply.choice, words: if said.shares_words { said.reply.words } else { "" } }
+}
+
+// How many guesses matched, and how many were compared.
+pub fn Model.score(self, resident: Text, relative: Text) -> (Int, Int) {
+  var matched = 0, compared = 0
+  for id in @asked() {
+    said = @answer(resident, id) else continue
+    guess = @guess(resident, relative, id) else continue
+    if said.reply.choice is none and guess.choice is none { continue }
+    compared += 1
+    if said.reply.choice == guess.choice { matched += 1 }
+  }
+
+  (matched, compared)
+}
+
+// In twelfths, which is exact for up to four questions.
+pub fn Model.accuracy(self, resident: Text, relative: Text) -> Int {
+  (matched, compared) = @score(resident, relative)
+  if compared == 0 { 0 } else { matched * 12 / compared }
+}
+
+fn Model.most_accurate(self, resident: Text, names: [Text]) -> List<Text> {
+  best = names.map(name => @accuracy(resident, name)).max()
+  names.filter(name => @accuracy(resident, name) == best)
+}
+
+pub fn Model.closest(self, resident: Text) -> List<Text> {
+  @most_accurate(resident, @family_of(resident)).filter(name => @accuracy(resident, name) > 0)
+}
+
+pub fn Model.line(self, resident: Text, id: Int) -> List<Quote> {
+  if @answer(resident, id) is some(said) {
+    return [Quote { name: "the resident", reply: said.reply, score: none }]
+  }
+
+  guessers = @family_of(resident).filter(name => @guess(resident, name, id) is not none)
+  @most_accurate(resident, guessers).map(name => Quote {
+    name,
+    reply: @guess(resident, name, id) else never,
+    score: @score(resident, name),
+  })
+}
+
+// How many lines are the resident's own, guessed and unknown.
+pub fn Model.tally(self, resident: Text) -> (Int, Int, Int) {
+  own = @asked().count(id => @answer(resident, id) is not none)
+  unknown = @asked().count(id => @line(resident, id).is_empty())
+  (own, @asked().size - own - unknown, unknown)
+}
