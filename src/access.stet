@@ -111,7 +111,18 @@ pub fn relative(db: State, user: User, resident_id: Str) -> Relative {
 
 // The ids of the residents whose forms are open to this user.
 pub fn residents_of(db: State, user: User) -> List<Text> {
-  ids = db.family.all_with_key(it => it.relative, user.id).keys().map(key => key.0)
+  claim every id: Text {
+    result.has(id)
+      == (db.family.row((id, user.id)) is not none and db.residents.row(id)?.has_left == false)
+  }
+
+  keys = db.family.all_with_key(it => it.relative, user.id).keys()
+  prove every key in keys { key.1 == user.id and db.family.row(key) is not none }
+  prove every id: Text {
+    if db.family.row((id, user.id)) is not none { keys.has((id, user.id)) }
+  }
+
+  ids = keys.map(key => key.0)
   ids.filter(id => db.residents.get(id)?.has_left == false)
 }
 

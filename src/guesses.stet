@@ -18,7 +18,11 @@ pub data FormLine { question: ShownQuestion, guess: Reply?, answer: Reply?, is_f
 pub data Form { name: Text, short_name: Text, lines: List<FormLine> }
 
 // The ids of the residents whose forms the user can open.
-export query my_residents(user: User, db: State) -> List<Text> { access.residents_of(db, user) }
+export query my_residents(user: User, db: State) -> List<Text> {
+  claim succeeds and result == access.residents_of(db, user)
+
+  access.residents_of(db, user)
+}
 
 // This is the only query that sends a relative an answer.
 export query form(user: User, db: State, resident_id: Text) -> Form {

@@ -14,6 +14,7 @@ import server/members
 import server/private_rows
 import server/saved_state
 import ./access
+import ./guesses
 import ./people
 import ./questions
 import ./routes
@@ -31,6 +32,10 @@ claim never uses private_rows.read_as except [
   rules.history_fits,
   rules.history_only_grows,
 ]
+
+// The staff's readers need a `Staff`. A relative's are used only by calls that secrecy.stet covers.
+claim never uses access.revealed_answer except [guesses.form]
+claim never uses access.own_guess except [guesses.form, guesses.give, guesses.take_back]
 
 // Only these can give anyone a role. The first manager's account is always a new one.
 claim never uses members.set_role except [people.give_role, people.add_first_admin]

@@ -9,7 +9,7 @@ import ./answer_log { AnswerLog }
 import ./answers
 import ./guesses
 import ./guesses { Form }
-import ./state { Guess, QuestionId, State }
+import ./state { Guess, QuestionId, Resident, State }
 
 // Every export in guesses.stet, with its arguments. Add a case for each new one.
 pub type Call =
@@ -77,6 +77,25 @@ pub fn hides_other_guesses(
   if key.1 == user.id { return proof_only(true) }
   before = outcome(() => send(db, tx, user, call))
   db.guesses.put(key, guess)
+  after = outcome(() => send(db, tx, user, call))
+  proof_only(identical(before, after))
+}
+
+// Nor does a resident whose family they aren't in, so no refusal tells them who lives here. This
+// leaves out `my_residents`, which sends just the ids that `access.residents_of` claims.
+pub fn hides_other_residents(
+  edit db: State,
+  tx: Tx,
+  user: User,
+  call: Call,
+  resident_id: Text,
+  resident: Resident,
+) -> ProofOnly<Bool> fails nothing {
+  claim result
+
+  if call is :my_residents or db.family.has((resident_id, user.id)) { return proof_only(true) }
+  before = outcome(() => send(db, tx, user, call))
+  db.residents.put(resident_id, resident)
   after = outcome(() => send(db, tx, user, call))
   proof_only(identical(before, after))
 }
