@@ -39,11 +39,13 @@
 - A relative can't see an answer before giving their guess, or tell whether there is one.
 - Nobody can change or take back a guess once the resident has answered that question, so nobody
   can copy an answer to improve their score.
+- A relative is shown only the resident's current answer, and its words only if the resident agrees.
 - Only a relative can give or change their own guess.
 - Nobody is both staff and a relative, or goes from one to the other, since staff see every answer.
 
 ### Records
 
+- No answer or guess changes while its resident has left the home.
 - Only staff record a resident's answers, and each says who recorded it and when.
 - Nothing that a resident has said is erased or rewritten. A mistake is struck out, and stays in
   the history.
@@ -58,8 +60,8 @@
   restored.
 - "Something else" against a listed choice is a miss. If both sides say "Something else", that
   isn't counted either way.
-- Family see which choice a resident made, but see their exact words only if the resident agrees.
-  To stop sharing them, staff record the answer again with that box left empty.
+- To stop sharing a resident's words with family, staff record the answer again with that box left
+  empty. Striking that out brings back the earlier answer, shared as it was.
 - The screen for asking a resident shows no guesses, so that they can't lead the answer.
 - An answer is marked to be asked again after 90 days, and stays on the sheet meanwhile.
 - Striking out an answer brings back the one before it. Guesses at that question stay final.

@@ -22,20 +22,82 @@ goes on a sheet. The page is in site/, and share/ has what both sides use.
 
 ## What's proved, and what's tested
 
-| Rule | Proved | Only tested |
-|-|-|-|
-| A resident's own answer outranks every guess | The latest answer that isn't struck out is the current one, and a line that's given an answer shows it | Reading the answers for a sheet |
-| A gap is filled by the closest relative, and equals are all shown | Of the guesses that a line is given, it shows exactly those that no more accurate relative beats. Scores count matches and misses correctly, and are compared as exact shares | Gathering each relative's guesses, and the "Guess" label on the page |
-| A relative can't see an answer before guessing | Their form, or its refusal, is the same whatever the answers that they haven't guessed, and whatever other relatives have guessed | That no other call gives those away |
-| A relative reaches only their own resident's form | The form's check passes exactly for a relative in the family of a resident who hasn't left. No mutation changes a guess for anyone but its relative, while they're in that family | That the staff's queries refuse relatives |
-| A guess is final once the resident has answered | No mutation changes or removes such a guess, or removes an answer's history | The wording of the refusal |
-| Only staff change records, and only a manager the questions | For every mutation, apart from the first questions that the server adds. None rewords a question | That those people are let through |
+The proofs are about the server. They run from the saved rows to what a query returns or a mutation
+saves, for calls that don't panic. They trust Stet's store, and its sign-in to say who is calling.
+Nothing about the page is proved, so the "Guess" label, the grouping of a round and the score on a
+relative's own screen are only tested.
 
-Three more rules are checked on every save, and not proved: an answer is never rewritten, a reply
-fits its question, and staff never become relatives. Nothing about the page is proved.
+### What staff are sent
 
-The tests run the real server and page with several people at once, lost replies and restarts. They
-also compare sheets and forms with a plain model, on generated histories.
+The claims are on each query, in the words of src/on_record.stet.
+
+| Proved | Only tested |
+|-|-|
+| A sheet has one line for each question that's being asked. If the resident has an answer that isn't struck out, the line is their latest | The order of the lines, the totals, and "Ask again" |
+| Otherwise it has the guesses of the most accurate relatives who have guessed, all of them if they're level, and only from today's family. It's blank only if none of them has guessed | That no relative is shown twice |
+| Each score is that relative's matches and misses for that resident, over the questions being asked. Scores are compared as exact shares | |
+| A round has everyone who lives here and nobody else, each with a line that follows those rules | That nobody is shown twice, and which question it falls back on |
+| The standings have today's family, the most accurate first, each with their own score and guesses. The closest are those whom nobody beats, once they've matched something | How many each has guessed, and that every question has a row |
+| The list of residents has just those who live here, or just those who have left | Its names, totals and closest matches |
+| No guess makes a difference to the screen for asking a resident | The answers and history on that screen |
+
+That these queries refuse relatives and visitors is left to Stet's `Staff`, and tested.
+
+### What relatives are sent
+
+- A form opens exactly for a relative in the family of a resident who hasn't left, and those are the
+  forms that they're offered.
+- It has their own guesses. Once they've guessed, it has the resident's current answer, with its
+  words only if the resident agreed to share them.
+- src/secrecy.stet proves that opening a form, giving a guess and taking one back each get the same
+  reply or refusal, whatever these are:
+  - the answers that they haven't guessed, and whether there are any;
+  - a resident's private words, earlier answers, and who recorded them;
+  - other relatives' guesses;
+  - the records of residents whose family they aren't in.
+- Giving or taking back a guess changes that guess and nothing else. A guess that's allowed is
+  taken, and saved as it was sent.
+
+Those proofs cover the calls in src/guesses.stet. The compiler checks that no other call can read an
+answer or a guess without a `Staff`. That no other call shows whether there is one is only tested.
+Nothing checks how long a reply takes.
+
+### What's saved
+
+These are proved for every mutation, and checked again on every save. They're about changes, so
+they say nothing of rows that another release saved.
+
+- Only staff change residents, families and answers.
+- Only a manager changes the questions, apart from the first that the server adds. None is ever
+  reworded or removed.
+- A new answer says who recorded it and when. It can be struck out, but never rewritten or removed.
+- A new answer or guess is one of its question's choices, or "Something else" with some words.
+- Only its own relative changes a guess, while they're in that family, and staff never do.
+- A guess is final once the resident has answered.
+- No answer or guess changes while its resident has left.
+
+It's also proved that an answer that's recorded becomes the current one. That staff are let through,
+and that the right answer is struck out, are only tested.
+
+### Staff and relatives
+
+Only `people.give_role` can change a role, apart from adding a manager's new account at the start.
+It's proved to give only staff's roles, and only to someone who is staff already or whose account
+has no name yet, and so is being created.
+
+These are checked on every save, and not proved:
+
+- Staff never become relatives, or join a family.
+- Nobody who is in a family, or has a guess saved, becomes staff. A save can't tell a relative who
+  has neither from a carer, so only `give_role` stops that one.
+- An account keeps its name, and only its owner or staff can change it.
+
+### The tests
+
+They run the real server and page with several people at once, lost replies and restarts. They also
+play generated histories for two residents and three relatives, in which questions are retired and
+people leave and come back. After each step, every sheet, round, ranking, list of residents and
+form has to match a plain model, and so does whether the step was refused.
 
 The app can't stop someone on the staff from inviting a second address of their own as a relative,
 or relatives from telling each other answers. Managers can demote or disable each other.
