@@ -58,9 +58,9 @@ That these queries refuse relatives and visitors is left to Stet's `Staff`, and 
 - Giving or taking back a guess changes that guess and nothing else. A guess that's allowed is
   taken, and saved as it was sent.
 
-Those proofs cover the calls in src/guesses.stet. The compiler checks that no other call can read an
-answer or a guess without a `Staff`. That no other call shows whether there is one is only tested.
-Nothing checks how long a reply takes.
+Those proofs cover the calls in src/guesses.stet. The compiler checks that only they use the two
+functions that read an answer or a guess for a relative. That no other call gives a secret away is
+only tested. Nothing checks how long a reply takes.
 
 ### What's saved
 
