@@ -201,6 +201,25 @@ test "an old answer is asked first, and can be confirmed as it stands" with test
   })
 }
 
+test "staff see that words are no longer shared, and confirming them doesn't share them again"
+    with test_tabs {
+  play(() => {
+    edith = admitted(signed_in("admin"), "Edith")
+    record_answer(signed_in("admin"), edith, waking, "After 9", "Ann wakes me.", shares_words: true)
+    wait(24h * 91)
+    manager = signed_in("admin")
+    tab = manager.open_tab("/residents/{edith}/ask")
+    expect tab.is_visible("Told to Manager on Mar 1, 2027 · Words shared with family")
+
+    record_answer(manager, edith, waking, "Before 7")
+    strike_answer(manager, edith, waking)
+    tab.reload()
+    expect tab.is_visible("Told to Manager on Mar 1, 2027 · Words no longer shared")
+    tab.click("Asked again, still the same")
+    expect prompt(manager, edith, waking).history.map(it => it.shares_words) == [false, false, true]
+  })
+}
+
 test "words typed for one question never turn up under another, or another resident"
     with test_tabs {
   play(() => {

@@ -68,6 +68,19 @@ test "family read a resident's words only if the resident agreed" {
   })
 }
 
+test "words that a resident has stopped sharing stay private if the later answer is struck out" {
+  play(() => {
+    (manager, edith, ann) = edith_and_ann()
+    give_guess(ann, edith, first_drink, "Tea")
+    for shares_words in [true, false] {
+      record_answer(manager, edith, first_drink, "Tea", "Not how Ann makes it.", shares_words)
+    }
+
+    strike_answer(manager, edith, first_drink)
+    expect form_line(ann, edith, first_drink).answer == Reply { choice: "Tea" }
+  })
+}
+
 test "a guess can be changed or taken back until the resident answers" {
   play(() => {
     (_, edith, ann) = edith_and_ann()
