@@ -56,6 +56,15 @@ export query form(user: User, db: State, resident_id: Text) -> Form {
     }
   }
 
+  // Whatever staff have done since, nobody reads words that the resident has stopped sharing.
+  claim if succeeds {
+    every line in result.lines {
+      if line.answer is some(shown) and not shown.words.is_empty() {
+        on_record.has_consent(db, resident_id, line.question.id, shown.words)
+      }
+    }
+  }
+
   claim if succeeds {
     every line in result.lines {
       line.is_final == on_record.is_final(db, resident_id, user.id, line.question.id)

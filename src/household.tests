@@ -83,7 +83,7 @@ fn Home.answer(edit self, resident: Text, id: Int, said: Said) {
   call = Server.answers.record(@ids[resident], id, seen, said.reply, said.shares_words)
   is_allowed = not @model.left.has(resident) and not @model.retired.has(id)
   if not was_saved(@manager.post_call(call).status(), is_allowed) { return }
-  @model.said.get_or_insert((resident, id), []).push(said)
+  @model.record(resident, id, said)
   @revisions.get_or_insert((resident, id), 0) += 1
 }
 
@@ -305,4 +305,16 @@ test "and after one in which two families overlap, and everything is undone" wit
     :answer(:edith, 1, :second, true), :strike(:edith, 1), :strike(:edith, 1),
     :guess(:edith, :bo, 1, :first), :take_back(:walter, :bo, 4), :take_back(:walter, :bo, 1),
   ])
+}
+
+// Steps that are drawn at random seldom pile up on one question.
+test "and after any run of sharing, keeping private and striking out at one question" (
+  changes: [Bool?; 8],
+) with scenarios {
+  set_time_limit(5m)
+  guessed = Opening { answers: [none; 4], guesses: [[some(Pick.first), none, none, none]; 3] }
+  play_history(guessed, guessed, changes.map(change => match change {
+    some(shares_words) => Step.answer(:edith, 1, :first, shares_words)
+    none => Step.strike(:edith, 1)
+  }))
 }

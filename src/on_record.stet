@@ -17,6 +17,18 @@ pub spec fn answer(db: State, resident_id: Str, question_id: QuestionId) -> Answ
   row.read(private_rows.read_as(resident_id))?.current()
 }
 
+// Whether the resident agreed to share these words, and hasn't been recorded as keeping this
+// question private since. An entry that's struck out can't give that consent, but still ends it.
+pub spec fn has_consent(db: State, resident_id: Str, question_id: QuestionId, words: Str) -> Bool {
+  row = db.answers.row((resident_id, question_id)) else return false
+  log = row.read(private_rows.read_as(resident_id)) else return false
+  any i in 0..log.entries.size {
+    log.entries[i].reply.words == words
+      and log.entries[i].struck_by is none
+      and every since in i..log.entries.size { log.entries[since].shares_words }
+  }
+}
+
 pub spec fn guess(
   db: State,
   resident_id: Str,

@@ -32,6 +32,16 @@ pub fn Model.has_form(self, resident: Text, relative: Text) -> Bool {
   @family.has((resident, relative)) and not @left.has(resident)
 }
 
+// Keeping an answer private is for good, and covers all that was said before it.
+pub fn Model.record(edit self, resident: Text, id: Int, said: Said) {
+  edit history = @said.get_or_insert((resident, id), [])
+  if not said.shares_words {
+    for edit earlier in history { earlier.shares_words = false }
+  }
+
+  history.push(said)
+}
+
 pub fn Model.answer(self, resident: Text, id: Int) -> Said? { @said.get((resident, id))?.last() }
 
 pub fn Model.guess(self, resident: Text, relative: Text, id: Int) -> Reply? {
