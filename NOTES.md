@@ -61,7 +61,8 @@
 - "Something else" against a listed choice is a miss. If both sides say "Something else", that
   isn't counted either way.
 - To stop sharing a resident's words with family, staff record the answer again with that box left
-  empty. Striking that out brings back the earlier answer, shared as it was.
+  empty. Striking that out brings back the earlier answer, but its words stay private. To share
+  them again, staff record them again with the box ticked.
 - The screen for asking a resident shows no guesses, so that they can't lead the answer.
 - An answer is marked to be asked again after 90 days, and stays on the sheet meanwhile.
 - Striking out an answer brings back the one before it. Guesses at that question stay final.

@@ -48,7 +48,8 @@ That these queries refuse relatives and visitors is left to Stet's `Staff`, and 
 - A form opens exactly for a relative in the family of a resident who hasn't left, and those are the
   forms that they're offered.
 - It has their own guesses. Once they've guessed, it has the resident's current answer, with its
-  words only if the resident agreed to share them.
+  words only if the resident agreed to share them. Once a later answer to that question has been
+  kept private, striking it out doesn't bring the earlier words back to the form.
 - src/secrecy.stet proves that opening a form, giving a guess and taking one back each get the same
   reply or refusal, whatever these are:
   - the answers that they haven't guessed, and whether there are any;

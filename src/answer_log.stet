@@ -24,17 +24,21 @@ pub fn Answer.for_family(self) -> Reply {
   if @shares_words { @reply } else { Reply { choice: @reply.choice } }
 }
 
-// The latest answer that hasn't been struck out.
+// The latest answer that hasn't been struck out. Its words are private if any later entry's are,
+// since recording that entry may be how the resident stopped sharing them.
 pub fn AnswerLog.current(self) -> Answer? {
   claim (result is none) == (every entry in @entries { entry.struck_by is not none })
   claim if result is some(answer) {
     answer.struck_by is none and any i in 0..@entries.size {
-      @entries[i] == answer
+      still_shared = every since in i..@entries.size { @entries[since].shares_words }
+      answer == Answer { ..@entries[i], shares_words: still_shared }
         and every later in i + 1..@entries.size { @entries[later].struck_by is not none }
     }
   }
 
-  @entries.last_where(entry => entry.struck_by is none)
+  position = try @entries.find_last_where(entry => entry.struck_by is none)
+  shares_words = @entries[position..].all(entry => entry.shares_words)
+  Answer { ..@entries[position], shares_words }
 }
 
 // Whether `user_id` has only added answers in their own name to `earlier`, or struck some out.

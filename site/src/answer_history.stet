@@ -12,10 +12,12 @@ pub view AnswerHistory(resident: ShownResident, prompt: Prompt) {
     <ul class="list history">
       current_position = prompt.history.find_where(answer => answer.struck_by is none)
       for i, answer in prompt.history key i {
+        // The history has each entry as it was recorded, and `current` says what's shared today.
+        current = if i == current_position { prompt.current } else { none }
         <li class.struck={answer.struck_by is not none}>
-          <PastAnswer answer={answer}/>
-          if i == current_position and not resident.has_left {
-            <CurrentButtons resident={resident} prompt={prompt} answer={answer}/>
+          <PastAnswer answer={answer} is_shared_now={current?.shares_words == true}/>
+          if current is some(standing) and not resident.has_left {
+            <CurrentButtons resident={resident} prompt={prompt} answer={standing}/>
           }
         </li>
       }
@@ -25,13 +27,15 @@ pub view AnswerHistory(resident: ShownResident, prompt: Prompt) {
   }
 }
 
-view PastAnswer(answer: ShownAnswer) {
+view PastAnswer(answer: ShownAnswer, is_shared_now: Bool) {
   <div>
     <b>{answer.reply.label()}</b>
     <OwnWords words={answer.reply.words}/>
     <small>
       "Told to {answer.recorded_by} on {locale.moment_date(answer.recorded_at)}"
-      if answer.shares_words and not answer.reply.words.is_blank() { " · Words shared with family" }
+      if answer.shares_words and not answer.reply.words.is_blank() {
+        if is_shared_now { " · Words shared with family" } else { " · Words no longer shared" }
+      }
       if answer.struck_by is some(name) { " · Struck out by {name}" }
     </small>
   </div>
