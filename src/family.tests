@@ -1,5 +1,5 @@
 import test_tabs { css }
-import server/scenarios { TestClient, anonymous, checkpoint }
+import server/scenarios { TestClient, anonymous, checkpoint, wait }
 import ./account { mailed_code, signed_in }
 import ./main { play }
 import ./people { id_of, invited }
@@ -49,6 +49,22 @@ test "a carer invites a relative, sends a new link, and removes them" with test_
     tab.click("Remove from the family")
     tab.click("Remove")
     expect tab.count(css(".cards li")) == 0
+  })
+}
+
+test "sending an invitation again doesn't undo a removal that has just been made" with test_tabs {
+  play(() => {
+    (manager, (cara, _)) = (signed_in("admin"), invited("cara", :carer))
+    edith = admitted(manager, "Edith")
+    _ = manager.send(Server.family.invite(edith, "Ann", "stranger@example.com", "Daughter"))
+    tab = cara.open_tab("/residents/{edith}/family")
+    tab.click("Change Ann")
+    tab.set_network(:late_request(5s))
+    tab.click("Send the invitation again")
+    manager.send(Server.family.remove(edith, id_of(manager, "stranger")))
+    wait(20s)
+    expect manager.send(Server.family.list(edith)).is_empty()
+    expect tab.has_text(css("body"), "They're no longer in this family.")
   })
 }
 
