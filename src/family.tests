@@ -68,6 +68,43 @@ test "sending an invitation again doesn't undo a removal that has just been made
   })
 }
 
+type Parting = removed | accepted_and_removed | withdrawn
+
+// This finds the menu's items by itself, so it covers one that's added later.
+test "nothing in a relative's menu brings them back, if it's pressed as they go" with test_tabs {
+  play(() => {
+    (manager, (cara, _)) = (signed_in("admin"), invited("cara", :carer))
+    (edith, since) = (admitted(manager, "Edith"), checkpoint())
+    _ = manager.send(Server.family.invite(edith, "Ann", "ann@example.com", "Daughter"))
+    (ann_id, code) = (id_of(manager, "ann"), mailed_code("ann", since))
+
+    tab = cara.open_tab("/residents/{edith}/family")
+    tab.click("Change Ann")
+    items = tab.texts(css("[role=menuitem]"))
+    expect items.size >= 2
+    tab.set_network(:late_request(5s))
+    tab.click(items[each(0..items.size)])
+    if tab.is_visible("Remove") { tab.click("Remove") }
+
+    parting = each(Parting.all)
+    if parting is :accepted_and_removed {
+      anonymous().send(Server.reset.set_password(code, "a-password"))
+    }
+
+    if parting is :withdrawn {
+      manager.send(Server.people.withdraw(ann_id))
+    } else {
+      manager.send(Server.family.remove(edith, ann_id))
+    }
+
+    (accounts, gone) = (manager.send(Server.people.list()), checkpoint())
+    wait(20s)
+    expect manager.send(Server.family.list(edith)).is_empty()
+    expect manager.send(Server.people.list()) == accounts
+    expect gone.outgoing_calls("MAIL ann@example.com").is_empty()
+  })
+}
+
 test "a relative of two residents has one account, and keeps its name" {
   play(() => {
     manager = signed_in("admin")
