@@ -67,6 +67,8 @@
 - An answer is marked to be asked again after 90 days, and stays on the sheet meanwhile.
 - Striking out an answer brings back the one before it. Guesses at that question stay final.
 - A relative can belong to several residents, and has a separate score for each.
+- Sending an invitation again ends the earlier link, and never adds anyone to a family. Inviting
+  someone who hasn't accepted yet to a second family also ends that link, and replaces their name.
 - A relative who is removed from a family loses the form, and their guesses leave the sheet. If
   they're added again, their old guesses come back. Disabling their account only stops them signing
   in.

@@ -62,6 +62,8 @@ fn set_up_family(name: Str) -> Customer {
   resident = admitted(manager, "Grandma {name}")
   (relative, cousin) =
     (related(manager, resident, name), related(manager, resident, "cousin-{name}"))
+  _ = manager.send(Server.family.invite(resident, "Slow", "slow-{name}@example.com", "Son"))
+  manager.send(Server.family.invite_again(resident, id_of(manager, "slow-{name}")))
   record_answer(manager, resident, first_drink, "Coffee")
   strike_answer(manager, resident, first_drink)
   record_answer(manager, resident, first_drink, "Tea", "Said by {name}", shares_words: true)
@@ -101,6 +103,7 @@ fn try_writes(outsiders: [TestClient], id: Str) {
   for outsider in outsiders {
     _ = outsider.post_call(Server.answers.record(id, first_drink, Seen.of(0), tea, false))
     _ = outsider.post_call(Server.answers.strike_out(id, first_drink, Seen.of(1)))
+    _ = outsider.post_call(Server.family.invite_again(id, "someone"))
     _ = outsider.post_call(Server.questions.add(:meals, "Salt", "Any salt?", "Yes\nNo"))
     _ = outsider.post_call(Server.guesses.take_back(id, first_drink, Seen.of(none)))
     _ = outsider.post_call(Server.guesses.give(id, first_drink, Seen.of(none), gin))

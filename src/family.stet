@@ -61,12 +61,7 @@ Invitation is backend.Change {
     kinship = Kinship { relationship: @relationship }
     if tx.members.by_name(@email) is some(known) {
       people.check_same_side(known, :relative)
-      if known.disabled {
-        fail calls.invalid(
-          "That account is disabled. Let them sign in again on the People screen first."
-        )
-      }
-
+      check_is_enabled(known)
       if not known.invited {
         db.family.put((@resident_id, known.id), kinship)
         return :added(account.name_of(db, known.id))
@@ -77,6 +72,40 @@ Invitation is backend.Change {
     db.names.put(member.id, @name)
     db.family.put((@resident_id, member.id), kinship)
     :mailed
+  }
+}
+
+// Mails a new link to someone who is still in the family. A screen may be out of date, so this
+// can't go through `invite`, which would add them again.
+export mutation invite_again(_: Staff, resident_id: Text, relative_id: Text) -> After<NewLink, ()> {
+  account_mail.check_can_send()
+  After(NewLink { resident_id, relative_id })
+}
+
+data NewLink { resident_id: Text, relative_id: Text }
+
+NewLink is backend.Change {
+  fn save(self, staff: Staff, edit db: State, edit tx: Tx) {
+    _ = access.resident_living_here(db, staff, @resident_id)
+    if not access.family(db, staff, @resident_id).has(@relative_id) {
+      fail calls.invalid("They're no longer in this family.")
+    }
+
+    member = tx.members.get(@relative_id) else panic("everyone in a family has an account")
+    check_is_enabled(member)
+    if not member.invited {
+      fail calls.invalid("They've already accepted their invitation.")
+    }
+
+    _ = password_reset.invite(edit tx, member.name, members.as_staff(staff), database)
+  }
+}
+
+fn check_is_enabled(member: members.Member) {
+  if member.disabled {
+    fail calls.invalid(
+      "That account is disabled. Let them sign in again on the People screen first."
+    )
   }
 }
 

@@ -68,6 +68,24 @@ test "sending an invitation again doesn't undo a removal that has just been made
   })
 }
 
+test "no new link goes to someone who has accepted, is disabled, or is in another family" {
+  play(() => {
+    manager = signed_in("admin")
+    (edith, walter) = (admitted(manager, "Edith"), admitted(manager, "Walter"))
+    _ = related(manager, edith, "Ann")
+    _ = manager.send(Server.family.invite(edith, "Bo", "bo@example.com", "Son"))
+    (ann_id, bo_id) = (id_of(manager, "ann"), id_of(manager, "bo"))
+    expect manager.send(Server.family.invite_again(edith, ann_id)) fails e
+      and e.message == "They've already accepted their invitation."
+    expect manager.send(Server.family.invite_again(walter, bo_id)) fails e
+      and e.message == "They're no longer in this family."
+
+    manager.send(Server.people.set_disabled(bo_id, true))
+    expect manager.send(Server.family.invite_again(edith, bo_id)) fails e
+      and e.message.contains("That account is disabled.")
+  })
+}
+
 type Parting = removed | accepted_and_removed | withdrawn
 
 // This finds the menu's items by itself, so it covers one that's added later.

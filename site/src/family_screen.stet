@@ -86,9 +86,8 @@ view MemberMenu(resident: ShownResident, member: FamilyMember) {
   action invite_again() {
     skip if running
 
-    announce(
-      await Server.family.invite(resident.id, member.name, member.email, member.relationship)
-    )
+    await Server.family.invite_again(resident.id, member.id)
+    announce(:mailed)
   }
 
   action remove() {
