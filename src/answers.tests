@@ -220,6 +220,19 @@ test "staff see that words are no longer shared, and confirming them doesn't sha
   })
 }
 
+test "a resident's words aren't lost by a look at the sheet, or at another question"
+    with test_tabs {
+  play(() => {
+    manager = signed_in("admin")
+    tab = manager.open_tab("/residents/{admitted(manager, "Edith")}/ask")
+    tab.type("In Edith's own words", "Let me lie in.")
+    (away, back) = each(("Sheet", "Ask"), ("Music, not answered", "Waking, not answered"))
+    tab.click(away)
+    tab.click(if tab.is_visible("Go back to it") { "Go back to it" } else { back })
+    expect tab.value("In Edith's own words") == "Let me lie in."
+  })
+}
+
 test "words typed for one question never turn up under another, or another resident"
     with test_tabs {
   play(() => {

@@ -208,6 +208,18 @@ test "a relative works down the form, and sees each answer only after guessing" 
   })
 }
 
+test "a guess that isn't saved yet isn't lost by opening another question" with test_tabs {
+  play(() => {
+    (_, edith, ann) = edith_and_ann()
+    tab = ann.open_tab("/forms/{edith}")
+    tab.click("After 9")
+    tab.type("Anything to add?", "She loves a lie-in.")
+    tab.click("Guess Music")
+    tab.click(if tab.is_visible("Go back to it") { "Go back to it" } else { "Guess Waking" })
+    expect tab.is_checked("After 9") and tab.value("Anything to add?") == "She loves a lie-in."
+  })
+}
+
 test "a relative who changes a guess just as the resident answers is told why it's too late"
     with test_tabs {
   play(() => {
