@@ -1,0 +1,48 @@
+// Whatever is pressed outside a form that has unsaved typing, the typing stays unless the person
+// agrees to lose it. The controls are read from the page, so one that's added later is covered.
+import test_tabs { BrowserTab, css }
+import server/scenarios
+import ./answers { record_answer }
+import ./guesses { edith_and_ann, give_guess }
+import ./main { play }
+import ./questions { music, waking }
+
+with scenarios, test_tabs
+
+type Screen = interview | details | guess
+
+// Returns a tab that has the screen's form open, and the label of a text field in it.
+fn open_form(screen: Screen) -> (BrowserTab, Text) {
+  (manager, edith, ann) = edith_and_ann()
+  record_answer(manager, edith, waking, "After 9")
+  give_guess(ann, edith, music, "Hymns")
+  match screen {
+    :interview => (manager.open_tab("/residents/{edith}/ask?question=1"), "In Edith's own words")
+    :details => (manager.open_tab("/residents/{edith}/details"), "Room")
+    :guess => (ann.open_tab("/forms/{edith}"), "Anything to add?")
+  }
+}
+
+// `screen` puts each control's label in square brackets, with ", on" after a tab that's selected.
+fn controls_outside_the_form(tab: BrowserTab) -> List<Text> {
+  inside = tab.texts(css("form :is(button, label)"))
+  pieces = tab.screen().split('[').list()
+  labels = pieces[1..].map(piece => Text(piece.cut(']').0.replace(", on", "")))
+  labels.filter(label => not inside.has(label))
+}
+
+test "nothing outside a form loses its typing without asking" {
+  set_time_limit(2m)
+  play(() => {
+    (tab, field) = open_form(each(Screen.all))
+    controls = controls_outside_the_form(tab)
+    expect controls.size >= 10
+    tab.type(field, "Not saved yet")
+    for control in controls {
+      tab.click(control)
+      if tab.count(css("dialog[open]")) > 0 { tab.press("escape") }
+      expect (control, tab.is_visible(field) and tab.value(field) == "Not saved yet")
+        == (control, true)
+    }
+  })
+}
