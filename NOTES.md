@@ -64,6 +64,8 @@
   empty. Striking that out brings back the earlier answer, but its words stay private. To share
   them again, staff record them again with the box ticked.
 - The screen for asking a resident shows no guesses, so that they can't lead the answer.
+- Leaving an answer, a guess or a resident's details unsaved asks first. The form's own "Skip for
+  now", "I don't know" and "Cancel" discard it without asking.
 - An answer is marked to be asked again after 90 days, and stays on the sheet meanwhile.
 - Striking out an answer brings back the one before it. Guesses at that question stay final.
 - A relative can belong to several residents, and has a separate score for each.

@@ -31,6 +31,41 @@ fn controls_outside_the_form(tab: BrowserTab) -> List<Text> {
   labels.filter(label => not inside.has(label))
 }
 
+test "someone who agrees to lose their typing goes where they were going" {
+  play(() => {
+    (screen, control, heading) = each(
+      (Screen.interview, "Family", "Who knows Edith best"),
+      (Screen.interview, "Music, not answered", "What music do you like to hear?"),
+      (Screen.details, "Rounds", "Waking, for everyone"),
+      (Screen.guess, "Guess Bedtime", "When do you like to go to bed?"),
+    )
+    (tab, field) = open_form(screen)
+    tab.type(field, "Not saved yet")
+    tab.click(control)
+    tab.click("Leave it")
+    expect tab.texts(css("h1, h2, legend")).has(heading)
+    expect not tab.is_visible(field) or tab.value(field) == ""
+  })
+}
+
+test "nothing is asked once a form has been saved or set aside" {
+  play(() => {
+    (screen, choice, button) = each<(Screen, Text?, Text)>(
+      (Screen.interview, "Before 7", "Save and go on"),
+      (Screen.interview, none, "Skip for now"),
+      (Screen.details, none, "Save"),
+      (Screen.guess, "Before 7", "Save my guess"),
+      (Screen.guess, none, "I don't know"),
+    )
+    (tab, field) = open_form(screen)
+    tab.type(field, "12")
+    if choice is some(label) { tab.click(label) }
+    tab.click(button)
+    tab.click("Account")
+    expect tab.address() == "/account"
+  })
+}
+
 test "nothing outside a form loses its typing without asking" {
   set_time_limit(2m)
   play(() => {

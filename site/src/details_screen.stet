@@ -6,6 +6,7 @@ import ../../src/residents { ShownResident }
 import ../../src/state { Profile }
 import ./layout { Field }
 import ./resident_layout { ResidentLayout }
+import ./unsaved
 
 view DetailsScreen(id: Text) at "/residents/{id}/details" in ResidentLayout {
   live resident = await Server.residents.one(id)
@@ -13,6 +14,7 @@ view DetailsScreen(id: Text) at "/residents/{id}/details" in ResidentLayout {
 
   <div class="columns start">
     <form
+      id={unsaved.form_id}
       class="card"
       edits={edit @draft}
       key={id}

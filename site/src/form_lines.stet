@@ -5,12 +5,14 @@ import ../../share/scores
 import ../../src/guesses { FormLine }
 import ./reply_parts { ChoiceTiles, OwnWords }
 import ./score_parts { VerdictIcon }
+import ./unsaved
 
 pub view GuessForm(resident_id: Text, name: Str, line: FormLine, takes_focus: Bool, on.done: Int) {
   live id = line.question.id
   live decision = calls.deciding_on(line.guess)
 
   <form
+    id={unsaved.form_id}
     class="card open"
     tabindex="-1"
     autofocus={takes_focus}

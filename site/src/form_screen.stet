@@ -7,6 +7,7 @@ import ./form_lines { ClosedLine, GuessForm }
 import ./layout { Shell }
 import ./score_parts { ScorePips }
 import ./topic_heading { TopicHeading }
+import ./unsaved
 
 fn first_to_guess(lines: [FormLine]) -> Int? {
   lines.first_where(it => it.guess is none)?.question.id
@@ -56,7 +57,7 @@ view FormScreen(id: Text) at "/forms/{id}" in Shell {
                 on.done={open(next_to_guess(@mine.lines, value))}
               />
             } else {
-              <ClosedLine name={@mine.short_name} line={line} on.open={open(line.question.id)}/>
+              <ClosedLine name={@mine.short_name} line={line} on.open={if await unsaved.may_leave() { open(line.question.id) }}/>
             }
           }
         </section>

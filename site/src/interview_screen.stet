@@ -8,6 +8,7 @@ import ../../src/residents { ShownResident }
 import ./answer_history { AnswerHistory }
 import ./reply_parts { ChoiceTiles }
 import ./resident_layout { ResidentLayout }
+import ./unsaved
 
 fn needs_asking(prompt: Prompt) -> Bool { prompt.current?.is_due else true }
 
@@ -58,6 +59,7 @@ view AnswerForm(resident: ShownResident, prompt: Prompt, takes_focus: Bool, on.n
   live decision = calls.deciding_on(prompt.revision)
 
   <form
+    id={unsaved.form_id}
     class="card asking"
     tabindex="-1"
     autofocus={takes_focus}

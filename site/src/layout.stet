@@ -5,6 +5,7 @@ import widgets/dialog
 import widgets/toasts
 import ../../src/account
 import ./sign_in { SignInAgain }
+import ./unsaved { LeavingGuard }
 
 // Goes around every screen.
 pub view Layout(children: view()) {
@@ -65,6 +66,7 @@ pub view Shell(children: view()) in Layout {
       </div>
     </header>
     <main class="flow">children()</main>
+    <LeavingGuard/>
   </div>
 }
 

@@ -5,6 +5,7 @@ import widgets/tabs
 import ../../src/residents
 import ../../src/state { Profile }
 import ./layout { Shell }
+import ./unsaved
 
 table Tab | label: Str {
   sheet   | "Sheet"
@@ -40,9 +41,11 @@ pub view ResidentLayout(id: Text, children: view()) at "/residents/{id}" in Shel
     aria-label="About this resident"
     items={Tab.all}
     selected={@tab}
-    on.select={router.push(
-      if value is :sheet { "/residents/{id}" } else { "/residents/{id}/{value.name}" }
-    )}
+    on.select={
+      if value != @tab and await unsaved.may_leave() {
+        router.push(if value is :sheet { "/residents/{id}" } else { "/residents/{id}/{value.name}" })
+      }
+    }
   >
     view label(item) { {item.label} }
   </tabs.Tabs>
