@@ -2,6 +2,8 @@ import test_tabs { css }
 import server/scenarios
 import ./account { signed_in }
 import ./answers { record_answer }
+import ./family { related }
+import ./guesses { edith_and_ann, give_guess }
 import ./main { play }
 import ./questions { bedtime, music }
 import ./residents { admitted }
@@ -30,6 +32,20 @@ test "a round groups those who live here by their preference, and still labels e
     expect tab.texts(css("h2")) == ["Something else (1)", "Ask first (1)", "Not known yet (1)"]
     expect tab.texts(css(".guess b")) == ["Before 8", "After 10"]
       and tab.is_visible("“After the news.”")
+  })
+}
+
+test "relatives who write in the same thing aren't said to disagree" {
+  play(() => {
+    (manager, edith, ann) = edith_and_ann()
+    give_guess(ann, edith, music, none, "Opera")
+    give_guess(related(manager, edith, "Bo"), edith, music, none, "Opera")
+    tab = manager.open_tab("/rounds?question={music}")
+    expect tab.texts(css("h2")) == ["Something else (1)"]
+
+    tab.click("Edith Marsh")
+    expect tab.count(css(".disagree")) == 0
+    expect tab.texts(css(".guess .note")) == ["Ann adds: Opera", "Bo adds: Opera"]
   })
 }
 
