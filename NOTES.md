@@ -59,7 +59,8 @@
 - A retired question leaves every form, sheet and score, and comes back with its answers if it's
   restored.
 - "Something else" against a listed choice is a miss. If both sides say "Something else", that
-  isn't counted either way.
+  isn't counted either way. Two relatives who say it agree if their words are the same, apart from
+  capitals and spaces at the ends.
 - To stop sharing a resident's words with family, staff record the answer again with that box left
   empty. Striking that out brings back the earlier answer, but its words stay private. To share
   them again, staff record them again with the box ticked.

@@ -2,17 +2,24 @@
 // as well as its color, so that it can't be mistaken on a black and white printout.
 import icons { Icon }
 import locale
+import unicode
+import ../../share/replies { Reply }
 import ../../src/answers { ShownAnswer }
 import ../../src/borrowing { RelativeGuess }
 import ../../src/sheets { Tally }
 import ./reply_parts { OwnWords }
 
-// Groups the guesses that make the same choice. Each "Something else" is an opinion of its own.
+// With a listed choice the words are only a note, but with "Something else" they're the guess.
+fn agree(one: Reply, other: Reply) -> Bool {
+  one.choice == other.choice
+    and (one.choice is not none or unicode.name_key(one.words) == unicode.name_key(other.words))
+}
+
+// Groups the guesses that agree.
 pub fn opinions(guesses: [RelativeGuess]) -> List<List<RelativeGuess>> {
   var groups = List<List<RelativeGuess>>()
   for guess in guesses {
-    choice = guess.reply.choice
-    match groups.find_where(group => choice is not none and group[0].reply.choice == choice) {
+    match groups.find_where(group => agree(group[0].reply, guess.reply)) {
       some(position) => groups[position].push(guess)
       none => groups.push([guess])
     }
