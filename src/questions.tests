@@ -17,6 +17,7 @@ pub const washing = 12
 pub const bedtime = 16
 
 expect read_choices(" Yes \r\n\nNo\n") == ["Yes", "No"]
+expect read_choices("Yes\n\u{200B}\nNo\n \u{2060} ") == ["Yes", "No"]
 
 expect read_choices(
   each("", "Yes", "Yes\nyes", "Yes\nSomething Else", "1\n2\n3\n4\n5\n6\n7\n8\n9")
