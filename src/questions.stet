@@ -112,7 +112,7 @@ fn check_heading_is_free(db: State, heading: Str) {
 }
 
 fn read_choices(text: Str) -> Choices {
-  choices = text.lines().map(line => Text(unicode.trim(line))).filter(line => not line.is_empty())
+  choices = text.lines().map(line => Text(unicode.trim(line))).filter(line => not line.is_blank())
   keys = Set.of(choices.map(choice => unicode.name_key(choice)))
   if keys.size < choices.size {
     fail calls.invalid("Two of those choices are the same.", field: "choices")

@@ -20,7 +20,7 @@ pub data ShownResident { id: Text, profile: Profile, short_name: Text, has_left:
 // What a sentence calls the resident, as in "How Edie likes to start the day".
 pub fn short_name(profile: Profile) -> Text {
   known_as = unicode.trim(profile.known_as)
-  if known_as.is_empty() { unicode.trim(profile.name).cut(' ').0 } else { known_as }
+  if known_as.is_blank() { unicode.trim(profile.name).cut(' ').0 } else { known_as }
 }
 
 export query list(staff: Staff, db: State, now: Now, have_left: Bool) -> List<ListedResident> {

@@ -15,7 +15,7 @@ pub fn admitted(staff: TestClient, name: Str) -> Text {
   staff.send(Server.residents.add(Profile { name }))
 }
 
-expect short_name(Profile { name: " Edith Marsh", known_as: " " }) == "Edith"
+expect short_name(Profile { name: " Edith Marsh", known_as: each(" ", "\u{200B}") }) == "Edith"
 expect short_name(Profile { name: "Edith Marsh", known_as: "Mrs Marsh" }) == "Mrs Marsh"
 
 test "a carer adds residents, who are listed by name" with test_tabs {
