@@ -120,3 +120,13 @@ test "an answer from years ago still outranks every guess" with test_tabs {
     expect line(tab, breakfast) == ["Toast", "Own answer", "Ask again"]
   })
 }
+
+test "a sheet that was opened last night is printed with today's date" with test_tabs {
+  play(() => {
+    edith = admitted(signed_in("admin"), "Edith")
+    wait(14h + 58m)
+    tab = signed_in("admin").open_tab("/residents/{edith}")
+    wait(4m)
+    expect tab.count(css(".paper-only time[datetime^='2027-03-02']")) == 1
+  })
+}

@@ -38,7 +38,11 @@ view Summary(name: Str, tally: Tally) {
       <TallyBar tally={tally}/>
       <small class="muted">
         "A guess comes from the closest-matching relative who has made one. Check it with {name} whenever you can."
-        <span class="paper-only">" This copy is from {locale.moment_date(@opened_at)}."</span>
+        <span class="paper-only">
+          " This copy is from "
+          <time datetime="{@opened_at}">{locale.moment_date(@opened_at)}</time>
+          "."
+        </span>
       </small>
     </div>
     <button
