@@ -130,3 +130,22 @@ test "a sheet that was opened last night is printed with today's date" with test
     expect tab.count(css(".paper-only time[datetime^='2027-03-02']")) == 1
   })
 }
+
+test "a sheet's date keeps up with the clock, whatever is pressed or saved" (minutes: [u8; 3])
+    with test_tabs {
+  set_time_limit(2m)
+  play(() => {
+    manager = signed_in("admin")
+    edith = admitted(manager, "Edith")
+    tab = manager.open_tab("/residents/{edith}")
+    for step, count in minutes {
+      wait(1m * Int(count % 8))
+      if step == 0 { record_answer(manager, edith, waking, "After 9") }
+      if step == 1 { tab.click("Print") }
+
+      // Each of these is a moment as far as its minute, as in "2027-03-01T09:04".
+      recent = [0s, 1m].map(ago => Text("{Clock.now() - ago}"[..16]))
+      expect recent.any(minute => tab.count(css("time[datetime^='{minute}']")) == 1)
+    }
+  })
+}
