@@ -26,7 +26,15 @@ view SheetScreen(id: Text) at "/residents/{id}" in ResidentLayout {
 }
 
 view Summary(name: Str, tally: Tally) {
-  var opened_at = Clock.now()
+  var now = Clock.now()
+
+  // A sheet may stay open for days, and be printed from the browser's menu.
+  task keep_time {
+    loop {
+      await sleep(30s)
+      @now = Clock.now()
+    }
+  }
 
   <div class="summary">
     <div class="stack tight">
@@ -40,18 +48,12 @@ view Summary(name: Str, tally: Tally) {
         "A guess comes from the closest-matching relative who has made one. Check it with {name} whenever you can."
         <span class="paper-only">
           " This copy is from "
-          <time datetime="{@opened_at}">{locale.moment_date(@opened_at)}</time>
+          <time datetime="{@now}">{locale.moment_date(@now)}</time>
           "."
         </span>
       </small>
     </div>
-    <button
-      class="screen-only"
-      on.click={
-        @opened_at = Clock.now()
-        Window.print()
-      }
-    >
+    <button class="screen-only" on.click={Window.print()}>
       <Icon name={icons.printer}/>
       "Print"
     </button>
