@@ -57,7 +57,11 @@ view FormScreen(id: Text) at "/forms/{id}" in Shell {
                 on.done={open(next_to_guess(@mine.lines, value))}
               />
             } else {
-              <ClosedLine name={@mine.short_name} line={line} on.open={if await unsaved.may_leave() { open(line.question.id) }}/>
+              <ClosedLine
+                name={@mine.short_name}
+                line={line}
+                on.open={if await unsaved.may_leave() { open(line.question.id) }}
+              />
             }
           }
         </section>

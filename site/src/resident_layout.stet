@@ -43,7 +43,9 @@ pub view ResidentLayout(id: Text, children: view()) at "/residents/{id}" in Shel
     selected={@tab}
     on.select={
       if value != @tab and await unsaved.may_leave() {
-        router.push(if value is :sheet { "/residents/{id}" } else { "/residents/{id}/{value.name}" })
+        router.push(
+          if value is :sheet { "/residents/{id}" } else { "/residents/{id}/{value.name}" }
+        )
       }
     }
   >

@@ -11,13 +11,14 @@ const question = "Leave without saving?"
 
 // Code has to await this before it closes the form or moves elsewhere, unless it's a Cancel.
 pub fn may_leave() -> Bool {
-  not form_state.is_dirty(form_id) or await dialog.confirm(
-    question,
-    "What you've entered hasn't been saved yet.",
-    accept: "Leave it",
-    decline: "Go back to it",
-    is_destructive: true,
-  )
+  not form_state.is_dirty(form_id)
+    or await dialog.confirm(
+      question,
+      "What you've entered hasn't been saved yet.",
+      accept: "Leave it",
+      decline: "Go back to it",
+      is_destructive: true,
+    )
 }
 
 // Asks at a link, Back, a reload or a sign-out.
