@@ -68,17 +68,19 @@ only tested. Nothing checks how long a reply takes.
 These are proved for every mutation, and checked again on every save. They're about changes, so
 they say nothing of rows that another release saved.
 
-- Only staff change residents, families and answers.
+- Only staff change residents, families and answers. No resident is ever removed.
 - Only a manager changes the questions, apart from the first that the server adds. None is ever
   reworded or removed.
-- A new answer says who recorded it and when. It can be struck out, but never rewritten or removed.
+- A new answer says who recorded it and when. It can be struck out later, in the name of whoever
+  does that, but never rewritten or removed.
 - A new answer or guess is one of its question's choices, or "Something else" with some words.
 - Only its own relative changes a guess, while they're in that family, and staff never do.
 - A guess is final once the resident has answered.
 - No answer or guess changes while its resident has left.
 
-It's also proved that an answer that's recorded becomes the current one. That staff are let through,
-and that the right answer is struck out, are only tested.
+It's also proved that an answer that's recorded becomes the current one, that striking out takes
+just the current one, and that neither touches any other answer. That staff are let through is only
+tested, and so is that sending an invitation again adds nobody to a family.
 
 ### Staff and relatives
 

@@ -49,7 +49,7 @@ pub fn AnswerLog.follows(self, earlier: AnswerLog, user_id: Str, now: Moment) ->
         was = earlier.entries[i]
         entry == was or (was.struck_by is none and entry == Answer { ..was, struck_by: user_id })
       } else {
-        entry.recorded_by == user_id and entry.recorded_at == now
+        entry.recorded_by == user_id and entry.recorded_at == now and entry.struck_by is none
       }
     })
 
@@ -57,7 +57,7 @@ pub fn AnswerLog.follows(self, earlier: AnswerLog, user_id: Str, now: Moment) ->
   for i, entry in @entries {
     is_allowed = match earlier.entries.get(i) {
       some(was) => entry == was or entry == Answer { ..was, struck_by: was.struck_by else user_id }
-      none => entry.recorded_by == user_id and entry.recorded_at == now
+      none => entry.recorded_by == user_id and entry.recorded_at == now and entry.struck_by is none
     }
 
     if not is_allowed { return false }

@@ -75,6 +75,14 @@ export mutation record(
       and current.shares_words == shares_words
   }
 
+  // It's added to that one history, in which nothing else changes.
+  claim db.answers.differs_only_at(old db.answers, (resident_id, question_id))
+  claim if succeeds {
+    was = on_record.history(old db, resident_id, question_id).entries
+    now = on_record.history(db, resident_id, question_id).entries
+    now.size == was.size + 1 and every i, entry in was { now[i] == entry }
+  }
+
   var log = log_to_change(db, staff, resident_id, question_id, seen_revision)
   questions.check_reply(db, question_id, reply)
   log.entries.push(Answer { reply, shares_words, recorded_by: tx.user_id, recorded_at: tx.now })
@@ -90,6 +98,19 @@ export mutation strike_out(
   question_id: QuestionId,
   seen_revision: Seen<Int>,
 ) {
+  // The latest answer that stood is struck out, and no other.
+  claim db.answers.differs_only_at(old db.answers, (resident_id, question_id))
+  claim if succeeds {
+    was = on_record.history(old db, resident_id, question_id).entries
+    now = on_record.history(db, resident_id, question_id).entries
+    now.size == was.size and any struck in 0..was.size {
+      was[struck].struck_by is none
+        and now[struck] == Answer { ..was[struck], struck_by: tx.user_id }
+        and (every i in struck + 1..was.size { was[i].struck_by is not none })
+        and every i in 0..was.size { i == struck or now[i] == was[i] }
+    }
+  }
+
   var log = log_to_change(db, staff, resident_id, question_id, seen_revision)
   position = log.entries.find_last_where(entry => entry.struck_by is none)
     else fail calls.invalid("There's no answer to strike out.")

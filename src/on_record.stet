@@ -4,12 +4,17 @@ import server/backend { User }
 import server/private_rows
 import ../share/replies { Reply }
 import ../share/scores { Score }
-import ./answer_log { Answer }
+import ./answer_log { Answer, AnswerLog }
 import ./borrowing { Entry, RelativeGuess }
 import ./questions { ShownQuestion }
 import ./answers { ShownAnswer }
 import ./roles { Role }
 import ./state { QuestionId, State }
+
+pub spec fn history(db: State, resident_id: Str, question_id: QuestionId) -> AnswerLog {
+  row = db.answers.row((resident_id, question_id)) else return AnswerLog {}
+  row.read(private_rows.read_as(resident_id)) else AnswerLog {}
+}
 
 // The resident's latest answer that hasn't been struck out.
 pub spec fn answer(db: State, resident_id: Str, question_id: QuestionId) -> Answer? {
@@ -20,8 +25,7 @@ pub spec fn answer(db: State, resident_id: Str, question_id: QuestionId) -> Answ
 // Whether the resident agreed to share these words, and hasn't been recorded as keeping this
 // question private since. An entry that's struck out can't give that consent, but still ends it.
 pub spec fn has_consent(db: State, resident_id: Str, question_id: QuestionId, words: Str) -> Bool {
-  row = db.answers.row((resident_id, question_id)) else return false
-  log = row.read(private_rows.read_as(resident_id)) else return false
+  log = history(db, resident_id, question_id)
   any i in 0..log.entries.size {
     log.entries[i].reply.words == words
       and log.entries[i].struck_by is none

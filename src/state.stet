@@ -95,7 +95,7 @@ pub State is saved_state.Stored {
   // is saved. Each `proved require` also shows that no mutation can break its rule.
   fn rules(before: State, after: State, edit tx: saved_state.Tx) {
     // A new table won't compile until it's listed here.
-    State { names, residents: _, questions, family: _, answers, guesses: _ } = after
+    State { names, residents, questions, family: _, answers, guesses: _ } = after
     is_staff = tx.role >= Role.carer.rank()
 
     only_own_name = names.all_changes(before.names, (id, _, _) => id == tx.user_id)
@@ -108,6 +108,11 @@ pub State is saved_state.Stored {
     by_staff = is_staff or rules.records_are_unchanged(before, after)
     kept_by_staff = tx.keeps_rule("only staff change a resident's records", by_staff)
     proved require kept_by_staff
+
+    // Their answers would stay in the store, but nobody could reach them.
+    residents_stay = residents.all_changes(before.residents, (_, _, row) => row is not none)
+    kept_residents = tx.keeps_rule("a resident is never removed", residents_stay)
+    proved require kept_residents
 
     // The server adds the standard questions to a new home, before it takes any requests.
     may_choose = tx.role >= Role.manager.rank() or before.questions.size() == 0

@@ -75,6 +75,10 @@ test "only staff change a resident's records" {
   expect not is_allowed("ann", relative, db => put_answers(edit db, [tea, by_ann]))
 }
 
+test "a resident is never removed" {
+  expect not is_allowed("mo", manager, db => db.residents.remove("edith"))
+}
+
 test "only a manager changes the questions" {
   (id, retired) = (each(1, 3), Question { ..drink, is_retired: true })
   expect is_allowed("mo", manager, db => db.questions.put(id, retired))
@@ -99,6 +103,7 @@ test "an answer says who recorded it, and is never rewritten" {
     [tea, Answer { ..by_dev, recorded_at: Moment.epoch() + 1h }],
     [Answer { ..tea, reply: Reply { choice: "Coffee" } }],
     [Answer { ..tea, struck_by: "cara" }],
+    [tea, Answer { ..by_dev, struck_by: "cara" }],
   )
   expect not is_allowed("dev", carer, db => put_answers(edit db, tampered))
   expect not is_allowed("mo", manager, db => db.answers.remove(("edith", 1)))
