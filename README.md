@@ -53,9 +53,11 @@ That these queries refuse relatives and visitors is left to Stet's `Staff`, and 
 - src/secrecy.stet proves that opening a form, giving a guess and taking one back each get the same
   reply or refusal, whatever these are:
   - the answers that they haven't guessed, and whether there are any;
-  - a resident's private words, earlier answers, and who recorded them;
-  - other relatives' guesses;
-  - the records of residents whose family they aren't in.
+  - a resident's private words, what their earlier answers were, and who recorded them. Once
+    they've guessed, they can tell that an answer was struck out, since their guess is final;
+  - other relatives' guesses, and who else is in a family;
+  - the details of residents whose family they aren't in;
+  - every answer of a resident whose form they've lost, even those that they had guessed.
 - Giving or taking back a guess changes that guess and nothing else. A guess that's allowed is
   taken, and saved as it was sent.
 

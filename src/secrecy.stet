@@ -9,7 +9,8 @@ import ./answer_log { AnswerLog }
 import ./answers
 import ./guesses
 import ./guesses { Form }
-import ./state { Guess, QuestionId, Resident, State }
+import ./questions
+import ./state { Guess, Kinship, QuestionId, Resident, State }
 
 // Every export in guesses.stet, with its arguments. Add a case for each new one.
 pub type Call =
@@ -100,8 +101,50 @@ pub fn hides_other_residents(
   proof_only(identical(before, after))
 }
 
+// Nor does any answer once they've lost the form, even one that they had guessed.
+pub fn hides_answers_from_former_family(
+  edit db: State,
+  tx: Tx,
+  user: User,
+  call: Call,
+  resident_id: Text,
+  question_id: QuestionId,
+  log: Private<AnswerLog>,
+) -> ProofOnly<Bool> fails nothing {
+  claim result
+
+  lives_here = db.residents.get(resident_id)?.has_left == false
+  if lives_here and db.family.has((resident_id, user.id)) { return proof_only(true) }
+  before = outcome(() => send(db, tx, user, call))
+  db.answers.put((resident_id, question_id), log)
+  after = outcome(() => send(db, tx, user, call))
+  proof_only(identical(before, after))
+}
+
+// Nor does who else is in any family. This leaves out `my_residents`, as above.
+pub fn hides_other_relatives(
+  edit db: State,
+  tx: Tx,
+  user: User,
+  call: Call,
+  key: (Text, Text),
+  kinship: Kinship,
+) -> ProofOnly<Bool> fails nothing {
+  claim result
+
+  if call is :my_residents or key.1 == user.id { return proof_only(true) }
+  before = outcome(() => send(db, tx, user, call))
+  db.family.put(key, kinship)
+  prove every id: Text { db.family.row((id, user.id)) == (old db).family.row((id, user.id)) }
+  prove identical(questions.asked(db), questions.asked(old db))
+  after = outcome(() => send(db, tx, user, call))
+  proof_only(identical(before, after))
+}
+
 // Even after a guess, nor does anything in an answer's history but the current choice, and its
-// words if they're shared. That hides private words, earlier answers and who recorded them.
+// words if they're shared. That hides private words, earlier answers and who recorded them. It
+// doesn't hide that there is a history, which makes their guess final even if all of it is struck
+// out.
 pub fn hides_private_words(
   edit db: State,
   tx: Tx,
