@@ -7,9 +7,26 @@
    shows both numbers, and marks a score that rests on fewer than five comparisons as early days.
 2. **Where does a relative stand who has nothing to compare yet?** We count that as no matches. So
    if a resident can't answer at all, the whole family is level, and the sheet shows every guess.
+   It also makes 0 of 9 "equally accurate" with someone untested. The alternative is to prefer the
+   untested one.
 3. **May a relative read the sheet?** We say no, since it holds answers that they haven't guessed,
    and the other relatives' guesses.
 4. **How long are records kept after a resident leaves?** For now, for good. Nothing erases them.
+5. **Should a guess be final when the only answer has been struck out?** It is, even for a relative
+   who first guesses afterwards and never saw that answer. They can't correct a slip, though the
+   sheet may borrow it. The alternative is to lock only the guesses that were there while the answer
+   stood, which means saving when each answer was struck out.
+6. **Should a question that replaces a retired one inherit its answers?** It doesn't. So after a
+   manager rewords a question that way, the sheet may show a guess where the resident had answered,
+   and a relative who saw the old answer can copy it. The alternative is to let a manager reword a
+   question in place.
+7. **May a printed sheet or round have a resident's private words?** It does, unmarked, and it has
+   every answer, so one that's left in a bedroom tells visiting family everything. The alternative
+   is to leave private words off paper.
+8. **Should a manager approve each relative?** Any carer can invite any address, so one could invite
+   a second address of their own, copy the answers, and become the closest match.
+9. **Should one manager be able to demote or disable another?** They can, so that one who has left
+   can be removed. So any manager can lock out the rest, until a new ADMIN_EMAIL adds another.
 
 ## Rules that must always hold
 
@@ -19,7 +36,7 @@
 |-|-|-|
 | A visitor | Sign in, or ask for a link to reset their password | Join without an invitation, or see anything |
 | A relative | Guess their own resident's answers, see each answer once they've guessed it, and see their own score | See other residents, the sheet, or another relative's guesses or score |
-| A carer | Add and edit residents, record their answers, invite and remove their relatives, and read every sheet | Give or change a guess |
+| A carer | Add and edit residents, record their answers, invite, remove and disable their relatives, and read every sheet | Give or change a guess |
 | A manager | Do all that a carer may, choose the questions, and invite staff | Give or change a guess |
 
 ### The sheet
@@ -69,6 +86,7 @@
   now", "I don't know" and "Cancel" discard it without asking.
 - An answer is marked to be asked again after 90 days, and stays on the sheet meanwhile.
 - Striking out an answer brings back the one before it. Guesses at that question stay final.
+- Anyone can change their own name, and it then changes beside all that they've recorded or guessed.
 - A relative can belong to several residents, and has a separate score for each.
 - Sending an invitation again ends the earlier link, and never adds anyone to a family. Inviting
   someone who hasn't accepted yet to a second family also ends that link, and replaces their name.

@@ -102,7 +102,9 @@ These are checked on every save, and not proved:
 They run the real server and page with several people at once, lost replies and restarts. They also
 play generated histories for two residents and three relatives, in which questions are retired and
 people leave and come back. After each step, every sheet, round, ranking, list of residents and
-form has to match a plain model, and so does whether the step was refused.
+form has to match a plain model, and so does whether the step was refused. Another test presses
+every control outside a half-filled answer, guess or details form, and none may lose the typing
+without asking.
 
 The app can't stop someone on the staff from inviting a second address of their own as a relative,
 or relatives from telling each other answers. Managers can demote or disable each other.
