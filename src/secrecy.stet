@@ -135,7 +135,10 @@ pub fn hides_other_relatives(
   if call is :my_residents or key.1 == user.id { return proof_only(true) }
   before = outcome(() => send(db, tx, user, call))
   db.family.put(key, kinship)
-  prove every id: Text { db.family.row((id, user.id)) == (old db).family.row((id, user.id)) }
+  prove every id: Text {
+    db.family.row((id, user.id)) == (old db).family.row((id, user.id))
+  }
+
   prove identical(questions.asked(db), questions.asked(old db))
   after = outcome(() => send(db, tx, user, call))
   proof_only(identical(before, after))
