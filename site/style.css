@@ -68,7 +68,7 @@ header.resident .avatar { width: 3.5rem; height: 3.5rem; font-size: 1.25rem }
 
 .summary { display: flex; align-items: center; gap: 1.5rem }
 .summary > div { flex: 1 }
-.summary > button { flex: none }
+.summary > .print { flex: none }
 @media screen and (max-width: 40rem) { .summary { flex-direction: column; align-items: stretch; gap: 0.75rem } }
 
 .is-own { --swatch: var(--primary) }
@@ -104,11 +104,20 @@ header.resident .avatar { width: 3.5rem; height: 3.5rem; font-size: 1.25rem }
 .round :is(.words, .disagree) { margin: 0 }
 .round .guess { flex-grow: 1 }
 
+.private { display: flex; flex-wrap: wrap; align-items: baseline; gap: 0.15rem 0.6rem }
+.private .words, .withheld { margin: 0 }
+.mark { display: inline-flex; align-items: center; gap: 0.25rem; align-self: center; font-size: 0.85rem; font-weight: 600 }
+.withheld { color: var(--muted-foreground) }
+.staff-only { padding: 0.4rem 0.75rem; border: 1.5px solid; font-weight: 600 }
+
 .paper-only { display: none }
 @media print {
   :root { --font-size: 12px }
   .paper-only { display: inline }
-  .screen-only, [role=tablist], .shell > header { display: none }
+  p.paper-only { display: block }
+  /* Private words rely on this, so no other rule may outrank it. */
+  .screen-only { display: none !important }
+  [role=tablist], .shell > header { display: none }
   .line { padding-block: 0.35rem }
   .sheet h2 { break-after: avoid }
 }

@@ -3,6 +3,7 @@ import server/scenarios
 import ./account { signed_in }      // so that stet eval has it
 import ./answers { record_answer }  // so that stet eval has it
 import ./guesses { give_guess }     // so that stet eval has it
+import ./printing { edith_with_words }  // so that stet eval has it
 import ./residents { admitted }     // so that stet eval has it
 import ./sheets { marsh_family }    // so that stet eval has it
 

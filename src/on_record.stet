@@ -105,6 +105,7 @@ pub spec fn is_answer(
   saved = answer(db, resident_id, question_id) else return shown is none
   shown is some(it)
     and it.reply == saved.reply
+    and it.shares_words == saved.shares_words
     and it.recorded_at == saved.recorded_at
     and it.recorded_by == (db.names.row(saved.recorded_by) else "")
 }

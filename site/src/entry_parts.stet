@@ -7,7 +7,7 @@ import ../../share/replies { Reply }
 import ../../src/answers { ShownAnswer }
 import ../../src/borrowing { RelativeGuess }
 import ../../src/sheets { Tally }
-import ./reply_parts { OwnWords }
+import ./printing { AnswerWords }
 
 // With a listed choice the words are only a note, but with "Something else" they're the guess.
 fn agree(one: Reply, other: Reply) -> Bool {
@@ -28,14 +28,14 @@ pub fn opinions(guesses: [RelativeGuess]) -> List<List<RelativeGuess>> {
   groups
 }
 
-pub view OwnEntry(answer: ShownAnswer) {
+pub view OwnEntry(answer: ShownAnswer, prints_private: Bool) {
   <div class="own">
     <p class="row">
       <b>{answer.reply.label()}</b>
       <span class="badge primary"><Icon name={icons.quote}/>"Own answer"</span>
       if answer.is_due { <span class="badge">"Ask again"</span> }
     </p>
-    <OwnWords words={answer.reply.words}/>
+    <AnswerWords answer={answer} prints_private={prints_private}/>
     <small class="muted">
       "Told to {answer.recorded_by} on {locale.moment_date(answer.recorded_at)}"
     </small>

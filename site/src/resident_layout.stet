@@ -5,6 +5,7 @@ import widgets/tabs
 import ../../src/residents
 import ../../src/state { Profile }
 import ./layout { Shell }
+import ./printing { StaffOnly }
 import ./unsaved
 
 table Tab | label: Str {
@@ -26,6 +27,7 @@ pub view ResidentLayout(id: Text, children: view()) at "/residents/{id}" in Shel
   live tab = Tab.from_name(router.segments().get(2) else "") else :sheet
 
   <title>{@resident.profile.name}</title>
+  if @tab is :sheet { <StaffOnly/> }
   <header class="resident">
     <Avatar name={@resident.profile.name}/>
     <hgroup>

@@ -1,5 +1,4 @@
 // Everyone's preference on one question, with the residents grouped by what they'd like.
-import icons { Icon }
 import locale
 import router
 import ../../share/topics { Topic }
@@ -7,7 +6,7 @@ import ../../src/borrowing { Entry }
 import ../../src/rounds { Round, Stop }
 import ./entry_parts { GuessedEntry, opinions }
 import ./layout { Shell }
-import ./reply_parts { OwnWords }
+import ./printing { AnswerWords, PrintControls, StaffOnly }
 
 // `choice(none)` is "Something else".
 type Group = choice(Text?) | disputed | unknown
@@ -31,9 +30,18 @@ fn Group.title(self) -> Text {
 
 view RoundsScreen(question: Int? = none) at "/rounds" in Shell {
   live found = await Server.rounds.round(question)
+  var prints_private = false
+
+  // The screen stays when another round is opened, so its vars don't start over.
+  task empty_the_box {
+    restart on question, @found?.question.id
+
+    @prints_private = false
+  }
 
   <title>"Rounds"</title>
   if @found is some(round) {
+    <StaffOnly/>
     <header>
       <hgroup>
         <h1>"{round.question.heading}, for everyone"</h1>
@@ -41,10 +49,10 @@ view RoundsScreen(question: Int? = none) at "/rounds" in Shell {
       </hgroup>
       <div class="row screen-only">
         <QuestionPicker round={round}/>
-        <button on.click={Window.print()}><Icon name={icons.printer}/>"Print"</button>
+        <PrintControls prints_private={edit @prints_private}/>
       </div>
     </header>
-    <Groups round={round}/>
+    <Groups round={round} prints_private={@prints_private}/>
   } else {
     <p class="empty">"The home isn't asking any questions at the moment."</p>
   }
@@ -71,7 +79,7 @@ fn by_name(take stops: List<Stop>) -> List<Stop> {
   stops
 }
 
-view Groups(round: Round) {
+view Groups(round: Round, prints_private: Bool) {
   live groups =
     round.question.choices.map(it => Group.choice(it)) + [Group.choice(none), :disputed, :unknown]
 
@@ -85,14 +93,14 @@ view Groups(round: Round) {
       <section class="card stack">
         <h2>"{group.title()} " <span class="muted">"({stops.size})"</span></h2>
         <ul class="list">
-          for stop in stops { <StopRow stop={stop}/> }
+          for stop in stops { <StopRow stop={stop} prints_private={prints_private}/> }
         </ul>
       </section>
     }
   </div>
 }
 
-view StopRow(stop: Stop) {
+view StopRow(stop: Stop, prints_private: Bool) {
   <li>
     <div>
       <span class="row">
@@ -100,7 +108,7 @@ view StopRow(stop: Stop) {
         if not stop.room.is_blank() { <span class="muted end">"Room {stop.room}"</span> }
       </span>
       match stop.entry {
-        :own(answer) => <OwnWords words={answer.reply.words}/>
+        :own(answer) => <AnswerWords answer={answer} prints_private={prints_private}/>
         :guessed(guesses) => <GuessedEntry guesses={guesses}/>
         :unknown => {}
       }

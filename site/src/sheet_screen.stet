@@ -1,31 +1,32 @@
 // A resident's preference sheet, to read or to print.
-import icons { Icon }
 import locale
 import ../../share/topics { Topic }
 import ../../src/residents { ShownResident }
 import ../../src/sheets { SheetLine, Tally }
 import ./entry_parts { GuessedEntry, OwnEntry, TallyBar }
+import ./printing { PrintControls }
 import ./resident_layout { ResidentLayout }
 import ./topic_heading { TopicHeading }
 
 view SheetScreen(id: Text) at "/residents/{id}" in ResidentLayout {
   live resident = await Server.residents.one(id)
   live sheet = await Server.sheets.sheet(id)
+  var prints_private = false
 
-  <Summary name={@resident.short_name} tally={@sheet.tally}/>
+  <Summary name={@resident.short_name} tally={@sheet.tally} prints_private={edit @prints_private}/>
   for topic in Topic.all key topic {
     lines = @sheet.lines.filter(line => line.question.topic == topic)
     if lines.is_empty() { continue }
     <section class="sheet">
       <TopicHeading topic={topic}/>
       <dl>
-        for line in lines key line.question.id { <Line resident={@resident} line={line}/> }
+        for line in lines key line.question.id { <Line resident={@resident} line={line} prints_private={@prints_private}/> }
       </dl>
     </section>
   }
 }
 
-view Summary(name: Str, tally: Tally) {
+view Summary(name: Str, tally: Tally, edit prints_private: Bool) {
   var now = Clock.now()
 
   // A sheet may stay open for days, and be printed from the browser's menu.
@@ -53,19 +54,16 @@ view Summary(name: Str, tally: Tally) {
         </span>
       </small>
     </div>
-    <button class="screen-only" on.click={Window.print()}>
-      <Icon name={icons.printer}/>
-      "Print"
-    </button>
+    <PrintControls prints_private={edit @prints_private}/>
   </div>
 }
 
-view Line(resident: ShownResident, line: SheetLine) {
+view Line(resident: ShownResident, line: SheetLine, prints_private: Bool) {
   <div class="line" id="line-{line.question.id}">
     <dt>{line.question.heading}</dt>
     <dd>
       match line.entry {
-        :own(answer) => <OwnEntry answer={answer}/>
+        :own(answer) => <OwnEntry answer={answer} prints_private={prints_private}/>
         :guessed(guesses) => <GuessedEntry guesses={guesses}/>
         :unknown => <p class="muted">"Not known yet"</p>
       }

@@ -1,0 +1,195 @@
+// What a sheet and a round show on screen and on paper. Nothing here presses Print, so each
+// printout is one from the browser's menu.
+import test_tabs { BrowserTab, css }
+import server/scenarios { TestClient, becomes_true }
+import ./answers { record_answer, strike_answer }
+import ./guesses { edith_and_ann }
+import ./main { play }
+import ./questions { breakfast, music, waking, washing }
+import ./residents { admitted }
+
+with scenarios, test_tabs
+
+const box = "Print private words too"
+const staff_only = "For staff only. Keep this where visitors can't read it."
+const withheld = "Private words not printed"
+const frightened = "“I'm frightened of the shower”"
+const jerusalem = "“My wedding had Jerusalem”"
+
+// Returns a manager and Edith's id.
+pub fn edith_with_words() -> (TestClient, Text) {
+  (manager, edith, _) = edith_and_ann()
+  record_answer(manager, edith, music, "Hymns", "My wedding had Jerusalem", shares_words: true)
+  record_answer(manager, edith, washing, "A bath", "I'm frightened of the shower")
+  record_answer(manager, edith, breakfast, "Toast")
+  (manager, edith)
+}
+
+// The choice, the words and the marks on one line of the sheet.
+fn line(tab: BrowserTab, question_id: Int) -> List<Text> {
+  tab.texts(css("#line-{question_id} :is(b, .words, .mark, .withheld)"))
+}
+
+fn round(tab: BrowserTab) -> List<Text> {
+  tab.texts(css(".round :is(h2, .words, .mark, .withheld)"))
+}
+
+// The first thing on the page, after the line for its address.
+fn top(tab: BrowserTab) -> Text { tab.screen().lines()[1] }
+
+fn printout(tab: BrowserTab) -> Text {
+  tab.set_printing(true)
+  text = tab.screen()
+  tab.set_printing(false)
+  text
+}
+
+test "a sheet marks private words on screen, and leaves them off paper" {
+  play(() => {
+    (manager, edith) = edith_with_words()
+    tab = manager.open_tab("/residents/{edith}")
+    expect line(tab, music) == ["Hymns", jerusalem] and line(tab, breakfast) == ["Toast"]
+    expect line(tab, washing) == ["A bath", frightened, "Private"]
+    expect not tab.is_visible(staff_only)
+
+    tab.set_printing(true)
+    expect top(tab) == staff_only and not tab.screen().contains("frightened")
+    expect line(tab, music) == ["Hymns", jerusalem] and line(tab, breakfast) == ["Toast"]
+    expect line(tab, washing) == ["A bath", withheld] and not tab.is_visible(box)
+  })
+}
+
+test "so does a round" {
+  play(() => {
+    (manager, _) = edith_with_words()
+    (id, on_screen, on_paper) = each<(Int, List<Text>, List<Text>)>(
+      (washing, ["A bath (1)", frightened, "Private"], ["A bath (1)", withheld]),
+      (music, ["Hymns (1)", jerusalem], ["Hymns (1)", jerusalem]),
+      (breakfast, ["Toast (1)"], ["Toast (1)"]),
+    )
+    tab = manager.open_tab("/rounds?question={id}")
+    expect round(tab) == on_screen
+    tab.set_printing(true)
+    expect top(tab) == staff_only and round(tab) == on_paper
+    expect not tab.screen().contains("frightened")
+  })
+}
+
+test "the box puts private words on paper, marked, until it's emptied" {
+  play(() => {
+    (manager, edith) = edith_with_words()
+    tab = manager.open_tab(each("/residents/{edith}", "/rounds?question={washing}"))
+    if each(false, true) { tab.click(box) } else { tab.press_in(box, "space") }
+    tab.set_printing(true)
+    expect tab.texts(css(".private > *, .withheld")) == [frightened, "Private"]
+    expect top(tab) == staff_only
+
+    tab.set_printing(false)
+    tab.click(box)
+    expect not printout(tab).contains("frightened")
+  })
+}
+
+type Return = links | tabs | back | forward | reload | address | new_tab
+
+test "the box is empty whenever a sheet is opened" {
+  set_time_limit(2m)
+  play(() => {
+    (manager, edith) = edith_with_words()
+    _ = admitted(manager, "Walter")
+    var tab = manager.open_tab("/")
+    tab.click("Edith Marsh")
+    tab.click(box)
+    expect tab.is_checked(box)
+    match each(Return.all) {
+      :links => for name in ["Walter", "Edith Marsh"] {
+        tab.click("Residents")
+        tab.click(name)
+        expect not tab.is_checked(box)
+      }
+      :tabs => for label in ["Family", "Sheet"] { tab.click(label) }
+      :back => {
+        tab.click("Rounds")
+        expect not tab.is_checked(box)
+        tab.back()
+      }
+      :forward => {
+        tab.back()
+        tab.forward()
+      }
+      :reload => tab.reload()
+      :address => tab.visit("/residents/{edith}")
+      :new_tab => {
+        tab.close()
+        tab = manager.open_tab("/residents/{edith}")
+      }
+    }
+
+    expect not tab.is_checked(box) and printout(tab).contains(withheld)
+  })
+}
+
+type Move = pick | back | away_and_back | reload | retired
+
+test "and whenever a round is, though the screen stays" {
+  set_time_limit(2m)
+  play(() => {
+    (manager, _) = edith_with_words()
+    tab = manager.open_tab("/rounds?question={washing}")
+    tab.type("Question", "Music")
+    tab.click(box)
+    expect tab.is_checked(box)
+    match each(Move.all) {
+      :pick => tab.type("Question", "Washing")
+      :back => tab.back()
+      :away_and_back => {
+        tab.click("Questions")
+        tab.back()
+      }
+      :reload => tab.reload()
+      :retired => {
+        manager.send(Server.questions.set_retired(music, true))
+        expect becomes_true(15s, () => tab.is_visible("Waking, for everyone"))
+      }
+    }
+
+    expect not tab.is_checked(box) and not printout(tab).contains("frightened")
+  })
+}
+
+test "words stay private on paper when the answer that made them so is struck out" {
+  play(() => {
+    (manager, edith, _) = edith_and_ann()
+    for shares_words in [true, false] {
+      record_answer(manager, edith, music, none, "Opera", shares_words)
+    }
+
+    strike_answer(manager, edith, music)
+    tab = manager.open_tab("/residents/{edith}")
+    expect line(tab, music) == ["Something else", "“Opera”", "Private"]
+    tab.set_printing(true)
+    expect line(tab, music) == ["Something else", withheld] and not tab.screen().contains("Opera")
+  })
+}
+
+test "words that are only spaces have neither mark" {
+  play(() => {
+    (manager, edith, _) = edith_and_ann()
+    record_answer(manager, edith, music, "Hymns", " \n")
+    tab = manager.open_tab("/residents/{edith}")
+    tab.set_printing(each(false, true))
+    expect line(tab, music) == ["Hymns"]
+  })
+}
+
+test "unsaved words that the page is quoting back aren't printed with a sheet" {
+  play(() => {
+    (manager, edith, _) = edith_and_ann()
+    tab = manager.open_tab("/residents/{edith}/ask")
+    tab.type("In Edith's own words", "I dread the mornings")
+    manager.send(Server.questions.set_retired(waking, true))
+    expect becomes_true(15s, () => tab.count(css("textarea")) == 0)
+    tab.click("Sheet")
+    expect tab.screen().contains("dread") and not printout(tab).contains("dread")
+  })
+}
