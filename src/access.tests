@@ -57,6 +57,7 @@ fn set_up_family(name: Str) -> Customer {
   // Questions belong to the whole home, so this one is retired before it reaches another family.
   manager.send(Server.questions.add(:evenings, "Paper", "Would you like a paper?", "Yes\nNo"))
   added = manager.send(Server.questions.list()).last() else never
+  manager.send(Server.questions.reword(added.id, Seen.of(0), "Newspaper", "Any newspaper?"))
   manager.send(Server.questions.set_retired(added.id, true))
 
   resident = admitted(manager, "Grandma {name}")
@@ -105,6 +106,7 @@ fn try_writes(outsiders: [TestClient], id: Str) {
     _ = outsider.post_call(Server.answers.strike_out(id, first_drink, Seen.of(1)))
     _ = outsider.post_call(Server.family.invite_again(id, "someone"))
     _ = outsider.post_call(Server.questions.add(:meals, "Salt", "Any salt?", "Yes\nNo"))
+    _ = outsider.post_call(Server.questions.reword(waking, Seen.of(0), "Salt", "Any salt?"))
     _ = outsider.post_call(Server.guesses.take_back(id, first_drink, Seen.of(none)))
     _ = outsider.post_call(Server.guesses.give(id, first_drink, Seen.of(none), gin))
     _ = outsider.post_call(Server.guesses.give(id, waking, Seen.of(none), late))

@@ -7,6 +7,7 @@ pub data Answer {
   recorded_by: Text,
   recorded_at: Moment,
   struck_by: Text? = none,  // Whoever found that this was recorded by mistake.
+  asked_as: Text? = none,   // Read this through `Question.wording_for`.
 }
 
 // The oldest entry comes first.

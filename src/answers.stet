@@ -9,7 +9,7 @@ import ./answer_log { Answer, AnswerLog }
 import ./on_record
 import ./questions
 import ./questions { ShownQuestion }
-import ./state { QuestionId, State }
+import ./state { Question, QuestionId, State }
 
 // An answer as staff see it, with names in place of ids.
 pub data ShownAnswer {
@@ -21,11 +21,14 @@ pub data ShownAnswer {
   is_due: Bool,
 }
 
+// `asked_as` is the question's wording when the answer was recorded, unless that's today's.
+pub data HistoryEntry { answer: ShownAnswer, asked_as: Text? }
+
 // `revision` changes whenever an answer is recorded or struck out. The history is newest first.
 pub data Prompt {
   question: ShownQuestion,
   current: ShownAnswer?,
-  history: List<ShownAnswer>,
+  history: List<HistoryEntry>,
   revision: Int,
 }
 
@@ -40,6 +43,14 @@ pub fn shown(db: State, answer: Answer, now: Moment) -> ShownAnswer {
   }
 }
 
+fn history_entry(db: State, question: Question, answer: Answer, now: Moment) -> HistoryEntry {
+  wording = question.wording_for(answer)
+  HistoryEntry {
+    answer: shown(db, answer, now),
+    asked_as: if wording == question.wording { none } else { wording },
+  }
+}
+
 fn revision_of(log: AnswerLog) -> Int {
   log.entries.size + log.entries.count(entry => entry.struck_by is not none)
 }
@@ -49,10 +60,11 @@ export query interview(staff: Staff, db: State, now: Now, resident_id: Text) -> 
   _ = access.resident(db, staff, resident_id)
   questions.asked(db).map(question => {
     log = access.answer_log(db, staff, resident_id, question.id)
+    saved = access.question(db, question.id)
     Prompt {
       question,
       current: log.current().map(answer => shown(db, answer, now)),
-      history: log.entries.reversed().map(answer => shown(db, answer, now)),
+      history: log.entries.reversed().map(answer => history_entry(db, saved, answer, now)),
       revision: revision_of(log),
     }
   })
@@ -85,7 +97,14 @@ export mutation record(
 
   var log = log_to_change(db, staff, resident_id, question_id, seen_revision)
   questions.check_reply(db, question_id, reply)
-  log.entries.push(Answer { reply, shares_words, recorded_by: tx.user_id, recorded_at: tx.now })
+  log.entries.push(Answer {
+    reply,
+    shares_words,
+    recorded_by: tx.user_id,
+    recorded_at: tx.now,
+    asked_as: access.question(db, question_id).wording,
+  })
+
   db.answers.put((resident_id, question_id), Private(resident_id, log))
 }
 

@@ -43,7 +43,9 @@ test "the latest answer stands, and striking it out brings back the one before" 
     strike_answer(cara, edith, first_drink)
     drink = prompt(cara, edith, first_drink)
     expect drink.current?.reply.choice == "Tea"
-    expect drink.history.map(it => (it.reply.label(), it.recorded_by, it.struck_by else ""))
+    expect drink.history
+        .map(it => it.answer)
+        .map(it => (it.reply.label(), it.recorded_by, it.struck_by else ""))
       == [("Coffee", "dev", "cara"), ("Tea", "cara", "")]
 
     strike_answer(cara, edith, first_drink)
@@ -216,7 +218,8 @@ test "staff see that words are no longer shared, and confirming them doesn't sha
     tab.reload()
     expect tab.is_visible("Told to Manager on Mar 1, 2027 · Words no longer shared")
     tab.click("Asked again, still the same")
-    expect prompt(manager, edith, waking).history.map(it => it.shares_words) == [false, false, true]
+    expect prompt(manager, edith, waking).history.map(it => it.answer.shares_words)
+      == [false, false, true]
   })
 }
 

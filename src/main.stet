@@ -28,6 +28,7 @@ claim never uses private_rows.read_as except [
   access.guess,
   access.own_guess,
   access.revealed_answer,
+  rules.added_answers_say_what_was_asked,
   rules.added_replies_fit,
   rules.history_fits,
   rules.history_only_grows,

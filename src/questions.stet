@@ -1,6 +1,6 @@
-// The questions that the home asks. Every answer and guess depends on a question's wording, so a
-// manager doesn't edit one, but retires it and adds another.
-import calls
+// The questions that the home asks. Answers and guesses depend on what a question means, so a
+// manager may only reword one. To ask something else, they retire it and add another.
+import calls { Seen }
 import unicode
 import server/backend { Staff, Tx }
 import server/rules
@@ -19,11 +19,13 @@ pub data ShownQuestion {
   wording: Text,
   choices: List<Text>,
   is_retired: Bool,
+  times_reworded: Int,
 }
 
 fn shown(id: QuestionId, question: Question) -> ShownQuestion {
-  Question { topic, heading, wording, choices, is_retired } = question
-  ShownQuestion { id, topic, heading, wording, choices, is_retired }
+  Question { topic, heading, wording, choices, is_retired, first_wording: _, times_reworded } =
+    question
+  ShownQuestion { id, topic, heading, wording, choices, is_retired, times_reworded }
 }
 
 pub fn add_standard_once() {
@@ -56,14 +58,18 @@ pub fn asked(db: State) -> List<ShownQuestion> {
   in_order(db).filter(it => not it.is_retired)
 }
 
-// Refuses an answer or a guess that isn't a reply to this question.
-pub fn check_reply(db: State, id: QuestionId, reply: Reply) {
+fn still_asked(db: State, id: QuestionId) -> Question {
   question = access.question(db, id)
   if question.is_retired {
     fail calls.invalid("The home has stopped asking that question.")
   }
 
-  if reply.fits(question.choices) { return }
+  question
+}
+
+// Refuses an answer or a guess that isn't a reply to this question.
+pub fn check_reply(db: State, id: QuestionId, reply: Reply) {
+  if reply.fits(still_asked(db, id).choices) { return }
   if reply.choice is none {
     fail calls.invalid("Pick one of the choices, or write what it is instead.", field: "words")
   }
@@ -91,6 +97,34 @@ export mutation add(
   db.questions.insert(db.questions.size() + 1, question)
 }
 
+// `seen` is how many times it had been reworded when the manager began.
+export mutation reword(
+  _: Staff,
+  edit db: State,
+  edit tx: Tx,
+  id: QuestionId,
+  seen: Seen<Int>,
+  heading: Heading,
+  wording: Wording,
+) {
+  roles.check_is_manager(tx.role)
+  was = still_asked(db, id)
+  seen.check_unchanged(
+    was.times_reworded,
+    "Someone else has just reworded this as “{was.heading} · {was.wording}”. Cancel, and start again if it's still needed.",
+  )
+
+  if (heading, wording) == (was.heading, was.wording) { return }
+  check_heading_is_free(db, heading, except: id)
+  db.questions.put(id, Question {
+    ..was,
+    heading,
+    wording,
+    first_wording: was.original_wording(),
+    times_reworded: was.times_reworded + 1,
+  })
+}
+
 export mutation set_retired(
   _: Staff,
   edit db: State,
@@ -105,8 +139,9 @@ export mutation set_retired(
 }
 
 // A sheet names each line by its heading alone.
-fn check_heading_is_free(db: State, heading: Str) {
-  if asked(db).any(it => unicode.name_key(it.heading) == unicode.name_key(heading)) {
+fn check_heading_is_free(db: State, heading: Str, except: QuestionId? = none) {
+  key = unicode.name_key(heading)
+  if asked(db).any(it => it.id != except and unicode.name_key(it.heading) == key) {
     fail calls.invalid("A question called “{heading}” is already being asked.", field: "heading")
   }
 }

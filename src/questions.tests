@@ -1,6 +1,9 @@
+import tasks
 import test_tabs { css }
-import server/scenarios { kill, start }
+import server/scenarios { TestClient, kill, start, wait }
 import ./account { signed_in }
+import ./answers { prompt, record_answer, strike_answer }
+import ./guesses { edith_and_ann, form_line, give_guess }
 import ./main { play }
 import ./people { invited }
 
@@ -67,5 +70,146 @@ test "a carer can read the questions, but not change them" with test_tabs {
       and e.message == "Only a manager can do that."
     expect cara.send(Server.questions.add(:meals, "Salt", "Any salt?", "Yes\nNo")) fails e
       and e.message == "Only a manager can do that."
+  })
+}
+
+// ## Rewording
+
+// Rewords a question, as a manager would from a dialog that has just been opened.
+pub fn reword_question(staff: TestClient, id: Int, heading: Heading, wording: Wording) {
+  question = staff.send(Server.questions.list()).first_where(it => it.id == id) else never
+  staff.send(Server.questions.reword(id, Seen.of(question.times_reworded), heading, wording))
+}
+
+const wake_up = "When do you like to wake up?"
+const get_up = "What time do you like to get up?"
+
+test "a reworded question keeps its answers and guesses, and the history says what was asked"
+    with test_tabs {
+  play(() => {
+    (manager, edith, ann) = edith_and_ann()
+    give_guess(ann, edith, waking, "Before 7")
+    record_answer(manager, edith, waking, "Before 7")
+    reword_question(manager, waking, "Getting up", get_up)
+    restarts = each(false, true)
+    if restarts {
+      kill()
+      start([])
+    }
+
+    tab = manager.open_tab("/residents/{edith}")
+    expect tab.texts(css(".line :is(dt, b, .badge)"))[..3]
+      == ["Getting up", "Before 7", "Own answer"]
+    tab.click("Rounds")
+    expect tab.texts(css("main hgroup > *")) == ["Getting up, for everyone", get_up]
+
+    form = ann.open_tab("/forms/{edith}")
+    expect form.texts(css("h3"))[0] == get_up
+      and form.is_visible("1 of 1 matched their own answers")
+    expect form_line(ann, edith, waking).is_final
+
+    tab.visit("/residents/{edith}/ask?question={waking}")
+    expect tab.texts(css("legend, .history :is(b, .asked-as)"))
+      == [get_up, "Before 7", "Asked as: {wake_up}"]
+    tab.click("After 9")
+    tab.click("Save and go on")
+    if restarts {
+      kill()
+      start([])
+    }
+
+    tab.click("Getting up, answered")
+    expect tab.texts(css(".history :is(b, .asked-as)"))
+      == ["After 9", "Before 7", "Asked as: {wake_up}"]
+  })
+}
+
+test "an answer says what was asked just when that isn't today's wording, even if it's struck out" {
+  play(() => {
+    (manager, edith, _) = edith_and_ann()
+    record_answer(manager, edith, waking, "Before 7")
+    reword_question(manager, waking, "Getting up", wake_up)
+    expect prompt(manager, edith, waking).history.map(it => it.asked_as) == [none]
+
+    reword_question(manager, waking, "Getting up", get_up)
+    record_answer(manager, edith, waking, "After 9")
+    strike_answer(manager, edith, waking)
+    reword_question(manager, waking, "Getting up", "When?")
+    expect prompt(manager, edith, waking).history.map(it => it.asked_as else "")
+      == [get_up, wake_up]
+    reword_question(manager, waking, "Getting up", wake_up)
+    expect prompt(manager, edith, waking).history.map(it => it.asked_as else "") == [get_up, ""]
+  })
+}
+
+test "rewording doesn't change when to ask again" {
+  play(() => {
+    (manager, edith, _) = edith_and_ann()
+    record_answer(manager, edith, waking, "Before 7")
+    wait(24h * 90 - 1h)
+    reword_question(signed_in("admin"), waking, "Getting up", get_up)
+    expect prompt(signed_in("admin"), edith, waking).current?.is_due == false
+    wait(1h)
+    expect prompt(signed_in("admin"), edith, waking).current?.is_due == true
+  })
+}
+
+test "a rewording that's refused changes nothing" {
+  play(() => {
+    (manager, (cara, _)) = (signed_in("admin"), invited("cara", :carer))
+    manager.send(Server.questions.set_retired(music, true))
+
+    // Treats is reworded and then put back, which still counts.
+    for heading in ["Sweets", "Treats"] {
+      reword_question(
+        manager,
+        treats,
+        Heading.of(heading) else never,
+        "What's your idea of a treat?",
+      )
+    }
+
+    before = manager.send(Server.questions.list())
+    expect reword_question(cara, waking, "Getting up", get_up) fails e
+      and e.message == "Only a manager can do that."
+    expect reword_question(manager, waking, " breakfast ", get_up) fails e
+      and e.message == "A question called “ breakfast ” is already being asked."
+    expect reword_question(manager, music, "Tunes", "Any tunes?") fails e
+      and e.message == "The home has stopped asking that question."
+    expect manager.send(Server.questions.reword(treats, Seen.of(0), "Cake", "Cake?")) fails e
+      and e.code == "changed_elsewhere"
+    expect manager.send(Server.questions.reword(99, Seen.of(0), "Cake", "Cake?")) fails e
+      and e.kind is :not_found
+    expect manager.send(Server.questions.list()) == before
+  })
+}
+
+test "a question may keep its own heading, or take a retired one's, which then can't come back" {
+  play(() => {
+    manager = signed_in("admin")
+    manager.send(Server.questions.set_retired(music, true))
+    heading: Heading = each("Waking", "WAKING", "Music")
+    reword_question(manager, waking, heading, get_up)
+    first = manager.send(Server.questions.list())[0]
+    expect (first.id, first.heading, first.wording) == (waking, heading, get_up)
+    expect (manager.post_call(Server.questions.set_retired(music, false)).status() == 200)
+      == (heading != "Music")
+  })
+}
+
+test "of three managers who reword a question at once, one is saved" {
+  play(() => {
+    managers = ["mo", "ned", "oz"].map(name => invited(name, :manager).0)
+    simulate(only: [], () => {
+      wordings: [Wording] = ["One?", "Two?", "Three?"]
+      statuses = tasks.map_index(3, i => {
+        managers[i].post_call(Server.questions.reword(waking, Seen.of(0), "Waking", wordings[i]))
+          .status()
+      })
+
+      expect statuses.count(status => status == 200) == 1
+      winner = statuses.find(200) else never
+      expect managers[0].send(Server.questions.list())[0].wording == wordings[winner]
+    })
   })
 }

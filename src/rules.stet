@@ -5,7 +5,7 @@ import server/saved_state { Tx }
 import ../share/replies { Reply }
 import ./answer_log { AnswerLog }
 import ./roles { Role }
-import ./state { Question, QuestionId, State }
+import ./state { QuestionId, State }
 
 // Only an account that's being created, and so has no name yet, may be given the lowest rank.
 pub fn staff_stay_staff(before: State, tx: Tx) -> Bool {
@@ -43,10 +43,24 @@ pub fn records_are_unchanged(before: State, after: State) -> Bool {
     and after.answers.all_changes(before.answers, (_, _, _) => false)
 }
 
-pub fn wording_is_unchanged(before: State, after: State) -> Bool {
+pub fn questions_stay_the_same(before: State, after: State) -> Bool {
   after.questions.all_changes(before.questions, (_, old_question, new_question) => {
     was = old_question else return true
-    new_question is some(now) and now == Question { ..was, is_retired: now.is_retired }
+    now = new_question else return false
+    (now.topic, now.choices) == (was.topic, was.choices)
+      and now.original_wording() == was.original_wording()
+      and (not was.is_retired or (now.heading, now.wording) == (was.heading, was.wording))
+  })
+}
+
+pub fn added_answers_say_what_was_asked(before: State, after: State) -> Bool {
+  after.answers.all_changes(before.answers, ((resident_id, id), old_row, new_row) => {
+    reader = private_rows.read_as(resident_id)
+    log = new_row?.read(reader) else return new_row is none
+    earlier = min(old_row?.read(reader)?.entries.size else 0, log.entries.size)
+    log.entries[earlier..].all(answer => {
+      after.questions.get(id) is some(question) and question.wording_for(answer) == question.wording
+    })
   })
 }
 

@@ -6,7 +6,7 @@ import server/saved_state
 import server/store
 import ../share/replies { Reply }
 import ../share/topics { Topic }
-import ./answer_log { AnswerLog }
+import ./answer_log { Answer, AnswerLog }
 import ./roles { Role }
 import ./rules
 
@@ -39,6 +39,16 @@ pub data Question {
   wording: Wording,
   choices: Choices,
   is_retired: Bool = false,
+  first_wording: Wording? = none,  // This is set when the question is first reworded.
+  times_reworded: Int = 0,
+}
+
+pub fn Question.original_wording(self) -> Wording { @first_wording else @wording }
+
+// What the resident was asked. An answer that doesn't say is from before any question could be
+// reworded.
+pub fn Question.wording_for(self, answer: Answer) -> Text {
+  answer.asked_as else @original_wording()
 }
 
 pub type Relationship = Text
@@ -120,8 +130,12 @@ pub State is saved_state.Stored {
     kept_by_manager = tx.keeps_rule("only a manager changes the questions", by_manager)
     proved require kept_by_manager
 
-    same_wording = rules.wording_is_unchanged(before, after)
-    kept_wording = tx.keeps_rule("a question is never reworded or removed", same_wording)
+    are_same = rules.questions_stay_the_same(before, after)
+    kept_same = tx.keeps_rule("a question keeps its choices, place and first wording", are_same)
+    proved require kept_same
+
+    says_wording = rules.added_answers_say_what_was_asked(before, after)
+    kept_wording = tx.keeps_rule("an answer says what was asked", says_wording)
     proved require kept_wording
 
     answers_stay = answers.all_changes(before.answers, (_, _, row) => row is not none)

@@ -85,10 +85,45 @@ test "only a manager changes the questions" {
   expect not is_allowed("cara", carer, db => db.questions.put(id, retired))
 }
 
-test "a question is never reworded or removed" {
-  changed = each(Question { ..drink, wording: "Well?" }, Question { ..drink, choices: ["A", "B"] })
+const reworded = Question {
+  ..drink,
+  heading: "Cup",
+  wording: "Well?",
+  first_wording: drink.wording,
+}
+
+test "a question keeps its choices, place and first wording" {
+  expect is_allowed("mo", manager, db => db.questions.put(1, reworded))
+  expect not is_allowed("cara", carer, db => db.questions.put(1, reworded))
+
+  changed = each(
+    Question { ..drink, wording: "Well?" },
+    Question { ..reworded, first_wording: "Any tea?" },
+    Question { ..drink, choices: ["A", "B"] },
+    Question { ..drink, topic: :meals },
+  )
   expect not is_allowed("mo", manager, db => db.questions.put(1, changed))
   expect not is_allowed("mo", manager, db => db.questions.remove(1))
+}
+
+test "a retired question isn't reworded" {
+  var before = sample_state()
+  before.questions.put(1, Question { ..drink, is_retired: true })
+  changed = Question { ..reworded, is_retired: each(true, false) }
+  expect not allows(before, "mo", manager, db => db.questions.put(1, changed))
+}
+
+test "an answer says what was asked" {
+  var before = sample_state()
+  before.questions.put(1, reworded)
+  asked_as = each<Text?>("Well?", "Tea or coffee?", none)
+  expect allows(before, "cara", carer, db => put_answers(edit db, [
+    tea,
+    Answer { ..tea, asked_as },
+  ])) == (asked_as == "Well?")
+  expect not allows(before, "cara", carer, db => {
+    put_answers(edit db, [Answer { ..tea, asked_as: "Well?" }])
+  })
 }
 
 test "an answer says who recorded it, and is never rewritten" {

@@ -10,12 +10,16 @@ pub view AnswerHistory(resident: ShownResident, prompt: Prompt) {
   if not prompt.history.is_empty() {
     <h2>"What {resident.short_name} has said"</h2>
     <ul class="list history">
-      current_position = prompt.history.find_where(answer => answer.struck_by is none)
-      for i, answer in prompt.history key i {
+      current_position = prompt.history.find_where(it => it.answer.struck_by is none)
+      for i, entry in prompt.history key i {
         // The history has each entry as it was recorded, and `current` says what's shared today.
         current = if i == current_position { prompt.current } else { none }
-        <li class.struck={answer.struck_by is not none}>
-          <PastAnswer answer={answer} is_shared_now={current?.shares_words == true}/>
+        <li class.struck={entry.answer.struck_by is not none}>
+          <PastAnswer
+            answer={entry.answer}
+            asked_as={entry.asked_as}
+            is_shared_now={current?.shares_words == true}
+          />
           if current is some(standing) and not resident.has_left {
             <CurrentButtons resident={resident} prompt={prompt} answer={standing}/>
           }
@@ -27,10 +31,11 @@ pub view AnswerHistory(resident: ShownResident, prompt: Prompt) {
   }
 }
 
-view PastAnswer(answer: ShownAnswer, is_shared_now: Bool) {
+view PastAnswer(answer: ShownAnswer, asked_as: Text?, is_shared_now: Bool) {
   <div>
     <b>{answer.reply.label()}</b>
     <OwnWords words={answer.reply.words}/>
+    if asked_as is some(wording) { <small class="asked-as">"Asked as: {wording}"</small> }
     <small>
       "Told to {answer.recorded_by} on {locale.moment_date(answer.recorded_at)}"
       if answer.shares_words and not answer.reply.words.is_blank() {

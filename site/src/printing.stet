@@ -41,6 +41,8 @@ pub view AnswerWords(answer: ShownAnswer, prints_private: Bool) {
       <OwnWords words={answer.reply.words}/>
       <span class="mark"><Icon name={icons.lock}/>"Private"</span>
     </div>
-    if not prints_private { <p class="paper-only withheld">"Private words not printed"</p> }
+    if not prints_private {
+      <p class="paper-only withheld">"Private words not printed"</p>
+    }
   }
 }

@@ -20,7 +20,9 @@ view SheetScreen(id: Text) at "/residents/{id}" in ResidentLayout {
     <section class="sheet">
       <TopicHeading topic={topic}/>
       <dl>
-        for line in lines key line.question.id { <Line resident={@resident} line={line} prints_private={@prints_private}/> }
+        for line in lines key line.question.id {
+          <Line resident={@resident} line={line} prints_private={@prints_private}/>
+        }
       </dl>
     </section>
   }
