@@ -213,3 +213,67 @@ test "of three managers who reword a question at once, one is saved" {
     })
   })
 }
+
+test "a manager rewords a question in a dialog, within the limits for adding one" with test_tabs {
+  play(() => {
+    manager = signed_in("admin")
+    manager.send(Server.questions.set_retired(music, true))
+    before = manager.send(Server.questions.list())
+    tab = manager.open_tab("/questions")
+    expect tab.is_visible("Restore Music") and not tab.is_visible("Reword Music")
+    tab.click("Reword Waking")
+    expect tab.has_text(css("dialog"), "This is only for asking the same thing more clearly")
+    expect (tab.value("Heading on the sheet"), tab.value("What to ask")) == ("Waking", wake_up)
+
+    for (heading, wording, refusal) in [
+      ("breakfast", get_up, "A question called “breakfast” is already being asked."),
+      ("o".repeat(41), get_up, "Enter a heading of up to 40 characters."),
+      ("Waking", " ", "Enter a question of up to 200 characters."),
+      ("Waking", "o".repeat(201), "Enter a question of up to 200 characters."),
+    ] {
+      tab.type("Heading on the sheet", heading)
+      tab.type("What to ask", wording)
+      tab.click("Save")
+      expect tab.is_visible(refusal) and manager.send(Server.questions.list()) == before
+    }
+
+    tab.type("What to ask", get_up)
+    tab.set_network(each(:ok, :lost_reply(1), :repeat(5s)))
+    tab.click("Save")
+    wait(45s)
+    expect tab.count(css("dialog[open]")) == 0
+    expect tab.texts(css(".asked :is(span, small)"))[..2]
+      == ["Waking · {get_up}", "Before 7 · Between 7 and 8 · Between 8 and 9 · After 9"]
+  })
+}
+
+test "a dialog that was opened before someone else's rewording is refused, and keeps its typing"
+    with test_tabs {
+  play(() => {
+    (manager, (mo, _)) = (signed_in("admin"), invited("mo", :manager))
+    tab = manager.open_tab("/questions")
+    tab.click("Reword Waking")
+    had_begun = each(true, false)
+    if had_begun { tab.type("What to ask", "When do you rise?") }
+    reword_question(mo, waking, "Getting up", get_up)
+    wait(each(0s, 15s))
+    if not had_begun { tab.type("What to ask", "When do you rise?") }
+    for _ in 0..2 {
+      tab.click("Save")
+      wait(2s)
+      expect tab.has_text(
+        css("dialog"),
+        "Someone else has just reworded this as “Getting up · {get_up}”.",
+      )
+      expect tab.value("What to ask") == "When do you rise?"
+      expect mo.send(Server.questions.list())[0].wording == get_up
+    }
+
+    tab.click("Cancel")
+    tab.click("Reword Getting up")
+    expect tab.value("What to ask") == get_up
+    tab.type("What to ask", "When do you rise?")
+    tab.click("Save")
+    expect tab.texts(css(".asked span"))[0] == "Getting up · When do you rise?"
+  })
+}

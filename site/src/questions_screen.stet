@@ -1,4 +1,5 @@
-// The home's questions. Carers can read them, and a manager can add and retire them.
+// The home's questions. Carers can read them, and a manager can add, reword and retire them.
+import calls { Seen }
 import icons { Icon }
 import widgets/dialog
 import ../../share/topics { Topic }
@@ -13,6 +14,10 @@ view QuestionsScreen() at "/questions" in Shell {
   live is_manager = @me.role is :manager
   live retired = @all.filter(it => it.is_retired)
   var is_adding = false
+
+  // This is the question as it was when its dialog opened, so it doesn't follow other people's
+  // saves.
+  var rewording: ShownQuestion? = none
 
   <title>"Questions"</title>
   <header>
@@ -34,7 +39,11 @@ view QuestionsScreen() at "/questions" in Shell {
       <TopicHeading topic={topic}/>
       <ul class="list asked">
         for question in asked {
-          <QuestionRow question={question} may_change={@is_manager}/>
+          <QuestionRow
+            question={question}
+            may_change={@is_manager}
+            on.reword={@rewording = question}
+          />
         }
       </ul>
     </section>
@@ -51,9 +60,12 @@ view QuestionsScreen() at "/questions" in Shell {
     </section>
   }
   if @is_adding { <NewQuestion on.close={@is_adding = false}/> }
+  if @rewording is some(question) {
+    <Reword question={question} on.close={@rewording = none}/>
+  }
 }
 
-view QuestionRow(question: ShownQuestion, may_change: Bool) {
+view QuestionRow(question: ShownQuestion, may_change: Bool, on.reword) {
   live verb = if question.is_retired { "Restore" } else { "Retire" }
 
   <li>
@@ -61,6 +73,11 @@ view QuestionRow(question: ShownQuestion, may_change: Bool) {
       <span><b>{question.heading}</b> " · {question.wording}"</span>
       <small>{question.choices.join(" · ")}</small>
     </div>
+    if may_change and not question.is_retired {
+      <button class="ghost small" aria-label="Reword {question.heading}" on.click={on.reword()}>
+        "Reword"
+      </button>
+    }
     if may_change {
       <button
         class="ghost small"
@@ -93,10 +110,37 @@ view NewQuestion(on.close) {
       <div>
         <label>"Choices, one on each line" <textarea name="choices" rows="4" required/></label>
       </div>
-      <p class="muted">"Read it over first. It can be retired later, but not reworded."</p>
+      <p class="muted">
+        "Read it over first. It can be reworded later, but its choices can't be changed."
+      </p>
       <footer>
         <button type="button" on.click={on.close()}>"Cancel"</button>
         <button class="primary">"Add"</button>
+      </footer>
+    </form>
+  </dialog.Dialog>
+}
+
+view Reword(question: ShownQuestion, on.close) {
+  <dialog.Dialog aria-label="Reword a question" on.close={on.close()}>
+    <h2>"Reword a question"</h2>
+    <form
+      key={question.id}
+      on.submit={
+        // allow(unchecked-edit): No refresh changes `question`, so every late save is refused.
+        await Server.questions.reword(question.id, Seen.of(question.times_reworded), form)
+        on.close()
+      }
+    >
+      <p>
+        "This is only for asking the same thing more clearly, since every answer and guess stays. To ask something else, retire this question and add another."
+      </p>
+      <Field label="Heading on the sheet" name="heading" value={question.heading} required/>
+      <Field label="What to ask" name="wording" value={question.wording} required/>
+      <p class="muted">"Its choices stay: {question.choices.join(" · ")}"</p>
+      <footer>
+        <button type="button" on.click={on.close()}>"Cancel"</button>
+        <button class="primary">"Save"</button>
       </footer>
     </form>
   </dialog.Dialog>
