@@ -4,7 +4,7 @@ import server/request_search
 import server/scenarios { TestClient, anonymous }
 import server/two_worlds
 import ./account { joined, signed_in }
-import ./answers { record_answer, strike_answer }
+import ./answers { as_drink, record_answer, strike_answer }
 import ./family { related }
 import ./guesses { edith_and_ann, give_guess }
 import ./main { play }
@@ -102,7 +102,9 @@ const late = Reply { choice: "After 9" }
 // The test can't make up these calls' arguments, so each outsider sends them in the scene.
 fn try_writes(outsiders: [TestClient], id: Str) {
   for outsider in outsiders {
-    _ = outsider.post_call(Server.answers.record(id, first_drink, Seen.of(0), tea, false))
+    _ = outsider.post_call(
+      Server.answers.record(id, first_drink, Seen.of(0), as_drink(), tea, false)
+    )
     _ = outsider.post_call(Server.answers.strike_out(id, first_drink, Seen.of(1)))
     _ = outsider.post_call(Server.family.invite_again(id, "someone"))
     _ = outsider.post_call(Server.questions.add(:meals, "Salt", "Any salt?", "Yes\nNo"))
@@ -118,7 +120,7 @@ test "until they guess, a relative can't even tell that there's an answer" with 
   set_time_limit(5m)
   two_worlds.run(play, worlds => {
     (manager, edith, ann) = edith_and_ann()
-    answering = Server.answers.record(edith, first_drink, Seen.of(0), tea, true)
+    answering = Server.answers.record(edith, first_drink, Seen.of(0), as_drink(), tea, true)
     _ = worlds.secretly(
       owner: manager,
       outsiders: [ann, anonymous()],
@@ -138,8 +140,12 @@ test "even after a guess, a relative can't tell what a resident said in private"
     _ = worlds.secretly_either(
       owner: manager,
       outsiders: [ann, anonymous()],
-      () => manager.post_call(Server.answers.record(edith, first_drink, Seen.of(0), kind, false)),
-      () => manager.post_call(Server.answers.record(edith, first_drink, Seen.of(0), blunt, false)),
+      () => manager.post_call(
+        Server.answers.record(edith, first_drink, Seen.of(0), as_drink(), kind, false)
+      ),
+      () => manager.post_call(
+        Server.answers.record(edith, first_drink, Seen.of(0), as_drink(), blunt, false)
+      ),
     )
     try_writes([ann, anonymous()], edith)
   })

@@ -77,6 +77,7 @@ export mutation record(
   resident_id: Text,
   question_id: QuestionId,
   seen_revision: Seen<Int>,
+  seen_wording: Seen<Text>,
   reply: Reply,
   shares_words: Bool,
 ) {
@@ -97,12 +98,18 @@ export mutation record(
 
   var log = log_to_change(db, staff, resident_id, question_id, seen_revision)
   questions.check_reply(db, question_id, reply)
+  wording = access.question(db, question_id).wording
+  seen_wording.check_unchanged(
+    wording,
+    "This question has just been reworded. Ask it as it now reads, and try again.",
+  )
+
   log.entries.push(Answer {
     reply,
     shares_words,
     recorded_by: tx.user_id,
     recorded_at: tx.now,
-    asked_as: access.question(db, question_id).wording,
+    asked_as: wording,
   })
 
   db.answers.put((resident_id, question_id), Private(resident_id, log))

@@ -1,9 +1,9 @@
-import test_tabs { css }
+import test_tabs { css, role }
 import server/scenarios { TestClient, kill, start, wait }
 import ./account { signed_in }
 import ./main { play }
 import ./people { invited }
-import ./questions { first_drink, waking }
+import ./questions { first_drink, reword_question, waking }
 import ./residents { admitted }
 
 with scenarios
@@ -12,6 +12,9 @@ pub fn prompt(staff: TestClient, resident_id: Str, question_id: Int) -> Prompt {
   prompts = staff.send(Server.answers.interview(resident_id))
   prompts.first_where(it => it.question.id == question_id) else panic("it isn't being asked")
 }
+
+// The wording of First drink, for a test that makes its own call.
+pub fn as_drink() -> Seen<Text> { Seen.of("What would you like to drink first thing?") }
 
 // Records an answer, as a carer would from a screen that's up to date.
 pub fn record_answer(
@@ -22,9 +25,9 @@ pub fn record_answer(
   words: Str = "",
   shares_words: Bool = false,
 ) {
-  seen = Seen.of(prompt(staff, resident_id, question_id).revision)
-  reply = Reply { choice, words }
-  staff.send(Server.answers.record(resident_id, question_id, seen, reply, shares_words))
+  Prompt { question, revision, .. } = prompt(staff, resident_id, question_id)
+  (seen, wording, reply) = (Seen.of(revision), Seen.of(question.wording), Reply { choice, words })
+  staff.send(Server.answers.record(resident_id, question_id, seen, wording, reply, shares_words))
 }
 
 pub fn strike_answer(staff: TestClient, resident_id: Str, question_id: Int) {
@@ -63,11 +66,13 @@ test "an answer has to fit a question that's being asked, of a resident who live
     expect record_answer(manager, edith, waking, none, " ") fails e and e.field == "words"
 
     tea = Reply { choice: "Tea" }
-    expect manager.send(Server.answers.record(edith, 99, Seen.of(0), tea, false)) fails e
-      and e.kind is :not_found
+    expect manager.send(
+      Server.answers.record(edith, 99, Seen.of(0), as_drink(), tea, false)
+    ) fails e and e.kind is :not_found
     manager.send(Server.questions.set_retired(first_drink, true))
-    expect manager.send(Server.answers.record(edith, first_drink, Seen.of(0), tea, false)) fails e
-      and e.message == "The home has stopped asking that question."
+    expect manager.send(
+      Server.answers.record(edith, first_drink, Seen.of(0), as_drink(), tea, false)
+    ) fails e and e.message == "The home has stopped asking that question."
 
     record_answer(manager, edith, waking, "After 9")
     manager.send(Server.residents.set_has_left(edith, true))
@@ -89,8 +94,9 @@ test "a carer can't replace or strike out an answer that they haven't seen" {
     juice = Reply { choice: "Juice" }
     expect cara.send(Server.answers.strike_out(edith, first_drink, seen)) fails e
       and e.code == "changed_elsewhere"
-    expect cara.send(Server.answers.record(edith, first_drink, seen, juice, false)) fails e
-      and e.code == "changed_elsewhere"
+    expect cara.send(
+      Server.answers.record(edith, first_drink, seen, as_drink(), juice, false)
+    ) fails e and e.code == "changed_elsewhere"
   })
 }
 
@@ -99,7 +105,14 @@ test "an answer is recorded once, even if it's sent again after the server is ki
     (cara, _) = invited("cara", :carer)
     edith = admitted(cara, "Edith")
     same_call = cara.with_header("idempotency-key", "k1")
-    tea = Server.answers.record(edith, first_drink, Seen.of(0), Reply { choice: "Tea" }, false)
+    tea = Server.answers.record(
+      edith,
+      first_drink,
+      Seen.of(0),
+      as_drink(),
+      Reply { choice: "Tea" },
+      false,
+    )
     same_call.send(tea)
     kill()
     start([])
@@ -254,5 +267,37 @@ test "words typed for one question never turn up under another, or another resid
     }
 
     expect tab.value(css("textarea")) == "" and tab.count(css("input:checked")) == 0
+  })
+}
+
+test "an answer isn't put down to a wording that came after it was asked" with test_tabs {
+  play(() => {
+    (manager, (cara, _)) = (signed_in("admin"), invited("cara", :carer))
+    edith = admitted(cara, "Edith")
+    tab = cara.open_tab("/residents/{edith}/ask")
+    tab.click("After 9")
+    tab.type("In Edith's own words", "Let me lie in.")
+
+    // The new wording either reaches the screen before the press, or the server before the save.
+    is_late = each(false, true)
+    if is_late {
+      tab.set_network(:late_request(2s))
+      tab.click("Save and go on")
+    }
+
+    reword_question(manager, waking, "Waking", "When do you get up?")
+    wait(15s)
+    if not is_late { tab.click("Save and go on") }
+    expect prompt(cara, edith, waking).history.is_empty()
+    expect tab.has_text(
+      role(:alert),
+      if is_late { "has just been reworded" } else { "has changed" },
+    )
+    expect tab.texts(css("legend")) == ["When do you get up?"]
+    expect tab.is_checked("After 9") and tab.value("In Edith's own words") == "Let me lie in."
+
+    tab.set_network(:ok)
+    tab.click("Save and go on")
+    expect prompt(cara, edith, waking).current?.reply.words == "Let me lie in."
   })
 }

@@ -80,7 +80,8 @@ fn Home.new_reply(edit self, id: Int, pick: Pick) -> Reply {
 
 fn Home.answer(edit self, resident: Text, id: Int, said: Said) {
   seen = Seen.of(@revisions.get((resident, id)) else 0)
-  call = Server.answers.record(@ids[resident], id, seen, said.reply, said.shares_words)
+  wording = Seen.of(Text(standard_questions.all[id - 1].wording))
+  call = Server.answers.record(@ids[resident], id, seen, wording, said.reply, said.shares_words)
   is_allowed = not @model.left.has(resident) and not @model.retired.has(id)
   if not was_saved(@manager.post_call(call).status(), is_allowed) { return }
   @model.record(resident, id, said)

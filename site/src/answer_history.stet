@@ -49,13 +49,14 @@ view PastAnswer(answer: ShownAnswer, asked_as: Text?, is_shared_now: Bool) {
 view CurrentButtons(resident: ShownResident, prompt: Prompt, answer: ShownAnswer) {
   live id = prompt.question.id
   live decision = calls.deciding_on(prompt.revision)
+  live wording = calls.deciding_on(prompt.question.wording)
 
   if answer.is_due {
     <button
       class="small"
       on.click={
         await Server.answers.record(
-          resident.id, @id, @decision.seen, answer.reply, answer.shares_words,
+          resident.id, @id, @decision.seen, @wording.seen, answer.reply, answer.shares_words,
         )
       }
     >

@@ -57,6 +57,7 @@ view InterviewScreen(id: Text, question: Int? = none) at "/residents/{id}/ask" i
 view AnswerForm(resident: ShownResident, prompt: Prompt, takes_focus: Bool, on.next: Int) {
   live question = prompt.question
   live decision = calls.deciding_on(prompt.revision)
+  live wording = calls.deciding_on(prompt.question.wording)
 
   <form
     id={unsaved.form_id}
@@ -64,7 +65,7 @@ view AnswerForm(resident: ShownResident, prompt: Prompt, takes_focus: Bool, on.n
     tabindex="-1"
     autofocus={takes_focus}
     on.submit={
-      await Server.answers.record(resident.id, @question.id, @decision.seen, form)
+      await Server.answers.record(resident.id, @question.id, @decision.seen, @wording.seen, form)
       form.reset()
       toasts.show("{@question.heading} is on {resident.short_name}'s sheet.", kind: :success)
       await on.next(@question.id)
