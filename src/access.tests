@@ -58,6 +58,7 @@ fn set_up_family(name: Str) -> Customer {
   manager.send(Server.questions.add(:evenings, "Paper", "Would you like a paper?", "Yes\nNo"))
   added = manager.send(Server.questions.list()).last() else never
   manager.send(Server.questions.reword(added.id, Seen.of(0), "Newspaper", "Any newspaper?"))
+  _ = manager.send(Server.questions.answer_count(added.id))
   manager.send(Server.questions.set_retired(added.id, true))
 
   resident = admitted(manager, "Grandma {name}")

@@ -125,6 +125,15 @@ export mutation reword(
   })
 }
 
+// How many of those who live here have an answer, which retiring the question takes off their
+// sheet.
+export query answer_count(staff: Staff, db: State, id: QuestionId) -> Int {
+  roles.check_is_manager(staff.role)
+  access.residents(db, staff, have_left: false).count((resident_id, _) => {
+    access.answer_log(db, staff, resident_id, id).current() is not none
+  })
+}
+
 export mutation set_retired(
   _: Staff,
   edit db: State,

@@ -6,6 +6,7 @@ import ./answers { prompt, record_answer, strike_answer }
 import ./guesses { edith_and_ann, form_line, give_guess }
 import ./main { play }
 import ./people { invited }
+import ./residents { admitted }
 
 with scenarios
 
@@ -51,6 +52,7 @@ test "a retired question stays retired through a restart, until it's restored" w
   play(() => {
     tab = signed_in("admin").open_tab("/questions")
     tab.click("Retire Waking")
+    tab.click("Retire it")
     kill()
     start([])
     tab.reload()
@@ -58,6 +60,35 @@ test "a retired question stays retired through a restart, until it's restored" w
     expect tab.is_visible("Residents and their relatives get the same 17.")
     tab.click("Restore Waking")
     expect tab.count(css(".retired li")) == 0 and tab.count(css(".asked li")) == 18
+  })
+}
+
+test "Retire asks first, and says how many answers will leave the sheets" with test_tabs {
+  play(() => {
+    (manager, edith, ann) = edith_and_ann()
+    [walter, alma, gone] =
+      ["Walter", "Alma", "Gone"].map(name => admitted(manager, name)) else never
+    for id in [copy edith, copy edith, copy walter, copy alma, copy gone] {
+      record_answer(manager, id, treats, "Fruit")
+    }
+
+    strike_answer(manager, alma, treats)
+    manager.send(Server.residents.set_has_left(gone, true))
+    record_answer(manager, walter, music, "Hymns")
+    give_guess(ann, edith, waking, "After 9")
+
+    tab = manager.open_tab("/questions")
+    for (heading, warning) in [
+      ("Treats", "2 residents' answers will leave their sheets."),
+      ("Music", "1 resident's answer will leave their sheet."),
+      ("Waking", "No resident's answer will leave their sheet."),
+    ] {
+      tab.click("Retire {heading}")
+      expect tab.texts(css("dialog p"))[0].starts_with(warning)
+      tab.click("Cancel")
+    }
+
+    expect not manager.send(Server.questions.list()).any(it => it.is_retired)
   })
 }
 

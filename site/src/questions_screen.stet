@@ -66,28 +66,50 @@ view QuestionsScreen() at "/questions" in Shell {
 }
 
 view QuestionRow(question: ShownQuestion, may_change: Bool, on.reword) {
-  live verb = if question.is_retired { "Restore" } else { "Retire" }
+  fn retire() {
+    count = await Server.questions.answer_count(question.id)
+    detail =
+      "{what_leaves(count)} Every answer is kept, and comes back if you restore the question."
+    if await dialog.confirm(
+      "Retire “{question.heading}”?",
+      detail,
+      "Retire it",
+      is_destructive: true,
+    ) {
+      await Server.questions.set_retired(question.id, true)
+    }
+  }
 
   <li>
     <div>
       <span><b>{question.heading}</b> " · {question.wording}"</span>
       <small>{question.choices.join(" · ")}</small>
     </div>
-    if may_change and not question.is_retired {
+    if may_change and question.is_retired {
+      <button
+        class="ghost small"
+        aria-label="Restore {question.heading}"
+        on.click={await Server.questions.set_retired(question.id, false)}
+      >
+        "Restore"
+      </button>
+    } else if may_change {
       <button class="ghost small" aria-label="Reword {question.heading}" on.click={on.reword()}>
         "Reword"
       </button>
-    }
-    if may_change {
-      <button
-        class="ghost small"
-        aria-label="{@verb} {question.heading}"
-        on.click={await Server.questions.set_retired(question.id, not question.is_retired)}
-      >
-        {@verb}
+      <button class="ghost small" aria-label="Retire {question.heading}" on.click={await retire()}>
+        "Retire"
       </button>
     }
   </li>
+}
+
+fn what_leaves(answer_count: Int) -> Text {
+  match answer_count {
+    0 => "No resident's answer will leave their sheet."
+    1 => "1 resident's answer will leave their sheet."
+    else => "{answer_count} residents' answers will leave their sheets."
+  }
 }
 
 view NewQuestion(on.close) {
