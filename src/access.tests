@@ -61,6 +61,11 @@ fn set_up_family(name: Str) -> Customer {
   _ = manager.send(Server.questions.answer_count(added.id))
   manager.send(Server.questions.set_retired(added.id, true))
 
+  // A real rewording only works once. This one changes nothing, so everyone can try it later.
+  manager.send(
+    Server.questions.reword(waking, Seen.of(0), "Waking", "When do you like to wake up?")
+  )
+
   resident = admitted(manager, "Grandma {name}")
   (relative, cousin) =
     (related(manager, resident, name), related(manager, resident, "cousin-{name}"))
