@@ -14,3 +14,8 @@ pub fn Reply.fits(self, choices: [Text]) -> Bool {
 
   if @choice is some(choice) { choices.has(choice) } else { not @words.is_blank() }
 }
+
+// What a relative is told when their guess is final and no answer stands.
+pub fn struck_out_notice(name: Str) -> Text {
+  "The answer recorded for {name} was struck out. Your guess stays final."
+}

@@ -133,8 +133,15 @@ pub fn own_guess(db: State, caller: Relative, question_id: QuestionId) -> Guess?
 
 // A guess stays final if the answer is struck out, since the relative may have seen it.
 pub fn is_guess_final(db: State, caller: Relative, question_id: QuestionId) -> Bool {
-  db.guesses.has((caller.resident_id, caller.id, question_id))
-    and db.answers.has((caller.resident_id, question_id))
+  given = own_guess(db, caller, question_id) else return false
+  row = db.answers.get((caller.resident_id, question_id)) else return false
+  row.read(private_rows.read_as(caller.resident_id))?.has_stood_since(given.answers_missed) == true
+}
+
+// This is for saving with a guess. It gives away a strike-out, so it mustn't reach the relative.
+pub fn answers_missed(db: State, caller: Relative, question_id: QuestionId) -> Size {
+  row = db.answers.get((caller.resident_id, question_id)) else return 0
+  row.read(private_rows.read_as(caller.resident_id))?.missed_by_new_guess() else 0
 }
 
 // This is the only way that an answer reaches a relative.

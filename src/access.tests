@@ -136,6 +136,20 @@ test "until they guess, a relative can't even tell that there's an answer" with 
   })
 }
 
+test "nor, even after guessing, that one had been struck out" with scenarios {
+  set_time_limit(5m)
+  two_worlds.run(play, worlds => {
+    (manager, edith, ann) = edith_and_ann()
+    _ = worlds.secretly(owner: manager, outsiders: [ann, anonymous()], () => {
+      record_answer(manager, edith, waking, "Before 7")
+      manager.post_call(Server.answers.strike_out(edith, waking, Seen.of(1)))
+    })
+
+    try_writes([ann, anonymous()], edith)
+    give_guess(ann, edith, waking, "After 9")
+  })
+}
+
 test "even after a guess, a relative can't tell what a resident said in private" with scenarios {
   set_time_limit(5m)
   two_worlds.run(play, worlds => {

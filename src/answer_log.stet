@@ -42,6 +42,19 @@ pub fn AnswerLog.current(self) -> Answer? {
   Answer { ..@entries[position], shares_words }
 }
 
+// The entries that a guess which is given now will have missed.
+pub fn AnswerLog.missed_by_new_guess(self) -> Size {
+  if @has_answer() { 0 } else { @entries.size }
+}
+
+// Whether an answer has stood at any time since a guess was given. Each entry stands when it's
+// added, so this needs no clock.
+pub fn AnswerLog.has_stood_since(self, answers_missed: Size) -> Bool {
+  @entries.size > answers_missed or @has_answer()
+}
+
+pub fn AnswerLog.has_answer(self) -> Bool { @entries.any(entry => entry.struck_by is none) }
+
 // Whether `user_id` has only added answers in their own name to `earlier`, or struck some out.
 pub fn AnswerLog.follows(self, earlier: AnswerLog, user_id: Str, now: Moment) -> Bool {
   claim result

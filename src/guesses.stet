@@ -3,7 +3,7 @@
 import calls { Seen }
 import server/backend { Tx, User }
 import server/private_rows { Private }
-import ../share/replies { Reply }
+import ../share/replies { Reply, struck_out_notice }
 import ./access
 import ./access { Relative }
 import ./on_record
@@ -112,9 +112,11 @@ export mutation give(
   claim identical(db, State { ..old db, guesses: db.guesses })
   claim db.guesses.differs_only_at(old db.guesses, (resident_id, user.id, question_id))
 
-  check_may_change(db, access.relative(db, user, resident_id), question_id, seen_guess)
+  relative = access.relative(db, user, resident_id)
+  check_may_change(db, relative, question_id, seen_guess)
   questions.check_reply(db, question_id, reply)
-  guess = Guess { reply, given_at: tx.now }
+  answers_missed = access.answers_missed(db, relative, question_id)
+  guess = Guess { reply, given_at: tx.now, answers_missed }
   db.guesses.put((resident_id, user.id, question_id), Private(user.id, guess))
 }
 
@@ -140,6 +142,10 @@ export mutation take_back(
 fn check_may_change(db: State, relative: Relative, id: QuestionId, seen_guess: Seen<Reply?>) {
   if access.is_guess_final(db, relative, id) {
     name = residents.short_name(relative.resident)
+    if access.revealed_answer(db, relative, id) is none {
+      fail calls.invalid(struck_out_notice(name))
+    }
+
     fail calls.invalid("{name} has answered this question, so your guess can't be changed now.")
   }
 

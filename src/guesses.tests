@@ -1,6 +1,6 @@
 import tasks
 import test_tabs { css }
-import server/scenarios { TestClient, anonymous, becomes_true, wait }
+import server/scenarios { TestClient, anonymous, becomes_true, kill, start, wait }
 import ./account { signed_in }
 import ./answers { record_answer, strike_answer }
 import ./family { related }
@@ -8,6 +8,7 @@ import ./main { play }
 import ./people { id_of }
 import ./questions { breakfast, first_drink, music, waking }
 import ./residents { admitted }
+import ./standings
 
 with scenarios
 
@@ -95,6 +96,9 @@ test "a guess can be changed or taken back until the resident answers" {
   })
 }
 
+const answered = "Edith has answered this question, so your guess can't be changed now."
+const struck_out = "The answer recorded for Edith was struck out. Your guess stays final."
+
 type Trick = nothing | strike_out | rejoin | restore_question
 
 test "no trick lets a relative guess again once they've seen the answer" {
@@ -102,7 +106,8 @@ test "no trick lets a relative guess again once they've seen the answer" {
     (manager, edith, ann) = edith_and_ann()
     give_guess(ann, edith, first_drink, "Coffee")
     record_answer(manager, edith, first_drink, "Tea")
-    match each(Trick.all) {
+    trick = each(Trick.all)
+    match trick {
       :nothing => {}
       :strike_out => strike_answer(manager, edith, first_drink)
       :rejoin => {
@@ -117,9 +122,52 @@ test "no trick lets a relative guess again once they've seen the answer" {
     }
 
     expect give_guess(ann, edith, first_drink, "Tea") fails e
-      and e.message == "Edith has answered this question, so your guess can't be changed now."
+      and e.message == if trick is :strike_out { struck_out } else { answered }
     expect take_back_guess(ann, edith, first_drink) fails e and e.kind is :invalid
     expect form_line(ann, edith, first_drink).guess?.choice == "Coffee"
+  })
+}
+
+test "a guess that comes after a strike-out stays open until an answer is recorded" {
+  play(() => {
+    (manager, edith, ann) = edith_and_ann()
+    record_answer(manager, edith, first_drink, "Tea")
+    strike_answer(manager, edith, first_drink)
+    give_guess(ann, edith, first_drink, "Coffee")
+    kill()
+    start([])
+    give_guess(ann, edith, first_drink, "Juice")
+    take_back_guess(ann, edith, first_drink)
+    give_guess(ann, edith, first_drink, "Water")
+    expect not form_line(ann, edith, first_drink).is_final
+
+    record_answer(manager, edith, first_drink, "Tea")
+    expect form_line(ann, edith, first_drink).answer?.choice == "Tea"
+    expect manager.send(Server.standings.of_resident(edith)).relatives[0].score.summary()
+      == "0 of 1 matched"
+    expect give_guess(ann, edith, first_drink, "Tea") fails e and e.message == answered
+    strike_answer(manager, edith, first_drink)
+    expect take_back_guess(ann, edith, first_drink) fails e and e.message == struck_out
+  })
+}
+
+test "a first guess that races a strike-out is final if its relative was shown the answer" {
+  play(() => {
+    (manager, edith, ann) = edith_and_ann()
+    record_answer(manager, edith, first_drink, "Tea")
+    simulate(only: [], () => {
+      saw_answer = tasks.map_index(2, i => {
+        if i == 0 {
+          strike_answer(manager, edith, first_drink)
+          return false
+        }
+
+        ann.send(Server.guesses.give(edith, first_drink, Seen.of(none), Reply { choice: "Juice" }))
+        form_line(ann, edith, first_drink).answer is not none
+      })
+
+      expect not saw_answer[1] or form_line(ann, edith, first_drink).is_final
+    })
   })
 }
 
@@ -205,6 +253,52 @@ test "a relative works down the form, and sees each answer only after guessing" 
     tab.click("I don't know")
     expect tab.texts(css("legend")) == ["Who do you like to eat with?"]
     expect tab.is_visible("2 of 18 guessed")
+  })
+}
+
+test "a form with a guess after a strike-out is just as if nothing had been recorded"
+    with test_tabs {
+  play(() => {
+    (manager, edith, ann) = edith_and_ann()
+    other = admitted(manager, "Edith Marsh")
+    _ = manager.send(Server.family.invite(other, "Ann", "ann@example.com", "Niece"))
+    record_answer(manager, edith, first_drink, "Tea")
+    strike_answer(manager, edith, first_drink)
+    tabs = [copy edith, copy other].map(id => ann.open_tab("/forms/{id}"))
+    for control in [
+      "Guess First drink", "Coffee", "Save my guess", "Change First drink", "Juice",
+      "Save my guess", "Change First drink", "Take back",
+    ] {
+      for tab in tabs { tab.click(control) }
+      expect tabs[0].screen().lines()[1..] == tabs[1].screen().lines()[1..]
+    }
+
+    expect tabs[0].is_visible("0 of 18 guessed")
+  })
+}
+
+test "a relative whose guess met an answer is told that it was struck out, and a later one isn't"
+    with test_tabs {
+  play(() => {
+    (manager, edith, ann) = edith_and_ann()
+    ben = related(manager, edith, "Ben", "Son")
+    give_guess(ann, edith, breakfast, "Toast")
+    record_answer(manager, edith, breakfast, "Porridge")
+    strike_answer(manager, edith, breakfast)
+    if each(false, true) {
+      manager.send(Server.family.remove(edith, id_of(manager, "ann")))
+      _ = manager.send(Server.family.invite(edith, "Ann", "ann@example.com", "Daughter"))
+    }
+
+    tab = ann.open_tab("/forms/{edith}")
+    expect tab.texts(css(".closed small")) == [struck_out]
+      and not tab.is_visible("Change Breakfast")
+    expect give_guess(ann, edith, breakfast, "Porridge") fails e and e.message == struck_out
+
+    for choice in ["Cereal", "Toast"] { give_guess(ben, edith, breakfast, choice) }
+    bens = ben.open_tab("/forms/{edith}")
+    expect bens.texts(css(".closed small")) == ["We don't have Edith's own answer yet."]
+    expect bens.is_visible("Change Breakfast") and bens.is_visible("You guessed Toast")
   })
 }
 

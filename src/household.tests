@@ -161,6 +161,8 @@ fn Home.apply(edit self, step: Step) {
       @manager.send(Server.residents.set_has_left(@ids[name], @model.left.has(name)))
     }
   }
+
+  @model.note_final_guesses()
 }
 
 fn Home.open(edit self, whose: Whose, opening: Opening) {
@@ -318,4 +320,25 @@ test "and after any run of sharing, keeping private and striking out at one ques
     some(shares_words) => Step.answer(:edith, 1, :first, shares_words)
     none => Step.strike(:edith, 1)
   }))
+}
+
+type Turn = answer | strike | ann_guesses | ann_takes_back | bo_guesses | toggle_ann
+
+test "and after any run of answering, striking out and guessing at one question" (turns: [Turn; 10])
+    with scenarios {
+  set_time_limit(5m)
+  blank = Opening { answers: [none; 4], guesses: [[none; 4]; 3] }
+  slip: List<Step> = [:answer(:edith, 1, :first, true), :strike(:edith, 1)]
+  play_history(
+    blank,
+    blank,
+    slip + turns.map(turn => match turn {
+      :answer => Step.answer(:edith, 1, :first, true)
+      :strike => Step.strike(:edith, 1)
+      :ann_guesses => Step.guess(:edith, :ann, 1, :second)
+      :ann_takes_back => Step.take_back(:edith, :ann, 1)
+      :bo_guesses => Step.guess(:edith, :bo, 1, :first)
+      :toggle_ann => Step.toggle_in_family(:edith, :ann)
+    }),
+  )
 }

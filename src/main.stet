@@ -25,17 +25,23 @@ import ./state { database }
 // Only these functions can look inside a saved answer or guess.
 claim never uses private_rows.read_as except [
   access.answer_log,
+  access.answers_missed,
   access.guess,
+  access.is_guess_final,
   access.own_guess,
   access.revealed_answer,
   rules.added_answers_say_what_was_asked,
   rules.added_replies_fit,
+  rules.final_guesses_are_unchanged,
+  rules.guesses_count_what_they_missed,
   rules.history_fits,
   rules.history_only_grows,
 ]
 
 // The staff's readers need a `Staff`. A relative's are used only by calls that secrecy.stet covers.
-claim never uses access.revealed_answer except [guesses.form]
+claim never uses access.revealed_answer except [guesses.form, guesses.give, guesses.take_back]
+claim never uses access.is_guess_final except [guesses.form, guesses.give, guesses.take_back]
+claim never uses access.answers_missed except [guesses.give]
 claim never uses access.own_guess except [guesses.form, guesses.give, guesses.take_back]
 
 // Only these can give anyone a role. The first manager's account is always a new one.

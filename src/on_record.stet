@@ -50,15 +50,17 @@ pub spec fn has_form(db: State, user: User, resident_id: Str) -> Bool {
     and db.residents.row(resident_id)?.has_left == false
 }
 
-// Whether there's both a guess and an answer, even one that has been struck out.
+// Whether there's a guess, and an answer that stands or that was recorded after those it missed.
 pub spec fn is_final(
   db: State,
   resident_id: Str,
   relative_id: Str,
   question_id: QuestionId,
 ) -> Bool {
-  db.guesses.row((resident_id, relative_id, question_id)) is not none
-    and db.answers.row((resident_id, question_id)) is not none
+  row = db.guesses.row((resident_id, relative_id, question_id)) else return false
+  saved = row.read(private_rows.read_as(relative_id)) else return false
+  answer(db, resident_id, question_id) is not none
+    or history(db, resident_id, question_id).entries.size > saved.answers_missed
 }
 
 // Whether `asked` has each question that isn't retired, once, as it was saved.

@@ -8,10 +8,11 @@ pub const question_count = 4
 
 pub data Said { reply: Reply, shares_words: Bool }
 
-// A question is in `said` once it has been answered, even if every answer has been struck out.
+// `said` has the answers that haven't been struck out.
 pub data Model {
   said: Map<(Text, Int), List<Said>> = Map(),
   guessed: Map<(Text, Text, Int), Reply> = Map(),
+  final: Set<(Text, Text, Int)> = Set(),
   family: Set<(Text, Text)> = Set(),
   retired: Set<Int> = Set(),
   left: Set<Text> = Set(),
@@ -48,8 +49,16 @@ pub fn Model.guess(self, resident: Text, relative: Text, id: Int) -> Reply? {
   @guessed.get((resident, relative, id))
 }
 
+// A guess becomes final once it and an answer are there at the same time, so call this after every
+// step. Nothing takes a guess out of `final`.
+pub fn Model.note_final_guesses(edit self) {
+  for key in @guessed.keys() {
+    if @answer(key.0, key.2) is not none { @final.add(key) }
+  }
+}
+
 pub fn Model.is_final(self, resident: Text, relative: Text, id: Int) -> Bool {
-  @guessed.has((resident, relative, id)) and @said.has((resident, id))
+  @final.has((resident, relative, id))
 }
 
 pub fn Model.revealed(self, resident: Text, relative: Text, id: Int) -> Reply? {

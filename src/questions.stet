@@ -129,9 +129,8 @@ export mutation reword(
 // sheet.
 export query answer_count(staff: Staff, db: State, id: QuestionId) -> Int {
   roles.check_is_manager(staff.role)
-  access.residents(db, staff, have_left: false).count((resident_id, _) => {
-    access.answer_log(db, staff, resident_id, id).current() is not none
-  })
+  access.residents(db, staff, have_left: false)
+    .count((resident_id, _) => { access.answer_log(db, staff, resident_id, id).has_answer() })
 }
 
 export mutation set_retired(

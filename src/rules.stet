@@ -114,8 +114,19 @@ fn lives_here(db: State, resident_id: Str) -> Bool {
   db.residents.get(resident_id)?.has_left == false
 }
 
-pub fn answered_guesses_are_unchanged(before: State, after: State) -> Bool {
-  after.guesses.all_changes(before.guesses, ((resident_id, _, question_id), old_guess, _) => {
-    old_guess is none or not before.answers.has((resident_id, question_id))
+pub fn final_guesses_are_unchanged(before: State, after: State) -> Bool {
+  after.guesses.all_changes(before.guesses, ((resident_id, relative_id, id), old_row, _) => {
+    guess = old_row?.read(private_rows.read_as(relative_id)) else return true
+    row = before.answers.get((resident_id, id)) else return true
+    row.read(private_rows.read_as(resident_id))?.has_stood_since(guess.answers_missed) != true
+  })
+}
+
+pub fn guesses_count_what_they_missed(before: State, after: State) -> Bool {
+  after.guesses.all_changes(before.guesses, ((resident_id, relative_id, id), _, new_row) => {
+    guess = new_row?.read(private_rows.read_as(relative_id)) else return new_row is none
+    row = after.answers.get((resident_id, id))
+    guess.answers_missed
+      == (row?.read(private_rows.read_as(resident_id))?.missed_by_new_guess() else 0)
   })
 }

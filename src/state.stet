@@ -63,7 +63,15 @@ pub KinshipIndexes is store.Indexes<(Text, Text), Kinship> {
   fn add_keys(edit self, key: (Text, Text), _kinship: Kinship) { @relative.add(key.1) }
 }
 
-pub data Guess { reply: Reply, given_at: Moment }
+pub data Guess {
+  reply: Reply,
+  given_at: Moment,
+
+  // How many answers had been recorded when this was given, if all of them were struck out by then.
+  // Those don't make it final. It's 0 if an answer stood, and in a guess from before this was
+  // saved.
+  answers_missed: Size = 0,
+}
 
 pub type State {
   // By user id. Show these to others, and not email addresses.
@@ -74,8 +82,7 @@ pub type State {
   // By resident and relative.
   pub family: store.Table<(Text, Text), Kinship, store.InMemory, KinshipIndexes> = store.Table(),
 
-  // By resident and question. Each row's owner is the resident. No row is ever removed, so one
-  // that's there means that an answer may have been seen.
+  // By resident and question. Each row's owner is the resident.
   pub answers: store.Table<(Text, QuestionId), Private<AnswerLog>> = store.Table(),
 
   // By resident, relative and question. Each row's owner is the relative.
@@ -164,8 +171,12 @@ pub State is saved_state.Stored {
     kept_here = tx.keeps_rule("answers and guesses stop when a resident leaves", lives_here)
     proved require kept_here
 
-    stays_final = rules.answered_guesses_are_unchanged(before, after)
-    kept_final = tx.keeps_rule("a guess is final once the resident has answered", stays_final)
+    stays_final = rules.final_guesses_are_unchanged(before, after)
+    kept_final = tx.keeps_rule("a final guess is never changed or taken back", stays_final)
     proved require kept_final
+
+    counts_right = rules.guesses_count_what_they_missed(before, after)
+    kept_count = tx.keeps_rule("a guess only misses answers that are all struck out", counts_right)
+    proved require kept_count
   }
 }

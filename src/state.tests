@@ -37,8 +37,14 @@ fn sample_state() -> State {
   sample
 }
 
-fn put_guess(edit db: State, relative_id: Str, question_id: Int, choice: Text) {
-  guess = Guess { reply: Reply { choice }, given_at: Moment.epoch() }
+fn put_guess(
+  edit db: State,
+  relative_id: Str,
+  question_id: Int,
+  choice: Text,
+  answers_missed: Size = 0,
+) {
+  guess = Guess { reply: Reply { choice }, given_at: Moment.epoch(), answers_missed }
   db.guesses.put(("edith", relative_id, question_id), Private(relative_id, guess))
 }
 
@@ -240,4 +246,31 @@ test "a guess is final once the resident has answered" {
   expect is_allowed("ann", relative, db => put_guess(edit db, "ann", 2, "Tea"))
   expect not is_allowed("ann", relative, db => put_guess(edit db, "ann", 1, "Tea"))
   expect not is_allowed("ann", relative, db => db.guesses.remove(("edith", "ann", 1)))
+}
+
+const struck_tea = Answer { ..tea, struck_by: "cara" }
+
+test "a guess stays final after a strike-out, unless it missed every answer" {
+  var before = sample_state()
+  (history, answers_missed, is_open) = each<(List<Answer>, Size, Bool)>(
+    ([struck_tea], 0, false),
+    ([struck_tea], 1, true),
+    ([struck_tea, tea], 1, false),
+    ([struck_tea, struck_tea], 1, false),
+  )
+  put_answers(edit before, history)
+  put_guess(edit before, "ann", 1, "Coffee", answers_missed)
+  expect allows(before, "ann", relative, db => put_guess(edit db, "ann", 1, "Tea", history.size))
+    == is_open
+  expect allows(before, "ann", relative, db => db.guesses.remove(("edith", "ann", 1))) == is_open
+}
+
+test "a guess only misses answers that are all struck out" {
+  var before = sample_state()
+  (history, right) =
+    each<(List<Answer>, Size)>(([tea], 0), ([tea, struck_tea], 0), ([struck_tea, struck_tea], 2))
+  put_answers(edit before, history)
+  answers_missed: Size = each(0, 1, 2, 3)
+  expect allows(before, "cy", relative, db => put_guess(edit db, "cy", 1, "Tea", answers_missed))
+    == (answers_missed == right)
 }

@@ -1,6 +1,6 @@
 // One question on a relative's form, either open for a guess or showing how the guess did.
 import calls
-import ../../share/replies { Reply }
+import ../../share/replies { Reply, struck_out_notice }
 import ../../share/scores
 import ../../src/guesses { FormLine }
 import ./reply_parts { ChoiceTiles, OwnWords }
@@ -68,6 +68,8 @@ pub view ClosedLine(name: Str, line: FormLine, on.open) {
         </p>
         if line.answer is some(answer) {
           <Reveal name={name} answer={answer} guess={guess}/>
+        } else if line.is_final {
+          <small class="muted">{struck_out_notice(name)}</small>
         } else {
           <small class="muted">"We don't have {name}'s own answer yet."</small>
         }
