@@ -9,11 +9,13 @@ import ./main { play }
 import ./people { id_of }
 import ./plain_home
 import ./plain_home { Model, question_count, Quote, Said }
+import ./questions { reword_question }
 import ./residents { admitted }
 import ./rounds
 import ./sheets { Tally }
 import ./standard_questions
 import ./standings
+import ./state { Wording }
 
 type Whose = edith | walter
 type Who = ann | bo | cy
@@ -26,6 +28,7 @@ type Step =
   | guess(Whose, Who, Asked, Pick)
   | take_back(Whose, Who, Asked)
   | toggle_in_family(Whose, Who)
+  | reword(Asked, is_standard: Bool)
   | toggle_retired(Asked)
   | toggle_left(Whose)
 
@@ -51,6 +54,10 @@ fn new_home() -> Home {
   var home = Home { manager: signed_in("admin") }
   for id in question_count + 1..=standard_questions.all.size {
     home.manager.send(Server.questions.set_retired(id, true))
+  }
+
+  for id in 1..=question_count {
+    home.model.wordings[id] = standard_questions.all[id - 1].wording
   }
 
   for name in plain_home.residents { home.ids[name] = admitted(home.manager, name) }
@@ -80,7 +87,7 @@ fn Home.new_reply(edit self, id: Int, pick: Pick) -> Reply {
 
 fn Home.answer(edit self, resident: Text, id: Int, said: Said) {
   seen = Seen.of(@revisions.get((resident, id)) else 0)
-  wording = Seen.of(Text(standard_questions.all[id - 1].wording))
+  wording = Seen.of(@model.wordings[id])
   call = Server.answers.record(@ids[resident], id, seen, wording, said.reply, said.shares_words)
   is_allowed = not @model.left.has(resident) and not @model.retired.has(id)
   if not was_saved(@manager.post_call(call).status(), is_allowed) { return }
@@ -117,6 +124,19 @@ fn Home.take_back(edit self, resident: Text, relative: Text, id: Int) {
   _ = @model.guessed.swap_remove((resident, relative, id))
 }
 
+// With only two wordings, a question is often put back as it was.
+fn Home.reword(edit self, id: Int, is_standard: Bool) {
+  standard = standard_questions.all[id - 1]
+  wording: Wording = if is_standard { standard.wording } else { "Well?" }
+  if @model.retired.has(id) {
+    expect reword_question(@manager, id, standard.heading, wording) fails e and e.kind is :invalid
+    return
+  }
+
+  reword_question(@manager, id, standard.heading, wording)
+  @model.wordings[id] = wording
+}
+
 fn Home.toggle_in_family(edit self, resident: Text, relative: Text) {
   if @model.family.has((resident, relative)) {
     @manager.send(Server.family.remove(@ids[resident], @ids[relative]))
@@ -151,6 +171,7 @@ fn Home.apply(edit self, step: Step) {
     }
     :take_back(whose, who, id) => @take_back(whose.text(), who.text(), id)
     :toggle_in_family(whose, who) => @toggle_in_family(whose.text(), who.text())
+    :reword(id, is_standard) => @reword(id, is_standard)
     :toggle_retired(id) => {
       toggle(edit @model.retired, id)
       @manager.send(Server.questions.set_retired(id, @model.retired.has(id)))
@@ -195,6 +216,19 @@ fn Home.check_sheet(self, resident: Text) {
   expect sheet.lines.map(line => (line.question.id, quotes(line.entry)))
     == @model.asked().map(id => (id, @model.line(resident, id)))
   expect counts(sheet.tally) == @model.tally(resident)
+  for line in sheet.lines {
+    expect line.question.wording == @model.wordings[line.question.id]
+    if line.entry is :own(answer) {
+      expect answer.shares_words == @model.answer(resident, line.question.id)?.shares_words
+    }
+  }
+}
+
+fn Home.check_histories(self, resident: Text) {
+  for prompt in @manager.send(Server.answers.interview(@ids[resident])) {
+    expect prompt.history.map(it => it.asked_as)
+      == @model.earlier_wordings(resident, prompt.question.id)
+  }
 }
 
 fn Home.check_standings(self, resident: Text) {
@@ -260,6 +294,7 @@ fn Home.check_forms(self, relative: Text) {
 fn Home.check_everything(self) {
   for resident in plain_home.residents {
     @check_sheet(resident)
+    @check_histories(resident)
     @check_standings(resident)
   }
 
@@ -322,10 +357,18 @@ test "and after any run of sharing, keeping private and striking out at one ques
   }))
 }
 
-type Turn = answer | strike | ann_guesses | ann_takes_back | bo_guesses | toggle_ann
+type Turn =
+  | answer
+  | strike
+  | ann_guesses
+  | ann_takes_back
+  | bo_guesses
+  | toggle_ann
+  | reword(is_standard: Bool)
 
-test "and after any run of answering, striking out and guessing at one question" (turns: [Turn; 10])
-    with scenarios {
+test "and after any run of answering, striking out, guessing and rewording at one question" (
+  turns: [Turn; 10],
+) with scenarios {
   set_time_limit(5m)
   blank = Opening { answers: [none; 4], guesses: [[none; 4]; 3] }
   slip: List<Step> = [:answer(:edith, 1, :first, true), :strike(:edith, 1)]
@@ -339,6 +382,7 @@ test "and after any run of answering, striking out and guessing at one question"
       :ann_takes_back => Step.take_back(:edith, :ann, 1)
       :bo_guesses => Step.guess(:edith, :bo, 1, :first)
       :toggle_ann => Step.toggle_in_family(:edith, :ann)
+      :reword(is_standard) => Step.reword(1, is_standard)
     }),
   )
 }

@@ -13,6 +13,10 @@ pub data Model {
   said: Map<(Text, Int), List<Said>> = Map(),
   guessed: Map<(Text, Text, Int), Reply> = Map(),
   final: Set<(Text, Text, Int)> = Set(),
+  wordings: Map<Int, Text> = Map(),
+
+  // The wording when each answer was recorded, including those that have been struck out.
+  asked_as: Map<(Text, Int), List<Text>> = Map(),
   family: Set<(Text, Text)> = Set(),
   retired: Set<Int> = Set(),
   left: Set<Text> = Set(),
@@ -41,6 +45,13 @@ pub fn Model.record(edit self, resident: Text, id: Int, said: Said) {
   }
 
   history.push(said)
+  @asked_as.get_or_insert((resident, id), []).push(@wordings[id])
+}
+
+// What each entry of a history says it was asked as, newest first.
+pub fn Model.earlier_wordings(self, resident: Text, id: Int) -> List<Text?> {
+  wordings = @asked_as.get((resident, id)) else return []
+  wordings.reversed().map(it => if it == @wordings[id] { none } else { some(it) })
 }
 
 pub fn Model.answer(self, resident: Text, id: Int) -> Said? { @said.get((resident, id))?.last() }

@@ -112,6 +112,12 @@ test "a question keeps its choices, place and first wording" {
   expect not is_allowed("mo", manager, db => db.questions.remove(1))
 }
 
+// `tea` has no `asked_as`, like every answer that was saved before questions could be reworded.
+test "an answer from an earlier release was asked in the question's first wording" {
+  expect each(drink, reworded).wording_for(tea) == "Tea or coffee?"
+  expect reworded.wording_for(Answer { ..tea, asked_as: "Any tea?" }) == "Any tea?"
+}
+
 test "a retired question isn't reworded" {
   var before = sample_state()
   before.questions.put(1, Question { ..drink, is_retired: true })
