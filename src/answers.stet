@@ -57,6 +57,20 @@ fn revision_of(log: AnswerLog) -> Int {
 
 // This has no guesses in it, since seeing one could lead the resident or whoever is asking.
 export query interview(staff: Staff, db: State, now: Now, resident_id: Text) -> List<Prompt> {
+  // A history has every answer, and each says what was asked just if that isn't today's wording.
+  claim if succeeds {
+    every prompt in result {
+      saved = on_record.history(db, resident_id, prompt.question.id).entries
+      prompt.history.size == saved.size and every i, it in prompt.history {
+        entry = saved[saved.size - 1 - i]
+        it.answer.reply == entry.reply
+          and on_record.asked_as(db, prompt.question.id, entry)
+            == (it.asked_as else prompt.question.wording)
+          and it.asked_as != prompt.question.wording
+      }
+    }
+  }
+
   _ = access.resident(db, staff, resident_id)
   questions.asked(db).map(question => {
     log = access.answer_log(db, staff, resident_id, question.id)
@@ -86,6 +100,13 @@ export mutation record(
     on_record.answer(db, resident_id, question_id) is some(current)
       and current.reply == reply
       and current.shares_words == shares_words
+  }
+
+  // It's put down to today's wording, which is the one that the carer saw.
+  claim if succeeds {
+    on_record.answer(db, resident_id, question_id) is some(current)
+      and on_record.asked_as(db, question_id, current) == seen_wording.value
+      and db.questions.row(question_id)?.wording == seen_wording.value
   }
 
   // It's added to that one history, in which nothing else changes.

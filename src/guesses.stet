@@ -71,6 +71,11 @@ export query form(user: User, db: State, resident_id: Text) -> Form {
     }
   }
 
+  // Nobody is shown an answer while they could still change their guess.
+  claim if succeeds {
+    every line in result.lines { line.answer is none or line.is_final }
+  }
+
   relative = access.relative(db, user, resident_id)
   Form {
     name: relative.resident.name,
@@ -108,7 +113,14 @@ export mutation give(
     succeeds
   }
 
-  // Nothing else is saved, so no secret is copied to where the caller could read it.
+  // It's final at once just if an answer stands, however many have been struck out.
+  claim if succeeds {
+    on_record.is_final(db, resident_id, user.id, question_id)
+      == (on_record.answer(db, resident_id, question_id) is not none)
+  }
+
+  // Nothing else is saved. secrecy.stet shows that the guess's count of missed answers stays
+  // hidden.
   claim identical(db, State { ..old db, guesses: db.guesses })
   claim db.guesses.differs_only_at(old db.guesses, (resident_id, user.id, question_id))
 

@@ -33,6 +33,14 @@ pub spec fn has_consent(db: State, resident_id: Str, question_id: QuestionId, wo
   }
 }
 
+// The wording under which `entry` was recorded. One that doesn't say is from before any rewording.
+pub spec fn asked_as(db: State, question_id: QuestionId, entry: Answer) -> Text? {
+  question = try db.questions.row(question_id)
+  if entry.asked_as is some(wording) { return wording }
+  if question.first_wording is some(wording) { return wording }
+  question.wording
+}
+
 pub spec fn guess(
   db: State,
   resident_id: Str,
@@ -61,6 +69,38 @@ pub spec fn is_final(
   saved = row.read(private_rows.read_as(relative_id)) else return false
   answer(db, resident_id, question_id) is not none
     or history(db, resident_id, question_id).entries.size > saved.answers_missed
+}
+
+// Whether each guess has only missed answers that are there, and struck out. That's so of a new
+// home, and of guesses from before `answers_missed` was saved, which missed none.
+pub spec fn missed_answers_are_struck(db: State) -> Bool {
+  every resident_id: Text {
+    every relative_id: Text {
+      every id: QuestionId {
+        row = db.guesses.row((resident_id, relative_id, id))
+        if row?.read(private_rows.read_as(relative_id)) is some(saved) {
+          entries = history(db, resident_id, id).entries
+          saved.answers_missed <= entries.size
+            and every i in 0..saved.answers_missed { entries[i].struck_by is not none }
+        }
+      }
+    }
+  }
+}
+
+// Whether each guess that was final is still there, still final and just as it was.
+pub spec fn final_guesses_stay(before: State, after: State) -> Bool {
+  every resident_id: Text {
+    every relative_id: Text {
+      every id: QuestionId {
+        if is_final(before, resident_id, relative_id, id) {
+          is_final(after, resident_id, relative_id, id)
+            and guess(after, resident_id, relative_id, id)
+              == guess(before, resident_id, relative_id, id)
+        }
+      }
+    }
+  }
 }
 
 // Whether `asked` has each question that isn't retired, once, as it was saved.

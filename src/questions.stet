@@ -7,6 +7,7 @@ import server/rules
 import ../share/replies { Reply }
 import ../share/topics { Topic }
 import ./access
+import ./answer_log { Answer }
 import ./on_record
 import ./roles
 import ./standard_questions
@@ -107,6 +108,24 @@ export mutation reword(
   heading: Heading,
   wording: Wording,
 ) {
+  // The new text is saved, on a question that's being asked and that nobody has reworded meanwhile.
+  claim if succeeds {
+    (old db).questions.row(id) is some(before)
+      and db.questions.row(id) is some(after)
+      and not before.is_retired
+      and not after.is_retired
+      and before.times_reworded == seen.value
+      and (after.heading, after.wording) == (heading, wording)
+      and (after == before or after.times_reworded > before.times_reworded)
+  }
+
+  // No answer or guess is touched, and each answer was still asked in the same words.
+  claim identical(db, State { ..old db, questions: db.questions })
+  claim db.questions.differs_only_at(old db.questions, id)
+  claim every entry: Answer {
+    on_record.asked_as(db, id, entry) == on_record.asked_as(old db, id, entry)
+  }
+
   roles.check_is_manager(tx.role)
   was = still_asked(db, id)
   seen.check_unchanged(

@@ -44,6 +44,16 @@ fn outcome<T, E>(call: fn() -> T fails E) -> Outcome<T, E> {
   :replied(call() catch failure { return :refused(failure) })
 }
 
+// A step for the proofs: one line of a relative's form is the same in both states.
+spec fn looks_the_same(one: State, other: State, caller: access.Relative, id: QuestionId) -> Bool {
+  identical(access.own_guess(one, caller, id)?.reply, access.own_guess(other, caller, id)?.reply)
+    and access.is_guess_final(one, caller, id) == access.is_guess_final(other, caller, id)
+    and identical(
+      access.revealed_answer(one, caller, id),
+      access.revealed_answer(other, caller, id),
+    )
+}
+
 // Recording or changing an answer that someone hasn't guessed makes no difference to any call of
 // theirs, even a first guess at that very question.
 pub fn hides_unguessed_answers(
@@ -62,6 +72,58 @@ pub fn hides_unguessed_answers(
   db.answers.put((resident_id, question_id), log)
   after = outcome(() => send(db, tx, user, call))
   proof_only(identical(before, after))
+}
+
+// Nor, until their guess is final, does anything that was struck out before it, or the count of
+// those that's saved with the guess. An empty history is one of the cases.
+pub fn hides_struck_answers(
+  edit db: State,
+  tx: Tx,
+  user: User,
+  call: Call,
+  resident_id: Text,
+  question_id: QuestionId,
+  log: AnswerLog,
+) -> ProofOnly<Bool> fails nothing {
+  claim result
+
+  key = (resident_id, user.id, question_id)
+  guess = db.guesses.get(key)?.read(private_rows.read_as(user.id)) else return proof_only(true)
+  if is_final(db.answers.get((resident_id, question_id)), resident_id, guess)
+      or log.current() is not none {
+    return proof_only(true)
+  }
+
+  earlier = copy db
+  before = outcome(() => send(db, tx, user, call))
+  db.answers.put((resident_id, question_id), Private(resident_id, log))
+  db.guesses.put(key, Private(user.id, Guess { ..guess, answers_missed: log.entries.size }))
+  prove every caller: access.Relative {
+    every id: QuestionId {
+      if caller.id == user.id { looks_the_same(db, old db, caller, id) }
+    }
+  }
+
+  // The two forms have to be compared a line at a time.
+  if call is :form(form_id) {
+    _ = outcome(() => {
+      (was, now) = (guesses.form(user, earlier, form_id), guesses.form(user, db, form_id))
+      prove was.lines.size == now.lines.size
+      prove every i in 0..now.lines.size { identical(was.lines[i].question, now.lines[i].question) }
+      prove every i in 0..now.lines.size { identical(was.lines[i].guess, now.lines[i].guess) }
+      prove every i in 0..now.lines.size { was.lines[i].is_final == now.lines[i].is_final }
+      prove identical(was, now)
+    })
+  }
+
+  after = outcome(() => send(db, tx, user, call))
+  proof_only(identical(before, after))
+}
+
+// This doesn't call `AnswerLog.has_stood_since`, or a slip there would change the rule too.
+fn is_final(row: Private<AnswerLog>?, resident_id: Str, guess: Guess) -> Bool {
+  log = row?.read(private_rows.read_as(resident_id)) else return false
+  log.current() is not none or log.entries.size > guess.answers_missed
 }
 
 // Nor does anyone else's guess.
@@ -139,14 +201,21 @@ pub fn hides_other_relatives(
     db.family.row((id, user.id)) == (old db).family.row((id, user.id))
   }
 
+  prove every caller: access.Relative {
+    every id: QuestionId {
+      if caller.id == user.id { looks_the_same(db, old db, caller, id) }
+    }
+  }
+
   prove identical(questions.asked(db), questions.asked(old db))
   after = outcome(() => send(db, tx, user, call))
+  prove identical(before, after) by { cases call }
   proof_only(identical(before, after))
 }
 
 // Even after a guess, nor does anything in an answer's history but the current choice, and its
 // words if they're shared. That hides private words, earlier answers and who recorded them. It
-// doesn't hide that there is a history, which makes their guess final even if all of it is struck
+// doesn't hide whether their guess is final, which tells them if an answer that it met is struck
 // out.
 pub fn hides_private_words(
   edit db: State,
@@ -161,12 +230,31 @@ pub fn hides_private_words(
 
   earlier = db.answers.get((resident_id, question_id)) else return proof_only(true)
   if shared_part(earlier, resident_id) != shared_part(log, resident_id) { return proof_only(true) }
+  guess = db.guesses.get((resident_id, user.id, question_id))?.read(private_rows.read_as(user.id))
+  if guess is some(given)
+      and is_final(earlier, resident_id, given) != is_final(log, resident_id, given) {
+    return proof_only(true)
+  }
+
+  first = copy db
   before = outcome(() => send(db, tx, user, call))
   db.answers.put((resident_id, question_id), log)
   prove every caller: access.Relative {
     every id: QuestionId {
-      identical(access.revealed_answer(db, caller, id), access.revealed_answer(old db, caller, id))
+      if caller.id == user.id { looks_the_same(db, old db, caller, id) }
     }
+  }
+
+  // The two forms have to be compared a line at a time.
+  if call is :form(form_id) {
+    _ = outcome(() => {
+      (was, now) = (guesses.form(user, first, form_id), guesses.form(user, db, form_id))
+      prove was.lines.size == now.lines.size
+      prove every i in 0..now.lines.size { identical(was.lines[i].question, now.lines[i].question) }
+      prove every i in 0..now.lines.size { identical(was.lines[i].guess, now.lines[i].guess) }
+      prove every i in 0..now.lines.size { was.lines[i].is_final == now.lines[i].is_final }
+      prove identical(was, now)
+    })
   }
 
   after = outcome(() => send(db, tx, user, call))

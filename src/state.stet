@@ -7,6 +7,7 @@ import server/store
 import ../share/replies { Reply }
 import ../share/topics { Topic }
 import ./answer_log { Answer, AnswerLog }
+import ./on_record
 import ./roles { Role }
 import ./rules
 
@@ -178,5 +179,12 @@ pub State is saved_state.Stored {
     counts_right = rules.guesses_count_what_they_missed(before, after)
     kept_count = tx.keeps_rule("a guess only misses answers that are all struck out", counts_right)
     proved require kept_count
+
+    // No change to the answers can open a final guess again, either.
+    if not tx.skips_proof {
+      proved require if on_record.missed_answers_are_struck(before) {
+        on_record.missed_answers_are_struck(after) and on_record.final_guesses_stay(before, after)
+      }
+    }
   }
 }
