@@ -62,6 +62,9 @@ header.resident .avatar { width: 3.5rem; height: 3.5rem; font-size: 1.25rem }
 .index a:hover, .index a[aria-current] { background: var(--muted) }
 .index a[aria-current] { font-weight: 600 }
 
+/* A list cuts its small print off at one line, and a wording has to be read whole. */
+.history .asked-as { white-space: normal; overflow-wrap: anywhere }
+
 .struck b, .struck .words { text-decoration: line-through; color: var(--muted-foreground) }
 
 /* The sheet */

@@ -308,3 +308,16 @@ test "a dialog that was opened before someone else's rewording is refused, and k
     expect tab.texts(css(".asked span"))[0] == "Getting up · When do you rise?"
   })
 }
+
+test "a long earlier wording is shown whole on a phone" with test_tabs {
+  play(() => {
+    (manager, edith, _) = edith_and_ann()
+    reword_question(manager, waking, "Waking", Wording.of("When, oh? ".repeat(20)) else never)
+    record_answer(manager, edith, waking, "Before 7")
+    reword_question(manager, waking, "Waking", get_up)
+    tab = manager.open_tab("/residents/{edith}/ask?question={waking}")
+    tab.resize(390, 800)
+    expect tab.bounding_box(css(".asked-as")).height > 50.0
+    expect not tab.overflows_horizontally(css(".asked-as"))
+  })
+}
