@@ -4,7 +4,10 @@ A care home's daily preferences form. Staff ask each resident how they like thei
 record what they say. Relatives separately guess the same answers, and the app scores how often each
 of them is right. Where a resident hasn't answered, their sheet borrows the guess of the
 closest-matching relative, and labels it as a guess. Staff can print a sheet, or see one question
-for the whole home as a round.
+for the whole home as a round. Words that a resident keeps private are left off paper unless whoever
+prints asks for them.
+
+Records are kept for good, even after a resident has left. Nothing in the app erases them.
 
 ## Starting it
 
@@ -14,18 +17,18 @@ for the whole home as a round.
 Open http://127.0.0.1:8080, and sign in as that first manager. Add a resident, ask them some
 questions, and invite a relative from their Family tab. With `SMTP=log`, the invitation's link is
 printed and not mailed. To work on the code, use `stet run --watch` and `stet test`, which need Node
-22.15 or later.
+22.15 or later. The tests of printing and layout need Chromium.
 
-NOTES.md has the rules, and the questions that the brief left open. In the code, start at
-src/state.stet for the data, src/access.stet for who may see it, and src/borrowing.stet for what
-goes on a sheet. The page is in site/, and share/ has what both sides use.
+NOTES.md has the rules. In the code, start at src/state.stet for the data, src/access.stet for who
+may see it, and src/borrowing.stet for what goes on a sheet. The page is in site/, and share/ has
+what both sides use.
 
 ## What's proved, and what's tested
 
 The proofs are about the server. They run from the saved rows to what a query returns or a mutation
 saves, for calls that don't panic. They trust Stet's store, and its sign-in to say who is calling.
-Nothing about the page is proved, so the "Guess" label, the grouping of a round and the score on a
-relative's own screen are only tested.
+Nothing about the page is proved, so the "Guess" label, the grouping of a round, the score on a
+relative's own screen and keeping private words off paper are only tested.
 
 ### What staff are sent
 
@@ -33,13 +36,14 @@ The claims are on each query, in the words of src/on_record.stet.
 
 | Proved | Only tested |
 |-|-|
-| A sheet has one line for each question that's being asked. If the resident has an answer that isn't struck out, the line is their latest | The order of the lines, the totals, and "Ask again" |
+| A sheet has one line for each question that's being asked. If the resident has an answer that isn't struck out, the line is their latest, and says whether family may read its words | The order of the lines, the totals, and "Ask again" |
 | Otherwise it has the guesses of the most accurate relatives who have guessed, all of them if they're level, and only from today's family. It's blank only if none of them has guessed | That no relative is shown twice |
 | Each score is that relative's matches and misses for that resident, over the questions being asked. Scores are compared as exact shares | |
 | A round has everyone who lives here and nobody else, each with a line that follows those rules | That nobody is shown twice, and which question it falls back on |
 | The standings have today's family, the most accurate first, each with their own score and guesses. The closest are those whom nobody beats, once they've matched something | How many each has guessed, and that every question has a row |
 | The list of residents has just those who live here, or just those who have left | Its names, totals and closest matches |
-| No guess makes a difference to the screen for asking a resident | The answers and history on that screen |
+| No guess makes a difference to the screen for asking a resident. Each history there has every answer, newest first, with the wording that it was recorded under just when that isn't today's | The rest of that screen |
+| | How many answers Retire says will leave the sheets |
 
 That these queries refuse relatives and visitors is left to Stet's `Staff`, and tested.
 
@@ -50,20 +54,23 @@ That these queries refuse relatives and visitors is left to Stet's `Staff`, and 
 - It has their own guesses. Once they've guessed, it has the resident's current answer, with its
   words only if the resident agreed to share them. Once a later answer to that question has been
   kept private, striking it out doesn't bring the earlier words back to the form.
+- It shows an answer only beside a guess that's final. A new guess is final at once just if an
+  answer stands.
 - src/secrecy.stet proves that opening a form, giving a guess and taking one back each get the same
   reply or refusal, whatever these are:
   - the answers that they haven't guessed, and whether there are any;
-  - a resident's private words, what their earlier answers were, and who recorded them. Once
-    they've guessed, they can tell that an answer was struck out, since their guess is final;
+  - answers that were struck out before they guessed, for as long as that guess isn't final;
+  - a resident's private words, what their earlier answers were, and who recorded them. Once their
+    guess is final, they're told if no answer stands;
   - other relatives' guesses, and who else is in a family;
   - the details of residents whose family they aren't in;
   - every answer of a resident whose form they've lost, even those that they had guessed.
 - Giving or taking back a guess changes that guess and nothing else. A guess that's allowed is
   taken, and saved as it was sent.
 
-Those proofs cover the calls in src/guesses.stet. The compiler checks that only they use the two
+Those proofs cover the calls in src/guesses.stet. The compiler checks that only they use the four
 functions that read an answer or a guess for a relative. That no other call gives a secret away is
-only tested. Nothing checks how long a reply takes.
+only tested, and so are the words of a refusal. Nothing checks how long a reply takes.
 
 ### What's saved
 
@@ -72,17 +79,27 @@ they say nothing of rows that another release saved.
 
 - Only staff change residents, families and answers. No resident is ever removed.
 - Only a manager changes the questions, apart from the first that the server adds. None is ever
-  reworded or removed.
-- A new answer says who recorded it and when. It can be struck out later, in the name of whoever
-  does that, but never rewritten or removed.
+  removed, or reworded while it's retired, and each keeps its choices, its place and a record of its
+  first wording.
+- A new answer says who recorded it, when, and under what wording. It can be struck out later, in
+  the name of whoever does that, but never rewritten or removed.
 - A new answer or guess is one of its question's choices, or "Something else" with some words.
 - Only its own relative changes a guess, while they're in that family, and staff never do.
-- A guess is final once the resident has answered.
+- A guess that has met an answer is final, and is never changed or taken back.
 - No answer or guess changes while its resident has left.
 
-It's also proved that an answer that's recorded becomes the current one, that striking out takes
-just the current one, and that neither touches any other answer. That staff are let through is only
-tested, and so is that sending an invitation again adds nobody to a family.
+These are also proved:
+
+- An answer that's recorded becomes the current one, under the wording that the page sent. Striking
+  out takes just the current one, and neither touches any other answer.
+- Rewording saves the new text, and changes no other question, no answer or guess, and no answer's
+  "Asked as". It's refused if the question has been reworded since the page's copy of it.
+- No mutation makes a final guess open again. That rests on no guess having missed an answer that
+  still stands, which every mutation is proved to keep true. Guesses from the first release count as
+  having missed none.
+
+That staff are let through is only tested. So are the refusal of a heading that's in use, and that
+sending an invitation again adds nobody to a family.
 
 ### Staff and relatives
 
@@ -100,11 +117,11 @@ These are checked on every save, and not proved:
 ### The tests
 
 They run the real server and page with several people at once, lost replies and restarts. They also
-play generated histories for two residents and three relatives, in which questions are retired and
-people leave and come back. After each step, every sheet, round, ranking, list of residents and
-form has to match a plain model, and so does whether the step was refused. Another test presses
-every control outside a half-filled answer, guess or details form, and none may lose the typing
-without asking.
+play generated histories for two residents and three relatives, in which questions are reworded and
+retired, and people leave and come back. After each step, every sheet, round, ranking, list of
+residents, "Asked as" and form has to match a plain model, and so does whether the step was refused.
+Another test presses every control outside a half-filled answer, guess or details form, and none may
+lose the typing without asking. Sheets and rounds are read back in Chromium with their print styles.
 
 The app can't stop someone on the staff from inviting a second address of their own as a relative,
 or relatives from telling each other answers. Managers can demote or disable each other.
@@ -123,5 +140,6 @@ For a hosting service, run `stet release --verify --target x86_64-linux-gnu` and
 - HOST=0.0.0.0 serves other machines, and PORT is 8080 by default. HOSTS lists the names that people call it by, separated by commas, such as notes.example.com or a router's nas.lan or nas.fritz.box. The server refuses any other, apart from an address or a local name such as localhost.
 - STET_BEHIND_PROXY=https says that a proxy in front of it handles TLS. With no proxy, as on a local network, set it to `none`. Passwords and cookies then travel unencrypted.
 - DATA is the folder that it saves in, which has to be on a disk that lasts. After the first start, set DATA_THERE=1, so that it won't start empty if that disk is missing. Back it up with `out/backup --from FOLDER --to NEW_FOLDER`, and never with cp.
+- Back up before upgrading from the first release, which won't start on data that this one has added to.
 - ADMIN_EMAIL and ADMIN_PASSWORD add a manager. Use an address that's yours, since its mail can reset the password. If no manager can sign in, a new address adds another.
 - SMTP is the mail relay's HOST:PORT, and SMTP_LOGIN is user:password@HOST if it needs a login. MAIL_FROM is the sender's address, and SITE_URL is where a mail's links lead.
