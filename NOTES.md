@@ -1,5 +1,12 @@
 # Notes
 
+## Open questions
+
+- Should a manager be stopped from adding a choice called "Couldn't answer" or "Would rather not
+  say"? Today it's allowed, and is an answer like any other, so it's scored and relatives see it.
+- Should "Couldn't answer" that staff once wrote under "Something else" become the outcome? Today it
+  stays an answer until it's struck out.
+
 ## Rules that must always hold
 
 ### Who may do what
@@ -8,20 +15,24 @@
 |-|-|-|
 | A visitor | Sign in, or ask for a link to reset their password | Join without an invitation, or see anything |
 | A relative | Guess their own resident's answers, see each answer once they've guessed it, and see their own score | See other residents, the sheet, or another relative's guesses or score |
-| A carer | Add and edit residents, record their answers, invite, remove and disable their relatives, and read every sheet | Give or change a guess |
+| A carer | Add and edit residents, record their answers and outcomes, invite, remove and disable their relatives, and read every sheet and "To ask" | Give or change a guess |
 | A manager | Do all that a carer may, choose and reword the questions, and invite staff | Give or change a guess |
 
 ### The sheet
 
 - A resident's own answer always outranks a relative's, however old it is and however well the
-  relative has done.
+  relative has done. An asking that gets no answer never takes it off the sheet.
 - Where the resident hasn't answered, the sheet borrows the guess of the closest-matching relative
   who has made one. It's always labelled as a guess, with whose it is.
+- The one exception: while a "Would rather not say" stands, no sheet or round shows a guess in the
+  resident's place.
 - When equally accurate relatives disagree, the sheet shows each of their guesses. 2 of 4 is as
   accurate as 3 of 6.
 - A relative's score is how many of their guesses match the resident's current answers, out of
   those that can be compared.
 - A printed sheet or round has no private words unless whoever prints it asks for them.
+- The two outcomes, "Couldn't answer" and "Would rather not say", aren't answers. Scores, final
+  guesses, shared words, Retire's count and relatives' forms are as if they weren't there.
 
 ### Relatives
 
@@ -31,15 +42,16 @@
   final once it and an answer that isn't struck out have been there at the same time, in either
   order, and then stays final whatever happens.
 - Until their guess is final, nothing tells a relative that an answer was ever struck out.
+- Nothing that a relative sees or can do tells them that an outcome was recorded.
 - A relative is shown only the resident's current answer, and its words only if the resident agrees.
 - Only a relative can give or change their own guess.
 - Nobody is both staff and a relative, or goes from one to the other, since staff see every answer.
 
 ### Records
 
-- No answer or guess changes while its resident has left the home.
-- Only staff record a resident's answers, and each says who recorded it and when.
-- Nothing that a resident has said is erased or rewritten. A mistake is struck out, and stays in
+- No answer, outcome or guess changes while its resident has left the home.
+- Only staff record a resident's answers and outcomes, and each says who recorded it and when.
+- No answer or outcome is erased or rewritten. It stands until it's struck out, and then stays in
   the history.
 - An answer or a guess is one of the question's choices, or else "Something else" with some words.
 - Only a manager changes the questions. A question's choices and its place in the order never
@@ -56,7 +68,7 @@
   scores, which guesses are final and when to ask again aren't affected.
 - A rewording is refused, and the typing stays, if anyone has reworded that question since the
   dialog was opened, even back to what it was. The dialog has to be opened again.
-- In a history, an answer that was recorded under a different wording from today's says "Asked as: "
+- In a history, an entry that was recorded under a different wording from today's says "Asked as: "
   and that wording. A new heading alone doesn't count.
 - If a question's wording changes while a carer has it open, their next save is stopped and their
   typing stays, so that they can ask it as it now reads.
@@ -64,6 +76,36 @@
   sheet.
 - A retired question leaves every form, sheet and score, and comes back with its answers if it's
   restored.
+
+### An asking that gets no answer
+
+- An outcome is refused whenever an answer would be. Any entry that a colleague records or strikes
+  out stops a late answer, outcome or strike-out for that question.
+- An outcome takes no choice or words, so it asks before discarding any. They stay if it's refused.
+- Any outcome that stands can be struck out, and so can the current answer, whatever came after it.
+- A line is the resident's answer if one stands. Otherwise it's the latest "Would rather not say"
+  that stands, with who was told and when. Otherwise it's a guess, or not known.
+- If the latest entry that stands is an outcome that the line doesn't give, a sheet and a round add
+  "Couldn't answer on" or "Would rather not say on", and its date.
+- "Would rather not say" lines have their own count in the totals, which is left out when it's 0,
+  and their own group in a round, after "Something else". The Family tab still lists the guesses,
+  with "Would rather not say" in the resident's column.
+
+### When a question is due
+
+- Each entry that stands has a wait, from when it was recorded. It's 90 days for an answer or "Would
+  rather not say". It's 14 for "Couldn't answer", or 90 if the two standing entries just before it
+  are that too. A day is 24 hours.
+- A question is due once every wait has run out, or if nothing stands. It can still be asked early.
+- "Ask again" and "To ask again" mean due with some entry standing, and the line stays on the sheet
+  meanwhile. "Asked again, still the same" is offered only then. A round has no such mark.
+- The Ask tab opens at the first question that's due. An answer or an outcome moves on to the next
+  one below it that's due, or to the sheet if there's none.
+- The Ask tab's index names the outcome, where that's a question's latest standing entry.
+- "To ask" lists everyone who lives here and has a question due, with those headings in sheet order.
+  It shows no answers or guesses, and no guess affects it.
+- "Last asked" is the latest standing entry on any question that's being asked. "Never" comes first,
+  then the longest ago, and ties go by name. Two on the same day go by the time, which isn't shown.
 
 ### Private words and printing
 
@@ -74,9 +116,10 @@
   neither mark.
 - "Print private words too" puts them on paper, marked "Private". The box is empty whenever a sheet
   or a round is opened.
-- A printed sheet or round begins "For staff only. Keep this where visitors can't read it."
-- The Ask tab isn't a sheet, and has no Print button. From the browser's menu, its history is
-  printed as it's shown, private words included.
+- A printed sheet, round or "To ask" begins "For staff only. Keep this where visitors can't read
+  it.", and says "This copy is from" and the day that it's printed.
+- The Ask tab has no Print button. From the browser's menu, its history is printed with none of the
+  resident's words, shared or private.
 - To stop sharing a resident's words with family, staff record the answer again with that box left
   empty. Striking that out brings back the earlier answer, but its words stay private. To share
   them again, staff record them again with the box ticked.
@@ -93,7 +136,6 @@
 - The screen for asking a resident shows no guesses, so that they can't lead the answer.
 - Leaving an answer, a guess or a resident's details unsaved asks first. The form's own "Skip for
   now", "I don't know" and "Cancel" discard it without asking.
-- An answer is marked to be asked again after 90 days, and stays on the sheet meanwhile.
 - Striking out an answer brings back the one before it. Where a guess is final and no answer stands,
   the form and the refusal say "The answer recorded for Edith was struck out. Your guess stays
   final."
