@@ -3,8 +3,9 @@ import server/access_test { Customer }
 import server/request_search
 import server/scenarios { TestClient, anonymous }
 import server/two_worlds
+import ../share/outcomes { OutcomeKind }
 import ./account { joined, signed_in }
-import ./answers { as_drink, record_answer, strike_answer }
+import ./answers { as_drink, record_answer, record_no_answer, strike_answer, strike_no_answer }
 import ./family { related }
 import ./guesses { edith_and_ann, give_guess }
 import ./main { play }
@@ -74,6 +75,8 @@ fn set_up_family(name: Str) -> Customer {
   record_answer(manager, resident, first_drink, "Coffee")
   strike_answer(manager, resident, first_drink)
   record_answer(manager, resident, first_drink, "Tea", "Said by {name}", shares_words: true)
+  for kind in OutcomeKind.all { record_no_answer(manager, resident, waking, kind) }
+  strike_no_answer(manager, resident, waking, 0)
   give_guess(relative, resident, first_drink, "Tea", "Guessed by {name}")
   give_guess(relative, resident, waking, "After 9")
   relative.send(Server.guesses.take_back(resident, waking, Seen.of(some(Reply {
@@ -112,6 +115,10 @@ fn try_writes(outsiders: [TestClient], id: Str) {
       Server.answers.record(id, first_drink, Seen.of(0), as_drink(), tea, false)
     )
     _ = outsider.post_call(Server.answers.strike_out(id, first_drink, Seen.of(1)))
+    _ = outsider.post_call(
+      Server.answers.record_outcome(id, first_drink, Seen.of(0), as_drink(), :rather_not_say)
+    )
+    _ = outsider.post_call(Server.answers.strike_outcome(id, first_drink, Seen.of(1), 0))
     _ = outsider.post_call(Server.family.invite_again(id, "someone"))
     _ = outsider.post_call(Server.questions.add(:meals, "Salt", "Any salt?", "Yes\nNo"))
     _ = outsider.post_call(Server.questions.reword(waking, Seen.of(0), "Salt", "Any salt?"))
@@ -147,6 +154,22 @@ test "nor, even after guessing, that one had been struck out" with scenarios {
 
     try_writes([ann, anonymous()], edith)
     give_guess(ann, edith, waking, "After 9")
+  })
+}
+
+test "nor that an asking got no answer, whether or not they've guessed" with scenarios {
+  set_time_limit(5m)
+  (kind, has_guessed) = (each(OutcomeKind.all), each(false, true))
+  two_worlds.run(play, worlds => {
+    (manager, edith, ann) = edith_and_ann()
+    if has_guessed { give_guess(ann, edith, first_drink, "Coffee") }
+    asking = Server.answers.record_outcome(edith, first_drink, Seen.of(0), as_drink(), kind)
+    _ = worlds.secretly(owner: manager, outsiders: [ann, anonymous()], () => {
+      record_no_answer(manager, edith, waking, kind)
+      manager.post_call(asking)
+    })
+
+    try_writes([ann, anonymous()], edith)
   })
 }
 

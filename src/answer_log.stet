@@ -1,4 +1,5 @@
-// Everything that one resident has said in answer to one question.
+// Every time that one resident has been asked one question, and what came of it.
+import ../share/outcomes { OutcomeKind }
 import ../share/replies { Reply }
 
 pub data Answer {
@@ -10,8 +11,19 @@ pub data Answer {
   asked_as: Text? = none,   // Read this through `Question.wording_for`.
 }
 
-// The oldest entry comes first.
-pub data AnswerLog { entries: List<Answer> = [] }
+// An asking that got no answer.
+pub data Outcome {
+  kind: OutcomeKind,
+  recorded_by: Text,
+  recorded_at: Moment,
+  struck_by: Text? = none,
+  asked_as: Text,
+  answers_before: Size,  // Its place among the answers, since two entries can have the same time.
+}
+
+// `entries` has only answers, so nothing that reads those can take an outcome for one. In each
+// list, the oldest comes first.
+pub data AnswerLog { entries: List<Answer> = [], outcomes: List<Outcome> = [] }
 
 // People change their minds, so staff are prompted to ask again after 90 days.
 const ask_again_after = 2_160h
@@ -72,6 +84,24 @@ pub fn AnswerLog.follows(self, earlier: AnswerLog, user_id: Str, now: Moment) ->
     is_allowed = match earlier.entries.get(i) {
       some(was) => entry == was or entry == Answer { ..was, struck_by: was.struck_by else user_id }
       none => entry.recorded_by == user_id and entry.recorded_at == now and entry.struck_by is none
+    }
+
+    if not is_allowed { return false }
+  }
+
+  true
+}
+
+// The same for outcomes. A new one has to come after every answer.
+pub fn AnswerLog.outcomes_follow(self, earlier: AnswerLog, user_id: Str, now: Moment) -> Bool {
+  if @outcomes.size < earlier.outcomes.size { return false }
+  for i, it in @outcomes {
+    is_allowed = match earlier.outcomes.get(i) {
+      some(was) => it == was or it == Outcome { ..was, struck_by: was.struck_by else user_id }
+      none => it.recorded_by == user_id
+        and it.recorded_at == now
+        and it.struck_by is none
+        and it.answers_before == @entries.size
     }
 
     if not is_allowed { return false }

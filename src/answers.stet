@@ -2,10 +2,11 @@
 import calls { Seen }
 import server/backend { Now, Staff, Tx }
 import server/private_rows { Private }
+import ../share/outcomes { OutcomeKind }
 import ../share/replies { Reply }
 import ./access
 import ./account
-import ./answer_log { Answer, AnswerLog }
+import ./answer_log { Answer, AnswerLog, Outcome }
 import ./on_record
 import ./questions
 import ./questions { ShownQuestion }
@@ -24,7 +25,7 @@ pub data ShownAnswer {
 // `asked_as` is the question's wording when the answer was recorded, unless that's today's.
 pub data HistoryEntry { answer: ShownAnswer, asked_as: Text? }
 
-// `revision` changes whenever an answer is recorded or struck out. The history is newest first.
+// `revision` changes whenever an entry is recorded or struck out. The history is newest first.
 pub data Prompt {
   question: ShownQuestion,
   current: ShownAnswer?,
@@ -52,7 +53,10 @@ fn history_entry(db: State, question: Question, answer: Answer, now: Moment) -> 
 }
 
 fn revision_of(log: AnswerLog) -> Int {
-  log.entries.size + log.entries.count(entry => entry.struck_by is not none)
+  log.entries.size
+    + log.entries.count(entry => entry.struck_by is not none)
+    + log.outcomes.size
+    + log.outcomes.count(outcome => outcome.struck_by is not none)
 }
 
 // This has no guesses in it, since seeing one could lead the resident or whoever is asking.
@@ -119,12 +123,7 @@ export mutation record(
 
   var log = log_to_change(db, staff, resident_id, question_id, seen_revision)
   questions.check_reply(db, question_id, reply)
-  wording = access.question(db, question_id).wording
-  seen_wording.check_unchanged(
-    wording,
-    "This question has just been reworded. Ask it as it now reads, and try again.",
-  )
-
+  wording = wording_to_record(db, question_id, seen_wording)
   log.entries.push(Answer {
     reply,
     shares_words,
@@ -163,6 +162,57 @@ export mutation strike_out(
     else fail calls.invalid("There's no answer to strike out.")
   log.entries[position].struck_by = tx.user_id
   db.answers.put((resident_id, question_id), Private(resident_id, log))
+}
+
+// Records an asking that got no answer.
+export mutation record_outcome(
+  staff: Staff,
+  edit db: State,
+  edit tx: Tx,
+  resident_id: Text,
+  question_id: QuestionId,
+  seen_revision: Seen<Int>,
+  seen_wording: Seen<Text>,
+  kind: OutcomeKind,
+) {
+  var log = log_to_change(db, staff, resident_id, question_id, seen_revision)
+  wording = wording_to_record(db, question_id, seen_wording)
+  log.outcomes.push(Outcome {
+    kind,
+    recorded_by: tx.user_id,
+    recorded_at: tx.now,
+    asked_as: wording,
+    answers_before: log.entries.size,
+  })
+
+  db.answers.put((resident_id, question_id), Private(resident_id, log))
+}
+
+// `position` is among this question's outcomes, from the oldest.
+export mutation strike_outcome(
+  staff: Staff,
+  edit db: State,
+  edit tx: Tx,
+  resident_id: Text,
+  question_id: QuestionId,
+  seen_revision: Seen<Int>,
+  position: Int,
+) {
+  var log = log_to_change(db, staff, resident_id, question_id, seen_revision)
+  stands = log.outcomes.get(position) is some(outcome) and outcome.struck_by is none
+  if not stands { fail calls.invalid("There's no such entry to strike out.") }
+  log.outcomes[position].struck_by = tx.user_id
+  db.answers.put((resident_id, question_id), Private(resident_id, log))
+}
+
+fn wording_to_record(db: State, question_id: QuestionId, seen_wording: Seen<Text>) -> Text {
+  wording = questions.still_asked(db, question_id).wording
+  seen_wording.check_unchanged(
+    wording,
+    "This question has just been reworded. Ask it as it now reads, and try again.",
+  )
+
+  wording
 }
 
 fn log_to_change(

@@ -35,6 +35,17 @@ pub fn strike_answer(staff: TestClient, resident_id: Str, question_id: Int) {
   staff.send(Server.answers.strike_out(resident_id, question_id, seen))
 }
 
+pub fn record_no_answer(staff: TestClient, resident_id: Str, question_id: Int, kind: OutcomeKind) {
+  Prompt { question, revision, .. } = prompt(staff, resident_id, question_id)
+  (seen, wording) = (Seen.of(revision), Seen.of(question.wording))
+  staff.send(Server.answers.record_outcome(resident_id, question_id, seen, wording, kind))
+}
+
+pub fn strike_no_answer(staff: TestClient, resident_id: Str, question_id: Int, position: Int) {
+  seen = Seen.of(prompt(staff, resident_id, question_id).revision)
+  staff.send(Server.answers.strike_outcome(resident_id, question_id, seen, position))
+}
+
 test "the latest answer stands, and striking it out brings back the one before" {
   play(() => {
     ((cara, _), (dev, _)) = (invited("cara", :carer), invited("dev", :carer))

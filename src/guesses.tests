@@ -29,7 +29,7 @@ pub fn give_guess(
   relative.send(Server.guesses.give(resident_id, question_id, seen, Reply { choice, words }))
 }
 
-fn take_back_guess(relative: TestClient, resident_id: Str, question_id: Int) {
+pub fn take_back_guess(relative: TestClient, resident_id: Str, question_id: Int) {
   seen = Seen.of(form_line(relative, resident_id, question_id).guess)
   relative.send(Server.guesses.take_back(resident_id, question_id, seen))
 }

@@ -31,11 +31,13 @@ claim never uses private_rows.read_as except [
   access.own_guess,
   access.revealed_answer,
   rules.added_answers_say_what_was_asked,
+  rules.added_outcomes_say_what_was_asked,
   rules.added_replies_fit,
   rules.final_guesses_are_unchanged,
   rules.guesses_count_what_they_missed,
   rules.history_fits,
   rules.history_only_grows,
+  rules.outcomes_only_grow,
 ]
 
 // The staff's readers need a `Staff`. A relative's are used only by calls that secrecy.stet covers.

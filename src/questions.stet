@@ -59,7 +59,7 @@ pub fn asked(db: State) -> List<ShownQuestion> {
   in_order(db).filter(it => not it.is_retired)
 }
 
-fn still_asked(db: State, id: QuestionId) -> Question {
+pub fn still_asked(db: State, id: QuestionId) -> Question {
   question = access.question(db, id)
   if question.is_retired {
     fail calls.invalid("The home has stopped asking that question.")

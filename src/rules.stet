@@ -72,6 +72,23 @@ pub fn history_only_grows(before: State, after: State, user_id: Str, now: Moment
   })
 }
 
+pub fn added_outcomes_say_what_was_asked(before: State, after: State) -> Bool {
+  after.answers.all_changes(before.answers, ((resident_id, id), old_row, new_row) => {
+    reader = private_rows.read_as(resident_id)
+    log = new_row?.read(reader) else return new_row is none
+    earlier = min(old_row?.read(reader)?.outcomes.size else 0, log.outcomes.size)
+    log.outcomes[earlier..].all(outcome => after.questions.get(id)?.wording == outcome.asked_as)
+  })
+}
+
+pub fn outcomes_only_grow(before: State, after: State, user_id: Str, now: Moment) -> Bool {
+  after.answers.all_changes(before.answers, ((resident_id, _), old_row, new_row) => {
+    reader = private_rows.read_as(resident_id)
+    log = new_row?.read(reader) else return false
+    log.outcomes_follow(old_row?.read(reader) else AnswerLog {}, user_id, now)
+  })
+}
+
 pub fn added_replies_fit(before: State, after: State) -> Bool {
   answers_fit = after.answers.all_changes(before.answers, ((resident_id, id), old_row, new_row) => {
     reader = private_rows.read_as(resident_id)

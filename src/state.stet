@@ -154,6 +154,15 @@ pub State is saved_state.Stored {
     kept_honest = tx.keeps_rule("an answer says who recorded it, and is never rewritten", is_honest)
     proved require kept_honest
 
+    says_asked = rules.added_outcomes_say_what_was_asked(before, after)
+    kept_asked = tx.keeps_rule("an outcome says what was asked", says_asked)
+    proved require kept_asked
+
+    only_grow = rules.outcomes_only_grow(before, after, tx.user_id, tx.now)
+    kept_outcomes =
+      tx.keeps_rule("an outcome says who recorded it, and is never rewritten", only_grow)
+    proved require kept_outcomes
+
     kept_fit = tx.keeps_rule("a reply fits its question", rules.added_replies_fit(before, after))
     proved require kept_fit
 

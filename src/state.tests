@@ -1,7 +1,7 @@
 // These tests break each rule in `State.rules` on purpose. The mutations never do, so nothing else
 // would notice if a rule were weakened or removed.
 
-import ./answer_log { Answer }
+import ./answer_log { Answer, Outcome }
 
 const relative = Role.relative.rank()
 const carer = Role.carer.rank()
@@ -48,8 +48,8 @@ fn put_guess(
   db.guesses.put(("edith", relative_id, question_id), Private(relative_id, guess))
 }
 
-fn put_answers(edit db: State, entries: List<Answer>) {
-  db.answers.put(("edith", 1), Private("edith", AnswerLog { entries }))
+fn put_answers(edit db: State, entries: List<Answer>, outcomes: List<Outcome> = []) {
+  db.answers.put(("edith", 1), Private("edith", AnswerLog { entries, outcomes }))
 }
 
 // Returns whether the rules let this person make this edit to the sample.
@@ -154,6 +154,48 @@ test "an answer says who recorded it, and is never rewritten" {
   )
   expect not is_allowed("dev", carer, db => put_answers(edit db, tampered))
   expect not is_allowed("mo", manager, db => db.answers.remove(("edith", 1)))
+}
+
+const declined = Outcome {
+  kind: :rather_not_say,
+  recorded_by: "cara",
+  recorded_at: Moment.epoch(),
+  asked_as: "Tea or coffee?",
+  answers_before: 1,
+}
+
+test "only staff record an outcome, for a resident who lives here, and it says what was asked" {
+  (role, has_left) = (each(relative, carer), each(false, true))
+  var before = sample_state()
+  before.residents.put("edith", Resident { profile: Profile { name: "Edith" }, has_left })
+  outcome = each(declined, Outcome { ..declined, asked_as: "Well?" })
+  expect allows(before, "cara", role, db => put_answers(edit db, [tea], [outcome]))
+    == (role == carer and not has_left and outcome == declined)
+}
+
+test "an outcome says who recorded it, and is never rewritten" {
+  var before = sample_state()
+  struck = Outcome { ..declined, struck_by: "cara" }
+  put_answers(edit before, [tea], [struck, declined])
+  by_dev = Outcome { ..declined, recorded_by: "dev" }
+  struck_by_dev = Outcome { ..declined, struck_by: "dev" }
+  expect allows(before, "dev", carer, db => put_answers(edit db, [tea], [struck, declined, by_dev]))
+  expect allows(before, "dev", carer, db => put_answers(edit db, [tea], [struck, struck_by_dev]))
+
+  tampered: List<Outcome> = each(
+    [struck],
+    [struck, by_dev],
+    [struck, struck],
+    [declined, declined],
+    [struck_by_dev, declined],
+    [struck, Outcome { ..declined, kind: :could_not_answer }],
+    [struck, declined, declined],
+    [struck, declined, Outcome { ..by_dev, recorded_at: Moment.epoch() + 1h }],
+    [struck, declined, Outcome { ..by_dev, struck_by: "dev" }],
+    [struck, declined, Outcome { ..by_dev, answers_before: 0 }],
+    [struck, declined, Outcome { ..by_dev, answers_before: 2 }],
+  )
+  expect not allows(before, "dev", carer, db => put_answers(edit db, [tea], tampered))
 }
 
 test "staff never become relatives" {
