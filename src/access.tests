@@ -75,13 +75,14 @@ fn set_up_family(name: Str) -> Customer {
   record_answer(manager, resident, first_drink, "Coffee")
   strike_answer(manager, resident, first_drink)
   record_answer(manager, resident, first_drink, "Tea", "Said by {name}", shares_words: true)
-  for kind in OutcomeKind.all { record_no_answer(manager, resident, waking, kind) }
-  strike_no_answer(manager, resident, waking, 0)
   give_guess(relative, resident, first_drink, "Tea", "Guessed by {name}")
   give_guess(relative, resident, waking, "After 9")
   relative.send(Server.guesses.take_back(resident, waking, Seen.of(some(Reply {
     choice: "After 9",
   }))))
+
+  for kind in OutcomeKind.all { record_no_answer(manager, resident, waking, kind) }
+  strike_no_answer(manager, resident, waking, 0)
 
   removal = Server.family.remove(resident, id_of(manager, "cousin-{name}"))
   Customer {

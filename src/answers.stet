@@ -22,8 +22,18 @@ pub data ShownAnswer {
   is_due: Bool,
 }
 
-// `asked_as` is the question's wording when the answer was recorded, unless that's today's.
-pub data HistoryEntry { answer: ShownAnswer, asked_as: Text? }
+pub data ShownOutcome {
+  kind: OutcomeKind,
+  recorded_by: Text,
+  recorded_at: Moment,
+  struck_by: Text?,
+}
+
+// `position` is for `strike_outcome`.
+pub type Asking = answer(ShownAnswer) | outcome(ShownOutcome, position: Int)
+
+// `asked_as` is the question's wording when the entry was recorded, unless that's today's.
+pub data HistoryEntry { asking: Asking, asked_as: Text? }
 
 // `revision` changes whenever an entry is recorded or struck out. The history is newest first.
 pub data Prompt {
@@ -44,12 +54,31 @@ pub fn shown(db: State, answer: Answer, now: Moment) -> ShownAnswer {
   }
 }
 
-fn history_entry(db: State, question: Question, answer: Answer, now: Moment) -> HistoryEntry {
-  wording = question.wording_for(answer)
-  HistoryEntry {
-    answer: shown(db, answer, now),
-    asked_as: if wording == question.wording { none } else { wording },
+pub fn shown_outcome(db: State, outcome: Outcome) -> ShownOutcome {
+  ShownOutcome {
+    kind: outcome.kind,
+    recorded_by: account.name_of(db, outcome.recorded_by),
+    recorded_at: outcome.recorded_at,
+    struck_by: outcome.struck_by.map(id => account.name_of(db, id)),
   }
+}
+
+fn history_entry(question: Question, asking: Asking, wording: Text) -> HistoryEntry {
+  HistoryEntry { asking, asked_as: if wording == question.wording { none } else { wording } }
+}
+
+// Answers and outcomes together, in the order that they were recorded.
+fn history_of(db: State, question: Question, log: AnswerLog, now: Moment) -> List<HistoryEntry> {
+  var history = log.entries.map(answer => {
+    history_entry(question, :answer(shown(db, answer, now)), question.wording_for(answer))
+  })
+
+  for i, outcome in log.outcomes {
+    entry = history_entry(question, :outcome(shown_outcome(db, outcome), i), outcome.asked_as)
+    history.insert(outcome.answers_before + i, entry)
+  }
+
+  history
 }
 
 fn revision_of(log: AnswerLog) -> Int {
@@ -65,9 +94,11 @@ export query interview(staff: Staff, db: State, now: Now, resident_id: Text) -> 
   claim if succeeds {
     every prompt in result {
       saved = on_record.history(db, resident_id, prompt.question.id).entries
-      prompt.history.size == saved.size and every i, it in prompt.history {
+      answers = prompt.history.filter(it => it.asking is :answer(_))
+      answers.size == saved.size and every i, it in answers {
         entry = saved[saved.size - 1 - i]
-        it.answer.reply == entry.reply
+        it.asking is :answer(answer)
+          and answer.reply == entry.reply
           and on_record.asked_as(db, prompt.question.id, entry)
             == (it.asked_as else prompt.question.wording)
           and it.asked_as != prompt.question.wording
@@ -78,11 +109,10 @@ export query interview(staff: Staff, db: State, now: Now, resident_id: Text) -> 
   _ = access.resident(db, staff, resident_id)
   questions.asked(db).map(question => {
     log = access.answer_log(db, staff, resident_id, question.id)
-    saved = access.question(db, question.id)
     Prompt {
       question,
       current: log.current().map(answer => shown(db, answer, now)),
-      history: log.entries.reversed().map(answer => history_entry(db, saved, answer, now)),
+      history: history_of(db, access.question(db, question.id), log, now).reversed(),
       revision: revision_of(log),
     }
   })

@@ -46,6 +46,14 @@ pub fn strike_no_answer(staff: TestClient, resident_id: Str, question_id: Int, p
   staff.send(Server.answers.strike_outcome(resident_id, question_id, seen, position))
 }
 
+fn past_answers(asked: Prompt) -> List<ShownAnswer> {
+  asked.history.map(it => if it.asking is :answer(answer) {
+    answer
+  } else {
+    panic("it's an outcome")
+  })
+}
+
 test "the latest answer stands, and striking it out brings back the one before" {
   play(() => {
     ((cara, _), (dev, _)) = (invited("cara", :carer), invited("dev", :carer))
@@ -57,9 +65,7 @@ test "the latest answer stands, and striking it out brings back the one before" 
     strike_answer(cara, edith, first_drink)
     drink = prompt(cara, edith, first_drink)
     expect drink.current?.reply.choice == "Tea"
-    expect drink.history
-        .map(it => it.answer)
-        .map(it => (it.reply.label(), it.recorded_by, it.struck_by else ""))
+    expect past_answers(drink).map(it => (it.reply.label(), it.recorded_by, it.struck_by else ""))
       == [("Coffee", "dev", "cara"), ("Tea", "cara", "")]
 
     strike_answer(cara, edith, first_drink)
@@ -242,7 +248,7 @@ test "staff see that words are no longer shared, and confirming them doesn't sha
     tab.reload()
     expect tab.is_visible("Told to Manager on Mar 1, 2027 · Words no longer shared")
     tab.click("Asked again, still the same")
-    expect prompt(manager, edith, waking).history.map(it => it.answer.shares_words)
+    expect past_answers(prompt(manager, edith, waking)).map(it => it.shares_words)
       == [false, false, true]
   })
 }

@@ -1,7 +1,8 @@
 // Recording an asking that got no answer, and striking one out.
 import calls { Seen }
 import tasks
-import server/scenarios { anonymous }
+import test_tabs { BrowserTab, css, role }
+import server/scenarios { anonymous, kill, start, wait }
 import ../share/outcomes { OutcomeKind }
 import ../share/replies { Reply }
 import ./answers {
@@ -10,7 +11,7 @@ import ./answers {
 import ./guesses { edith_and_ann, form_line, give_guess, take_back_guess }
 import ./main { play }
 import ./people { invited }
-import ./questions { bedtime, first_drink, reword_question, washing }
+import ./questions { bedtime, first_drink, reword_question, waking, washing }
 import ./standings
 import ./residents
 
@@ -122,5 +123,155 @@ test "outcomes leave a relative's form as it was, and their guesses open" {
       == "0 of 1 matched"
     expect give_guess(ann, edith, washing, "A bath") fails e
       and e.message == "Edith has answered this question, so your guess can't be changed now."
+  })
+}
+
+// ## Through the page
+
+const words_field = "In Edith's own words"
+
+fn history(tab: BrowserTab) -> List<Text> { tab.texts(css(".history :is(b, small, button)")) }
+
+test "an outcome is saved once, moves on, and goes in the history with what was asked"
+    with test_tabs {
+  play(() => {
+    (manager, edith, _) = edith_and_ann()
+    record_answer(manager, edith, first_drink, "Tea")
+    (label, source) = each(
+      ("Couldn't answer", "Asked by cara on Mar 1, 2027"),
+      ("Would rather not say", "Told to cara on Mar 1, 2027"),
+    )
+    tab = invited("cara", :carer).0.open_tab("/residents/{edith}/ask")
+    tab.set_network(each(:ok, :lost_reply(1), :repeat(5s)))
+    tab.click(label)
+    wait(45s)
+    expect tab.texts(css("legend")) == ["What do you like for breakfast?"]
+    tab.set_network(:ok)
+    tab.visit("/residents/{edith}/ask?question={waking}")
+    expect history(tab) == [label, source, "Strike out"] and tab.is_visible("1 of 18 answered")
+
+    reword_question(manager, waking, "Waking", "When do you get up?")
+    reworded: [Text] = [label, "Asked as: When do you like to wake up?", source, "Strike out"]
+    tab.reload()
+    expect history(tab) == reworded
+    kill()
+    start([])
+    tab.reload()
+    expect history(tab) == reworded
+  })
+}
+
+test "an outcome asks before it discards a choice or words" with test_tabs {
+  play(() => {
+    (manager, edith, _) = edith_and_ann()
+    tab = manager.open_tab("/residents/{edith}/ask?question={first_drink}")
+    (picks, words) = each((true, "Two sugars"), (true, ""), (false, "Two sugars"))
+    if picks { tab.click("Tea") }
+    tab.type(words_field, words)
+    label = each(OutcomeKind.all).label
+    tab.click(label)
+    tab.click("Go back to it")
+    expect tab.is_checked("Tea") == picks and tab.value(words_field) == words
+    expect prompt(manager, edith, first_drink).history.is_empty()
+
+    tab.click(label)
+    tab.click("Discard it")
+    expect tab.texts(css("legend")) == ["What do you like for breakfast?"]
+    tab.back()
+    expect tab.texts(css(".history b")) == [label] and not tab.screen().contains("sugars")
+    expect not tab.is_checked("Tea") and tab.value(words_field) == ""
+  })
+}
+
+test "a colleague's outcome stops a late answer or outcome, and the typing stays" with test_tabs {
+  play(() => {
+    (manager, edith, _) = edith_and_ann()
+    tab = invited("cara", :carer).0.open_tab("/residents/{edith}/ask")
+    tab.click("After 9")
+    tab.type(words_field, "Let me lie in.")
+    presses = each<List<Text>>(["Save and go on"], ["Would rather not say", "Discard it"])
+
+    // Theirs either reaches the screen before the press, or the server before the save.
+    is_late = each(false, true)
+    if is_late {
+      tab.set_network(:late_request(2s))
+      for label in presses { tab.click(label) }
+    }
+
+    record_no_answer(manager, edith, waking, :could_not_answer)
+    wait(15s)
+    if not is_late {
+      for label in presses { tab.click(label) }
+    }
+
+    expect tab.has_text(
+      role(:alert),
+      if is_late { "Someone else has just changed" } else { "has changed" },
+    )
+    expect prompt(manager, edith, waking).history.size == 1
+    expect tab.is_checked("After 9") and tab.value(words_field) == "Let me lie in."
+  })
+}
+
+test "each outcome can be struck out, and so can the current answer, whatever came after"
+    with test_tabs {
+  play(() => {
+    (manager, edith, _) = edith_and_ann()
+    record_answer(manager, edith, waking, "Before 7")
+    record_no_answer(manager, edith, waking, :could_not_answer)
+    record_answer(manager, edith, waking, "After 9")
+    record_no_answer(manager, edith, waking, :rather_not_say)
+    tab = invited("cara", :carer).0.open_tab("/residents/{edith}/ask?question={waking}")
+    expect tab.texts(css(".history :is(b, button)")) == [
+      "Would rather not say",
+      "Strike out",
+      "After 9",
+      "Strike out",
+      "Couldn't answer",
+      "Strike out",
+      "Before 7",
+    ]
+
+    steps: [(Text, List<Text>)] = [
+      ("Strike out “Couldn't answer”", ["Couldn't answer"]),
+      ("Strike out", ["After 9", "Couldn't answer"]),
+      ("Strike out “Would rather not say”", ["Would rather not say", "After 9", "Couldn't answer"]),
+    ]
+    for (button, struck) in steps {
+      tab.click(button)
+      tab.click("Strike it out")
+      expect tab.texts(css(".struck b")) == struck
+    }
+
+    expect tab.is_visible("Asked by Manager on Mar 1, 2027 · Struck out by cara")
+    expect tab.count(css(".history button")) == 1
+    expect prompt(manager, edith, waking).current?.reply.choice == "Before 7"
+  })
+}
+
+test "a colleague's entry stops a strike-out that's being confirmed" with test_tabs {
+  play(() => {
+    (manager, edith, _) = edith_and_ann()
+    record_answer(manager, edith, waking, "Before 7")
+    record_no_answer(manager, edith, waking, :could_not_answer)
+    tab = invited("cara", :carer).0.open_tab("/residents/{edith}/ask?question={waking}")
+    (button, is_answer) = (each("Strike out", "Strike out “Couldn't answer”"), each(false, true))
+    tab.click(button)
+    if is_answer {
+      record_answer(manager, edith, waking, "After 9")
+    } else {
+      record_no_answer(manager, edith, waking, :rather_not_say)
+    }
+
+    // An answer that has been replaced can't be struck out, so its question goes by itself.
+    wait(3s)
+    if button == "Strike out" and is_answer {
+      expect tab.is_visible("This page changed before you could answer “Strike out this answer?”")
+    } else {
+      tab.click("Strike it out")
+      expect tab.screen().contains("has changed")
+    }
+
+    expect prompt(manager, edith, waking).revision == 3
   })
 }

@@ -1,34 +1,86 @@
-// What a resident has said before in answer to one question.
+// Each time that a resident has been asked one question, and what came of it.
 import calls
 import locale
 import widgets/dialog
-import ../../src/answers { Prompt, ShownAnswer }
+import ../../src/answers { Asking, Prompt, ShownAnswer, ShownOutcome }
 import ../../src/residents { ShownResident }
 import ./reply_parts { OwnWords }
 
 pub view AnswerHistory(resident: ShownResident, prompt: Prompt) {
   if not prompt.history.is_empty() {
     <h2>"What {resident.short_name} has said"</h2>
-    <ul class="list history">
-      current_position = prompt.history.find_where(it => it.answer.struck_by is none)
-      for i, entry in prompt.history key i {
-        // The history has each entry as it was recorded, and `current` says what's shared today.
-        current = if i == current_position { prompt.current } else { none }
-        <li class.struck={entry.answer.struck_by is not none}>
+    <Entries resident={resident} prompt={prompt}/>
+  } else if resident.has_left {
+    <p class="empty">"{resident.short_name} didn't answer this question."</p>
+  }
+}
+
+view Entries(resident: ShownResident, prompt: Prompt) {
+  live id = prompt.question.id
+
+  // The rows share these, since a change to any of them is a new revision.
+  live decision = calls.deciding_on(prompt.revision)
+  live wording = calls.deciding_on(prompt.question.wording)
+
+  fn record_again(answer: ShownAnswer) {
+    await Server.answers.record(
+      resident.id, @id, @decision.seen, @wording.seen, answer.reply, answer.shares_words,
+    )
+  }
+
+  action strike_out(asking: Asking) {
+    skip if running
+
+    what = if asking is :outcome(outcome, _) { "“{outcome.kind.label}”" } else { "this answer" }
+    detail = "This is for a mistake. If {resident.short_name} has had a change of heart, record the new answer instead."
+    if await dialog.confirm("Strike out {what}?", detail, "Strike it out", is_destructive: true) {
+      match asking {
+        :answer(_) => await Server.answers.strike_out(resident.id, @id, @decision.seen)
+        :outcome(_, position) =>
+          await Server.answers.strike_outcome(resident.id, @id, @decision.seen, position)
+      }
+    }
+  }
+
+  <ul class="list history">
+    current_position =
+      prompt.history.find_where(it => it.asking is :answer(said) and said.struck_by is none)
+
+    // New entries go on top, so a row is known by its place from the bottom.
+    for i, entry in prompt.history key prompt.history.size - i {
+      match entry.asking {
+        :answer(answer) => <li class.struck={answer.struck_by is not none}>
+          // The history has each entry as it was recorded, and `current` says what's shared today.
+          current = if i == current_position { prompt.current } else { none }
           <PastAnswer
-            answer={entry.answer}
+            answer={answer}
             asked_as={entry.asked_as}
             is_shared_now={current?.shares_words == true}
           />
           if current is some(standing) and not resident.has_left {
-            <CurrentButtons resident={resident} prompt={prompt} answer={standing}/>
+            if standing.is_due {
+              <button class="small" on.click={await record_again(standing)}>
+                "Asked again, still the same"
+              </button>
+            }
+            <button class="ghost small" on.click={strike_out(entry.asking)}>"Strike out"</button>
+          }
+        </li>
+        :outcome(outcome, _) => <li class.struck={outcome.struck_by is not none}>
+          <PastOutcome outcome={outcome} asked_as={entry.asked_as}/>
+          if outcome.struck_by is none and not resident.has_left {
+            <button
+              class="ghost small"
+              aria-label="Strike out “{outcome.kind.label}”"
+              on.click={strike_out(entry.asking)}
+            >
+              "Strike out"
+            </button>
           }
         </li>
       }
-    </ul>
-  } else if resident.has_left {
-    <p class="empty">"{resident.short_name} didn't answer this question."</p>
-  }
+    }
+  </ul>
 }
 
 view PastAnswer(answer: ShownAnswer, asked_as: Text?, is_shared_now: Bool) {
@@ -46,37 +98,14 @@ view PastAnswer(answer: ShownAnswer, asked_as: Text?, is_shared_now: Bool) {
   </div>
 }
 
-view CurrentButtons(resident: ShownResident, prompt: Prompt, answer: ShownAnswer) {
-  live id = prompt.question.id
-  live decision = calls.deciding_on(prompt.revision)
-  live wording = calls.deciding_on(prompt.question.wording)
-
-  if answer.is_due {
-    <button
-      class="small"
-      on.click={
-        await Server.answers.record(
-          resident.id, @id, @decision.seen, @wording.seen, answer.reply, answer.shares_words,
-        )
-      }
-    >
-      "Asked again, still the same"
-    </button>
-  }
-  <button
-    class="ghost small"
-    on.click={
-      detail = "This is for a mistake. If {resident.short_name} has had a change of heart, record the new answer instead."
-      if await dialog.confirm(
-        "Strike out this answer?",
-        detail,
-        "Strike it out",
-        is_destructive: true,
-      ) {
-        await Server.answers.strike_out(resident.id, @id, @decision.seen)
-      }
-    }
-  >
-    "Strike out"
-  </button>
+view PastOutcome(outcome: ShownOutcome, asked_as: Text?) {
+  <div>
+    <b class="outcome">{outcome.kind.label}</b>
+    if asked_as is some(wording) { <small class="asked-as">"Asked as: {wording}"</small> }
+    <small>
+      verb = if outcome.kind is :rather_not_say { "Told to" } else { "Asked by" }
+      "{verb} {outcome.recorded_by} on {locale.moment_date(outcome.recorded_at)}"
+      if outcome.struck_by is some(name) { " · Struck out by {name}" }
+    </small>
+  </div>
 }

@@ -1,8 +1,11 @@
 // Asks a resident one question at a time, in type that's large enough to share a tablet.
 import calls
+import form_state
 import icons { Icon }
 import router
+import widgets/dialog
 import widgets/toasts
+import ../../share/outcomes { OutcomeKind }
 import ../../src/answers { Prompt }
 import ../../src/residents { ShownResident }
 import ./answer_history { AnswerHistory }
@@ -54,6 +57,18 @@ view InterviewScreen(id: Text, question: Int? = none) at "/residents/{id}/ask" i
   </div>
 }
 
+// An outcome takes no choice or words.
+fn may_discard_for(kind: OutcomeKind) -> Bool {
+  not form_state.is_dirty(unsaved.form_id)
+    or await dialog.confirm(
+      "Record “{kind.label}” instead?",
+      "What you've picked or typed won't be saved.",
+      accept: "Discard it",
+      decline: "Go back to it",
+      is_destructive: true,
+    )
+}
+
 view AnswerForm(resident: ShownResident, prompt: Prompt, takes_focus: Bool, on.next: Int) {
   live question = prompt.question
   live decision = calls.deciding_on(prompt.revision)
@@ -90,6 +105,26 @@ view AnswerForm(resident: ShownResident, prompt: Prompt, takes_focus: Bool, on.n
       <button type="button" on.click={on.next(@question.id)}>"Skip for now"</button>
       <button class="primary">"Save and go on"</button>
     </footer>
+    <div class="row no-answer" role="group" aria-label="If there's no answer">
+      <span class="muted">"No answer?"</span>
+      for kind in OutcomeKind.all key kind {
+        <button
+          type="button"
+          on.click={
+            if await may_discard_for(kind) {
+              await Server.answers.record_outcome(
+                resident.id, @question.id, @decision.seen, @wording.seen, kind,
+              )
+              form.reset()
+              toasts.show("“{kind.label}” is recorded for {@question.heading}.")
+              await on.next(@question.id)
+            }
+          }
+        >
+          {kind.label}
+        </button>
+      }
+    </div>
   </form>
 }
 
