@@ -78,6 +78,7 @@ header.resident .avatar { width: 3.5rem; height: 3.5rem; font-size: 1.25rem }
 @media screen and (max-width: 40rem) { .summary { flex-direction: column; align-items: stretch; gap: 0.75rem } }
 
 .is-own { --swatch: var(--primary) }
+.is-declined { --swatch: var(--muted-foreground) }
 .is-guess { --swatch: var(--guess) }
 .tally { display: flex; gap: 2px; print-color-adjust: exact }
 .tally span { flex: 1; height: 0.6rem; border-radius: 2px; background: var(--swatch, var(--border)) }
@@ -95,9 +96,10 @@ header.resident .avatar { width: 3.5rem; height: 3.5rem; font-size: 1.25rem }
   .line dt + dd { grid-area: 2 / 1 / auto / -1 }
 }
 
-.own, .guess { display: grid; gap: 0.15rem; align-content: start }
+.own, .declined, .guess { display: grid; gap: 0.15rem; align-content: start }
 :is(.own, .guess, .reveal, .figure) > p { margin: 0 }
 .own b { font-family: var(--font-heading); font-size: 1.3rem }
+.outcome-note { margin: 0.25rem 0 0; font-size: 0.9rem; font-style: italic }
 .opinions { display: flex; flex-wrap: wrap; gap: 0.5rem }
 .guess { flex: 0 1 24rem; padding: 0.5rem 0.75rem; border: 1.5px dashed var(--guess); border-radius: 0.6rem; background: color-mix(in oklab, var(--guess) 8%, var(--card)) }
 .guess .source { color: var(--muted-foreground) }
@@ -107,7 +109,8 @@ header.resident .avatar { width: 3.5rem; height: 3.5rem; font-size: 1.25rem }
 .round { align-items: start }
 .round > section { margin: 0; --gap: 0.25rem; break-inside: avoid }
 .round li > div { display: grid; gap: 0.35rem; flex: 1; overflow-wrap: anywhere }
-.round :is(.words, .disagree) { margin: 0 }
+.round :is(.words, .disagree, .outcome-note) { margin: 0 }
+.round .told { white-space: normal }
 .round .guess { flex-grow: 1 }
 
 .private { display: flex; flex-wrap: wrap; align-items: baseline; gap: 0.15rem 0.6rem }

@@ -67,6 +67,24 @@ pub fn AnswerLog.has_stood_since(self, answers_missed: Size) -> Bool {
 
 pub fn AnswerLog.has_answer(self) -> Bool { @entries.any(entry => entry.struck_by is none) }
 
+// The latest "Would rather not say" that stands.
+pub fn AnswerLog.declined(self) -> Outcome? {
+  @outcomes.last_where(it => it.kind is :rather_not_say and it.struck_by is none)
+}
+
+// The latest entry that stands, if that's an outcome.
+pub fn AnswerLog.last_outcome(self) -> Outcome? {
+  @outcomes[try @outcome_ending(@entries.size, @outcomes.size)]
+}
+
+// The position of the latest entry that stands among the first so many of each kind, if that's an
+// outcome.
+fn AnswerLog.outcome_ending(self, answer_count: Size, outcome_count: Size) -> Size? {
+  position = try @outcomes[..outcome_count].find_last_where(it => it.struck_by is none)
+  answer = @entries[..answer_count].find_last_where(it => it.struck_by is none)
+  if answer is some(i) and i >= @outcomes[position].answers_before { none } else { position }
+}
+
 // Whether `user_id` has only added answers in their own name to `earlier`, or struck some out.
 pub fn AnswerLog.follows(self, earlier: AnswerLog, user_id: Str, now: Moment) -> Bool {
   claim result

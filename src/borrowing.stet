@@ -1,7 +1,8 @@
-// Decides what goes on one line of a sheet: the resident's own answer, or else a borrowed guess.
+// Decides what goes on one line of a sheet: the resident's own answer, or that they'd rather not
+// say, or else a borrowed guess.
 import ../share/replies { Reply }
 import ../share/scores { Score }
-import ./answers { ShownAnswer }
+import ./answers { ShownAnswer, ShownOutcome }
 
 // `score` is how that relative has done on all of this resident's questions.
 pub data RelativeGuess {
@@ -13,14 +14,21 @@ pub data RelativeGuess {
 }
 
 // There are several guesses when the closest relatives are equally accurate.
-pub type Entry = own(ShownAnswer) | guessed(List<RelativeGuess>) | unknown
+pub type Entry = own(ShownAnswer) | declined(ShownOutcome) | guessed(List<RelativeGuess>) | unknown
 
-pub fn decide(answer: ShownAnswer?, guesses: [RelativeGuess]) -> Entry {
+pub fn decide(answer: ShownAnswer?, declined: ShownOutcome?, guesses: [RelativeGuess]) -> Entry {
   // A resident's own answer always wins, and nothing else is ever passed off as one.
   claim if answer is some(own) { result == :own(own) } else { result is not :own(_) }
 
+  // Otherwise, the line says that they would rather not say just if they've said so.
+  claim if answer is none and declined is some(told) {
+    result == :declined(told)
+  } else {
+    result is not :declined(_)
+  }
+
   // A line is blank only if nobody has said anything.
-  claim (result is :unknown) == (answer is none and guesses.is_empty())
+  claim (result is :unknown) == (answer is none and declined is none and guesses.is_empty())
 
   // A guess is shown exactly when no more accurate relative has made one.
   claim if result is :guessed(shown) {
@@ -39,6 +47,7 @@ pub fn decide(answer: ShownAnswer?, guesses: [RelativeGuess]) -> Entry {
   }
 
   if answer is some(own) { return :own(own) }
+  if declined is some(told) { return :declined(told) }
   best = best_score(guesses.map(guess => guess.score)) else return :unknown
   :guessed(guesses.filter(guess => not best.is_closer_than(guess.score)))
 }

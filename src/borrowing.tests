@@ -9,10 +9,10 @@ fn guess_by(name: Str, matched: Size, missed: Size) -> RelativeGuess {
 }
 
 fn borrowed_from(guesses: [RelativeGuess]) -> List<Text> {
-  if decide(none, guesses) is :guessed(shown) { shown.map(guess => guess.name) } else { [] }
+  if decide(none, none, guesses) is :guessed(shown) { shown.map(guess => guess.name) } else { [] }
 }
 
-expect decide(none, []) == :unknown
+expect decide(none, none, []) == :unknown
 expect borrowed_from([guess_by("Ann", 5, 5), guess_by("Bo", 3, 1)]) == ["Bo"]
 
 expect borrowed_from([guess_by("Ann", 2, 2), guess_by("Bo", 1, 2), guess_by("Cy", 3, 3)])
@@ -31,5 +31,5 @@ test "an old answer outranks a relative who has never missed" {
     is_due: true,
   }
 
-  expect decide(answer, [guess_by("Ann", 17, 0)]) == :own(answer)
+  expect decide(answer, none, [guess_by("Ann", 17, 0)]) == :own(answer)
 }

@@ -6,7 +6,7 @@ import ../share/scores { Pair, Score }
 import ./access
 import ./account
 import ./answers
-import ./answers { ShownAnswer }
+import ./answers { ShownAnswer, ShownOutcome }
 import ./borrowing
 import ./borrowing { Entry, RelativeGuess }
 import ./on_record
@@ -21,7 +21,10 @@ pub data Guesser {
   score: Score,
 }
 
-pub data Household { answers: Map<QuestionId, ShownAnswer>, relatives: List<Guesser> }
+// What stands of a resident's entries for one question.
+pub data Status { answer: ShownAnswer?, declined: ShownOutcome?, last_outcome: ShownOutcome? }
+
+pub data Household { own: Map<QuestionId, Status>, relatives: List<Guesser> }
 
 // Only the questions in `asked` are read, so a retired one counts for nothing.
 pub fn load(
@@ -36,10 +39,11 @@ pub fn load(
     on_record.is_entry(db, resident_id, asked, it.id, result.entry(it.id))
   }
 
-  own = current_answers(db, staff, resident_id, asked, now)
+  own = statuses(db, staff, resident_id, asked, now)
   relatives = access.family(db, staff, resident_id).map((id, kinship) => {
     guesses = guesses_by(db, staff, resident_id, id, asked)
-    pairs = asked.map(it => Pair { answer: own.get(it.id)?.reply, guess: guesses.get(it.id) })
+    pairs =
+      asked.map(it => Pair { answer: own.get(it.id)?.answer?.reply, guess: guesses.get(it.id) })
     prove scores.score(pairs) == on_record.score(db, resident_id, id, asked)
     Guesser {
       id,
@@ -50,7 +54,7 @@ pub fn load(
     }
   })
 
-  said = Household { answers: own, relatives }
+  said = Household { own, relatives }
   prove said.is_on_record(db, resident_id, asked)
   prove every it in asked {
     on_record.is_entry(db, resident_id, asked, it.id, said.entry(it.id))
@@ -61,21 +65,26 @@ pub fn load(
   said
 }
 
-fn current_answers(
+fn statuses(
   db: State,
   staff: Staff,
   resident_id: Str,
   asked: [ShownQuestion],
   now: Moment,
-) -> Map<QuestionId, ShownAnswer> {
+) -> Map<QuestionId, Status> {
   claim every it in asked {
-    on_record.is_answer(db, resident_id, it.id, result.get(it.id))
+    on_record.is_answer(db, resident_id, it.id, result.get(it.id)?.answer)
+      and on_record.is_declined(db, resident_id, it.id, result.get(it.id)?.declined)
   }
 
-  var found = Map<QuestionId, ShownAnswer>()
+  var found = Map<QuestionId, Status>()
   for question in asked {
-    answer = access.answer_log(db, staff, resident_id, question.id).current() else continue
-    found[question.id] = answers.shown(db, answer, now)
+    log = access.answer_log(db, staff, resident_id, question.id)
+    found[question.id] = Status {
+      answer: log.current().map(it => answers.shown(db, it, now)),
+      declined: log.declined().map(it => answers.shown_outcome(db, it)),
+      last_outcome: log.last_outcome().map(it => answers.shown_outcome(db, it)),
+    }
   }
 
   found
@@ -102,9 +111,17 @@ fn guesses_by(
 }
 
 pub fn Household.entry(self, question_id: QuestionId) -> Entry {
-  claim if @answers.get(question_id) is some(answer) { result == :own(answer) }
+  claim if @own.get(question_id)?.answer is some(answer) { result == :own(answer) }
 
-  borrowing.decide(@answers.get(question_id), @guesses_at(question_id))
+  status = @own.get(question_id)
+  borrowing.decide(status?.answer, status?.declined, @guesses_at(question_id))
+}
+
+// The latest entry that stands, if that's an outcome which the line doesn't already give.
+pub fn Household.note(self, question_id: QuestionId) -> ShownOutcome? {
+  status = try @own.get(question_id)
+  latest = try status.last_outcome
+  if status.answer is none and latest.kind is :rather_not_say { none } else { latest }
 }
 
 fn Household.guesses_at(self, question_id: QuestionId) -> List<RelativeGuess> {
@@ -142,7 +159,8 @@ pub spec fn Household.is_on_record(
   asked: [ShownQuestion],
 ) -> Bool {
   (every it in asked {
-    on_record.is_answer(db, resident_id, it.id, @answers.get(it.id))
+    on_record.is_answer(db, resident_id, it.id, @own.get(it.id)?.answer)
+      and on_record.is_declined(db, resident_id, it.id, @own.get(it.id)?.declined)
   })
     and (every it in @relatives { it.is_on_record(db, resident_id, asked) })
     and every id: Text {

@@ -207,7 +207,7 @@ fn quotes(entry: Entry) -> List<Quote> {
     :guessed(guesses) => guesses
       .map(it => Quote { name: it.name, reply: it.reply, score: fraction(it.score) })
       .sorted_by(it => it.name[..])
-    :unknown => []
+    :declined(_) | :unknown => []
   }
 }
 

@@ -4,10 +4,10 @@ import server/backend { User }
 import server/private_rows
 import ../share/replies { Reply }
 import ../share/scores { Score }
-import ./answer_log { Answer, AnswerLog }
+import ./answer_log { Answer, AnswerLog, Outcome }
 import ./borrowing { Entry, RelativeGuess }
 import ./questions { ShownQuestion }
-import ./answers { ShownAnswer }
+import ./answers { ShownAnswer, ShownOutcome }
 import ./roles { Role }
 import ./state { QuestionId, State }
 
@@ -152,6 +152,29 @@ pub spec fn is_answer(
     and it.recorded_by == (db.names.row(saved.recorded_by) else "")
 }
 
+pub spec fn is_outcome(db: State, saved: Outcome, shown: ShownOutcome) -> Bool {
+  shown.kind == saved.kind
+    and shown.recorded_at == saved.recorded_at
+    and shown.recorded_by == (db.names.row(saved.recorded_by) else "")
+}
+
+spec fn declines(outcome: Outcome) -> Bool { outcome.kind is :rather_not_say and outcome.struck_by is none }
+
+// Whether any "Would rather not say" stands.
+pub spec fn would_rather_not_say(db: State, resident_id: Str, question_id: QuestionId) -> Bool {
+  any it in history(db, resident_id, question_id).outcomes { declines(it) }
+}
+
+// Whether `shown` is the latest of those, or none if there aren't any.
+pub spec fn is_declined(db: State, resident_id: Str, question_id: QuestionId, shown: ShownOutcome?) -> Bool {
+  told = shown else return not would_rather_not_say(db, resident_id, question_id)
+  saved = history(db, resident_id, question_id).outcomes
+  any i in 0..saved.size {
+    declines(saved[i]) and is_outcome(db, saved[i], told)
+      and every later in i + 1..saved.size { not declines(saved[later]) }
+  }
+}
+
 // Whether this person is in the family today, and has guessed this question.
 pub spec fn may_lend(
   db: State,
@@ -187,9 +210,13 @@ pub spec fn is_entry(
 ) -> Bool {
   match entry {
     :own(shown) => is_answer(db, resident_id, question_id, shown)
+    :declined(shown) => answer(db, resident_id, question_id) is none
+      and is_declined(db, resident_id, question_id, shown)
     :unknown => answer(db, resident_id, question_id) is none
+      and not would_rather_not_say(db, resident_id, question_id)
       and every id: Text { not may_lend(db, resident_id, id, question_id) }
     :guessed(shown) => answer(db, resident_id, question_id) is none
+      and not would_rather_not_say(db, resident_id, question_id)
       and not shown.is_empty()
       and (every it in shown { is_guess(db, resident_id, asked, question_id, it) })
       and every id: Text {

@@ -14,10 +14,12 @@ with scenarios
 pub const waking = 1
 pub const first_drink = 2
 pub const breakfast = 3
+pub const dressing = 4
 pub const company = 5
 pub const treats = 7
 pub const music = 8
 pub const washing = 12
+pub const personal_care = 13
 pub const bedtime = 16
 
 expect read_choices(" Yes \r\n\nNo\n") == ["Yes", "No"]

@@ -1,6 +1,7 @@
 // One line from every resident's sheet, for whoever is doing the morning calls or the drinks.
 import server/backend { Now, Staff }
 import ./access
+import ./answers { ShownOutcome }
 import ./borrowing { Entry }
 import ./household
 import ./on_record
@@ -8,7 +9,7 @@ import ./questions
 import ./questions { ShownQuestion }
 import ./state { QuestionId, State }
 
-pub data Stop { key resident_id: Text, name: Text, room: Text, entry: Entry }
+pub data Stop { key resident_id: Text, name: Text, room: Text, entry: Entry, note: ShownOutcome? }
 
 pub data Round { question: ShownQuestion, asked: List<ShownQuestion>, stops: List<Stop> }
 
@@ -47,11 +48,15 @@ export query round(staff: Staff, db: State, now: Now, question_id: QuestionId?) 
 
   asked = questions.asked(db)
   question = try (asked.first_where(it => it.id == question_id) else asked.first())
-  stops = access.residents(db, staff, have_left: false).map((id, resident) => Stop {
-    resident_id: id,
-    name: resident.profile.name,
-    room: resident.profile.room,
-    entry: household.load(db, staff, id, asked, now).entry(question.id),
+  stops = access.residents(db, staff, have_left: false).map((id, resident) => {
+    said = household.load(db, staff, id, asked, now)
+    Stop {
+      resident_id: id,
+      name: resident.profile.name,
+      room: resident.profile.room,
+      entry: said.entry(question.id),
+      note: said.note(question.id),
+    }
   })
 
   Round { question, asked, stops }

@@ -1,6 +1,7 @@
 // The preference sheets that staff work from.
 import server/backend { Now, Staff }
 import ./access
+import ./answers { ShownOutcome }
 import ./borrowing { Entry }
 import ./household
 import ./on_record
@@ -8,10 +9,10 @@ import ./questions
 import ./questions { ShownQuestion }
 import ./state { State }
 
-pub data SheetLine { question: ShownQuestion, entry: Entry }
+pub data SheetLine { question: ShownQuestion, entry: Entry, note: ShownOutcome? }
 
 // How many of a sheet's lines are of each kind. `due` counts the own answers to ask again.
-pub data Tally { own: Int, guessed: Int, unknown: Int, due: Int }
+pub data Tally { own: Int, declined: Int, guessed: Int, unknown: Int, due: Int }
 
 pub data Sheet { lines: List<SheetLine>, tally: Tally }
 
@@ -27,13 +28,19 @@ export query sheet(staff: Staff, db: State, now: Now, resident_id: Text) -> Shee
   _ = access.resident(db, staff, resident_id)
   asked = questions.asked(db)
   said = household.load(db, staff, resident_id, asked, now)
-  lines = asked.map(question => SheetLine { question, entry: said.entry(question.id) })
+  lines = asked.map(question => SheetLine {
+    question,
+    entry: said.entry(question.id),
+    note: said.note(question.id),
+  })
+
   Sheet { tally: tally(lines.map(line => line.entry)), lines }
 }
 
 pub fn tally(entries: [Entry]) -> Tally {
   Tally {
     own: entries.count(entry => entry is :own(_)),
+    declined: entries.count(entry => entry is :declined(_)),
     guessed: entries.count(entry => entry is :guessed(_)),
     unknown: entries.count(entry => entry is :unknown),
     due: entries.count(entry => entry is :own(answer) and answer.is_due),

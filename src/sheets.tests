@@ -43,7 +43,7 @@ pub fn marsh_family() -> (TestClient, Text) {
   (manager, edith)
 }
 
-fn guess_all(relative: TestClient, resident_id: Str, guesses: [(Int, Text)]) {
+pub fn guess_all(relative: TestClient, resident_id: Str, guesses: [(Int, Text)]) {
   for (id, choice) in guesses { give_guess(relative, resident_id, id, choice) }
 }
 

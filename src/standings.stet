@@ -16,6 +16,7 @@ pub data Comparison {
   key question_id: QuestionId,
   heading: Text,
   answer: Reply?,
+  would_rather_not_say: Bool,
   guesses: List<Reply?>,
 }
 
@@ -89,7 +90,8 @@ export query of_resident(staff: Staff, db: State, now: Now, resident_id: Text) -
     comparisons: asked.map(question => Comparison {
       question_id: question.id,
       heading: question.heading,
-      answer: said.answers.get(question.id)?.reply,
+      answer: said.own.get(question.id)?.answer?.reply,
+      would_rather_not_say: said.own.get(question.id)?.declined is not none,
       guesses: ranked.map(relative => relative.guesses.get(question.id)),
     }),
   }

@@ -4,7 +4,7 @@ import icons { Icon }
 import locale
 import unicode
 import ../../share/replies { Reply }
-import ../../src/answers { ShownAnswer }
+import ../../src/answers { ShownAnswer, ShownOutcome }
 import ../../src/borrowing { RelativeGuess }
 import ../../src/sheets { Tally }
 import ./printing { AnswerWords }
@@ -36,10 +36,25 @@ pub view OwnEntry(answer: ShownAnswer, prints_private: Bool) {
       if answer.is_due { <span class="badge">"Ask again"</span> }
     </p>
     <AnswerWords answer={answer} prints_private={prints_private}/>
-    <small class="muted">
-      "Told to {answer.recorded_by} on {locale.moment_date(answer.recorded_at)}"
-    </small>
+    <ToldTo name={answer.recorded_by} moment={answer.recorded_at}/>
   </div>
+}
+
+pub view DeclinedEntry(outcome: ShownOutcome) {
+  <div class="declined">
+    <b class="outcome">{outcome.kind.label}</b>
+    <ToldTo name={outcome.recorded_by} moment={outcome.recorded_at}/>
+  </div>
+}
+
+pub view ToldTo(name: Str, moment: Moment) {
+  <small class="muted told">"Told to {name} on {locale.moment_date(moment)}"</small>
+}
+
+pub view OutcomeNote(note: ShownOutcome?) {
+  if note is some(outcome) {
+    <p class="outcome-note">"{outcome.kind.label} on {locale.moment_date(outcome.recorded_at)}"</p>
+  }
 }
 
 pub view GuessedEntry(guesses: [RelativeGuess]) {
@@ -74,6 +89,7 @@ view GuessSource(guess: RelativeGuess) {
 pub view TallyBar(tally: Tally) {
   <div class="tally" aria-hidden="true">
     for _ in 0..tally.own { <span class="is-own"></span> }
+    for _ in 0..tally.declined { <span class="is-declined"></span> }
     for _ in 0..tally.guessed { <span class="is-guess"></span> }
     for _ in 0..tally.unknown { <span></span> }
   </div>

@@ -66,7 +66,9 @@ view SheetProgress(tally: Tally) {
   <div class="progress">
     <TallyBar tally={tally}/>
     <small class="muted">
-      "{tally.own} own, {tally.guessed} guessed, {tally.unknown} not known"
+      "{tally.own} own, "
+      if tally.declined > 0 { "{tally.declined} would rather not say, " }
+      "{tally.guessed} guessed, {tally.unknown} not known"
     </small>
   </div>
 }

@@ -1,19 +1,21 @@
 // Everyone's preference on one question, with the residents grouped by what they'd like.
 import locale
 import router
+import ../../share/outcomes { OutcomeKind }
 import ../../share/topics { Topic }
 import ../../src/borrowing { Entry }
 import ../../src/rounds { Round, Stop }
-import ./entry_parts { GuessedEntry, opinions }
+import ./entry_parts { GuessedEntry, opinions, OutcomeNote, ToldTo }
 import ./layout { Shell }
 import ./printing { AnswerWords, PrintControls, StaffOnly }
 
 // `choice(none)` is "Something else".
-type Group = choice(Text?) | disputed | unknown
+type Group = choice(Text?) | declined | disputed | unknown
 
 fn group_of(entry: Entry) -> Group {
   match entry {
     :own(answer) => :choice(answer.reply.choice)
+    :declined(_) => :declined
     :guessed(guesses) if opinions(guesses).size == 1 => :choice(guesses[0].reply.choice)
     :guessed(_) => :disputed
     :unknown => :unknown
@@ -23,6 +25,7 @@ fn group_of(entry: Entry) -> Group {
 fn Group.title(self) -> Text {
   match self {
     :choice(choice) => choice else "Something else"
+    :declined => OutcomeKind.rather_not_say.label
     :disputed => "Ask first"
     :unknown => "Not known yet"
   }
@@ -81,7 +84,7 @@ fn by_name(take stops: List<Stop>) -> List<Stop> {
 
 view Groups(round: Round, prints_private: Bool) {
   live groups =
-    round.question.choices.map(it => Group.choice(it)) + [Group.choice(none), :disputed, :unknown]
+    round.question.choices.map(it => Group.choice(it)) + [Group.choice(none), :declined, :disputed, :unknown]
 
   if round.stops.is_empty() {
     <p class="empty">"Once residents are added, they'll be listed here."</p>
@@ -109,9 +112,11 @@ view StopRow(stop: Stop, prints_private: Bool) {
       </span>
       match stop.entry {
         :own(answer) => <AnswerWords answer={answer} prints_private={prints_private}/>
+        :declined(outcome) => <ToldTo name={outcome.recorded_by} moment={outcome.recorded_at}/>
         :guessed(guesses) => <GuessedEntry guesses={guesses}/>
         :unknown => {}
       }
+      <OutcomeNote note={stop.note}/>
     </div>
   </li>
 }

@@ -1,0 +1,160 @@
+// What an asking that got no answer does to sheets, rounds and the Family tab.
+import test_tabs { BrowserTab, css }
+import server/scenarios { TestClient, wait }
+import ./account { signed_in }
+import ./answers { record_answer, record_no_answer, strike_answer, strike_no_answer }
+import ./family { related }
+import ./guesses { edith_and_ann, give_guess }
+import ./main { play }
+import ./people { invited }
+import ./questions { bedtime, breakfast, dressing, first_drink, music, personal_care, waking }
+import ./residents { admitted }
+import ./sheets { guess_all, marsh_family }
+import ./standings
+
+with scenarios, test_tabs
+
+const declined = "Would rather not say"
+const told = "Told to Manager on Mar 1, 2027"
+const could_not = "Couldn't answer on Mar 1, 2027"
+const by_ann = "Ann (Daughter), 2 of 2 matched, early days"
+
+// Returns a manager, Edith's id, and her daughter Ann.
+pub fn after_a_poor_morning() -> (TestClient, Text, TestClient) {
+  manager = signed_in("admin")
+  edith = admitted(manager, "Edith")
+  (ann, ben) = (related(manager, edith, "Ann", "Daughter"), related(manager, edith, "Ben", "Son"))
+  record_answer(manager, edith, waking, "Before 7")
+  record_answer(manager, edith, first_drink, "Tea")
+  guess_all(ann, edith, [
+    (waking, "Before 7"),
+    (first_drink, "Tea"),
+    (breakfast, "Toast"),
+    (music, "Hymns"),
+  ])
+  guess_all(ben, edith, [(waking, "Before 7"), (first_drink, "Coffee"), (music, "Classical")])
+  for id in [breakfast, dressing] { record_no_answer(manager, edith, id, :could_not_answer) }
+  (manager, edith, ann)
+}
+
+// All that one line of the sheet says, as it is now.
+fn line(tab: BrowserTab, question_id: Int) -> List<Text> {
+  tab.reload()
+  tab.texts(
+    css("#line-{question_id} :is(b, .badge, .words, .mark, .source, .muted, .outcome-note)")
+  )
+}
+
+fn round(tab: BrowserTab) -> List<Text> {
+  tab.texts(css(".round :is(h2, a, .badge, .told, .outcome-note)"))
+}
+
+test "a question that she couldn't answer is still guessed or not known, with a note" {
+  play(() => {
+    (manager, edith, _) = after_a_poor_morning()
+    tab = manager.open_tab("/residents/{edith}")
+    expect line(tab, breakfast) == ["Toast", "Guess", by_ann, could_not]
+    expect line(tab, dressing) == ["Not known yet", could_not]
+    expect line(tab, music) == ["Hymns", "Guess", by_ann]
+    expect tab.texts(css(".legend span"))
+      == ["2 in Edith's own words", "2 guessed by family", "14 not known"]
+
+    tab.visit("/rounds?question={breakfast}")
+    expect round(tab) == ["Toast (1)", "Edith", "Guess", could_not]
+    tab.visit("/")
+    expect tab.texts(css(".progress small")) == ["2 own, 2 guessed, 14 not known"]
+  })
+}
+
+test "no guess is borrowed while she would rather not say" {
+  play(() => {
+    (manager, edith, ann) = after_a_poor_morning()
+    give_guess(ann, edith, personal_care, "A man")
+    record_no_answer(manager, edith, personal_care, :rather_not_say)
+    tab = manager.open_tab("/rounds?question={personal_care}")
+    expect round(tab) == ["Would rather not say (1)", "Edith", told]
+      and not tab.screen().contains("A man")
+    tab.visit("/residents/{edith}/family")
+    expect tab.texts(css("tbody tr:last-child td")) == ["Personal care", declined, "A man", "–"]
+    tab.visit("/")
+    expect tab.texts(css(".progress small"))
+      == ["2 own, 1 would rather not say, 2 guessed, 13 not known"]
+
+    tab.visit("/residents/{edith}")
+    expect line(tab, personal_care) == [declined, told] and not tab.screen().contains("A man")
+    expect tab.texts(css(".legend span"))
+      == ["2 in Edith's own words", "1 would rather not say", "2 guessed by family", "13 not known"]
+    expect [".is-declined", "span"].map(it => tab.count(css(".tally {it}"))) == [1, 18]
+
+    record_no_answer(manager, edith, personal_care, :could_not_answer)
+    expect line(tab, personal_care) == [declined, told, could_not]
+    record_answer(manager, edith, personal_care, "A woman")
+    expect line(tab, personal_care) == ["A woman", "Own answer", told]
+    expect manager.send(Server.standings.of_resident(edith)).relatives[0].score.summary()
+      == "2 of 3 matched"
+    strike_answer(manager, edith, personal_care)
+    expect line(tab, personal_care) == [declined, told, could_not]
+    strike_no_answer(manager, edith, personal_care, 0)
+    expect line(tab, personal_care) == ["A man", "Guess", by_ann, could_not]
+  })
+}
+
+test "her answer stays her line, and stays shared, when she would later rather not say" {
+  play(() => {
+    (manager, edith, ann) = edith_and_ann()
+    record_answer(manager, edith, music, "Hymns", "My wedding had Jerusalem", shares_words: true)
+    give_guess(ann, edith, music, "Hymns")
+    form = ann.send(Server.guesses.form(edith))
+    record_no_answer(manager, edith, music, :rather_not_say)
+    expect ann.send(Server.guesses.form(edith)) == form
+    expect manager.send(Server.questions.answer_count(music)) == 1
+
+    note = "Would rather not say on Mar 1, 2027"
+    tab = manager.open_tab("/rounds?question={music}")
+    expect round(tab) == ["Hymns (1)", "Edith Marsh", note]
+    tab.visit("/residents/{edith}/family")
+    expect tab.texts(css("tbody td")) == ["Music", "Hymns", "Hymns (matched)"]
+    tab.visit("/residents/{edith}")
+    expect line(tab, music) == ["Hymns", "Own answer", "“My wedding had Jerusalem”", told, note]
+
+    strike_answer(manager, edith, music)
+    expect line(tab, music) == [declined, told]
+    expect manager.send(Server.questions.answer_count(music)) == 0
+    expect ann.open_tab("/forms/{edith}")
+      .is_visible("The answer recorded for Edith was struck out. Your guess stays final.")
+  })
+}
+
+test "the line says who was told the latest that stands" {
+  play(() => {
+    (manager, edith, _) = edith_and_ann()
+    record_no_answer(manager, edith, music, :rather_not_say)
+    wait(48h)
+    (cara, _) = invited("cara", :carer)
+    record_no_answer(cara, edith, music, :rather_not_say)
+    tab = cara.open_tab("/residents/{edith}")
+    expect line(tab, music) == [declined, "Told to cara on Mar 3, 2027"]
+    strike_no_answer(cara, edith, music, 1)
+    expect line(tab, music) == [declined, told]
+  })
+}
+
+test "a round has that group after Something else, and paper has all that the screen does" {
+  play(() => {
+    (manager, _) = marsh_family()
+    record_answer(manager, admitted(manager, "Walter"), bedtime, none, "After the news.")
+    (alma, fred) = (admitted(manager, "Alma"), admitted(manager, "Fred"))
+    record_no_answer(manager, alma, bedtime, :rather_not_say)
+    for id in [alma, fred] { record_no_answer(manager, id, bedtime, :could_not_answer) }
+
+    tab = manager.open_tab("/rounds?question={bedtime}")
+    tab.set_printing(each(false, true))
+    expect round(tab) == [
+      "Something else (1)", "Walter", "Would rather not say (1)", "Alma", told, could_not,
+      "Ask first (1)", "Edith Marsh", "Guess", "Guess", "Not known yet (1)", "Fred", could_not,
+    ]
+    tab.click("Alma")
+    expect tab.texts(css("#line-{bedtime} :is(b, .told, .outcome-note)"))
+      == [declined, told, could_not]
+  })
+}
