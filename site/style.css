@@ -61,6 +61,7 @@ header.resident .avatar { width: 3.5rem; height: 3.5rem; font-size: 1.25rem }
 .index { display: grid; gap: 0.1rem }
 .index p { padding: 0 0.6rem 0.4rem }
 .index a { display: flex; align-items: center; gap: 0.5rem; padding: 0.25rem 0.6rem; border-radius: 0.5rem; color: inherit; text-decoration: none }
+.index small { display: block; font-weight: normal }
 .index a:hover, .index a[aria-current] { background: var(--muted) }
 .index a[aria-current] { font-weight: 600 }
 

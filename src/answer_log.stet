@@ -1,6 +1,7 @@
 // Every time that one resident has been asked one question, and what came of it.
 import ../share/outcomes { OutcomeKind }
 import ../share/replies { Reply }
+import ../share/timing { Timing }
 
 pub data Answer {
   reply: Reply,
@@ -28,7 +29,8 @@ pub data AnswerLog { entries: List<Answer> = [], outcomes: List<Outcome> = [] }
 // People change their minds, so staff are prompted to ask again after 90 days.
 const ask_again_after = 2_160h
 
-pub fn Answer.is_due(self, now: Moment) -> Bool { now - @recorded_at >= ask_again_after }
+// Someone who couldn't answer may manage it in 14 days.
+const try_again_after = 336h
 
 pub fn Answer.for_family(self) -> Reply {
   claim result.choice == @reply.choice
@@ -75,6 +77,35 @@ pub fn AnswerLog.declined(self) -> Outcome? {
 // The latest entry that stands, if that's an outcome.
 pub fn AnswerLog.last_outcome(self) -> Outcome? {
   @outcomes[try @outcome_ending(@entries.size, @outcomes.size)]
+}
+
+pub fn AnswerLog.timing(self, now: Moment) -> Timing {
+  if @entries.any(it => it.struck_by is none and now - it.recorded_at < ask_again_after) {
+    return :waiting
+  }
+
+  for position, it in @outcomes {
+    if it.struck_by is none and now - it.recorded_at < @wait_after(position) { return :waiting }
+  }
+
+  if @has_answer() or @outcomes.any(it => it.struck_by is none) {
+    :ask_again
+  } else {
+    :nothing_stands
+  }
+}
+
+// The third "Couldn't answer" in a row waits as long as an answer does.
+fn AnswerLog.wait_after(self, position: Size) -> Duration {
+  if @outcomes[position].kind is :rather_not_say { return ask_again_after }
+  previous = @could_not_answer_before(position) else return try_again_after
+  if @could_not_answer_before(previous) is none { try_again_after } else { ask_again_after }
+}
+
+// The position of the standing entry just before this outcome, if that's a "Couldn't answer".
+fn AnswerLog.could_not_answer_before(self, position: Size) -> Size? {
+  previous = try @outcome_ending(@outcomes[position].answers_before, position)
+  if @outcomes[previous].kind is :could_not_answer { previous } else { none }
 }
 
 // The position of the latest entry that stands among the first so many of each kind, if that's an

@@ -4,6 +4,7 @@ import server/backend { Now, Staff, Tx }
 import server/private_rows { Private }
 import ../share/outcomes { OutcomeKind }
 import ../share/replies { Reply }
+import ../share/timing { Timing }
 import ./access
 import ./account
 import ./answer_log { Answer, AnswerLog, Outcome }
@@ -19,7 +20,6 @@ pub data ShownAnswer {
   recorded_by: Text,
   recorded_at: Moment,
   struck_by: Text?,
-  is_due: Bool,
 }
 
 pub data ShownOutcome {
@@ -39,18 +39,19 @@ pub data HistoryEntry { asking: Asking, asked_as: Text? }
 pub data Prompt {
   question: ShownQuestion,
   current: ShownAnswer?,
+  last_outcome: OutcomeKind?,  // The latest entry that stands, if that's an outcome.
+  timing: Timing,
   history: List<HistoryEntry>,
   revision: Int,
 }
 
-pub fn shown(db: State, answer: Answer, now: Moment) -> ShownAnswer {
+pub fn shown(db: State, answer: Answer) -> ShownAnswer {
   ShownAnswer {
     reply: answer.reply,
     shares_words: answer.shares_words,
     recorded_by: account.name_of(db, answer.recorded_by),
     recorded_at: answer.recorded_at,
     struck_by: answer.struck_by.map(id => account.name_of(db, id)),
-    is_due: answer.is_due(now),
   }
 }
 
@@ -68,9 +69,9 @@ fn history_entry(question: Question, asking: Asking, wording: Text) -> HistoryEn
 }
 
 // Answers and outcomes together, in the order that they were recorded.
-fn history_of(db: State, question: Question, log: AnswerLog, now: Moment) -> List<HistoryEntry> {
+fn history_of(db: State, question: Question, log: AnswerLog) -> List<HistoryEntry> {
   var history = log.entries.map(answer => {
-    history_entry(question, :answer(shown(db, answer, now)), question.wording_for(answer))
+    history_entry(question, :answer(shown(db, answer)), question.wording_for(answer))
   })
 
   for i, outcome in log.outcomes {
@@ -111,8 +112,10 @@ export query interview(staff: Staff, db: State, now: Now, resident_id: Text) -> 
     log = access.answer_log(db, staff, resident_id, question.id)
     Prompt {
       question,
-      current: log.current().map(answer => shown(db, answer, now)),
-      history: history_of(db, access.question(db, question.id), log, now).reversed(),
+      current: log.current().map(answer => shown(db, answer)),
+      last_outcome: log.last_outcome()?.kind,
+      timing: log.timing(now),
+      history: history_of(db, access.question(db, question.id), log).reversed(),
       revision: revision_of(log),
     }
   })

@@ -143,9 +143,9 @@ test "an answer is due to be asked again after 90 days" {
     edith = admitted(signed_in("admin"), "Edith")
     record_answer(signed_in("admin"), edith, first_drink, "Tea")
     wait(24h * 90 - 1h)
-    expect prompt(signed_in("admin"), edith, first_drink).current?.is_due == false
+    expect prompt(signed_in("admin"), edith, first_drink).timing is :waiting
     wait(1h)
-    expect prompt(signed_in("admin"), edith, first_drink).current?.is_due == true
+    expect prompt(signed_in("admin"), edith, first_drink).timing is :ask_again
   })
 }
 

@@ -28,7 +28,6 @@ test "an old answer outranks a relative who has never missed" {
     recorded_by: "Cara",
     recorded_at: Moment.epoch(),
     struck_by: none,
-    is_due: true,
   }
 
   expect decide(answer, none, [guess_by("Ann", 17, 0)]) == :own(answer)

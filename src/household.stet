@@ -3,6 +3,7 @@ import server/backend { Staff }
 import ../share/replies { Reply }
 import ../share/scores
 import ../share/scores { Pair, Score }
+import ../share/timing { Timing }
 import ./access
 import ./account
 import ./answers
@@ -22,7 +23,12 @@ pub data Guesser {
 }
 
 // What stands of a resident's entries for one question.
-pub data Status { answer: ShownAnswer?, declined: ShownOutcome?, last_outcome: ShownOutcome? }
+pub data Status {
+  answer: ShownAnswer?,
+  declined: ShownOutcome?,
+  last_outcome: ShownOutcome?,
+  timing: Timing,
+}
 
 pub data Household { own: Map<QuestionId, Status>, relatives: List<Guesser> }
 
@@ -81,9 +87,10 @@ fn statuses(
   for question in asked {
     log = access.answer_log(db, staff, resident_id, question.id)
     found[question.id] = Status {
-      answer: log.current().map(it => answers.shown(db, it, now)),
+      answer: log.current().map(it => answers.shown(db, it)),
       declined: log.declined().map(it => answers.shown_outcome(db, it)),
       last_outcome: log.last_outcome().map(it => answers.shown_outcome(db, it)),
+      timing: log.timing(now),
     }
   }
 
@@ -122,6 +129,10 @@ pub fn Household.note(self, question_id: QuestionId) -> ShownOutcome? {
   status = try @own.get(question_id)
   latest = try status.last_outcome
   if status.answer is none and latest.kind is :rather_not_say { none } else { latest }
+}
+
+pub fn Household.should_ask_again(self, question_id: QuestionId) -> Bool {
+  @own.get(question_id)?.timing == Timing.ask_again
 }
 
 fn Household.guesses_at(self, question_id: QuestionId) -> List<RelativeGuess> {

@@ -158,7 +158,9 @@ pub spec fn is_outcome(db: State, saved: Outcome, shown: ShownOutcome) -> Bool {
     and shown.recorded_by == (db.names.row(saved.recorded_by) else "")
 }
 
-spec fn declines(outcome: Outcome) -> Bool { outcome.kind is :rather_not_say and outcome.struck_by is none }
+spec fn declines(outcome: Outcome) -> Bool {
+  outcome.kind is :rather_not_say and outcome.struck_by is none
+}
 
 // Whether any "Would rather not say" stands.
 pub spec fn would_rather_not_say(db: State, resident_id: Str, question_id: QuestionId) -> Bool {
@@ -166,11 +168,17 @@ pub spec fn would_rather_not_say(db: State, resident_id: Str, question_id: Quest
 }
 
 // Whether `shown` is the latest of those, or none if there aren't any.
-pub spec fn is_declined(db: State, resident_id: Str, question_id: QuestionId, shown: ShownOutcome?) -> Bool {
+pub spec fn is_declined(
+  db: State,
+  resident_id: Str,
+  question_id: QuestionId,
+  shown: ShownOutcome?,
+) -> Bool {
   told = shown else return not would_rather_not_say(db, resident_id, question_id)
   saved = history(db, resident_id, question_id).outcomes
   any i in 0..saved.size {
-    declines(saved[i]) and is_outcome(db, saved[i], told)
+    declines(saved[i])
+      and is_outcome(db, saved[i], told)
       and every later in i + 1..saved.size { not declines(saved[later]) }
   }
 }

@@ -181,9 +181,9 @@ test "rewording doesn't change when to ask again" {
     record_answer(manager, edith, waking, "Before 7")
     wait(24h * 90 - 1h)
     reword_question(signed_in("admin"), waking, "Getting up", get_up)
-    expect prompt(signed_in("admin"), edith, waking).current?.is_due == false
+    expect prompt(signed_in("admin"), edith, waking).timing is :waiting
     wait(1h)
-    expect prompt(signed_in("admin"), edith, waking).current?.is_due == true
+    expect prompt(signed_in("admin"), edith, waking).timing is :ask_again
   })
 }
 

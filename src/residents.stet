@@ -35,7 +35,7 @@ export query list(staff: Staff, db: State, now: Now, have_left: Bool) -> List<Li
       id,
       name: resident.profile.name,
       room: resident.profile.room,
-      tally: sheets.tally(asked.map(question => said.entry(question.id))),
+      tally: sheets.tally(said, asked),
       closest: said.relatives.filter(it => said.is_closest(it)).map(it => it.name),
     }
   })

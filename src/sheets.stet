@@ -4,14 +4,20 @@ import ./access
 import ./answers { ShownOutcome }
 import ./borrowing { Entry }
 import ./household
+import ./household { Household }
 import ./on_record
 import ./questions
 import ./questions { ShownQuestion }
 import ./state { State }
 
-pub data SheetLine { question: ShownQuestion, entry: Entry, note: ShownOutcome? }
+pub data SheetLine {
+  question: ShownQuestion,
+  entry: Entry,
+  note: ShownOutcome?,
+  should_ask_again: Bool,
+}
 
-// How many of a sheet's lines are of each kind. `due` counts the own answers to ask again.
+// How many of a sheet's lines are of each kind. `due` counts those to ask again.
 pub data Tally { own: Int, declined: Int, guessed: Int, unknown: Int, due: Int }
 
 pub data Sheet { lines: List<SheetLine>, tally: Tally }
@@ -32,17 +38,19 @@ export query sheet(staff: Staff, db: State, now: Now, resident_id: Text) -> Shee
     question,
     entry: said.entry(question.id),
     note: said.note(question.id),
+    should_ask_again: said.should_ask_again(question.id),
   })
 
-  Sheet { tally: tally(lines.map(line => line.entry)), lines }
+  Sheet { tally: tally(said, asked), lines }
 }
 
-pub fn tally(entries: [Entry]) -> Tally {
+pub fn tally(said: Household, asked: [ShownQuestion]) -> Tally {
+  entries = asked.map(question => said.entry(question.id))
   Tally {
     own: entries.count(entry => entry is :own(_)),
     declined: entries.count(entry => entry is :declined(_)),
     guessed: entries.count(entry => entry is :guessed(_)),
     unknown: entries.count(entry => entry is :unknown),
-    due: entries.count(entry => entry is :own(answer) and answer.is_due),
+    due: asked.count(question => said.should_ask_again(question.id)),
   }
 }

@@ -58,7 +58,7 @@ view Entries(resident: ShownResident, prompt: Prompt) {
             is_shared_now={current?.shares_words == true}
           />
           if current is some(standing) and not resident.has_left {
-            if standing.is_due {
+            if prompt.timing.is_due() {
               <button class="small" on.click={await record_again(standing)}>
                 "Asked again, still the same"
               </button>

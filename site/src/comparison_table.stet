@@ -28,8 +28,10 @@ pub view ComparisonTable(name: Str, standings: Standings) {
       comparison = @guessed.first_where(it => it.question_id == row.id) else return
       match field {
         "heading" => "{comparison.heading}"
-        "answer" if comparison.answer is none and comparison.would_rather_not_say =>
-          <span class="outcome">{OutcomeKind.rather_not_say.label}</span>
+        "answer"
+          if comparison.answer is none and comparison.would_rather_not_say => <span class="outcome">
+            {OutcomeKind.rather_not_say.label}
+          </span>
         "answer" => <b>{comparison.answer?.label() else "–"}</b>
         else => {
           if standings.relatives.find_where(it => it.id == field) is some(position) {

@@ -28,17 +28,19 @@ pub fn opinions(guesses: [RelativeGuess]) -> List<List<RelativeGuess>> {
   groups
 }
 
-pub view OwnEntry(answer: ShownAnswer, prints_private: Bool) {
+pub view OwnEntry(answer: ShownAnswer, should_ask_again: Bool, prints_private: Bool) {
   <div class="own">
     <p class="row">
       <b>{answer.reply.label()}</b>
       <span class="badge primary"><Icon name={icons.quote}/>"Own answer"</span>
-      if answer.is_due { <span class="badge">"Ask again"</span> }
+      if should_ask_again { <AskAgain/> }
     </p>
     <AnswerWords answer={answer} prints_private={prints_private}/>
     <ToldTo name={answer.recorded_by} moment={answer.recorded_at}/>
   </div>
 }
+
+pub view AskAgain() { <span class="badge">"Ask again"</span> }
 
 pub view DeclinedEntry(outcome: ShownOutcome) {
   <div class="declined">

@@ -13,7 +13,7 @@ import ./reply_parts { ChoiceTiles }
 import ./resident_layout { ResidentLayout }
 import ./unsaved
 
-fn needs_asking(prompt: Prompt) -> Bool { prompt.current?.is_due else true }
+fn needs_asking(prompt: Prompt) -> Bool { prompt.timing.is_due() }
 
 // The next question after this one that needs asking.
 fn next_after(prompts: [Prompt], id: Int) -> Int? {
@@ -128,9 +128,16 @@ view AnswerForm(resident: ShownResident, prompt: Prompt, takes_focus: Bool, on.n
   </form>
 }
 
-fn progress(prompt: Prompt) -> Literal {
-  answer = prompt.current else return "not answered"
-  if answer.is_due { "ask again" } else { "answered" }
+fn progress(prompt: Prompt) -> Text {
+  var parts = List<Text>()
+  if prompt.timing is :ask_again {
+    parts.push("ask again")
+  } else if prompt.current is not none {
+    parts.push("answered")
+  }
+
+  if prompt.last_outcome is some(kind) { parts.push(kind.label.lower_ascii()) }
+  if parts.is_empty() { "not answered" } else { parts.join(", ") }
 }
 
 view QuestionIndex(resident_id: Str, prompts: [Prompt], open_id: Int?) {
@@ -144,12 +151,22 @@ view QuestionIndex(resident_id: Str, prompts: [Prompt], open_id: Int?) {
         aria-label="{prompt.question.heading}, {progress(prompt)}"
         aria-current={if prompt.question.id == open_id { "step" }}
       >
-        match prompt.current {
-          none => <Icon name={icons.circle_dashed} class="muted"/>
-          some(answer) if answer.is_due => <Icon name={icons.history} class="warning"/>
-          some(_) => <Icon name={icons.circle_check} class="primary"/>
+        match prompt.timing {
+          :nothing_stands => <Icon name={icons.circle_dashed} class="muted"/>
+          :ask_again => <Icon name={icons.history} class="warning"/>
+          :waiting if prompt.current is not none => <Icon
+            name={icons.circle_check}
+            class="primary"
+          />
+          :waiting if prompt.last_outcome is some(:rather_not_say) => <Icon
+            name={icons.circle_slash}
+          />
+          :waiting => <Icon name={icons.circle_ellipsis}/>
         }
-        {prompt.question.heading}
+        <span>
+          {prompt.question.heading}
+          if prompt.last_outcome is some(kind) { <small class="outcome muted">{kind.label}</small> }
+        </span>
       </a>
     }
   </nav>

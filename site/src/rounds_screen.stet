@@ -83,8 +83,8 @@ fn by_name(take stops: List<Stop>) -> List<Stop> {
 }
 
 view Groups(round: Round, prints_private: Bool) {
-  live groups =
-    round.question.choices.map(it => Group.choice(it)) + [Group.choice(none), :declined, :disputed, :unknown]
+  live groups = round.question.choices.map(it => Group.choice(it))
+    + [Group.choice(none), :declined, :disputed, :unknown]
 
   if round.stops.is_empty() {
     <p class="empty">"Once residents are added, they'll be listed here."</p>

@@ -3,7 +3,7 @@ import locale
 import ../../share/topics { Topic }
 import ../../src/residents { ShownResident }
 import ../../src/sheets { SheetLine, Tally }
-import ./entry_parts { DeclinedEntry, GuessedEntry, OutcomeNote, OwnEntry, TallyBar }
+import ./entry_parts { AskAgain, DeclinedEntry, GuessedEntry, OutcomeNote, OwnEntry, TallyBar }
 import ./printing { PrintControls }
 import ./resident_layout { ResidentLayout }
 import ./topic_heading { TopicHeading }
@@ -43,7 +43,9 @@ view Summary(name: Str, tally: Tally, edit prints_private: Bool) {
     <div class="stack tight">
       <p class="row legend">
         <span class="is-own">"{tally.own} in {name}'s own words"</span>
-        if tally.declined > 0 { <span class="is-declined">"{tally.declined} would rather not say"</span> }
+        if tally.declined > 0 {
+          <span class="is-declined">"{tally.declined} would rather not say"</span>
+        }
         <span class="is-guess">"{tally.guessed} guessed by family"</span>
         <span>"{tally.unknown} not known"</span>
       </p>
@@ -66,12 +68,17 @@ view Line(resident: ShownResident, line: SheetLine, prints_private: Bool) {
     <dt>{line.question.heading}</dt>
     <dd>
       match line.entry {
-        :own(answer) => <OwnEntry answer={answer} prints_private={prints_private}/>
+        :own(answer) => <OwnEntry
+          answer={answer}
+          should_ask_again={line.should_ask_again}
+          prints_private={prints_private}
+        />
         :declined(outcome) => <DeclinedEntry outcome={outcome}/>
         :guessed(guesses) => <GuessedEntry guesses={guesses}/>
         :unknown => <p class="muted">"Not known yet"</p>
       }
       <OutcomeNote note={line.note}/>
+      if line.should_ask_again and line.entry is not :own(_) { <AskAgain/> }
     </dd>
     <dd class="screen-only">
       <a

@@ -1,0 +1,104 @@
+// When a question is due to be asked.
+import test_tabs { css }
+import server/scenarios { TestClient, day, wait }
+import ../share/timing { Timing }
+import ./account { signed_in }
+import ./answers { prompt, record_answer, record_no_answer, strike_no_answer }
+import ./main { play }
+import ./no_answer_sheets { after_a_poor_morning }
+import ./questions { breakfast, dressing, first_drink, music, treats, waking }
+import ./residents { admitted }
+
+with scenarios
+
+// A session doesn't last as long as these tests do.
+fn manager() -> TestClient { signed_in("admin") }
+
+fn timing(resident_id: Str, question_id: Int) -> Timing {
+  prompt(manager(), resident_id, question_id).timing
+}
+
+fn falls_due_in(days: Int, resident_id: Str, question_id: Int) {
+  wait(day * days - 1h)
+  expect timing(resident_id, question_id) is :waiting
+  wait(1h)
+  expect timing(resident_id, question_id) is :ask_again
+}
+
+fn marks(resident_id: Str, question_id: Int) -> List<Text> {
+  tab = manager().open_tab("/residents/{resident_id}")
+  found = tab.texts(css("#line-{question_id} :is(b, .badge)"))
+  tab.close()
+  found
+}
+
+test "a question that she couldn't answer waits 14 days, and 90 the third time" with test_tabs {
+  play(() => {
+    edith = admitted(manager(), "Edith")
+    for _ in 0..2 {
+      record_no_answer(manager(), edith, treats, :could_not_answer)
+      expect marks(edith, treats).is_empty()
+      falls_due_in(14, edith, treats)
+      expect marks(edith, treats) == ["Ask again"]
+    }
+
+    record_no_answer(manager(), edith, treats, :could_not_answer)
+    strikes_second = each(false, true)
+    if strikes_second { strike_no_answer(manager(), edith, treats, 1) }
+    falls_due_in(if strikes_second { 42 - 28 } else { 118 - 28 }, edith, treats)
+  })
+}
+
+test "it never shortens an answer's wait, but can lengthen it" with test_tabs {
+  play(() => {
+    edith = admitted(manager(), "Edith")
+    record_answer(manager(), edith, waking, "Before 7")
+    wait(day * 10)
+    record_no_answer(manager(), edith, waking, :could_not_answer)
+    falls_due_in(90 - 10, edith, waking)
+    wait(day * 5)
+    record_no_answer(manager(), edith, waking, :could_not_answer)
+    expect marks(edith, waking) == ["Before 7", "Own answer"]
+    falls_due_in(109 - 95, edith, waking)
+    expect marks(edith, waking) == ["Before 7", "Own answer", "Ask again"]
+  })
+}
+
+test "one that she would rather not say waits 90 days, and any kind of line is marked"
+    with test_tabs {
+  play(() => {
+    (_, edith, _) = after_a_poor_morning()
+    record_no_answer(manager(), edith, music, :rather_not_say)
+    falls_due_in(90, edith, music)
+    expect marks(edith, music) == ["Would rather not say", "Ask again"]
+    expect marks(edith, breakfast) == ["Toast", "Guess", "Ask again"]
+    expect marks(edith, dressing) == ["Ask again"] and marks(edith, treats).is_empty()
+
+    tab = manager().open_tab("/")
+    expect tab.texts(css("tbody td:nth-child(4)")) == ["5"]
+    tab.visit("/residents/{edith}/ask")
+    expect tab.is_enabled("Music, ask again, would rather not say")
+    expect tab.is_enabled("Breakfast, ask again, couldn't answer")
+  })
+}
+
+test "the Ask tab opens at the first that's due, and its index tells the outcomes apart"
+    with test_tabs {
+  play(() => {
+    (staff, edith, _) = after_a_poor_morning()
+    tab = staff.open_tab("/residents/{edith}/ask")
+    expect tab.texts(css("legend")) == ["Who do you like to eat with?"]
+    tab.click("Would rather not say")
+    expect tab.is_enabled("Company at meals, would rather not say")
+    expect tab.is_enabled("Breakfast, couldn't answer")
+
+    // One that's asked early moves on past those that are waiting.
+    tab.click("First drink, answered")
+    tab.click("Couldn't answer")
+    expect tab.texts(css("legend")) == ["When do you like your main meal?"]
+    expect tab.is_enabled("First drink, answered, couldn't answer")
+      and tab.is_visible("2 of 18 answered")
+    expect tab.texts(css(".index small"))
+      == ["Couldn't answer", "Couldn't answer", "Couldn't answer", "Would rather not say"]
+  })
+}
