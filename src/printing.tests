@@ -1,7 +1,8 @@
-// What a sheet and a round show on screen and on paper. Nothing here presses Print, so each
-// printout is one from the browser's menu.
+// What a sheet, a round and a history show on screen and on paper. Nothing here presses Print, so
+// each printout is one from the browser's menu.
 import test_tabs { BrowserTab, css }
-import server/scenarios { TestClient, becomes_true }
+import server/scenarios { TestClient, becomes_true, wait }
+import ./account { signed_in }
 import ./answers { record_answer, strike_answer }
 import ./guesses { edith_and_ann }
 import ./main { play }
@@ -191,5 +192,33 @@ test "unsaved words that the page is quoting back aren't printed with a sheet" {
     expect becomes_true(15s, () => tab.count(css("textarea")) == 0)
     tab.click("Sheet")
     expect tab.screen().contains("dread") and not printout(tab).contains("dread")
+  })
+}
+
+test "a printed history has none of her words, whether they're private, shared or struck out" {
+  play(() => {
+    (manager, edith) = edith_with_words()
+    record_answer(manager, edith, washing, "At the basin", "Just a lick", shares_words: true)
+    record_answer(manager, edith, washing, none, "In the sea", shares_words: true)
+    strike_answer(manager, edith, washing)
+    tab = manager.open_tab("/residents/{edith}/ask?question={washing}")
+    for word in ["frightened", "lick", "the sea"] {
+      expect tab.screen().contains(word) and not printout(tab).contains(word)
+    }
+
+    tab.set_printing(true)
+    expect tab.texts(css(".history b")) == ["Something else", "At the basin", "A bath"]
+  })
+}
+
+test "a round that was opened last night is printed with today's date, as a sheet is" {
+  play(() => {
+    (_, edith) = edith_with_words()
+    wait(14h + 58m)
+    tab = signed_in("admin").open_tab(each("/rounds?question={washing}", "/residents/{edith}"))
+    expect printout(tab).contains(" This copy is from Mar 1, 2027.")
+    wait(3m)
+    expect printout(tab).contains(" This copy is from Mar 2, 2027.")
+    expect not tab.screen().contains("This copy")
   })
 }

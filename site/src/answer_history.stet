@@ -86,7 +86,7 @@ view Entries(resident: ShownResident, prompt: Prompt) {
 view PastAnswer(answer: ShownAnswer, asked_as: Text?, is_shared_now: Bool) {
   <div>
     <b>{answer.reply.label()}</b>
-    <OwnWords words={answer.reply.words}/>
+    <div class="screen-only"><OwnWords words={answer.reply.words}/></div>
     if asked_as is some(wording) { <small class="asked-as">"Asked as: {wording}"</small> }
     <small>
       "Told to {answer.recorded_by} on {locale.moment_date(answer.recorded_at)}"

@@ -1,11 +1,31 @@
 // What a sheet or a round puts on paper. The style sheet hides the private words, and not the Print
 // button, so they're also left off whatever is printed from the browser's menu.
 import icons { Icon }
+import locale
 import ../../src/answers { ShownAnswer }
 import ./reply_parts { OwnWords }
 
 pub view StaffOnly() {
   <p class="paper-only staff-only">"For staff only. Keep this where visitors can't read it."</p>
+}
+
+// This goes on the end of a sentence.
+pub view CopyDate() {
+  var now = Clock.now()
+
+  // A screen may stay open for days, and be printed from the browser's menu.
+  task keep_time {
+    loop {
+      await sleep(30s)
+      @now = Clock.now()
+    }
+  }
+
+  <span class="paper-only">
+    " This copy is from "
+    <time datetime="{@now}">{locale.moment_date(@now)}</time>
+    "."
+  </span>
 }
 
 pub view PrintControls(edit prints_private: Bool) {

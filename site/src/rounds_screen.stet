@@ -7,7 +7,7 @@ import ../../src/borrowing { Entry }
 import ../../src/rounds { Round, Stop }
 import ./entry_parts { GuessedEntry, opinions, OutcomeNote, ToldTo }
 import ./layout { Shell }
-import ./printing { AnswerWords, PrintControls, StaffOnly }
+import ./printing { AnswerWords, CopyDate, PrintControls, StaffOnly }
 
 // `choice(none)` is "Something else".
 type Group = choice(Text?) | declined | disputed | unknown
@@ -48,7 +48,7 @@ view RoundsScreen(question: Int? = none) at "/rounds" in Shell {
     <header>
       <hgroup>
         <h1>"{round.question.heading}, for everyone"</h1>
-        <p>{round.question.wording}</p>
+        <p>{round.question.wording} <CopyDate/></p>
       </hgroup>
       <div class="row screen-only">
         <QuestionPicker round={round}/>

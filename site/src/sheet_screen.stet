@@ -1,10 +1,9 @@
 // A resident's preference sheet, to read or to print.
-import locale
 import ../../share/topics { Topic }
 import ../../src/residents { ShownResident }
 import ../../src/sheets { SheetLine, Tally }
 import ./entry_parts { AskAgain, DeclinedEntry, GuessedEntry, OutcomeNote, OwnEntry, TallyBar }
-import ./printing { PrintControls }
+import ./printing { CopyDate, PrintControls }
 import ./resident_layout { ResidentLayout }
 import ./topic_heading { TopicHeading }
 
@@ -29,16 +28,6 @@ view SheetScreen(id: Text) at "/residents/{id}" in ResidentLayout {
 }
 
 view Summary(name: Str, tally: Tally, edit prints_private: Bool) {
-  var now = Clock.now()
-
-  // A sheet may stay open for days, and be printed from the browser's menu.
-  task keep_time {
-    loop {
-      await sleep(30s)
-      @now = Clock.now()
-    }
-  }
-
   <div class="summary">
     <div class="stack tight">
       <p class="row legend">
@@ -52,11 +41,7 @@ view Summary(name: Str, tally: Tally, edit prints_private: Bool) {
       <TallyBar tally={tally}/>
       <small class="muted">
         "A guess comes from the closest-matching relative who has made one. Check it with {name} whenever you can."
-        <span class="paper-only">
-          " This copy is from "
-          <time datetime="{@now}">{locale.moment_date(@now)}</time>
-          "."
-        </span>
+        <CopyDate/>
       </small>
     </div>
     <PrintControls prints_private={edit @prints_private}/>
