@@ -11,6 +11,10 @@
 
 .brand { font-family: var(--font-heading); font-size: 1.2rem }
 
+/* On a tablet, the staff's six links need most of the top bar. */
+@media (48rem < width < 72rem) { .for-staff nav svg { display: none } }
+@media (48rem < width < 62rem) { .for-staff .brand { display: none } }
+
 .roomy { --gap: 1.5rem }
 .roomy > * { --gap: 1rem }
 .tight { --gap: 0.35rem }
@@ -70,6 +74,17 @@ header.resident .avatar { width: 3.5rem; height: 3.5rem; font-size: 1.25rem }
 
 .outcome { font-style: italic }
 .struck b, .struck .words { text-decoration: line-through; color: var(--muted-foreground) }
+
+/* Who to ask */
+
+.to-ask td { vertical-align: baseline; overflow-wrap: anywhere }
+.to-ask td:nth-child(2) { min-width: 5rem }
+.to-ask td:nth-child(3) { white-space: nowrap }
+.to-ask td:has(.due) { grid-column: 1 / -1; flex-basis: 100% }
+.due { display: flex; flex-wrap: wrap; gap: 0.35rem; margin: 0; padding: 0.4rem 0; list-style: none }
+.due li { margin: 0 }
+.due a { display: block; padding: 0.2rem 0.65rem; border: 1px solid var(--border); border-radius: 1rem; text-decoration: none; overflow-wrap: anywhere }
+.due a:hover { border-color: var(--primary) }
 
 /* The sheet */
 

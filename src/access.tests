@@ -43,6 +43,7 @@ const only_for_staff: List<Text> = [
   "/_calls/rounds/*",
   "/_calls/sheets/*",
   "/_calls/standings/*",
+  "/_calls/to_ask/*",
 ]
 
 // This is called for each of two families, on one server.

@@ -79,6 +79,12 @@ pub fn AnswerLog.last_outcome(self) -> Outcome? {
   @outcomes[try @outcome_ending(@entries.size, @outcomes.size)]
 }
 
+// When each entry that stands was recorded.
+pub fn AnswerLog.standing_times(self) -> List<Moment> {
+  @entries.filter(it => it.struck_by is none).map(it => it.recorded_at)
+    + @outcomes.filter(it => it.struck_by is none).map(it => it.recorded_at)
+}
+
 pub fn AnswerLog.timing(self, now: Moment) -> Timing {
   if @entries.any(it => it.struck_by is none and now - it.recorded_at < ask_again_after) {
     return :waiting

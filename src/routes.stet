@@ -14,6 +14,7 @@ import ./rounds
 import ./sheets
 import ./standings
 import ./state { database }
+import ./to_ask
 
 // To keep one user from filling the server, add `calls_per_tenant` (`stet doc OVERLOAD`).
 pub fn config() -> http.Config {
@@ -35,6 +36,7 @@ pub fn add(edit router: backend.Router) {
   rounds.add_routes(edit router)
   sheets.add_routes(edit router)
   standings.add_routes(edit router)
+  to_ask.add_routes(edit router)
   backend.add_sign_out(edit router, database)
   router.background(() => account_mail.send_codes(database))
   router.background(() => account_mail.send_links(database))

@@ -14,6 +14,7 @@ import ./reset_screens
 import ./rounds_screen
 import ./sheet_screen
 import ./sign_in { Welcome }
+import ./to_ask_screen
 
 // The page's settings, which an ordinary app leaves as they are.
 const config = site.Config {}

@@ -35,7 +35,7 @@ pub view Shell(children: view()) in Layout {
   task live { await Server.follow_changes() }
 
   <div class="shell">
-    <header>
+    <header class.for-staff={@me.role is not :relative}>
       <a class="brand" href="/"><Icon name={icons.quote}/>"In Her Own Words"</a>
       <nav>
         if @me.role is :relative {
@@ -45,6 +45,9 @@ pub view Shell(children: view()) in Layout {
         } else {
           <NavLink href="/" is_current={@section is "" | "residents"}>
             <Icon name={icons.armchair}/>"Residents"
+          </NavLink>
+          <NavLink href="/to-ask" is_current={@section == "to-ask"}>
+            <Icon name={icons.message_circle}/>"To ask"
           </NavLink>
           <NavLink href="/rounds" is_current={@section == "rounds"}>
             <Icon name={icons.coffee}/>"Rounds"

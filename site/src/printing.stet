@@ -48,8 +48,12 @@ pub view PrintControls(edit prints_private: Bool) {
       />
       "Print private words too"
     </label>
-    <button on.click={Window.print()}><Icon name={icons.printer}/>"Print"</button>
+    <PrintButton/>
   </div>
+}
+
+pub view PrintButton() {
+  <button class="screen-only" on.click={Window.print()}><Icon name={icons.printer}/>"Print"</button>
 }
 
 // A sheet and a round have to draw an answer's words with this.
