@@ -1,14 +1,15 @@
 // Plays generated histories on the real server. After each step, it compares everything that staff
 // and relatives are sent about answers and guesses with the model in plain_home.tests.
 import calls { Seen }
-import server/scenarios { TestClient }
+import server/scenarios { TestClient, wait }
+import ../share/outcomes { OutcomeKind }
 import ./account { signed_in }
 import ./family { related }
 import ./guesses
 import ./main { play }
 import ./people { id_of }
 import ./plain_home
-import ./plain_home { Model, question_count, Quote, Said }
+import ./plain_home { Asking, Ending, Model, question_count, Quote, Said }
 import ./questions { reword_question }
 import ./residents { admitted }
 import ./rounds
@@ -16,15 +17,27 @@ import ./sheets { Tally }
 import ./standard_questions
 import ./standings
 import ./state { Wording }
+import ./to_ask
 
 type Whose = edith | walter
 type Who = ann | bo | cy
 type Asked = Int where 1 <= it <= question_count
 type Pick = first | second | something_else
 
+// These add up to either side of each wait.
+table Pause          | days: Int {
+  day                | 1
+  nearly_a_fortnight | 13
+  fortnight          | 14
+  rest_of_a_quarter  | 76
+}
+
 type Step =
   | answer(Whose, Asked, Pick, shares_words: Bool)
   | strike(Whose, Asked)
+  | no_answer(Whose, Asked, OutcomeKind)
+  | strike_no_answer(Whose, Asked, is_oldest: Bool)
+  | pause(Pause)
   | guess(Whose, Who, Asked, Pick)
   | take_back(Whose, Who, Asked)
   | toggle_in_family(Whose, Who)
@@ -42,6 +55,7 @@ fn Who.text(self) -> Text { plain_home.relatives[Int(self)] }
 // `ids` and `clients` go by name.
 type Home {
   manager: TestClient,
+  began: Moment,
   ids: Map<Text, Text> = Map(),
   clients: Map<Text, TestClient> = Map(),
   revisions: Map<(Text, Int), Int> = Map(),
@@ -51,7 +65,7 @@ type Home {
 
 // Everyone starts out in both families, and only the model's questions are being asked.
 fn new_home() -> Home {
-  var home = Home { manager: signed_in("admin") }
+  var home = Home { manager: signed_in("admin"), began: Clock.now() }
   for id in question_count + 1..=standard_questions.all.size {
     home.manager.send(Server.questions.set_retired(id, true))
   }
@@ -100,8 +114,46 @@ fn Home.strike(edit self, resident: Text, id: Int) {
   call = Server.answers.strike_out(@ids[resident], id, seen)
   is_allowed = not @model.left.has(resident) and @model.answer(resident, id) is not none
   if not was_saved(@manager.post_call(call).status(), is_allowed) { return }
-  _ = @model.said[(resident, id)].pop()
+  @model.strike_answer(resident, id)
   @revisions[(resident, id)] += 1
+}
+
+fn ending_of(kind: OutcomeKind) -> Ending { Ending.from_name(kind.name) else never }
+
+fn Home.no_answer(edit self, resident: Text, id: Int, kind: OutcomeKind) {
+  seen = Seen.of(@revisions.get((resident, id)) else 0)
+  call = Server.answers.record_outcome(@ids[resident], id, seen, Seen.of(@model.wordings[id]), kind)
+  is_allowed = not @model.left.has(resident) and not @model.retired.has(id)
+  if not was_saved(@manager.post_call(call).status(), is_allowed) { return }
+  @model.note_asking(resident, id, ending_of(kind))
+  @revisions.get_or_insert((resident, id), 0) += 1
+}
+
+// This takes the oldest outcome even if it's struck out, or else the newest that stands.
+fn Home.strike_no_answer(edit self, resident: Text, id: Int, is_oldest: Bool) {
+  history = @model.history(resident, id)
+  found = if is_oldest {
+    history.find_where(it => it.ending is not :answered)
+  } else {
+    history.find_last_where(it => it.ending is not :answered and it.stands)
+  }
+
+  place = found else return
+  position = history[..place].count(it => it.ending is not :answered)
+  call =
+    Server.answers.strike_outcome(@ids[resident], id, Seen.of(@revisions[(resident, id)]), position)
+  is_allowed = not @model.left.has(resident) and history[place].stands
+  if not was_saved(@manager.post_call(call).status(), is_allowed) { return }
+  @model.askings[(resident, id)][place].stands = false
+  @revisions[(resident, id)] += 1
+}
+
+// Sessions may have ended by then.
+fn Home.pause(edit self, days: Int) {
+  wait(24h * days)
+  @model.today += days
+  @manager = signed_in("admin")
+  for name in plain_home.relatives { @clients[name] = signed_in(name) }
 }
 
 fn Home.may_change(self, resident: Text, relative: Text, id: Int) -> Bool {
@@ -165,6 +217,9 @@ fn Home.apply(edit self, step: Step) {
       @answer(whose.text(), id, Said { reply, shares_words })
     }
     :strike(whose, id) => @strike(whose.text(), id)
+    :no_answer(whose, id, kind) => @no_answer(whose.text(), id, kind)
+    :strike_no_answer(whose, id, is_oldest) => @strike_no_answer(whose.text(), id, is_oldest)
+    :pause(pause) => @pause(pause.days)
     :guess(whose, who, id, pick) => {
       reply = @new_reply(id, pick)
       @guess(whose.text(), who.text(), id, reply)
@@ -199,7 +254,24 @@ fn Home.open(edit self, whose: Whose, opening: Opening) {
 
 fn fraction(score: Score) -> (Int, Int) { (score.matched, Int(score.matched) + score.missed) }
 
-fn counts(tally: Tally) -> (Int, Int, Int) { (tally.own, tally.guessed, tally.unknown) }
+fn counts(tally: Tally) -> List<Int> {
+  [tally.own, tally.declined, tally.guessed, tally.unknown, tally.due]
+}
+
+fn Home.day_of(self, moment: Moment) -> Int { (moment - @began).ms() / 24h.ms() }
+
+fn Home.asking(self, outcome: ShownOutcome) -> Asking {
+  Asking {
+    ending: ending_of(outcome.kind),
+    day: @day_of(outcome.recorded_at),
+    stands: outcome.struck_by is none,
+  }
+}
+
+fn Home.check_outcomes(self, resident: Text, id: Int, entry: Entry, note: ShownOutcome?) {
+  expect @model.declined(resident, id) == if entry is :declined(it) { @asking(it) } else { none }
+  expect @model.note(resident, id) == note.map(it => @asking(it))
+}
 
 fn quotes(entry: Entry) -> List<Quote> {
   match entry {
@@ -218,6 +290,8 @@ fn Home.check_sheet(self, resident: Text) {
   expect counts(sheet.tally) == @model.tally(resident)
   for line in sheet.lines {
     expect line.question.wording == @model.wordings[line.question.id]
+    expect line.should_ask_again == @model.is_ask_again(resident, line.question.id)
+    @check_outcomes(resident, line.question.id, line.entry, line.note)
     if line.entry is :own(answer) {
       expect answer.shares_words == @model.answer(resident, line.question.id)?.shares_words
     }
@@ -228,7 +302,29 @@ fn Home.check_histories(self, resident: Text) {
   for prompt in @manager.send(Server.answers.interview(@ids[resident])) {
     expect prompt.history.map(it => it.asked_as)
       == @model.earlier_wordings(resident, prompt.question.id)
+    expect prompt.timing.is_due() == @model.is_due(resident, prompt.question.id)
+    askings = prompt.history.map(it => match it.asking {
+      :outcome(outcome, _) => @asking(outcome)
+      :answer(answer) => Asking {
+        ending: :answered,
+        day: @day_of(answer.recorded_at),
+        stands: answer.struck_by is none,
+      }
+    })
+
+    expect askings == @model.history(resident, prompt.question.id).reversed()
   }
+}
+
+fn Home.check_to_ask(self) {
+  listed = @manager.send(Server.to_ask.list())
+  everyone = @residents(have_left: false).map(name => {
+    (name, @model.last_asked(name), @model.asked().filter(id => @model.is_due(name, id)))
+  })
+
+  expect listed.map(
+    it => (it.name, it.last_asked.map(at => @day_of(at)), it.due.map(due => due.id))
+  ) == everyone.filter(it => not it.2.is_empty())
 }
 
 fn Home.check_standings(self, resident: Text) {
@@ -247,6 +343,8 @@ fn Home.check_standings(self, resident: Text) {
   expect standings.comparisons.map(row => row.question_id) == @model.asked()
   for row in standings.comparisons {
     expect row.answer == @model.answer(resident, row.question_id)?.reply
+    expect (row.answer is none and row.would_rather_not_say)
+      == (@model.declined(resident, row.question_id) is not none)
     expect row.guesses == ranked.map(name => @model.guess(resident, name, row.question_id))
   }
 }
@@ -262,6 +360,9 @@ fn Home.check_round(self, wanted: Int) {
   shown = round else return
   expect shown.stops.map(stop => (stop.name, quotes(stop.entry)))
     == @residents(have_left: false).map(name => (name, @model.line(name, shown.question.id)))
+  for stop in shown.stops {
+    @check_outcomes(stop.name, shown.question.id, stop.entry, stop.note)
+  }
 }
 
 fn Home.check_list(self, have_left: Bool) {
@@ -301,6 +402,7 @@ fn Home.check_everything(self) {
   for id in 1..=question_count { @check_round(id) }
   for have_left in [false, true] { @check_list(have_left) }
   for relative in plain_home.relatives { @check_forms(relative) }
+  @check_to_ask()
 }
 
 fn play_history(edith: Opening, walter: Opening, steps: [Step]) {
@@ -383,6 +485,33 @@ test "and after any run of answering, striking out, guessing and rewording at on
       :bo_guesses => Step.guess(:edith, :bo, 1, :first)
       :toggle_ann => Step.toggle_in_family(:edith, :ann)
       :reword(is_standard) => Step.reword(1, is_standard)
+    }),
+  )
+}
+
+type Visit =
+  | answer
+  | strike
+  | no_answer(OutcomeKind)
+  | strike_no_answer(is_oldest: Bool)
+  | ann_guesses
+  | pause(Pause)
+
+test "and after any run of visits to someone who twice couldn't answer" (visits: [Visit; 10])
+    with scenarios {
+  set_time_limit(5m)
+  guessed = Opening { answers: [none; 4], guesses: [[some(Pick.first), none, none, none]; 3] }
+  twice = List.filled(2, Step.no_answer(:edith, 1, :could_not_answer))
+  play_history(
+    guessed,
+    guessed,
+    twice + visits.map(visit => match visit {
+      :answer => Step.answer(:edith, 1, :first, true)
+      :strike => Step.strike(:edith, 1)
+      :no_answer(kind) => Step.no_answer(:edith, 1, kind)
+      :strike_no_answer(is_oldest) => Step.strike_no_answer(:edith, 1, is_oldest)
+      :ann_guesses => Step.guess(:edith, :ann, 1, :second)
+      :pause(pause) => Step.pause(pause)
     }),
   )
 }

@@ -59,11 +59,13 @@ test "an outcome is refused just as an answer would be, and nothing changes" {
   })
 }
 
-test "only an outcome that stands is struck out, by someone who has seen every entry" {
+test "only an outcome that stands is struck out, by staff who have seen every entry" {
   play(() => {
-    (manager, edith, _) = edith_and_ann()
+    (manager, edith, ann) = edith_and_ann()
     for kind in OutcomeKind.all { record_no_answer(manager, edith, washing, kind) }
     seen = Seen.of(prompt(manager, edith, washing).revision)
+    expect ann.send(Server.answers.strike_outcome(edith, washing, seen, 0)) fails e
+      and e.kind is :forbidden
     strike_no_answer(manager, edith, washing, 0)
     for position in [-1, 0, 2] {
       expect strike_no_answer(manager, edith, washing, position) fails e

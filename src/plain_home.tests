@@ -8,6 +8,10 @@ pub const question_count = 4
 
 pub data Said { reply: Reply, shares_words: Bool }
 
+pub type Ending = answered | could_not_answer | rather_not_say
+
+pub data Asking { ending: Ending, day: Int, stands: Bool = true }
+
 // `said` has the answers that haven't been struck out.
 pub data Model {
   said: Map<(Text, Int), List<Said>> = Map(),
@@ -15,11 +19,13 @@ pub data Model {
   final: Set<(Text, Text, Int)> = Set(),
   wordings: Map<Int, Text> = Map(),
 
-  // The wording when each answer was recorded, including those that have been struck out.
+  // Every entry, including those that have been struck out, and the wording when each was recorded.
+  askings: Map<(Text, Int), List<Asking>> = Map(),
   asked_as: Map<(Text, Int), List<Text>> = Map(),
   family: Set<(Text, Text)> = Set(),
   retired: Set<Int> = Set(),
   left: Set<Text> = Set(),
+  today: Int = 0,
 }
 
 // One person who is quoted on a line of a sheet. The resident has no score.
@@ -45,6 +51,18 @@ pub fn Model.record(edit self, resident: Text, id: Int, said: Said) {
   }
 
   history.push(said)
+  @note_asking(resident, id, :answered)
+}
+
+pub fn Model.strike_answer(edit self, resident: Text, id: Int) {
+  _ = @said[(resident, id)].pop()
+  edit askings = @askings[(resident, id)]
+  position = askings.find_last_where(it => it.stands and it.ending is :answered) else never
+  askings[position].stands = false
+}
+
+pub fn Model.note_asking(edit self, resident: Text, id: Int, ending: Ending) {
+  @askings.get_or_insert((resident, id), []).push(Asking { ending, day: @today })
   @asked_as.get_or_insert((resident, id), []).push(@wordings[id])
 }
 
@@ -107,11 +125,50 @@ pub fn Model.closest(self, resident: Text) -> List<Text> {
   @most_accurate(resident, @family_of(resident)).filter(name => @accuracy(resident, name) > 0)
 }
 
+pub fn Model.history(self, resident: Text, id: Int) -> List<Asking> {
+  @askings.get((resident, id)) else []
+}
+
+fn Model.standing(self, resident: Text, id: Int) -> List<Asking> {
+  @history(resident, id).filter(it => it.stands)
+}
+
+// The "Would rather not say" that the line gives, if it does.
+pub fn Model.declined(self, resident: Text, id: Int) -> Asking? {
+  if @answer(resident, id) is not none { return none }
+  @standing(resident, id).last_where(it => it.ending is :rather_not_say)
+}
+
+pub fn Model.note(self, resident: Text, id: Int) -> Asking? {
+  latest = try @standing(resident, id).last()
+  if latest.ending is :answered or @declined(resident, id) == latest { none } else { latest }
+}
+
+pub fn Model.is_due(self, resident: Text, id: Int) -> Bool {
+  var in_a_row = 0
+  for it in @standing(resident, id) {
+    in_a_row = if it.ending is :could_not_answer { in_a_row + 1 } else { 0 }
+    wait = if in_a_row is 1 | 2 { 14 } else { 90 }
+    if @today < it.day + wait { return false }
+  }
+
+  true
+}
+
+pub fn Model.is_ask_again(self, resident: Text, id: Int) -> Bool {
+  @is_due(resident, id) and not @standing(resident, id).is_empty()
+}
+
+pub fn Model.last_asked(self, resident: Text) -> Int? {
+  @asked().flat_map(id => @standing(resident, id)).map(it => it.day).max()
+}
+
 pub fn Model.line(self, resident: Text, id: Int) -> List<Quote> {
   if @answer(resident, id) is some(said) {
     return [Quote { name: "the resident", reply: said.reply, score: none }]
   }
 
+  if @declined(resident, id) is not none { return [] }
   guessers = @family_of(resident).filter(name => @guess(resident, name, id) is not none)
   @most_accurate(resident, guessers).map(name => Quote {
     name,
@@ -120,9 +177,11 @@ pub fn Model.line(self, resident: Text, id: Int) -> List<Quote> {
   })
 }
 
-// How many lines are the resident's own, guessed and unknown.
-pub fn Model.tally(self, resident: Text) -> (Int, Int, Int) {
+// How many lines are the resident's own, declined, guessed, unknown and to ask again.
+pub fn Model.tally(self, resident: Text) -> List<Int> {
   own = @asked().count(id => @answer(resident, id) is not none)
-  unknown = @asked().count(id => @line(resident, id).is_empty())
-  (own, @asked().size - own - unknown, unknown)
+  declined = @asked().count(id => @declined(resident, id) is not none)
+  quoted = @asked().count(id => not @line(resident, id).is_empty())
+  again = @asked().count(id => @is_ask_again(resident, id))
+  [own, declined, quoted - own, @asked().size - quoted - declined, again]
 }
