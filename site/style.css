@@ -105,7 +105,8 @@ header.resident .avatar { width: 3.5rem; height: 3.5rem; font-size: 1.25rem }
 .sheet dl { display: block; margin-top: 0.5rem }
 .line { display: grid; grid-template-columns: 11rem minmax(0, 1fr) auto; gap: 0.35rem 1rem; align-items: baseline; padding-block: 0.7rem; border-top: 1px solid var(--border); break-inside: avoid; overflow-wrap: anywhere }
 .line dt { color: var(--muted-foreground) }
-.line dd { margin: 0 }
+.line dd, .line dd > .muted { margin: 0 }
+.line dd > .badge { margin-top: 0.25rem }
 .line .row { --gap: 0.5rem }
 @media screen and (max-width: 40rem) {
   .line { grid-template-columns: minmax(0, 1fr) auto }
