@@ -2,6 +2,7 @@
 import ../share/outcomes { OutcomeKind }
 import ../share/replies { Reply }
 import ../share/timing { Timing }
+import ./on_record
 
 pub data Answer {
   reply: Reply,
@@ -86,6 +87,15 @@ pub fn AnswerLog.standing_times(self) -> List<Moment> {
 }
 
 pub fn AnswerLog.timing(self, now: Moment) -> Timing {
+  claim result.is_due() == on_record.is_due(self, now)
+  claim (result is :nothing_stands) == not on_record.has_standing_entry(self)
+
+  // However a history goes, no question is put off for more than 90 days after it was last asked.
+  claim if (every it in @entries { now - it.recorded_at >= 24h * 90 })
+      and (every it in @outcomes { now - it.recorded_at >= 24h * 90 }) {
+    result is not :waiting
+  }
+
   if @entries.any(it => it.struck_by is none and now - it.recorded_at < ask_again_after) {
     return :waiting
   }
@@ -103,6 +113,15 @@ pub fn AnswerLog.timing(self, now: Moment) -> Timing {
 
 // The third "Couldn't answer" in a row waits as long as an answer does.
 fn AnswerLog.wait_after(self, position: Size) -> Duration {
+  require position < @outcomes.size
+  claim result
+    == if @outcomes[position].kind is :rather_not_say
+        or on_record.is_third_in_a_row(self, position) {
+          24h * 90
+        } else {
+          24h * 14
+        }
+
   if @outcomes[position].kind is :rather_not_say { return ask_again_after }
   previous = @could_not_answer_before(position) else return try_again_after
   if @could_not_answer_before(previous) is none { try_again_after } else { ask_again_after }

@@ -68,15 +68,22 @@ fn history_entry(question: Question, asking: Asking, wording: Text) -> HistoryEn
   HistoryEntry { asking, asked_as: if wording == question.wording { none } else { wording } }
 }
 
-// Answers and outcomes together, in the order that they were recorded.
-fn history_of(db: State, question: Question, log: AnswerLog) -> List<HistoryEntry> {
-  var history = log.entries.map(answer => {
-    history_entry(question, :answer(shown(db, answer)), question.wording_for(answer))
-  })
+fn answer_entry(db: State, question: Question, answer: Answer) -> HistoryEntry {
+  history_entry(question, :answer(shown(db, answer)), question.wording_for(answer))
+}
 
+// Answers and outcomes together, with the newest first.
+fn history_of(db: State, question: Question, log: AnswerLog) -> List<HistoryEntry> {
+  spec answers = log.entries.reversed().map(answer => answer_entry(db, question, answer))
+  claim identical(result.filter(it => it.asking is :answer(_)), answers)
+
+  var history = log.entries.reversed().map(answer => answer_entry(db, question, answer))
   for i, outcome in log.outcomes {
+    invariant identical(history.filter(it => it.asking is :answer(_)), answers)
+
     entry = history_entry(question, :outcome(shown_outcome(db, outcome), i), outcome.asked_as)
-    history.insert(outcome.answers_before + i, entry)
+    answers_since = log.entries.size - outcome.answers_before
+    history.insert(answers_since, entry)
   }
 
   history
@@ -107,6 +114,13 @@ export query interview(staff: Staff, db: State, now: Now, resident_id: Text) -> 
     }
   }
 
+  claim if succeeds {
+    every prompt in result {
+      prompt.timing.is_due()
+        == on_record.is_due(on_record.history(db, resident_id, prompt.question.id), now)
+    }
+  }
+
   _ = access.resident(db, staff, resident_id)
   questions.asked(db).map(question => {
     log = access.answer_log(db, staff, resident_id, question.id)
@@ -115,7 +129,7 @@ export query interview(staff: Staff, db: State, now: Now, resident_id: Text) -> 
       current: log.current().map(answer => shown(db, answer)),
       last_outcome: log.last_outcome()?.kind,
       timing: log.timing(now),
-      history: history_of(db, access.question(db, question.id), log).reversed(),
+      history: history_of(db, access.question(db, question.id), log),
       revision: revision_of(log),
     }
   })
@@ -137,6 +151,12 @@ export mutation record(
     on_record.answer(db, resident_id, question_id) is some(current)
       and current.reply == reply
       and current.shares_words == shares_words
+  }
+
+  // It's in the carer's own name.
+  claim if succeeds {
+    was = on_record.history(old db, resident_id, question_id)
+    on_record.history(db, resident_id, question_id).follows(was, tx.user_id, tx.now)
   }
 
   // It's put down to today's wording, which is the one that the carer saw.
@@ -208,6 +228,33 @@ export mutation record_outcome(
   seen_wording: Seen<Text>,
   kind: OutcomeKind,
 ) {
+  // It's added to that one history, for a question that's being asked as the carer saw it.
+  claim if succeeds {
+    was = on_record.history(old db, resident_id, question_id).outcomes
+    now = on_record.history(db, resident_id, question_id).outcomes
+    now.size == was.size + 1
+      and (every i, outcome in was { now[i] == outcome })
+      and now[was.size].kind == kind
+      and db.questions.row(question_id)?.wording == seen_wording.value
+      and db.questions.row(question_id)?.is_retired == false
+  }
+
+  // It never takes the resident's own answer off their sheet, or makes its words private.
+  claim if succeeds {
+    on_record.answer(db, resident_id, question_id)
+      == on_record.answer(old db, resident_id, question_id)
+  }
+
+  // No answer changes, and nothing else that a relative's calls could read.
+  claim identical(db, State { ..old db, answers: db.answers })
+  claim db.answers.differs_only_at(old db.answers, (resident_id, question_id))
+  claim if succeeds {
+    identical(
+      on_record.history(db, resident_id, question_id).entries,
+      on_record.history(old db, resident_id, question_id).entries,
+    )
+  }
+
   var log = log_to_change(db, staff, resident_id, question_id, seen_revision)
   wording = wording_to_record(db, question_id, seen_wording)
   log.outcomes.push(Outcome {
@@ -231,6 +278,25 @@ export mutation strike_outcome(
   seen_revision: Seen<Int>,
   position: Int,
 ) {
+  // That outcome is struck out, and no other.
+  claim if succeeds {
+    was = on_record.history(old db, resident_id, question_id).outcomes
+    now = on_record.history(db, resident_id, question_id).outcomes
+    0 <= position < was.size and now.size == was.size and every i, outcome in was {
+      now[i] == if i == position { Outcome { ..outcome, struck_by: tx.user_id } } else { outcome }
+    }
+  }
+
+  // No answer changes, and nothing else that a relative's calls could read.
+  claim identical(db, State { ..old db, answers: db.answers })
+  claim db.answers.differs_only_at(old db.answers, (resident_id, question_id))
+  claim if succeeds {
+    identical(
+      on_record.history(db, resident_id, question_id).entries,
+      on_record.history(old db, resident_id, question_id).entries,
+    )
+  }
+
   var log = log_to_change(db, staff, resident_id, question_id, seen_revision)
   stands = log.outcomes.get(position) is some(outcome) and outcome.struck_by is none
   if not stands { fail calls.invalid("There's no such entry to strike out.") }

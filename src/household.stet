@@ -45,6 +45,10 @@ pub fn load(
     on_record.is_entry(db, resident_id, asked, it.id, result.entry(it.id))
   }
 
+  claim every it in asked {
+    result.should_ask_again(it.id) == on_record.should_ask_again(db, resident_id, it.id, now)
+  }
+
   own = statuses(db, staff, resident_id, asked, now)
   relatives = access.family(db, staff, resident_id).map((id, kinship) => {
     guesses = guesses_by(db, staff, resident_id, id, asked)
@@ -81,6 +85,11 @@ fn statuses(
   claim every it in asked {
     on_record.is_answer(db, resident_id, it.id, result.get(it.id)?.answer)
       and on_record.is_declined(db, resident_id, it.id, result.get(it.id)?.declined)
+  }
+
+  claim every it in asked {
+    (result.get(it.id)?.timing == Timing.ask_again)
+      == on_record.should_ask_again(db, resident_id, it.id, now)
   }
 
   var found = Map<QuestionId, Status>()

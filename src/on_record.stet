@@ -238,3 +238,52 @@ pub spec fn is_entry(
       }
   }
 }
+
+// ## When a question is due
+
+spec fn could_not_answer(outcome: Outcome) -> Bool {
+  outcome.kind is :could_not_answer and outcome.struck_by is none
+}
+
+// Whether outcome `earlier` is a "Couldn't answer", and the standing entry just before `later`.
+spec fn could_not_just_before(log: AnswerLog, earlier: Int, later: Int) -> Bool {
+  0 <= earlier < later < log.outcomes.size
+    and could_not_answer(log.outcomes[earlier])
+    and (every i in earlier + 1..later { log.outcomes[i].struck_by is not none })
+    and every i, it in log.entries {
+      if log.outcomes[earlier].answers_before <= i < log.outcomes[later].answers_before {
+        it.struck_by is not none
+      }
+    }
+}
+
+pub spec fn is_third_in_a_row(log: AnswerLog, third: Int) -> Bool {
+  any second in 0..third {
+    could_not_just_before(log, second, third)
+      and any first in 0..second { could_not_just_before(log, first, second) }
+  }
+}
+
+// Whether the wait of every entry that stands has run out.
+pub spec fn is_due(log: AnswerLog, now: Moment) -> Bool {
+  (every it in log.entries { it.struck_by is not none or now - it.recorded_at >= 24h * 90 })
+    and every i, it in log.outcomes {
+      is_short = it.kind is :could_not_answer and not is_third_in_a_row(log, i)
+      it.struck_by is not none or now - it.recorded_at >= if is_short { 24h * 14 } else { 24h * 90 }
+    }
+}
+
+pub spec fn has_standing_entry(log: AnswerLog) -> Bool {
+  (any it in log.entries { it.struck_by is none })
+    or any it in log.outcomes { it.struck_by is none }
+}
+
+pub spec fn should_ask_again(
+  db: State,
+  resident_id: Str,
+  question_id: QuestionId,
+  now: Moment,
+) -> Bool {
+  log = history(db, resident_id, question_id)
+  is_due(log, now) and has_standing_entry(log)
+}

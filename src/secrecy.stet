@@ -5,12 +5,14 @@ import server/backend { Now, Staff, Tx, User }
 import server/private_rows { Private }
 import ../share/replies { Reply }
 import ./access
+import ./answer_log
 import ./answer_log { AnswerLog }
 import ./answers
 import ./guesses
 import ./guesses { Form }
 import ./questions
 import ./state { Guess, Kinship, QuestionId, Resident, State }
+import ./to_ask
 
 // Every export in guesses.stet, with its arguments. Add a case for each new one.
 pub type Call =
@@ -124,6 +126,43 @@ pub fn hides_struck_answers(
 fn is_final(row: Private<AnswerLog>?, resident_id: Str, guess: Guess) -> Bool {
   log = row?.read(private_rows.read_as(resident_id)) else return false
   log.current() is not none or log.entries.size > guess.answers_missed
+}
+
+// Nor do the askings that got no answer, or whether there are any, even once they've guessed.
+pub fn hides_outcomes(
+  edit db: State,
+  tx: Tx,
+  user: User,
+  call: Call,
+  resident_id: Text,
+  question_id: QuestionId,
+  outcomes: List<answer_log.Outcome>,
+) -> ProofOnly<Bool> fails nothing {
+  claim result
+
+  key = (resident_id, question_id)
+  log = db.answers.get(key)?.read(private_rows.read_as(resident_id)) else AnswerLog {}
+  earlier = copy db
+  before = outcome(() => send(db, tx, user, call))
+  db.answers.put(key, Private(resident_id, AnswerLog { ..log, outcomes }))
+  prove every caller: access.Relative {
+    every id: QuestionId { looks_the_same(db, old db, caller, id) }
+  }
+
+  // The two forms have to be compared a line at a time.
+  if call is :form(form_id) {
+    _ = outcome(() => {
+      (was, now) = (guesses.form(user, earlier, form_id), guesses.form(user, db, form_id))
+      prove was.lines.size == now.lines.size
+      prove every i in 0..now.lines.size { identical(was.lines[i].question, now.lines[i].question) }
+      prove every i in 0..now.lines.size { identical(was.lines[i].guess, now.lines[i].guess) }
+      prove every i in 0..now.lines.size { was.lines[i].is_final == now.lines[i].is_final }
+      prove identical(was, now)
+    })
+  }
+
+  after = outcome(() => send(db, tx, user, call))
+  proof_only(identical(before, after))
 }
 
 // Nor does anyone else's guess.
@@ -284,5 +323,21 @@ pub fn interview_hides_guesses(
   before = outcome(() => answers.interview(staff, db, now, resident_id))
   db.guesses.put(key, guess)
   after = outcome(() => answers.interview(staff, db, now, resident_id))
+  proof_only(identical(before, after))
+}
+
+// Nor to who is due to be asked.
+pub fn to_ask_hides_guesses(
+  edit db: State,
+  staff: Staff,
+  now: Now,
+  key: (Text, Text, QuestionId),
+  guess: Private<Guess>,
+) -> ProofOnly<Bool> fails nothing {
+  claim result
+
+  before = outcome(() => to_ask.list(staff, db, now))
+  db.guesses.put(key, guess)
+  after = outcome(() => to_ask.list(staff, db, now))
   proof_only(identical(before, after))
 }

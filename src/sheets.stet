@@ -31,6 +31,25 @@ export query sheet(staff: Staff, db: State, now: Now, resident_id: Text) -> Shee
     }
   }
 
+  // Nobody speaks for a resident who would rather not say, and nothing displaces their own answer.
+  claim if succeeds {
+    every line in result.lines {
+      log = on_record.history(db, resident_id, line.question.id)
+      (every it in log.outcomes {
+        if it.kind is :rather_not_say and it.struck_by is none { line.entry is not :guessed(_) }
+      })
+        and every it in log.entries {
+          if it.struck_by is none { line.entry is :own(_) }
+        }
+    }
+  }
+
+  claim if succeeds {
+    every line in result.lines {
+      line.should_ask_again == on_record.should_ask_again(db, resident_id, line.question.id, now)
+    }
+  }
+
   _ = access.resident(db, staff, resident_id)
   asked = questions.asked(db)
   said = household.load(db, staff, resident_id, asked, now)
