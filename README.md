@@ -7,6 +7,10 @@ closest-matching relative, and labels it as a guess. Staff can print a sheet, or
 for the whole home as a round. Words that a resident keeps private are left off paper unless whoever
 prints asks for them.
 
+Staff can also record that a resident couldn't answer, or would rather not say. Neither outcome is
+an answer, and no guess is borrowed where they would rather not say. The "To ask" screen lists who
+is due to be asked what.
+
 Records are kept for good, even after a resident has left. Nothing in the app erases them.
 
 ## Starting it
@@ -20,8 +24,8 @@ printed and not mailed. To work on the code, use `stet run --watch` and `stet te
 22.15 or later. The tests of printing and layout need Chromium.
 
 NOTES.md has the rules. In the code, start at src/state.stet for the data, src/access.stet for who
-may see it, and src/borrowing.stet for what goes on a sheet. The page is in site/, and share/ has
-what both sides use.
+may see it, src/borrowing.stet for what goes on a sheet, and src/answer_log.stet for when a question
+is due. The page is in site/, and share/ has what both sides use.
 
 ## What's proved, and what's tested
 
@@ -36,13 +40,16 @@ The claims are on each query, in the words of src/on_record.stet.
 
 | Proved | Only tested |
 |-|-|
-| A sheet has one line for each question that's being asked. If the resident has an answer that isn't struck out, the line is their latest, and says whether family may read its words | The order of the lines, the totals, and "Ask again" |
+| A sheet has one line for each question that's being asked. If the resident has an answer that isn't struck out, the line is their latest, whatever outcomes there are, and says whether family may read its words | The order of the lines, and the totals |
+| Otherwise, if a "Would rather not say" stands, the line is the latest of those, with who was told and when, and has no guess | The note about a later outcome |
 | Otherwise it has the guesses of the most accurate relatives who have guessed, all of them if they're level, and only from today's family. It's blank only if none of them has guessed | That no relative is shown twice |
 | Each score is that relative's matches and misses for that resident, over the questions being asked. Scores are compared as exact shares | |
 | A round has everyone who lives here and nobody else, each with a line that follows those rules | That nobody is shown twice, and which question it falls back on |
-| The standings have today's family, the most accurate first, each with their own score and guesses. The closest are those whom nobody beats, once they've matched something | How many each has guessed, and that every question has a row |
+| The standings have today's family, the most accurate first, each with their own score and guesses. The closest are those whom nobody beats, once they've matched something | How many each has guessed, that every question has a row, and its "Would rather not say" |
 | The list of residents has just those who live here, or just those who have left | Its names, totals and closest matches |
-| No guess makes a difference to the screen for asking a resident. Each history there has every answer, newest first, with the wording that it was recorded under just when that isn't today's | The rest of that screen |
+| No guess makes a difference to the screen for asking a resident. Each history there has every answer, newest first, with the wording that it was recorded under just when that isn't today's | The outcomes in a history, and the rest of that screen |
+| On that screen, a question is due just when the wait of every standing entry has run out. A sheet says "Ask again" just when it's due and some entry stands. No wait is longer than 90 days | The count "To ask again" |
+| "To ask" has just those who live here and have a question due, each with just those questions. No guess makes a difference to it | Its names, rooms and headings, "Last asked", the order, and that nothing is shown twice |
 | | How many answers Retire says will leave the sheets |
 
 That these queries refuse relatives and visitors is left to Stet's `Staff`, and tested.
@@ -60,6 +67,7 @@ That these queries refuse relatives and visitors is left to Stet's `Staff`, and 
   reply or refusal, whatever these are:
   - the answers that they haven't guessed, and whether there are any;
   - answers that were struck out before they guessed, for as long as that guess isn't final;
+  - the askings that got no answer, and whether there are any, even after a guess;
   - a resident's private words, what their earlier answers were, and who recorded them. Once their
     guess is final, they're told if no answer stands;
   - other relatives' guesses, and who else is in a family;
@@ -77,29 +85,32 @@ only tested, and so are the words of a refusal. Nothing checks how long a reply 
 These are proved for every mutation, and checked again on every save. They're about changes, so
 they say nothing of rows that another release saved.
 
-- Only staff change residents, families and answers. No resident is ever removed.
+- Only staff change residents, families, answers and outcomes. No resident is ever removed.
 - Only a manager changes the questions, apart from the first that the server adds. None is ever
   removed, or reworded while it's retired, and each keeps its choices, its place and a record of its
   first wording.
-- A new answer says who recorded it, when, and under what wording. It can be struck out later, in
-  the name of whoever does that, but never rewritten or removed.
+- A new answer or outcome says who recorded it, when, and under what wording. It can be struck out
+  later, in the name of whoever does that, but never rewritten or removed.
 - A new answer or guess is one of its question's choices, or "Something else" with some words.
 - Only its own relative changes a guess, while they're in that family, and staff never do.
 - A guess that has met an answer is final, and is never changed or taken back.
-- No answer or guess changes while its resident has left.
+- No answer, outcome or guess changes while its resident has left.
 
 These are also proved:
 
 - An answer that's recorded becomes the current one, under the wording that the page sent. Striking
   out takes just the current one, and neither touches any other answer.
+- Recording an outcome adds the one that was sent, to a question that's being asked in the wording
+  that the page sent. Striking one out takes just that one. Neither changes any answer or guess, or
+  whether words are shared.
 - Rewording saves the new text, and changes no other question, no answer or guess, and no answer's
   "Asked as". It's refused if the question has been reworded since the page's copy of it.
 - No mutation makes a final guess open again. That rests on no guess having missed an answer that
   still stands, which every mutation is proved to keep true. Guesses from the first release count as
   having missed none.
 
-That staff are let through is only tested. So are the refusal of a heading that's in use, and that
-sending an invitation again adds nobody to a family.
+That staff are let through is only tested. So are the refusal of a heading that's in use, that a
+colleague's entry stops a late one, and that sending an invitation again adds nobody to a family.
 
 ### Staff and relatives
 
@@ -117,11 +128,13 @@ These are checked on every save, and not proved:
 ### The tests
 
 They run the real server and page with several people at once, lost replies and restarts. They also
-play generated histories for two residents and three relatives, in which questions are reworded and
-retired, and people leave and come back. After each step, every sheet, round, ranking, list of
-residents, "Asked as" and form has to match a plain model, and so does whether the step was refused.
-Another test presses every control outside a half-filled answer, guess or details form, and none may
-lose the typing without asking. Sheets and rounds are read back in Chromium with their print styles.
+play generated histories for two residents and three relatives, in which days pass, askings get no
+answer, questions are reworded and retired, and people leave and come back. After each step, every
+sheet, round, ranking, list of residents, history, form and "To ask" has to match a plain model, and
+so does whether the step was refused. Another test presses every control outside a half-filled
+answer, guess or details form, and none may lose the typing without asking. Sheets, rounds, histories
+and "To ask" are read back in Chromium with their print styles. One test opens a data folder that
+the last release wrote, which is in test/before_outcomes.
 
 The app can't stop someone on the staff from inviting a second address of their own as a relative,
 or relatives from telling each other answers. Managers can demote or disable each other.
@@ -140,6 +153,6 @@ For a hosting service, run `stet release --verify --target x86_64-linux-gnu` and
 - HOST=0.0.0.0 serves other machines, and PORT is 8080 by default. HOSTS lists the names that people call it by, separated by commas, such as notes.example.com or a router's nas.lan or nas.fritz.box. The server refuses any other, apart from an address or a local name such as localhost.
 - STET_BEHIND_PROXY=https says that a proxy in front of it handles TLS. With no proxy, as on a local network, set it to `none`. Passwords and cookies then travel unencrypted.
 - DATA is the folder that it saves in, which has to be on a disk that lasts. After the first start, set DATA_THERE=1, so that it won't start empty if that disk is missing. Back it up with `out/backup --from FOLDER --to NEW_FOLDER`, and never with cp.
-- Back up before upgrading from the first release, which won't start on data that this one has added to.
+- Back up before upgrading, since an earlier release won't start on data that this one has added to.
 - ADMIN_EMAIL and ADMIN_PASSWORD add a manager. Use an address that's yours, since its mail can reset the password. If no manager can sign in, a new address adds another.
 - SMTP is the mail relay's HOST:PORT, and SMTP_LOGIN is user:password@HOST if it needs a login. MAIL_FROM is the sender's address, and SITE_URL is where a mail's links lead.
