@@ -234,6 +234,7 @@ pub fn hides_other_relatives(
   claim result
 
   if call is :my_residents or key.1 == user.id { return proof_only(true) }
+  earlier = copy db
   before = outcome(() => send(db, tx, user, call))
   db.family.put(key, kinship)
   prove every id: Text {
@@ -247,6 +248,19 @@ pub fn hides_other_relatives(
   }
 
   prove identical(questions.asked(db), questions.asked(old db))
+
+  // The two forms have to be compared a line at a time.
+  if call is :form(form_id) {
+    _ = outcome(() => {
+      (was, now) = (guesses.form(user, earlier, form_id), guesses.form(user, db, form_id))
+      prove was.lines.size == now.lines.size
+      prove every i in 0..now.lines.size { identical(was.lines[i].question, now.lines[i].question) }
+      prove every i in 0..now.lines.size { identical(was.lines[i].guess, now.lines[i].guess) }
+      prove every i in 0..now.lines.size { was.lines[i].is_final == now.lines[i].is_final }
+      prove identical(was, now)
+    })
+  }
+
   after = outcome(() => send(db, tx, user, call))
   prove identical(before, after) by { cases call }
   proof_only(identical(before, after))
