@@ -2,10 +2,12 @@
 
 ## Open questions
 
-- Should a manager be stopped from adding a choice called "Couldn't answer" or "Would rather not
-  say"? Today it's allowed, and is an answer like any other, so it's scored and relatives see it.
-- Should "Couldn't answer" that staff once wrote under "Something else" become the outcome? Today it
-  stays an answer until it's struck out.
+- Is it all right that a reminder lists more than the lines that are "Not known yet"? It lists every
+  question that the relative hasn't guessed, which includes all of those lines. If it listed only
+  those, a relative could compare it with their form. Each unguessed question that was missing would
+  tell them of an answer, a "Would rather not say" or another relative's guess, which the rules under
+  "Relatives" forbid. So they may be asked about a line that the sheet already has, and may be
+  reminded when the sheet has no gaps.
 
 ## Rules that must always hold
 
@@ -15,7 +17,7 @@
 |-|-|-|
 | A visitor | Sign in, or ask for a link to reset their password | Join without an invitation, or see anything |
 | A relative | Guess their own resident's answers, see each answer once they've guessed it, and see their own score | See other residents, the sheet, or another relative's guesses or score |
-| A carer | Add and edit residents, record their answers and outcomes, invite, remove and disable their relatives, and read every sheet and "To ask" | Give or change a guess |
+| A carer | Add and edit residents, record their answers and outcomes, invite, remind, remove and disable their relatives, and read every sheet and "To ask" | Give or change a guess |
 | A manager | Do all that a carer may, choose and reword the questions, and invite staff | Give or change a guess |
 
 ### The sheet
@@ -46,6 +48,8 @@
 - A relative is shown only the resident's current answer, and its words only if the resident agrees.
 - Only a relative can give or change their own guess.
 - Nobody is both staff and a relative, or goes from one to the other, since staff see every answer.
+- Only staff can send a reminder, and only to someone who can open that resident's form.
+- Sending a reminder changes no answer, guess, score or sheet.
 
 ### Records
 
@@ -63,6 +67,10 @@
 ### Questions
 
 - A new home starts with 18 standard questions.
+- A new question can't have a choice called "Something else", "Couldn't answer" or "Would rather not
+  say", whatever its capitals, the spaces at its ends, or whether its apostrophe is straight or
+  curly. The refusal names "Something else" if that's there, and otherwise the first such choice.
+- A saved question that has such a choice keeps it, as an answer like any other.
 - A manager can reword the heading and wording of a question that's being asked, with the same
   limits as for adding one. It's only for asking the same thing more clearly, so answers, guesses,
   scores, which guesses are final and when to ask again aren't affected.
@@ -81,6 +89,7 @@
 
 - An outcome is refused whenever an answer would be. Any entry that a colleague records or strikes
   out stops a late answer, outcome or strike-out for that question.
+- "Couldn't answer" that staff wrote under "Something else" is an answer until it's struck out.
 - An outcome takes no choice or words, so it asks before discarding any. They stay if it's refused.
 - Any outcome that stands can be struck out, and so can the current answer, whatever came after it.
 - A line is the resident's answer if one stands. Otherwise it's the latest "Would rather not say"
@@ -143,6 +152,22 @@
   until another is recorded. One that was already final before this rule came in stays final.
 - A round lists everyone who lives here by their line for one question. Someone whose equally
   accurate relatives disagree is listed under "Ask first", with each guess.
+
+### Reminders
+
+- "Send a reminder", in a relative's menu on the Family tab, sends that relative one email. There's
+  no limit on reminders, and no list of those sent.
+- Its subject is "A few questions about Edith", with the name that her form uses. It begins "We'd
+  value your guess on:", has one heading on each line in sheet order, and ends with a link to her
+  form, which needs the usual sign-in. A tab or a line break in a name or a heading becomes a space.
+- It lists each question that's being asked and that they haven't guessed, whatever the sheet has
+  for it. With none, it's refused with "There's nothing to remind them about."
+- It isn't offered, and is refused, for a relative who hasn't accepted their invitation or is
+  disabled, and for a resident who has left. It's also refused for someone who is no longer in the
+  family, and if the site can't send email.
+- If the mail relay is down, a reminder is tried again for three days, and lists what's unguessed
+  when it goes. It's dropped if it would be refused by then. Staff aren't told of either.
+- If the server stops just as the relay takes a reminder, it may arrive twice.
 
 ### People
 
