@@ -4,6 +4,7 @@ import calls { Seen }
 import unicode
 import server/backend { Staff, Tx }
 import server/rules
+import ../share/outcomes { OutcomeKind }
 import ../share/replies { Reply }
 import ../share/topics { Topic }
 import ./access
@@ -184,6 +185,18 @@ fn read_choices(text: Str) -> Choices {
     fail calls.invalid("Leave out “Something else”, which every question has.", field: "choices")
   }
 
+  if choices.filter_map(choice => outcome_called(choice)).first() is some(outcome) {
+    fail calls.invalid(
+      "Leave out “{outcome.label}”, which staff can record for every question.",
+      field: "choices",
+    )
+  }
+
   Choices.of(choices)
     else fail calls.invalid("Give 2 to 8 choices, of up to 40 characters each.", field: "choices")
+}
+
+fn outcome_called(choice: Str) -> OutcomeKind? {
+  key = unicode.name_key(choice).replace("’", "'").replace("‘", "'")
+  OutcomeKind.all.first_where(it => unicode.name_key(it.label) == key)
 }

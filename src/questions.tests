@@ -31,6 +31,50 @@ expect read_choices(
 
 expect read_choices("Yes\n{"o".repeat(41)}") fails _
 
+const leave_out_couldnt = "Leave out “Couldn't answer”, which staff can record for every question."
+
+const leave_out_rather_not =
+  "Leave out “Would rather not say”, which staff can record for every question."
+
+expect read_choices(
+  "Yes\n{each("Couldn't answer", "COULDN’T ANSWER\u{A0}", "couldn‘t answer")}"
+) fails e and e.message == leave_out_couldnt
+
+// The refusal names whichever comes first.
+expect read_choices("Couldn't answer\nWould rather not say") fails e
+  and e.message == leave_out_couldnt
+
+expect read_choices("Would rather not say\nCouldn't answer") fails e
+  and e.message == leave_out_rather_not
+
+expect read_choices("Couldn’t answer the door\nRather not say")
+  == ["Couldn’t answer the door", "Rather not say"]
+
+test "a new question can't have an outcome as a choice, and the typing stays" with test_tabs {
+  play(() => {
+    manager = signed_in("admin")
+    tab = manager.open_tab("/questions")
+    tab.click("Add a question")
+    tab.type("Heading on the sheet", "Church")
+    tab.type("What to ask", "How often do you go to church?")
+    for (third, refusal) in [
+      (" would rather not SAY ", leave_out_rather_not),
+      ("Couldn’t answer", leave_out_couldnt),
+    ] {
+      tab.type("Choices, one on each line", "Every week\nNow and then\n{third}")
+      tab.click("Add")
+      expect tab.is_visible(refusal)
+      expect tab.value("Heading on the sheet") == "Church"
+      expect tab.value("Choices, one on each line") == "Every week\nNow and then\n{third}"
+      expect manager.send(Server.questions.list()).size == 18
+    }
+
+    tab.type("Choices, one on each line", "Every week\nNow and then\nI'd rather not go")
+    tab.click("Add")
+    expect tab.is_visible("Every week · Now and then · I'd rather not go")
+  })
+}
+
 test "a manager adds a question, which takes its place in the day" with test_tabs {
   play(() => {
     tab = signed_in("admin").open_tab("/questions")
