@@ -2,6 +2,7 @@
 // test the caller themselves.
 import calls
 import server/backend { Staff, User }
+import server/members { Member }
 import server/private_rows
 import ../share/replies { Reply }
 import ./answer_log { AnswerLog }
@@ -152,4 +153,48 @@ pub fn revealed_answer(db: State, caller: Relative, question_id: QuestionId) -> 
   row = try db.answers.get((caller.resident_id, question_id))
   answer = try row.read(private_rows.read_as(caller.resident_id))?.current()
   answer.for_family()
+}
+
+// ## Reminders
+
+// A relative who can sign in and open this resident's form. Only `addressee` makes one.
+pub check Addressee {
+  pub readonly id: Text,
+  pub readonly email: Text,
+  pub readonly resident_id: Text,
+  pub readonly resident: Profile,
+}
+
+// `account` is none if their invitation was withdrawn. These refusals are only for staff to read.
+pub fn addressee(db: State, account: Member?, resident_id: Str) -> Addressee {
+  found = db.residents.get(resident_id) else fail calls.not_found("There's no such resident.")
+  if found.has_left {
+    fail calls.invalid("{found.profile.name} has left the home, so their form is closed.")
+  }
+
+  member = account else fail calls.invalid(not_in_family)
+  if member.role != Role.relative.rank() or not db.family.has((resident_id, member.id)) {
+    fail calls.invalid(not_in_family)
+  }
+
+  check_is_enabled(member)
+  if member.invited {
+    fail calls.invalid("They haven't accepted their invitation yet.")
+  }
+
+  Addressee { id: member.id, email: member.name, resident_id, resident: found.profile }
+}
+
+pub const not_in_family = "They're no longer in this family."
+
+pub fn check_is_enabled(member: Member) {
+  if member.disabled {
+    fail calls.invalid(
+      "That account is disabled. Let them sign in again on the People screen first."
+    )
+  }
+}
+
+pub fn has_guessed(db: State, relative: Addressee, question_id: QuestionId) -> Bool {
+  db.guesses.has((relative.resident_id, relative.id, question_id))
 }

@@ -11,6 +11,7 @@ import ./guesses { edith_and_ann, give_guess }
 import ./main { play }
 import ./people { id_of, invited }
 import ./questions { first_drink, waking }
+import ./reminders
 import ./residents { admitted }
 
 // This fails if one family can see or change what's another's, or use what's only for staff. It
@@ -39,6 +40,7 @@ const only_for_staff: List<Text> = [
   "/_calls/family/*",
   "/_calls/people/*",
   "/_calls/questions/*",
+  "/_calls/reminders/*",
   "/_calls/residents/*",
   "/_calls/rounds/*",
   "/_calls/sheets/*",
@@ -73,6 +75,7 @@ fn set_up_family(name: Str) -> Customer {
     (related(manager, resident, name), related(manager, resident, "cousin-{name}"))
   _ = manager.send(Server.family.invite(resident, "Slow", "slow-{name}@example.com", "Son"))
   manager.send(Server.family.invite_again(resident, id_of(manager, "slow-{name}")))
+  manager.send(Server.reminders.send(resident, id_of(manager, name)))
   record_answer(manager, resident, first_drink, "Coffee")
   strike_answer(manager, resident, first_drink)
   record_answer(manager, resident, first_drink, "Tea", "Said by {name}", shares_words: true)
@@ -122,6 +125,7 @@ fn try_writes(outsiders: [TestClient], id: Str) {
     )
     _ = outsider.post_call(Server.answers.strike_outcome(id, first_drink, Seen.of(1), 0))
     _ = outsider.post_call(Server.family.invite_again(id, "someone"))
+    _ = outsider.post_call(Server.reminders.send(id, "someone"))
     _ = outsider.post_call(Server.questions.add(:meals, "Salt", "Any salt?", "Yes\nNo"))
     _ = outsider.post_call(Server.questions.reword(waking, Seen.of(0), "Salt", "Any salt?"))
     _ = outsider.post_call(Server.guesses.take_back(id, first_drink, Seen.of(none)))

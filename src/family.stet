@@ -61,7 +61,7 @@ Invitation is backend.Change {
     kinship = Kinship { relationship: @relationship }
     if tx.members.by_name(@email) is some(known) {
       people.check_same_side(known, :relative)
-      check_is_enabled(known)
+      access.check_is_enabled(known)
       if not known.invited {
         db.family.put((@resident_id, known.id), kinship)
         return :added(account.name_of(db, known.id))
@@ -88,24 +88,16 @@ NewLink is backend.Change {
   fn save(self, staff: Staff, edit db: State, edit tx: Tx) {
     _ = access.resident_living_here(db, staff, @resident_id)
     if not access.family(db, staff, @resident_id).has(@relative_id) {
-      fail calls.invalid("They're no longer in this family.")
+      fail calls.invalid(access.not_in_family)
     }
 
     member = tx.members.get(@relative_id) else panic("everyone in a family has an account")
-    check_is_enabled(member)
+    access.check_is_enabled(member)
     if not member.invited {
       fail calls.invalid("They've already accepted their invitation.")
     }
 
     _ = password_reset.invite(edit tx, member.name, members.as_staff(staff), database)
-  }
-}
-
-fn check_is_enabled(member: members.Member) {
-  if member.disabled {
-    fail calls.invalid(
-      "That account is disabled. Let them sign in again on the People screen first."
-    )
   }
 }
 

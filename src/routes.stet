@@ -8,6 +8,7 @@ import ./family
 import ./guesses
 import ./people
 import ./questions
+import ./reminders
 import ./reset
 import ./residents
 import ./rounds
@@ -31,6 +32,7 @@ pub fn add(edit router: backend.Router) {
   guesses.add_routes(edit router)
   people.add_routes(edit router)
   questions.add_routes(edit router)
+  reminders.add_routes(edit router)
   reset.add_routes(edit router)
   residents.add_routes(edit router)
   rounds.add_routes(edit router)
@@ -40,6 +42,7 @@ pub fn add(edit router: backend.Router) {
   backend.add_sign_out(edit router, database)
   router.background(() => account_mail.send_codes(database))
   router.background(() => account_mail.send_links(database))
+  router.background(() => reminders.send_queued())
 }
 
 // Says who sent each request.

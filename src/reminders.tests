@@ -1,0 +1,241 @@
+import test_tabs { css, open_tab }
+import server/scenarios { Checkpoint, TestClient, anonymous, checkpoint, kill, start, wait }
+import ../share/outcomes { OutcomeKind }
+import ./account { sign_in_by_form, signed_in }
+import ./answers { record_answer, record_no_answer }
+import ./family { related }
+import ./guesses { give_guess, take_back_guess }
+import ./main { play }
+import ./people { id_of, invited }
+import ./questions { first_drink, music, reword_question, treats, waking }
+import ./residents { admitted }
+import ./sheets { guess_all }
+import ./standard_questions
+import ./standings
+
+with scenarios
+
+// Edith Marsh's daughter Ann and son Ben have both accepted their invitations.
+data Home {
+  manager: TestClient,
+  carer: TestClient,
+  edith: Text,
+  ann: TestClient,
+  ann_id: Text,
+  ben: TestClient,
+}
+
+fn new_home() -> Home {
+  (manager, (carer, _)) = (signed_in("admin"), invited("dev", :carer))
+  edith = admitted(manager, "Edith Marsh")
+  (ann, ben) = (related(manager, edith, "Ann", "Daughter"), related(manager, edith, "Ben", "Son"))
+  Home { ann_id: id_of(manager, "ann"), manager, carer, edith, ann, ben }
+}
+
+pub data Email { subject: Text, headings: List<Text>, link: Text }
+
+// Reads the reminder that has gone to this person, which has to be the only mail to anyone.
+pub fn only_email(since: Checkpoint, name: Str) -> Email {
+  wait(5s)
+  expect since.outgoing_calls("MAIL").size == 1
+  sent = since.outgoing_calls("MAIL {name}@example.com")[0]
+  lines = sent.body.lines().map(line => Text(line))
+  expect lines[0] == "We'd value your guess on:" and lines[lines.size - 2] == ""
+  Email {
+    subject: sent.header("subject"),
+    headings: lines[1..lines.size - 2],
+    link: lines[lines.size - 1],
+  }
+}
+
+pub fn stays_unmailed(since: Checkpoint) -> Bool {
+  wait(5s)
+  since.outgoing_calls("MAIL").is_empty()
+}
+
+fn Home.remind_ann(self, resident_id: Text) -> Email {
+  since = checkpoint()
+  @carer.send(Server.reminders.send(resident_id, @ann_id))
+  only_email(since, "ann")
+}
+
+const all_headings: List<Text> = [
+  "Waking", "First drink", "Breakfast", "Getting dressed", "Company at meals", "Main meal",
+  "Treats", "Music", "Afternoons", "Fresh air", "Animals", "Washing", "Personal care", "When upset",
+  "Bedroom door", "Bedtime", "Last drink", "Light at night",
+]
+
+fn all_but(left_out: [Text]) -> List<Text> { all_headings.filter(it => not left_out.has(it)) }
+
+fn guess_everything(relative: TestClient, resident_id: Str) {
+  for i, it in standard_questions.all { give_guess(relative, resident_id, i + 1, it.choices[0]) }
+}
+
+test "a reminder goes to one relative, and its link opens the form after signing in"
+    with test_tabs {
+  play(() => {
+    home = new_home()
+    email = home.remind_ann(home.edith)
+    expect email.subject == "A few questions about Edith" and email.headings == all_headings
+
+    tab = open_tab(email.link.strip_prefix("https://app.example") else never, browser: "phone")
+    expect tab.is_visible("Sign in") and not tab.screen().contains("Edith")
+    sign_in_by_form(tab, "ann", "a-password")
+    expect tab.texts(css("h1")) == ["What would Edith say?"]
+  })
+}
+
+// Sends Ann a reminder, which has to leave the sheet, the scores and her form as they were.
+fn Home.headings_for_ann(self) -> List<Text> {
+  before = (@carer.send(Server.sheets.sheet(@edith)), @ann.send(Server.guesses.form(@edith)))
+  email = @remind_ann(@edith)
+  expect (@carer.send(Server.sheets.sheet(@edith)), @ann.send(Server.guesses.form(@edith)))
+    == before
+  best = @carer.send(Server.standings.of_resident(@edith)).relatives[0]
+  expect (best.name, best.score.summary()) == ("Ann", "1 of 1 matched")
+  email.headings
+}
+
+test "a reminder leaves out what they've guessed, until they take it back, and changes nothing" {
+  play(() => {
+    home = new_home()
+    guess_all(home.ann, home.edith, [(waking, "Before 7"), (first_drink, "Tea"), (music, "Hymns")])
+    record_answer(home.carer, home.edith, waking, "Before 7")
+    expect home.headings_for_ann() == all_but(["Waking", "First drink", "Music"])
+    take_back_guess(home.ann, home.edith, music)
+    expect home.headings_for_ann() == all_but(["Waking", "First drink"])
+  })
+}
+
+test "a reminder has today's questions, under today's headings, in sheet order" {
+  play(() => {
+    home = new_home()
+    home.manager.send(Server.questions.set_retired(treats, true))
+    reword_question(home.manager, waking, "Getting up", "When do you like to wake up?")
+    home.manager.send(Server.questions.add(:days, "Reading", "What do you read?", "Books\nPapers"))
+    headings = home.remind_ann(home.edith).headings
+    expect headings.size == 18 and headings[0] == "Getting up" and not headings.has("Treats")
+    expect headings[9..12] == ["Animals", "Reading", "Washing"]
+  })
+}
+
+test "with every question guessed there's no reminder, but there is for another resident" {
+  play(() => {
+    home = new_home()
+    guess_everything(home.ann, home.edith)
+    since = checkpoint()
+    expect home.remind_ann(home.edith) fails e
+      and e.message == "There's nothing to remind them about."
+    expect stays_unmailed(since)
+
+    fred = admitted(home.carer, "Fred Pike")
+    _ = home.carer.send(Server.family.invite(fred, "Ann", "ann@example.com", "Niece"))
+    expect home.remind_ann(fred) == Email {
+      subject: "A few questions about Fred",
+      headings: all_headings,
+      link: "https://app.example/forms/{fred}",
+    }
+
+    expect since.places_reached("Edith").is_empty()
+  })
+}
+
+// Ann's form has every question, so she would notice any that a reminder left out.
+test "a reminder doesn't give away an answer, an outcome or another relative's guess" {
+  play(() => {
+    home = new_home()
+    before = home.remind_ann(home.edith)
+    record_answer(home.carer, home.edith, waking, "Before 7")
+    record_no_answer(home.carer, home.edith, first_drink, each(OutcomeKind.all))
+    give_guess(home.ben, home.edith, music, "Hymns")
+    expect home.remind_ann(home.edith) == before
+
+    // Nor does she learn anything when no line is left that's "Not known yet".
+    guess_everything(home.ben, home.edith)
+    expect home.remind_ann(home.edith) == before
+  })
+}
+
+test "a reminder calls a resident what their form does, and keeps each heading on one line" {
+  play(() => {
+    home = new_home()
+    profile = state.Profile { name: "Zoë Pike", known_as: "Mrs\tPiké\r\nBcc: x@example.com" }
+    zoe = home.carer.send(Server.residents.add(profile))
+    _ = home.carer.send(Server.family.invite(zoe, "Ann", "ann@example.com", "Niece"))
+    reword_question(home.manager, waking, "Getting\nup", "When do you like to wake up?")
+    reword_question(home.manager, first_drink, ".", "Tea?")
+    email = home.remind_ann(zoe)
+    expect email.subject == "A few questions about Mrs Piké  Bcc: x@example.com"
+    expect email.headings[..3] == ["Getting up", ".", "Breakfast"]
+  })
+}
+
+// ## Refusals
+
+test "only staff can send a reminder" {
+  play(() => {
+    (home, since) = (new_home(), checkpoint())
+    call = Server.reminders.send(home.edith, home.ann_id)
+    expect home.ben.send(call) fails e and e.kind is :forbidden
+    expect home.ann.send(call) fails e and e.kind is :forbidden
+    expect anonymous().send(call) fails e and e.kind is :signed_out
+    expect stays_unmailed(since)
+    home.manager.send(call)
+    expect only_email(since, "ann").headings == all_headings
+  })
+}
+
+// The ways that Ann can lose Edith's form.
+table Loss | refusal: Str {
+  disabled | "That account is disabled. Let them sign in again on the People screen first."
+  removed  | "They're no longer in this family."
+  left     | "Edith Marsh has left the home, so their form is closed."
+}
+
+fn Home.lose_form(self, loss: Loss) {
+  @manager.send(match loss {
+    :disabled => Server.people.set_disabled(@ann_id, true)
+    :removed => Server.family.remove(@edith, @ann_id)
+    :left => Server.residents.set_has_left(@edith, true)
+  })
+}
+
+test "a reminder is refused for a relative who has lost the form" {
+  play(() => {
+    (home, since, loss) = (new_home(), checkpoint(), each(Loss.all))
+    home.lose_form(loss)
+    expect home.remind_ann(home.edith) fails e and e.message == loss.refusal
+    expect stays_unmailed(since)
+  })
+}
+
+test "and for anyone who never had it" {
+  play(() => {
+    home = new_home()
+    fred = admitted(home.carer, "Fred Pike")
+    _ = home.carer.send(Server.family.invite(home.edith, "Cara", "cara@example.com", "Niece"))
+    wait(5s)
+    since = checkpoint()
+    for (resident_id, relative_id, refusal) in [
+      (copy home.edith, id_of(home.carer, "cara"), "They haven't accepted their invitation yet."),
+      (copy home.edith, id_of(home.carer, "admin"), "They're no longer in this family."),
+      (copy home.edith, "nobody", "They're no longer in this family."),
+      (fred, copy home.ann_id, "They're no longer in this family."),
+      ("nobody", copy home.ann_id, "There's no such resident."),
+    ] {
+      expect home.carer.send(Server.reminders.send(resident_id, relative_id)) fails e
+        and e.message == refusal
+    }
+
+    expect stays_unmailed(since)
+  })
+}
+
+test "and if the site can't send email" {
+  play(() => {
+    home = new_home()
+    kill()
+    start([each("MAIL_FROM=", "SITE_URL=")])
+    expect home.remind_ann(home.edith) fails e and e.message == "This site can't send email yet."
+  })
+}
