@@ -1,5 +1,7 @@
-import test_tabs { css, open_tab }
-import server/scenarios { Checkpoint, TestClient, anonymous, checkpoint, kill, start, wait }
+import test_tabs { BrowserTab, css, open_tab }
+import server/scenarios {
+  Checkpoint, TestClient, anonymous, becomes_true, checkpoint, kill, start, wait,
+}
 import ../share/outcomes { OutcomeKind }
 import ./account { sign_in_by_form, signed_in }
 import ./answers { record_answer, record_no_answer }
@@ -237,5 +239,70 @@ test "and if the site can't send email" {
     kill()
     start([each("MAIL_FROM=", "SITE_URL=")])
     expect home.remind_ann(home.edith) fails e and e.message == "This site can't send email yet."
+  })
+}
+
+// ## The Family tab
+
+const on_its_way = "Their reminder is on its way."
+
+fn open_menu(staff: TestClient, resident_id: Str, name: Str) -> BrowserTab {
+  tab = staff.open_tab("/residents/{resident_id}/family")
+  tab.click("Change {name}")
+  tab
+}
+
+fn menu_items(tab: BrowserTab) -> List<Text> { tab.texts(css("[role=menuitem]")) }
+
+test "each press of Send a reminder sends one email, even if its reply is lost" with test_tabs {
+  play(() => {
+    home = new_home()
+    tab = open_menu(each(copy home.carer, copy home.manager), home.edith, "Ann")
+    expect menu_items(tab) == ["Send a reminder", "Remove from the family"]
+    first = checkpoint()
+    tab.click("Send a reminder")
+    expect tab.is_visible(on_its_way)
+    expect only_email(first, "ann").headings == all_headings
+
+    second = checkpoint()
+    tab.click("Change Ann")
+    tab.set_network(:lost_reply(1))
+    tab.click("Send a reminder")
+    wait(30s)
+    expect only_email(second, "ann").headings == all_headings
+  })
+}
+
+test "the tab says when there's nothing to remind them about" with test_tabs {
+  play(() => {
+    home = new_home()
+    guess_everything(home.ann, home.edith)
+    tab = open_menu(home.carer, home.edith, "Ann")
+    tab.click("Send a reminder")
+    expect tab.is_visible("There's nothing to remind them about.")
+      and not tab.is_visible(on_its_way)
+  })
+}
+
+test "no reminder is offered for someone who can't open the form" with test_tabs {
+  play(() => {
+    home = new_home()
+    _ = home.carer.send(Server.family.invite(home.edith, "Cara", "cara@example.com", "Niece"))
+    expect menu_items(open_menu(home.carer, home.edith, "Cara"))
+      == ["Send the invitation again", "Remove from the family"]
+    home.lose_form(each(:disabled, :left))
+    expect menu_items(open_menu(home.carer, home.edith, "Ann")) == ["Remove from the family"]
+  })
+}
+
+test "a press is refused if a colleague has just taken the form away" with test_tabs {
+  play(() => {
+    (home, since, loss) = (new_home(), checkpoint(), each(Loss.all))
+    tab = open_menu(home.carer, home.edith, "Ann")
+    tab.set_network(:late_request(5s))
+    tab.click("Send a reminder")
+    home.lose_form(loss)
+    expect becomes_true(20s, () => tab.has_text(css("body"), loss.refusal))
+    expect not tab.is_visible(on_its_way) and stays_unmailed(since)
   })
 }

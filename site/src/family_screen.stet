@@ -5,6 +5,7 @@ import widgets/dialog
 import widgets/menus
 import widgets/toasts
 import ../../src/family { FamilyMember, Welcome }
+import ../../src/reminders
 import ../../src/residents { ShownResident }
 import ../../src/standings { Standing }
 import ./comparison_table { ComparisonTable }
@@ -90,6 +91,13 @@ view MemberMenu(resident: ShownResident, member: FamilyMember) {
     announce(:mailed)
   }
 
+  action remind() {
+    skip if running
+
+    await Server.reminders.send(resident.id, member.id)
+    toasts.show("Their reminder is on its way.", kind: :success)
+  }
+
   action remove() {
     skip if running
 
@@ -104,6 +112,8 @@ view MemberMenu(resident: ShownResident, member: FamilyMember) {
     view label() { <Icon name={icons.ellipsis}/> }
     if member.is_invited {
       <menus.MenuItem on.click={invite_again()}>"Send the invitation again"</menus.MenuItem>
+    } else if not member.is_disabled and not resident.has_left {
+      <menus.MenuItem on.click={remind()}>"Send a reminder"</menus.MenuItem>
     }
     <menus.MenuItem on.click={remove()}>"Remove from the family"</menus.MenuItem>
   </menus.Menu>
