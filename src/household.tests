@@ -1,7 +1,7 @@
 // Plays generated histories on the real server. After each step, it compares everything that staff
 // and relatives are sent about answers and guesses with the model in plain_home.tests.
 import calls { Seen }
-import server/scenarios { TestClient, wait }
+import server/scenarios { TestClient, checkpoint, wait }
 import ../share/outcomes { OutcomeKind }
 import ./account { signed_in }
 import ./family { related }
@@ -11,6 +11,7 @@ import ./people { id_of }
 import ./plain_home
 import ./plain_home { Asking, Ending, Model, question_count, Quote, Said }
 import ./questions { reword_question }
+import ./reminders { only_email }
 import ./residents { admitted }
 import ./rounds
 import ./sheets { Tally }
@@ -40,6 +41,7 @@ type Step =
   | pause(Pause)
   | guess(Whose, Who, Asked, Pick)
   | take_back(Whose, Who, Asked)
+  | remind(Whose, Who)
   | toggle_in_family(Whose, Who)
   | reword(Asked, is_standard: Bool)
   | toggle_retired(Asked)
@@ -176,6 +178,23 @@ fn Home.take_back(edit self, resident: Text, relative: Text, id: Int) {
   _ = @model.guessed.swap_remove((resident, relative, id))
 }
 
+fn Home.remind(self, resident: Text, relative: Text) {
+  (since, listed) = (checkpoint(), @model.reminder(resident, relative))
+  call = Server.reminders.send(@ids[resident], @ids[relative])
+  if not was_saved(@manager.post_call(call).status(), not listed.is_empty()) { return }
+  email = only_email(since, relative)
+  expect email.subject == "A few questions about {resident}"
+  expect email.link == "https://app.example/forms/{@ids[resident]}"
+  expect email.headings == listed.map(id => Text(standard_questions.all[id - 1].heading))
+
+  // It has every line that's "Not known yet".
+  for id in @model.asked() {
+    if @model.line(resident, id).is_empty() and @model.declined(resident, id) is none {
+      expect email.headings.has(standard_questions.all[id - 1].heading)
+    }
+  }
+}
+
 // With only two wordings, a question is often put back as it was.
 fn Home.reword(edit self, id: Int, is_standard: Bool) {
   standard = standard_questions.all[id - 1]
@@ -225,6 +244,7 @@ fn Home.apply(edit self, step: Step) {
       @guess(whose.text(), who.text(), id, reply)
     }
     :take_back(whose, who, id) => @take_back(whose.text(), who.text(), id)
+    :remind(whose, who) => @remind(whose.text(), who.text())
     :toggle_in_family(whose, who) => @toggle_in_family(whose.text(), who.text())
     :reword(id, is_standard) => @reword(id, is_standard)
     :toggle_retired(id) => {
@@ -414,6 +434,10 @@ fn play_history(edith: Opening, walter: Opening, steps: [Step]) {
     for step in steps {
       home.apply(step)
       home.check_everything()
+    }
+
+    for whose in Whose.all {
+      for who in Who.all { home.apply(:remind(whose, who)) }
     }
   })
 }

@@ -96,6 +96,12 @@ pub fn Model.revealed(self, resident: Text, relative: Text, id: Int) -> Reply? {
   Reply { choice: said.reply.choice, words: if said.shares_words { said.reply.words } else { "" } }
 }
 
+// The questions that a reminder lists. There are none if it's refused.
+pub fn Model.reminder(self, resident: Text, relative: Text) -> List<Int> {
+  if not @has_form(resident, relative) { return [] }
+  @asked().filter(id => @guess(resident, relative, id) is none)
+}
+
 // How many guesses matched, and how many were compared.
 pub fn Model.score(self, resident: Text, relative: Text) -> (Int, Int) {
   var matched = 0, compared = 0

@@ -1,12 +1,15 @@
+import tasks
 import test_tabs { BrowserTab, css, open_tab }
 import server/scenarios {
-  Checkpoint, TestClient, anonymous, becomes_true, checkpoint, kill, start, wait,
+  Checkpoint, TestClient, anonymous, becomes_true, checkpoint, kill, listen_at, power_loss,
+  set_peer, start, stored_rows, wait, write,
 }
 import ../share/outcomes { OutcomeKind }
+import ../share/replies { Reply }
 import ./account { sign_in_by_form, signed_in }
 import ./answers { record_answer, record_no_answer }
 import ./family { related }
-import ./guesses { give_guess, take_back_guess }
+import ./guesses { form_line, give_guess, take_back_guess }
 import ./main { play }
 import ./people { id_of, invited }
 import ./questions { first_drink, music, reword_question, treats, waking }
@@ -239,6 +242,90 @@ test "and if the site can't send email" {
     kill()
     start([each("MAIL_FROM=", "SITE_URL=")])
     expect home.remind_ann(home.edith) fails e and e.message == "This site can't send email yet."
+  })
+}
+
+// ## While a mail waits
+
+// Asks for Ann's reminder while the relay is down.
+fn Home.queue_reminder(self) {
+  set_peer("smtp", :down)
+  @carer.send(Server.reminders.send(@edith, @ann_id))
+  wait(1s)
+}
+
+fn mend_relay() {
+  set_peer("smtp", :ok)
+  wait(15m)
+}
+
+test "a reminder outlasts an outage and a power cut, and lists what's unguessed when it goes" {
+  play(() => {
+    (home, since) = (new_home(), checkpoint())
+    home.queue_reminder()
+    give_guess(home.ann, home.edith, music, "Hymns")
+    home.manager.send(Server.questions.set_retired(treats, true))
+    power_loss()
+    start([])
+    mend_relay()
+    expect only_email(since, "ann").headings == all_but(["Treats", "Music"])
+  })
+}
+
+test "a waiting reminder is dropped for good if they lose the form" {
+  play(() => {
+    (home, since) = (new_home(), checkpoint())
+    home.queue_reminder()
+    home.lose_form(each(Loss.all))
+    mend_relay()
+    expect stays_unmailed(since) and stored_rows("kit_jobs").is_empty()
+  })
+}
+
+test "or if they guess everything" {
+  play(() => {
+    (home, since) = (new_home(), checkpoint())
+    home.queue_reminder()
+    guess_everything(home.ann, home.edith)
+    mend_relay()
+    expect stays_unmailed(since)
+  })
+}
+
+// The fake relay takes a mail all at once, so this plays one by hand. A lone dot completes a mail.
+test "a mail is left unfinished if they lose the form while a slow relay is taking it" {
+  play(() => {
+    (home, is_removed) = (new_home(), each(false, true))
+    kill()
+    listen_at("relay", 2525)
+    start(["SMTP=127.0.0.1:2525"])
+    home.carer.send(Server.reminders.send(home.edith, home.ann_id))
+    for (line, command) in [
+      ("220 Hello", "EHLO"), ("250 Yes", "MAIL"), ("250 Yes", "RCPT"), ("250 Yes", "DATA"),
+    ] {
+      expect write("relay", "{line}\r\n", 2s)[0].contains(command)
+    }
+
+    if is_removed { home.lose_form(:removed) }
+    expect write("relay", "354 Go on\r\n", 2s)[0].contains("\r\n.\r\n") == not is_removed
+  })
+}
+
+test "two reminders at once both go, and a guess that's given meanwhile is kept" {
+  play(() => {
+    (home, since) = (new_home(), checkpoint())
+    call = Server.reminders.send(home.edith, home.ann_id)
+    simulate(only: [], () => {
+      _ = tasks.all(
+        () => home.carer.send(call),
+        () => home.manager.send(call),
+        () => give_guess(home.ann, home.edith, music, "Hymns"),
+      )
+
+      wait(1m)
+      expect since.outgoing_calls("MAIL ann@example.com").size == 2
+      expect form_line(home.ann, home.edith, music).guess == Reply { choice: "Hymns" }
+    })
   })
 }
 

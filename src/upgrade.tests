@@ -1,14 +1,16 @@
 // Opens data folders that earlier releases wrote, each in a scene.
 import test_tabs { css }
-import server/scenarios { TestClient, day, kill, start, wait, write_file }
+import server/scenarios { TestClient, checkpoint, day, kill, start, wait, write_file }
 import ../share/replies { Reply }
 import ./account { signed_in }
 import ./answers { record_answer, record_no_answer, strike_answer }
 import ./guesses
 import ./main { play }
+import ./people { id_of }
 import ./questions {
   bedtime, breakfast, company, first_drink, personal_care, reword_question, waking, washing,
 }
+import ./reminders { only_email }
 import ./sheets
 import ./standings
 
@@ -93,6 +95,20 @@ test "a saved choice or write-in that reads like an outcome stays an answer" wit
 
     strike_answer(manager, edith, waking)
     expect own_lines(manager, edith).map(it => it.0) == [church]
+  })
+}
+
+test "a relative whom the last release saved can be reminded" with scenarios {
+  play(() => {
+    replace_data(before_reminders_start, before_reminders, before_reminders_end)
+    wait(day * 91)
+    start([])
+
+    (manager, since) = (signed_in("admin"), checkpoint())
+    edith = signed_in("ann").send(Server.guesses.my_residents())[0]
+    manager.send(Server.reminders.send(edith, id_of(manager, "ann")))
+    headings = only_email(since, "ann").headings
+    expect headings.size == 18 and not headings.has("Church")
   })
 }
 
