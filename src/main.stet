@@ -17,6 +17,7 @@ import ./access
 import ./guesses
 import ./people
 import ./questions
+import ./reminders
 import ./routes
 import ./rules
 import ./secrecy  // so that its claims are proved
@@ -45,6 +46,9 @@ claim never uses access.revealed_answer except [guesses.form, guesses.give, gues
 claim never uses access.is_guess_final except [guesses.form, guesses.give, guesses.take_back]
 claim never uses access.answers_missed except [guesses.give]
 claim never uses access.own_guess except [guesses.form, guesses.give, guesses.take_back]
+
+// `addressee` takes no caller, so it's only for a reminder that staff have asked for.
+claim never uses access.addressee except [reminders.Request.save, reminders.deliver]
 
 // Only these can give anyone a role. The first manager's account is always a new one.
 claim never uses members.set_role except [people.give_role, people.add_first_admin]

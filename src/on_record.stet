@@ -1,6 +1,7 @@
 // What the saved rows say, in the words that claims use. Nothing here is built. It reads the tables
 // for itself, so don't have it call the code that gathers a sheet or a form, which it judges.
 import server/backend { User }
+import server/members { Member }
 import server/private_rows
 import ../share/replies { Reply }
 import ../share/scores { Score }
@@ -56,6 +57,23 @@ pub spec fn has_form(db: State, user: User, resident_id: Str) -> Bool {
   user.role == Role.relative.rank()
     and db.family.row((resident_id, user.id)) is not none
     and db.residents.row(resident_id)?.has_left == false
+}
+
+// Whether this account can be signed in to, and then has that form.
+pub spec fn can_open_form(db: State, account: Member?, resident_id: Str) -> Bool {
+  account is some(member)
+    and not member.invited
+    and not member.disabled
+    and member.role == Role.relative.rank()
+    and db.family.row((resident_id, member.id)) is not none
+    and db.residents.row(resident_id)?.has_left == false
+}
+
+// Whether this question is being asked, and this account has no guess saved for it.
+pub spec fn is_unguessed(db: State, account: Member?, resident_id: Str, id: QuestionId) -> Bool {
+  account is some(member)
+    and db.questions.row(id)?.is_retired == false
+    and db.guesses.row((resident_id, member.id, id)) is none
 }
 
 // Whether there's a guess, and an answer that stands or that was recorded after those it missed.

@@ -11,9 +11,10 @@ import server/members { Member }
 import ./access
 import ./account_mail
 import ./mail_settings { Mailer }
+import ./on_record
 import ./questions
 import ./residents
-import ./state { database, State }
+import ./state { database, QuestionId, State }
 
 // All that a reminder says. `name` is the resident's.
 pub data Reminder { email: Text, resident_id: Text, name: Text, headings: List<Text> }
@@ -21,6 +22,23 @@ pub data Reminder { email: Text, resident_id: Text, name: Text, headings: List<T
 // This never looks at the sheet. If it left out the lines that are known, a relative could tell
 // which of their unguessed questions have an answer, an outcome or someone else's guess.
 pub fn compose(db: State, account: Member?, resident_id: Str) -> Reminder {
+  claim succeeds
+    == (on_record.can_open_form(db, account, resident_id)
+      and any id: QuestionId { on_record.is_unguessed(db, account, resident_id, id) })
+  claim if succeeds {
+    result.email == account?.name and result.resident_id == resident_id
+  }
+
+  // It has the heading of each question that they've yet to guess, and no other.
+  claim if succeeds {
+    every heading: Text {
+      result.headings.has(heading) == any id: QuestionId {
+        on_record.is_unguessed(db, account, resident_id, id)
+          and db.questions.row(id)?.heading == heading
+      }
+    }
+  }
+
   relative = access.addressee(db, account, resident_id)
   unguessed = questions.asked(db).filter(it => not access.has_guessed(db, relative, it.id))
   if unguessed.is_empty() { fail calls.invalid("There's nothing to remind them about.") }
@@ -46,6 +64,11 @@ Request is Json { is_saved = true }
 
 Request is backend.Change {
   fn save(self, _: Staff, edit db: State, edit tx: Tx) {
+    claim identical(db, old db)
+    claim if succeeds {
+      on_record.can_open_form(db, (old tx).members.get(@relative_id), @resident_id)
+    }
+
     _ = compose(db, tx.members.get(@relative_id), @resident_id)
     Outbox {}.add(edit tx, @relative_id, self)
   }
@@ -68,6 +91,17 @@ pub fn send_queued() {
 
 // If this fails, it's called again later.
 fn deliver(mailer: Mailer, site_url: Href, request: Request) {
+  // Each try goes to one address, which `compose` has just allowed for this request's resident.
+  claim before mail.try_send_smtp_if(_, _, sent, _, _, _) {
+    any compose(_, _, resident_id) returned allowed {
+      resident_id == request.resident_id
+        and sent.to.size == 1
+        and sent.to[0].address == smtp.Address.parse_international(allowed.email)
+        and sent.cc.is_empty()
+        and sent.bcc.is_empty()
+    }
+  }
+
   reminder = request.reminder_now() else return
   message = reminder.as_mail(mailer.sender, site_url)
 

@@ -2,6 +2,7 @@
 // the call again. Nothing calls them.
 import calls { Seen }
 import server/backend { Now, Staff, Tx, User }
+import server/members { Member }
 import server/private_rows { Private }
 import ../share/replies { Reply }
 import ./access
@@ -11,6 +12,7 @@ import ./answers
 import ./guesses
 import ./guesses { Form }
 import ./questions
+import ./reminders
 import ./state { Guess, Kinship, QuestionId, Resident, State }
 import ./to_ask
 
@@ -321,6 +323,50 @@ fn shared_part(log: Private<AnswerLog>, resident_id: Str) -> Reply? {
     choice: current.reply.choice,
     words: if current.shares_words { current.reply.words } else { "" },
   }
+}
+
+// No answer or outcome makes any difference to what a reminder says, or to whether there is one.
+pub fn reminder_hides_answers(
+  edit db: State,
+  account: Member?,
+  resident_id: Text,
+  key: (Text, QuestionId),
+  log: Private<AnswerLog>,
+) -> ProofOnly<Bool> fails nothing {
+  claim result
+
+  before = outcome(() => reminders.compose(db, account, resident_id))
+  db.answers.put(key, log)
+  after = outcome(() => reminders.compose(db, account, resident_id))
+  proof_only(identical(before, after))
+}
+
+// Nor does anyone else's guess, or one of their own for another resident.
+pub fn reminder_hides_other_guesses(
+  edit db: State,
+  account: Member?,
+  resident_id: Text,
+  key: (Text, Text, QuestionId),
+  guess: Private<Guess>,
+) -> ProofOnly<Bool> fails nothing {
+  claim result
+
+  if key.0 == resident_id and key.1 == account?.id { return proof_only(true) }
+  earlier = copy db
+  before = outcome(() => reminders.compose(db, account, resident_id))
+  db.guesses.put(key, guess)
+  _ = outcome(() => {
+    relative = access.addressee(db, account, resident_id)
+    prove identical(questions.asked(db), questions.asked(earlier))
+    proof filter_same(
+      questions.asked(db),
+      it => not access.has_guessed(db, relative, it.id),
+      it => not access.has_guessed(earlier, relative, it.id),
+    )
+  })
+
+  after = outcome(() => reminders.compose(db, account, resident_id))
+  proof_only(identical(before, after))
 }
 
 // No guess makes any difference to the screen for asking a resident, so none can lead the answer.
