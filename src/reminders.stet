@@ -136,11 +136,8 @@ fn Reminder.as_mail(self, sender: smtp.Address, site_url: Href) -> smtp.Mail {
 }
 
 // A name or a heading may have been pasted in with a tab, and no mail can have one in its subject.
-fn on_one_line(text: Str) -> Text {
-  unicode
-    .split_where(
-      text,
-      c => unicode.category(c) is :control | :line_separator | :paragraph_separator,
-    )
-    .join(" ")
+fn on_one_line(text: Str) -> Text { unicode.split_where(text, is_break_or_control).join(" ") }
+
+fn is_break_or_control(c: Char) -> Bool {
+  unicode.category(c) is :control | :line_separator | :paragraph_separator
 }

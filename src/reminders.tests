@@ -175,6 +175,17 @@ test "a reminder calls a resident what their form does, and keeps each heading o
   })
 }
 
+test "with SMTP=log, a reminder is printed" {
+  play(() => {
+    home = new_home()
+    kill()
+    start(["SMTP=log"])
+    since = checkpoint()
+    home.carer.send(Server.reminders.send(home.edith, home.ann_id))
+    expect stays_unmailed(since) and since.was_logged("A few questions about Edith")
+  })
+}
+
 // ## Refusals
 
 test "only staff can send a reminder" {
