@@ -11,6 +11,9 @@ Staff can also record that a resident couldn't answer, or would rather not say. 
 an answer, and no guess is borrowed where they would rather not say. The "To ask" screen lists who
 is due to be asked what.
 
+From the Family tab, staff can email a relative a reminder. It lists every question that they haven't
+guessed, and not just the gaps on the sheet, which would tell them what's been answered.
+
 Records are kept for good, even after a resident has left. Nothing in the app erases them.
 
 ## Starting it
@@ -19,8 +22,8 @@ Records are kept for good, even after a resident has left. Nothing in the app er
     SMTP=log ADMIN_EMAIL=you@example.com ADMIN_PASSWORD=… tmp/main
 
 Open http://127.0.0.1:8080, and sign in as that first manager. Add a resident, ask them some
-questions, and invite a relative from their Family tab. With `SMTP=log`, the invitation's link is
-printed and not mailed. To work on the code, use `stet run --watch` and `stet test`, which need Node
+questions, and invite a relative from their Family tab. With `SMTP=log`, each email is
+printed and not sent. To work on the code, use `stet run --watch` and `stet test`, which need Node
 22.15 or later. The tests of printing and layout need Chromium.
 
 NOTES.md has the rules. In the code, start at src/state.stet for the data, src/access.stet for who
@@ -80,6 +83,24 @@ Those proofs cover the calls in src/guesses.stet. The compiler checks that only 
 functions that read an answer or a guess for a relative. That no other call gives a secret away is
 only tested, and so are the words of a refusal. Nothing checks how long a reply takes.
 
+### Reminders
+
+The claims are in src/reminders.stet and src/secrecy.stet.
+
+- A reminder is put together exactly for a relative who has accepted, isn't disabled, is in the
+  family of a resident who hasn't left, and has a question left to guess. A request is refused for
+  anyone who can't open the form.
+- It has the heading of each question that's being asked and that they have no guess saved for, and
+  no other.
+- It's the same, and so is a refusal, whatever the answers, the outcomes and other people's guesses.
+- Each try at mailing it goes to one address, from a reminder that was put together during that try.
+- Asking for one changes no resident, family, question, answer or guess.
+
+Only tested: that relatives and visitors are refused, which is left to Stet's `Staff`; that the
+account which is looked up for a try is the one that staff chose; the order of the headings; the
+subject, text and link that are written from them; the second look just before the relay takes the
+mail; and that the mail arrives.
+
 ### What's saved
 
 These are proved for every mutation, and checked again on every save. They're about changes, so
@@ -109,8 +130,9 @@ These are also proved:
   still stands, which every mutation is proved to keep true. Guesses from the first release count as
   having missed none.
 
-That staff are let through is only tested. So are the refusal of a heading that's in use, that a
-colleague's entry stops a late one, and that sending an invitation again adds nobody to a family.
+That staff are let through is only tested. So are the refusal of a heading that's in use or of a
+choice that's named after an outcome, that a colleague's entry stops a late one, and that sending an
+invitation again adds nobody to a family.
 
 ### Staff and relatives
 
@@ -131,10 +153,11 @@ They run the real server and page with several people at once, lost replies and 
 play generated histories for two residents and three relatives, in which days pass, askings get no
 answer, questions are reworded and retired, and people leave and come back. After each step, every
 sheet, round, ranking, list of residents, history, form and "To ask" has to match a plain model, and
-so does whether the step was refused. Another test presses every control outside a half-filled
-answer, guess or details form, and none may lose the typing without asking. Sheets, rounds, histories
-and "To ask" are read back in Chromium with their print styles. One test opens a data folder that
-the last release wrote, which is in test/before_outcomes.
+so does whether the step was refused. At the end, each relative's reminder has to match it
+too. Another test presses every control outside a half-filled answer, guess or details form, and
+none may lose the typing without asking. Sheets, rounds, histories and "To ask" are read back in
+Chromium with their print styles. Other tests open data folders that earlier releases wrote, which
+are in test/.
 
 The app can't stop someone on the staff from inviting a second address of their own as a relative,
 or relatives from telling each other answers. Managers can demote or disable each other.

@@ -1,5 +1,5 @@
-// Proofs that a relative's calls give nothing away. Each makes a call, changes a secret, and makes
-// the call again. Nothing calls them.
+// Proofs that a relative's calls and reminders give nothing away. Each makes a call, changes a
+// secret, and makes the call again. Nothing calls them.
 import calls { Seen }
 import server/backend { Now, Staff, Tx, User }
 import server/members { Member }
