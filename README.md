@@ -34,8 +34,12 @@ is due. The page is in site/, and share/ has what both sides use.
 
 The proofs are about the server. They run from the saved rows to what a query returns or a mutation
 saves, for calls that don't panic. They trust Stet's store, and its sign-in to say who is calling.
-Nothing about the page is proved, so the "Guess" label, the grouping of a round, the score on a
-relative's own screen and keeping private words off paper are only tested.
+Nothing about the page is proved. So these are only tested: that it sends what was picked and ticked,
+labels each guess, shows both guesses where relatives disagree, groups a round, works out the score on
+a relative's own screen, and keeps private words off paper.
+
+Below, an answer or an outcome *stands* until it's struck out. A guess is *final* once it and a
+standing answer have been there at the same time.
 
 ### What staff are sent
 
@@ -50,8 +54,8 @@ The claims are on each query, in the words of src/on_record.stet.
 | A round has everyone who lives here and nobody else, each with a line that follows those rules | That nobody is shown twice, and which question it falls back on |
 | The standings have today's family, the most accurate first, each with their own score and guesses. The closest are those whom nobody beats, once they've matched something | How many each has guessed, that every question has a row, and its "Would rather not say" |
 | The list of residents has just those who live here, or just those who have left | Its names, totals and closest matches |
-| No guess makes a difference to the screen for asking a resident. Each history there has every answer, newest first, with the wording that it was recorded under just when that isn't today's | The outcomes in a history, and the rest of that screen |
-| On that screen, a question is due just when the wait of every standing entry has run out. A sheet says "Ask again" just when it's due and some entry stands. No wait is longer than 90 days | The count "To ask again" |
+| No guess makes a difference to the screen for asking a resident. Each history there has the choice and words of every answer, newest first, and says what was asked if the wording has changed since | Who recorded each answer and when, whether it's shared or struck out, the outcomes, and the rest of that screen |
+| On that screen, a question is due just when every standing answer and outcome has had its wait, as NOTES.md gives it. A sheet says "Ask again" just when it's due and some entry stands. No wait is longer than 90 days | The count "To ask again" |
 | "To ask" has just those who live here and have a question due, each with just those questions. No guess makes a difference to it | Its names, rooms and headings, "Last asked", the order, and that nothing is shown twice |
 | | How many answers Retire says will leave the sheets |
 
@@ -79,27 +83,28 @@ That these queries refuse relatives and visitors is left to Stet's `Staff`, and 
 - Giving or taking back a guess changes that guess and nothing else. A guess that's allowed is
   taken, and saved as it was sent.
 
-Those proofs cover the calls in src/guesses.stet. The compiler checks that only they use the four
-functions that read an answer or a guess for a relative. That no other call gives a secret away is
-only tested, and so are the words of a refusal. Nothing checks how long a reply takes.
+Those proofs cover the calls in src/guesses.stet, and the compiler checks that no other call uses the
+functions that read answers for a relative. That no other call gives a secret away is only tested, and
+so are the words of a refusal. Nothing checks how long a reply takes.
 
 ### Reminders
 
-The claims are in src/reminders.stet and src/secrecy.stet.
+The proofs, in src/reminders.stet and src/secrecy.stet, cover who can be reminded and the list of
+headings. They stop short of the email that's written from that list.
 
-- A reminder is put together exactly for a relative who has accepted, isn't disabled, is in the
-  family of a resident who hasn't left, and has a question left to guess. A request is refused for
-  anyone who can't open the form.
-- It has the heading of each question that's being asked and that they have no guess saved for, and
-  no other.
-- It's the same, and so is a refusal, whatever the answers, the outcomes and other people's guesses.
-- Each try at mailing it goes to one address, from a reminder that was put together during that try.
-- Asking for one changes no resident, family, question, answer or guess.
+- A list is made exactly for a relative who has accepted, isn't disabled, is in the family of a
+  resident who hasn't left, and has a question left to guess.
+- It has the heading of each question that's being asked and that they haven't guessed, and no other.
+- No answer, outcome or other person's guess makes a difference to the list, or to whether there is one.
+- Staff are refused if the relative can't open the form.
+- Each try at mailing goes to one address, that of a relative whose list has just been made.
+- Asking for a reminder changes no resident, family, question, answer or guess.
 
-Only tested: that relatives and visitors are refused, which is left to Stet's `Staff`; that the
-account which is looked up for a try is the one that staff chose; the order of the headings; the
-subject, text and link that are written from them; the second look just before the relay takes the
-mail; and that the mail arrives.
+These are only tested:
+
+- Only staff can ask for a reminder, and it's sent, to the relative whom they chose.
+- The email has the right subject and link, has the list in order, and gives nothing else away.
+- It's stopped if the relative loses the form while the mail relay is taking it.
 
 ### What's saved
 
@@ -107,14 +112,14 @@ These are proved for every mutation, and checked again on every save. They're ab
 they say nothing of rows that another release saved.
 
 - Only staff change residents, families, answers and outcomes. No resident is ever removed.
-- Only a manager changes the questions, apart from the first that the server adds. None is ever
-  removed, or reworded while it's retired, and each keeps its choices, its place and a record of its
+- Once a home has its standard questions, only a manager changes them. None is ever removed, or
+  reworded while it's retired, and each keeps its choices, its part of the day and a record of its
   first wording.
 - A new answer or outcome says who recorded it, when, and under what wording. It can be struck out
   later, in the name of whoever does that, but never rewritten or removed.
 - A new answer or guess is one of its question's choices, or "Something else" with some words.
 - Only its own relative changes a guess, while they're in that family, and staff never do.
-- A guess that has met an answer is final, and is never changed or taken back.
+- A final guess is never changed or taken back.
 - No answer, outcome or guess changes while its resident has left.
 
 These are also proved:
@@ -126,9 +131,8 @@ These are also proved:
   whether words are shared.
 - Rewording saves the new text, and changes no other question, no answer or guess, and no answer's
   "Asked as". It's refused if the question has been reworded since the page's copy of it.
-- No mutation makes a final guess open again. That rests on no guess having missed an answer that
-  still stands, which every mutation is proved to keep true. Guesses from the first release count as
-  having missed none.
+- A final guess stays final, even if the answer is struck out. This holds for any data that the app
+  has saved itself.
 
 That staff are let through is only tested. So are the refusal of a heading that's in use or of a
 choice that's named after an outcome, that a colleague's entry stops a late one, and that sending an
@@ -137,8 +141,9 @@ invitation again adds nobody to a family.
 ### Staff and relatives
 
 Only `people.give_role` can change a role, apart from adding a manager's new account at the start.
-It's proved to give only staff's roles, and only to someone who is staff already or whose account
-has no name yet, and so is being created.
+It's proved never to make anyone a relative, and to give a staff role only to someone who is staff
+already or has no name yet, which is how it knows a new account. Who may invite, promote or disable
+whom is only tested.
 
 These are checked on every save, and not proved:
 
