@@ -73,3 +73,83 @@ The built server was run with a local mail relay and Chromium, and with scenes f
 - Size: with 300 residents, four relatives each and the longest words, the three queries that cover the
   whole home each took under 0.1 s. A round was the same after a kill, and the server refused to start
   on a data file that was cut in half.
+
+## 2027-01-09, at 0d6b946
+
+This second look went where the first hadn't: real pages of paper, accounts and links, odd text, and
+the gaps that NOTES.md and README.md name. Four more bugs were found, all in how things are printed or
+drawn. Nothing was found that gives a relative a secret, or loses or changes what's saved.
+
+### Bugs, worst first
+
+1. **A page break in a printed round can take the "Guess" label away from its resident.**
+   - Input: 26 residents, Ada to Zack. All answered "Before 7" for Waking with no words, except the
+     25th, Yvonne, whose niece guessed it. Print that round on A4 from Chromium.
+   - Right: Yvonne's name and her guess are on one page. SPEC.md has a guess clearly labelled, and in a
+     round a name with nothing under it means the resident's own answer.
+   - Seen: page 2 ends with "Yvonne Marsh, Room 25", drawn just like the 24 own answers above it. The
+     box that says "Guess" is at the top of page 3, above Zack's name. A resident's words were parted
+     from her name in the same way. In a printed "To ask", 11 of Gwen's 15 headings began the next
+     page with no name, just above Harold's.
+
+2. **A round with a long group prints its heading on an otherwise empty page.**
+   - Input: the same round. A home of 60, of whom 38 like tea, did the same for First drink.
+   - Right: the list starts under its heading. NOTES.md has a printed round begin "For staff only" and
+     give its date, which is no use on a page that would be thrown away.
+   - Seen: page 1 has only that warning, the question and the date. The names start on page 2, which
+     has none of the three. They still run on to page 3, which doesn't repeat the group's heading either.
+
+3. **Line breaks in a resident's words are dropped, which can reverse what she said.**
+   - Input: for First drink, pick "Tea", and type "Milk, no", Enter, "Sugar, yes" as her own words.
+   - Right: two lines, or some mark between them. The box takes several lines, and says "Write down
+     just what was said".
+   - Seen: “Milk, no Sugar, yes” on the sheet, the round, the history and her daughter's form. The
+     line break is saved.
+
+4. **A right-to-left name pulls a guess's score apart.**
+   - Input: a relative named "שרה כהן", whose relationship is "בת", has 3 of 5 and a guess on the sheet.
+   - Right: her name and relationship, and then "3 of 5 matched", as for anyone else.
+   - Seen: on screen and on paper, the 3 is at the far left, then comes her name, and then "of 5 matched".
+
+### For the owner to decide
+
+Each was tried, and could be deliberate.
+
+- **Disabling a manager doesn't end the invitations that they've sent.** Mo invited another address as
+  a manager, and was then disabled. The link still worked, and made a manager, who may disable the
+  rest. The People screen shows "Invited", but not by whom.
+- **An out-of-date sheet is printed with today's date and no warning.** A tab lost its network, Edith
+  changed Personal care from "A man" to "A woman", and the tab's clock was moved on two days. The
+  screen said that it "couldn't be brought up to date". With print styles that went, leaving "A man,
+  Own answer" and "This copy is from Jan 11, 2027".
+- **What a relative writes may reach nobody.** Ann guessed "Chocolate" and added "She chokes on nuts".
+  Ben was closer and had guessed too, so her note was on no sheet, round or tab, though her form says
+  "Staff see your guesses". The Family tab gives a "Something else" without its words, too.
+- **A carer can put their records under a colleague's name.** Jane changed her name to "Kim Lee", who
+  is another carer, and an answer that she'd recorded then read "Told to Kim Lee".
+- **One resident's unsaved words can follow the carer to the next.** A colleague marked Fred as left
+  while his words were being typed. The notice that quotes them, without his name, was still showing
+  on Edith's Ask tab, which is meant for sharing a tablet with her.
+- **Words recorded for the wrong resident can't be taken out of that record.** Once struck out, Edith's
+  private words could still be read in Fred's history.
+- **A relative who has never been right still fills the sheet.** With 0 of 9, the only relative put
+  Gwen under "A man" in the Personal care round. The score was beside it.
+- **Only a sheet's first page says whose it is, or that it's for staff,** unless the browser adds its
+  own header. One with three level relatives ran to five pages.
+
+### What was tried
+
+The built server was run with Chromium, and its PDFs were looked at page by page.
+
+- Accounts: an invited person promoted, demoted, disabled, withdrawn, removed and invited again; one
+  address in other capitals; a reset and a change of password with another session open; a carer
+  disabled with a sheet open; and ADMIN_EMAIL set to a relative's, an invited or a disabled address.
+- Secrets: the HTML that the server draws for a relative or a visitor at staff's addresses, and a
+  relative's polling while outcomes were saved. In 6,000 calls, an unguessed form took the same time
+  with every question answered as with none.
+- Text: choices such as "none", "0", markup, emoji and tabs, words of 500 and 501 characters, searching
+  and sorting residents, and malformed addresses of screens.
+- The page: a strike-out during typing, double taps on an outcome, two carers editing details, ten tabs
+  at once, printing in dark mode, and nine screens at widths from 320 to 1024.
+- Settings: SITE_URL with and without its last slash, no mail settings, and DATA_THERE with no folder.
+  Backing up and restoring weren't tried, since `stet deploy` needs a tool that wasn't installed.
