@@ -1,11 +1,14 @@
 #!/usr/bin/env python3
-"""Prints rounds and "To ask" from Chromium, and reads back what fell on each page.
+"""Prints rounds, a sheet and "To ask" from Chromium, and reads back what fell on each page.
 
 A scene has the print styles, but isn't split into pages, so only this can see a page break.
 """
 import os
+import random
 import sys
 import tempfile
+from collections import Counter
+from dataclasses import dataclass
 from pathlib import Path
 
 sys.dont_write_bytecode = True
@@ -91,6 +94,107 @@ def words_and_headings_stay_with_their_name(home, printer):
             expect(has(under(name, printed, NAMES), *due), f"On {paper}, {name} has lost headings")
 
 
+# ## Homes that are drawn at random
+
+CHOICES = ["Before 7", "Between 7 and 8", "Between 8 and 9", "After 9"]
+NIECES = [f"{name} Pike" for name in "Nina Opal Pia Quin Rita Sal Tess Uma Viv Wyn Xia Yara".split()]
+
+
+@dataclass
+class Listing:
+    """All that a round should have under one name. If it's too tall for a page, only its start."""
+
+    group: str
+    phrases: list
+
+
+def drawn_words(draw):
+    lines = draw.choices(["Not too early", "Knock and wait", "I never could lie in bed"], k=12)
+    return draw.choice([" ", "\n"]).join(lines[: draw.randint(0, 12)])
+
+
+def drawn_listing(draw, home, resident, choices):
+    choice = draw.choice(choices)
+    match draw.choice(["shared", "private", "guessed", "guessed", "declined", "unknown"]):
+        case "shared" | "private" as kind:
+            words = drawn_words(draw)
+            home.answer(resident, WAKING, choice, words, shares_words=kind == "shared")
+            is_withheld = words and kind == "private"
+            listing = Listing(choice, ["Private words not printed" if is_withheld else words])
+        case "guessed":
+            guesses = {it: draw.choice(choices) for it in NIECES[: draw.randint(1, 3)]}
+            picked = set(guesses.values())
+            listing = Listing(*picked, []) if len(picked) == 1 else Listing("Ask first", [])
+            for niece, guess in guesses.items():
+                note = drawn_words(draw)
+                home.guess(resident, WAKING, niece, guess, note)
+                listing.phrases += [f"{guess} Guess", f"{niece} (Niece)", note]
+        case "declined":
+            home.no_answer(resident, WAKING, "rather_not_say")
+            listing = Listing("Would rather not say", ["Told to Manager"])
+        case "unknown":
+            listing = Listing("Not known yet", [])
+    if draw.random() < 0.3:
+        home.no_answer(resident, WAKING, "could_not_answer")
+        listing.phrases.append("Couldn't answer on")
+    return listing
+
+
+def taller_than_a_page(draw, home, resident, choice):
+    if draw.random() < 0.5:
+        home.answer(resident, WAKING, choice, "No\n" * 120)
+        return Listing(choice, ["“No"])
+    for niece in NIECES:
+        home.guess(resident, WAKING, niece, choice, "She was always up early. " * 20)
+    return Listing(choice, [f"{choice} Guess", "(Niece)"])
+
+
+def check_round(case, printed, listings):
+    sizes = Counter(it.group for it in listings.values())
+    headings = {group: squeezed(f"{group} ({size})") for group, size in sizes.items()}
+    expect(has(printed[0], STAFF_ONLY, "Marsh"), f"{case}, the names don't start on page 1")
+    for name, listing in listings.items():
+        is_whole = has(under(name, printed, NAMES), *listing.phrases)
+        expect(is_whole, f"{case}, {name} is parted from what's listed")
+        [above] = [it.split(squeezed(name))[0] for it in printed if has(it, name)]
+        nearest = max(headings, key=lambda group: above.rfind(headings[group]))
+        is_grouped = nearest == listing.group and headings[nearest] in above
+        expect(is_grouped, f"{case}, {name} isn't under {listing.group}")
+
+
+def any_round_reads_rightly_a_page_at_a_time(home, printer, seed):
+    draw = random.Random(seed)
+    choices = CHOICES[: draw.randint(1, 4)]
+    tall = [None, NAMES[0], draw.choice(NAMES)][seed % 3]
+    listings = {}
+    for name, resident in admit_marshes(home).items():
+        if name == tall:
+            listings[name] = taller_than_a_page(draw, home, resident, choices[0])
+        else:
+            listings[name] = drawn_listing(draw, home, resident, choices)
+
+        # Printing as the home fills moves every break, and every group's place.
+        waiting = {it: Listing("Not known yet", []) for it in NAMES if it not in listings}
+        if len(listings) % 5 == 1:
+            for paper, printed in printouts(home, printer, f"/rounds?question={WAKING}"):
+                check_round(f"On {paper}, in home {seed} as far as {name}", printed, listings | waiting)
+
+
+def any_sheet_keeps_each_guess_with_its_heading(home, printer, seed):
+    draw = random.Random(seed)
+    edith, phrases = home.admit("Edith Marsh", "1"), {}
+    for question in home.manager.call("questions/list"):
+        listed = phrases[question["heading"]] = []
+        for niece in NIECES[: draw.randint(1, 3)]:
+            guess = draw.choice(question["choices"])
+            home.guess(edith, question["id"], niece, guess, drawn_words(draw))
+            listed += [f"{guess} Guess", f"{niece} (Niece)"]
+    for paper, printed in printouts(home, printer, f"/residents/{edith}"):
+        for heading, listed in phrases.items():
+            is_whole = has(under(heading, printed, phrases), *listed)
+            expect(is_whole, f"On {paper}, in home {seed}, {heading} is parted from a guess")
+
+
 def run(test, *arguments):
     with tempfile.TemporaryDirectory(ignore_cleanup_errors=True) as folder:
         with new_home(folder) as home, new_printer(folder) as printer:
@@ -103,4 +207,7 @@ if __name__ == "__main__":
         sys.exit()
     run(whoever_has_the_guess_it_stays_with_their_name)
     run(words_and_headings_stay_with_their_name)
+    for seed in range(6):
+        run(any_round_reads_rightly_a_page_at_a_time, seed)
+    run(any_sheet_keeps_each_guess_with_its_heading, 0)
     sys.exit("\n".join(problems) or None)

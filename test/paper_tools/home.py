@@ -68,11 +68,12 @@ class Home:
         self.manager.call("answers/strike_out", **self._seen(resident, question)[0])
 
     def guess(self, resident, question, name, choice, words=""):
-        """Has a niece of this name join the resident's family, and guess."""
+        """Has a niece guess, who first joins the resident's family if need be."""
         email = f"{name.split()[0].lower()}@example.com"
-        self.manager.call(
-            "family/invite", resident_id=resident, name=name, email=email, relationship="Niece"
-        )
+        if all(it["name"] != name for it in self.manager.call("family/list", resident_id=resident)):
+            self.manager.call(
+                "family/invite", resident_id=resident, name=name, email=email, relationship="Niece"
+            )
         if name not in self.relatives:
             code = self.logged(rf'to "{email}".*?/reset#(\w+)"')[1]
             Person(None).call("reset/set_password", code=code, password=PASSWORD)

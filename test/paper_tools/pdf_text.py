@@ -12,7 +12,9 @@ def pages(pdf):
         return objects[re.search(key + rb" (\d+) 0 R", body)[1]]
 
     def stream(body):
-        return zlib.decompressobj().decompress(body.split(b"stream\n", 1)[1]).decode("latin-1")
+        head, data = body.split(b"stream\n", 1)
+        is_packed = b"/FlateDecode" in head
+        return (zlib.decompressobj().decompress(data) if is_packed else data).decode("latin-1")
 
     def leaves(node):
         kids = re.search(rb"/Kids \[(.*?)\]", node, re.S)
