@@ -32,6 +32,7 @@
   accurate as 3 of 6.
 - A relative's score is how many of their guesses match the resident's current answers, out of
   those that can be compared.
+- A guess never looks like a resident's own answer, on screen or on paper.
 - A printed sheet or round has no private words unless whoever prints it asks for them.
 - The two outcomes, "Couldn't answer" and "Would rather not say", aren't answers. Scores, final
   guesses, shared words, Retire's count and relatives' forms are as if they weren't there.
@@ -127,6 +128,10 @@
   or a round is opened.
 - A printed sheet, round or "To ask" begins "For staff only. Keep this where visitors can't read
   it.", and says "This copy is from" and the day that it's printed.
+- In a printed round or "To ask", a resident's name is on the same page as all that's listed for
+  them, unless that's taller than a page. The names start on page 1, so the very first resident has
+  only the room that's under the heading. A round's groups are printed one below another, and each
+  has its heading on every one of its pages.
 - The Ask tab has no Print button. From the browser's menu, its history is printed with none of the
   resident's words, shared or private.
 - To stop sharing a resident's words with family, staff record the answer again with that box left

@@ -124,7 +124,7 @@ header.resident .avatar { width: 3.5rem; height: 3.5rem; font-size: 1.25rem }
 .disagree { display: flex; align-items: center; gap: 0.4rem; margin-bottom: 0.4rem; font-size: 0.9rem; font-weight: 600 }
 
 .round { align-items: start }
-.round > section { margin: 0; --gap: 0.25rem; break-inside: avoid }
+.round > section { margin: 0; --gap: 0.25rem }
 .round li > div { display: grid; gap: 0.35rem; flex: 1; overflow-wrap: anywhere }
 .round :is(.words, .disagree, .outcome-note) { margin: 0 }
 .round .told { white-space: normal }
@@ -145,7 +145,21 @@ header.resident .avatar { width: 3.5rem; height: 3.5rem; font-size: 1.25rem }
   .screen-only { display: none !important }
   [role=tablist], .shell > header { display: none }
   .line { padding-block: 0.35rem }
-  .sheet h2 { break-after: avoid }
+
+  /* Page breaks. In a round, a name with nothing under it reads as the resident's own answer. */
+  .round li, .to-ask tr { break-inside: avoid }
+  .staff-only, .staff-only + header, .sheet h2, .round h2 { break-inside: avoid; break-after: avoid }
+
+  /* Chromium can lose a whole group when it splits a grid over pages, so they aren't side by side.
+     Each is a table, since a table's header is repeated on each page. */
+  .round { display: block }
+  .round > section { display: table; table-layout: fixed; width: 100% }
+  .round > section + section { margin-top: 1rem }
+  .round h2 { display: table-header-group }
+
+  /* Padding that just misses a page would otherwise move all that it's around to the next. */
+  .round > section { box-decoration-break: clone }
+  main { padding-bottom: 0 }
 }
 
 /* Scores */

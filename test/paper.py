@@ -37,18 +37,23 @@ def has(text, *phrases):
     return all(squeezed(it) in text for it in phrases)
 
 
+def page_of(name, printed):
+    found = [it for it in printed if has(it, name)]
+    assert len(found) == 1, f"{name} is on {len(found)} pages"
+    return found[0]
+
+
 def under(name, printed, names):
     """What's between this name and the next, or else the foot of its page."""
-    [page] = [it for it in printed if has(it, name)]
-    rest = page.split(squeezed(name))[1]
+    rest = page_of(name, printed).split(squeezed(name))[1]
     for other in names:
         rest = rest.split(squeezed(other))[0]
     return rest
 
 
-def printouts(home, printer, path):
+def printouts(home, printer, path, papers=PAPERS):
     printer.open(home.manager, path)
-    return [(paper, pages(printer.pdf(paper))) for paper in PAPERS]
+    return [(paper, pages(printer.pdf(*size))) for paper, size in papers.items()]
 
 
 def admit_marshes(home):
@@ -102,10 +107,11 @@ NIECES = [f"{name} Pike" for name in "Nina Opal Pia Quin Rita Sal Tess Uma Viv W
 
 @dataclass
 class Listing:
-    """All that a round should have under one name. If it's too tall for a page, only its start."""
+    """What a round should have for one resident."""
 
     group: str
-    phrases: list
+    phrases: list  # on the same page as their name
+    overflow: str = ""  # which may run over several pages
 
 
 def drawn_words(draw):
@@ -142,21 +148,27 @@ def drawn_listing(draw, home, resident, choices):
 
 def taller_than_a_page(draw, home, resident, choice):
     if draw.random() < 0.5:
-        home.answer(resident, WAKING, choice, "No\n" * 120)
-        return Listing(choice, ["“No"])
+        words = "No\n" * 120
+        home.answer(resident, WAKING, choice, words)
+        return Listing(choice, ["“No"], f"“{words}”")
+    note = "She was always up early. " * 20
     for niece in NIECES:
-        home.guess(resident, WAKING, niece, choice, "She was always up early. " * 20)
-    return Listing(choice, [f"{choice} Guess", "(Niece)"])
+        home.guess(resident, WAKING, niece, choice, note)
+    return Listing(choice, [f"{choice} Guess", "(Niece)"], f"{NIECES[-1]} adds: {note}")
 
 
 def check_round(case, printed, listings):
     sizes = Counter(it.group for it in listings.values())
     headings = {group: squeezed(f"{group} ({size})") for group, size in sizes.items()}
     expect(has(printed[0], STAFF_ONLY, "Marsh"), f"{case}, the names don't start on page 1")
+    for page in printed:
+        expect(any(it in page for it in headings.values()), f"{case}, a page has no group")
     for name, listing in listings.items():
+        run_on = "".join(page.removeprefix(headings[listing.group]) for page in printed)
+        expect(has(run_on, listing.overflow), f"{case}, {name} has lost words")
         is_whole = has(under(name, printed, NAMES), *listing.phrases)
         expect(is_whole, f"{case}, {name} is parted from what's listed")
-        [above] = [it.split(squeezed(name))[0] for it in printed if has(it, name)]
+        above = page_of(name, printed).split(squeezed(name))[0]
         nearest = max(headings, key=lambda group: above.rfind(headings[group]))
         is_grouped = nearest == listing.group and headings[nearest] in above
         expect(is_grouped, f"{case}, {name} isn't under {listing.group}")
@@ -178,6 +190,28 @@ def any_round_reads_rightly_a_page_at_a_time(home, printer, seed):
         if len(listings) % 5 == 1:
             for paper, printed in printouts(home, printer, f"/rounds?question={WAKING}"):
                 check_round(f"On {paper}, in home {seed} as far as {name}", printed, listings | waiting)
+
+
+def wherever_the_page_ends(home, printer, group_count):
+    """Margins vary, so a page may end anywhere, such as between a group's last name and its edge."""
+    listings = {}
+    for i, name in enumerate(NAMES[:8]):
+        resident, choice = home.admit(name, str(i + 1)), CHOICES[i % group_count]
+        if i < 5:
+            home.answer(resident, WAKING, choice)
+            listings[name] = Listing(choice, [])
+        else:
+            home.guess(resident, WAKING, "Nina Pike", choice)
+            listings[name] = Listing(choice, ["Guess", "Nina Pike (Niece)"])
+
+    papers = {f"{pixels} pixels": (8.27, pixels / 96) for pixels in range(440, 900, 12)}
+    for paper, printed in printouts(home, printer, f"/rounds?question={WAKING}", papers):
+        check_round(f"On {paper}", printed, listings)
+    for paper, printed in printouts(home, printer, "/to-ask", papers):
+        expect(has(printed[0], STAFF_ONLY, "Marsh"), f'On {paper}, "To ask" starts late')
+        for name in listings:
+            is_whole = has(under(name, printed, NAMES), "First drink", "Light at night")
+            expect(is_whole, f"On {paper}, {name} has lost headings")
 
 
 def any_sheet_keeps_each_guess_with_its_heading(home, printer, seed):
@@ -207,7 +241,9 @@ if __name__ == "__main__":
         sys.exit()
     run(whoever_has_the_guess_it_stays_with_their_name)
     run(words_and_headings_stay_with_their_name)
-    for seed in range(6):
+    for seed in [*range(5), 82]:  # Home 82 lost a group when they were side by side.
         run(any_round_reads_rightly_a_page_at_a_time, seed)
+    for group_count in [1, 3]:
+        run(wherever_the_page_ends, group_count)
     run(any_sheet_keeps_each_guess_with_its_heading, 0)
     sys.exit("\n".join(problems) or None)

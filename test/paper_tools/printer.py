@@ -48,8 +48,7 @@ class Printer:
             assert time.monotonic() < deadline, f"{path} was never drawn"
             time.sleep(0.02)
 
-    def pdf(self, paper):
-        width, height = PAPERS[paper]
+    def pdf(self, width, height):
         printed = self.send("Page.printToPDF", paperWidth=width, paperHeight=height)
         return base64.b64decode(printed["data"])
 
