@@ -1,0 +1,59 @@
+// A resident's words keep their lines, since "Milk, no Sugar, yes" says the opposite.
+import test_tabs { BrowserTab, css }
+import server/scenarios { TestClient }
+import ./answers { record_answer }
+import ./guesses { edith_and_ann, give_guess }
+import ./main { play }
+import ./questions { first_drink, waking }
+
+with scenarios, test_tabs
+
+// A tab's text has no line breaks, so these tests go by the height of what shows the words.
+fn height_of(tab: BrowserTab, words: Str) -> F64 {
+  var least = 1e9
+  for box in tab.bounding_boxes(css("main *", showing: words)) { least = min(least, box.height) }
+  least
+}
+
+fn line_height(staff: TestClient, resident_id: Str) -> F64 {
+  record_answer(staff, resident_id, waking, "Before 7", "Early")
+  height_of(staff.open_tab("/residents/{resident_id}"), "“Early”")
+}
+
+fn lines_of_milk(tab: BrowserTab, line: F64) -> F64 { (height_of(tab, "Milk, no") / line).round() }
+
+test "words that are typed on two lines are shown and printed on two" {
+  set_time_limit(2m)
+  play(() => {
+    (manager, edith, ann) = edith_and_ann()
+    line = line_height(manager, edith)
+    history = "/residents/{edith}/ask?question={first_drink}"
+    tab = manager.open_tab(history)
+    tab.click("Tea")
+    tab.type("In Edith's own words", "Milk, no\nSugar, yes")
+    tab.click("Edith is happy for family to read these words")
+    tab.click("Save and go on")
+
+    tab.visit(history)
+    expect lines_of_milk(tab, line) == 2.0
+    give_guess(ann, edith, first_drink, "Tea")
+    expect lines_of_milk(ann.open_tab("/forms/{edith}"), line) == 2.0
+    for address in ["/residents/{edith}", "/rounds?question={first_drink}"] {
+      tab.visit(address)
+      for is_printing in [true, false] {
+        tab.set_printing(is_printing)
+        expect tab.is_visible("“Milk, no Sugar, yes”") and lines_of_milk(tab, line) == 2.0
+      }
+    }
+
+    record_answer(manager, edith, first_drink, "Tea", "Milk, no\nSugar, yes")
+    tab.visit("/residents/{edith}")
+    tab.set_printing(true)
+    expect tab.is_visible("Private words not printed")
+    expect not tab.screen().contains("Milk") and not tab.screen().contains("Sugar")
+    tab.set_printing(false)
+    tab.click("Print private words too")
+    tab.set_printing(true)
+    expect tab.is_visible("“Milk, no Sugar, yes”") and lines_of_milk(tab, line) == 2.0
+  })
+}
