@@ -57,3 +57,43 @@ test "words that are typed on two lines are shown and printed on two" {
     expect tab.is_visible("“Milk, no Sugar, yes”") and lines_of_milk(tab, line) == 2.0
   })
 }
+
+// Unicode's line breaks, any of which can be pasted into the box or sent by another program.
+const breaks: [Text] = ["\n", "\r\n", "\r", "\u{B}", "\u{C}", "\u{85}", "\u{2028}", "\u{2029}"]
+
+// This finds the words by what they say, so it covers any new way of drawing them on these screens.
+test "every screen that has the words has each line of them, whatever parts the lines" {
+  set_time_limit(2m)
+  play(() => {
+    (manager, edith, ann) = edith_and_ann()
+    line = line_height(manager, edith)
+    give_guess(ann, edith, first_drink, "Tea")
+    var words: Text = "\nMilk, no", line_count = 1.0
+    for it in breaks {
+      words.add("{it}Sugar {it} {it}{it}Stirred")
+      line_count += 2.0
+    }
+
+    shares_words = each(true, false)
+    record_answer(manager, edith, first_drink, "Tea", "{words}\n", shares_words)
+    screens = ["/", "/to-ask", "/rounds?question={first_drink}", "/forms/{edith}"]
+      + ["", "/ask?question={first_drink}", "/family", "/details"].map(
+        it => "/residents/{edith}{it}"
+      )
+    var sightings = 0
+    for tab in [manager.open_tab("/"), ann.open_tab("/")] {
+      for address in screens {
+        tab.visit(address)
+        for is_printing in [true, false] {
+          tab.set_printing(is_printing)
+          if not tab.screen().contains("Milk, no") { continue }
+          expect lines_of_milk(tab, line) == line_count
+          sightings += 1
+        }
+      }
+    }
+
+    // The sheet, the round and the history, and if they're shared, two printouts and Ann's form.
+    expect sightings == if shares_words { 7 } else { 3 }
+  })
+}
