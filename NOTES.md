@@ -147,6 +147,8 @@
 - "Something else" against a listed choice is a miss. If both sides say "Something else", that
   isn't counted either way. Two relatives who say it agree if their words are the same, apart from
   capitals and spaces at the ends.
+- Line breaks show wherever a resident's words do, on screen and on paper. Several in a row show as
+  one.
 - The screen for asking a resident shows no guesses, so that they can't lead the answer.
 - Leaving an answer, a guess or a resident's details unsaved asks first. The form's own "Skip for
   now", "I don't know" and "Cancel" discard it without asking.

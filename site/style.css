@@ -41,7 +41,7 @@ header.resident .avatar { width: 3.5rem; height: 3.5rem; font-size: 1.25rem }
 
 /* Replies */
 
-.words { font-family: var(--font-heading); font-size: 1.15rem; font-style: italic; color: var(--primary-text); overflow-wrap: anywhere }
+.words { font-family: var(--font-heading); font-size: 1.15rem; font-style: italic; color: var(--primary-text); white-space: pre-line; overflow-wrap: anywhere }
 
 .tiles { display: grid; grid-template-columns: repeat(auto-fill, minmax(var(--tile-width, 11.5rem), 1fr)); gap: 0.5rem; padding: 0; border: 0 }
 .tiles legend { margin-bottom: 0.75rem; padding: 0; font-family: var(--font-heading); font-size: 1.3rem; line-height: 1.25 }

@@ -8,7 +8,7 @@ import ./questions { first_drink, waking }
 
 with scenarios, test_tabs
 
-// A tab's text has no line breaks, so these tests go by the height of what shows the words.
+// `screen` and `texts` turn line breaks into spaces, so these tests go by the words' height.
 fn height_of(tab: BrowserTab, words: Str) -> F64 {
   var least = 1e9
   for box in tab.bounding_boxes(css("main *", showing: words)) { least = min(least, box.height) }
@@ -42,7 +42,7 @@ test "words that are typed on two lines are shown and printed on two" {
       tab.visit(address)
       for is_printing in [true, false] {
         tab.set_printing(is_printing)
-        expect tab.is_visible("“Milk, no Sugar, yes”") and lines_of_milk(tab, line) == 2.0
+        expect tab.is_visible("“Milk, no\nSugar, yes”") and lines_of_milk(tab, line) == 2.0
       }
     }
 
@@ -54,7 +54,7 @@ test "words that are typed on two lines are shown and printed on two" {
     tab.set_printing(false)
     tab.click("Print private words too")
     tab.set_printing(true)
-    expect tab.is_visible("“Milk, no Sugar, yes”") and lines_of_milk(tab, line) == 2.0
+    expect tab.is_visible("“Milk, no\nSugar, yes”") and lines_of_milk(tab, line) == 2.0
   })
 }
 
