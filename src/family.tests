@@ -1,8 +1,11 @@
 import test_tabs { css }
 import server/scenarios { TestClient, anonymous, checkpoint, wait }
 import ./account { mailed_code, signed_in }
+import ./guesses { give_guess }
 import ./main { play }
 import ./people { id_of, invited }
+import ./questions { first_drink }
+import ./reminders { stays_unmailed }
 import ./reset
 import ./residents { admitted }
 import ./standings
@@ -135,6 +138,66 @@ test "a relative of two residents has one account, and keeps its name" {
 
     manager.send(Server.people.set_disabled(id_of(manager, "ann"), true))
     expect manager.send(again) fails e and e.message.contains("That account is disabled.")
+  })
+}
+
+fn already_there(name: Str) -> Text {
+  "{name} is already in this family, with that address. Each relative needs their own."
+}
+
+test "Bob can't be invited at Ann's address, but she can join Fred's family or come back"
+    with test_tabs {
+  play(() => {
+    (manager, first) = (signed_in("admin"), checkpoint())
+    (edith, fred) = (admitted(manager, "Edith Marsh"), admitted(manager, "Fred Cole"))
+    _ = manager.send(Server.family.invite(edith, "Ann Marsh", "marshes@example.com", "Daughter"))
+    anonymous().send(Server.reset.set_password(mailed_code("marshes", first), "a-password"))
+    give_guess(signed_in("marshes"), edith, first_drink, "Tea")
+    (ann_id, sheet) = (id_of(manager, "marshes"), manager.open_tab("/residents/{edith}"))
+
+    tab = manager.open_tab("/residents/{edith}/family")
+    typing = [
+      ("Their name", "Bob Marsh"), ("Their email", "Marshes@Example.com"),
+      ("Relationship", "Son-in-law"),
+    ]
+    for is_disabled in [false, true] {
+      manager.send(Server.people.set_disabled(ann_id, is_disabled))
+      since = checkpoint()
+      tab.click("Invite a relative")
+      for (label, text) in typing { tab.type(label, text) }
+      tab.click("Invite")
+      expect tab.has_text(css("dialog"), already_there("Ann Marsh")) and stays_unmailed(since)
+      for (label, text) in typing { expect tab.value(label) == text }
+      tab.click("Cancel")
+      sheet.reload()
+      expect sheet.texts(css(".source")) == ["Ann Marsh (Daughter), nothing to compare yet"]
+    }
+
+    manager.send(Server.people.set_disabled(ann_id, false))
+    _ = manager.send(Server.family.invite(fred, "Ann Marsh", "marshes@example.com", "Niece"))
+    expect manager.send(Server.family.list(fred)).map(it => it.relationship) == ["Niece"]
+    expect manager.send(Server.family.list(edith)).map(it => it.relationship) == ["Daughter"]
+
+    manager.send(Server.family.remove(edith, ann_id))
+    _ = manager.send(Server.family.invite(edith, "Ann", "marshes@example.com", "Stepdaughter"))
+    sheet.reload()
+    expect sheet.texts(css(".guess :is(b, .source)"))
+      == ["Tea", "Ann Marsh (Stepdaughter), nothing to compare yet"]
+  })
+}
+
+test "Dan can't be invited at the address of Cara, who hasn't accepted, and her link still works" {
+  play(() => {
+    (manager, first) = (signed_in("admin"), checkpoint())
+    edith = admitted(manager, "Edith Marsh")
+    _ = manager.send(Server.family.invite(edith, "Cara", "cara@example.com", "Niece"))
+    (code, since) = (mailed_code("cara", first), checkpoint())
+    expect manager.send(Server.family.invite(edith, "Dan", "cara@example.com", "Nephew")) fails e
+      and e.message == already_there("Cara")
+    expect stays_unmailed(since)
+    expect manager.send(Server.family.list(edith)).map(it => "{it.name}, {it.relationship}")
+      == ["Cara, Niece"]
+    anonymous().send(Server.reset.set_password(code, "a-password"))
   })
 }
 
