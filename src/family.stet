@@ -57,6 +57,15 @@ data Invitation { resident_id: Text, name: UserName, email: Text, relationship: 
 
 Invitation is backend.Change {
   fn save(self, staff: Staff, edit db: State, edit tx: Tx) -> Welcome {
+    // Everyone who was in this family still is, with the same name and relationship.
+    claim if succeeds {
+      every id: Text {
+        if (old db).family.row((@resident_id, id)) is some(was) {
+          db.family.row((@resident_id, id)) == was and db.names.row(id) == (old db).names.row(id)
+        }
+      }
+    }
+
     _ = access.resident_living_here(db, staff, @resident_id)
     kinship = Kinship { relationship: @relationship }
     if tx.members.by_name(@email) is some(known) {

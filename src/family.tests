@@ -1,4 +1,6 @@
+import tasks
 import test_tabs { css }
+import unicode
 import server/scenarios { TestClient, anonymous, checkpoint, wait }
 import ./account { mailed_code, signed_in }
 import ./guesses { give_guess }
@@ -198,6 +200,84 @@ test "Dan can't be invited at the address of Cara, who hasn't accepted, and her 
     expect manager.send(Server.family.list(edith)).map(it => "{it.name}, {it.relationship}")
       == ["Cara, Niece"]
     anonymous().send(Server.reset.set_password(code, "a-password"))
+  })
+}
+
+// Ways to write two addresses.
+table Spelling | text: Str                | owner: Str {
+  ann          | "ann@example.com"        | "ann@example.com"
+  ann_loudly   | "ANN@Example.COM"        | "ann@example.com"
+  zoe          | "zoë@example.com"        | "zoë@example.com"
+  zoe_loudly   | "ZOË@example.com"        | "zoë@example.com"
+  zoe_in_parts | "zoe\u{308}@example.com" | "zoë@example.com"
+}
+
+type Move = invite(Spelling, is_for_fred: Bool) | remove_first | toggle_first
+
+test "an invitation adds one new person to a family, or else changes nothing" (
+  has_ann_accepted: Bool,
+  moves: [Move; 8],
+) {
+  set_time_limit(2m)
+  play(() => {
+    manager = signed_in("admin")
+    (edith, fred) = (admitted(manager, "Edith"), admitted(manager, "Fred"))
+    if has_ann_accepted { _ = related(manager, edith, "Ann") }
+    for i, move in moves {
+      first = manager.send(Server.family.list(edith)).first().map(it => copy it)
+      match move {
+        :invite(spelling, is_for_fred) =>
+          check_invitation(manager, if is_for_fred { fred } else { edith }, spelling, i)
+        :remove_first => if first is some(it) { manager.send(Server.family.remove(edith, it.id)) }
+        :toggle_first => if first is some(it) {
+          manager.send(Server.people.set_disabled(it.id, not it.is_disabled))
+        }
+      }
+    }
+  })
+}
+
+fn check_invitation(manager: TestClient, resident_id: Str, spelling: Spelling, number: Int) {
+  wait(5s)  // for earlier mail to go
+  (listing, since) = (Server.family.list(resident_id), checkpoint())
+  (before, accounts) = (manager.send(listing), manager.send(Server.people.list()))
+  call = Server.family.invite(resident_id, "Name {number}", spelling.text, "Cousin {number}")
+  if before.first_where(it => unicode.name_key(it.email) == spelling.owner) is some(member) {
+    expect manager.send(call) fails e and e.message == already_there(member.name)
+  } else if accounts.any(it => unicode.name_key(it.email) == spelling.owner and it.is_disabled) {
+    expect manager.send(call) fails e and e.message.contains("That account is disabled.")
+  } else {
+    _ = manager.send(call)
+    after = manager.send(listing)
+    expect before.all(it => after.has(it))
+    expect after
+        .filter(it => not before.has(it))
+        .map(it => "{unicode.name_key(it.email)}, {it.relationship}")
+      == ["{spelling.owner}, Cousin {number}"]
+    return
+  }
+
+  expect manager.send(listing) == before and manager.send(Server.people.list()) == accounts
+  expect stays_unmailed(since)
+}
+
+test "of two people who are invited at one address at once, one joins and one is refused" {
+  play(() => {
+    (manager, (cara, _)) = (signed_in("admin"), invited("cara", :carer))
+    edith = admitted(manager, "Edith")
+    simulate(only: [], () => {
+      replies = tasks.map_index(2, i => if i == 0 {
+        manager.post_call(Server.family.invite(edith, "Ann", "marshes@example.com", "Daughter"))
+      } else {
+        cara.post_call(Server.family.invite(edith, "Bob", "marshes@example.com", "Son"))
+      })
+
+      winner = replies.find_where(reply => reply.status() == 200) else panic("both were refused")
+      (name, relationship) = if winner == 0 { ("Ann", "Daughter") } else { ("Bob", "Son") }
+      expect replies[1 - winner].contains(already_there(name))
+      expect manager.send(Server.family.list(edith)).map(it => "{it.name}, {it.relationship}")
+        == ["{name}, {relationship}"]
+    })
   })
 }
 

@@ -113,7 +113,7 @@ pub State is saved_state.Stored {
   // is saved. Each `proved require` also shows that no mutation can break its rule.
   fn rules(before: State, after: State, edit tx: saved_state.Tx) {
     // A new table won't compile until it's listed here.
-    State { names, residents, questions, family: _, answers, guesses: _ } = after
+    State { names, residents, questions, family, answers, guesses: _ } = after
     is_staff = tx.role >= Role.carer.rank()
 
     only_own_name = names.all_changes(before.names, (id, _, _) => id == tx.user_id)
@@ -131,6 +131,14 @@ pub State is saved_state.Stored {
     residents_stay = residents.all_changes(before.residents, (_, _, row) => row is not none)
     kept_residents = tx.keeps_rule("a resident is never removed", residents_stay)
     proved require kept_residents
+
+    // Their guesses are labelled with it. To correct one, staff remove them and invite them again.
+    kin_stay = family.all_changes(before.family, (_, was, now) => {
+      was is none or now is none or was == now
+    })
+
+    kept_kin = tx.keeps_rule("a relationship is never rewritten", kin_stay)
+    proved require kept_kin
 
     // The server adds the standard questions to a new home, before it takes any requests.
     may_choose = tx.role >= Role.manager.rank() or before.questions.size() == 0

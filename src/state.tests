@@ -85,6 +85,13 @@ test "a resident is never removed" {
   expect not is_allowed("mo", manager, db => db.residents.remove("edith"))
 }
 
+test "a relationship is never rewritten" {
+  son = Kinship { relationship: "Son" }
+  expect not is_allowed("mo", manager, db => db.family.put(("edith", "ann"), son))
+  expect is_allowed("cara", carer, db => db.family.put(("edith", "bo"), son))
+  expect is_allowed("cara", carer, db => db.family.remove(("edith", "ann")))
+}
+
 test "only a manager changes the questions" {
   (id, retired) = (each(1, 3), Question { ..drink, is_retired: true })
   expect is_allowed("mo", manager, db => db.questions.put(id, retired))
