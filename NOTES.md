@@ -49,6 +49,7 @@
 - A relative is shown only the resident's current answer, and its words only if the resident agrees.
 - Only a relative can give or change their own guess.
 - Nobody is both staff and a relative, or goes from one to the other, since staff see every answer.
+- Inviting someone never changes who is already in that family, or their relationship.
 - Only staff can send a reminder, and only to someone who can open that resident's form.
 - Sending a reminder changes no answer, guess, score or sheet.
 
@@ -185,6 +186,10 @@
 - Records are kept for good, even after a resident leaves.
 - Anyone can change their own name, and it then changes beside all that they've recorded or guessed.
 - A relative can belong to several residents, and has a separate score for each.
+- An address that's already in a resident's family can't be invited to it, in any capitals, even if
+  that person hasn't accepted or is disabled. The refusal is "Ann Marsh is already in this family,
+  with that address. Each relative needs their own." Nothing changes, no email is sent, and the
+  typing stays. To correct a relationship, staff remove the relative and invite them again.
 - Sending an invitation again ends the earlier link, and never adds anyone to a family. Inviting
   someone who hasn't accepted yet to a second family also ends that link, and replaces their name.
 - A relative who is removed from a family loses the form, and their guesses leave the sheet. If

@@ -41,7 +41,7 @@ export query list(staff: Staff, resident_id: Text) -> List<FamilyMember> {
 // A relative who has an account is added at once, under the name that they already have.
 pub type Welcome = mailed | added(name: Text)
 
-// Until a relative has chosen a password, inviting them again mails a new link.
+// Until a relative has chosen a password, inviting them to another family mails a new link.
 export mutation invite(
   _: Staff,
   resident_id: Text,
@@ -70,16 +70,22 @@ Invitation is backend.Change {
     kinship = Kinship { relationship: @relationship }
     if tx.members.by_name(@email) is some(known) {
       people.check_same_side(known, :relative)
+      if db.family.has((@resident_id, known.id)) {
+        fail calls.invalid(
+          "{account.name_of(db, known.id)} is already in this family, with that address. Each relative needs their own."
+        )
+      }
+
       access.check_is_enabled(known)
       if not known.invited {
-        db.family.put((@resident_id, known.id), kinship)
+        db.family.insert((@resident_id, known.id), kinship)
         return :added(account.name_of(db, known.id))
       }
     }
 
     member = password_reset.invite(edit tx, @email, members.as_staff(staff), database)
     db.names.put(member.id, @name)
-    db.family.put((@resident_id, member.id), kinship)
+    db.family.insert((@resident_id, member.id), kinship)
     :mailed
   }
 }

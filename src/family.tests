@@ -139,7 +139,9 @@ test "a relative of two residents has one account, and keeps its name" {
     expect manager.send(Server.family.list(walter)).map(it => it.relationship) == ["Niece"]
 
     manager.send(Server.people.set_disabled(id_of(manager, "ann"), true))
-    expect manager.send(again) fails e and e.message.contains("That account is disabled.")
+    expect manager.send(again) fails e and e.message == already_there("Ann")
+    third = Server.family.invite(admitted(manager, "Fred"), "Annie", "ANN@example.com", "Niece")
+    expect manager.send(third) fails e and e.message.contains("That account is disabled.")
   })
 }
 
