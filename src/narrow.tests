@@ -2,12 +2,13 @@
 import test_tabs { BrowserTab, css }
 import server/scenarios { TestClient, anonymous, checkpoint, wait }
 import ./account { mailed_code, signed_in }
-import ./answers { record_answer, strike_answer }
+import ./answers { record_answer, record_no_answer, strike_answer }
 import ./guesses { give_guess }
 import ./main { play }
-import ./questions { first_drink, waking }
+import ./questions { first_drink, reword_question, waking }
 import ./reset
 import ./residents { admitted }
+import ./state { Profile }
 import ./people
 import ./family
 
@@ -76,5 +77,67 @@ test "a round has the whole of a guess's score, and the Questions screen has eve
     tab.visit("/questions")
     tab.resize(390, 800)
     expect is_whole(tab, "Before 7 · Between 7 and 8 · Between 8 and 9 · After 9")
+  })
+}
+
+// The longest text that a field takes, as one word or as many.
+fn longest(letter: Str, size: Int, is_one_word: Bool) -> Text {
+  piece = if is_one_word { letter.repeat(5) } else { " {letter.repeat(4)}" }
+  letter + piece.repeat(size / 5)[1..]
+}
+
+// Returns Edith's id and a question's. Her history has every kind of entry, and is due.
+fn fill_with_longest(is_one_word: Bool) -> (Text, Int) {
+  (name, heading) = (longest("W", 100, is_one_word), longest("H", 40, is_one_word))
+  (wording, words) = (longest("Q", 200, is_one_word), longest("S", 500, is_one_word))
+  choices = ["M", "N"].map(it => longest(it, 40, is_one_word))
+  manager = signed_in("admin")
+  jane =
+    accepted("jane", () => manager.send(Server.people.invite(name, "jane@example.com", :carer)))
+  manager.send(Server.questions.add(:mornings, heading, "{wording[1..]}?", choices.join("\n")))
+  id = manager.send(Server.questions.list()).max_by(it => it.id)?.id else never
+  manager.send(Server.questions.set_retired(waking, true))
+
+  profile = Profile { name, known_as: heading, room: longest("W", 20, is_one_word) }
+  [edith, guessed, disputed, declined] =
+    List.filled_by(4, _ => manager.send(Server.residents.add(profile))) else never
+  for shares_words in [true, false, true] {
+    record_answer(jane, edith, id, choices[0], words, shares_words)
+  }
+
+  strike_answer(jane, edith, id)
+  for resident in [edith, declined] { record_no_answer(jane, resident, id, :rather_not_say) }
+  for (relative, choice, resident) in [
+    ("ann", 0, guessed),
+    ("bo", 0, disputed),
+    ("cy", 1, disputed),
+  ] {
+    client = accepted(relative, () => {
+      _ = manager.send(Server.family.invite(resident, name, "{relative}@example.com", heading))
+    })
+
+    give_guess(client, resident, id, choices[choice], words)
+  }
+
+  reword_question(manager, id, heading, wording)
+  wait(24h * 91)
+  (edith, id)
+}
+
+// This looks at every element, so it covers a line that's added later.
+test "nothing on them is cut off or needs scrolling sideways, however long its text" {
+  set_time_limit(2m)
+  play(() => {
+    (edith, id) = fill_with_longest(is_one_word: each(false, true))
+    tab = signed_in("admin")
+      .open_tab(each("/residents/{edith}/ask?question={id}", "/rounds?question={id}", "/questions"))
+    expect tab.count(css(".list li")) >= 4
+    for width in [320, 360, 390, 480, 600, 700, 770, 800, 820, 1000, 1280, 1920] {
+      tab.resize(width, 800)
+      expect not tab.overflows_horizontally(css("html, main, main *"))
+
+      // Nor do a row's buttons squeeze its text into a few letters on each line.
+      expect tab.bounding_boxes(css(".list li > div")).all(box => box.width >= 200.0)
+    }
   })
 }
