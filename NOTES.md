@@ -150,6 +150,8 @@
   capitals and spaces at the ends.
 - Line breaks show wherever a resident's words do, on screen and on paper. Several in a row show as
   one.
+- A history, a round and the Questions screen can be read whole at any width from 320 pixels up,
+  without hovering or scrolling sideways.
 - The screen for asking a resident shows no guesses, so that they can't lead the answer.
 - Leaving an answer, a guess or a resident's details unsaved asks first. The form's own "Skip for
   now", "I don't know" and "Cancel" discard it without asking.

@@ -24,6 +24,12 @@
 h2 { font-family: var(--font-heading); font-size: 1.35rem }
 main section:not(.card) { border-top: 0; padding-top: 0 }
 
+/* Staff have to read these whole. The look would cut a list's small print off at one line. */
+.list small { white-space: normal }
+.list, .interview, .round, .summary, hgroup { overflow-wrap: anywhere }
+.list li > div { flex: 1 1 14rem }
+.picker, .picker select { max-width: 100% }
+
 .topic { display: flex; align-items: center; gap: 0.5rem }
 .topic svg { color: var(--primary-text) }
 
@@ -68,9 +74,6 @@ header.resident .avatar { width: 3.5rem; height: 3.5rem; font-size: 1.25rem }
 .index small { display: block; font-weight: normal }
 .index a:hover, .index a[aria-current] { background: var(--muted) }
 .index a[aria-current] { font-weight: 600 }
-
-/* A list cuts its small print off at one line, and a wording has to be read whole. */
-.history .asked-as { white-space: normal; overflow-wrap: anywhere }
 
 .outcome { font-style: italic }
 .struck b, .struck .words { text-decoration: line-through; color: var(--muted-foreground) }
@@ -125,9 +128,9 @@ header.resident .avatar { width: 3.5rem; height: 3.5rem; font-size: 1.25rem }
 
 .round { align-items: start }
 .round > section { margin: 0; --gap: 0.25rem }
-.round li > div { display: grid; gap: 0.35rem; flex: 1; overflow-wrap: anywhere }
+.round li > div { display: grid; gap: 0.35rem }
+.round .end { flex: none; max-width: 50% }
 .round :is(.words, .disagree, .outcome-note) { margin: 0 }
-.round .told { white-space: normal }
 .round .guess { flex-grow: 1 }
 
 .private { display: flex; flex-wrap: wrap; align-items: baseline; gap: 0.15rem 0.6rem }

@@ -125,19 +125,26 @@ fn fill_with_longest(is_one_word: Bool) -> (Text, Int) {
 }
 
 // This looks at every element, so it covers a line that's added later.
-test "nothing on them is cut off or needs scrolling sideways, however long its text" {
+test "nothing on them or a sheet is cut off or needs scrolling sideways, however long its text" {
   set_time_limit(2m)
   play(() => {
     (edith, id) = fill_with_longest(is_one_word: each(false, true))
-    tab = signed_in("admin")
-      .open_tab(each("/residents/{edith}/ask?question={id}", "/rounds?question={id}", "/questions"))
-    expect tab.count(css(".list li")) >= 4
+    tab = signed_in("admin").open_tab(
+      each(
+        "/residents/{edith}/ask?question={id}",
+        "/rounds?question={id}",
+        "/questions",
+        "/residents/{edith}",
+      )
+    )
+    rows = css(".list li > div, .line")
+    expect tab.count(rows) >= 4
     for width in [320, 360, 390, 480, 600, 700, 770, 800, 820, 1000, 1280, 1920] {
       tab.resize(width, 800)
-      expect not tab.overflows_horizontally(css("html, main, main *"))
+      expect not tab.overflows_horizontally(css("html, main, main :not(option, optgroup)"))
 
       // Nor do a row's buttons squeeze its text into a few letters on each line.
-      expect tab.bounding_boxes(css(".list li > div")).all(box => box.width >= 200.0)
+      expect tab.bounding_boxes(rows).all(box => box.width >= 200.0)
     }
   })
 }

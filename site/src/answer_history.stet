@@ -58,12 +58,14 @@ view Entries(resident: ShownResident, prompt: Prompt) {
             is_shared_now={current?.shares_words == true}
           />
           if current is some(standing) and not resident.has_left {
-            if prompt.timing.is_due() {
-              <button class="small" on.click={await record_again(standing)}>
-                "Asked again, still the same"
-              </button>
-            }
-            <button class="ghost small" on.click={strike_out(entry.asking)}>"Strike out"</button>
+            <footer class="row">
+              if prompt.timing.is_due() {
+                <button class="small" on.click={await record_again(standing)}>
+                  "Asked again, still the same"
+                </button>
+              }
+              <button class="ghost small" on.click={strike_out(entry.asking)}>"Strike out"</button>
+            </footer>
           }
         </li>
         :outcome(outcome, _) => <li class.struck={outcome.struck_by is not none}>

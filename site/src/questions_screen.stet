@@ -94,12 +94,14 @@ view QuestionRow(question: ShownQuestion, may_change: Bool, on.reword) {
         "Restore"
       </button>
     } else if may_change {
-      <button class="ghost small" aria-label="Reword {question.heading}" on.click={on.reword()}>
-        "Reword"
-      </button>
-      <button class="ghost small" aria-label="Retire {question.heading}" on.click={await retire()}>
-        "Retire"
-      </button>
+      <footer class="row">
+        <button class="ghost small" aria-label="Reword {question.heading}" on.click={on.reword()}>
+          "Reword"
+        </button>
+        <button class="ghost small" aria-label="Retire {question.heading}" on.click={await retire()}>
+          "Retire"
+        </button>
+      </footer>
     }
   </li>
 }

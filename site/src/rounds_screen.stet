@@ -50,7 +50,7 @@ view RoundsScreen(question: Int? = none) at "/rounds" in Shell {
         <h1>"{round.question.heading}, for everyone"</h1>
         <p>{round.question.wording} <CopyDate/></p>
       </hgroup>
-      <div class="row screen-only">
+      <div class="row screen-only picker">
         <QuestionPicker round={round}/>
         <PrintControls prints_private={edit @prints_private}/>
       </div>
