@@ -1,12 +1,13 @@
 import test_tabs { css }
-import server/scenarios { TestClient, anonymous, wait }
+import server/scenarios { TestClient, anonymous, checkpoint, wait }
 import ./account { signed_in }
 import ./answers { record_answer }
+import ./family { related }
 import ./main { play }
 import ./people { id_of, invited }
 import ./questions { waking }
+import ./reminders { only_email }
 import ./sheets { marsh_family }
-import ./family
 
 with scenarios
 
@@ -17,6 +18,29 @@ pub fn admitted(staff: TestClient, name: Str) -> Text {
 
 expect short_name(Profile { name: " Edith Marsh", known_as: each(" ", "\u{200B}") }) == "Edith"
 expect short_name(Profile { name: "Edith Marsh", known_as: "Mrs Marsh" }) == "Mrs Marsh"
+
+test "a title is never all that a resident is called" {
+  for name in ["Mrs Edith Marsh", "MRS MARSH", "Dr. Fred Cole", "Sister Mary"] {
+    expect short_name(Profile { name }) == name
+  }
+
+  expect short_name(Profile { name: "Missy Cole" }) == "Missy"
+  expect short_name(Profile { name: "Captain Tom Pike" }) == "Captain"
+  expect short_name(Profile { name: "Mrs Edith Marsh", known_as: "Edie" }) == "Edie"
+}
+
+test "Mrs Edith Marsh is called that on her family's form and in their reminder" with test_tabs {
+  play(() => {
+    manager = signed_in("admin")
+    edith = admitted(manager, "Mrs Edith Marsh")
+    tab = related(manager, edith, "Ann").open_tab("/forms/{edith}")
+    expect tab.is_visible("What would Mrs Edith Marsh say?")
+
+    since = checkpoint()
+    manager.send(Server.reminders.send(edith, id_of(manager, "ann")))
+    expect only_email(since, "ann").subject == "A few questions about Mrs Edith Marsh"
+  })
+}
 
 test "a carer adds residents, who are listed by name" with test_tabs {
   play(() => {
