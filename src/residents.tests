@@ -29,6 +29,34 @@ test "a title is never all that a resident is called" {
   expect short_name(Profile { name: "Mrs Edith Marsh", known_as: "Edie" }) == "Edie"
 }
 
+// A name may be pasted in with any of these between its words, or at its ends.
+const gaps: [Text] = [" ", "  ", "\t", "\u{A0}"]
+
+test "each title keeps the whole name, however it's written, and no word that's only like one does" (
+  capitals: [Bool; 6],
+) {
+  for listed in "mr mrs miss ms mx dr prof rev sir dame lord lady sister father".words() {
+    var title: Text = ""
+    for i in 0..listed.size {
+      title.add(if capitals[i] { listed[i..=i].upper_ascii() } else { listed[i..=i] })
+    }
+
+    for gap in gaps {
+      for (first, is_title) in [
+        ("{title}", true),
+        ("{title}.", true),
+        ("{title}y", false),
+        ("A{title}", false),
+      ] {
+        name: Text = "{first}{gap}Lord{gap}Marsh"
+        expect short_name(Profile { name: "{gap}{name}{gap}" })
+          == if is_title { name } else { first }
+        expect short_name(Profile { name, known_as: "{gap}{title}" }) == title
+      }
+    }
+  }
+}
+
 test "Mrs Edith Marsh is called that on her family's form and in their reminder" with test_tabs {
   play(() => {
     manager = signed_in("admin")
