@@ -181,6 +181,8 @@
 
 ### People
 
+- A resident is called by "Likes to be called" if that's filled in. Otherwise it's the first word of
+  their full name, or the whole name if that word is one of the titles that README.md lists.
 - Relatives don't read the sheet, since it holds answers that they haven't guessed, and the other
   relatives' guesses.
 - Any carer can invite a relative, without a manager's approval.

@@ -14,6 +14,11 @@ is due to be asked what.
 From the Family tab, staff can email a relative a reminder. It lists every question that they haven't
 guessed, and not just the gaps on the sheet, which would tell them what's been answered.
 
+Screens and emails call a resident by "Likes to be called". If that's blank, they use the first word of
+the full name, or the whole name if that word is Mr, Mrs, Miss, Ms, Mx, Dr, Prof, Rev, Sir, Dame, Lord,
+Lady, Sister or Father, in any capitals, with or without a full stop. Any other title, or a surname
+that's written first, needs "Likes to be called".
+
 Records are kept for good, even after a resident has left. Nothing in the app erases them.
 
 ## Starting it

@@ -10,7 +10,7 @@ import ./reset
 import ./residents { admitted }
 import ./state { Profile }
 import ./people
-import ./family
+import ./family { related }
 
 with scenarios, test_tabs
 
@@ -146,5 +146,19 @@ test "nothing on them or a sheet is cut off or needs scrolling sideways, however
       // Nor do a row's buttons squeeze its text into a few letters on each line.
       expect tab.bounding_boxes(rows).all(box => box.width >= 200.0)
     }
+  })
+}
+
+test "a resident who is called by a long whole name fits a relative's phone" {
+  play(() => {
+    manager = signed_in("admin")
+    id = admitted(manager, "Mrs Wilhelmina Featherstonehaugh-Cholmondeley")
+    record_answer(manager, id, waking, "Before 7")
+    ann = related(manager, id, "Ann")
+    give_guess(ann, id, waking, "After 9")
+    tab = ann.open_tab(each("/", "/forms/{id}"))
+    tab.resize(320, 800)
+    expect tab.screen().contains("Cholmondeley's")
+    expect not tab.overflows_horizontally(css("html, main, main *"))
   })
 }

@@ -20,7 +20,19 @@ pub data ShownResident { id: Text, profile: Profile, short_name: Text, has_left:
 // What a sentence calls the resident, as in "How Edie likes to start the day".
 pub fn short_name(profile: Profile) -> Text {
   known_as = unicode.trim(profile.known_as)
-  if known_as.is_blank() { unicode.trim(profile.name).cut(' ').0 } else { known_as }
+  if not known_as.is_blank() { return known_as }
+  name = unicode.trim(profile.name)
+  (first_word, _) = unicode.split_prefix_where(name, c => not c.is_space())
+  if is_title(first_word) { name } else { first_word }
+}
+
+const titles: [Text] = [
+  "Mr", "Mrs", "Miss", "Ms", "Mx", "Dr", "Prof", "Rev", "Sir", "Dame", "Lord", "Lady", "Sister",
+  "Father",
+]
+
+fn is_title(word: Str) -> Bool {
+  titles.any(title => title.equals_no_case_ascii(word.strip_suffix(".") else word))
 }
 
 export query list(staff: Staff, db: State, now: Now, have_left: Bool) -> List<ListedResident> {
