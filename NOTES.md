@@ -2,12 +2,10 @@
 
 ## Open questions
 
-- Is it all right that a reminder lists more than the lines that are "Not known yet"? It lists every
-  question that the relative hasn't guessed, which includes all of those lines. If it listed only
-  those, a relative could compare it with their form. Each unguessed question that was missing would
-  tell them of an answer, a "Would rather not say" or another relative's guess, which the rules under
-  "Relatives" forbid. So they may be asked about a line that the sheet already has, and may be
-  reminded when the sheet has no gaps.
+- Should inviting someone who hasn't accepted yet to a *second* family still replace their name? If
+  Cara is waiting to join Edith's family, and Dan is invited to Fred's at her address, Edith's "Niece"
+  becomes Dan and Cara's link ends. It's unchanged, since inviting to another family was to work as
+  before. It could keep the first name instead, as it does for someone who has accepted.
 
 ## Rules that must always hold
 
@@ -51,6 +49,7 @@
 - Nobody is both staff and a relative, or goes from one to the other, since staff see every answer.
 - Inviting someone never changes who is already in that family, or their relationship.
 - Only staff can send a reminder, and only to someone who can open that resident's form.
+- A reminder lists all that the relative hasn't guessed, and never depends on the sheet.
 - Sending a reminder changes no answer, guess, score or sheet.
 
 ### Records
@@ -170,8 +169,8 @@
 - Its subject is "A few questions about Edith", with the name that her form uses. It begins "We'd
   value your guess on:", has one heading on each line in sheet order, and ends with a link to her
   form, which needs the usual sign-in. A tab or a line break in a name or a heading becomes a space.
-- It lists each question that's being asked and that they haven't guessed, whatever the sheet has
-  for it. With none, it's refused with "There's nothing to remind them about."
+- If they've guessed every question that's being asked, it's refused with "There's nothing to remind
+  them about."
 - It isn't offered, and is refused, for a relative who hasn't accepted their invitation or is
   disabled, and for a resident who has left. It's also refused for someone who is no longer in the
   family, and if the site can't send email.

@@ -29,7 +29,8 @@ Records are kept for good, even after a resident has left. Nothing in the app er
 Open http://127.0.0.1:8080, and sign in as that first manager. Add a resident, ask them some
 questions, and invite a relative from their Family tab. With `SMTP=log`, each email is
 printed and not sent. To work on the code, use `stet run --watch` and `stet test`, which need Node
-22.15 or later. The tests of printing and layout need Chromium.
+22.15 or later. The tests of printing and layout need Chromium, and `stet test --scripts` also needs
+Python 3.10 or later.
 
 NOTES.md has the rules. In the code, start at src/state.stet for the data, src/access.stet for who
 may see it, src/borrowing.stet for what goes on a sheet, and src/answer_log.stet for when a question
@@ -117,6 +118,7 @@ These are proved for every mutation, and checked again on every save. They're ab
 they say nothing of rows that another release saved.
 
 - Only staff change residents, families, answers and outcomes. No resident is ever removed.
+- A relative's relationship stays the same for as long as they're in that family.
 - Once a home has its standard questions, only a manager changes them. None is ever removed, or
   reworded while it's retired, and each keeps its choices, its part of the day and a record of its
   first wording.
@@ -129,6 +131,8 @@ they say nothing of rows that another release saved.
 
 These are also proved:
 
+- An invitation to a family that goes through leaves everyone who was in that family there, with the
+  same name and relationship.
 - An answer that's recorded becomes the current one, under the wording that the page sent. Striking
   out takes just the current one, and neither touches any other answer.
 - Recording an outcome adds the one that was sent, to a question that's being asked in the wording
@@ -141,7 +145,8 @@ These are also proved:
 
 That staff are let through is only tested. So are the refusal of a heading that's in use or of a
 choice that's named after an outcome, that a colleague's entry stops a late one, and that sending an
-invitation again adds nobody to a family.
+invitation again adds nobody to a family. It's also only tested that a new address is let into a
+family, and that one which is already there is refused in the right words, with no email or new link.
 
 ### Staff and relatives
 
@@ -168,6 +173,12 @@ too. Another test presses every control outside a half-filled answer, guess or d
 none may lose the typing without asking. Sheets, rounds, histories and "To ask" are read back in
 Chromium with their print styles. Other tests open data folders that earlier releases wrote, which
 are in test/.
+
+Page breaks, line breaks, narrow screens and what a resident is called are only tested. test/paper.py
+prints PDFs from Chromium, on A4, Letter and pages of many heights, and reads each page back. No other
+browser has been tried, and one that doesn't repeat a table's header will print a group's heading on
+its first page alone. Histories, rounds, sheets and the Questions screen are measured from 320 to 1920
+pixels wide, with the longest text that each field takes.
 
 The app can't stop someone on the staff from inviting a second address of their own as a relative,
 or relatives from telling each other answers. Managers can demote or disable each other.
