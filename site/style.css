@@ -41,7 +41,7 @@ header.resident .avatar { width: 3.5rem; height: 3.5rem; font-size: 1.25rem }
 .cards { display: grid; grid-template-columns: repeat(auto-fill, minmax(min(20rem, 100%), 1fr)); gap: 1rem; padding: 0; list-style: none }
 .cards:empty { display: none }
 .cards > li { align-content: start }
-.cards .button { height: auto; white-space: normal; overflow-wrap: anywhere; text-align: center }
+.cards .button { height: auto; padding-block: 0.25rem; white-space: normal; overflow-wrap: anywhere; text-align: center }
 .person { flex-wrap: nowrap; --gap: 0.75rem }
 .person h3 { margin: 0 }
 .person > div { min-width: 0; overflow-wrap: anywhere }

@@ -152,13 +152,16 @@ test "nothing on them or a sheet is cut off or needs scrolling sideways, however
 test "a resident who is called by a long whole name fits a relative's phone" {
   play(() => {
     manager = signed_in("admin")
-    id = admitted(manager, "Mrs Wilhelmina Featherstonehaugh-Cholmondeley")
+    name = "Mrs Wilhelmina Featherstonehaugh-Cholmondeley"
+    id = admitted(manager, name)
     record_answer(manager, id, waking, "Before 7")
     ann = related(manager, id, "Ann")
     give_guess(ann, id, waking, "After 9")
-    tab = ann.open_tab(each("/", "/forms/{id}"))
+    (address, line) =
+      each<(Text, Text)>(("/", "Open {name}'s form"), ("/forms/{id}", "What would {name} say?"))
+    tab = ann.open_tab(address)
     tab.resize(320, 800)
-    expect tab.screen().contains("Cholmondeley's")
+    expect tab.is_visible(line)
     expect not tab.overflows_horizontally(css("html, main, main *"))
   })
 }
