@@ -98,7 +98,11 @@ view QuestionRow(question: ShownQuestion, may_change: Bool, on.reword) {
         <button class="ghost small" aria-label="Reword {question.heading}" on.click={on.reword()}>
           "Reword"
         </button>
-        <button class="ghost small" aria-label="Retire {question.heading}" on.click={await retire()}>
+        <button
+          class="ghost small"
+          aria-label="Retire {question.heading}"
+          on.click={await retire()}
+        >
           "Retire"
         </button>
       </footer>
