@@ -4,15 +4,18 @@ import server/request_search
 import server/scenarios { TestClient, anonymous }
 import server/two_worlds
 import ../share/outcomes { OutcomeKind }
-import ./account { joined, signed_in }
-import ./answers { as_drink, record_answer, record_no_answer, strike_answer, strike_no_answer }
-import ./family { related }
-import ./guesses { edith_and_ann, give_guess }
+import ./account { joined }
+import ./answers
+import ./family
+import ./guesses
+import ./helpers {
+  admitted, as_drink, edith_and_ann, first_drink, give_guess, id_of, invited, record_answer,
+  record_no_answer, related, signed_in, strike_answer, strike_no_answer, waking,
+}
 import ./main { play }
-import ./people { id_of, invited }
-import ./questions { first_drink, waking }
+import ./people
+import ./questions
 import ./reminders
-import ./residents { admitted }
 
 // This fails if one family can see or change what's another's, or use what's only for staff. It
 // finds each export by itself.

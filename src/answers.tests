@@ -1,50 +1,13 @@
 import test_tabs { css, role }
 import server/scenarios { TestClient, kill, start, wait }
-import ./account { signed_in }
+import ./helpers {
+  admitted, as_drink, first_drink, invited, prompt, record_answer, reword_question, signed_in,
+  strike_answer, waking,
+}
 import ./main { play }
-import ./people { invited }
-import ./questions { first_drink, reword_question, waking }
-import ./residents { admitted }
+import ./residents
 
 with scenarios
-
-pub fn prompt(staff: TestClient, resident_id: Str, question_id: Int) -> Prompt {
-  prompts = staff.send(Server.answers.interview(resident_id))
-  prompts.first_where(it => it.question.id == question_id) else panic("it isn't being asked")
-}
-
-// The wording of First drink, for a test that makes its own call.
-pub fn as_drink() -> Seen<Text> { Seen.of("What would you like to drink first thing?") }
-
-// Records an answer, as a carer would from a screen that's up to date.
-pub fn record_answer(
-  staff: TestClient,
-  resident_id: Str,
-  question_id: Int,
-  choice: Text?,
-  words: Str = "",
-  shares_words: Bool = false,
-) {
-  Prompt { question, revision, .. } = prompt(staff, resident_id, question_id)
-  (seen, wording, reply) = (Seen.of(revision), Seen.of(question.wording), Reply { choice, words })
-  staff.send(Server.answers.record(resident_id, question_id, seen, wording, reply, shares_words))
-}
-
-pub fn strike_answer(staff: TestClient, resident_id: Str, question_id: Int) {
-  seen = Seen.of(prompt(staff, resident_id, question_id).revision)
-  staff.send(Server.answers.strike_out(resident_id, question_id, seen))
-}
-
-pub fn record_no_answer(staff: TestClient, resident_id: Str, question_id: Int, kind: OutcomeKind) {
-  Prompt { question, revision, .. } = prompt(staff, resident_id, question_id)
-  (seen, wording) = (Seen.of(revision), Seen.of(question.wording))
-  staff.send(Server.answers.record_outcome(resident_id, question_id, seen, wording, kind))
-}
-
-pub fn strike_no_answer(staff: TestClient, resident_id: Str, question_id: Int, position: Int) {
-  seen = Seen.of(prompt(staff, resident_id, question_id).revision)
-  staff.send(Server.answers.strike_outcome(resident_id, question_id, seen, position))
-}
 
 fn past_answers(asked: Prompt) -> List<ShownAnswer> {
   asked.history.map(it => if it.asking is :answer(answer) {

@@ -2,17 +2,13 @@
 import test_tabs { css }
 import server/scenarios { TestClient, day, wait }
 import ../share/timing { Timing }
-import ./account { signed_in }
-import ./answers { prompt, record_answer, record_no_answer, strike_no_answer }
+import ./helpers {
+  admitted, after_a_poor_morning, breakfast, dressing, manager, music, prompt, record_answer,
+  record_no_answer, strike_no_answer, treats, waking,
+}
 import ./main { play }
-import ./no_answer_sheets { after_a_poor_morning }
-import ./questions { breakfast, dressing, first_drink, music, treats, waking }
-import ./residents { admitted }
 
 with scenarios
-
-// A session doesn't last as long as these tests do.
-fn manager() -> TestClient { signed_in("admin") }
 
 fn timing(resident_id: Str, question_id: Int) -> Timing {
   prompt(manager(), resident_id, question_id).timing

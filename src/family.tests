@@ -2,32 +2,15 @@ import tasks
 import test_tabs { css }
 import unicode
 import server/scenarios { TestClient, anonymous, checkpoint, wait }
-import ./account { mailed_code, signed_in }
-import ./guesses { give_guess }
+import ./helpers {
+  admitted, first_drink, give_guess, id_of, invited, mailed_code, related, signed_in,
+  stays_unmailed,
+}
 import ./main { play }
-import ./people { id_of, invited }
-import ./questions { first_drink }
-import ./reminders { stays_unmailed }
 import ./reset
-import ./residents { admitted }
 import ./standings
 
 with scenarios
-
-// Returns a relative who has accepted an invitation to this resident's family.
-pub fn related(
-  staff: TestClient,
-  resident_id: Str,
-  name: Str,
-  relationship: Str = "Niece",
-) -> TestClient {
-  since = checkpoint()
-  _ = staff.send(
-    Server.family.invite(resident_id, name, "{name.lower_ascii()}@example.com", relationship)
-  )
-  anonymous().send(Server.reset.set_password(mailed_code(name, since), "a-password"))
-  signed_in(name.lower_ascii())
-}
 
 test "a carer invites a relative, sends a new link, and removes them" with test_tabs {
   play(() => {

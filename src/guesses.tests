@@ -1,46 +1,15 @@
 import tasks
 import test_tabs { css }
 import server/scenarios { TestClient, anonymous, becomes_true, kill, start, wait }
-import ./account { signed_in }
-import ./answers { record_answer, strike_answer }
-import ./family { related }
+import ./family
+import ./helpers {
+  admitted, breakfast, edith_and_ann, first_drink, form_line, give_guess, id_of, music,
+  record_answer, related, strike_answer, take_back_guess, waking,
+}
 import ./main { play }
-import ./people { id_of }
-import ./questions { breakfast, first_drink, music, waking }
-import ./residents { admitted }
 import ./standings
 
 with scenarios
-
-pub fn form_line(relative: TestClient, resident_id: Str, question_id: Int) -> FormLine {
-  lines = relative.send(Server.guesses.form(resident_id)).lines
-  lines.first_where(it => it.question.id == question_id) else panic("it isn't being asked")
-}
-
-// Gives a guess, as a relative would from a screen that's up to date.
-pub fn give_guess(
-  relative: TestClient,
-  resident_id: Str,
-  question_id: Int,
-  choice: Text?,
-  words: Str = "",
-) {
-  seen = Seen.of(form_line(relative, resident_id, question_id).guess)
-  relative.send(Server.guesses.give(resident_id, question_id, seen, Reply { choice, words }))
-}
-
-pub fn take_back_guess(relative: TestClient, resident_id: Str, question_id: Int) {
-  seen = Seen.of(form_line(relative, resident_id, question_id).guess)
-  relative.send(Server.guesses.take_back(resident_id, question_id, seen))
-}
-
-// Returns a manager, Edith's id, and her relative Ann.
-pub fn edith_and_ann() -> (TestClient, Text, TestClient) {
-  manager = signed_in("admin")
-  edith = admitted(manager, "Edith Marsh")
-  ann = related(manager, edith, "Ann")
-  (manager, edith, ann)
-}
 
 test "a guess reveals that one answer, to that one relative" {
   play(() => {

@@ -3,16 +3,16 @@
 import calls { Seen }
 import server/scenarios { TestClient, checkpoint, wait }
 import ../share/outcomes { OutcomeKind }
-import ./account { signed_in }
-import ./family { related }
+import ./family
 import ./guesses
+import ./helpers {
+  admitted, id_of, only_email, related, reword_question, signed_in, strike_no_answer,
+}
 import ./main { play }
-import ./people { id_of }
 import ./plain_home
 import ./plain_home { Asking, Ending, Model, question_count, Quote, Said }
-import ./questions { reword_question }
-import ./reminders { only_email }
-import ./residents { admitted }
+import ./reminders
+import ./residents
 import ./rounds
 import ./sheets { Tally }
 import ./standard_questions

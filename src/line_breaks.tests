@@ -1,10 +1,8 @@
 // A resident's words keep their lines, since "Milk, no Sugar, yes" says the opposite.
 import test_tabs { BrowserTab, css }
 import server/scenarios { TestClient }
-import ./answers { record_answer }
-import ./guesses { edith_and_ann, give_guess }
+import ./helpers { edith_and_ann, first_drink, give_guess, record_answer, waking }
 import ./main { play }
-import ./questions { first_drink, waking }
 
 with scenarios, test_tabs
 

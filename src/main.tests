@@ -1,11 +1,8 @@
 // Scenes run the real main on a simulated network, disk and clock.
 import server/scenarios
-import ./account { signed_in }                        // so that stet eval has it
-import ./answers { record_answer, record_no_answer }  // so that stet eval has it
-import ./guesses { give_guess }                       // so that stet eval has it
-import ./printing { edith_with_words }                // so that stet eval has it
-import ./residents { admitted }                       // so that stet eval has it
-import ./sheets { marsh_family }                      // so that stet eval has it
+import ./helpers { admitted, give_guess, record_answer }        // so that stet eval has them
+import ./helpers { record_no_answer }                           // so that stet eval has it
+import ./helpers { edith_with_words, marsh_family, signed_in }  // so that stet eval has them
 
 // Starts the server and runs a scene.
 pub fn play(scene: fn()) {

@@ -1,16 +1,17 @@
 // A history, a round and the Questions screen can be read whole at any width.
 import test_tabs { BrowserTab, css }
 import server/scenarios { TestClient, anonymous, checkpoint, wait }
-import ./account { mailed_code, signed_in }
-import ./answers { record_answer, record_no_answer, strike_answer }
-import ./guesses { give_guess }
+import ./family
+import ./helpers {
+  admitted, first_drink, give_guess, mailed_code, record_answer, record_no_answer, related,
+  reword_question, signed_in, strike_answer, waking,
+}
 import ./main { play }
-import ./questions { first_drink, reword_question, waking }
-import ./reset
-import ./residents { admitted }
-import ./state { Profile }
 import ./people
-import ./family { related }
+import ./questions
+import ./reset
+import ./residents
+import ./state { Profile }
 
 with scenarios, test_tabs
 

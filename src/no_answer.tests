@@ -5,15 +5,17 @@ import test_tabs { BrowserTab, css, role }
 import server/scenarios { anonymous, kill, start, wait }
 import ../share/outcomes { OutcomeKind }
 import ../share/replies { Reply }
-import ./answers {
-  as_drink, prompt, record_answer, record_no_answer, strike_answer, strike_no_answer,
+import ./answers
+import ./guesses
+import ./helpers {
+  as_drink, bedtime, edith_and_ann, first_drink, form_line, give_guess, invited, prompt,
+  record_answer, record_no_answer, reword_question, strike_answer, strike_no_answer,
+  take_back_guess, waking, washing,
 }
-import ./guesses { edith_and_ann, form_line, give_guess, take_back_guess }
 import ./main { play }
-import ./people { invited }
-import ./questions { bedtime, first_drink, reword_question, waking, washing }
-import ./standings
+import ./questions
 import ./residents
+import ./standings
 
 with scenarios
 

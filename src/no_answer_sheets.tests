@@ -1,15 +1,14 @@
 // What an asking that got no answer does to sheets, rounds and the Family tab.
 import test_tabs { BrowserTab, css }
 import server/scenarios { TestClient, wait }
-import ./account { signed_in }
-import ./answers { record_answer, record_no_answer, strike_answer, strike_no_answer }
-import ./family { related }
-import ./guesses { edith_and_ann, give_guess }
+import ./guesses
+import ./helpers {
+  admitted, after_a_poor_morning, bedtime, breakfast, dressing, edith_and_ann, give_guess, invited,
+  marsh_family, music, personal_care, record_answer, record_no_answer, strike_answer,
+  strike_no_answer,
+}
 import ./main { play }
-import ./people { invited }
-import ./questions { bedtime, breakfast, dressing, first_drink, music, personal_care, waking }
-import ./residents { admitted }
-import ./sheets { guess_all, marsh_family }
+import ./questions
 import ./standings
 
 with scenarios, test_tabs
@@ -18,24 +17,6 @@ const declined = "Would rather not say"
 const told = "Told to Manager on Mar 1, 2027"
 const could_not = "Couldn't answer on Mar 1, 2027"
 const by_ann = "Ann (Daughter), 2 of 2 matched, early days"
-
-// Returns a manager, Edith's id, and her daughter Ann.
-pub fn after_a_poor_morning() -> (TestClient, Text, TestClient) {
-  manager = signed_in("admin")
-  edith = admitted(manager, "Edith")
-  (ann, ben) = (related(manager, edith, "Ann", "Daughter"), related(manager, edith, "Ben", "Son"))
-  record_answer(manager, edith, waking, "Before 7")
-  record_answer(manager, edith, first_drink, "Tea")
-  guess_all(ann, edith, [
-    (waking, "Before 7"),
-    (first_drink, "Tea"),
-    (breakfast, "Toast"),
-    (music, "Hymns"),
-  ])
-  guess_all(ben, edith, [(waking, "Before 7"), (first_drink, "Coffee"), (music, "Classical")])
-  for id in [breakfast, dressing] { record_no_answer(manager, edith, id, :could_not_answer) }
-  (manager, edith, ann)
-}
 
 // All that one line of the sheet says, as it is now.
 fn line(tab: BrowserTab, question_id: Int) -> List<Text> {

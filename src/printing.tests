@@ -2,12 +2,12 @@
 // each printout is one from the browser's menu.
 import test_tabs { BrowserTab, css }
 import server/scenarios { TestClient, becomes_true, wait }
-import ./account { signed_in }
-import ./answers { record_answer, strike_answer }
-import ./guesses { edith_and_ann }
+import ./helpers {
+  admitted, breakfast, edith_and_ann, edith_with_words, music, record_answer, signed_in,
+  strike_answer, waking, washing,
+}
 import ./main { play }
-import ./questions { breakfast, music, waking, washing }
-import ./residents { admitted }
+import ./questions
 
 with scenarios, test_tabs
 
@@ -16,15 +16,6 @@ const staff_only = "For staff only. Keep this where visitors can't read it."
 const withheld = "Private words not printed"
 const frightened = "“I'm frightened of the shower”"
 const jerusalem = "“My wedding had Jerusalem”"
-
-// Returns a manager and Edith's id.
-pub fn edith_with_words() -> (TestClient, Text) {
-  (manager, edith, _) = edith_and_ann()
-  record_answer(manager, edith, music, "Hymns", "My wedding had Jerusalem", shares_words: true)
-  record_answer(manager, edith, washing, "A bath", "I'm frightened of the shower")
-  record_answer(manager, edith, breakfast, "Toast")
-  (manager, edith)
-}
 
 // The choice, the words and the marks on one line of the sheet.
 fn line(tab: BrowserTab, question_id: Int) -> List<Text> {

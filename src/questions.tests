@@ -1,26 +1,14 @@
 import tasks
 import test_tabs { css }
 import server/scenarios { TestClient, kill, start, wait }
-import ./account { signed_in }
-import ./answers { prompt, record_answer, strike_answer }
-import ./guesses { edith_and_ann, form_line, give_guess }
+import ./helpers {
+  admitted, edith_and_ann, form_line, give_guess, invited, music, prompt, record_answer,
+  reword_question, signed_in, strike_answer, treats, waking,
+}
 import ./main { play }
-import ./people { invited }
-import ./residents { admitted }
+import ./residents
 
 with scenarios
-
-// The ids of some of the standard questions.
-pub const waking = 1
-pub const first_drink = 2
-pub const breakfast = 3
-pub const dressing = 4
-pub const company = 5
-pub const treats = 7
-pub const music = 8
-pub const washing = 12
-pub const personal_care = 13
-pub const bedtime = 16
 
 expect read_choices(" Yes \r\n\nNo\n") == ["Yes", "No"]
 expect read_choices("Yes\n\u{200B}\nNo\n \u{2060} ") == ["Yes", "No"]
@@ -151,12 +139,6 @@ test "a carer can read the questions, but not change them" with test_tabs {
 }
 
 // ## Rewording
-
-// Rewords a question, as a manager would from a dialog that has just been opened.
-pub fn reword_question(staff: TestClient, id: Int, heading: Heading, wording: Wording) {
-  question = staff.send(Server.questions.list()).first_where(it => it.id == id) else never
-  staff.send(Server.questions.reword(id, Seen.of(question.times_reworded), heading, wording))
-}
 
 const wake_up = "When do you like to wake up?"
 const get_up = "What time do you like to get up?"

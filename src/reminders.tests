@@ -6,15 +6,16 @@ import server/scenarios {
 }
 import ../share/outcomes { OutcomeKind }
 import ../share/replies { Reply }
-import ./account { sign_in_by_form, signed_in }
-import ./answers { record_answer, record_no_answer }
-import ./family { related }
-import ./guesses { form_line, give_guess, take_back_guess }
+import ./family
+import ./guesses
+import ./helpers {
+  admitted, Email, first_drink, form_line, give_guess, guess_all, id_of, invited, music, only_email,
+  record_answer, record_no_answer, related, reword_question, sign_in_by_form, signed_in,
+  stays_unmailed, take_back_guess, treats, waking,
+}
 import ./main { play }
-import ./people { id_of, invited }
-import ./questions { first_drink, music, reword_question, treats, waking }
-import ./residents { admitted }
-import ./sheets { guess_all }
+import ./people
+import ./sheets
 import ./standard_questions
 import ./standings
 
@@ -35,27 +36,6 @@ fn new_home() -> Home {
   edith = admitted(manager, "Edith Marsh")
   (ann, ben) = (related(manager, edith, "Ann", "Daughter"), related(manager, edith, "Ben", "Son"))
   Home { ann_id: id_of(manager, "ann"), manager, carer, edith, ann, ben }
-}
-
-pub data Email { subject: Text, headings: List<Text>, link: Text }
-
-// Reads the reminder that has gone to this person, which has to be the only mail to anyone.
-pub fn only_email(since: Checkpoint, name: Str) -> Email {
-  wait(5s)
-  expect since.outgoing_calls("MAIL").size == 1
-  sent = since.outgoing_calls("MAIL {name}@example.com")[0]
-  lines = sent.body.lines().map(line => Text(line))
-  expect lines[0] == "We'd value your guess on:" and lines[lines.size - 2] == ""
-  Email {
-    subject: sent.header("subject"),
-    headings: lines[1..lines.size - 2],
-    link: lines[lines.size - 1],
-  }
-}
-
-pub fn stays_unmailed(since: Checkpoint) -> Bool {
-  wait(5s)
-  since.outgoing_calls("MAIL").is_empty()
 }
 
 fn Home.remind_ann(self, resident_id: Text) -> Email {

@@ -1,20 +1,13 @@
 import test_tabs { css }
 import server/scenarios { TestClient, anonymous, checkpoint, wait }
-import ./account { signed_in }
-import ./answers { record_answer }
-import ./family { related }
+import ./family
+import ./helpers {
+  admitted, id_of, invited, marsh_family, only_email, record_answer, related, signed_in, waking,
+}
 import ./main { play }
-import ./people { id_of, invited }
-import ./questions { waking }
-import ./reminders { only_email }
-import ./sheets { marsh_family }
+import ./reminders
 
 with scenarios
-
-// Adds a resident, and returns their id.
-pub fn admitted(staff: TestClient, name: Str) -> Text {
-  staff.send(Server.residents.add(Profile { name }))
-}
 
 expect short_name(Profile { name: " Edith Marsh", known_as: each(" ", "\u{200B}") }) == "Edith"
 expect short_name(Profile { name: "Edith Marsh", known_as: "Mrs Marsh" }) == "Mrs Marsh"

@@ -1,13 +1,11 @@
 import test_tabs { css }
 import server/scenarios
-import ./account { signed_in }
-import ./answers { record_answer }
-import ./family { related }
-import ./guesses { edith_and_ann, give_guess }
+import ./helpers {
+  admitted, bedtime, edith_and_ann, give_guess, marsh_family, music, record_answer, related,
+  signed_in,
+}
 import ./main { play }
-import ./questions { bedtime, music }
-import ./residents { admitted }
-import ./sheets { marsh_family }
+import ./residents
 
 with scenarios, test_tabs
 

@@ -1,51 +1,13 @@
 import test_tabs { BrowserTab, css }
 import server/scenarios { TestClient, becomes_true, kill, start, wait }
-import ./account { signed_in }
-import ./answers { record_answer, strike_answer }
-import ./family { related }
-import ./guesses { give_guess }
+import ./family
+import ./helpers {
+  admitted, bedtime, breakfast, company, give_guess, id_of, marsh_family, music, record_answer,
+  related, signed_in, strike_answer, treats, waking, washing,
+}
 import ./main { play }
-import ./people { id_of }
-import ./questions { bedtime, breakfast, company, first_drink, music, treats, waking, washing }
-import ./residents { admitted }
 
 with scenarios
-
-// Returns a manager and Edith's id. Her family's scores are chosen so that the most matches, the
-// fewest misses and the best share would each pick different people:
-//
-//            Waking    Drink   Breakfast  Company    Score   Music  Bedtime   Washing  Treats
-//     Edith  Before 7  Tea     Toast      On my own
-//     Ann    Before 7  Tea     Cereal     Big table  2 of 4  Hymns  Before 8  Bath
-//     Bo     Before 7  Coffee                        1 of 2         After 10  Bath
-//     Cy     Before 7                                1 of 1  Jazz
-//     Di                                             0 of 0         Before 8           Fruit
-pub fn marsh_family() -> (TestClient, Text) {
-  manager = signed_in("admin")
-  edith = admitted(manager, "Edith Marsh")
-  record_answer(manager, edith, waking, "Before 7", "Up with the lark.")
-  for (id, choice) in [(first_drink, "Tea"), (breakfast, "Toast"), (company, "On my own")] {
-    record_answer(manager, edith, id, choice)
-  }
-
-  guess_all(related(manager, edith, "Ann", "Daughter"), edith, [
-    (waking, "Before 7"), (first_drink, "Tea"), (breakfast, "Cereal"), (company, "A big table"),
-    (music, "Hymns"), (bedtime, "Before 8"), (washing, "A bath"),
-  ])
-  guess_all(related(manager, edith, "Bo", "Son"), edith, [
-    (waking, "Before 7"),
-    (first_drink, "Coffee"),
-    (bedtime, "After 10"),
-    (washing, "A bath"),
-  ])
-  guess_all(related(manager, edith, "Cy"), edith, [(waking, "Before 7"), (music, "Jazz and swing")])
-  guess_all(related(manager, edith, "Di"), edith, [(bedtime, "Before 8"), (treats, "Fruit")])
-  (manager, edith)
-}
-
-pub fn guess_all(relative: TestClient, resident_id: Str, guesses: [(Int, Text)]) {
-  for (id, choice) in guesses { give_guess(relative, resident_id, id, choice) }
-}
 
 // The choices, labels and sources on one line of the sheet.
 fn line(tab: BrowserTab, question_id: Int) -> List<Text> {

@@ -1,9 +1,7 @@
 import test_tabs { css }
 import server/scenarios
-import ./answers { record_answer }
+import ./helpers { breakfast, first_drink, marsh_family, record_answer, waking }
 import ./main { play }
-import ./questions { breakfast, first_drink, waking }
-import ./sheets { marsh_family }
 
 with scenarios, test_tabs
 

@@ -1,18 +1,14 @@
 import test_tabs { BrowserTab, css }
 import server/scenarios { TestClient, anonymous, becomes_true, day, wait }
-import ./account { signed_in }
-import ./answers { record_answer, record_no_answer, strike_answer, strike_no_answer }
-import ./guesses { edith_and_ann, give_guess }
+import ./helpers {
+  admitted, bedtime, edith_and_ann, give_guess, invited, manager, music, record_answer,
+  record_no_answer, strike_answer, strike_no_answer, treats, waking,
+}
 import ./main { play }
-import ./people { invited }
-import ./questions { bedtime, music, treats, waking }
-import ./residents { admitted }
+import ./residents
 import ./standard_questions
 
 with scenarios, test_tabs
-
-// A session doesn't last as long as these tests do.
-fn manager() -> TestClient { signed_in("admin") }
 
 // Each row's name, when they were last asked, and how many headings it has.
 fn rows(tab: BrowserTab) -> List<Text> {

@@ -2,10 +2,8 @@
 // agrees to lose it. The controls are read from the page, so one that's added later is covered.
 import test_tabs { BrowserTab, css }
 import server/scenarios
-import ./answers { record_answer }
-import ./guesses { edith_and_ann, give_guess }
+import ./helpers { edith_and_ann, give_guess, music, record_answer, waking }
 import ./main { play }
-import ./questions { music, waking }
 
 with scenarios, test_tabs
 

@@ -2,15 +2,14 @@
 import test_tabs { css }
 import server/scenarios { TestClient, checkpoint, day, kill, start, wait, write_file }
 import ../share/replies { Reply }
-import ./account { signed_in }
-import ./answers { record_answer, record_no_answer, strike_answer }
 import ./guesses
-import ./main { play }
-import ./people { id_of }
-import ./questions {
-  bedtime, breakfast, company, first_drink, personal_care, reword_question, waking, washing,
+import ./helpers {
+  bedtime, breakfast, company, first_drink, id_of, only_email, record_answer, record_no_answer,
+  reword_question, signed_in, strike_answer, waking, washing,
 }
-import ./reminders { only_email }
+import ./main { play }
+import ./questions
+import ./reminders
 import ./sheets
 import ./standings
 
