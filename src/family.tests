@@ -3,8 +3,8 @@ import test_tabs { css }
 import unicode
 import server/scenarios { TestClient, anonymous, checkpoint, wait }
 import ./helpers {
-  admitted, first_drink, give_guess, id_of, invited, mailed_code, related, signed_in,
-  stays_unmailed,
+  accept_invitation, admitted, first_drink, give_guess, id_of, invited, mailed_code, related,
+  signed_in, stays_unmailed,
 }
 import ./main { play }
 import ./reset
@@ -31,7 +31,7 @@ test "a carer invites a relative, sends a new link, and removes them" with test_
     tab.click("Change Ann Marsh")
     tab.click("Send the invitation again")
     expect anonymous().send(Server.reset.set_password(old_code, "a-password")) fails _
-    anonymous().send(Server.reset.set_password(mailed_code("ann", second), "a-password"))
+    _ = accept_invitation("ann", second)
 
     tab.click("Change Ann Marsh")
     tab.click("Remove from the family")
@@ -138,8 +138,7 @@ test "Bob can't be invited at Ann's address, but she can join Fred's family or c
     (manager, first) = (signed_in("admin"), checkpoint())
     (edith, fred) = (admitted(manager, "Edith Marsh"), admitted(manager, "Fred Cole"))
     _ = manager.send(Server.family.invite(edith, "Ann Marsh", "marshes@example.com", "Daughter"))
-    anonymous().send(Server.reset.set_password(mailed_code("marshes", first), "a-password"))
-    give_guess(signed_in("marshes"), edith, first_drink, "Tea")
+    give_guess(accept_invitation("marshes", first), edith, first_drink, "Tea")
     (ann_id, sheet) = (id_of(manager, "marshes"), manager.open_tab("/residents/{edith}"))
 
     tab = manager.open_tab("/residents/{edith}/family")

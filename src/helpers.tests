@@ -37,27 +37,32 @@ pub fn sign_in_by_form(tab: BrowserTab, name: Str, password: Str) {
   tab.click("Sign in")
 }
 
-// Returns someone whom the manager has invited, and their account's id.
-pub fn invited(name: Str, role: Role = :relative) -> (TestClient, Text) {
-  (admin, since) = (signed_in("admin"), checkpoint())
-  admin.send(Server.people.invite(name, "{name}@example.com", role))
-  anonymous().send(Server.reset.set_password(mailed_code(name, since), "a-password"))
-  (signed_in(name), id_of(admin, name))
+// Follows the link that has been mailed to MAILBOX@example.com, and signs in.
+pub fn accept_invitation(mailbox: Str, since: Checkpoint) -> TestClient {
+  anonymous().send(Server.reset.set_password(mailed_code(mailbox, since), "a-password"))
+  signed_in(mailbox)
 }
 
-// Returns a relative who has accepted an invitation to this resident's family.
+// Ann Marsh's address is ann@example.com.
+fn mailbox_of(name: Str) -> Text { name.cut(' ').0.lower_ascii() }
+
+// Returns someone whom the manager has invited from the People screen, and their account's id.
+pub fn invited(name: Str, role: Role = :relative) -> (TestClient, Text) {
+  (staff, since, mailbox) = (manager(), checkpoint(), mailbox_of(name))
+  staff.send(Server.people.invite(name, "{mailbox}@example.com", role))
+  (accept_invitation(mailbox, since), id_of(staff, mailbox))
+}
+
+// Returns someone whom staff have invited to this resident's family.
 pub fn related(
   staff: TestClient,
   resident_id: Str,
   name: Str,
   relationship: Str = "Niece",
 ) -> TestClient {
-  since = checkpoint()
-  _ = staff.send(
-    Server.family.invite(resident_id, name, "{name.lower_ascii()}@example.com", relationship)
-  )
-  anonymous().send(Server.reset.set_password(mailed_code(name, since), "a-password"))
-  signed_in(name.lower_ascii())
+  (since, mailbox) = (checkpoint(), mailbox_of(name))
+  _ = staff.send(Server.family.invite(resident_id, name, "{mailbox}@example.com", relationship))
+  accept_invitation(mailbox, since)
 }
 
 pub fn id_of(staff: TestClient, name: Str) -> Text {

@@ -3,25 +3,16 @@ import test_tabs { BrowserTab, css }
 import server/scenarios { TestClient, anonymous, checkpoint, wait }
 import ./family
 import ./helpers {
-  admitted, first_drink, give_guess, mailed_code, record_answer, record_no_answer, related,
-  reword_question, signed_in, strike_answer, waking,
+  accept_invitation, admitted, first_drink, give_guess, invited, record_answer, record_no_answer,
+  related, reword_question, signed_in, strike_answer, waking,
 }
 import ./main { play }
 import ./people
 import ./questions
-import ./reset
 import ./residents
 import ./state { Profile }
 
 with scenarios, test_tabs
-
-// Sends an invitation to NAME@example.com, and returns whoever accepts it.
-fn accepted(name: Str, invite: fn()) -> TestClient {
-  since = checkpoint()
-  invite()
-  anonymous().send(Server.reset.set_password(mailed_code(name, since), "a-password"))
-  signed_in(name)
-}
 
 fn is_whole(tab: BrowserTab, line: Str) -> Bool {
   tab.is_visible(line)
@@ -34,10 +25,7 @@ test "a history says what's shared and who struck an entry out, on a phone and a
   play(() => {
     manager = signed_in("admin")
     edith = admitted(manager, "Edith Marsh")
-    jane = accepted("jane", () => {
-      manager.send(Server.people.invite("Jane Smith", "jane@example.com", :carer))
-    })
-
+    jane = invited("Jane Smith", :carer).0
     record_answer(jane, edith, waking, "After 9", "I like a lie-in", shares_words: true)
     strike_answer(jane, edith, waking)
     record_answer(jane, edith, waking, "Before 7", "Up with the lark", shares_words: true)
@@ -60,12 +48,7 @@ test "a round has the whole of a guess's score, and the Questions screen has eve
   play(() => {
     manager = signed_in("admin")
     edith = admitted(manager, "Edith Marsh")
-    margaret = accepted("margaret", () => {
-      _ = manager.send(
-        Server.family.invite(edith, "Margaret Henderson", "margaret@example.com", "Daughter-in-law")
-      )
-    })
-
+    margaret = related(manager, edith, "Margaret Henderson", "Daughter-in-law")
     record_answer(manager, edith, waking, "Before 7")
     give_guess(margaret, edith, waking, "Before 7")
     give_guess(margaret, edith, first_drink, "Tea")
@@ -92,9 +75,9 @@ fn fill_with_longest(is_one_word: Bool) -> (Text, Int) {
   (name, heading) = (longest("W", 100, is_one_word), longest("H", 40, is_one_word))
   (wording, words) = (longest("Q", 200, is_one_word), longest("S", 500, is_one_word))
   choices = ["M", "N"].map(it => longest(it, 40, is_one_word))
-  manager = signed_in("admin")
-  jane =
-    accepted("jane", () => manager.send(Server.people.invite(name, "jane@example.com", :carer)))
+  (manager, since) = (signed_in("admin"), checkpoint())
+  manager.send(Server.people.invite(name, "jane@example.com", :carer))
+  jane = accept_invitation("jane", since)
   manager.send(Server.questions.add(:mornings, heading, "{wording[1..]}?", choices.join("\n")))
   id = manager.send(Server.questions.list()).max_by(it => it.id)?.id else never
   manager.send(Server.questions.set_retired(waking, true))
@@ -113,11 +96,8 @@ fn fill_with_longest(is_one_word: Bool) -> (Text, Int) {
     ("bo", 0, disputed),
     ("cy", 1, disputed),
   ] {
-    client = accepted(relative, () => {
-      _ = manager.send(Server.family.invite(resident, name, "{relative}@example.com", heading))
-    })
-
-    give_guess(client, resident, id, choices[choice], words)
+    _ = manager.send(Server.family.invite(resident, name, "{relative}@example.com", heading))
+    give_guess(accept_invitation(relative, since), resident, id, choices[choice], words)
   }
 
   reword_question(manager, id, heading, wording)

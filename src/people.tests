@@ -3,11 +3,10 @@ import test_tabs { open_tab }
 import server/scenarios { TestClient, anonymous, checkpoint }
 import ./family
 import ./helpers {
-  admitted, edith_and_ann, first_drink, give_guess, id_of, invited, mailed_code, signed_in,
+  accept_invitation, admitted, edith_and_ann, first_drink, give_guess, id_of, invited, signed_in,
 }
 import ./main { play }
 import ./people
-import ./reset
 import ./roles { Role }
 
 test "a manager invites a carer, promotes them, demotes them, and disables them"
@@ -20,9 +19,8 @@ test "a manager invites a carer, promotes them, demotes them, and disables them"
     office.type("Their email", "ann@example.com")
     office.click("Invite")
     expect office.is_visible("Invited")
-    anonymous().send(Server.reset.set_password(mailed_code("ann", since), "a-password"))
 
-    ann = signed_in("ann")
+    ann = accept_invitation("ann", since)
     expect ann.send(Server.people.list()).size == 2
     for role in [Role.manager, Role.carer] {
       office.click("Change ann@example.com")
