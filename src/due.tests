@@ -4,7 +4,7 @@ import server/scenarios { TestClient, day, wait }
 import ../share/timing { Timing }
 import ./helpers {
   admitted, after_a_poor_morning, breakfast, dressing, manager, music, prompt, record_answer,
-  record_no_answer, strike_no_answer, treats, waking,
+  record_no_answer, sheet_line, strike_no_answer, told, treats, waking,
 }
 import ./main { play }
 
@@ -21,9 +21,9 @@ fn falls_due_in(days: Int, resident_id: Str, question_id: Int) {
   expect timing(resident_id, question_id) is :ask_again
 }
 
-fn marks(resident_id: Str, question_id: Int) -> List<Text> {
+fn line_today(resident_id: Str, question_id: Int) -> List<Text> {
   tab = manager().open_tab("/residents/{resident_id}")
-  found = tab.texts(css("#line-{question_id} :is(b, .badge)"))
+  found = sheet_line(tab, question_id)
   tab.close()
   found
 }
@@ -31,11 +31,12 @@ fn marks(resident_id: Str, question_id: Int) -> List<Text> {
 test "a question that she couldn't answer waits 14 days, and 90 the third time" with test_tabs {
   play(() => {
     edith = admitted(manager(), "Edith")
-    for _ in 0..2 {
+    for date in ["Mar 1", "Mar 15"] {
       record_no_answer(manager(), edith, treats, :could_not_answer)
-      expect marks(edith, treats).is_empty()
+      note: Text = "Couldn't answer on {date}, 2027"
+      expect line_today(edith, treats) == ["Not known yet", note]
       falls_due_in(14, edith, treats)
-      expect marks(edith, treats) == ["Ask again"]
+      expect line_today(edith, treats) == ["Not known yet", note, "Ask again"]
     }
 
     record_no_answer(manager(), edith, treats, :could_not_answer)
@@ -54,9 +55,10 @@ test "it never shortens an answer's wait, but can lengthen it" with test_tabs {
     falls_due_in(90 - 10, edith, waking)
     wait(day * 5)
     record_no_answer(manager(), edith, waking, :could_not_answer)
-    expect marks(edith, waking) == ["Before 7", "Own answer"]
+    note = "Couldn't answer on Jun 4, 2027"
+    expect line_today(edith, waking) == ["Before 7", "Own answer", told, note]
     falls_due_in(109 - 95, edith, waking)
-    expect marks(edith, waking) == ["Before 7", "Own answer", "Ask again"]
+    expect line_today(edith, waking) == ["Before 7", "Own answer", "Ask again", told, note]
   })
 }
 
@@ -66,9 +68,12 @@ test "one that she would rather not say waits 90 days, and any kind of line is m
     (_, edith, _) = after_a_poor_morning()
     record_no_answer(manager(), edith, music, :rather_not_say)
     falls_due_in(90, edith, music)
-    expect marks(edith, music) == ["Would rather not say", "Ask again"]
-    expect marks(edith, breakfast) == ["Toast", "Guess", "Ask again"]
-    expect marks(edith, dressing) == ["Ask again"] and marks(edith, treats).is_empty()
+    expect line_today(edith, music) == ["Would rather not say", told, "Ask again"]
+    (by_ann, note) =
+      ("Ann (Daughter), 2 of 2 matched, early days", "Couldn't answer on Mar 1, 2027")
+    expect line_today(edith, breakfast) == ["Toast", "Guess", by_ann, note, "Ask again"]
+    expect line_today(edith, dressing) == ["Not known yet", note, "Ask again"]
+    expect line_today(edith, treats) == ["Not known yet"]
 
     tab = manager().open_tab("/")
     expect tab.texts(css("tbody td:nth-child(4)")) == ["5"]

@@ -3,7 +3,7 @@
 // `Server.FILE.NAME(…)` makes the call that the page would. A client's `send` sends it and returns
 // the result, or fails as it would on the page. `post_call` returns the whole reply.
 import calls { Seen }
-import test_tabs { BrowserTab }
+import test_tabs { BrowserTab, css }
 import server/scenarios {
   Checkpoint, TestClient, anonymous, as_user, becomes_true, checkpoint, last_as_reply, wait,
 }
@@ -194,6 +194,25 @@ pub fn take_back_guess(relative: TestClient, resident_id: Str, question_id: Int)
   seen = Seen.of(form_line(relative, resident_id, question_id).guess)
   relative.send(Server.guesses.take_back(resident_id, question_id, seen))
 }
+
+// ## Reading a screen
+
+// Every kind of text that a sheet or a round can give for a resident's line.
+const line_parts =
+  "b, .badge, .words, .mark, .withheld, .told, .disagree, .source, .note, p.muted, .outcome-note"
+
+// All that one line of the open sheet says, after its heading.
+pub fn sheet_line(tab: BrowserTab, question_id: Int) -> List<Text> {
+  tab.texts(css("#line-{question_id} :is({line_parts})"))
+}
+
+// Each group's heading in the open round, and then each resident's name and line.
+pub fn whole_round(tab: BrowserTab) -> List<Text> {
+  tab.texts(css(".round :is(h2, a, {line_parts})"))
+}
+
+// Who was told an entry that the manager recorded on a scene's first day.
+pub const told = "Told to Manager on Mar 1, 2027"
 
 // ## Homes to start from
 

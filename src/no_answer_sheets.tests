@@ -4,8 +4,8 @@ import server/scenarios { TestClient, wait }
 import ./guesses
 import ./helpers {
   admitted, after_a_poor_morning, bedtime, breakfast, dressing, edith_and_ann, give_guess, invited,
-  marsh_family, music, personal_care, record_answer, record_no_answer, strike_answer,
-  strike_no_answer,
+  marsh_family, music, personal_care, record_answer, record_no_answer, sheet_line, strike_answer,
+  strike_no_answer, told, whole_round,
 }
 import ./main { play }
 import ./questions
@@ -14,34 +14,21 @@ import ./standings
 with scenarios, test_tabs
 
 const declined = "Would rather not say"
-const told = "Told to Manager on Mar 1, 2027"
 const could_not = "Couldn't answer on Mar 1, 2027"
 const by_ann = "Ann (Daughter), 2 of 2 matched, early days"
-
-// All that one line of the sheet says, as it is now.
-fn line(tab: BrowserTab, question_id: Int) -> List<Text> {
-  tab.reload()
-  tab.texts(
-    css("#line-{question_id} :is(b, .badge, .words, .mark, .source, .muted, .outcome-note)")
-  )
-}
-
-fn round(tab: BrowserTab) -> List<Text> {
-  tab.texts(css(".round :is(h2, a, .badge, .told, .outcome-note)"))
-}
 
 test "a question that she couldn't answer is still guessed or not known, with a note" {
   play(() => {
     (manager, edith, _) = after_a_poor_morning()
     tab = manager.open_tab("/residents/{edith}")
-    expect line(tab, breakfast) == ["Toast", "Guess", by_ann, could_not]
-    expect line(tab, dressing) == ["Not known yet", could_not]
-    expect line(tab, music) == ["Hymns", "Guess", by_ann]
+    expect sheet_line(tab, breakfast) == ["Toast", "Guess", by_ann, could_not]
+    expect sheet_line(tab, dressing) == ["Not known yet", could_not]
+    expect sheet_line(tab, music) == ["Hymns", "Guess", by_ann]
     expect tab.texts(css(".legend span"))
       == ["2 in Edith's own words", "2 guessed by family", "14 not known"]
 
     tab.visit("/rounds?question={breakfast}")
-    expect round(tab) == ["Toast (1)", "Edith", "Guess", could_not]
+    expect whole_round(tab) == ["Toast (1)", "Edith", "Toast", "Guess", by_ann, could_not]
     tab.visit("/")
     expect tab.texts(css(".progress small")) == ["2 own, 2 guessed, 14 not known"]
   })
@@ -53,7 +40,7 @@ test "no guess is borrowed while she would rather not say" {
     give_guess(ann, edith, personal_care, "A man")
     record_no_answer(manager, edith, personal_care, :rather_not_say)
     tab = manager.open_tab("/rounds?question={personal_care}")
-    expect round(tab) == ["Would rather not say (1)", "Edith", told]
+    expect whole_round(tab) == ["Would rather not say (1)", "Edith", told]
       and not tab.screen().contains("A man")
     tab.visit("/residents/{edith}/family")
     expect tab.texts(css("tbody tr:last-child td")) == ["Personal care", declined, "A man", "–"]
@@ -62,21 +49,25 @@ test "no guess is borrowed while she would rather not say" {
       == ["2 own, 1 would rather not say, 2 guessed, 13 not known"]
 
     tab.visit("/residents/{edith}")
-    expect line(tab, personal_care) == [declined, told] and not tab.screen().contains("A man")
+    expect sheet_line(tab, personal_care) == [declined, told] and not tab.screen().contains("A man")
     expect tab.texts(css(".legend span"))
       == ["2 in Edith's own words", "1 would rather not say", "2 guessed by family", "13 not known"]
     expect [".is-declined", "span"].map(it => tab.count(css(".tally {it}"))) == [1, 18]
 
     record_no_answer(manager, edith, personal_care, :could_not_answer)
-    expect line(tab, personal_care) == [declined, told, could_not]
+    tab.reload()
+    expect sheet_line(tab, personal_care) == [declined, told, could_not]
     record_answer(manager, edith, personal_care, "A woman")
-    expect line(tab, personal_care) == ["A woman", "Own answer", told]
+    tab.reload()
+    expect sheet_line(tab, personal_care) == ["A woman", "Own answer", told]
     expect manager.send(Server.standings.of_resident(edith)).relatives[0].score.summary()
       == "2 of 3 matched"
     strike_answer(manager, edith, personal_care)
-    expect line(tab, personal_care) == [declined, told, could_not]
+    tab.reload()
+    expect sheet_line(tab, personal_care) == [declined, told, could_not]
     strike_no_answer(manager, edith, personal_care, 0)
-    expect line(tab, personal_care) == ["A man", "Guess", by_ann, could_not]
+    tab.reload()
+    expect sheet_line(tab, personal_care) == ["A man", "Guess", by_ann, could_not]
   })
 }
 
@@ -92,14 +83,16 @@ test "her answer stays her line, and stays shared, when she would later rather n
 
     note = "Would rather not say on Mar 1, 2027"
     tab = manager.open_tab("/rounds?question={music}")
-    expect round(tab) == ["Hymns (1)", "Edith Marsh", note]
+    expect whole_round(tab) == ["Hymns (1)", "Edith Marsh", "“My wedding had Jerusalem”", note]
     tab.visit("/residents/{edith}/family")
     expect tab.texts(css("tbody td")) == ["Music", "Hymns", "Hymns (matched)"]
     tab.visit("/residents/{edith}")
-    expect line(tab, music) == ["Hymns", "Own answer", "“My wedding had Jerusalem”", told, note]
+    expect sheet_line(tab, music)
+      == ["Hymns", "Own answer", "“My wedding had Jerusalem”", told, note]
 
     strike_answer(manager, edith, music)
-    expect line(tab, music) == [declined, told]
+    tab.reload()
+    expect sheet_line(tab, music) == [declined, told]
     expect manager.send(Server.questions.answer_count(music)) == 0
     expect ann.open_tab("/forms/{edith}")
       .is_visible("The answer recorded for Edith was struck out. Your guess stays final.")
@@ -114,9 +107,10 @@ test "the line says who was told the latest that stands" {
     (cara, _) = invited("cara", :carer)
     record_no_answer(cara, edith, music, :rather_not_say)
     tab = cara.open_tab("/residents/{edith}")
-    expect line(tab, music) == [declined, "Told to cara on Mar 3, 2027"]
+    expect sheet_line(tab, music) == [declined, "Told to cara on Mar 3, 2027"]
     strike_no_answer(cara, edith, music, 1)
-    expect line(tab, music) == [declined, told]
+    tab.reload()
+    expect sheet_line(tab, music) == [declined, told]
   })
 }
 
@@ -129,13 +123,34 @@ test "a round has that group after Something else, and paper has all that the sc
     for id in [alma, fred] { record_no_answer(manager, id, bedtime, :could_not_answer) }
 
     tab = manager.open_tab("/rounds?question={bedtime}")
-    tab.set_printing(each(false, true))
-    expect round(tab) == [
-      "Something else (1)", "Walter", "Would rather not say (1)", "Alma", told, could_not,
-      "Ask first (1)", "Edith Marsh", "Guess", "Guess", "Not known yet (1)", "Fred", could_not,
-    ]
+    is_printing = each(false, true)
+    tab.set_printing(is_printing)
+    words: List<Text> = if is_printing {
+      ["Private words not printed"]
+    } else {
+      ["“After the news.”", "Private"]
+    }
+
+    expect whole_round(tab)
+      == ["Something else (1)", "Walter"] + words + [
+        "Would rather not say (1)",
+        "Alma",
+        told,
+        could_not,
+        "Ask first (1)",
+        "Edith Marsh",
+        "Equally accurate relatives disagree",
+        "Before 8",
+        "Guess",
+        "Ann (Daughter), 2 of 4 matched, early days",
+        "After 10",
+        "Guess",
+        "Bo (Son), 1 of 2 matched, early days",
+        "Not known yet (1)",
+        "Fred",
+        could_not,
+      ]
     tab.click("Alma")
-    expect tab.texts(css("#line-{bedtime} :is(b, .told, .outcome-note)"))
-      == [declined, told, could_not]
+    expect sheet_line(tab, bedtime) == [declined, told, could_not]
   })
 }

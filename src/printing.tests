@@ -3,8 +3,8 @@
 import test_tabs { BrowserTab, css }
 import server/scenarios { TestClient, becomes_true, wait }
 import ./helpers {
-  admitted, breakfast, edith_and_ann, edith_with_words, music, record_answer, signed_in,
-  strike_answer, waking, washing,
+  admitted, breakfast, edith_and_ann, edith_with_words, music, record_answer, sheet_line, signed_in,
+  strike_answer, told, waking, washing, whole_round,
 }
 import ./main { play }
 import ./questions
@@ -16,15 +16,6 @@ const staff_only = "For staff only. Keep this where visitors can't read it."
 const withheld = "Private words not printed"
 const frightened = "“I'm frightened of the shower”"
 const jerusalem = "“My wedding had Jerusalem”"
-
-// The choice, the words and the marks on one line of the sheet.
-fn line(tab: BrowserTab, question_id: Int) -> List<Text> {
-  tab.texts(css("#line-{question_id} :is(b, .words, .mark, .withheld)"))
-}
-
-fn round(tab: BrowserTab) -> List<Text> {
-  tab.texts(css(".round :is(h2, .words, .mark, .withheld)"))
-}
 
 // The first thing on the page, after the line for its address.
 fn top(tab: BrowserTab) -> Text { tab.screen().lines()[1] }
@@ -40,29 +31,33 @@ test "a sheet marks private words on screen, and leaves them off paper" {
   play(() => {
     (manager, edith) = edith_with_words()
     tab = manager.open_tab("/residents/{edith}")
-    expect line(tab, music) == ["Hymns", jerusalem] and line(tab, breakfast) == ["Toast"]
-    expect line(tab, washing) == ["A bath", frightened, "Private"]
+    expect sheet_line(tab, music) == ["Hymns", "Own answer", jerusalem, told]
+    expect sheet_line(tab, breakfast) == ["Toast", "Own answer", told]
+    expect sheet_line(tab, washing) == ["A bath", "Own answer", frightened, "Private", told]
     expect not tab.is_visible(staff_only)
 
     tab.set_printing(true)
     expect top(tab) == staff_only and not tab.screen().contains("frightened")
-    expect line(tab, music) == ["Hymns", jerusalem] and line(tab, breakfast) == ["Toast"]
-    expect line(tab, washing) == ["A bath", withheld] and not tab.is_visible(box)
+    expect sheet_line(tab, music) == ["Hymns", "Own answer", jerusalem, told]
+    expect sheet_line(tab, breakfast) == ["Toast", "Own answer", told]
+    expect sheet_line(tab, washing) == ["A bath", "Own answer", withheld, told]
+      and not tab.is_visible(box)
   })
 }
 
 test "so does a round" {
   play(() => {
     (manager, _) = edith_with_words()
-    (id, on_screen, on_paper) = each<(Int, List<Text>, List<Text>)>(
-      (washing, ["A bath (1)", frightened, "Private"], ["A bath (1)", withheld]),
-      (music, ["Hymns (1)", jerusalem], ["Hymns (1)", jerusalem]),
-      (breakfast, ["Toast (1)"], ["Toast (1)"]),
+    (id, group, on_screen, on_paper) = each<(Int, Text, List<Text>, List<Text>)>(
+      (washing, "A bath (1)", [frightened, "Private"], [withheld]),
+      (music, "Hymns (1)", [jerusalem], [jerusalem]),
+      (breakfast, "Toast (1)", [], []),
     )
+    above: List<Text> = [group, "Edith Marsh"]
     tab = manager.open_tab("/rounds?question={id}")
-    expect round(tab) == on_screen
+    expect whole_round(tab) == above + on_screen
     tab.set_printing(true)
-    expect top(tab) == staff_only and round(tab) == on_paper
+    expect top(tab) == staff_only and whole_round(tab) == above + on_paper
     expect not tab.screen().contains("frightened")
   })
 }
@@ -158,9 +153,10 @@ test "words stay private on paper when the answer that made them so is struck ou
 
     strike_answer(manager, edith, music)
     tab = manager.open_tab("/residents/{edith}")
-    expect line(tab, music) == ["Something else", "“Opera”", "Private"]
+    expect sheet_line(tab, music) == ["Something else", "Own answer", "“Opera”", "Private", told]
     tab.set_printing(true)
-    expect line(tab, music) == ["Something else", withheld] and not tab.screen().contains("Opera")
+    expect sheet_line(tab, music) == ["Something else", "Own answer", withheld, told]
+    expect not tab.screen().contains("Opera")
   })
 }
 
@@ -170,7 +166,7 @@ test "words that are only spaces have neither mark" {
     record_answer(manager, edith, music, "Hymns", " \n")
     tab = manager.open_tab("/residents/{edith}")
     tab.set_printing(each(false, true))
-    expect line(tab, music) == ["Hymns"]
+    expect sheet_line(tab, music) == ["Hymns", "Own answer", told]
   })
 }
 

@@ -3,16 +3,11 @@ import server/scenarios { TestClient, becomes_true, kill, start, wait }
 import ./family
 import ./helpers {
   admitted, bedtime, breakfast, company, give_guess, id_of, marsh_family, music, record_answer,
-  related, signed_in, strike_answer, treats, waking, washing,
+  related, sheet_line, signed_in, strike_answer, told, treats, waking, washing,
 }
 import ./main { play }
 
 with scenarios
-
-// The choices, labels and sources on one line of the sheet.
-fn line(tab: BrowserTab, question_id: Int) -> List<Text> {
-  tab.texts(css("#line-{question_id} :is(b, .badge, .source, .disagree)"))
-}
 
 test "the sheet has own answers first, then the closest guesses, each labelled" with test_tabs {
   play(() => {
@@ -20,15 +15,17 @@ test "the sheet has own answers first, then the closest guesses, each labelled" 
     kill()
     start([])
     tab = manager.open_tab("/residents/{edith}")
-    expect line(tab, waking) == ["Before 7", "Own answer"] and tab.is_visible("“Up with the lark.”")
-    expect line(tab, breakfast) == ["Toast", "Own answer"]
-    expect line(tab, music) == ["Jazz and swing", "Guess", "Cy (Niece), 1 of 1 matched, early days"]
-    expect line(tab, treats) == ["Fruit", "Guess", "Di (Niece), nothing to compare yet"]
+    expect sheet_line(tab, waking)
+      == ["Before 7", "Own answer", "“Up with the lark.”", "Private", told]
+    expect sheet_line(tab, breakfast) == ["Toast", "Own answer", told]
+    expect sheet_line(tab, music)
+      == ["Jazz and swing", "Guess", "Cy (Niece), 1 of 1 matched, early days"]
+    expect sheet_line(tab, treats) == ["Fruit", "Guess", "Di (Niece), nothing to compare yet"]
 
     (ann, bo) =
       ("Ann (Daughter), 2 of 4 matched, early days", "Bo (Son), 1 of 2 matched, early days")
-    expect line(tab, washing) == ["A bath", "Guess", ann, bo]
-    expect line(tab, bedtime)
+    expect sheet_line(tab, washing) == ["A bath", "Guess", ann, bo]
+    expect sheet_line(tab, bedtime)
       == ["Equally accurate relatives disagree", "Before 8", "Guess", ann, "After 10", "Guess", bo]
 
     expect tab.texts(css(".legend span"))
@@ -42,12 +39,12 @@ test "an answer replaces a guess on an open sheet, and settles a tie elsewhere" 
     (manager, edith) = marsh_family()
     tab = manager.open_tab("/residents/{edith}")
     record_answer(manager, edith, music, "Hymns")
-    expect becomes_true(15s, () => line(tab, music) == ["Hymns", "Own answer"])
-    expect line(tab, bedtime) == ["Before 8", "Guess", "Ann (Daughter), 3 of 5 matched"]
+    expect becomes_true(15s, () => sheet_line(tab, music) == ["Hymns", "Own answer", told])
+    expect sheet_line(tab, bedtime) == ["Before 8", "Guess", "Ann (Daughter), 3 of 5 matched"]
 
     strike_answer(manager, edith, music)
-    expect becomes_true(15s, () => line(tab, music)[..2] == ["Jazz and swing", "Guess"])
-    expect line(tab, bedtime)[0] == "Equally accurate relatives disagree"
+    expect becomes_true(15s, () => sheet_line(tab, music)[..2] == ["Jazz and swing", "Guess"])
+    expect sheet_line(tab, bedtime)[0] == "Equally accurate relatives disagree"
   })
 }
 
@@ -57,8 +54,9 @@ test "a removed relative and a retired question stop counting" with test_tabs {
     manager.send(Server.family.remove(edith, id_of(manager, "cy")))
     manager.send(Server.questions.set_retired(company, true))
     tab = manager.open_tab("/residents/{edith}")
-    expect line(tab, music) == ["Hymns", "Guess", "Ann (Daughter), 2 of 3 matched, early days"]
-    expect line(tab, company).is_empty() and tab.is_visible("3 in Edith's own words")
+    expect sheet_line(tab, music)
+      == ["Hymns", "Guess", "Ann (Daughter), 2 of 3 matched, early days"]
+    expect sheet_line(tab, company).is_empty() and tab.is_visible("3 in Edith's own words")
   })
 }
 
@@ -79,7 +77,7 @@ test "an answer from years ago still outranks every guess" with test_tabs {
     (_, edith) = marsh_family()
     wait(24h * 800)
     tab = signed_in("admin").open_tab("/residents/{edith}")
-    expect line(tab, breakfast) == ["Toast", "Own answer", "Ask again"]
+    expect sheet_line(tab, breakfast) == ["Toast", "Own answer", "Ask again", told]
   })
 }
 
