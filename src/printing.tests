@@ -198,7 +198,7 @@ test "a printed history has none of her words, whether they're private, shared o
   })
 }
 
-test "a round that was opened last night is printed with today's date, as a sheet is" {
+test "a sheet or a round that was opened last night is printed with today's date" {
   play(() => {
     (_, edith) = edith_with_words()
     wait(14h + 58m)
@@ -206,6 +206,27 @@ test "a round that was opened last night is printed with today's date, as a shee
     expect printout(tab).contains(" This copy is from Mar 1, 2027.")
     wait(3m)
     expect printout(tab).contains(" This copy is from Mar 2, 2027.")
+    expect tab.count(css(".paper-only time[datetime^='2027-03-02']")) == 1
     expect not tab.screen().contains("This copy")
+  })
+}
+
+test "a sheet's printed date keeps up with the clock, whatever is pressed or saved" (
+  minutes: [u8; 3],
+) {
+  set_time_limit(2m)
+  play(() => {
+    manager = signed_in("admin")
+    edith = admitted(manager, "Edith")
+    tab = manager.open_tab("/residents/{edith}")
+    for step, count in minutes {
+      wait(1m * Int(count % 8))
+      if step == 0 { record_answer(manager, edith, waking, "After 9") }
+      if step == 1 { tab.click("Print") }
+
+      // Each of these is a moment as far as its minute, as in "2027-03-01T09:04".
+      recent = [0s, 1m].map(ago => Text("{Clock.now() - ago}"[..16]))
+      expect recent.any(minute => tab.count(css("time[datetime^='{minute}']")) == 1)
+    }
   })
 }

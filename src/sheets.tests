@@ -80,32 +80,3 @@ test "an answer from years ago still outranks every guess" with test_tabs {
     expect sheet_line(tab, breakfast) == ["Toast", "Own answer", "Ask again", told]
   })
 }
-
-test "a sheet that was opened last night is printed with today's date" with test_tabs {
-  play(() => {
-    edith = admitted(signed_in("admin"), "Edith")
-    wait(14h + 58m)
-    tab = signed_in("admin").open_tab("/residents/{edith}")
-    wait(4m)
-    expect tab.count(css(".paper-only time[datetime^='2027-03-02']")) == 1
-  })
-}
-
-test "a sheet's date keeps up with the clock, whatever is pressed or saved" (minutes: [u8; 3])
-    with test_tabs {
-  set_time_limit(2m)
-  play(() => {
-    manager = signed_in("admin")
-    edith = admitted(manager, "Edith")
-    tab = manager.open_tab("/residents/{edith}")
-    for step, count in minutes {
-      wait(1m * Int(count % 8))
-      if step == 0 { record_answer(manager, edith, waking, "After 9") }
-      if step == 1 { tab.click("Print") }
-
-      // Each of these is a moment as far as its minute, as in "2027-03-01T09:04".
-      recent = [0s, 1m].map(ago => Text("{Clock.now() - ago}"[..16]))
-      expect recent.any(minute => tab.count(css("time[datetime^='{minute}']")) == 1)
-    }
-  })
-}
