@@ -152,7 +152,7 @@ test "until they guess, a relative can't even tell that there's an answer" with 
   })
 }
 
-test "nor, even after guessing, that one had been struck out" with scenarios {
+test "a relative can't tell that an answer was struck out before they guessed" with scenarios {
   set_time_limit(5m)
   two_worlds.run(play, worlds => {
     (manager, edith, ann) = edith_and_ann()
@@ -166,7 +166,8 @@ test "nor, even after guessing, that one had been struck out" with scenarios {
   })
 }
 
-test "nor that an asking got no answer, whether or not they've guessed" with scenarios {
+test "a relative can't tell that there's an outcome, whether or not they've guessed"
+    with scenarios {
   set_time_limit(5m)
   (kind, has_guessed) = (each(OutcomeKind.all), each(false, true))
   two_worlds.run(play, worlds => {

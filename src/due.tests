@@ -28,7 +28,7 @@ fn line_today(resident_id: Str, question_id: Int) -> List<Text> {
   found
 }
 
-test "a question that she couldn't answer waits 14 days, and 90 the third time" with test_tabs {
+test "Couldn't answer waits 14 days, and 90 the third time" with test_tabs {
   play(() => {
     edith = admitted(manager(), "Edith")
     for date in ["Mar 1", "Mar 15"] {
@@ -46,7 +46,7 @@ test "a question that she couldn't answer waits 14 days, and 90 the third time" 
   })
 }
 
-test "it never shortens an answer's wait, but can lengthen it" with test_tabs {
+test "Couldn't answer never shortens an answer's wait, but can lengthen it" with test_tabs {
   play(() => {
     edith = admitted(manager(), "Edith")
     record_answer(manager(), edith, waking, "Before 7")
@@ -62,8 +62,7 @@ test "it never shortens an answer's wait, but can lengthen it" with test_tabs {
   })
 }
 
-test "one that she would rather not say waits 90 days, and any kind of line is marked"
-    with test_tabs {
+test "Would rather not say waits 90 days, and any kind of line can say Ask again" with test_tabs {
   play(() => {
     (_, edith, _) = after_a_poor_morning()
     record_no_answer(manager(), edith, music, :rather_not_say)

@@ -452,7 +452,8 @@ test "everything that's shown matches a plain model, after any history" (
 }
 
 // Ann knows Edith and not Walter, and Bo the other way round. Only question 4 is left to borrow.
-test "and after one in which two families overlap, and everything is undone" with scenarios {
+test "what's shown matches the model when two families overlap, and everything is undone"
+    with scenarios {
   set_time_limit(2m)
   answers: [Pick?; 4] = [:first, :first, :something_else, none]
   right: [Pick?; 4] = [:first, :first, :something_else, :first]
@@ -472,7 +473,7 @@ test "and after one in which two families overlap, and everything is undone" wit
 }
 
 // Steps that are drawn at random seldom pile up on one question.
-test "and after any run of sharing, keeping private and striking out at one question" (
+test "what's shown matches the model as one answer is shared, kept private and struck out" (
   changes: [Bool?; 8],
 ) with scenarios {
   set_time_limit(5m)
@@ -492,7 +493,7 @@ type Turn =
   | toggle_ann
   | reword(is_standard: Bool)
 
-test "and after any run of answering, striking out, guessing and rewording at one question" (
+test "what's shown matches the model as one question is answered, struck, guessed and reworded" (
   turns: [Turn; 10],
 ) with scenarios {
   set_time_limit(5m)
@@ -521,8 +522,9 @@ type Visit =
   | ann_guesses
   | pause(Pause)
 
-test "and after any run of visits to someone who twice couldn't answer" (visits: [Visit; 10])
-    with scenarios {
+test "what's shown matches the model after any visits to someone who twice couldn't answer" (
+  visits: [Visit; 10],
+) with scenarios {
   set_time_limit(5m)
   guessed = Opening { answers: [none; 4], guesses: [[some(Pick.first), none, none, none]; 3] }
   twice = List.filled(2, Step.no_answer(:edith, 1, :could_not_answer))

@@ -60,7 +60,7 @@ test "words that are typed on two lines are shown and printed on two" {
 const breaks: [Text] = ["\n", "\r\n", "\r", "\u{B}", "\u{C}", "\u{85}", "\u{2028}", "\u{2029}"]
 
 // This finds the words by what they say, so it covers any new way of drawing them on these screens.
-test "every screen that has the words has each line of them, whatever parts the lines" {
+test "every screen that has a resident's words has each line of them, whatever parts the lines" {
   set_time_limit(2m)
   play(() => {
     (manager, edith, ann) = edith_and_ann()

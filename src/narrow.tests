@@ -106,7 +106,7 @@ fn fill_with_longest(is_one_word: Bool) -> (Text, Int) {
 }
 
 // This looks at every element, so it covers a line that's added later.
-test "nothing on them or a sheet is cut off or needs scrolling sideways, however long its text" {
+test "a history, a round, Questions and a sheet fit any width, however long their text" {
   set_time_limit(2m)
   play(() => {
     (edith, id) = fill_with_longest(is_one_word: each(false, true))

@@ -17,7 +17,7 @@ const declined = "Would rather not say"
 const could_not = "Couldn't answer on Mar 1, 2027"
 const by_ann = "Ann (Daughter), 2 of 2 matched, early days"
 
-test "a question that she couldn't answer is still guessed or not known, with a note" {
+test "after Couldn't answer, a line is still guessed or not known, with a note" {
   play(() => {
     (manager, edith, _) = after_a_poor_morning()
     tab = manager.open_tab("/residents/{edith}")
@@ -34,7 +34,7 @@ test "a question that she couldn't answer is still guessed or not known, with a 
   })
 }
 
-test "no guess is borrowed while she would rather not say" {
+test "no guess is borrowed while a resident would rather not say" {
   play(() => {
     (manager, edith, ann) = after_a_poor_morning()
     give_guess(ann, edith, personal_care, "A man")
@@ -71,7 +71,7 @@ test "no guess is borrowed while she would rather not say" {
   })
 }
 
-test "her answer stays her line, and stays shared, when she would later rather not say" {
+test "an answer stays on the sheet, and stays shared, after a later Would rather not say" {
   play(() => {
     (manager, edith, ann) = edith_and_ann()
     record_answer(manager, edith, music, "Hymns", "My wedding had Jerusalem", shares_words: true)
@@ -99,7 +99,7 @@ test "her answer stays her line, and stays shared, when she would later rather n
   })
 }
 
-test "the line says who was told the latest that stands" {
+test "a sheet says who was told the latest Would rather not say that stands" {
   play(() => {
     (manager, edith, _) = edith_and_ann()
     record_no_answer(manager, edith, music, :rather_not_say)
@@ -114,7 +114,7 @@ test "the line says who was told the latest that stands" {
   })
 }
 
-test "a round has that group after Something else, and paper has all that the screen does" {
+test "a round has Would rather not say after Something else, on screen and on paper" {
   play(() => {
     (manager, _) = marsh_family()
     record_answer(manager, admitted(manager, "Walter"), bedtime, none, "After the news.")

@@ -45,7 +45,7 @@ test "a sheet marks private words on screen, and leaves them off paper" {
   })
 }
 
-test "so does a round" {
+test "a round marks private words on screen, and leaves them off paper" {
   play(() => {
     (manager, _) = edith_with_words()
     (id, group, on_screen, on_paper) = each<(Int, Text, List<Text>, List<Text>)>(
@@ -62,7 +62,7 @@ test "so does a round" {
   })
 }
 
-test "the box puts private words on paper, marked, until it's emptied" {
+test "Print private words too puts them on paper, marked, until it's emptied" {
   play(() => {
     (manager, edith) = edith_with_words()
     tab = manager.open_tab(each("/residents/{edith}", "/rounds?question={washing}"))
@@ -79,7 +79,7 @@ test "the box puts private words on paper, marked, until it's emptied" {
 
 type Return = links | tabs | back | forward | reload | address | new_tab
 
-test "the box is empty whenever a sheet is opened" {
+test "Print private words too is empty whenever a sheet is opened" {
   set_time_limit(2m)
   play(() => {
     (manager, edith) = edith_with_words()
@@ -118,7 +118,7 @@ test "the box is empty whenever a sheet is opened" {
 
 type Move = pick | back | away_and_back | reload | retired
 
-test "and whenever a round is, though the screen stays" {
+test "Print private words too is empty whenever a round is opened, though the screen stays" {
   set_time_limit(2m)
   play(() => {
     (manager, _) = edith_with_words()
@@ -160,7 +160,7 @@ test "words stay private on paper when the answer that made them so is struck ou
   })
 }
 
-test "words that are only spaces have neither mark" {
+test "words that are only spaces aren't marked as private or as not printed" {
   play(() => {
     (manager, edith, _) = edith_and_ann()
     record_answer(manager, edith, music, "Hymns", " \n")
@@ -182,7 +182,7 @@ test "unsaved words that the page is quoting back aren't printed with a sheet" {
   })
 }
 
-test "a printed history has none of her words, whether they're private, shared or struck out" {
+test "a printed history has no words, whether they're private, shared or struck out" {
   play(() => {
     (manager, edith) = edith_with_words()
     record_answer(manager, edith, washing, "At the basin", "Just a lick", shares_words: true)

@@ -205,7 +205,7 @@ test "a reminder is refused for a relative who has lost the form" {
   })
 }
 
-test "and for anyone who never had it" {
+test "a reminder is refused for anyone who never had the form" {
   play(() => {
     home = new_home()
     fred = admitted(home.carer, "Fred Pike")
@@ -227,7 +227,7 @@ test "and for anyone who never had it" {
   })
 }
 
-test "and if the site can't send email" {
+test "a reminder is refused if the site can't send email" {
   play(() => {
     home = new_home()
     kill()
@@ -263,7 +263,7 @@ test "a reminder outlasts an outage and a power cut, and lists what's unguessed 
   })
 }
 
-test "a waiting reminder is dropped for good if they lose the form" {
+test "a waiting reminder is dropped for good if the relative loses the form" {
   play(() => {
     (home, since) = (new_home(), checkpoint())
     home.queue_reminder()
@@ -273,7 +273,7 @@ test "a waiting reminder is dropped for good if they lose the form" {
   })
 }
 
-test "or if they guess everything" {
+test "a waiting reminder is dropped if the relative guesses everything" {
   play(() => {
     (home, since) = (new_home(), checkpoint())
     home.queue_reminder()
@@ -284,7 +284,7 @@ test "or if they guess everything" {
 }
 
 // The fake relay takes a mail all at once, so this plays one by hand. A lone dot completes a mail.
-test "a mail is left unfinished if they lose the form while a slow relay is taking it" {
+test "a reminder is left unfinished if the form is lost while a slow relay is taking it" {
   play(() => {
     (home, is_removed) = (new_home(), each(false, true))
     kill()
@@ -351,7 +351,7 @@ test "each press of Send a reminder sends one email, even if its reply is lost" 
   })
 }
 
-test "the tab says when there's nothing to remind them about" with test_tabs {
+test "the Family tab says when there's nothing to remind a relative about" with test_tabs {
   play(() => {
     home = new_home()
     guess_everything(home.ann, home.edith)
@@ -373,7 +373,7 @@ test "no reminder is offered for someone who can't open the form" with test_tabs
   })
 }
 
-test "a press is refused if a colleague has just taken the form away" with test_tabs {
+test "Send a reminder is refused if a colleague has just taken the form away" with test_tabs {
   play(() => {
     (home, since, loss) = (new_home(), checkpoint(), each(Loss.all))
     tab = open_menu(home.carer, home.edith, "Ann")

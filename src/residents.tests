@@ -127,7 +127,8 @@ test "a resident who has left is listed apart, and can move back in" with test_t
   })
 }
 
-test "the list shows how full each sheet is, what's due, and who matches best" with test_tabs {
+test "Residents shows how full each sheet is, what's to ask again, and who matches best"
+    with test_tabs {
   play(() => {
     (_, edith) = marsh_family()
     wait(24h * 90)

@@ -31,7 +31,7 @@ fn answer_everything(staff: TestClient, resident_id: Str) {
   }
 }
 
-test "those never asked come first, then the longest ago, and no guess matters" {
+test "To ask has those never asked first, then the longest ago, and no guess matters" {
   play(() => {
     (staff, edith, ann) = edith_and_ann()
     [walter, _, stan, joan, fred] = ["Walter", "Olive", "Stan", "Joan", "Fred"].map(
@@ -85,7 +85,7 @@ test "those never asked come first, then the longest ago, and no guess matters" 
   })
 }
 
-test "last asked leaves out what's struck out or retired" {
+test "Last asked leaves out what's struck out or retired" {
   play(() => {
     edith = admitted(manager(), "Edith")
     record_no_answer(manager(), edith, bedtime, :could_not_answer)
@@ -101,7 +101,7 @@ test "last asked leaves out what's struck out or retired" {
   })
 }
 
-test "the headings are in sheet order, and each opens its question" {
+test "To ask has its headings in sheet order, and each opens its question" {
   play(() => {
     _ = manager().send(Server.residents.add(Profile { name: "Edith", room: "12" }))
     manager()
@@ -117,7 +117,7 @@ test "the headings are in sheet order, and each opens its question" {
   })
 }
 
-test "it says when nobody is due, and fills as time passes" {
+test "To ask says when nobody is due, and fills as time passes" {
   play(() => {
     answer_everything(manager(), admitted(manager(), "Joan"))
     wait(day * 90 - 1m)
@@ -127,7 +127,7 @@ test "it says when nobody is due, and fills as time passes" {
   })
 }
 
-test "a relative and a visitor are refused" {
+test "To ask is refused to a relative and a visitor" {
   play(() => {
     (_, _, ann) = edith_and_ann()
     expect ann.send(Server.to_ask.list()) fails e and e.kind is :forbidden
@@ -139,7 +139,7 @@ test "a relative and a visitor are refused" {
   })
 }
 
-test "it fits a phone and a tablet, and a printout has everyone" {
+test "To ask fits a phone and a tablet, and its printout has everyone" {
   set_time_limit(2m)
   play(() => {
     staff = manager()
