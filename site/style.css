@@ -66,8 +66,8 @@ header.resident .avatar { width: 3.5rem; height: 3.5rem; font-size: 1.25rem }
 .asking { --tile-width: 14rem }
 .asking legend { margin-bottom: 1.25rem; font-size: clamp(1.6rem, 4vw, 2.2rem) }
 .asking .tiles label { font-size: 1.2rem }
-.no-answer { --gap: 0.5rem; padding-top: 1rem; border-top: 1px solid var(--border) }
-.no-answer > span { flex: 1 0 10rem }
+.outcome-buttons { --gap: 0.5rem; padding-top: 1rem; border-top: 1px solid var(--border) }
+.outcome-buttons > span { flex: 1 0 10rem }
 
 .index { display: grid; gap: 0.1rem }
 .index p { padding: 0 0.6rem 0.4rem }

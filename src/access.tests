@@ -10,7 +10,7 @@ import ./family
 import ./guesses
 import ./helpers {
   admitted, as_drink, edith_and_ann, first_drink, give_guess, id_of, invited, record_answer,
-  record_no_answer, related, signed_in, strike_answer, strike_no_answer, waking,
+  record_outcome, related, signed_in, strike_answer, strike_outcome, waking,
 }
 import ./main { play }
 import ./people
@@ -88,8 +88,8 @@ fn set_up_family(name: Str) -> Customer {
     choice: "After 9",
   }))))
 
-  for kind in OutcomeKind.all { record_no_answer(manager, resident, waking, kind) }
-  strike_no_answer(manager, resident, waking, 0)
+  for kind in OutcomeKind.all { record_outcome(manager, resident, waking, kind) }
+  strike_outcome(manager, resident, waking, 0)
 
   removal = Server.family.remove(resident, id_of(manager, "cousin-{name}"))
   Customer {
@@ -175,7 +175,7 @@ test "a relative can't tell that there's an outcome, whether or not they've gues
     if has_guessed { give_guess(ann, edith, first_drink, "Coffee") }
     asking = Server.answers.record_outcome(edith, first_drink, Seen.of(0), as_drink(), kind)
     _ = worlds.secretly(owner: manager, outsiders: [ann, anonymous()], () => {
-      record_no_answer(manager, edith, waking, kind)
+      record_outcome(manager, edith, waking, kind)
       manager.post_call(asking)
     })
 

@@ -217,7 +217,6 @@ export mutation strike_out(
   db.answers.put((resident_id, question_id), Private(resident_id, log))
 }
 
-// Records an asking that got no answer.
 export mutation record_outcome(
   staff: Staff,
   edit db: State,

@@ -4,7 +4,7 @@ import server/scenarios { TestClient, day, wait }
 import ../share/timing { Timing }
 import ./helpers {
   admitted, after_a_poor_morning, breakfast, dressing, manager, music, prompt, record_answer,
-  record_no_answer, sheet_line, strike_no_answer, told, treats, waking,
+  record_outcome, sheet_line, strike_outcome, told, treats, waking,
 }
 import ./main { play }
 
@@ -32,16 +32,16 @@ test "Couldn't answer waits 14 days, and 90 the third time" with test_tabs {
   play(() => {
     edith = admitted(manager(), "Edith")
     for date in ["Mar 1", "Mar 15"] {
-      record_no_answer(manager(), edith, treats, :could_not_answer)
+      record_outcome(manager(), edith, treats, :could_not_answer)
       note: Text = "Couldn't answer on {date}, 2027"
       expect line_today(edith, treats) == ["Not known yet", note]
       falls_due_in(14, edith, treats)
       expect line_today(edith, treats) == ["Not known yet", note, "Ask again"]
     }
 
-    record_no_answer(manager(), edith, treats, :could_not_answer)
+    record_outcome(manager(), edith, treats, :could_not_answer)
     strikes_second = each(false, true)
-    if strikes_second { strike_no_answer(manager(), edith, treats, 1) }
+    if strikes_second { strike_outcome(manager(), edith, treats, 1) }
     falls_due_in(if strikes_second { 42 - 28 } else { 118 - 28 }, edith, treats)
   })
 }
@@ -51,10 +51,10 @@ test "Couldn't answer never shortens an answer's wait, but can lengthen it" with
     edith = admitted(manager(), "Edith")
     record_answer(manager(), edith, waking, "Before 7")
     wait(day * 10)
-    record_no_answer(manager(), edith, waking, :could_not_answer)
+    record_outcome(manager(), edith, waking, :could_not_answer)
     falls_due_in(90 - 10, edith, waking)
     wait(day * 5)
-    record_no_answer(manager(), edith, waking, :could_not_answer)
+    record_outcome(manager(), edith, waking, :could_not_answer)
     note = "Couldn't answer on Jun 4, 2027"
     expect line_today(edith, waking) == ["Before 7", "Own answer", told, note]
     falls_due_in(109 - 95, edith, waking)
@@ -65,7 +65,7 @@ test "Couldn't answer never shortens an answer's wait, but can lengthen it" with
 test "Would rather not say waits 90 days, and any kind of line can say Ask again" with test_tabs {
   play(() => {
     (_, edith, _) = after_a_poor_morning()
-    record_no_answer(manager(), edith, music, :rather_not_say)
+    record_outcome(manager(), edith, music, :rather_not_say)
     falls_due_in(90, edith, music)
     expect line_today(edith, music) == ["Would rather not say", told, "Ask again"]
     (by_ann, note) =

@@ -156,13 +156,13 @@ pub fn strike_answer(staff: TestClient, resident_id: Str, question_id: Int) {
   staff.send(Server.answers.strike_out(resident_id, question_id, seen))
 }
 
-pub fn record_no_answer(staff: TestClient, resident_id: Str, question_id: Int, kind: OutcomeKind) {
+pub fn record_outcome(staff: TestClient, resident_id: Str, question_id: Int, kind: OutcomeKind) {
   Prompt { question, revision, .. } = prompt(staff, resident_id, question_id)
   (seen, wording) = (Seen.of(revision), Seen.of(question.wording))
   staff.send(Server.answers.record_outcome(resident_id, question_id, seen, wording, kind))
 }
 
-pub fn strike_no_answer(staff: TestClient, resident_id: Str, question_id: Int, position: Int) {
+pub fn strike_outcome(staff: TestClient, resident_id: Str, question_id: Int, position: Int) {
   seen = Seen.of(prompt(staff, resident_id, question_id).revision)
   staff.send(Server.answers.strike_outcome(resident_id, question_id, seen, position))
 }
@@ -247,7 +247,7 @@ pub fn after_a_poor_morning() -> (TestClient, Text, TestClient) {
     (music, "Hymns"),
   ])
   guess_all(ben, edith, [(waking, "Before 7"), (first_drink, "Coffee"), (music, "Classical")])
-  for id in [breakfast, dressing] { record_no_answer(manager, edith, id, :could_not_answer) }
+  for id in [breakfast, dressing] { record_outcome(manager, edith, id, :could_not_answer) }
   (manager, edith, ann)
 }
 

@@ -6,7 +6,7 @@ import ../share/outcomes { OutcomeKind }
 import ./family
 import ./guesses
 import ./helpers {
-  admitted, id_of, only_email, related, reword_question, signed_in, strike_no_answer,
+  admitted, id_of, only_email, related, reword_question, signed_in, strike_outcome,
 }
 import ./main { play }
 import ./plain_home
@@ -36,8 +36,8 @@ table Pause          | days: Int {
 type Step =
   | answer(Whose, Asked, Pick, shares_words: Bool)
   | strike(Whose, Asked)
-  | no_answer(Whose, Asked, OutcomeKind)
-  | strike_no_answer(Whose, Asked, is_oldest: Bool)
+  | outcome(Whose, Asked, OutcomeKind)
+  | strike_outcome(Whose, Asked, is_oldest: Bool)
   | pause(Pause)
   | guess(Whose, Who, Asked, Pick)
   | take_back(Whose, Who, Asked)
@@ -122,7 +122,7 @@ fn Home.strike(edit self, resident: Text, id: Int) {
 
 fn ending_of(kind: OutcomeKind) -> Ending { Ending.from_name(kind.name) else never }
 
-fn Home.no_answer(edit self, resident: Text, id: Int, kind: OutcomeKind) {
+fn Home.outcome(edit self, resident: Text, id: Int, kind: OutcomeKind) {
   seen = Seen.of(@revisions.get((resident, id)) else 0)
   call = Server.answers.record_outcome(@ids[resident], id, seen, Seen.of(@model.wordings[id]), kind)
   is_allowed = not @model.left.has(resident) and not @model.retired.has(id)
@@ -132,7 +132,7 @@ fn Home.no_answer(edit self, resident: Text, id: Int, kind: OutcomeKind) {
 }
 
 // This takes the oldest outcome even if it's struck out, or else the newest that stands.
-fn Home.strike_no_answer(edit self, resident: Text, id: Int, is_oldest: Bool) {
+fn Home.strike_outcome(edit self, resident: Text, id: Int, is_oldest: Bool) {
   history = @model.history(resident, id)
   found = if is_oldest {
     history.find_where(it => it.ending is not :answered)
@@ -236,8 +236,8 @@ fn Home.apply(edit self, step: Step) {
       @answer(whose.text(), id, Said { reply, shares_words })
     }
     :strike(whose, id) => @strike(whose.text(), id)
-    :no_answer(whose, id, kind) => @no_answer(whose.text(), id, kind)
-    :strike_no_answer(whose, id, is_oldest) => @strike_no_answer(whose.text(), id, is_oldest)
+    :outcome(whose, id, kind) => @outcome(whose.text(), id, kind)
+    :strike_outcome(whose, id, is_oldest) => @strike_outcome(whose.text(), id, is_oldest)
     :pause(pause) => @pause(pause.days)
     :guess(whose, who, id, pick) => {
       reply = @new_reply(id, pick)
@@ -517,8 +517,8 @@ test "what's shown matches the model as one question is answered, struck, guesse
 type Visit =
   | answer
   | strike
-  | no_answer(OutcomeKind)
-  | strike_no_answer(is_oldest: Bool)
+  | outcome(OutcomeKind)
+  | strike_outcome(is_oldest: Bool)
   | ann_guesses
   | pause(Pause)
 
@@ -527,15 +527,15 @@ test "what's shown matches the model after any visits to someone who twice could
 ) with scenarios {
   set_time_limit(5m)
   guessed = Opening { answers: [none; 4], guesses: [[some(Pick.first), none, none, none]; 3] }
-  twice = List.filled(2, Step.no_answer(:edith, 1, :could_not_answer))
+  twice = List.filled(2, Step.outcome(:edith, 1, :could_not_answer))
   play_history(
     guessed,
     guessed,
     twice + visits.map(visit => match visit {
       :answer => Step.answer(:edith, 1, :first, true)
       :strike => Step.strike(:edith, 1)
-      :no_answer(kind) => Step.no_answer(:edith, 1, kind)
-      :strike_no_answer(is_oldest) => Step.strike_no_answer(:edith, 1, is_oldest)
+      :outcome(kind) => Step.outcome(:edith, 1, kind)
+      :strike_outcome(is_oldest) => Step.strike_outcome(:edith, 1, is_oldest)
       :ann_guesses => Step.guess(:edith, :ann, 1, :second)
       :pause(pause) => Step.pause(pause)
     }),

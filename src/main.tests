@@ -1,8 +1,8 @@
 // Scenes run the real main on a simulated network, disk and clock.
 import server/scenarios
-import ./helpers { admitted, give_guess, record_answer }        // so that stet eval has them
-import ./helpers { record_no_answer }                           // so that stet eval has it
-import ./helpers { edith_with_words, marsh_family, signed_in }  // so that stet eval has them
+import ./helpers { admitted, signed_in }                        // so that stet eval has them
+import ./helpers { edith_with_words, marsh_family }             // so that stet eval has them
+import ./helpers { give_guess, record_answer, record_outcome }  // so that stet eval has them
 
 // Starts the server and runs a scene.
 pub fn play(scene: fn()) {

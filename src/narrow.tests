@@ -3,7 +3,7 @@ import test_tabs { BrowserTab, css }
 import server/scenarios { TestClient, anonymous, checkpoint, wait }
 import ./family
 import ./helpers {
-  accept_invitation, admitted, first_drink, give_guess, invited, record_answer, record_no_answer,
+  accept_invitation, admitted, first_drink, give_guess, invited, record_answer, record_outcome,
   related, reword_question, signed_in, strike_answer, waking,
 }
 import ./main { play }
@@ -90,7 +90,7 @@ fn fill_with_longest(is_one_word: Bool) -> (Text, Int) {
   }
 
   strike_answer(jane, edith, id)
-  for resident in [edith, declined] { record_no_answer(jane, resident, id, :rather_not_say) }
+  for resident in [edith, declined] { record_outcome(jane, resident, id, :rather_not_say) }
   for (relative, choice, resident) in [
     ("ann", 0, guessed),
     ("bo", 0, disputed),

@@ -10,7 +10,7 @@ import ./family
 import ./guesses
 import ./helpers {
   admitted, Email, first_drink, form_line, give_guess, guess_all, id_of, invited, music, only_email,
-  record_answer, record_no_answer, related, reword_question, sign_in_by_form, signed_in,
+  record_answer, record_outcome, related, reword_question, sign_in_by_form, signed_in,
   stays_unmailed, take_back_guess, treats, waking,
 }
 import ./main { play }
@@ -131,7 +131,7 @@ test "a reminder doesn't give away an answer, an outcome or another relative's g
     home = new_home()
     before = home.remind_ann(home.edith)
     record_answer(home.carer, home.edith, waking, "Before 7")
-    record_no_answer(home.carer, home.edith, first_drink, each(OutcomeKind.all))
+    record_outcome(home.carer, home.edith, first_drink, each(OutcomeKind.all))
     give_guess(home.ben, home.edith, music, "Hymns")
     expect home.remind_ann(home.edith) == before
 

@@ -6,8 +6,7 @@ import server/members { Member }
 import server/private_rows { Private }
 import ../share/replies { Reply }
 import ./access
-import ./answer_log
-import ./answer_log { AnswerLog }
+import ./answer_log { AnswerLog, Outcome }
 import ./answers
 import ./guesses
 import ./guesses { Form }
@@ -41,10 +40,10 @@ fn send(db: State, tx: Tx, user: User, call: Call) -> Sent {
   :saved
 }
 
-type Outcome<T, E> = replied(T) | refused(E)
+type Response<T, E> = replied(T) | refused(E)
 
 // A refusal could give a secret away too, so the proofs compare those as well.
-fn outcome<T, E>(call: fn() -> T fails E) -> Outcome<T, E> {
+fn response_to<T, E>(call: fn() -> T fails E) -> Response<T, E> {
   :replied(call() catch failure { return :refused(failure) })
 }
 
@@ -72,9 +71,9 @@ pub fn hides_unguessed_answers(
   claim result
 
   if db.guesses.has((resident_id, user.id, question_id)) { return proof_only(true) }
-  before = outcome(() => send(db, tx, user, call))
+  before = response_to(() => send(db, tx, user, call))
   db.answers.put((resident_id, question_id), log)
-  after = outcome(() => send(db, tx, user, call))
+  after = response_to(() => send(db, tx, user, call))
   proof_only(identical(before, after))
 }
 
@@ -99,7 +98,7 @@ pub fn hides_struck_answers(
   }
 
   earlier = copy db
-  before = outcome(() => send(db, tx, user, call))
+  before = response_to(() => send(db, tx, user, call))
   db.answers.put((resident_id, question_id), Private(resident_id, log))
   db.guesses.put(key, Private(user.id, Guess { ..guess, answers_missed: log.entries.size }))
   prove every caller: access.Relative {
@@ -110,7 +109,7 @@ pub fn hides_struck_answers(
 
   // The two forms have to be compared a line at a time.
   if call is :form(form_id) {
-    _ = outcome(() => {
+    _ = response_to(() => {
       (was, now) = (guesses.form(user, earlier, form_id), guesses.form(user, db, form_id))
       prove was.lines.size == now.lines.size
       prove every i in 0..now.lines.size { identical(was.lines[i].question, now.lines[i].question) }
@@ -120,7 +119,7 @@ pub fn hides_struck_answers(
     })
   }
 
-  after = outcome(() => send(db, tx, user, call))
+  after = response_to(() => send(db, tx, user, call))
   proof_only(identical(before, after))
 }
 
@@ -138,14 +137,14 @@ pub fn hides_outcomes(
   call: Call,
   resident_id: Text,
   question_id: QuestionId,
-  outcomes: List<answer_log.Outcome>,
+  outcomes: List<Outcome>,
 ) -> ProofOnly<Bool> fails nothing {
   claim result
 
   key = (resident_id, question_id)
   log = db.answers.get(key)?.read(private_rows.read_as(resident_id)) else AnswerLog {}
   earlier = copy db
-  before = outcome(() => send(db, tx, user, call))
+  before = response_to(() => send(db, tx, user, call))
   db.answers.put(key, Private(resident_id, AnswerLog { ..log, outcomes }))
   prove every caller: access.Relative {
     every id: QuestionId { looks_the_same(db, old db, caller, id) }
@@ -153,7 +152,7 @@ pub fn hides_outcomes(
 
   // The two forms have to be compared a line at a time.
   if call is :form(form_id) {
-    _ = outcome(() => {
+    _ = response_to(() => {
       (was, now) = (guesses.form(user, earlier, form_id), guesses.form(user, db, form_id))
       prove was.lines.size == now.lines.size
       prove every i in 0..now.lines.size { identical(was.lines[i].question, now.lines[i].question) }
@@ -163,7 +162,7 @@ pub fn hides_outcomes(
     })
   }
 
-  after = outcome(() => send(db, tx, user, call))
+  after = response_to(() => send(db, tx, user, call))
   proof_only(identical(before, after))
 }
 
@@ -179,9 +178,9 @@ pub fn hides_other_guesses(
   claim result
 
   if key.1 == user.id { return proof_only(true) }
-  before = outcome(() => send(db, tx, user, call))
+  before = response_to(() => send(db, tx, user, call))
   db.guesses.put(key, guess)
-  after = outcome(() => send(db, tx, user, call))
+  after = response_to(() => send(db, tx, user, call))
   proof_only(identical(before, after))
 }
 
@@ -198,9 +197,9 @@ pub fn hides_other_residents(
   claim result
 
   if call is :my_residents or db.family.has((resident_id, user.id)) { return proof_only(true) }
-  before = outcome(() => send(db, tx, user, call))
+  before = response_to(() => send(db, tx, user, call))
   db.residents.put(resident_id, resident)
-  after = outcome(() => send(db, tx, user, call))
+  after = response_to(() => send(db, tx, user, call))
   proof_only(identical(before, after))
 }
 
@@ -218,9 +217,9 @@ pub fn hides_answers_from_former_family(
 
   lives_here = db.residents.get(resident_id)?.has_left == false
   if lives_here and db.family.has((resident_id, user.id)) { return proof_only(true) }
-  before = outcome(() => send(db, tx, user, call))
+  before = response_to(() => send(db, tx, user, call))
   db.answers.put((resident_id, question_id), log)
-  after = outcome(() => send(db, tx, user, call))
+  after = response_to(() => send(db, tx, user, call))
   proof_only(identical(before, after))
 }
 
@@ -237,7 +236,7 @@ pub fn hides_other_relatives(
 
   if call is :my_residents or key.1 == user.id { return proof_only(true) }
   earlier = copy db
-  before = outcome(() => send(db, tx, user, call))
+  before = response_to(() => send(db, tx, user, call))
   db.family.put(key, kinship)
   prove every id: Text {
     db.family.row((id, user.id)) == (old db).family.row((id, user.id))
@@ -253,7 +252,7 @@ pub fn hides_other_relatives(
 
   // The two forms have to be compared a line at a time.
   if call is :form(form_id) {
-    _ = outcome(() => {
+    _ = response_to(() => {
       (was, now) = (guesses.form(user, earlier, form_id), guesses.form(user, db, form_id))
       prove was.lines.size == now.lines.size
       prove every i in 0..now.lines.size { identical(was.lines[i].question, now.lines[i].question) }
@@ -263,7 +262,7 @@ pub fn hides_other_relatives(
     })
   }
 
-  after = outcome(() => send(db, tx, user, call))
+  after = response_to(() => send(db, tx, user, call))
   prove identical(before, after) by { cases call }
   proof_only(identical(before, after))
 }
@@ -292,7 +291,7 @@ pub fn hides_private_words(
   }
 
   first = copy db
-  before = outcome(() => send(db, tx, user, call))
+  before = response_to(() => send(db, tx, user, call))
   db.answers.put((resident_id, question_id), log)
   prove every caller: access.Relative {
     every id: QuestionId {
@@ -302,7 +301,7 @@ pub fn hides_private_words(
 
   // The two forms have to be compared a line at a time.
   if call is :form(form_id) {
-    _ = outcome(() => {
+    _ = response_to(() => {
       (was, now) = (guesses.form(user, first, form_id), guesses.form(user, db, form_id))
       prove was.lines.size == now.lines.size
       prove every i in 0..now.lines.size { identical(was.lines[i].question, now.lines[i].question) }
@@ -312,7 +311,7 @@ pub fn hides_private_words(
     })
   }
 
-  after = outcome(() => send(db, tx, user, call))
+  after = response_to(() => send(db, tx, user, call))
   proof_only(identical(before, after))
 }
 
@@ -335,9 +334,9 @@ pub fn reminder_hides_answers(
 ) -> ProofOnly<Bool> fails nothing {
   claim result
 
-  before = outcome(() => reminders.compose(db, account, resident_id))
+  before = response_to(() => reminders.compose(db, account, resident_id))
   db.answers.put(key, log)
-  after = outcome(() => reminders.compose(db, account, resident_id))
+  after = response_to(() => reminders.compose(db, account, resident_id))
   proof_only(identical(before, after))
 }
 
@@ -353,9 +352,9 @@ pub fn reminder_hides_other_guesses(
 
   if key.0 == resident_id and key.1 == account?.id { return proof_only(true) }
   earlier = copy db
-  before = outcome(() => reminders.compose(db, account, resident_id))
+  before = response_to(() => reminders.compose(db, account, resident_id))
   db.guesses.put(key, guess)
-  _ = outcome(() => {
+  _ = response_to(() => {
     relative = access.addressee(db, account, resident_id)
     prove identical(questions.asked(db), questions.asked(earlier))
     proof filter_same(
@@ -365,7 +364,7 @@ pub fn reminder_hides_other_guesses(
     )
   })
 
-  after = outcome(() => reminders.compose(db, account, resident_id))
+  after = response_to(() => reminders.compose(db, account, resident_id))
   proof_only(identical(before, after))
 }
 
@@ -380,9 +379,9 @@ pub fn interview_hides_guesses(
 ) -> ProofOnly<Bool> fails nothing {
   claim result
 
-  before = outcome(() => answers.interview(staff, db, now, resident_id))
+  before = response_to(() => answers.interview(staff, db, now, resident_id))
   db.guesses.put(key, guess)
-  after = outcome(() => answers.interview(staff, db, now, resident_id))
+  after = response_to(() => answers.interview(staff, db, now, resident_id))
   proof_only(identical(before, after))
 }
 
@@ -396,8 +395,8 @@ pub fn to_ask_hides_guesses(
 ) -> ProofOnly<Bool> fails nothing {
   claim result
 
-  before = outcome(() => to_ask.list(staff, db, now))
+  before = response_to(() => to_ask.list(staff, db, now))
   db.guesses.put(key, guess)
-  after = outcome(() => to_ask.list(staff, db, now))
+  after = response_to(() => to_ask.list(staff, db, now))
   proof_only(identical(before, after))
 }

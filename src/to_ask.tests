@@ -2,7 +2,7 @@ import test_tabs { BrowserTab, css }
 import server/scenarios { TestClient, anonymous, becomes_true, day, wait }
 import ./helpers {
   admitted, bedtime, edith_and_ann, give_guess, invited, manager, music, record_answer,
-  record_no_answer, strike_answer, strike_no_answer, treats, waking,
+  record_outcome, strike_answer, strike_outcome, treats, waking,
 }
 import ./main { play }
 import ./residents
@@ -43,8 +43,8 @@ test "To ask has those never asked first, then the longest ago, and no guess mat
       record_answer(staff, walter, waking, "After 9")
       strike_answer(staff, walter, waking)
     } else {
-      record_no_answer(staff, walter, waking, :rather_not_say)
-      strike_no_answer(staff, walter, waking, 0)
+      record_outcome(staff, walter, waking, :rather_not_say)
+      strike_outcome(staff, walter, waking, 0)
     }
 
     before = staff.send(Server.to_ask.list())
@@ -58,7 +58,7 @@ test "To ask has those never asked first, then the longest ago, and no guess mat
     wait(day)
     answer_everything(manager(), joan)
     wait(day * 2)
-    record_no_answer(manager(), fred, waking, :could_not_answer)
+    record_outcome(manager(), fred, waking, :could_not_answer)
     wait(day * 2)
     expect rows_now() == [
       "Olive | Never | 18",
@@ -88,11 +88,11 @@ test "To ask has those never asked first, then the longest ago, and no guess mat
 test "Last asked leaves out what's struck out or retired" {
   play(() => {
     edith = admitted(manager(), "Edith")
-    record_no_answer(manager(), edith, bedtime, :could_not_answer)
+    record_outcome(manager(), edith, bedtime, :could_not_answer)
     wait(day)
     record_answer(manager(), edith, bedtime, "Before 8")
     wait(day)
-    record_no_answer(manager(), edith, waking, :rather_not_say)
+    record_outcome(manager(), edith, waking, :rather_not_say)
     expect rows_now() == ["Edith | Mar 3, 2027 | 16"]
     manager().send(Server.questions.set_retired(waking, true))
     expect rows_now() == ["Edith | Mar 2, 2027 | 16"]

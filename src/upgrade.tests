@@ -4,7 +4,7 @@ import server/scenarios { TestClient, checkpoint, day, kill, start, wait, write_
 import ../share/replies { Reply }
 import ./guesses
 import ./helpers {
-  bedtime, breakfast, company, first_drink, id_of, only_email, record_answer, record_no_answer,
+  bedtime, breakfast, company, first_drink, id_of, only_email, record_answer, record_outcome,
   reword_question, signed_in, strike_answer, waking, washing,
 }
 import ./main { play }
@@ -50,7 +50,7 @@ test "a home that was saved before there were outcomes opens as it was" with sce
         .map(line => line.question.id)
       == [waking, first_drink, breakfast, company, washing, bedtime]
 
-    record_no_answer(manager, edith, washing, :could_not_answer)
+    record_outcome(manager, edith, washing, :could_not_answer)
     tab = manager.open_tab("/residents/{edith}/ask?question={washing}")
     expect tab.screen().contains("frightened")
     tab.set_printing(true)

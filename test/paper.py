@@ -136,12 +136,12 @@ def drawn_listing(draw, home, resident, choices):
                 home.guess(resident, WAKING, niece, guess, note)
                 listing.phrases += [f"{guess} Guess", f"{niece} (Niece)", note]
         case "declined":
-            home.no_answer(resident, WAKING, "rather_not_say")
+            home.outcome(resident, WAKING, "rather_not_say")
             listing = Listing("Would rather not say", ["Told to Manager"])
         case "unknown":
             listing = Listing("Not known yet", [])
     if draw.random() < 0.3:
-        home.no_answer(resident, WAKING, "could_not_answer")
+        home.outcome(resident, WAKING, "could_not_answer")
         listing.phrases.append("Couldn't answer on")
     return listing
 

@@ -105,7 +105,7 @@ view AnswerForm(resident: ShownResident, prompt: Prompt, takes_focus: Bool, on.n
       <button type="button" on.click={on.next(@question.id)}>"Skip for now"</button>
       <button class="primary">"Save and go on"</button>
     </footer>
-    <div class="row no-answer" role="group" aria-label="If there's no answer">
+    <div class="row outcome-buttons" role="group" aria-label="If there's no answer">
       <span class="muted">"No answer?"</span>
       for kind in OutcomeKind.all key kind {
         <button

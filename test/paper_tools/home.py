@@ -60,7 +60,7 @@ class Home:
             "answers/record", **place, seen_wording=wording, reply=reply, shares_words=shares_words
         )
 
-    def no_answer(self, resident, question, kind):
+    def outcome(self, resident, question, kind):
         place, wording = self._seen(resident, question)
         self.manager.call("answers/record_outcome", **place, seen_wording=wording, kind=kind)
 

@@ -1,11 +1,11 @@
-// What an asking that got no answer does to sheets, rounds and the Family tab.
+// What an outcome does to sheets, rounds and the Family tab.
 import test_tabs { BrowserTab, css }
 import server/scenarios { TestClient, wait }
 import ./guesses
 import ./helpers {
   admitted, after_a_poor_morning, bedtime, breakfast, dressing, edith_and_ann, give_guess, invited,
-  marsh_family, music, personal_care, record_answer, record_no_answer, sheet_line, strike_answer,
-  strike_no_answer, told, whole_round,
+  marsh_family, music, personal_care, record_answer, record_outcome, sheet_line, strike_answer,
+  strike_outcome, told, whole_round,
 }
 import ./main { play }
 import ./questions
@@ -38,7 +38,7 @@ test "no guess is borrowed while a resident would rather not say" {
   play(() => {
     (manager, edith, ann) = after_a_poor_morning()
     give_guess(ann, edith, personal_care, "A man")
-    record_no_answer(manager, edith, personal_care, :rather_not_say)
+    record_outcome(manager, edith, personal_care, :rather_not_say)
     tab = manager.open_tab("/rounds?question={personal_care}")
     expect whole_round(tab) == ["Would rather not say (1)", "Edith", told]
       and not tab.screen().contains("A man")
@@ -54,7 +54,7 @@ test "no guess is borrowed while a resident would rather not say" {
       == ["2 in Edith's own words", "1 would rather not say", "2 guessed by family", "13 not known"]
     expect [".is-declined", "span"].map(it => tab.count(css(".tally {it}"))) == [1, 18]
 
-    record_no_answer(manager, edith, personal_care, :could_not_answer)
+    record_outcome(manager, edith, personal_care, :could_not_answer)
     tab.reload()
     expect sheet_line(tab, personal_care) == [declined, told, could_not]
     record_answer(manager, edith, personal_care, "A woman")
@@ -65,7 +65,7 @@ test "no guess is borrowed while a resident would rather not say" {
     strike_answer(manager, edith, personal_care)
     tab.reload()
     expect sheet_line(tab, personal_care) == [declined, told, could_not]
-    strike_no_answer(manager, edith, personal_care, 0)
+    strike_outcome(manager, edith, personal_care, 0)
     tab.reload()
     expect sheet_line(tab, personal_care) == ["A man", "Guess", by_ann, could_not]
   })
@@ -77,7 +77,7 @@ test "an answer stays on the sheet, and stays shared, after a later Would rather
     record_answer(manager, edith, music, "Hymns", "My wedding had Jerusalem", shares_words: true)
     give_guess(ann, edith, music, "Hymns")
     form = ann.send(Server.guesses.form(edith))
-    record_no_answer(manager, edith, music, :rather_not_say)
+    record_outcome(manager, edith, music, :rather_not_say)
     expect ann.send(Server.guesses.form(edith)) == form
     expect manager.send(Server.questions.answer_count(music)) == 1
 
@@ -102,13 +102,13 @@ test "an answer stays on the sheet, and stays shared, after a later Would rather
 test "a sheet says who was told the latest Would rather not say that stands" {
   play(() => {
     (manager, edith, _) = edith_and_ann()
-    record_no_answer(manager, edith, music, :rather_not_say)
+    record_outcome(manager, edith, music, :rather_not_say)
     wait(48h)
     (cara, _) = invited("cara", :carer)
-    record_no_answer(cara, edith, music, :rather_not_say)
+    record_outcome(cara, edith, music, :rather_not_say)
     tab = cara.open_tab("/residents/{edith}")
     expect sheet_line(tab, music) == [declined, "Told to cara on Mar 3, 2027"]
-    strike_no_answer(cara, edith, music, 1)
+    strike_outcome(cara, edith, music, 1)
     tab.reload()
     expect sheet_line(tab, music) == [declined, told]
   })
@@ -119,8 +119,8 @@ test "a round has Would rather not say after Something else, on screen and on pa
     (manager, _) = marsh_family()
     record_answer(manager, admitted(manager, "Walter"), bedtime, none, "After the news.")
     (alma, fred) = (admitted(manager, "Alma"), admitted(manager, "Fred"))
-    record_no_answer(manager, alma, bedtime, :rather_not_say)
-    for id in [alma, fred] { record_no_answer(manager, id, bedtime, :could_not_answer) }
+    record_outcome(manager, alma, bedtime, :rather_not_say)
+    for id in [alma, fred] { record_outcome(manager, id, bedtime, :could_not_answer) }
 
     tab = manager.open_tab("/rounds?question={bedtime}")
     is_printing = each(false, true)

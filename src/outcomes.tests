@@ -1,4 +1,4 @@
-// Recording an asking that got no answer, and striking one out.
+// Recording an outcome, and striking one out.
 import calls { Seen }
 import tasks
 import test_tabs { BrowserTab, css, role }
@@ -9,8 +9,8 @@ import ./answers
 import ./guesses
 import ./helpers {
   as_drink, bedtime, edith_and_ann, first_drink, form_line, give_guess, invited, prompt,
-  record_answer, record_no_answer, reword_question, strike_answer, strike_no_answer,
-  take_back_guess, waking, washing,
+  record_answer, record_outcome, reword_question, strike_answer, strike_outcome, take_back_guess,
+  waking, washing,
 }
 import ./main { play }
 import ./questions
@@ -34,7 +34,7 @@ test "an outcome is refused just as an answer would be, and nothing changes" {
   play(() => {
     (manager, edith, ann) = edith_and_ann()
     record_answer(manager, edith, first_drink, "Tea")
-    record_no_answer(manager, edith, first_drink, :could_not_answer)
+    record_outcome(manager, edith, first_drink, :could_not_answer)
     seen = Seen.of(prompt(manager, edith, first_drink).revision)
     var sender = invited("cara", :carer).0
     match each(Obstacle.all) {
@@ -44,9 +44,9 @@ test "an outcome is refused just as an answer would be, and nothing changes" {
       :retired => manager.send(Server.questions.set_retired(first_drink, true))
       :reworded => reword_question(manager, first_drink, "First drink", "Any tea?")
       :answer => record_answer(manager, edith, first_drink, "Coffee")
-      :outcome => record_no_answer(manager, edith, first_drink, :rather_not_say)
+      :outcome => record_outcome(manager, edith, first_drink, :rather_not_say)
       :struck_answer => strike_answer(manager, edith, first_drink)
-      :struck_outcome => strike_no_answer(manager, edith, first_drink, 0)
+      :struck_outcome => strike_outcome(manager, edith, first_drink, 0)
     }
 
     before = scenarios.stored_rows("answers")
@@ -64,13 +64,13 @@ test "an outcome is refused just as an answer would be, and nothing changes" {
 test "only an outcome that stands is struck out, by staff who have seen every entry" {
   play(() => {
     (manager, edith, ann) = edith_and_ann()
-    for kind in OutcomeKind.all { record_no_answer(manager, edith, washing, kind) }
+    for kind in OutcomeKind.all { record_outcome(manager, edith, washing, kind) }
     seen = Seen.of(prompt(manager, edith, washing).revision)
     expect ann.send(Server.answers.strike_outcome(edith, washing, seen, 0)) fails e
       and e.kind is :forbidden
-    strike_no_answer(manager, edith, washing, 0)
+    strike_outcome(manager, edith, washing, 0)
     for position in [-1, 0, 2] {
-      expect strike_no_answer(manager, edith, washing, position) fails e
+      expect strike_outcome(manager, edith, washing, position) fails e
         and e.message == "There's no such entry to strike out."
     }
 
@@ -79,7 +79,7 @@ test "only an outcome that stands is struck out, by staff who have seen every en
     expect manager.send(Server.answers.strike_outcome(edith, washing, seen, 1)) fails e
       and e.code == "changed_elsewhere"
     manager.send(Server.residents.set_has_left(edith, true))
-    expect strike_no_answer(manager, edith, washing, 1) fails e
+    expect strike_outcome(manager, edith, washing, 1) fails e
       and e.message == "Edith Marsh has left the home, so this can't be changed."
   })
 }
@@ -110,12 +110,12 @@ test "outcomes leave a relative's form as it was, and their guesses open" {
     form = ann.send(Server.guesses.form(edith))
     for id in [washing, bedtime] {
       for kind in OutcomeKind.all {
-        record_no_answer(manager, edith, id, kind)
+        record_outcome(manager, edith, id, kind)
         expect ann.send(Server.guesses.form(edith)) == form
       }
     }
 
-    strike_no_answer(manager, edith, each(washing, bedtime), each(0, 1))
+    strike_outcome(manager, edith, each(washing, bedtime), each(0, 1))
     expect ann.send(Server.guesses.form(edith)) == form
 
     give_guess(ann, edith, washing, "A shower")
@@ -202,7 +202,7 @@ test "a colleague's outcome stops a late answer or outcome, and the typing stays
       for label in presses { tab.click(label) }
     }
 
-    record_no_answer(manager, edith, waking, :could_not_answer)
+    record_outcome(manager, edith, waking, :could_not_answer)
     wait(15s)
     if not is_late {
       for label in presses { tab.click(label) }
@@ -222,9 +222,9 @@ test "each outcome can be struck out, and so can the current answer, whatever ca
   play(() => {
     (manager, edith, _) = edith_and_ann()
     record_answer(manager, edith, waking, "Before 7")
-    record_no_answer(manager, edith, waking, :could_not_answer)
+    record_outcome(manager, edith, waking, :could_not_answer)
     record_answer(manager, edith, waking, "After 9")
-    record_no_answer(manager, edith, waking, :rather_not_say)
+    record_outcome(manager, edith, waking, :rather_not_say)
     tab = invited("cara", :carer).0.open_tab("/residents/{edith}/ask?question={waking}")
     expect tab.texts(css(".history :is(b, button)")) == [
       "Would rather not say",
@@ -257,14 +257,14 @@ test "a colleague's entry stops a strike-out that's being confirmed" with test_t
   play(() => {
     (manager, edith, _) = edith_and_ann()
     record_answer(manager, edith, waking, "Before 7")
-    record_no_answer(manager, edith, waking, :could_not_answer)
+    record_outcome(manager, edith, waking, :could_not_answer)
     tab = invited("cara", :carer).0.open_tab("/residents/{edith}/ask?question={waking}")
     (button, is_answer) = (each("Strike out", "Strike out “Couldn't answer”"), each(false, true))
     tab.click(button)
     if is_answer {
       record_answer(manager, edith, waking, "After 9")
     } else {
-      record_no_answer(manager, edith, waking, :rather_not_say)
+      record_outcome(manager, edith, waking, :rather_not_say)
     }
 
     // An answer that has been replaced can't be struck out, so its question goes by itself.
