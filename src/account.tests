@@ -46,6 +46,14 @@ test "signing in takes the right password, which its owner can change" with scen
   })
 }
 
+test "a visitor is told to ask for an invitation" with scenarios, test_tabs {
+  play(() => {
+    tab = open_tab("/")
+    expect tab.is_visible("New here? Ask the home's staff for an invitation.")
+    expect not tab.screen().contains("Create an account")
+  })
+}
+
 test "nobody joins without the code that was mailed to their address" with scenarios {
   play(() => {
     since = checkpoint()

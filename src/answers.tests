@@ -2,7 +2,7 @@ import test_tabs { css, role }
 import server/scenarios { TestClient, kill, start, wait }
 import ./helpers {
   admitted, as_drink, first_drink, invited, prompt, record_answer, reword_question, signed_in,
-  strike_answer, waking,
+  strike_answer, treats, waking,
 }
 import ./main { play }
 import ./residents
@@ -143,6 +143,49 @@ test "a carer goes through the questions that are still to ask" with test_tabs {
     tab.click("Strike it out")
     expect tab.is_visible("Told to cara on Mar 1, 2027 · Struck out by cara")
     expect tab.is_visible("2 of 18 answered")
+  })
+}
+
+test "an entry for the last question opens the sheet, though earlier ones are due" with test_tabs {
+  play(() => {
+    manager = signed_in("admin")
+    fred = admitted(manager, "Fred")
+    tab = manager.open_tab("/residents/{fred}/ask")
+    tab.click("Light at night, not answered")
+    for label in each<List<Text>>(["Fully dark", "Save and go on"], ["Couldn't answer"]) {
+      tab.click(label)
+    }
+
+    expect tab.address() == "/residents/{fred}" and tab.count(css(".line")) == 18
+    expect manager.send(Server.answers.interview(fred)).count(it => it.timing.is_due()) == 17
+  })
+}
+
+test "an old link to a retired question has no form" with test_tabs {
+  play(() => {
+    manager = signed_in("admin")
+    fred = admitted(manager, "Fred")
+    manager.send(Server.questions.set_retired(treats, true))
+    tab = manager.open_tab("/residents/{fred}/ask?question={treats}")
+    expect tab.is_visible("That question isn't being asked. Pick another from the list.")
+    expect tab.count(css("main form")) == 0
+  })
+}
+
+test "a resident's words can be 500 characters, however many bytes those take" with test_tabs {
+  play(() => {
+    manager = signed_in("admin")
+    edith = admitted(manager, "Edith")
+    tab = manager.open_tab("/residents/{edith}/ask")
+    tab.click("Before 7")
+    tab.type("In Edith's own words", "é".repeat(501))
+    tab.click("Save and go on")
+    expect tab.is_visible("Keep this to 500 characters.")
+    expect prompt(manager, edith, waking).history.is_empty()
+
+    tab.type("In Edith's own words", "é".repeat(500))
+    tab.click("Save and go on")
+    expect prompt(manager, edith, waking).current?.reply.words == "é".repeat(500)
   })
 }
 

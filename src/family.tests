@@ -9,6 +9,7 @@ import ./helpers {
 import ./main { play }
 import ./reset
 import ./standings
+import ./guesses
 
 with scenarios
 
@@ -128,6 +129,10 @@ test "a relative of two residents has one account, and keeps its name" {
   })
 }
 
+fn family_of(staff: TestClient, resident_id: Str) -> List<Text> {
+  staff.send(Server.family.list(resident_id)).map(it => "{it.name}, {it.relationship}")
+}
+
 fn already_there(name: Str) -> Text {
   "{name} is already in this family, with that address. Each relative needs their own."
 }
@@ -181,9 +186,26 @@ test "Dan can't be invited at the address of Cara, who hasn't accepted, and her 
     expect manager.send(Server.family.invite(edith, "Dan", "cara@example.com", "Nephew")) fails e
       and e.message == already_there("Cara")
     expect stays_unmailed(since)
-    expect manager.send(Server.family.list(edith)).map(it => "{it.name}, {it.relationship}")
-      == ["Cara, Niece"]
+    expect family_of(manager, edith) == ["Cara, Niece"]
     anonymous().send(Server.reset.set_password(code, "a-password"))
+  })
+}
+
+test "until someone accepts, the latest invitation gives their name and their only link" {
+  play(() => {
+    (manager, first) = (signed_in("admin"), checkpoint())
+    (edith, fred) = (admitted(manager, "Edith"), admitted(manager, "Fred"))
+    _ = manager.send(Server.family.invite(edith, "Cara", "cara@example.com", "Niece"))
+    (old_code, second) = (mailed_code("cara", first), checkpoint())
+    _ = manager.send(Server.family.invite(fred, "Dan", "cara@example.com", "Nephew"))
+    expect family_of(manager, edith) == ["Dan, Niece"]
+    expect family_of(manager, fred) == ["Dan, Nephew"]
+
+    expect anonymous().send(Server.reset.set_password(old_code, "a-password")) fails e
+      and e.message == "This link has been used or has expired."
+    dan = accept_invitation("cara", second)
+    forms = dan.send(Server.guesses.my_residents()).map(id => dan.send(Server.guesses.form(id)))
+    expect forms.map(it => it.name) == ["Edith", "Fred"]
   })
 }
 
@@ -259,8 +281,7 @@ test "of two people who are invited at one address at once, one joins and one is
       winner = replies.find_where(reply => reply.status() == 200) else panic("both were refused")
       (name, relationship) = if winner == 0 { ("Ann", "Daughter") } else { ("Bob", "Son") }
       expect replies[1 - winner].contains(already_there(name))
-      expect manager.send(Server.family.list(edith)).map(it => "{it.name}, {it.relationship}")
-        == ["{name}, {relationship}"]
+      expect family_of(manager, edith) == ["{name}, {relationship}"]
     })
   })
 }

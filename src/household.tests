@@ -5,9 +5,7 @@ import server/scenarios { TestClient, checkpoint, wait }
 import ../share/outcomes { OutcomeKind }
 import ./family
 import ./guesses
-import ./helpers {
-  admitted, id_of, only_email, related, reword_question, signed_in, strike_outcome,
-}
+import ./helpers { admitted, id_of, only_email, related, reword_question, signed_in }
 import ./main { play }
 import ./plain_home
 import ./plain_home { Asking, Ending, Model, question_count, Quote, Said }

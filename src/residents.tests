@@ -2,7 +2,8 @@ import test_tabs { css }
 import server/scenarios { TestClient, anonymous, checkpoint, wait }
 import ./family
 import ./helpers {
-  admitted, id_of, invited, marsh_family, only_email, record_answer, related, signed_in, waking,
+  admitted, edith_and_ann, id_of, invited, marsh_family, music, only_email, record_answer, related,
+  sheet_line, signed_in, told, waking, washing,
 }
 import ./main { play }
 import ./reminders
@@ -124,6 +125,32 @@ test "a resident who has left is listed apart, and can move back in" with test_t
     tab.click("Move back in")
     tab.click("Residents")
     expect tab.texts(css(".row-link")) == ["Edith Marsh", "Walter Pike"]
+  })
+}
+
+test "the records of a resident who has left can be read and printed, but not added to"
+    with test_tabs {
+  play(() => {
+    (manager, edith, _) = edith_and_ann()
+    record_answer(manager, edith, music, "Hymns", "My wedding had Jerusalem", shares_words: true)
+    record_answer(manager, edith, washing, "A bath", "I dread the shower")
+    manager.send(Server.residents.set_has_left(edith, true))
+
+    tab = manager.open_tab("/residents/{edith}")
+    expect tab.is_visible("Edith has left the home. These records are kept to read.")
+    expect tab.texts(css(".line a")) == List.filled(18, Text("History"))
+    tab.set_printing(true)
+    expect sheet_line(tab, music) == ["Hymns", "Own answer", "“My wedding had Jerusalem”", told]
+    expect sheet_line(tab, washing) == ["A bath", "Own answer", "Private words not printed", told]
+
+    tab.set_printing(false)
+    tab.click("Open Breakfast")
+    expect tab.count(css("main form")) == 0 and tab.is_visible("Edith didn't answer this question.")
+
+    expect manager.send(Server.family.invite(edith, "Bo", "bo@example.com", "Son")) fails e
+      and e.message == "Edith Marsh has left the home, so this can't be changed."
+    manager.send(Server.family.remove(edith, id_of(manager, "ann")))
+    expect manager.send(Server.family.list(edith)).is_empty()
   })
 }
 

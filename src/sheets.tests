@@ -2,10 +2,12 @@ import test_tabs { BrowserTab, css }
 import server/scenarios { TestClient, becomes_true, kill, start, wait }
 import ./family
 import ./helpers {
-  admitted, bedtime, breakfast, company, give_guess, id_of, marsh_family, music, record_answer,
-  related, sheet_line, signed_in, strike_answer, told, treats, waking, washing,
+  admitted, bedtime, breakfast, company, first_drink, give_guess, guess_all, id_of, invited,
+  marsh_family, music, record_answer, related, sheet_line, signed_in, strike_answer, told, treats,
+  waking, washing,
 }
 import ./main { play }
+import ./people
 
 with scenarios
 
@@ -78,5 +80,49 @@ test "an answer from years ago still outranks every guess" with test_tabs {
     wait(24h * 800)
     tab = signed_in("admin").open_tab("/residents/{edith}")
     expect sheet_line(tab, breakfast) == ["Toast", "Own answer", "Ask again", told]
+  })
+}
+
+// Returns Edith's id, her daughter Ann Marsh, and the carer Jane Smith, who recorded Waking. Ann
+// matched that and Ben didn't, and they disagree about First drink.
+fn ann_is_closer_than_ben() -> (Text, TestClient, TestClient) {
+  (jane, _) = invited("Jane Smith", :carer)
+  edith = admitted(jane, "Edith")
+  record_answer(jane, edith, waking, "Before 7")
+  (ann, ben) = (related(jane, edith, "Ann Marsh", "Daughter"), related(jane, edith, "Ben", "Son"))
+  guess_all(ann, edith, [(waking, "Before 7"), (first_drink, "Tea")])
+  guess_all(ben, edith, [(waking, "After 9"), (first_drink, "Coffee")])
+  (edith, ann, jane)
+}
+
+test "a disabled relative is still the closest match, and still fills the sheet" with test_tabs {
+  play(() => {
+    (edith, _, jane) = ann_is_closer_than_ben()
+    jane.send(Server.people.set_disabled(id_of(jane, "ann"), true))
+    tab = jane.open_tab("/residents/{edith}")
+    expect sheet_line(tab, first_drink)
+      == ["Tea", "Guess", "Ann Marsh (Daughter), 1 of 1 matched, early days"]
+    tab.click("Family")
+    expect tab.texts(css(".cards :is(h3, .badge)"))
+      == ["Ann Marsh", "Closest match", "Early days", "Can't sign in", "Ben", "Early days"]
+  })
+}
+
+test "a new name shows beside all that its owner has guessed or recorded" with test_tabs {
+  play(() => {
+    (edith, ann, jane) = ann_is_closer_than_ben()
+    for (person, name) in [(ann, "Ann Pike"), (copy jane, "Jane Cole")] {
+      account = person.open_tab("/account")
+      account.type("Your name", name)
+      account.click("Save name")
+    }
+
+    tab = jane.open_tab("/residents/{edith}")
+    told_to_jane = "Told to Jane Cole on Mar 1, 2027"
+    expect sheet_line(tab, first_drink)
+      == ["Tea", "Guess", "Ann Pike (Daughter), 1 of 1 matched, early days"]
+    expect sheet_line(tab, waking) == ["Before 7", "Own answer", told_to_jane]
+    tab.click("Open Waking")
+    expect tab.texts(css(".history small")) == [told_to_jane]
   })
 }

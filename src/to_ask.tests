@@ -85,6 +85,17 @@ test "To ask has those never asked first, then the longest ago, and no guess mat
   })
 }
 
+test "To ask puts two who were last asked on one day in the order that they were asked" {
+  play(() => {
+    staff = manager()
+    (alma, zoe) = (admitted(staff, "Alma"), admitted(staff, "Zoe"))
+    record_answer(staff, zoe, waking, "Before 7")
+    wait(1m)
+    record_answer(staff, alma, waking, "Before 7")
+    expect rows_now() == ["Zoe | Mar 1, 2027 | 17", "Alma | Mar 1, 2027 | 17"]
+  })
+}
+
 test "Last asked leaves out what's struck out or retired" {
   play(() => {
     edith = admitted(manager(), "Edith")
