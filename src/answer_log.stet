@@ -1,4 +1,5 @@
 // Every time that one resident has been asked one question, and what came of it.
+import server/store
 import ../share/outcomes { OutcomeKind }
 import ../share/replies { Reply }
 import ../share/timing { Timing }
@@ -23,9 +24,12 @@ pub data Outcome {
   answers_before: Size,  // Its place among the answers, since two entries can have the same time.
 }
 
-// `entries` has only answers, so nothing that reads those can take an outcome for one. In each
-// list, the oldest comes first.
-pub data AnswerLog { entries: List<Answer> = [], outcomes: List<Outcome> = [] }
+// An entry is an answer or an outcome. They're in separate lists, so that nothing which reads
+// answers can take an outcome for one. In each list, the oldest comes first.
+pub data AnswerLog { answers: List<Answer> = [], outcomes: List<Outcome> = [] }
+
+// Homes have saved their answers under this name since before there were outcomes.
+pub AnswerLog is store.Row { answers as "entries" }
 
 // People change their minds, so staff are prompted to ask again after 90 days.
 const ask_again_after = 2_160h
@@ -40,35 +44,35 @@ pub fn Answer.for_family(self) -> Reply {
   if @shares_words { @reply } else { Reply { choice: @reply.choice } }
 }
 
-// The latest answer that hasn't been struck out. Its words are private if any later entry's are,
-// since recording that entry may be how the resident stopped sharing them.
+// The latest answer that hasn't been struck out. Its words are private if any later answer's are,
+// since recording that one may be how the resident stopped sharing them.
 pub fn AnswerLog.current(self) -> Answer? {
-  claim (result is none) == (every entry in @entries { entry.struck_by is not none })
+  claim (result is none) == (every it in @answers { it.struck_by is not none })
   claim if result is some(answer) {
-    answer.struck_by is none and any i in 0..@entries.size {
-      still_shared = every since in i..@entries.size { @entries[since].shares_words }
-      answer == Answer { ..@entries[i], shares_words: still_shared }
-        and every later in i + 1..@entries.size { @entries[later].struck_by is not none }
+    answer.struck_by is none and any i in 0..@answers.size {
+      still_shared = every since in i..@answers.size { @answers[since].shares_words }
+      answer == Answer { ..@answers[i], shares_words: still_shared }
+        and every later in i + 1..@answers.size { @answers[later].struck_by is not none }
     }
   }
 
-  position = try @entries.find_last_where(entry => entry.struck_by is none)
-  shares_words = @entries[position..].all(entry => entry.shares_words)
-  Answer { ..@entries[position], shares_words }
+  position = try @answers.find_last_where(it => it.struck_by is none)
+  shares_words = @answers[position..].all(it => it.shares_words)
+  Answer { ..@answers[position], shares_words }
 }
 
-// The entries that a guess which is given now will have missed.
+// The answers that a guess which is given now will have missed.
 pub fn AnswerLog.missed_by_new_guess(self) -> Size {
-  if @has_answer() { 0 } else { @entries.size }
+  if @has_answer() { 0 } else { @answers.size }
 }
 
-// Whether an answer has stood at any time since a guess was given. Each entry stands when it's
+// Whether an answer has stood at any time since a guess was given. Each answer stands when it's
 // added, so this needs no clock.
 pub fn AnswerLog.has_stood_since(self, answers_missed: Size) -> Bool {
-  @entries.size > answers_missed or @has_answer()
+  @answers.size > answers_missed or @has_answer()
 }
 
-pub fn AnswerLog.has_answer(self) -> Bool { @entries.any(entry => entry.struck_by is none) }
+pub fn AnswerLog.has_answer(self) -> Bool { @answers.any(it => it.struck_by is none) }
 
 // The latest "Would rather not say" that stands.
 pub fn AnswerLog.declined(self) -> Outcome? {
@@ -77,12 +81,12 @@ pub fn AnswerLog.declined(self) -> Outcome? {
 
 // The latest entry that stands, if that's an outcome.
 pub fn AnswerLog.last_outcome(self) -> Outcome? {
-  @outcomes[try @outcome_ending(@entries.size, @outcomes.size)]
+  @outcomes[try @outcome_ending(@answers.size, @outcomes.size)]
 }
 
 // When each entry that stands was recorded.
 pub fn AnswerLog.standing_times(self) -> List<Moment> {
-  @entries.filter(it => it.struck_by is none).map(it => it.recorded_at)
+  @answers.filter(it => it.struck_by is none).map(it => it.recorded_at)
     + @outcomes.filter(it => it.struck_by is none).map(it => it.recorded_at)
 }
 
@@ -91,12 +95,12 @@ pub fn AnswerLog.timing(self, now: Moment) -> Timing {
   claim (result is :nothing_stands) == not on_record.has_standing_entry(self)
 
   // However a history goes, no question is put off for more than 90 days after it was last asked.
-  claim if (every it in @entries { now - it.recorded_at >= 24h * 90 })
+  claim if (every it in @answers { now - it.recorded_at >= 24h * 90 })
       and (every it in @outcomes { now - it.recorded_at >= 24h * 90 }) {
     result is not :waiting
   }
 
-  if @entries.any(it => it.struck_by is none and now - it.recorded_at < ask_again_after) {
+  if @answers.any(it => it.struck_by is none and now - it.recorded_at < ask_again_after) {
     return :waiting
   }
 
@@ -137,27 +141,27 @@ fn AnswerLog.could_not_answer_before(self, position: Size) -> Size? {
 // outcome.
 fn AnswerLog.outcome_ending(self, answer_count: Size, outcome_count: Size) -> Size? {
   position = try @outcomes[..outcome_count].find_last_where(it => it.struck_by is none)
-  answer = @entries[..answer_count].find_last_where(it => it.struck_by is none)
+  answer = @answers[..answer_count].find_last_where(it => it.struck_by is none)
   if answer is some(i) and i >= @outcomes[position].answers_before { none } else { position }
 }
 
 // Whether `user_id` has only added answers in their own name to `earlier`, or struck some out.
-pub fn AnswerLog.follows(self, earlier: AnswerLog, user_id: Str, now: Moment) -> Bool {
+pub fn AnswerLog.answers_follow(self, earlier: AnswerLog, user_id: Str, now: Moment) -> Bool {
   claim result
-    == (@entries.size >= earlier.entries.size and every i, entry in @entries {
-      if i < earlier.entries.size {
-        was = earlier.entries[i]
-        entry == was or (was.struck_by is none and entry == Answer { ..was, struck_by: user_id })
+    == (@answers.size >= earlier.answers.size and every i, it in @answers {
+      if i < earlier.answers.size {
+        was = earlier.answers[i]
+        it == was or (was.struck_by is none and it == Answer { ..was, struck_by: user_id })
       } else {
-        entry.recorded_by == user_id and entry.recorded_at == now and entry.struck_by is none
+        it.recorded_by == user_id and it.recorded_at == now and it.struck_by is none
       }
     })
 
-  if @entries.size < earlier.entries.size { return false }
-  for i, entry in @entries {
-    is_allowed = match earlier.entries.get(i) {
-      some(was) => entry == was or entry == Answer { ..was, struck_by: was.struck_by else user_id }
-      none => entry.recorded_by == user_id and entry.recorded_at == now and entry.struck_by is none
+  if @answers.size < earlier.answers.size { return false }
+  for i, it in @answers {
+    is_allowed = match earlier.answers.get(i) {
+      some(was) => it == was or it == Answer { ..was, struck_by: was.struck_by else user_id }
+      none => it.recorded_by == user_id and it.recorded_at == now and it.struck_by is none
     }
 
     if not is_allowed { return false }
@@ -175,7 +179,7 @@ pub fn AnswerLog.outcomes_follow(self, earlier: AnswerLog, user_id: Str, now: Mo
       none => it.recorded_by == user_id
         and it.recorded_at == now
         and it.struck_by is none
-        and it.answers_before == @entries.size
+        and it.answers_before == @answers.size
     }
 
     if not is_allowed { return false }

@@ -14,7 +14,7 @@ fn AnswerLog.add(edit self, event: Event, day: Int) {
   (recorded_by, recorded_at) = ("cara", on_day(day))
   if event.kind is :answer {
     reply = Reply { choice: "Tea" }
-    @entries.push(Answer { reply, shares_words: true, recorded_by, recorded_at, struck_by })
+    @answers.push(Answer { reply, shares_words: true, recorded_by, recorded_at, struck_by })
     return
   }
 
@@ -25,7 +25,7 @@ fn AnswerLog.add(edit self, event: Event, day: Int) {
     recorded_at,
     struck_by,
     asked_as: "Tea?",
-    answers_before: @entries.size,
+    answers_before: @answers.size,
   })
 }
 

@@ -74,15 +74,15 @@ fn answer_entry(db: State, question: Question, answer: Answer) -> HistoryEntry {
 
 // Answers and outcomes together, with the newest first.
 fn history_of(db: State, question: Question, log: AnswerLog) -> List<HistoryEntry> {
-  spec answers = log.entries.reversed().map(answer => answer_entry(db, question, answer))
+  spec answers = log.answers.reversed().map(answer => answer_entry(db, question, answer))
   claim identical(result.filter(it => it.asking is :answer(_)), answers)
 
-  var history = log.entries.reversed().map(answer => answer_entry(db, question, answer))
+  var history = log.answers.reversed().map(answer => answer_entry(db, question, answer))
   for i, outcome in log.outcomes {
     invariant identical(history.filter(it => it.asking is :answer(_)), answers)
 
     entry = history_entry(question, :outcome(shown_outcome(db, outcome), i), outcome.asked_as)
-    answers_since = log.entries.size - outcome.answers_before
+    answers_since = log.answers.size - outcome.answers_before
     history.insert(answers_since, entry)
   }
 
@@ -90,8 +90,8 @@ fn history_of(db: State, question: Question, log: AnswerLog) -> List<HistoryEntr
 }
 
 fn revision_of(log: AnswerLog) -> Int {
-  log.entries.size
-    + log.entries.count(entry => entry.struck_by is not none)
+  log.answers.size
+    + log.answers.count(it => it.struck_by is not none)
     + log.outcomes.size
     + log.outcomes.count(outcome => outcome.struck_by is not none)
 }
@@ -101,13 +101,13 @@ export query interview(staff: Staff, db: State, now: Now, resident_id: Text) -> 
   // A history has every answer, and each says what was asked just if that isn't today's wording.
   claim if succeeds {
     every prompt in result {
-      saved = on_record.history(db, resident_id, prompt.question.id).entries
+      saved = on_record.history(db, resident_id, prompt.question.id).answers
       answers = prompt.history.filter(it => it.asking is :answer(_))
       answers.size == saved.size and every i, it in answers {
-        entry = saved[saved.size - 1 - i]
+        recorded = saved[saved.size - 1 - i]
         it.asking is :answer(answer)
-          and answer.reply == entry.reply
-          and on_record.asked_as(db, prompt.question.id, entry)
+          and answer.reply == recorded.reply
+          and on_record.asked_as(db, prompt.question.id, recorded)
             == (it.asked_as else prompt.question.wording)
           and it.asked_as != prompt.question.wording
       }
@@ -156,7 +156,7 @@ export mutation record(
   // It's in the carer's own name.
   claim if succeeds {
     was = on_record.history(old db, resident_id, question_id)
-    on_record.history(db, resident_id, question_id).follows(was, tx.user_id, tx.now)
+    on_record.history(db, resident_id, question_id).answers_follow(was, tx.user_id, tx.now)
   }
 
   // It's put down to today's wording, which is the one that the carer saw.
@@ -169,15 +169,15 @@ export mutation record(
   // It's added to that one history, in which nothing else changes.
   claim db.answers.differs_only_at(old db.answers, (resident_id, question_id))
   claim if succeeds {
-    was = on_record.history(old db, resident_id, question_id).entries
-    now = on_record.history(db, resident_id, question_id).entries
-    now.size == was.size + 1 and every i, entry in was { now[i] == entry }
+    was = on_record.history(old db, resident_id, question_id).answers
+    now = on_record.history(db, resident_id, question_id).answers
+    now.size == was.size + 1 and every i, answer in was { now[i] == answer }
   }
 
   var log = log_to_change(db, staff, resident_id, question_id, seen_revision)
   questions.check_reply(db, question_id, reply)
   wording = wording_to_record(db, question_id, seen_wording)
-  log.entries.push(Answer {
+  log.answers.push(Answer {
     reply,
     shares_words,
     recorded_by: tx.user_id,
@@ -200,8 +200,8 @@ export mutation strike_out(
   // The latest answer that stood is struck out, and no other.
   claim db.answers.differs_only_at(old db.answers, (resident_id, question_id))
   claim if succeeds {
-    was = on_record.history(old db, resident_id, question_id).entries
-    now = on_record.history(db, resident_id, question_id).entries
+    was = on_record.history(old db, resident_id, question_id).answers
+    now = on_record.history(db, resident_id, question_id).answers
     now.size == was.size and any struck in 0..was.size {
       was[struck].struck_by is none
         and now[struck] == Answer { ..was[struck], struck_by: tx.user_id }
@@ -211,9 +211,9 @@ export mutation strike_out(
   }
 
   var log = log_to_change(db, staff, resident_id, question_id, seen_revision)
-  position = log.entries.find_last_where(entry => entry.struck_by is none)
+  position = log.answers.find_last_where(it => it.struck_by is none)
     else fail calls.invalid("There's no answer to strike out.")
-  log.entries[position].struck_by = tx.user_id
+  log.answers[position].struck_by = tx.user_id
   db.answers.put((resident_id, question_id), Private(resident_id, log))
 }
 
@@ -249,8 +249,8 @@ export mutation record_outcome(
   claim db.answers.differs_only_at(old db.answers, (resident_id, question_id))
   claim if succeeds {
     identical(
-      on_record.history(db, resident_id, question_id).entries,
-      on_record.history(old db, resident_id, question_id).entries,
+      on_record.history(db, resident_id, question_id).answers,
+      on_record.history(old db, resident_id, question_id).answers,
     )
   }
 
@@ -261,7 +261,7 @@ export mutation record_outcome(
     recorded_by: tx.user_id,
     recorded_at: tx.now,
     asked_as: wording,
-    answers_before: log.entries.size,
+    answers_before: log.answers.size,
   })
 
   db.answers.put((resident_id, question_id), Private(resident_id, log))
@@ -291,8 +291,8 @@ export mutation strike_outcome(
   claim db.answers.differs_only_at(old db.answers, (resident_id, question_id))
   claim if succeeds {
     identical(
-      on_record.history(db, resident_id, question_id).entries,
-      on_record.history(old db, resident_id, question_id).entries,
+      on_record.history(db, resident_id, question_id).answers,
+      on_record.history(old db, resident_id, question_id).answers,
     )
   }
 

@@ -36,8 +36,8 @@ claim never uses private_rows.read_as except [
   rules.added_replies_fit,
   rules.final_guesses_are_unchanged,
   rules.guesses_count_what_they_missed,
-  rules.history_fits,
-  rules.history_only_grows,
+  rules.all_answers_fit,
+  rules.answers_only_grow,
   rules.outcomes_only_grow,
 ]
 

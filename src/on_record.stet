@@ -24,20 +24,20 @@ pub spec fn answer(db: State, resident_id: Str, question_id: QuestionId) -> Answ
 }
 
 // Whether the resident agreed to share these words, and hasn't been recorded as keeping this
-// question private since. An entry that's struck out can't give that consent, but still ends it.
+// question private since. An answer that's struck out can't give that consent, but still ends it.
 pub spec fn has_consent(db: State, resident_id: Str, question_id: QuestionId, words: Str) -> Bool {
   log = history(db, resident_id, question_id)
-  any i in 0..log.entries.size {
-    log.entries[i].reply.words == words
-      and log.entries[i].struck_by is none
-      and every since in i..log.entries.size { log.entries[since].shares_words }
+  any i in 0..log.answers.size {
+    log.answers[i].reply.words == words
+      and log.answers[i].struck_by is none
+      and every since in i..log.answers.size { log.answers[since].shares_words }
   }
 }
 
-// The wording under which `entry` was recorded. One that doesn't say is from before any rewording.
-pub spec fn asked_as(db: State, question_id: QuestionId, entry: Answer) -> Text? {
+// The wording under which `saved` was recorded. One that doesn't say is from before any rewording.
+pub spec fn asked_as(db: State, question_id: QuestionId, saved: Answer) -> Text? {
   question = try db.questions.row(question_id)
-  if entry.asked_as is some(wording) { return wording }
+  if saved.asked_as is some(wording) { return wording }
   if question.first_wording is some(wording) { return wording }
   question.wording
 }
@@ -86,7 +86,7 @@ pub spec fn is_final(
   row = db.guesses.row((resident_id, relative_id, question_id)) else return false
   saved = row.read(private_rows.read_as(relative_id)) else return false
   answer(db, resident_id, question_id) is not none
-    or history(db, resident_id, question_id).entries.size > saved.answers_missed
+    or history(db, resident_id, question_id).answers.size > saved.answers_missed
 }
 
 // Whether each guess has only missed answers that are there, and struck out. That's so of a new
@@ -97,9 +97,9 @@ pub spec fn missed_answers_are_struck(db: State) -> Bool {
       every id: QuestionId {
         row = db.guesses.row((resident_id, relative_id, id))
         if row?.read(private_rows.read_as(relative_id)) is some(saved) {
-          entries = history(db, resident_id, id).entries
-          saved.answers_missed <= entries.size
-            and every i in 0..saved.answers_missed { entries[i].struck_by is not none }
+          answers = history(db, resident_id, id).answers
+          saved.answers_missed <= answers.size
+            and every i in 0..saved.answers_missed { answers[i].struck_by is not none }
         }
       }
     }
@@ -268,7 +268,7 @@ spec fn could_not_just_before(log: AnswerLog, earlier: Int, later: Int) -> Bool 
   0 <= earlier < later < log.outcomes.size
     and could_not_answer(log.outcomes[earlier])
     and (every i in earlier + 1..later { log.outcomes[i].struck_by is not none })
-    and every i, it in log.entries {
+    and every i, it in log.answers {
       if log.outcomes[earlier].answers_before <= i < log.outcomes[later].answers_before {
         it.struck_by is not none
       }
@@ -284,7 +284,7 @@ pub spec fn is_third_in_a_row(log: AnswerLog, third: Int) -> Bool {
 
 // Whether the wait of every entry that stands has run out.
 pub spec fn is_due(log: AnswerLog, now: Moment) -> Bool {
-  (every it in log.entries { it.struck_by is not none or now - it.recorded_at >= 24h * 90 })
+  (every it in log.answers { it.struck_by is not none or now - it.recorded_at >= 24h * 90 })
     and every i, it in log.outcomes {
       is_short = it.kind is :could_not_answer and not is_third_in_a_row(log, i)
       it.struck_by is not none or now - it.recorded_at >= if is_short { 24h * 14 } else { 24h * 90 }
@@ -292,7 +292,7 @@ pub spec fn is_due(log: AnswerLog, now: Moment) -> Bool {
 }
 
 pub spec fn has_standing_entry(log: AnswerLog) -> Bool {
-  (any it in log.entries { it.struck_by is none })
+  (any it in log.answers { it.struck_by is none })
     or any it in log.outcomes { it.struck_by is none }
 }
 

@@ -123,8 +123,8 @@ export mutation reword(
   // No answer or guess is touched, and each answer was still asked in the same words.
   claim identical(db, State { ..old db, questions: db.questions })
   claim db.questions.differs_only_at(old db.questions, id)
-  claim every entry: Answer {
-    on_record.asked_as(db, id, entry) == on_record.asked_as(old db, id, entry)
+  claim every answer: Answer {
+    on_record.asked_as(db, id, answer) == on_record.asked_as(old db, id, answer)
   }
 
   roles.check_is_manager(tx.role)

@@ -57,18 +57,18 @@ pub fn added_answers_say_what_was_asked(before: State, after: State) -> Bool {
   after.answers.all_changes(before.answers, ((resident_id, id), old_row, new_row) => {
     reader = private_rows.read_as(resident_id)
     log = new_row?.read(reader) else return new_row is none
-    earlier = min(old_row?.read(reader)?.entries.size else 0, log.entries.size)
-    log.entries[earlier..].all(answer => {
+    earlier = min(old_row?.read(reader)?.answers.size else 0, log.answers.size)
+    log.answers[earlier..].all(answer => {
       after.questions.get(id) is some(question) and question.wording_for(answer) == question.wording
     })
   })
 }
 
-pub fn history_only_grows(before: State, after: State, user_id: Str, now: Moment) -> Bool {
+pub fn answers_only_grow(before: State, after: State, user_id: Str, now: Moment) -> Bool {
   after.answers.all_changes(before.answers, ((resident_id, _), old_row, new_row) => {
     reader = private_rows.read_as(resident_id)
     log = new_row?.read(reader) else return false
-    log.follows(old_row?.read(reader) else AnswerLog {}, user_id, now)
+    log.answers_follow(old_row?.read(reader) else AnswerLog {}, user_id, now)
   })
 }
 
@@ -93,8 +93,8 @@ pub fn added_replies_fit(before: State, after: State) -> Bool {
   answers_fit = after.answers.all_changes(before.answers, ((resident_id, id), old_row, new_row) => {
     reader = private_rows.read_as(resident_id)
     log = new_row?.read(reader) else return new_row is none
-    earlier = min(old_row?.read(reader)?.entries.size else 0, log.entries.size)
-    log.entries[earlier..].all(answer => fits(after, id, answer.reply))
+    earlier = min(old_row?.read(reader)?.answers.size else 0, log.answers.size)
+    log.answers[earlier..].all(answer => fits(after, id, answer.reply))
   })
 
   guesses_fit = after.guesses.all_changes(before.guesses, ((_, relative_id, id), _, row) => {
@@ -105,10 +105,10 @@ pub fn added_replies_fit(before: State, after: State) -> Bool {
   answers_fit and guesses_fit
 }
 
-pub fn history_fits(before: State, after: State) -> Bool {
+pub fn all_answers_fit(before: State, after: State) -> Bool {
   after.answers.all_changes(before.answers, ((resident_id, id), _, row) => {
     log = row?.read(private_rows.read_as(resident_id)) else return row is none
-    log.entries.all(answer => fits(after, id, answer.reply))
+    log.answers.all(answer => fits(after, id, answer.reply))
   })
 }
 

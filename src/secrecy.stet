@@ -100,7 +100,7 @@ pub fn hides_struck_answers(
   earlier = copy db
   before = response_to(() => send(db, tx, user, call))
   db.answers.put((resident_id, question_id), Private(resident_id, log))
-  db.guesses.put(key, Private(user.id, Guess { ..guess, answers_missed: log.entries.size }))
+  db.guesses.put(key, Private(user.id, Guess { ..guess, answers_missed: log.answers.size }))
   prove every caller: access.Relative {
     every id: QuestionId {
       if caller.id == user.id { looks_the_same(db, old db, caller, id) }
@@ -126,7 +126,7 @@ pub fn hides_struck_answers(
 // This doesn't call `AnswerLog.has_stood_since`, or a slip there would change the rule too.
 fn is_final(row: Private<AnswerLog>?, resident_id: Str, guess: Guess) -> Bool {
   log = row?.read(private_rows.read_as(resident_id)) else return false
-  log.current() is not none or log.entries.size > guess.answers_missed
+  log.current() is not none or log.answers.size > guess.answers_missed
 }
 
 // Nor do the askings that got no answer, or whether there are any, even once they've guessed.

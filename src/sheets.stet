@@ -38,7 +38,7 @@ export query sheet(staff: Staff, db: State, now: Now, resident_id: Text) -> Shee
       (every it in log.outcomes {
         if it.kind is :rather_not_say and it.struck_by is none { line.entry is not :guessed(_) }
       })
-        and every it in log.entries {
+        and every it in log.answers {
           if it.struck_by is none { line.entry is :own(_) }
         }
     }

@@ -158,7 +158,7 @@ pub State is saved_state.Stored {
     kept_answers = tx.keeps_rule("an answer's history is never removed", answers_stay)
     proved require kept_answers
 
-    is_honest = rules.history_only_grows(before, after, tx.user_id, tx.now)
+    is_honest = rules.answers_only_grow(before, after, tx.user_id, tx.now)
     kept_honest = tx.keeps_rule("an answer says who recorded it, and is never rewritten", is_honest)
     proved require kept_honest
 
@@ -174,8 +174,8 @@ pub State is saved_state.Stored {
     kept_fit = tx.keeps_rule("a reply fits its question", rules.added_replies_fit(before, after))
     proved require kept_fit
 
-    // A proof starts from any rows at all, so it can't know this of the entries that were there.
-    tx.guard_rule("an answer's whole history fits its question", rules.history_fits(before, after))
+    // A proof starts from any rows at all, so it can't know this of the answers that were there.
+    tx.guard_rule("every answer fits its question", rules.all_answers_fit(before, after))
 
     are_own = rules.guesses_are_own(before, after, tx.user_id)
     kept_own = tx.keeps_rule("a relative changes only their own guesses at their own form", are_own)

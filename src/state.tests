@@ -48,8 +48,8 @@ fn put_guess(
   db.guesses.put(("edith", relative_id, question_id), Private(relative_id, guess))
 }
 
-fn put_answers(edit db: State, entries: List<Answer>, outcomes: List<Outcome> = []) {
-  db.answers.put(("edith", 1), Private("edith", AnswerLog { entries, outcomes }))
+fn put_answers(edit db: State, answers: List<Answer>, outcomes: List<Outcome> = []) {
+  db.answers.put(("edith", 1), Private("edith", AnswerLog { answers, outcomes }))
 }
 
 // Returns whether the rules let this person make this edit to the sample.
