@@ -13,10 +13,18 @@ pub data RelativeGuess {
   reply: Reply,
 }
 
-// There are several guesses when the closest relatives are equally accurate.
-pub type Entry = own(ShownAnswer) | declined(ShownOutcome) | guessed(List<RelativeGuess>) | unknown
+// What a line gives. There are several guesses when the closest relatives are equally accurate.
+pub type Preference =
+  | own(ShownAnswer)
+  | declined(ShownOutcome)
+  | guessed(List<RelativeGuess>)
+  | unknown
 
-pub fn decide(answer: ShownAnswer?, declined: ShownOutcome?, guesses: [RelativeGuess]) -> Entry {
+pub fn decide(
+  answer: ShownAnswer?,
+  declined: ShownOutcome?,
+  guesses: [RelativeGuess],
+) -> Preference {
   // A resident's own answer always wins, and nothing else is ever passed off as one.
   claim if answer is some(own) { result == :own(own) } else { result is not :own(_) }
 

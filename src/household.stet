@@ -9,7 +9,7 @@ import ./account
 import ./answers
 import ./answers { ShownAnswer, ShownOutcome }
 import ./borrowing
-import ./borrowing { Entry, RelativeGuess }
+import ./borrowing { Preference, RelativeGuess }
 import ./on_record
 import ./questions { ShownQuestion }
 import ./state { QuestionId, State }
@@ -30,7 +30,7 @@ pub data Status {
   timing: Timing,
 }
 
-pub data Household { own: Map<QuestionId, Status>, relatives: List<Guesser> }
+pub data Household { statuses: Map<QuestionId, Status>, relatives: List<Guesser> }
 
 // Only the questions in `asked` are read, so a retired one counts for nothing.
 pub fn load(
@@ -42,18 +42,21 @@ pub fn load(
 ) -> Household {
   claim result.is_on_record(db, resident_id, asked)
   claim every it in asked {
-    on_record.is_entry(db, resident_id, asked, it.id, result.entry(it.id))
+    on_record.is_preference(db, resident_id, asked, it.id, result.preference(it.id))
   }
 
   claim every it in asked {
     result.should_ask_again(it.id) == on_record.should_ask_again(db, resident_id, it.id, now)
   }
 
-  own = statuses(db, staff, resident_id, asked, now)
+  statuses = statuses_of(db, staff, resident_id, asked, now)
   relatives = access.family(db, staff, resident_id).map((id, kinship) => {
     guesses = guesses_by(db, staff, resident_id, id, asked)
-    pairs =
-      asked.map(it => Pair { answer: own.get(it.id)?.answer?.reply, guess: guesses.get(it.id) })
+    pairs = asked.map(it => Pair {
+      answer: statuses.get(it.id)?.answer?.reply,
+      guess: guesses.get(it.id),
+    })
+
     prove scores.score(pairs) == on_record.score(db, resident_id, id, asked)
     Guesser {
       id,
@@ -64,18 +67,18 @@ pub fn load(
     }
   })
 
-  said = Household { own, relatives }
+  said = Household { statuses, relatives }
   prove said.is_on_record(db, resident_id, asked)
   prove every it in asked {
-    on_record.is_entry(db, resident_id, asked, it.id, said.entry(it.id))
+    on_record.is_preference(db, resident_id, asked, it.id, said.preference(it.id))
   } by {
-    entry_is_on_record(said, db, resident_id, asked, it)
+    preference_is_on_record(said, db, resident_id, asked, it)
   }
 
   said
 }
 
-fn statuses(
+fn statuses_of(
   db: State,
   staff: Staff,
   resident_id: Str,
@@ -126,22 +129,22 @@ fn guesses_by(
   found
 }
 
-pub fn Household.entry(self, question_id: QuestionId) -> Entry {
-  claim if @own.get(question_id)?.answer is some(answer) { result == :own(answer) }
+pub fn Household.preference(self, question_id: QuestionId) -> Preference {
+  claim if @statuses.get(question_id)?.answer is some(answer) { result == :own(answer) }
 
-  status = @own.get(question_id)
+  status = @statuses.get(question_id)
   borrowing.decide(status?.answer, status?.declined, @guesses_at(question_id))
 }
 
 // The latest entry that stands, if that's an outcome which the line doesn't already give.
 pub fn Household.note(self, question_id: QuestionId) -> ShownOutcome? {
-  status = try @own.get(question_id)
+  status = try @statuses.get(question_id)
   latest = try status.last_outcome
   if status.answer is none and latest.kind is :rather_not_say { none } else { latest }
 }
 
 pub fn Household.should_ask_again(self, question_id: QuestionId) -> Bool {
-  @own.get(question_id)?.timing == Timing.ask_again
+  @statuses.get(question_id)?.timing == Timing.ask_again
 }
 
 fn Household.guesses_at(self, question_id: QuestionId) -> List<RelativeGuess> {
@@ -179,8 +182,8 @@ pub spec fn Household.is_on_record(
   asked: [ShownQuestion],
 ) -> Bool {
   (every it in asked {
-    on_record.is_answer(db, resident_id, it.id, @own.get(it.id)?.answer)
-      and on_record.is_declined(db, resident_id, it.id, @own.get(it.id)?.declined)
+    on_record.is_answer(db, resident_id, it.id, @statuses.get(it.id)?.answer)
+      and on_record.is_declined(db, resident_id, it.id, @statuses.get(it.id)?.declined)
   })
     and (every it in @relatives { it.is_on_record(db, resident_id, asked) })
     and every id: Text {
@@ -207,7 +210,7 @@ spec fn Guesser.lends(self, question_id: QuestionId, guess: RelativeGuess) -> Bo
     and @guesses.get(question_id) == guess.reply
 }
 
-proof fn entry_is_on_record(
+proof fn preference_is_on_record(
   said: Household,
   db: State,
   resident_id: Str,
@@ -215,7 +218,7 @@ proof fn entry_is_on_record(
   question: ShownQuestion,
 ) {
   require said.is_on_record(db, resident_id, asked), asked.has(question)
-  claim on_record.is_entry(db, resident_id, asked, question.id, said.entry(question.id))
+  claim on_record.is_preference(db, resident_id, asked, question.id, said.preference(question.id))
 
   guesses = said.guesses_at(question.id)
   prove every it in guesses { on_record.is_guess(db, resident_id, asked, question.id, it) }

@@ -273,7 +273,7 @@ fn Home.open(edit self, whose: Whose, opening: Opening) {
 fn fraction(score: Score) -> (Int, Int) { (score.matched, Int(score.matched) + score.missed) }
 
 fn counts(tally: Tally) -> List<Int> {
-  [tally.own, tally.declined, tally.guessed, tally.unknown, tally.due]
+  [tally.own, tally.declined, tally.guessed, tally.unknown, tally.ask_again]
 }
 
 fn Home.day_of(self, moment: Moment) -> Int { (moment - @began).ms() / 24h.ms() }
@@ -286,13 +286,14 @@ fn Home.asking(self, outcome: ShownOutcome) -> Asking {
   }
 }
 
-fn Home.check_outcomes(self, resident: Text, id: Int, entry: Entry, note: ShownOutcome?) {
-  expect @model.declined(resident, id) == if entry is :declined(it) { @asking(it) } else { none }
+fn Home.check_outcomes(self, resident: Text, id: Int, preference: Preference, note: ShownOutcome?) {
+  expect @model.declined(resident, id)
+    == if preference is :declined(it) { @asking(it) } else { none }
   expect @model.note(resident, id) == note.map(it => @asking(it))
 }
 
-fn quotes(entry: Entry) -> List<Quote> {
-  match entry {
+fn quotes(preference: Preference) -> List<Quote> {
+  match preference {
     :own(answer) => [Quote { name: "the resident", reply: answer.reply, score: none }]
     :guessed(guesses) => guesses
       .map(it => Quote { name: it.name, reply: it.reply, score: fraction(it.score) })
@@ -303,14 +304,14 @@ fn quotes(entry: Entry) -> List<Quote> {
 
 fn Home.check_sheet(self, resident: Text) {
   sheet = @manager.send(Server.sheets.sheet(@ids[resident]))
-  expect sheet.lines.map(line => (line.question.id, quotes(line.entry)))
+  expect sheet.lines.map(line => (line.question.id, quotes(line.preference)))
     == @model.asked().map(id => (id, @model.line(resident, id)))
   expect counts(sheet.tally) == @model.tally(resident)
   for line in sheet.lines {
     expect line.question.wording == @model.wordings[line.question.id]
     expect line.should_ask_again == @model.is_ask_again(resident, line.question.id)
-    @check_outcomes(resident, line.question.id, line.entry, line.note)
-    if line.entry is :own(answer) {
+    @check_outcomes(resident, line.question.id, line.preference, line.note)
+    if line.preference is :own(answer) {
       expect answer.shares_words == @model.answer(resident, line.question.id)?.shares_words
     }
   }
@@ -376,10 +377,10 @@ fn Home.check_round(self, wanted: Int) {
   asked = @model.asked()
   expect round?.question.id == if asked.has(wanted) { wanted } else { asked.first() }
   shown = round else return
-  expect shown.stops.map(stop => (stop.name, quotes(stop.entry)))
+  expect shown.stops.map(stop => (stop.name, quotes(stop.preference)))
     == @residents(have_left: false).map(name => (name, @model.line(name, shown.question.id)))
   for stop in shown.stops {
-    @check_outcomes(stop.name, shown.question.id, stop.entry, stop.note)
+    @check_outcomes(stop.name, shown.question.id, stop.preference, stop.note)
   }
 }
 

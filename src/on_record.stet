@@ -6,7 +6,7 @@ import server/private_rows
 import ../share/replies { Reply }
 import ../share/scores { Score }
 import ./answer_log { Answer, AnswerLog, Outcome }
-import ./borrowing { Entry, RelativeGuess }
+import ./borrowing { Preference, RelativeGuess }
 import ./questions { ShownQuestion }
 import ./answers { ShownAnswer, ShownOutcome }
 import ./roles { Role }
@@ -226,15 +226,15 @@ pub spec fn is_guess(
     and shown.score == score(db, resident_id, shown.relative_id, asked)
 }
 
-// Whether `entry` is what belongs on this resident's sheet for this question.
-pub spec fn is_entry(
+// Whether `preference` is what belongs on this resident's sheet for this question.
+pub spec fn is_preference(
   db: State,
   resident_id: Str,
   asked: [ShownQuestion],
   question_id: QuestionId,
-  entry: Entry,
+  preference: Preference,
 ) -> Bool {
-  match entry {
+  match preference {
     :own(shown) => is_answer(db, resident_id, question_id, shown)
     :declined(shown) => answer(db, resident_id, question_id) is none
       and is_declined(db, resident_id, question_id, shown)

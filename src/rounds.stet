@@ -2,14 +2,20 @@
 import server/backend { Now, Staff }
 import ./access
 import ./answers { ShownOutcome }
-import ./borrowing { Entry }
+import ./borrowing { Preference }
 import ./household
 import ./on_record
 import ./questions
 import ./questions { ShownQuestion }
 import ./state { QuestionId, State }
 
-pub data Stop { key resident_id: Text, name: Text, room: Text, entry: Entry, note: ShownOutcome? }
+pub data Stop {
+  key resident_id: Text,
+  name: Text,
+  room: Text,
+  preference: Preference,
+  note: ShownOutcome?,
+}
 
 pub data Round { question: ShownQuestion, asked: List<ShownQuestion>, stops: List<Stop> }
 
@@ -33,7 +39,9 @@ export query round(staff: Staff, db: State, now: Now, question_id: QuestionId?) 
       db.residents.row(stop.resident_id) is some(resident)
         and not resident.has_left
         and (stop.name, stop.room) == (resident.profile.name, resident.profile.room)
-        and on_record.is_entry(db, stop.resident_id, shown.asked, shown.question.id, stop.entry)
+        and on_record.is_preference(
+          db, stop.resident_id, shown.asked, shown.question.id, stop.preference,
+        )
     }
   }
 
@@ -54,7 +62,7 @@ export query round(staff: Staff, db: State, now: Now, question_id: QuestionId?) 
       resident_id: id,
       name: resident.profile.name,
       room: resident.profile.room,
-      entry: said.entry(question.id),
+      preference: said.preference(question.id),
       note: said.note(question.id),
     }
   })

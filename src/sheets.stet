@@ -2,7 +2,7 @@
 import server/backend { Now, Staff }
 import ./access
 import ./answers { ShownOutcome }
-import ./borrowing { Entry }
+import ./borrowing { Preference }
 import ./household
 import ./household { Household }
 import ./on_record
@@ -12,13 +12,13 @@ import ./state { State }
 
 pub data SheetLine {
   question: ShownQuestion,
-  entry: Entry,
+  preference: Preference,
   note: ShownOutcome?,
   should_ask_again: Bool,
 }
 
-// How many of a sheet's lines are of each kind. `due` counts those to ask again.
-pub data Tally { own: Int, declined: Int, guessed: Int, unknown: Int, due: Int }
+// How many of a sheet's lines are of each kind. A line of any kind can also say "Ask again".
+pub data Tally { own: Int, declined: Int, guessed: Int, unknown: Int, ask_again: Int }
 
 pub data Sheet { lines: List<SheetLine>, tally: Tally }
 
@@ -27,7 +27,7 @@ export query sheet(staff: Staff, db: State, now: Now, resident_id: Text) -> Shee
   claim if succeeds {
     asked = result.lines.map(line => line.question)
     on_record.are_asked(db, asked) and every line in result.lines {
-      on_record.is_entry(db, resident_id, asked, line.question.id, line.entry)
+      on_record.is_preference(db, resident_id, asked, line.question.id, line.preference)
     }
   }
 
@@ -36,10 +36,12 @@ export query sheet(staff: Staff, db: State, now: Now, resident_id: Text) -> Shee
     every line in result.lines {
       log = on_record.history(db, resident_id, line.question.id)
       (every it in log.outcomes {
-        if it.kind is :rather_not_say and it.struck_by is none { line.entry is not :guessed(_) }
+        if it.kind is :rather_not_say and it.struck_by is none {
+          line.preference is not :guessed(_)
+        }
       })
         and every it in log.answers {
-          if it.struck_by is none { line.entry is :own(_) }
+          if it.struck_by is none { line.preference is :own(_) }
         }
     }
   }
@@ -55,7 +57,7 @@ export query sheet(staff: Staff, db: State, now: Now, resident_id: Text) -> Shee
   said = household.load(db, staff, resident_id, asked, now)
   lines = asked.map(question => SheetLine {
     question,
-    entry: said.entry(question.id),
+    preference: said.preference(question.id),
     note: said.note(question.id),
     should_ask_again: said.should_ask_again(question.id),
   })
@@ -64,12 +66,12 @@ export query sheet(staff: Staff, db: State, now: Now, resident_id: Text) -> Shee
 }
 
 pub fn tally(said: Household, asked: [ShownQuestion]) -> Tally {
-  entries = asked.map(question => said.entry(question.id))
+  preferences = asked.map(question => said.preference(question.id))
   Tally {
-    own: entries.count(entry => entry is :own(_)),
-    declined: entries.count(entry => entry is :declined(_)),
-    guessed: entries.count(entry => entry is :guessed(_)),
-    unknown: entries.count(entry => entry is :unknown),
-    due: asked.count(question => said.should_ask_again(question.id)),
+    own: preferences.count(it => it is :own(_)),
+    declined: preferences.count(it => it is :declined(_)),
+    guessed: preferences.count(it => it is :guessed(_)),
+    unknown: preferences.count(it => it is :unknown),
+    ask_again: asked.count(question => said.should_ask_again(question.id)),
   }
 }

@@ -90,8 +90,8 @@ export query of_resident(staff: Staff, db: State, now: Now, resident_id: Text) -
     comparisons: asked.map(question => Comparison {
       question_id: question.id,
       heading: question.heading,
-      answer: said.own.get(question.id)?.answer?.reply,
-      would_rather_not_say: said.own.get(question.id)?.declined is not none,
+      answer: said.statuses.get(question.id)?.answer?.reply,
+      would_rather_not_say: said.statuses.get(question.id)?.declined is not none,
       guesses: ranked.map(relative => relative.guesses.get(question.id)),
     }),
   }

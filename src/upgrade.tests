@@ -113,7 +113,7 @@ test "a relative whom the last release saved can be reminded" with scenarios {
 
 fn own_lines(staff: TestClient, resident_id: Str) -> List<(Int, Reply)> {
   staff.send(Server.sheets.sheet(resident_id)).lines.filter_map(line => {
-    :own(answer) = line.entry else return none
+    :own(answer) = line.preference else return none
     (line.question.id, answer.reply)
   })
 }

@@ -10,7 +10,7 @@ import ../../src/residents
 import ../../src/sheets { Tally }
 import ../../src/state { Profile }
 import ./details_screen { ProfileFields }
-import ./entry_parts { TallyBar }
+import ./preference_parts { TallyBar }
 
 pub view ResidentList() {
   var is_adding = false
@@ -20,7 +20,7 @@ pub view ResidentList() {
     data_table.column("name", "Resident"),
     data_table.column("room", "Room"),
     data_table.column("sheet", "Sheet", has_data: false),
-    data_table.column("tally.due", "To ask again", searchable: false),
+    data_table.column("tally.ask_again", "To ask again", searchable: false),
     data_table.column("closest", "Closest match", has_data: false),
   ]
   live table = data_table.table(@shown, resident => resident.id, @columns, default_sort: "name")
@@ -52,7 +52,7 @@ pub view ResidentList() {
           <a class="row-link" href="/residents/{resident.id}">{resident.name}</a>
         </span>
         "sheet" => <SheetProgress tally={resident.tally}/>
-        "tally.due" => "{if resident.tally.due == 0 { "–" } else { "{resident.tally.due}" }}"
+        "tally.ask_again" => "{if resident.tally.ask_again == 0 { "–" } else { "{resident.tally.ask_again}" }}"
         "closest" => "{if resident.closest.is_empty() { "–" } else { locale.list(resident.closest) }}"
         else => "{@table.cell_text(resident, field)}"
       }

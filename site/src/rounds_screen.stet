@@ -3,17 +3,17 @@ import locale
 import router
 import ../../share/outcomes { OutcomeKind }
 import ../../share/topics { Topic }
-import ../../src/borrowing { Entry }
+import ../../src/borrowing { Preference }
 import ../../src/rounds { Round, Stop }
-import ./entry_parts { GuessedEntry, opinions, OutcomeNote, ToldTo }
 import ./layout { Shell }
+import ./preference_parts { Guesses, opinions, OutcomeNote, ToldTo }
 import ./printing { AnswerWords, CopyDate, PrintControls, StaffOnly }
 
 // `choice(none)` is "Something else".
 type Group = choice(Text?) | declined | disputed | unknown
 
-fn group_of(entry: Entry) -> Group {
-  match entry {
+fn group_of(preference: Preference) -> Group {
+  match preference {
     :own(answer) => :choice(answer.reply.choice)
     :declined(_) => :declined
     :guessed(guesses) if opinions(guesses).size == 1 => :choice(guesses[0].reply.choice)
@@ -91,7 +91,7 @@ view Groups(round: Round, prints_private: Bool) {
   }
   <div class="cards round">
     for i, group in @groups key i {
-      stops = by_name(round.stops.filter(stop => group_of(stop.entry) == group))
+      stops = by_name(round.stops.filter(stop => group_of(stop.preference) == group))
       if stops.is_empty() { continue }
       <section class="card stack">
         <h2>"{group.title()} " <span class="muted">"({stops.size})"</span></h2>
@@ -110,10 +110,10 @@ view StopRow(stop: Stop, prints_private: Bool) {
         <a href="/residents/{stop.resident_id}">{stop.name}</a>
         if not stop.room.is_blank() { <span class="muted end">"Room {stop.room}"</span> }
       </span>
-      match stop.entry {
+      match stop.preference {
         :own(answer) => <AnswerWords answer={answer} prints_private={prints_private}/>
         :declined(outcome) => <ToldTo name={outcome.recorded_by} moment={outcome.recorded_at}/>
-        :guessed(guesses) => <GuessedEntry guesses={guesses}/>
+        :guessed(guesses) => <Guesses guesses={guesses}/>
         :unknown => {}
       }
       <OutcomeNote note={stop.note}/>

@@ -2,7 +2,7 @@
 import ../../share/topics { Topic }
 import ../../src/residents { ShownResident }
 import ../../src/sheets { SheetLine, Tally }
-import ./entry_parts { AskAgain, DeclinedEntry, GuessedEntry, OutcomeNote, OwnEntry, TallyBar }
+import ./preference_parts { AskAgain, Declined, Guesses, OutcomeNote, OwnAnswer, TallyBar }
 import ./printing { CopyDate, PrintControls }
 import ./resident_layout { ResidentLayout }
 import ./topic_heading { TopicHeading }
@@ -52,25 +52,31 @@ view Line(resident: ShownResident, line: SheetLine, prints_private: Bool) {
   <div class="line" id="line-{line.question.id}">
     <dt>{line.question.heading}</dt>
     <dd>
-      match line.entry {
-        :own(answer) => <OwnEntry
+      match line.preference {
+        :own(answer) => <OwnAnswer
           answer={answer}
           should_ask_again={line.should_ask_again}
           prints_private={prints_private}
         />
-        :declined(outcome) => <DeclinedEntry outcome={outcome}/>
-        :guessed(guesses) => <GuessedEntry guesses={guesses}/>
+        :declined(outcome) => <Declined outcome={outcome}/>
+        :guessed(guesses) => <Guesses guesses={guesses}/>
         :unknown => <p class="muted">"Not known yet"</p>
       }
       <OutcomeNote note={line.note}/>
-      if line.should_ask_again and line.entry is not :own(_) { <AskAgain/> }
+      if line.should_ask_again and line.preference is not :own(_) { <AskAgain/> }
     </dd>
     <dd class="screen-only">
       <a
         href="/residents/{resident.id}/ask?question={line.question.id}"
         aria-label="Open {line.question.heading}"
       >
-        if resident.has_left { "History" } else if line.entry is :own(_) { "Update" } else { "Ask" }
+        if resident.has_left {
+          "History"
+        } else if line.preference is :own(_) {
+          "Update"
+        } else {
+          "Ask"
+        }
       </a>
     </dd>
   </div>

@@ -1,4 +1,4 @@
-// How a sheet's entries are drawn. A guess differs from an own answer in its words and its outline
+// How a line's preference is drawn. A guess differs from an own answer in its words and its outline
 // as well as its color, so that it can't be mistaken on a black and white printout.
 import icons { Icon }
 import locale
@@ -28,7 +28,7 @@ pub fn opinions(guesses: [RelativeGuess]) -> List<List<RelativeGuess>> {
   groups
 }
 
-pub view OwnEntry(answer: ShownAnswer, should_ask_again: Bool, prints_private: Bool) {
+pub view OwnAnswer(answer: ShownAnswer, should_ask_again: Bool, prints_private: Bool) {
   <div class="own">
     <p class="row">
       <b>{answer.reply.label()}</b>
@@ -42,7 +42,7 @@ pub view OwnEntry(answer: ShownAnswer, should_ask_again: Bool, prints_private: B
 
 pub view AskAgain() { <span class="badge">"Ask again"</span> }
 
-pub view DeclinedEntry(outcome: ShownOutcome) {
+pub view Declined(outcome: ShownOutcome) {
   <div class="declined">
     <b class="outcome">{outcome.kind.label}</b>
     <ToldTo name={outcome.recorded_by} moment={outcome.recorded_at}/>
@@ -59,7 +59,7 @@ pub view OutcomeNote(note: ShownOutcome?) {
   }
 }
 
-pub view GuessedEntry(guesses: [RelativeGuess]) {
+pub view Guesses(guesses: [RelativeGuess]) {
   live groups = opinions(guesses)
 
   if @groups.size > 1 {
