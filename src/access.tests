@@ -173,10 +173,10 @@ test "a relative can't tell that there's an outcome, whether or not they've gues
   two_worlds.run(play, worlds => {
     (manager, edith, ann) = edith_and_ann()
     if has_guessed { give_guess(ann, edith, first_drink, "Coffee") }
-    asking = Server.answers.record_outcome(edith, first_drink, Seen.of(0), as_drink(), kind)
+    recording = Server.answers.record_outcome(edith, first_drink, Seen.of(0), as_drink(), kind)
     _ = worlds.secretly(owner: manager, outsiders: [ann, anonymous()], () => {
       record_outcome(manager, edith, waking, kind)
-      manager.post_call(asking)
+      manager.post_call(recording)
     })
 
     try_writes([ann, anonymous()], edith)

@@ -30,10 +30,10 @@ pub data ShownOutcome {
 }
 
 // `position` is for `strike_outcome`.
-pub type Asking = answer(ShownAnswer) | outcome(ShownOutcome, position: Int)
+pub type ShownEntry = answer(ShownAnswer) | outcome(ShownOutcome, position: Int)
 
 // `asked_as` is the question's wording when the entry was recorded, unless that's today's.
-pub data HistoryEntry { asking: Asking, asked_as: Text? }
+pub data HistoryRow { entry: ShownEntry, asked_as: Text? }
 
 // `revision` changes whenever an entry is recorded or struck out. The history is newest first.
 pub data Prompt {
@@ -41,7 +41,7 @@ pub data Prompt {
   current: ShownAnswer?,
   last_outcome: OutcomeKind?,  // The latest entry that stands, if that's an outcome.
   timing: Timing,
-  history: List<HistoryEntry>,
+  history: List<HistoryRow>,
   revision: Int,
 }
 
@@ -64,26 +64,26 @@ pub fn shown_outcome(db: State, outcome: Outcome) -> ShownOutcome {
   }
 }
 
-fn history_entry(question: Question, asking: Asking, wording: Text) -> HistoryEntry {
-  HistoryEntry { asking, asked_as: if wording == question.wording { none } else { wording } }
+fn history_row(question: Question, entry: ShownEntry, wording: Text) -> HistoryRow {
+  HistoryRow { entry, asked_as: if wording == question.wording { none } else { wording } }
 }
 
-fn answer_entry(db: State, question: Question, answer: Answer) -> HistoryEntry {
-  history_entry(question, :answer(shown(db, answer)), question.wording_for(answer))
+fn answer_row(db: State, question: Question, answer: Answer) -> HistoryRow {
+  history_row(question, :answer(shown(db, answer)), question.wording_for(answer))
 }
 
 // Answers and outcomes together, with the newest first.
-fn history_of(db: State, question: Question, log: AnswerLog) -> List<HistoryEntry> {
-  spec answers = log.answers.reversed().map(answer => answer_entry(db, question, answer))
-  claim identical(result.filter(it => it.asking is :answer(_)), answers)
+fn history_of(db: State, question: Question, log: AnswerLog) -> List<HistoryRow> {
+  spec answers = log.answers.reversed().map(answer => answer_row(db, question, answer))
+  claim identical(result.filter(it => it.entry is :answer(_)), answers)
 
-  var history = log.answers.reversed().map(answer => answer_entry(db, question, answer))
+  var history = log.answers.reversed().map(answer => answer_row(db, question, answer))
   for i, outcome in log.outcomes {
-    invariant identical(history.filter(it => it.asking is :answer(_)), answers)
+    invariant identical(history.filter(it => it.entry is :answer(_)), answers)
 
-    entry = history_entry(question, :outcome(shown_outcome(db, outcome), i), outcome.asked_as)
+    row = history_row(question, :outcome(shown_outcome(db, outcome), i), outcome.asked_as)
     answers_since = log.answers.size - outcome.answers_before
-    history.insert(answers_since, entry)
+    history.insert(answers_since, row)
   }
 
   history
@@ -102,10 +102,10 @@ export query interview(staff: Staff, db: State, now: Now, resident_id: Text) -> 
   claim if succeeds {
     every prompt in result {
       saved = on_record.history(db, resident_id, prompt.question.id).answers
-      answers = prompt.history.filter(it => it.asking is :answer(_))
+      answers = prompt.history.filter(it => it.entry is :answer(_))
       answers.size == saved.size and every i, it in answers {
         recorded = saved[saved.size - 1 - i]
-        it.asking is :answer(answer)
+        it.entry is :answer(answer)
           and answer.reply == recorded.reply
           and on_record.asked_as(db, prompt.question.id, recorded)
             == (it.asked_as else prompt.question.wording)

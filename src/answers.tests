@@ -10,7 +10,7 @@ import ./residents
 with scenarios
 
 fn past_answers(asked: Prompt) -> List<ShownAnswer> {
-  asked.history.map(it => if it.asking is :answer(answer) {
+  asked.history.map(it => if it.entry is :answer(answer) {
     answer
   } else {
     panic("it's an outcome")

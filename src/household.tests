@@ -8,7 +8,7 @@ import ./guesses
 import ./helpers { admitted, id_of, only_email, related, reword_question, signed_in }
 import ./main { play }
 import ./plain_home
-import ./plain_home { Asking, Ending, Model, question_count, Quote, Said }
+import ./plain_home { Ending, Entry, Model, question_count, Quote, Said }
 import ./reminders
 import ./residents
 import ./rounds
@@ -125,7 +125,7 @@ fn Home.outcome(edit self, resident: Text, id: Int, kind: OutcomeKind) {
   call = Server.answers.record_outcome(@ids[resident], id, seen, Seen.of(@model.wordings[id]), kind)
   is_allowed = not @model.left.has(resident) and not @model.retired.has(id)
   if not was_saved(@manager.post_call(call).status(), is_allowed) { return }
-  @model.note_asking(resident, id, ending_of(kind))
+  @model.note_entry(resident, id, ending_of(kind))
   @revisions.get_or_insert((resident, id), 0) += 1
 }
 
@@ -144,7 +144,7 @@ fn Home.strike_outcome(edit self, resident: Text, id: Int, is_oldest: Bool) {
     Server.answers.strike_outcome(@ids[resident], id, Seen.of(@revisions[(resident, id)]), position)
   is_allowed = not @model.left.has(resident) and history[place].stands
   if not was_saved(@manager.post_call(call).status(), is_allowed) { return }
-  @model.askings[(resident, id)][place].stands = false
+  @model.entries[(resident, id)][place].stands = false
   @revisions[(resident, id)] += 1
 }
 
@@ -278,8 +278,8 @@ fn counts(tally: Tally) -> List<Int> {
 
 fn Home.day_of(self, moment: Moment) -> Int { (moment - @began).ms() / 24h.ms() }
 
-fn Home.asking(self, outcome: ShownOutcome) -> Asking {
-  Asking {
+fn Home.entry_of(self, outcome: ShownOutcome) -> Entry {
+  Entry {
     ending: ending_of(outcome.kind),
     day: @day_of(outcome.recorded_at),
     stands: outcome.struck_by is none,
@@ -288,8 +288,8 @@ fn Home.asking(self, outcome: ShownOutcome) -> Asking {
 
 fn Home.check_outcomes(self, resident: Text, id: Int, preference: Preference, note: ShownOutcome?) {
   expect @model.declined(resident, id)
-    == if preference is :declined(it) { @asking(it) } else { none }
-  expect @model.note(resident, id) == note.map(it => @asking(it))
+    == if preference is :declined(it) { @entry_of(it) } else { none }
+  expect @model.note(resident, id) == note.map(it => @entry_of(it))
 }
 
 fn quotes(preference: Preference) -> List<Quote> {
@@ -322,16 +322,16 @@ fn Home.check_histories(self, resident: Text) {
     expect prompt.history.map(it => it.asked_as)
       == @model.earlier_wordings(resident, prompt.question.id)
     expect prompt.timing.is_due() == @model.is_due(resident, prompt.question.id)
-    askings = prompt.history.map(it => match it.asking {
-      :outcome(outcome, _) => @asking(outcome)
-      :answer(answer) => Asking {
+    entries = prompt.history.map(it => match it.entry {
+      :outcome(outcome, _) => @entry_of(outcome)
+      :answer(answer) => Entry {
         ending: :answered,
         day: @day_of(answer.recorded_at),
         stands: answer.struck_by is none,
       }
     })
 
-    expect askings == @model.history(resident, prompt.question.id).reversed()
+    expect entries == @model.history(resident, prompt.question.id).reversed()
   }
 }
 

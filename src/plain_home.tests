@@ -10,7 +10,7 @@ pub data Said { reply: Reply, shares_words: Bool }
 
 pub type Ending = answered | could_not_answer | rather_not_say
 
-pub data Asking { ending: Ending, day: Int, stands: Bool = true }
+pub data Entry { ending: Ending, day: Int, stands: Bool = true }
 
 // `said` has the answers that haven't been struck out.
 pub data Model {
@@ -20,7 +20,7 @@ pub data Model {
   wordings: Map<Int, Text> = Map(),
 
   // Every entry, including those that have been struck out, and the wording when each was recorded.
-  askings: Map<(Text, Int), List<Asking>> = Map(),
+  entries: Map<(Text, Int), List<Entry>> = Map(),
   asked_as: Map<(Text, Int), List<Text>> = Map(),
   family: Set<(Text, Text)> = Set(),
   retired: Set<Int> = Set(),
@@ -51,18 +51,18 @@ pub fn Model.record(edit self, resident: Text, id: Int, said: Said) {
   }
 
   history.push(said)
-  @note_asking(resident, id, :answered)
+  @note_entry(resident, id, :answered)
 }
 
 pub fn Model.strike_answer(edit self, resident: Text, id: Int) {
   _ = @said[(resident, id)].pop()
-  edit askings = @askings[(resident, id)]
-  position = askings.find_last_where(it => it.stands and it.ending is :answered) else never
-  askings[position].stands = false
+  edit entries = @entries[(resident, id)]
+  position = entries.find_last_where(it => it.stands and it.ending is :answered) else never
+  entries[position].stands = false
 }
 
-pub fn Model.note_asking(edit self, resident: Text, id: Int, ending: Ending) {
-  @askings.get_or_insert((resident, id), []).push(Asking { ending, day: @today })
+pub fn Model.note_entry(edit self, resident: Text, id: Int, ending: Ending) {
+  @entries.get_or_insert((resident, id), []).push(Entry { ending, day: @today })
   @asked_as.get_or_insert((resident, id), []).push(@wordings[id])
 }
 
@@ -131,21 +131,21 @@ pub fn Model.closest(self, resident: Text) -> List<Text> {
   @most_accurate(resident, @family_of(resident)).filter(name => @accuracy(resident, name) > 0)
 }
 
-pub fn Model.history(self, resident: Text, id: Int) -> List<Asking> {
-  @askings.get((resident, id)) else []
+pub fn Model.history(self, resident: Text, id: Int) -> List<Entry> {
+  @entries.get((resident, id)) else []
 }
 
-fn Model.standing(self, resident: Text, id: Int) -> List<Asking> {
+fn Model.standing(self, resident: Text, id: Int) -> List<Entry> {
   @history(resident, id).filter(it => it.stands)
 }
 
 // The "Would rather not say" that the line gives, if it does.
-pub fn Model.declined(self, resident: Text, id: Int) -> Asking? {
+pub fn Model.declined(self, resident: Text, id: Int) -> Entry? {
   if @answer(resident, id) is not none { return none }
   @standing(resident, id).last_where(it => it.ending is :rather_not_say)
 }
 
-pub fn Model.note(self, resident: Text, id: Int) -> Asking? {
+pub fn Model.note(self, resident: Text, id: Int) -> Entry? {
   latest = try @standing(resident, id).last()
   if latest.ending is :answered or @declined(resident, id) == latest { none } else { latest }
 }

@@ -2,7 +2,7 @@
 import calls
 import locale
 import widgets/dialog
-import ../../src/answers { Asking, Prompt, ShownAnswer, ShownOutcome }
+import ../../src/answers { Prompt, ShownAnswer, ShownEntry, ShownOutcome }
 import ../../src/residents { ShownResident }
 import ./reply_parts { OwnWords }
 
@@ -28,13 +28,13 @@ view Entries(resident: ShownResident, prompt: Prompt) {
     )
   }
 
-  action strike_out(asking: Asking) {
+  action strike_out(entry: ShownEntry) {
     skip if running
 
-    what = if asking is :outcome(outcome, _) { "“{outcome.kind.label}”" } else { "this answer" }
+    what = if entry is :outcome(outcome, _) { "“{outcome.kind.label}”" } else { "this answer" }
     detail = "This is for a mistake. If {resident.short_name} has had a change of heart, record the new answer instead."
     if await dialog.confirm("Strike out {what}?", detail, "Strike it out", is_destructive: true) {
-      match asking {
+      match entry {
         :answer(_) => await Server.answers.strike_out(resident.id, @id, @decision.seen)
         :outcome(_, position) =>
           await Server.answers.strike_outcome(resident.id, @id, @decision.seen, position)
@@ -44,17 +44,17 @@ view Entries(resident: ShownResident, prompt: Prompt) {
 
   <ul class="list history">
     current_position =
-      prompt.history.find_where(it => it.asking is :answer(said) and said.struck_by is none)
+      prompt.history.find_where(it => it.entry is :answer(said) and said.struck_by is none)
 
     // New entries go on top, so a row is known by its place from the bottom.
-    for i, entry in prompt.history key prompt.history.size - i {
-      match entry.asking {
+    for i, row in prompt.history key prompt.history.size - i {
+      match row.entry {
         :answer(answer) => <li class.struck={answer.struck_by is not none}>
           // The history has each entry as it was recorded, and `current` says what's shared today.
           current = if i == current_position { prompt.current } else { none }
           <PastAnswer
             answer={answer}
-            asked_as={entry.asked_as}
+            asked_as={row.asked_as}
             is_shared_now={current?.shares_words == true}
           />
           if current is some(standing) and not resident.has_left {
@@ -64,17 +64,17 @@ view Entries(resident: ShownResident, prompt: Prompt) {
                   "Asked again, still the same"
                 </button>
               }
-              <button class="ghost small" on.click={strike_out(entry.asking)}>"Strike out"</button>
+              <button class="ghost small" on.click={strike_out(row.entry)}>"Strike out"</button>
             </footer>
           }
         </li>
         :outcome(outcome, _) => <li class.struck={outcome.struck_by is not none}>
-          <PastOutcome outcome={outcome} asked_as={entry.asked_as}/>
+          <PastOutcome outcome={outcome} asked_as={row.asked_as}/>
           if outcome.struck_by is none and not resident.has_left {
             <button
               class="ghost small"
               aria-label="Strike out “{outcome.kind.label}”"
-              on.click={strike_out(entry.asking)}
+              on.click={strike_out(row.entry)}
             >
               "Strike out"
             </button>
