@@ -19,7 +19,8 @@ import ./people
 import ./questions
 import ./reminders
 import ./routes
-import ./rules
+import ./rules/entry_rules
+import ./rules/guess_rules
 import ./secrecy  // so that its claims are proved
 import ./state { database }
 
@@ -31,14 +32,8 @@ claim never uses private_rows.read_as except [
   access.is_guess_final,
   access.own_guess,
   access.revealed_answer,
-  rules.added_answers_say_what_was_asked,
-  rules.added_outcomes_say_what_was_asked,
-  rules.added_replies_fit,
-  rules.final_guesses_are_unchanged,
-  rules.guesses_count_what_they_missed,
-  rules.all_answers_fit,
-  rules.answers_only_grow,
-  rules.outcomes_only_grow,
+  entry_rules.enforce,
+  guess_rules.enforce,
 ]
 
 // The staff's readers need a `Staff`. A relative's are used only by calls that secrecy.stet covers.
