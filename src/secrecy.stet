@@ -1,5 +1,5 @@
-// Proofs that a relative's calls and reminders give nothing away. Each makes a call, changes a
-// secret, and makes the call again. Nothing calls them.
+// Proofs that a relative's calls and reminders give nothing away. Each changes a secret, and shows
+// that a call gets the same response before and after. Nothing calls them.
 import calls { Seen }
 import server/backend { Now, Staff, Tx, User }
 import server/members { Member }
@@ -47,18 +47,10 @@ fn response_to<T, E>(call: fn() -> T fails E) -> Response<T, E> {
   :replied(call() catch failure { return :refused(failure) })
 }
 
-// A step for the proofs: one line of a relative's form is the same in both states.
-spec fn looks_the_same(one: State, other: State, caller: access.Relative, id: QuestionId) -> Bool {
-  identical(access.own_guess(one, caller, id)?.reply, access.own_guess(other, caller, id)?.reply)
-    and access.is_guess_final(one, caller, id) == access.is_guess_final(other, caller, id)
-    and identical(
-      access.revealed_answer(one, caller, id),
-      access.revealed_answer(other, caller, id),
-    )
-}
+// ## A relative's calls
 
-// Recording or changing an answer that someone hasn't guessed makes no difference to any call of
-// theirs, even a first guess at that very question.
+// A relative can't tell what's been answered until they've guessed it, even from the response to a
+// first guess at that very question.
 pub fn hides_unguessed_answers(
   edit db: State,
   tx: Tx,
@@ -77,8 +69,8 @@ pub fn hides_unguessed_answers(
   proof_only(identical(before, after))
 }
 
-// Nor, until their guess is final, does anything that was struck out before it, or the count of
-// those that's saved with the guess. An empty history is one of the cases.
+// Until their guess is final, a relative can't tell what was struck out before it, or whether
+// anything was. That also hides the count of those answers that's saved with the guess.
 pub fn hides_struck_answers(
   edit db: State,
   tx: Tx,
@@ -98,29 +90,9 @@ pub fn hides_struck_answers(
   }
 
   earlier = copy db
-  before = response_to(() => send(db, tx, user, call))
   db.answers.put((resident_id, question_id), Private(resident_id, log))
   db.guesses.put(key, Private(user.id, Guess { ..guess, answers_missed: log.answers.size }))
-  prove every caller: access.Relative {
-    every id: QuestionId {
-      if caller.id == user.id { looks_the_same(db, old db, caller, id) }
-    }
-  }
-
-  // The two forms have to be compared a line at a time.
-  if call is :form(form_id) {
-    _ = response_to(() => {
-      (was, now) = (guesses.form(user, earlier, form_id), guesses.form(user, db, form_id))
-      prove was.lines.size == now.lines.size
-      prove every i in 0..now.lines.size { identical(was.lines[i].question, now.lines[i].question) }
-      prove every i in 0..now.lines.size { identical(was.lines[i].guess, now.lines[i].guess) }
-      prove every i in 0..now.lines.size { was.lines[i].is_final == now.lines[i].is_final }
-      prove identical(was, now)
-    })
-  }
-
-  after = response_to(() => send(db, tx, user, call))
-  proof_only(identical(before, after))
+  responds_alike(earlier, db, tx, user, call)
 }
 
 // This doesn't call `AnswerLog.has_stood_since`, or a slip there would change the rule too.
@@ -129,7 +101,8 @@ fn is_final(row: Private<AnswerLog>?, resident_id: Str, guess: Guess) -> Bool {
   log.current() is not none or log.answers.size > guess.answers_missed
 }
 
-// Nor do the askings that got no answer, or whether there are any, even once they've guessed.
+// A relative can't tell what outcomes were recorded, or whether any were, even once they've
+// guessed.
 pub fn hides_outcomes(
   edit db: State,
   tx: Tx,
@@ -144,29 +117,11 @@ pub fn hides_outcomes(
   key = (resident_id, question_id)
   log = db.answers.get(key)?.read(private_rows.read_as(resident_id)) else AnswerLog {}
   earlier = copy db
-  before = response_to(() => send(db, tx, user, call))
   db.answers.put(key, Private(resident_id, AnswerLog { ..log, outcomes }))
-  prove every caller: access.Relative {
-    every id: QuestionId { looks_the_same(db, old db, caller, id) }
-  }
-
-  // The two forms have to be compared a line at a time.
-  if call is :form(form_id) {
-    _ = response_to(() => {
-      (was, now) = (guesses.form(user, earlier, form_id), guesses.form(user, db, form_id))
-      prove was.lines.size == now.lines.size
-      prove every i in 0..now.lines.size { identical(was.lines[i].question, now.lines[i].question) }
-      prove every i in 0..now.lines.size { identical(was.lines[i].guess, now.lines[i].guess) }
-      prove every i in 0..now.lines.size { was.lines[i].is_final == now.lines[i].is_final }
-      prove identical(was, now)
-    })
-  }
-
-  after = response_to(() => send(db, tx, user, call))
-  proof_only(identical(before, after))
+  responds_alike(earlier, db, tx, user, call)
 }
 
-// Nor does anyone else's guess.
+// A relative can't tell what anyone else has guessed.
 pub fn hides_other_guesses(
   edit db: State,
   tx: Tx,
@@ -184,8 +139,8 @@ pub fn hides_other_guesses(
   proof_only(identical(before, after))
 }
 
-// Nor does a resident whose family they aren't in, so no refusal tells them who lives here. This
-// leaves out `my_residents`, which sends just the ids that `access.residents_of` claims.
+// A relative can't tell anything about a resident whose family they aren't in, even that they live
+// here. This leaves out `my_residents`, which sends just the ids that `access.residents_of` claims.
 pub fn hides_other_residents(
   edit db: State,
   tx: Tx,
@@ -203,7 +158,8 @@ pub fn hides_other_residents(
   proof_only(identical(before, after))
 }
 
-// Nor does any answer once they've lost the form, even one that they had guessed.
+// A relative who has lost a form can't tell any of that resident's answers, even those they
+// guessed.
 pub fn hides_answers_from_former_family(
   edit db: State,
   tx: Tx,
@@ -223,7 +179,8 @@ pub fn hides_answers_from_former_family(
   proof_only(identical(before, after))
 }
 
-// Nor does who else is in any family. This leaves out `my_residents`, as above.
+// A relative can't tell who else is in any family. This leaves out `my_residents`, which sends just
+// the ids that `access.residents_of` claims.
 pub fn hides_other_relatives(
   edit db: State,
   tx: Tx,
@@ -236,41 +193,13 @@ pub fn hides_other_relatives(
 
   if call is :my_residents or key.1 == user.id { return proof_only(true) }
   earlier = copy db
-  before = response_to(() => send(db, tx, user, call))
   db.family.put(key, kinship)
-  prove every id: Text {
-    db.family.row((id, user.id)) == (old db).family.row((id, user.id))
-  }
-
-  prove every caller: access.Relative {
-    every id: QuestionId {
-      if caller.id == user.id { looks_the_same(db, old db, caller, id) }
-    }
-  }
-
-  prove identical(questions.asked(db), questions.asked(old db))
-
-  // The two forms have to be compared a line at a time.
-  if call is :form(form_id) {
-    _ = response_to(() => {
-      (was, now) = (guesses.form(user, earlier, form_id), guesses.form(user, db, form_id))
-      prove was.lines.size == now.lines.size
-      prove every i in 0..now.lines.size { identical(was.lines[i].question, now.lines[i].question) }
-      prove every i in 0..now.lines.size { identical(was.lines[i].guess, now.lines[i].guess) }
-      prove every i in 0..now.lines.size { was.lines[i].is_final == now.lines[i].is_final }
-      prove identical(was, now)
-    })
-  }
-
-  after = response_to(() => send(db, tx, user, call))
-  prove identical(before, after) by { cases call }
-  proof_only(identical(before, after))
+  responds_alike(earlier, db, tx, user, call)
 }
 
-// Even after a guess, nor does anything in an answer's history but the current choice, and its
-// words if they're shared. That hides private words, earlier answers and who recorded them. It
-// doesn't hide whether their guess is final, which tells them if an answer that it met is struck
-// out.
+// Even after a guess, a relative can't tell a resident's private words, their earlier answers, or
+// who recorded them. They only learn the current choice, its words if they're shared, and whether
+// their guess is final, which tells them if an answer that it met is struck out.
 pub fn hides_private_words(
   edit db: State,
   tx: Tx,
@@ -282,37 +211,17 @@ pub fn hides_private_words(
 ) -> ProofOnly<Bool> fails nothing {
   claim result
 
-  earlier = db.answers.get((resident_id, question_id)) else return proof_only(true)
-  if shared_part(earlier, resident_id) != shared_part(log, resident_id) { return proof_only(true) }
+  saved = db.answers.get((resident_id, question_id)) else return proof_only(true)
+  if shared_part(saved, resident_id) != shared_part(log, resident_id) { return proof_only(true) }
   guess = db.guesses.get((resident_id, user.id, question_id))?.read(private_rows.read_as(user.id))
   if guess is some(given)
-      and is_final(earlier, resident_id, given) != is_final(log, resident_id, given) {
+      and is_final(saved, resident_id, given) != is_final(log, resident_id, given) {
     return proof_only(true)
   }
 
-  first = copy db
-  before = response_to(() => send(db, tx, user, call))
+  earlier = copy db
   db.answers.put((resident_id, question_id), log)
-  prove every caller: access.Relative {
-    every id: QuestionId {
-      if caller.id == user.id { looks_the_same(db, old db, caller, id) }
-    }
-  }
-
-  // The two forms have to be compared a line at a time.
-  if call is :form(form_id) {
-    _ = response_to(() => {
-      (was, now) = (guesses.form(user, first, form_id), guesses.form(user, db, form_id))
-      prove was.lines.size == now.lines.size
-      prove every i in 0..now.lines.size { identical(was.lines[i].question, now.lines[i].question) }
-      prove every i in 0..now.lines.size { identical(was.lines[i].guess, now.lines[i].guess) }
-      prove every i in 0..now.lines.size { was.lines[i].is_final == now.lines[i].is_final }
-      prove identical(was, now)
-    })
-  }
-
-  after = response_to(() => send(db, tx, user, call))
-  proof_only(identical(before, after))
+  responds_alike(earlier, db, tx, user, call)
 }
 
 // This doesn't call `Answer.for_family`, or a slip there would change the rule along with the code.
@@ -323,6 +232,8 @@ fn shared_part(log: Private<AnswerLog>, resident_id: Str) -> Reply? {
     words: if current.shares_words { current.reply.words } else { "" },
   }
 }
+
+// ## Reminders
 
 // No answer or outcome makes any difference to what a reminder says, or to whether there is one.
 pub fn reminder_hides_answers(
@@ -340,7 +251,7 @@ pub fn reminder_hides_answers(
   proof_only(identical(before, after))
 }
 
-// Nor does anyone else's guess, or one of their own for another resident.
+// A reminder doesn't depend on anyone else's guess, or on one of their own for another resident.
 pub fn reminder_hides_other_guesses(
   edit db: State,
   account: Member?,
@@ -368,6 +279,8 @@ pub fn reminder_hides_other_guesses(
   proof_only(identical(before, after))
 }
 
+// ## The staff's screens
+
 // No guess makes any difference to the screen for asking a resident, so none can lead the answer.
 pub fn interview_hides_guesses(
   edit db: State,
@@ -385,7 +298,7 @@ pub fn interview_hides_guesses(
   proof_only(identical(before, after))
 }
 
-// Nor to who is due to be asked.
+// No guess makes any difference to who is due to be asked.
 pub fn to_ask_hides_guesses(
   edit db: State,
   staff: Staff,
@@ -399,4 +312,55 @@ pub fn to_ask_hides_guesses(
   db.guesses.put(key, guess)
   after = response_to(() => to_ask.list(staff, db, now))
   proof_only(identical(before, after))
+}
+
+// ## Steps that several proofs share
+
+// Whether this call gets the same response in two states. It does if they have the same residents
+// and questions, and each line of the user's forms looks the same in both.
+fn responds_alike(one: State, other: State, tx: Tx, user: User, call: Call) -> ProofOnly<Bool>
+    fails nothing {
+  proved require identical(one.residents, other.residents),
+    identical(one.questions, other.questions)
+  proved require if call is :my_residents { identical(one.family, other.family) }
+  proved require every id: Text {
+    one.family.row((id, user.id)) == other.family.row((id, user.id))
+  }
+
+  proved require every caller: access.Relative {
+    every id: QuestionId {
+      if caller.id == user.id { looks_the_same(one, other, caller, id) }
+    }
+  }
+
+  claim result
+
+  before = response_to(() => send(one, tx, user, call))
+  prove identical(questions.asked(one), questions.asked(other))
+
+  // The two forms have to be compared a line at a time.
+  if call is :form(resident_id) {
+    _ = response_to(() => {
+      (was, now) = (guesses.form(user, one, resident_id), guesses.form(user, other, resident_id))
+      prove was.lines.size == now.lines.size
+      prove every i in 0..now.lines.size { identical(was.lines[i].question, now.lines[i].question) }
+      prove every i in 0..now.lines.size { identical(was.lines[i].guess, now.lines[i].guess) }
+      prove every i in 0..now.lines.size { was.lines[i].is_final == now.lines[i].is_final }
+      prove identical(was, now)
+    })
+  }
+
+  after = response_to(() => send(other, tx, user, call))
+  prove identical(before, after) by { cases call }
+  proof_only(identical(before, after))
+}
+
+// Whether one line of a relative's form is the same in both states.
+spec fn looks_the_same(one: State, other: State, caller: access.Relative, id: QuestionId) -> Bool {
+  identical(access.own_guess(one, caller, id)?.reply, access.own_guess(other, caller, id)?.reply)
+    and access.is_guess_final(one, caller, id) == access.is_guess_final(other, caller, id)
+    and identical(
+      access.revealed_answer(one, caller, id),
+      access.revealed_answer(other, caller, id),
+    )
 }
