@@ -4,7 +4,6 @@ import server/request_search
 import server/scenarios { TestClient, anonymous }
 import server/two_worlds
 import ../share/outcomes { OutcomeKind }
-import ./account { joined }
 import ./answers
 import ./family
 import ./guesses
@@ -53,7 +52,7 @@ const only_for_staff: List<Text> = [
 
 // This is called for each of two families, on one server.
 fn set_up_family(name: Str) -> Customer {
-  (signed_out, manager) = (joined("old-{name}"), signed_in("admin"))
+  (signed_out, manager) = (invited("old-{name}").0, signed_in("admin"))
   expect signed_out.post("/_calls/sign_out", "").status() == 204
   ((carer, carer_id), (leaver, leaver_id)) =
     (invited("carer-{name}", :carer), invited("left-{name}", :carer))

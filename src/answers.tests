@@ -1,5 +1,5 @@
 import test_tabs { css, role }
-import server/scenarios { TestClient, kill, start, wait }
+import server/scenarios { kill, start, wait }
 import ./helpers {
   admitted, as_drink, first_drink, invited, prompt, record_answer, reword_question, signed_in,
   strike_answer, treats, waking,

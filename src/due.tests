@@ -1,6 +1,6 @@
 // When a question is due to be asked.
 import test_tabs { css }
-import server/scenarios { TestClient, day, wait }
+import server/scenarios { day, wait }
 import ../share/timing { Timing }
 import ./helpers {
   admitted, after_a_poor_morning, breakfast, dressing, manager, music, prompt, record_answer,

@@ -2,6 +2,7 @@ import tasks
 import test_tabs { css }
 import unicode
 import server/scenarios { TestClient, anonymous, checkpoint, wait }
+import ./guesses
 import ./helpers {
   accept_invitation, admitted, first_drink, give_guess, id_of, invited, mailed_code, related,
   signed_in, stays_unmailed,
@@ -9,7 +10,6 @@ import ./helpers {
 import ./main { play }
 import ./reset
 import ./standings
-import ./guesses
 
 with scenarios
 

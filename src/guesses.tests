@@ -1,6 +1,6 @@
 import tasks
 import test_tabs { css }
-import server/scenarios { TestClient, anonymous, becomes_true, kill, start, wait }
+import server/scenarios { anonymous, becomes_true, kill, start, wait }
 import ./family
 import ./helpers {
   admitted, breakfast, edith_and_ann, first_drink, form_line, give_guess, id_of, music,

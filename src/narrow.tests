@@ -1,6 +1,6 @@
 // A history, a round and the Questions screen can be read whole at any width.
 import test_tabs { BrowserTab, css }
-import server/scenarios { TestClient, anonymous, checkpoint, wait }
+import server/scenarios { checkpoint, wait }
 import ./family
 import ./helpers {
   accept_invitation, admitted, first_drink, give_guess, invited, record_answer, record_outcome,

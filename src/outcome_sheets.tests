@@ -1,6 +1,6 @@
 // What an outcome does to sheets, rounds and the Family tab.
-import test_tabs { BrowserTab, css }
-import server/scenarios { TestClient, wait }
+import test_tabs { css }
+import server/scenarios { wait }
 import ./guesses
 import ./helpers {
   admitted, after_a_poor_morning, bedtime, breakfast, dressing, edith_and_ann, give_guess, invited,

@@ -1,6 +1,6 @@
 import tasks
-import test_tabs { open_tab }
-import server/scenarios { TestClient, anonymous, checkpoint }
+import test_tabs
+import server/scenarios { checkpoint }
 import ./family
 import ./helpers {
   accept_invitation, admitted, edith_and_ann, first_drink, give_guess, id_of, invited, signed_in,

@@ -1,7 +1,7 @@
 // What a sheet, a round and a history show on screen and on paper. Nothing here presses Print, so
 // each printout is one from the browser's menu.
 import test_tabs { BrowserTab, css }
-import server/scenarios { TestClient, becomes_true, wait }
+import server/scenarios { becomes_true, wait }
 import ./helpers {
   admitted, breakfast, edith_and_ann, edith_with_words, music, record_answer, sheet_line, signed_in,
   strike_answer, told, waking, washing, whole_round,

@@ -1,6 +1,6 @@
 import tasks
 import test_tabs { css }
-import server/scenarios { TestClient, kill, start, wait }
+import server/scenarios { kill, start, wait }
 import ./helpers {
   admitted, edith_and_ann, form_line, give_guess, invited, music, prompt, record_answer,
   reword_question, signed_in, strike_answer, treats, waking,

@@ -1,8 +1,8 @@
 import tasks
 import test_tabs { BrowserTab, css, open_tab }
 import server/scenarios {
-  Checkpoint, TestClient, anonymous, becomes_true, checkpoint, kill, listen_at, power_loss,
-  set_peer, start, stored_rows, wait, write,
+  TestClient, anonymous, becomes_true, checkpoint, kill, listen_at, power_loss, set_peer, start,
+  stored_rows, wait, write,
 }
 import ../share/outcomes { OutcomeKind }
 import ../share/replies { Reply }

@@ -1,5 +1,5 @@
 import test_tabs { css }
-import server/scenarios { TestClient, anonymous, checkpoint, wait }
+import server/scenarios { anonymous, checkpoint, wait }
 import ./family
 import ./helpers {
   admitted, edith_and_ann, id_of, invited, marsh_family, music, only_email, record_answer, related,
