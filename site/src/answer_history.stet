@@ -1,9 +1,9 @@
 // Each time that a resident has been asked one question, and what came of it.
 import calls
-import locale
 import widgets/dialog
-import ../../src/answers { Prompt, ShownAnswer, ShownEntry, ShownOutcome }
+import ../../src/answers { HistoryRow, Prompt, ShownAnswer, ShownEntry }
 import ../../src/residents { ShownResident }
+import ./preference_parts { ToldTo }
 import ./reply_parts { OwnWords }
 
 pub view AnswerHistory(resident: ShownResident, prompt: Prompt) {
@@ -48,66 +48,63 @@ view Entries(resident: ShownResident, prompt: Prompt) {
 
     // New entries go on top, so a row is known by its place from the bottom.
     for i, row in prompt.history key prompt.history.size - i {
-      match row.entry {
-        :answer(answer) => <li class.struck={answer.struck_by is not none}>
-          // The history has each entry as it was recorded, and `current` says what's shared today.
-          current = if i == current_position { prompt.current } else { none }
-          <PastAnswer
-            answer={answer}
-            asked_as={row.asked_as}
-            is_shared_now={current?.shares_words == true}
-          />
-          if current is some(standing) and not resident.has_left {
-            <footer class="row">
-              if prompt.timing.is_due() {
-                <button class="small" on.click={await record_again(standing)}>
-                  "Asked again, still the same"
-                </button>
-              }
-              <button class="ghost small" on.click={strike_out(row.entry)}>"Strike out"</button>
-            </footer>
-          }
-        </li>
-        :outcome(outcome, _) => <li class.struck={outcome.struck_by is not none}>
-          <PastOutcome outcome={outcome} asked_as={row.asked_as}/>
-          if outcome.struck_by is none and not resident.has_left {
-            <button
-              class="ghost small"
-              aria-label="Strike out “{outcome.kind.label}”"
-              on.click={strike_out(row.entry)}
-            >
-              "Strike out"
-            </button>
-          }
-        </li>
-      }
+      // The history has each answer as it was recorded, and `current` says what's shared today.
+      current = if i == current_position { prompt.current } else { none }
+      stands = struck_by(row.entry) is none
+      <li class.struck={not stands}>
+        <PastEntry row={row} is_shared_now={current?.shares_words == true}/>
+        if current is some(answer) and not resident.has_left {
+          <footer class="row">
+            if prompt.timing.is_due() {
+              <button class="small" on.click={await record_again(answer)}>
+                "Asked again, still the same"
+              </button>
+            }
+            <button class="ghost small" on.click={strike_out(row.entry)}>"Strike out"</button>
+          </footer>
+        } else if row.entry is :outcome(outcome, _) and stands and not resident.has_left {
+          <button
+            class="ghost small"
+            aria-label="Strike out “{outcome.kind.label}”"
+            on.click={strike_out(row.entry)}
+          >
+            "Strike out"
+          </button>
+        }
+      </li>
     }
   </ul>
 }
 
-view PastAnswer(answer: ShownAnswer, asked_as: Text?, is_shared_now: Bool) {
-  <div>
-    <b>{answer.reply.label()}</b>
-    <div class="screen-only"><OwnWords words={answer.reply.words}/></div>
-    if asked_as is some(wording) { <small class="asked-as">"Asked as: {wording}"</small> }
-    <small>
-      "Told to {answer.recorded_by} on {locale.moment_date(answer.recorded_at)}"
-      if answer.shares_words and not answer.reply.words.is_blank() {
-        if is_shared_now { " · Words shared with family" } else { " · Words no longer shared" }
-      }
-      if answer.struck_by is some(name) { " · Struck out by {name}" }
-    </small>
-  </div>
+fn struck_by(entry: ShownEntry) -> Text? {
+  match entry {
+    :answer(answer) => answer.struck_by
+    :outcome(outcome, _) => outcome.struck_by
+  }
 }
 
-view PastOutcome(outcome: ShownOutcome, asked_as: Text?) {
+view PastEntry(row: HistoryRow, is_shared_now: Bool) {
+  (name, moment, could_not_answer) = match row.entry {
+    :answer(it) => (it.recorded_by, it.recorded_at, false)
+    :outcome(it, _) => (it.recorded_by, it.recorded_at, it.kind is :could_not_answer)
+  }
+
   <div>
-    <b class="outcome">{outcome.kind.label}</b>
-    if asked_as is some(wording) { <small class="asked-as">"Asked as: {wording}"</small> }
-    <small>
-      verb = if outcome.kind is :rather_not_say { "Told to" } else { "Asked by" }
-      "{verb} {outcome.recorded_by} on {locale.moment_date(outcome.recorded_at)}"
-      if outcome.struck_by is some(name) { " · Struck out by {name}" }
-    </small>
+    match row.entry {
+      :answer(answer) => {
+        <b>{answer.reply.label()}</b>
+        <div class="screen-only"><OwnWords words={answer.reply.words}/></div>
+      }
+      :outcome(outcome, _) => <b class="outcome">{outcome.kind.label}</b>
+    }
+    if row.asked_as is some(wording) { <small class="asked-as">"Asked as: {wording}"</small> }
+    <ToldTo name={name} moment={moment} could_not_answer={could_not_answer}>
+      if row.entry is :answer(answer)
+          and answer.shares_words
+          and not answer.reply.words.is_blank() {
+        if is_shared_now { " · Words shared with family" } else { " · Words no longer shared" }
+      }
+      if struck_by(row.entry) is some(striker) { " · Struck out by {striker}" }
+    </ToldTo>
   </div>
 }

@@ -49,8 +49,13 @@ pub view Declined(outcome: ShownOutcome) {
   </div>
 }
 
-pub view ToldTo(name: Str, moment: Moment) {
-  <small class="muted told">"Told to {name} on {locale.moment_date(moment)}"</small>
+// Who recorded an entry, and when. A resident who couldn't answer told them nothing.
+pub view ToldTo(name: Str, moment: Moment, could_not_answer: Bool = false, children: view()) {
+  <small class="muted told">
+    verb = if could_not_answer { "Asked by" } else { "Told to" }
+    "{verb} {name} on {locale.moment_date(moment)}"
+    children()
+  </small>
 }
 
 pub view OutcomeNote(note: ShownOutcome?) {
