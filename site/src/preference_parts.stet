@@ -28,19 +28,18 @@ pub fn opinions(guesses: [RelativeGuess]) -> List<List<RelativeGuess>> {
   groups
 }
 
-pub view OwnAnswer(answer: ShownAnswer, should_ask_again: Bool, prints_private: Bool) {
+// `children` go beside the badge.
+pub view OwnAnswer(answer: ShownAnswer, prints_private: Bool, children: view()) {
   <div class="own">
     <p class="row">
       <b>{answer.reply.label()}</b>
       <span class="badge primary"><Icon name={icons.quote}/>"Own answer"</span>
-      if should_ask_again { <AskAgain/> }
+      children()
     </p>
     <AnswerWords answer={answer} prints_private={prints_private}/>
     <ToldTo name={answer.recorded_by} moment={answer.recorded_at}/>
   </div>
 }
-
-pub view AskAgain() { <span class="badge">"Ask again"</span> }
 
 pub view Declined(outcome: ShownOutcome) {
   <div class="declined">

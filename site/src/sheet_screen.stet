@@ -2,7 +2,7 @@
 import ../../share/topics { Topic }
 import ../../src/residents { ShownResident }
 import ../../src/sheets { SheetLine, Tally }
-import ./preference_parts { AskAgain, Declined, Guesses, OutcomeNote, OwnAnswer, TallyBar }
+import ./preference_parts { Declined, Guesses, OutcomeNote, OwnAnswer, TallyBar }
 import ./printing { CopyDate, PrintControls }
 import ./resident_layout { ResidentLayout }
 import ./topic_heading { TopicHeading }
@@ -51,20 +51,7 @@ view Summary(name: Str, tally: Tally, edit prints_private: Bool) {
 view Line(resident: ShownResident, line: SheetLine, prints_private: Bool) {
   <div class="line" id="line-{line.question.id}">
     <dt>{line.question.heading}</dt>
-    <dd>
-      match line.preference {
-        :own(answer) => <OwnAnswer
-          answer={answer}
-          should_ask_again={line.should_ask_again}
-          prints_private={prints_private}
-        />
-        :declined(outcome) => <Declined outcome={outcome}/>
-        :guessed(guesses) => <Guesses guesses={guesses}/>
-        :unknown => <p class="muted">"Not known yet"</p>
-      }
-      <OutcomeNote note={line.note}/>
-      if line.should_ask_again and line.preference is not :own(_) { <AskAgain/> }
-    </dd>
+    <dd><LineBody line={line} prints_private={prints_private}/></dd>
     <dd class="screen-only">
       <a
         href="/residents/{resident.id}/ask?question={line.question.id}"
@@ -80,4 +67,27 @@ view Line(resident: ShownResident, line: SheetLine, prints_private: Bool) {
       </a>
     </dd>
   </div>
+}
+
+// "Ask again" goes beside an own answer's badge, and at the foot of any other line.
+view LineBody(line: SheetLine, prints_private: Bool) {
+  match line.preference {
+    :own(answer) => {
+      <OwnAnswer answer={answer} prints_private={prints_private}><AskAgain line={line}/></OwnAnswer>
+      <OutcomeNote note={line.note}/>
+    }
+    :declined(outcome) => <Unanswered line={line}><Declined outcome={outcome}/></Unanswered>
+    :guessed(guesses) => <Unanswered line={line}><Guesses guesses={guesses}/></Unanswered>
+    :unknown => <Unanswered line={line}><p class="muted">"Not known yet"</p></Unanswered>
+  }
+}
+
+view Unanswered(line: SheetLine, children: view()) {
+  children()
+  <OutcomeNote note={line.note}/>
+  <AskAgain line={line}/>
+}
+
+view AskAgain(line: SheetLine) {
+  if line.should_ask_again { <span class="badge">"Ask again"</span> }
 }
