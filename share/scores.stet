@@ -50,8 +50,8 @@ pub fn Score.is_closer_than(self, other: Score) -> Bool {
   i128(@matched) * max(other.compared(), 1) > i128(other.matched) * max(@compared(), 1)
 }
 
-// A score from this few comparisons could easily be luck.
-pub fn Score.is_early(self) -> Bool { @compared() < 5 }
+// A score from this few comparisons could easily be luck. With none, there's no score to doubt.
+pub fn Score.is_early(self) -> Bool { 0 < @compared() < 5 }
 
 pub fn Score.summary(self) -> Text {
   if @compared() == 0 { "nothing to compare yet" } else { "{@matched} of {@compared()} matched" }

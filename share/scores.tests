@@ -12,6 +12,7 @@ expect are_level(out_of(0, 0), out_of(0, 5))
 expect out_of(67, 100).is_closer_than(out_of(2, 3))
 
 expect out_of(4, 4).is_early() and not out_of(0, 5).is_early()
+expect out_of(0, 1).is_early() and not out_of(0, 0).is_early()
 
 test "only questions that both have replied to are counted" {
   (tea, coffee) = (Reply { choice: "Tea" }, Reply { choice: "Coffee" })

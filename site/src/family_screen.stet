@@ -77,7 +77,7 @@ view MemberCard(resident: ShownResident, member: FamilyMember, standing: Standin
     </div>
     <div class="row badges">
       if standing.is_closest { <span class="badge success">"Closest match"</span> }
-      if @score.compared() > 0 and @score.is_early() { <span class="badge">"Early days"</span> }
+      if @score.is_early() { <span class="badge">"Early days"</span> }
       <AccountBadges is_invited={member.is_invited} is_disabled={member.is_disabled}/>
     </div>
   </li>

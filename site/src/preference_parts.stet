@@ -84,7 +84,7 @@ pub view Guesses(guesses: [RelativeGuess]) {
 view GuessSource(guess: RelativeGuess) {
   <small class="source">
     "{guess.name} ({guess.relationship}), {guess.score.summary()}"
-    if guess.score.compared() > 0 and guess.score.is_early() { ", early days" }
+    if guess.score.is_early() { ", early days" }
   </small>
   if not guess.reply.words.is_blank() {
     <p class="note">"{guess.name} adds: {guess.reply.words}"</p>
