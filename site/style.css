@@ -24,12 +24,6 @@
 h2 { font-family: var(--font-heading); font-size: 1.35rem }
 main section:not(.card) { border-top: 0; padding-top: 0 }
 
-/* Staff have to read these whole. The look would cut a list's small print off at one line. */
-.list small { white-space: normal }
-.list, .interview, .round, .summary, hgroup { overflow-wrap: anywhere }
-.list li > div { flex: 1 1 14rem }
-.picker, .picker select { max-width: 100% }
-
 .topic { display: flex; align-items: center; gap: 0.5rem }
 .topic svg { color: var(--primary-text) }
 
@@ -41,14 +35,26 @@ header.resident .avatar { width: 3.5rem; height: 3.5rem; font-size: 1.25rem }
 .cards { display: grid; grid-template-columns: repeat(auto-fill, minmax(min(20rem, 100%), 1fr)); gap: 1rem; padding: 0; list-style: none }
 .cards:empty { display: none }
 .cards > li { align-content: start }
-.cards .button { height: auto; padding-block: 0.25rem; white-space: normal; overflow-wrap: anywhere; text-align: center }
+.cards .button { height: auto; padding-block: 0.25rem; text-align: center }
 .person { flex-wrap: nowrap; --gap: 0.75rem }
 .person h3 { margin: 0 }
-.person > div { min-width: 0; overflow-wrap: anywhere }
+.person > div { min-width: 0 }
+
+/* Wrapping */
+
+/* These hold text that people type, and may break a long word. It isn't set on the whole page, where
+   it would let a table's columns shrink to one letter. */
+hgroup, .list, .person > div, .cards .button, .words, .interview, .to-ask td, .summary, .line, .round, .closed { overflow-wrap: anywhere }
+
+/* The look would keep these on one line, and cut them off. */
+.list small, .cards .button { white-space: normal }
+
+/* A row's buttons go below its text, rather than squeeze it. */
+.list li > div { flex: 1 1 14rem }
 
 /* Replies */
 
-.words { font-family: var(--font-heading); font-size: 1.15rem; font-style: italic; color: var(--primary-text); white-space: pre-line; overflow-wrap: anywhere }
+.words { font-family: var(--font-heading); font-size: 1.15rem; font-style: italic; color: var(--primary-text); white-space: pre-line }
 
 .tiles { display: grid; grid-template-columns: repeat(auto-fill, minmax(var(--tile-width, 11.5rem), 1fr)); gap: 0.5rem; padding: 0; border: 0 }
 .tiles legend { margin-bottom: 0.75rem; padding: 0; font-family: var(--font-heading); font-size: 1.3rem; line-height: 1.25 }
@@ -81,13 +87,13 @@ header.resident .avatar { width: 3.5rem; height: 3.5rem; font-size: 1.25rem }
 
 /* Who to ask */
 
-.to-ask td { vertical-align: baseline; overflow-wrap: anywhere }
+.to-ask td { vertical-align: baseline }
 .to-ask td:nth-child(2) { min-width: 5rem }
 .to-ask td:nth-child(3) { white-space: nowrap }
 .to-ask td:has(.due) { grid-column: 1 / -1; flex-basis: 100% }
 .due { display: flex; flex-wrap: wrap; gap: 0.35rem; margin: 0; padding: 0.4rem 0; list-style: none }
 .due li { margin: 0 }
-.due a { display: block; padding: 0.2rem 0.65rem; border: 1px solid var(--border); border-radius: 1rem; text-decoration: none; overflow-wrap: anywhere }
+.due a { display: block; padding: 0.2rem 0.65rem; border: 1px solid var(--border); border-radius: 1rem; text-decoration: none }
 .due a:hover { border-color: var(--primary) }
 
 /* The sheet */
@@ -107,7 +113,7 @@ header.resident .avatar { width: 3.5rem; height: 3.5rem; font-size: 1.25rem }
 .legend span::before { content: ""; display: inline-block; width: 0.65rem; height: 0.65rem; margin-inline-end: 0.4rem; border-radius: 2px; background: var(--swatch, var(--border)); print-color-adjust: exact }
 
 .sheet dl { display: block; margin-top: 0.5rem }
-.line { display: grid; grid-template-columns: 11rem minmax(0, 1fr) auto; gap: 0.35rem 1rem; align-items: baseline; padding-block: 0.7rem; border-top: 1px solid var(--border); break-inside: avoid; overflow-wrap: anywhere }
+.line { display: grid; grid-template-columns: 11rem minmax(0, 1fr) auto; gap: 0.35rem 1rem; align-items: baseline; padding-block: 0.7rem; border-top: 1px solid var(--border); break-inside: avoid }
 .line dt { color: var(--muted-foreground) }
 .line dd, .line dd > .muted { margin: 0 }
 .line dd > .badge { margin-top: 0.25rem }
@@ -116,6 +122,8 @@ header.resident .avatar { width: 3.5rem; height: 3.5rem; font-size: 1.25rem }
   .line { grid-template-columns: minmax(0, 1fr) auto }
   .line dt + dd { grid-area: 2 / 1 / auto / -1 }
 }
+
+/* What a line gives, on a sheet or in a round */
 
 .own, .declined, .guess { display: grid; gap: 0.15rem; align-content: start }
 :is(.own, .guess, .reveal, .figure) > p { margin: 0 }
@@ -127,44 +135,20 @@ header.resident .avatar { width: 3.5rem; height: 3.5rem; font-size: 1.25rem }
 .guess .note { font-size: 0.9rem }
 .disagree { display: flex; align-items: center; gap: 0.4rem; margin-bottom: 0.4rem; font-size: 0.9rem; font-weight: 600 }
 
+.private { display: flex; flex-wrap: wrap; align-items: baseline; gap: 0.15rem 0.6rem }
+.private .words, .withheld { margin: 0 }
+.mark { display: inline-flex; align-items: center; gap: 0.25rem; align-self: center; font-size: 0.85rem; font-weight: 600 }
+.withheld { color: var(--muted-foreground) }
+
+/* Rounds */
+
+.picker, .picker select { max-width: 100% }
 .round { align-items: start }
 .round > section { margin: 0; --gap: 0.25rem }
 .round li > div { display: grid; gap: 0.35rem }
 .round .end { flex: none; max-width: 50% }
 .round :is(.words, .disagree, .outcome-note) { margin: 0 }
 .round .guess { flex-grow: 1 }
-
-.private { display: flex; flex-wrap: wrap; align-items: baseline; gap: 0.15rem 0.6rem }
-.private .words, .withheld { margin: 0 }
-.mark { display: inline-flex; align-items: center; gap: 0.25rem; align-self: center; font-size: 0.85rem; font-weight: 600 }
-.withheld { color: var(--muted-foreground) }
-.staff-only { padding: 0.4rem 0.75rem; border: 1.5px solid; font-weight: 600 }
-
-.paper-only { display: none }
-@media print {
-  :root { --font-size: 12px }
-  .paper-only { display: inline }
-  p.paper-only { display: block }
-  /* Private words rely on this, so no other rule may outrank it. */
-  .screen-only { display: none !important }
-  [role=tablist], .shell > header { display: none }
-  .line { padding-block: 0.35rem }
-
-  /* Page breaks. In a round, a name with nothing under it reads as the resident's own answer. */
-  .round li, .to-ask tr { break-inside: avoid }
-  .staff-only, .staff-only + header, .sheet h2, .round h2 { break-inside: avoid; break-after: avoid }
-
-  /* Chromium can lose a whole group when it splits a grid over pages, so they aren't side by side.
-     Each is a table, since a table's header is repeated on each page. */
-  .round { display: block }
-  .round > section { display: table; table-layout: fixed; width: 100% }
-  .round > section + section { margin-top: 1rem }
-  .round h2 { display: table-header-group }
-
-  /* Padding that just misses a page would otherwise move all that it's around to the next. */
-  .round > section { box-decoration-break: clone }
-  main { padding-bottom: 0 }
-}
 
 /* Scores */
 
@@ -191,7 +175,7 @@ header.resident .avatar { width: 3.5rem; height: 3.5rem; font-size: 1.25rem }
 
 .guessing section { --gap: 0.6rem }
 .open { max-width: none; margin-block: 0; border-color: var(--primary); box-shadow: 0 0 0 3px color-mix(in oklab, var(--primary) 15%, transparent) }
-.closed { display: flex; align-items: center; gap: 1rem; padding-block: 0.85rem; overflow-wrap: anywhere }
+.closed { display: flex; align-items: center; gap: 1rem; padding-block: 0.85rem }
 .closed > div { flex: 1 }
 .closed > button { flex: none }
 .closed h3 { font-family: var(--font-heading); font-size: 1.15rem; font-weight: normal }
@@ -213,3 +197,32 @@ header.resident .avatar { width: 3.5rem; height: 3.5rem; font-size: 1.25rem }
 .sign-in-again[open] { display: grid; gap: 1rem }
 .sign-in-again > .row { order: -1 }
 .sign-in-again::backdrop { background: var(--background) }
+
+/* Paper. This comes last, so that it outranks the rules above. */
+
+.staff-only { padding: 0.4rem 0.75rem; border: 1.5px solid; font-weight: 600 }
+.paper-only { display: none }
+@media print {
+  :root { --font-size: 12px }
+  .paper-only { display: inline }
+  p.paper-only { display: block }
+  /* Private words rely on this, so no other rule may outrank it. */
+  .screen-only { display: none !important }
+  [role=tablist], .shell > header { display: none }
+  .line { padding-block: 0.35rem }
+
+  /* Page breaks. In a round, a name with nothing under it reads as the resident's own answer. */
+  .round li, .to-ask tr { break-inside: avoid }
+  .staff-only, .staff-only + header, .sheet h2, .round h2 { break-inside: avoid; break-after: avoid }
+
+  /* Chromium can lose a whole group when it splits a grid over pages, so they aren't side by side.
+     Each is a table, since a table's header is repeated on each page. */
+  .round { display: block }
+  .round > section { display: table; table-layout: fixed; width: 100% }
+  .round > section + section { margin-top: 1rem }
+  .round h2 { display: table-header-group }
+
+  /* Padding that just misses a page would otherwise move all that it's around to the next. */
+  .round > section { box-decoration-break: clone }
+  main { padding-bottom: 0 }
+}
